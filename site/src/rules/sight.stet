@@ -1,0 +1,81 @@
+// Whether something stands between an eye and what it's looking at. Nothing here is sampled or
+// rounded, so no head can slip between two rays.
+import ./measures { Height, Point, Radius }
+
+// An upright cylinder that stands on the floor, such as a head, a pair of shoulders or a pillar.
+pub data Column { at: Point, radius: Radius, top: Height }
+
+// All the lines from an eye to a target. The target is an upright cylinder too, from `bottom` up.
+pub data Sight { eye: Point, eye_height: Height, target: Point, radius: Radius, bottom: Height }
+
+// The line from the eye to the point (x, y, z), followed for `part / whole` of the way.
+pub spec data Ray { x: Int, y: Int, z: Int, part: Int, whole: Int }
+
+// This is what "clear" means: no line from the eye to the target so much as grazes the column.
+pub spec fn is_clear_of(sight: Sight, column: Column) -> Bool {
+  every ray: Ray { not hits(sight, ray, column) }
+}
+
+pub spec fn hits(sight: Sight, ray: Ray, column: Column) -> Bool {
+  Ray { x, y, z, part, whole } = ray
+  is_aimed_at_target =
+    z >= sight.bottom and is_within(x - sight.target.x, y - sight.target.y, sight.radius)
+
+  // These say where the ray stops. Each is multiplied by `whole`, which saves dividing by it.
+  stop_x = whole * sight.eye.x + part * (x - sight.eye.x)
+  stop_y = whole * sight.eye.y + part * (y - sight.eye.y)
+  stop_z = whole * sight.eye_height + part * (z - sight.eye_height)
+  stops_in_column = stop_z <= whole * column.top
+    and is_within(stop_x - whole * column.at.x, stop_y - whole * column.at.y, whole * column.radius)
+
+  whole > 0 and 0 <= part <= whole and is_aimed_at_target and stops_in_column
+}
+
+spec fn is_within(across: Int, along: Int, radius: Int) -> Bool {
+  across * across + along * along <= radius * radius
+}
+
+// Seen from above, a fraction t of the way along, the lines fill a circle of t times the target's
+// radius. That circle touches the column's when a·t² - 2·b·t + c is zero or less.
+pub data Gap { a: Int, b: Int, c: Int }
+
+// The fractions of the way along from `from / whole` to `to / whole`.
+pub data Stretch { from: Int, to: Int, whole: Int }
+
+pub fn Sight.is_blocked_by(self, column: Column) -> Bool {
+  stretch = @stretch_below(column.top) else return false
+  @gap_to(column).closes_in(stretch)
+}
+
+// Returns the part of the way over which the lowest lines are no higher than `top`.
+pub fn Sight.stretch_below(self, top: Height) -> Stretch? {
+  rise = @bottom - @eye_height
+  headroom = top - @eye_height
+  match (top >= @eye_height, top >= @bottom) {
+    (true, true) => Stretch { from: 0, to: 1, whole: 1 }
+    (true, false) => Stretch { from: 0, to: headroom, whole: rise }
+    (false, true) => Stretch { from: -headroom, to: -rise, whole: -rise }
+    (false, false) => none
+  }
+}
+
+pub fn Sight.gap_to(self, column: Column) -> Gap {
+  (target_x, target_y) = (@target.x - @eye.x, @target.y - @eye.y)
+  (column_x, column_y) = (column.at.x - @eye.x, column.at.y - @eye.y)
+  Gap {
+    a: target_x * target_x + target_y * target_y - @radius * @radius,
+    b: target_x * column_x + target_y * column_y + @radius * column.radius,
+    c: column_x * column_x + column_y * column_y - column.radius * column.radius,
+  }
+}
+
+// A parabola is lowest at one end of a stretch, or else at its turning point, where t is b / a.
+pub fn Gap.closes_in(self, stretch: Stretch) -> Bool {
+  Stretch { from, to, whole } = stretch
+  turns_inside = @a > 0 and @a * from <= @b * whole <= @a * to
+  @at(from, whole) <= 0 or @at(to, whole) <= 0 or (turns_inside and @b * @b >= @a * @c)
+}
+
+fn Gap.at(self, part: Int, whole: Int) -> Int {
+  @a * part * part - 2 * @b * part * whole + @c * whole * whole
+}

@@ -1,0 +1,121 @@
+// The proof that the formula in sight.stet never misses a blocked line.
+import ./measures { Height }
+import ./sight { Column, Gap, Ray, Sight, Stretch, hits, is_clear_of }
+
+pub proof fn unblocked_is_clear(sight: Sight, column: Column) {
+  claim sight.is_blocked_by(column) or is_clear_of(sight, column)
+
+  prove every ray: Ray { not hits(sight, ray, column) or sight.is_blocked_by(column) } by {
+    if hits(sight, ray, column) { hit_is_found(sight, ray, column) }
+  }
+}
+
+proof fn hit_is_found(sight: Sight, ray: Ray, column: Column) {
+  require hits(sight, ray, column)
+  claim sight.is_blocked_by(column)
+
+  hit_closes_gap(sight, ray, column)
+  hit_is_low(sight, ray, column.top)
+  if sight.stretch_below(column.top) is some(stretch) {
+    closing_is_found(sight.gap_to(column), stretch, ray.part, ray.whole)
+  }
+}
+
+spec fn parabola(a: Int, b: Int, c: Int, part: Int, whole: Int) -> Int {
+  a * part * part - 2 * b * part * whole + c * whole * whole
+}
+
+// A line can only hit a column within the stretch that `stretch_below` gives.
+proof fn hit_is_low(sight: Sight, ray: Ray, top: Height) {
+  require ray.z >= sight.bottom, 0 <= ray.part <= ray.whole, ray.whole > 0
+  require ray.whole * sight.eye_height + ray.part * (ray.z - sight.eye_height) <= ray.whole * top
+  claim sight.stretch_below(top) is some(stretch)
+    and stretch.whole > 0
+    and stretch.from * ray.whole <= ray.part * stretch.whole <= stretch.to * ray.whole
+}
+
+// Where a line hits, it's inside both circles, so they touch.
+proof fn hit_closes_gap(sight: Sight, ray: Ray, column: Column) {
+  require hits(sight, ray, column)
+
+  spec gap = sight.gap_to(column)
+  claim parabola(gap.a, gap.b, gap.c, ray.part, ray.whole) <= 0
+
+  triangle_inequality(
+    ray.whole * sight.eye.x + ray.part * (ray.x - sight.eye.x) - ray.whole * column.at.x,
+    ray.whole * sight.eye.y + ray.part * (ray.y - sight.eye.y) - ray.whole * column.at.y,
+    ray.whole * column.radius,
+    ray.part * (ray.x - sight.target.x),
+    ray.part * (ray.y - sight.target.y),
+    ray.part * sight.radius,
+  )
+}
+
+proof fn triangle_inequality(x: Int, y: Int, r: Int, u: Int, v: Int, s: Int) {
+  require r >= 0, s >= 0, x * x + y * y <= r * r, u * u + v * v <= s * s
+  claim (x - u) * (x - u) + (y - v) * (y - v) <= (r + s) * (r + s)
+
+  (dot, cross) = (x * u + y * v, x * v - y * u)
+  prove dot * dot + cross * cross == (x * x + y * y) * (u * u + v * v)
+  product_grows(x * x + y * y, u * u + v * v, r * r, s * s)
+  root_is_smaller(-dot, r * s)
+}
+
+proof fn root_is_smaller(a: Int, b: Int) {
+  require b >= 0, a * a <= b * b
+  claim a <= b
+}
+
+// If the circles touch anywhere in a stretch, `closes_in` says so.
+proof fn closing_is_found(gap: Gap, stretch: Stretch, part: Int, whole: Int) {
+  require whole > 0, stretch.whole > 0
+  require stretch.from * whole <= part * stretch.whole <= stretch.to * whole
+  require parabola(gap.a, gap.b, gap.c, part, whole) <= 0
+  claim gap.closes_in(stretch)
+
+  // The three fractions are put over one denominator.
+  (a, b, c) = (gap.a, gap.b, gap.c)
+  (from, to, steps) = (stretch.from, stretch.to, stretch.whole)
+  scaling_keeps_sign(a, b, c, from, steps, whole)
+  scaling_keeps_sign(a, b, c, to, steps, whole)
+  scaling_keeps_sign(a, b, c, part, whole, steps)
+  if parabola(a, b, c, from, steps) > 0 and parabola(a, b, c, to, steps) > 0 {
+    dip_has_turning_point(a, b, c, from * whole, part * steps, to * whole, steps * whole)
+    factor_cancels(a * from, b * steps, whole)
+    factor_cancels(b * steps, a * to, whole)
+  }
+}
+
+proof fn scaling_keeps_sign(a: Int, b: Int, c: Int, part: Int, whole: Int, factor: Int) {
+  require factor > 0
+  claim (parabola(a, b, c, part * factor, whole * factor) > 0)
+    == (parabola(a, b, c, part, whole) > 0)
+
+  prove parabola(a, b, c, part * factor, whole * factor)
+    == factor * factor * parabola(a, b, c, part, whole)
+}
+
+proof fn factor_cancels(a: Int, b: Int, factor: Int) {
+  require factor > 0, a * factor <= b * factor
+  claim a <= b
+}
+
+// A parabola that's above zero at both ends, and isn't in between, turns there at zero or below.
+proof fn dip_has_turning_point(a: Int, b: Int, c: Int, low: Int, dip: Int, high: Int, whole: Int) {
+  require low <= dip <= high, whole > 0, parabola(a, b, c, dip, whole) <= 0
+  require parabola(a, b, c, low, whole) > 0, parabola(a, b, c, high, whole) > 0
+  claim a > 0 and a * low <= b * whole <= a * high and b * b >= a * c
+
+  prove (dip - low) * (2 * b * whole - a * (low + dip)) > 0
+  prove a * (low + dip) < 2 * b * whole
+  prove (high - dip) * (a * (high + dip) - 2 * b * whole) > 0
+  prove 2 * b * whole < a * (high + dip)
+  prove a > 0
+
+  off_centre = a * dip - b * whole
+  prove a * parabola(a, b, c, dip, whole)
+    == off_centre * off_centre + (a * c - b * b) * (whole * whole)
+  prove a * parabola(a, b, c, dip, whole) <= 0
+  prove (a * c - b * b) * (whole * whole) <= 0
+  factor_cancels(a * c - b * b, 0, whole * whole)
+}
