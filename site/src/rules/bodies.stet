@@ -1,0 +1,66 @@
+// The people and the furniture, as the columns that can get in the way of a view.
+import ./measures { Height, Point, ceiling }
+import ./room { Pillar, Room }
+import ./sight { Column }
+
+pub const head_radius = 10
+pub const shoulder_radius = 23
+pub const lectern_radius = 30
+pub const lectern_height = 115
+
+// The hands reach this far from the middle of the body, whichever way the interpreter faces.
+pub const signing_radius = 40
+
+const head_and_neck = 28
+const eyes_below_crown = 12
+const speaker_setback = 50
+
+// Someone sitting or standing. `top` is how far the top of their head is above the room's floor.
+pub data Person { at: Point, top: Height } where top >= 80
+
+pub fn Person.head(self) -> Column { Column { at: @at, radius: head_radius, top: @top } }
+
+pub fn Person.body(self) -> Column {
+  Column { at: @at, radius: shoulder_radius, top: @top - head_and_neck }
+}
+
+pub fn Person.face_height(self) -> Height { @top - eyes_below_crown }
+
+pub fn seated(room: Room, at: Point) -> Person { Person { at, top: room.people.head_height } }
+
+pub fn speaker(room: Room) -> Person {
+  at = Point { x: room.lectern.x, y: max(0, room.lectern.y - speaker_setback) }
+  Person { at, top: room.stage_height + room.people.speaker_height }
+}
+
+pub fn interpreter(room: Room) -> Person {
+  Person { at: room.interpreter, top: lift(room) + room.people.interpreter_height }
+}
+
+// A waist is at three fifths of a person's height.
+pub fn interpreter_waist(room: Room) -> Height {
+  lift(room) + room.people.interpreter_height * 3 / 5
+}
+
+// Returns how far the interpreter's feet are above the floor.
+pub fn lift(room: Room) -> Int {
+  if room.has_riser { room.riser_height } else { 0 }
+}
+
+pub fn lectern(room: Room) -> Column {
+  Column { at: room.lectern, radius: lectern_radius, top: room.stage_height + lectern_height }
+}
+
+pub fn pillar_column(pillar: Pillar) -> Column {
+  Column { at: pillar.at, radius: pillar.diameter.ceil_div(2), top: ceiling }
+}
+
+// Returns whatever takes up floor, apart from the chairs and the interpreter.
+pub fn fixtures(room: Room) -> List<Column> {
+  room.pillars.map(pillar_column) + [lectern(room), speaker(room).body()]
+}
+
+pub fn overlaps(column: Column, at: Point, radius: Int) -> Bool {
+  reach = column.radius + radius
+  column.at.squared_distance(at) < reach * reach
+}

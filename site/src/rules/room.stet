@@ -1,0 +1,129 @@
+// A venue as the coordinator describes it. Lengths are in centimetres.
+import json { Json }
+import ./measures { Coordinate, Point, longest_wall }
+
+pub const most_chairs = 1000
+
+pub type WallLength = Int where 300 <= it <= longest_wall
+pub type SpanWidth = Int where 30 <= it <= longest_wall
+pub type Stature = Int where 120 <= it <= 220
+pub type SeatedHeight = Int where 80 <= it <= 160
+pub type RiserHeight = Int where 5 <= it <= 100
+pub type StageHeight = Int where 0 <= it <= 80
+pub type ScreenEdge = Int where 50 <= it <= 400
+pub type Diameter = Int where 20 <= it <= 400
+pub type RowCount = Int where 1 <= it <= 26
+pub type RowLength = Int where 1 <= it <= 40
+pub type Pitch = Int where 45 <= it <= 300
+pub type Angle = Int where -180 <= it <= 180
+pub type AngleLimit = Int where 5 <= it <= 90
+pub type Request = Int where 0 <= it <= most_chairs
+
+pub table Wall | label: Str {
+  front        | "Front"
+  left         | "Left"
+  right        | "Right"
+  back         | "Back"
+}
+
+// A stretch of one wall. `start` is measured from the left wall, or else from the front one.
+pub data Span { wall: Wall, start: Coordinate, width: SpanWidth }
+
+pub data Screen { span: Span, bottom: ScreenEdge = 150, height: ScreenEdge = 140 }
+pub data RoomWindow { span: Span, is_bright: Bool = true }
+pub data Pillar { at: Point, diameter: Diameter = 50 }
+
+// A chair's position in its block. Both count from 0.
+pub data Slot { row: Int, column: Int }
+
+// Rows of chairs. `at` is the middle of the first row, and `angle` is in degrees to the right of
+// facing the front wall.
+pub data Block {
+  at: Point,
+  rows: RowCount = 4,
+  per_row: RowLength = 5,
+  seat_pitch: Pitch = 60,
+  row_pitch: Pitch = 95,
+  angle: Angle = 0,
+  is_staggered: Bool = false,
+  removed: List<Slot> = [],
+}
+
+pub data People {
+  interpreter_height: Stature = 168,
+  speaker_height: Stature = 175,
+  eye_height: SeatedHeight = 118,
+  head_height: SeatedHeight = 132,
+}
+
+// The most that a recommended seat may ask of the attendee. Angles are in degrees.
+pub data Limits {
+  speaker_swing: AngleLimit = 25,
+  screen_swing: AngleLimit = 40,
+  turn: AngleLimit = 60,
+  distance: WallLength = 1000,
+}
+
+pub data Room {
+  name: Text = "",
+  width: WallLength,
+  depth: WallLength,
+  lectern: Point,
+  stage_height: StageHeight = 0,
+  interpreter: Point,
+  has_riser: Bool = false,
+  riser_height: RiserHeight = 40,
+  screen: Screen? = none,
+  windows: List<RoomWindow> = [],
+  pillars: List<Pillar> = [],
+  blocks: List<Block> = [],
+  people: People = People {},
+  limits: Limits = Limits {},
+  requested: Request = 4,
+}
+
+Wall is Json
+Span is Json
+Screen is Json
+RoomWindow is Json
+Pillar is Json
+Slot is Json
+Block is Json
+People is Json
+Limits is Json
+Room is Json
+
+pub fn Wall.runs_across(self) -> Bool { self is :front | :back }
+
+pub fn Room.length_of(self, wall: Wall) -> WallLength {
+  if wall.runs_across() { @width } else { @depth }
+}
+
+// Returns the place that's `distance` along a wall, or the wall's end if it's shorter than that.
+pub fn Room.point_on(self, wall: Wall, distance: Int) -> Point {
+  along = distance.clamp(0, @length_of(wall))
+  match wall {
+    :front => Point { x: along, y: 0 }
+    :back => Point { x: along, y: @depth }
+    :left => Point { x: 0, y: along }
+    :right => Point { x: @width, y: along }
+  }
+}
+
+pub fn Room.ends_of(self, span: Span) -> (Point, Point) {
+  (@point_on(span.wall, span.start), @point_on(span.wall, span.start + span.width))
+}
+
+// Returns the nearest place to (x, y) that's at least `margin` from every wall.
+pub fn Room.nearest_inside(self, x: Int, y: Int, margin: Int) -> Point {
+  require 0 <= margin <= 150
+
+  Point { x: x.clamp(margin, @width - margin), y: y.clamp(margin, @depth - margin) }
+}
+
+pub fn Room.has_space_at(self, x: Int, y: Int, margin: Int) -> Bool {
+  margin <= x <= @width - margin and margin <= y <= @depth - margin
+}
+
+// This includes the chairs that were taken away, and those that don't fit.
+pub fn Room.chair_count(self) -> Int { @blocks.sum(block => block.rows * block.per_row) }

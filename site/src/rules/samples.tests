@@ -1,0 +1,19 @@
+// Rooms for the tests to start from.
+import ./measures { Point }
+import ./room { Block, Room }
+
+pub fn at(x: Int, y: Int) -> Point { Point { x, y } }
+
+// A room 10 m square with no chairs. The interpreter is in the middle of the front, and the speaker
+// is a metre to their right, as the audience sees it.
+pub fn bare_room() -> Room {
+  Room { width: 1000, depth: 1000, lectern: at(600, 150), interpreter: at(500, 100) }
+}
+
+// Each place gets one chair that faces the front. They're named A1, A2 and so on.
+pub fn room_with_chairs(places: [(Int, Int)]) -> Room {
+  Room {
+    ..bare_room(),
+    blocks: places.map(((x, y)) => Block { at: at(x, y), rows: 1, per_row: 1 }),
+  }
+}
