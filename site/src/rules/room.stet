@@ -1,6 +1,6 @@
 // A venue as the coordinator describes it. Lengths are in centimetres.
 import json { Json }
-import ./measures { Coordinate, Point, longest_wall }
+import ./measures { Coordinate, Height, Point, longest_wall }
 
 pub const most_chairs = 1000
 
@@ -113,6 +113,12 @@ pub fn Room.point_on(self, wall: Wall, distance: Int) -> Point {
 pub fn Room.ends_of(self, span: Span) -> (Point, Point) {
   (@point_on(span.wall, span.start), @point_on(span.wall, span.start + span.width))
 }
+
+pub fn Room.screen_point(self, screen: Screen, from_start: Int) -> Point {
+  @point_on(screen.span.wall, screen.span.start + from_start)
+}
+
+pub fn Screen.middle_height(self) -> Height { @bottom + @height / 2 }
 
 // Returns the nearest place to (x, y) that's at least `margin` from every wall.
 pub fn Room.nearest_inside(self, x: Int, y: Int, margin: Int) -> Point {

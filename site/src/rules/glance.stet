@@ -1,0 +1,81 @@
+// The angles at a seat: how far the eyes and the head have to move, and what's behind the hands.
+import ./bodies { signing_radius }
+import ./measures { Point }
+import ./room { Room, Span }
+import ./seating { Seat }
+
+// A bright window this many degrees to either side of the signing space still dazzles.
+pub const glare_margin = 5.0
+
+// Everything is measured from the interpreter's face, where a signer's eyes rest. `turn` is how far
+// that is from straight ahead. Angles are in degrees, and all four are rounded up.
+pub data Glance { to_speaker: Int, to_screen: Int?, turn: Int, distance: Int }
+
+data Direction { x: F64, y: F64, z: F64 }
+
+pub fn glance_from(room: Room, seat: Seat) -> Glance {
+  (signer, speaker) = (bodies.interpreter(room), bodies.speaker(room))
+  resting = direction(room, seat, signer.at, signer.face_height())
+  to_screen = room.screen.map(screen => {
+    middle = room.screen_point(screen, screen.span.width / 2)
+    resting.angle_to(direction(room, seat, middle, screen.middle_height()))
+  })
+
+  facing = F64(seat.angle).to_radians()
+  ahead = Direction { x: facing.sin(), y: -facing.cos(), z: 0.0 }
+  Glance {
+    to_speaker: resting.angle_to(direction(room, seat, speaker.at, speaker.face_height())),
+    to_screen,
+    turn: ahead.angle_to(Direction { ..resting, z: 0.0 }),
+    distance: round_up(seat.at.distance(signer.at)),
+  }
+}
+
+// Returns the indexes of the bright windows that are behind the interpreter, seen from `eye`. A
+// window counts at any height.
+pub fn glaring_windows(room: Room, eye: Point) -> List<Size> {
+  var found = List<Size>()
+  for index, window in room.windows {
+    if window.is_bright and is_backdrop(room, eye, window.span) { found.push(index) }
+  }
+
+  found
+}
+
+fn is_backdrop(room: Room, eye: Point, span: Span) -> Bool {
+  distance = max(eye.distance(room.interpreter), F64(signing_radius))
+  reach = (F64(signing_radius) / distance).asin().to_degrees() + glare_margin
+  (start, end) = room.ends_of(span)
+  (one, other) = (bearing(eye, room.interpreter, start), bearing(eye, room.interpreter, end))
+
+  // Ends that are on opposite sides may be joined behind the viewer's back, and not ahead.
+  passes_ahead = one * other < 0.0 and (one - other).abs() < 180.0
+  passes_ahead or one.abs() <= reach or other.abs() <= reach
+}
+
+// Returns how many degrees `place` is to the right of `ahead`, from -180 to 180.
+pub fn bearing(eye: Point, ahead: Point, place: Point) -> F64 {
+  (ahead_x, ahead_y) = (ahead.x - eye.x, ahead.y - eye.y)
+  (place_x, place_y) = (place.x - eye.x, place.y - eye.y)
+  sideways = F64(ahead_x * place_y - ahead_y * place_x)
+  sideways.atan2(F64(ahead_x * place_x + ahead_y * place_y)).to_degrees()
+}
+
+fn direction(room: Room, seat: Seat, to: Point, height: Int) -> Direction {
+  Direction {
+    x: F64(to.x - seat.at.x),
+    y: F64(to.y - seat.at.y),
+    z: F64(height - room.people.eye_height),
+  }
+}
+
+fn Direction.angle_to(self, other: Direction) -> Int {
+  along = @dot(other)
+  apart = max(0.0, @dot(self) * other.dot(other) - along * along).sqrt()
+  round_up(apart.atan2(along).to_degrees())
+}
+
+fn Direction.dot(self, other: Direction) -> F64 { @x * other.x + @y * other.y + @z * other.z }
+
+// The allowance stops a float's error from turning exactly 45 into 46.
+fn round_up(value: F64) -> Int { (value - 1e-4).ceil().to_int_clamped(0, 10_000) }

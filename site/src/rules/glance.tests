@@ -1,0 +1,78 @@
+import ./room { RoomWindow, Screen, Wall }
+import ./samples { at, bare_room }
+
+fn seat_at(x: Int, y: Int, angle: Int = 0) -> Seat {
+  Seat { name: "A1", at: at(x, y), angle, block: 0, slot: room.Slot { row: 0, column: 0 } }
+}
+
+// Every face is level with the eye, so the angles are those on the plan.
+fn level_room() -> Room {
+  var level = bare_room()
+  level.people = room.People { interpreter_height: 130, speaker_height: 130 }
+  level
+}
+
+test "a swing is the angle between two faces, rounded up" {
+  expect glance_from(level_room(), seat_at(500, 200))
+    == Glance { to_speaker: 45, to_screen: none, turn: 0, distance: 100 }
+
+  // atan(100 / 400) is 14.04 degrees.
+  expect glance_from(level_room(), seat_at(500, 500)).to_speaker == 15
+}
+
+test "looking up at a screen counts as a swing" {
+  span = Span { wall: :front, start: 400, width: 200 }
+  high = Room { ..level_room(), screen: Screen { span, bottom: 268, height: 100 } }
+  expect glance_from(high, seat_at(500, 200)).to_screen == 45
+}
+
+test "a turn is measured from the way that the chair faces" {
+  expect glance_from(level_room(), seat_at(200, 400)).turn == 45
+  expect glance_from(level_room(), seat_at(200, 400, angle: 45)).turn == 0
+  expect glance_from(level_room(), seat_at(200, 400, angle: -45)).turn == 90
+  expect glance_from(level_room(), seat_at(500, 400, angle: 180)).turn == 180
+}
+
+fn with_window(wall: Wall, start: Int, width: Int, is_bright: Bool = true) -> Room {
+  Room { ..bare_room(), windows: [RoomWindow { span: Span { wall, start, width }, is_bright }] }
+}
+
+test "a window glares only from the seats that have it behind the interpreter" {
+  expect glaring_windows(with_window(:front, 100, 800), at(500, 500)) == [0]
+  expect glaring_windows(with_window(:front, 100, 800, is_bright: false), at(500, 500)) == []
+  expect glaring_windows(with_window(:back, 100, 800), at(500, 500)) == []
+  expect glaring_windows(with_window(:left, 0, 100), at(500, 500)) == []
+  expect glaring_windows(with_window(:left, 0, 100), at(900, 150)) == [0]
+}
+
+// From 4 m the hands reach 5.74 degrees to each side. With the margin, that's 94.8 cm at the wall.
+test "a window just beside the hands glares too" {
+  expect glaring_windows(with_window(:front, 594, 100), at(500, 500)) == [0]
+  expect glaring_windows(with_window(:front, 595, 100), at(500, 500)) == []
+  expect glaring_windows(with_window(:front, 306, 100), at(500, 500)) == [0]
+  expect glaring_windows(with_window(:front, 305, 100), at(500, 500)) == []
+}
+
+type Inside = Int where 21 <= it <= 979
+
+test "glare agrees with trying each centimetre of the window" (
+  wall: Wall,
+  start: Inside,
+  width: Inside,
+  places: [Inside; 4],
+) {
+  (eye, signer) = (at(places[0], places[1]), at(places[2], places[3]))
+  lit = Room { ..with_window(wall, start, max(width, 30)), interpreter: signer }
+  reach = min(1.0, 40.0 / eye.distance(signer)).asin().to_degrees() + 5.0
+  heading = F64(signer.y - eye.y).atan2(F64(signer.x - eye.x)).to_degrees()
+  var nearest = 180.0
+  for along in start..=start + max(width, 30) {
+    glass = lit.point_on(wall, along)
+    apart = F64(glass.y - eye.y).atan2(F64(glass.x - eye.x)).to_degrees() - heading
+    nearest = min(nearest, ((apart + 180.0).floor_mod(360.0) - 180.0).abs())
+  }
+
+  if eye != signer and (nearest - reach).abs() > 1e-6 {
+    expect glaring_windows(lit, eye).is_empty() == (nearest > reach)
+  }
+}
