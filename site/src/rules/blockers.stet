@@ -1,0 +1,92 @@
+// Finds what stands between a seat and the three things that its attendee has to see. Every other
+// seat is taken to be occupied.
+import ./bodies { Person, head_radius, signing_radius }
+import ./measures { Height, Point, Radius }
+import ./room { Room }
+import ./seating { Seat }
+import ./sight { Sight }
+
+// A seat and a pillar are given by their indexes.
+pub type Blocker = sitter(Size) | pillar(Size) | lectern | speaker | interpreter
+
+const face_length = 24
+
+pub fn signing_sight(room: Room, eye: Point) -> Sight {
+  sight_of(room, eye, room.interpreter, signing_radius, bodies.interpreter_waist(room))
+}
+
+pub fn of_signing(room: Room, seats: [Seat], index: Size) -> List<Blocker> {
+  sight = signing_sight(room, seats[index].at)
+  var found = sitters(room, seats, index, sight) + furniture(room, sight)
+  if is_hidden_by(sight, bodies.speaker(room)) { found.push(:speaker) }
+  found
+}
+
+// It's the speaker's face that has to show.
+pub fn of_speaker(room: Room, seats: [Seat], index: Size) -> List<Blocker> {
+  speaker = bodies.speaker(room)
+  sight = sight_of(room, seats[index].at, speaker.at, head_radius, speaker.top - face_length)
+  var found = sitters(room, seats, index, sight) + furniture(room, sight)
+  if is_hidden_by(sight, bodies.interpreter(room)) { found.push(:interpreter) }
+  found
+}
+
+// Heads hide the foot of most screens, so they only count if they cover its very middle. Anything
+// else counts if it reaches halfway up the screen, anywhere along it.
+pub fn of_screen(room: Room, seats: [Seat], index: Size) -> List<Blocker> {
+  screen = room.screen else return []
+  (eye, width, height) = (seats[index].at, screen.span.width, screen.middle_height())
+  middle = sight_of(room, eye, room.screen_point(screen, width / 2), 0, height)
+  var found = sitters(room, seats, index, middle)
+
+  // The screen is taken in pieces that are 20 cm wide.
+  for piece in 0..width.ceil_div(20) {
+    sight =
+      sight_of(room, eye, room.screen_point(screen, min(piece * 20 + 10, width - 10)), 10, height)
+    var standing = furniture(room, sight)
+    if is_hidden_by(sight, bodies.speaker(room)) { standing.push(:speaker) }
+    if is_hidden_by(sight, bodies.interpreter(room)) { standing.push(:interpreter) }
+    for blocker in standing {
+      if not found.has(blocker) { found.push(blocker) }
+    }
+  }
+
+  found
+}
+
+fn sight_of(room: Room, eye: Point, target: Point, radius: Radius, bottom: Height) -> Sight {
+  Sight { eye, eye_height: room.people.eye_height, target, radius, bottom }
+}
+
+pub fn is_hidden_by(sight: Sight, person: Person) -> Bool {
+  sight.is_blocked_by(person.head()) or sight.is_blocked_by(person.body())
+}
+
+fn sitters(room: Room, seats: [Seat], own: Size, sight: Sight) -> List<Blocker> {
+  claim result.is_empty() == every other in 0..seats.size {
+    other == own or not is_hidden_by(sight, bodies.seated(room, seats[other].at))
+  }
+
+  var found = List<Blocker>()
+  for other, seat in seats {
+    if other != own and is_hidden_by(sight, bodies.seated(room, seat.at)) {
+      found.push(:sitter(other))
+    }
+  }
+
+  found
+}
+
+fn furniture(room: Room, sight: Sight) -> List<Blocker> {
+  claim result.is_empty()
+    == (not sight.is_blocked_by(bodies.lectern(room))
+      and every pillar in room.pillars { not sight.is_blocked_by(bodies.pillar_column(pillar)) })
+
+  var found = List<Blocker>()
+  for index, pillar in room.pillars {
+    if sight.is_blocked_by(bodies.pillar_column(pillar)) { found.push(:pillar(index)) }
+  }
+
+  if sight.is_blocked_by(bodies.lectern(room)) { found.push(:lectern) }
+  found
+}

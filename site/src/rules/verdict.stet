@@ -1,0 +1,70 @@
+// Decides whether a seat is recommended, and if it isn't, gives every reason why.
+import ./blockers { Blocker }
+import ./bodies { signing_radius }
+import ./glance { Glance }
+import ./room { Limits, Room }
+import ./seating { Seat }
+
+// Angles are in degrees, and a window is given by its index.
+pub type Reason =
+  | no_standing_room
+  | signing_blocked(List<Blocker>)
+  | glare(windows: List<Size>)
+  | speaker_hidden(List<Blocker>)
+  | screen_hidden(List<Blocker>)
+  | speaker_swing(Int)
+  | screen_swing(Int)
+  | turn(Int)
+  | too_far(Int)
+
+pub data Verdict { seat: Seat, glance: Glance, reasons: List<Reason> }
+
+// Nothing else can reject a seat, so one that's rejected always has a reason to give.
+pub fn Verdict.is_recommended(self) -> Bool { @reasons.is_empty() }
+
+pub fn judge(room: Room, seats: [Seat], index: Size) -> Verdict {
+  require index < seats.size
+
+  seat = seats[index]
+  angles = glance.glance_from(room, seat)
+  Verdict {
+    seat,
+    glance: angles,
+    reasons: obstructions(room, seats, index) + strains(angles, room.limits),
+  }
+}
+
+// The interpreter needs the whole signing space free of walls, fixtures and chairs.
+pub fn has_standing_room(room: Room, seats: [Seat]) -> Bool {
+  at = room.interpreter
+  room.has_space_at(at.x, at.y, signing_radius)
+    and not bodies.fixtures(room).any(column => bodies.overlaps(column, at, signing_radius))
+    and not seats.any(seat => bodies.overlaps(seating.footprint(seat), at, signing_radius))
+}
+
+fn obstructions(room: Room, seats: [Seat], index: Size) -> List<Reason> {
+  before_hands = blockers.of_signing(room, seats, index)
+  windows = glance.glaring_windows(room, seats[index].at)
+  before_speaker = blockers.of_speaker(room, seats, index)
+  before_screen = blockers.of_screen(room, seats, index)
+
+  var reasons = List<Reason>()
+  if not has_standing_room(room, seats) { reasons.push(:no_standing_room) }
+  if not before_hands.is_empty() { reasons.push(:signing_blocked(before_hands)) }
+  if not windows.is_empty() { reasons.push(:glare(windows)) }
+  if not before_speaker.is_empty() { reasons.push(:speaker_hidden(before_speaker)) }
+  if not before_screen.is_empty() { reasons.push(:screen_hidden(before_screen)) }
+  reasons
+}
+
+pub fn strains(angles: Glance, limits: Limits) -> List<Reason> {
+  var reasons = List<Reason>()
+  if angles.to_speaker > limits.speaker_swing { reasons.push(:speaker_swing(angles.to_speaker)) }
+  if angles.to_screen is some(swing) and swing > limits.screen_swing {
+    reasons.push(:screen_swing(swing))
+  }
+
+  if angles.turn > limits.turn { reasons.push(:turn(angles.turn)) }
+  if angles.distance > limits.distance { reasons.push(:too_far(angles.distance)) }
+  reasons
+}

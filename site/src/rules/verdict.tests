@@ -1,0 +1,84 @@
+import ./room { Pillar, RoomWindow, Screen, Span }
+import ./samples { at, room_with_chairs }
+
+fn reasons_at_first_seat(room: Room) -> List<Reason> {
+  judge(room, seating.set_out(room).seats, 0).reasons
+}
+
+// From here the interpreter is 4 m straight ahead, and the speaker is 15 degrees to the right.
+fn one_chair() -> Room { room_with_chairs([(500, 500)]) }
+
+test "a seat with nothing in its way is recommended" {
+  expect reasons_at_first_seat(one_chair()) == []
+}
+
+test "every head in the way is named, and no other" {
+  room = room_with_chairs([(500, 500), (500, 400), (500, 600), (400, 400), (480, 300)])
+  expect reasons_at_first_seat(room) == [:signing_blocked([:sitter(1), :sitter(4)])]
+}
+
+// The waist is at 100 cm, and the line to it has to clear 132 cm with 1.75 m of the 4 m gone.
+test "a riser clears a head only if it's high enough, and only if it's available" {
+  room = room_with_chairs([(500, 500), (500, 300)])
+  blocked: List<Reason> = [:signing_blocked([:sitter(1)])]
+  expect reasons_at_first_seat(Room { ..room, has_riser: true, riser_height: 55 }) == []
+  expect reasons_at_first_seat(Room { ..room, has_riser: true, riser_height: 45 }) == blocked
+  expect reasons_at_first_seat(Room { ..room, has_riser: false, riser_height: 55 }) == blocked
+}
+
+// The lines reach 30 cm to the side there, so they miss the head and catch a shoulder.
+test "a shoulder can hide the waist" {
+  var room = room_with_chairs([(500, 500), (452, 200)])
+  room.people.interpreter_height = 150
+  expect reasons_at_first_seat(room) == [:signing_blocked([:sitter(1)])]
+}
+
+test "a pillar hides whatever is behind it" {
+  expect reasons_at_first_seat(Room { ..one_chair(), pillars: [Pillar { at: at(470, 300) }] })
+    == [:signing_blocked([:pillar(0)])]
+  expect reasons_at_first_seat(Room { ..one_chair(), pillars: [Pillar { at: at(570, 300) }] })
+    == [:speaker_hidden([:pillar(0)])]
+}
+
+test "the speaker and the interpreter can hide each other" {
+  expect reasons_at_first_seat(Room { ..one_chair(), lectern: at(500, 250) })
+    == [:signing_blocked([:lectern, :speaker])]
+  expect reasons_at_first_seat(Room { ..one_chair(), interpreter: at(560, 260) })
+    == [:speaker_hidden([:interpreter])]
+}
+
+test "a pillar hides a screen by one end, and the interpreter hides only a low one" {
+  span = Span { wall: :front, start: 200, width: 340 }
+  high = Room { ..one_chair(), screen: Screen { span } }
+  expect reasons_at_first_seat(high) == []
+  expect reasons_at_first_seat(Room { ..high, pillars: [Pillar { at: at(350, 250) }] })
+    == [:screen_hidden([:pillar(0)])]
+  expect reasons_at_first_seat(Room { ..high, screen: Screen { span, bottom: 80 } })
+    == [:screen_hidden([:interpreter])]
+}
+
+test "a head hides a screen only by covering its middle" {
+  screen = Screen { span: Span { wall: :front, start: 100, width: 300 }, bottom: 100 }
+  expect reasons_at_first_seat(Room { ..room_with_chairs([(500, 500), (450, 400)]), screen })
+    == [:screen_hidden([:sitter(1)])]
+  expect reasons_at_first_seat(Room { ..room_with_chairs([(500, 500), (425, 400)]), screen }) == []
+}
+
+test "a limit may be met, and not passed" {
+  angles = Glance { to_speaker: 25, to_screen: 40, turn: 60, distance: 1000 }
+  expect strains(angles, Limits {}) == []
+  expect strains(Glance { to_speaker: 26, to_screen: 41, turn: 61, distance: 1001 }, Limits {})
+    == [:speaker_swing(26), :screen_swing(41), :turn(61), :too_far(1001)]
+}
+
+test "a seat gives all of its reasons" {
+  var room = room_with_chairs([(500, 500), (500, 400)])
+  room.windows = [RoomWindow { span: Span { wall: :front, start: 400, width: 200 } }]
+  room.limits.distance = 300
+  expect reasons_at_first_seat(room) == [:signing_blocked([:sitter(1)]), :glare([0]), :too_far(400)]
+}
+
+test "an interpreter on a high riser still can't stand on a chair" {
+  room = Room { ..room_with_chairs([(500, 900), (500, 120)]), has_riser: true, riser_height: 100 }
+  expect reasons_at_first_seat(room) == [:no_standing_room]
+}
