@@ -2,9 +2,11 @@
 // seat is taken to be occupied.
 import ./bodies { Person, head_radius, signing_radius }
 import ./measures { Height, Point, Radius }
+import ./promises
 import ./room { Room }
 import ./seating { Seat }
-import ./sight { Sight }
+import ./sight { Column, Sight, is_clear_of }
+import ./sight_proof
 
 // A seat and a pillar are given by their indexes.
 pub type Blocker = sitter(Size) | pillar(Size) | lectern | speaker | interpreter
@@ -16,7 +18,13 @@ pub fn signing_sight(room: Room, eye: Point) -> Sight {
 }
 
 pub fn of_signing(room: Room, seats: [Seat], index: Size) -> List<Blocker> {
+  claim if result.is_empty() { promises.has_clear_view(room, seats, index) }
+
   sight = signing_sight(room, seats[index].at)
+  prove every column: Column { sight.is_blocked_by(column) or is_clear_of(sight, column) } by {
+    sight_proof.unblocked_is_clear(sight, column)
+  }
+
   var found = sitters(room, seats, index, sight) + furniture(room, sight)
   if is_hidden_by(sight, bodies.speaker(room)) { found.push(:speaker) }
   found

@@ -2,6 +2,7 @@
 import ./blockers { Blocker }
 import ./bodies { signing_radius }
 import ./glance { Glance }
+import ./promises
 import ./room { Limits, Room }
 import ./seating { Seat }
 
@@ -24,6 +25,13 @@ pub fn Verdict.is_recommended(self) -> Bool { @reasons.is_empty() }
 
 pub fn judge(room: Room, seats: [Seat], index: Size) -> Verdict {
   require index < seats.size
+  claim result.seat == seats[index]
+  claim if result.is_recommended() { promises.has_clear_view(room, seats, index) }
+
+  // A seat is rejected only for a fault that it has, and each fault is among its reasons.
+  claim every reason: Reason {
+    result.reasons.has(reason) == is_true_of(reason, room, seats, index)
+  }
 
   seat = seats[index]
   angles = glance.glance_from(room, seat)
@@ -31,6 +39,21 @@ pub fn judge(room: Room, seats: [Seat], index: Size) -> Verdict {
     seat,
     glance: angles,
     reasons: obstructions(room, seats, index) + strains(angles, room.limits),
+  }
+}
+
+spec fn is_true_of(reason: Reason, room: Room, seats: [Seat], index: Size) -> Bool {
+  (angles, limits) = (glance.glance_from(room, seats[index]), room.limits)
+  match reason {
+    :no_standing_room => not has_standing_room(room, seats)
+    :signing_blocked(by) => by.size > 0 and by == blockers.of_signing(room, seats, index)
+    :glare(windows) => windows.size > 0 and windows == glance.glaring_windows(room, seats[index].at)
+    :speaker_hidden(by) => by.size > 0 and by == blockers.of_speaker(room, seats, index)
+    :screen_hidden(by) => by.size > 0 and by == blockers.of_screen(room, seats, index)
+    :speaker_swing(swing) => swing == angles.to_speaker and swing > limits.speaker_swing
+    :screen_swing(swing) => angles.to_screen == swing and swing > limits.screen_swing
+    :turn(turn) => turn == angles.turn and turn > limits.turn
+    :too_far(distance) => distance == angles.distance and distance > limits.distance
   }
 }
 

@@ -1,0 +1,46 @@
+// Everything that's worked out from a room. The page shows a Plan, so what's claimed here holds
+// whatever the coordinator does.
+import ./promises { has_clear_view }
+import ./reservation
+import ./room { Room }
+import ./seating { Seat }
+import ./verdict { Verdict, judge }
+
+// `reserved` has indexes into `seats`, and so into `verdicts`.
+pub type Plan {
+  pub readonly room: Room,
+  pub readonly seats: List<Seat>,
+  pub readonly left_out: Int,
+  pub readonly verdicts: List<Verdict>,
+  pub readonly reserved: List<Size>,
+  pub readonly shortfall: Size,
+}
+  claim @verdicts.size == @seats.size
+  claim every index, verdict in @verdicts { verdict.seat == @seats[index] }
+  // A recommended seat has a clear view of the interpreter.
+  claim every index, verdict in @verdicts {
+    if verdict.is_recommended() { has_clear_view(@room, @seats, index) }
+  }
+  // Exactly the number requested are reserved, or else all that can be, and the rest are owed.
+  claim @reserved.size == min(@room.requested, @verdicts.count(verdict => verdict.is_recommended()))
+  claim @reserved.size + @shortfall == @room.requested
+  // Nobody is sent to a rejected seat to make up the numbers, or to a seat that's someone else's.
+  claim every index in @reserved { index < @verdicts.size and @verdicts[index].is_recommended() }
+  claim every index in @reserved { @reserved.count(other => other == index) == 1 }
+
+pub fn Plan.new(room: Room) -> Plan {
+  claim result.room == room
+  claim every index, verdict in result.verdicts { verdict == judge(room, result.seats, index) }
+
+  seating.Seating { seats, left_out } = seating.set_out(room)
+  verdicts = List.filled_by(seats.size, index => judge(room, seats, index))
+  reservation.Reservation { chosen, shortfall } =
+    reservation.reserve(verdicts, room.requested, room.limits)
+  Plan { room, seats, left_out, verdicts, reserved: chosen, shortfall }
+}
+
+pub fn Plan.recommended_count(self) -> Int { @verdicts.count(verdict => verdict.is_recommended()) }
+
+pub fn Plan.reserved_names(self) -> List<Text> { @reserved.map(index => @seats[index].name) }
+
+pub fn Plan.find_seat(self, name: Str) -> Size? { @seats.find_where(seat => seat.name == name) }

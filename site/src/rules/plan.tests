@@ -1,0 +1,24 @@
+import ./samples { room_with_chairs }
+
+// A2 is behind A3. Of the others, A3 is straight ahead and nearest, and A4 has the farthest to
+// turn.
+fn asking_for(requested: Int) -> Plan {
+  Plan(Room { ..room_with_chairs([(650, 500), (500, 500), (500, 400), (100, 500)]), requested })
+}
+
+test "the easiest seats are reserved first" {
+  expect asking_for(0).reserved_names() == []
+  expect asking_for(1).reserved_names() == ["A3"]
+  expect asking_for(2).reserved_names() == ["A1", "A3"]
+  expect asking_for(3).reserved_names() == ["A1", "A3", "A4"]
+  expect asking_for(3).shortfall == 0
+}
+
+test "a rejected seat is never used to make up the numbers" {
+  expect asking_for(5).reserved_names() == ["A1", "A3", "A4"]
+  expect asking_for(5).shortfall == 2
+}
+
+test "a room with no chairs is short of all that were requested" {
+  expect Plan(Room { ..room_with_chairs([]), requested: 3 }).shortfall == 3
+}

@@ -1,0 +1,39 @@
+// Chooses the seats to reserve.
+import ./glance { Glance }
+import ./room { Limits }
+import ./verdict { Verdict }
+
+// `chosen` has indexes into the verdicts, in the order that the seats were set out.
+pub data Reservation { chosen: List<Size>, shortfall: Size }
+
+pub fn reserve(verdicts: [Verdict], requested: Size, limits: Limits) -> Reservation {
+  spec available = verdicts.count(verdict => verdict.is_recommended())
+  claim result.chosen.size == min(requested, available)
+  claim result.chosen.size + result.shortfall == requested
+  claim every index in result.chosen { index < verdicts.size and verdicts[index].is_recommended() }
+
+  // No seat is counted twice.
+  claim every index in result.chosen { result.chosen.count(other => other == index) == 1 }
+
+  var chosen = List<Size>()
+  for index, verdict in verdicts {
+    invariant every earlier in chosen { earlier < index and verdicts[earlier].is_recommended() }
+    invariant every seat: Size { chosen.count(other => other == seat) <= 1 }
+
+    if verdict.is_recommended() { chosen.push(index) }
+  }
+
+  chosen.sort_by(index => effort(verdicts[index].glance, limits))
+  chosen.truncate(requested)
+  chosen.sort()
+  Reservation { shortfall: requested - chosen.size, chosen }
+}
+
+// Adds up the share of each limit that a seat uses, in thousandths. The easiest seats are reserved
+// first.
+fn effort(angles: Glance, limits: Limits) -> Int {
+  angles.to_speaker * 1000 / limits.speaker_swing
+    + (angles.to_screen else 0) * 1000 / limits.screen_swing
+    + angles.turn * 1000 / limits.turn
+    + angles.distance * 1000 / limits.distance
+}
