@@ -1,0 +1,38 @@
+import ./examples { Example }
+import ./plan { Plan }
+import ./room { Pillar }
+import ./samples { at, room_with_chairs }
+
+fn spot(x: Int, y: Int, seats: Int) -> Spot { Spot { at: at(x, y), seats } }
+
+test "suggestions are the best spots that are a metre apart" {
+  spots = [
+    spot(100, 100, 4), spot(300, 100, 9), spot(375, 100, 8), spot(400, 100, 7), spot(700, 100, 4),
+  ]
+  expect suggest(spots, at(600, 150)) == [spot(300, 100, 9), spot(400, 100, 7), spot(700, 100, 4)]
+}
+
+test "a spot that gives no seats isn't suggested" {
+  expect suggest([spot(100, 100, 0), spot(300, 100, 1)], at(600, 150)) == [spot(300, 100, 1)]
+}
+
+test "nobody is asked to stand in a wall, a pillar, the lectern or a chair, or far away" {
+  room = Room { ..room_with_chairs([(500, 400)]), pillars: [Pillar { at: at(300, 200) }] }
+  places = candidates(room, seating.set_out(room).seats)
+  expect [at(500, 100), at(500, 50), at(500, 325), at(375, 200), at(600, 650)].all(
+    place => places.has(place)
+  )
+  expect not [at(500, 25), at(350, 200), at(550, 150), at(500, 350), at(600, 675)].any(
+    place => places.has(place)
+  )
+}
+
+test "standing on a spot gives the number of seats that it promised" {
+  room = each(Example.town_hall, Example.seminar).room()
+  seats = seating.set_out(room).seats
+  for index, place in candidates(room, seats) {
+    if index % 20 != 0 { continue }
+    expect try_spot(room, seats, place).seats
+      == Plan(Room { ..room, interpreter: place }).recommended_count()
+  }
+}
