@@ -40,17 +40,17 @@ pub fn of_speaker(room: Room, seats: [Seat], index: Size) -> List<Blocker> {
 }
 
 // Heads hide the foot of most screens, so they only count if they cover its very middle. Anything
-// else counts if it reaches halfway up the screen, anywhere along it.
+// else counts if it reaches a quarter of the way up the screen, anywhere along it.
 pub fn of_screen(room: Room, seats: [Seat], index: Size) -> List<Blocker> {
   screen = room.screen else return []
-  (eye, width, height) = (seats[index].at, screen.span.width, screen.middle_height())
-  middle = sight_of(room, eye, room.screen_point(screen, width / 2), 0, height)
+  (eye, width) = (seats[index].at, screen.span.width)
+  middle = sight_of(room, eye, room.screen_point(screen, width / 2), 0, screen.middle_height())
   var found = sitters(room, seats, index, middle)
 
   // The screen is taken in pieces that are 20 cm wide.
   for piece in 0..width.ceil_div(20) {
-    sight =
-      sight_of(room, eye, room.screen_point(screen, min(piece * 20 + 10, width - 10)), 10, height)
+    place = room.screen_point(screen, min(piece * 20 + 10, width - 10))
+    sight = sight_of(room, eye, place, 10, screen.bottom + screen.height / 4)
     var standing = furniture(room, sight)
     if is_hidden_by(sight, bodies.speaker(room)) { standing.push(:speaker) }
     if is_hidden_by(sight, bodies.interpreter(room)) { standing.push(:interpreter) }

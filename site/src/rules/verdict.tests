@@ -53,7 +53,7 @@ test "a pillar hides a screen by one end, and the interpreter hides only a low o
   expect reasons_at_first_seat(high) == []
   expect reasons_at_first_seat(Room { ..high, pillars: [Pillar { at: at(350, 250) }] })
     == [:screen_hidden([:pillar(0)])]
-  expect reasons_at_first_seat(Room { ..high, screen: Screen { span, bottom: 80 } })
+  expect reasons_at_first_seat(Room { ..high, screen: Screen { span, bottom: 130 } })
     == [:screen_hidden([:interpreter])]
 }
 
