@@ -1,0 +1,142 @@
+// The changes that can be made to a room.
+import ./bodies { signing_radius }
+import ./measures { Point }
+import ./room { Block, Pillar, Room, RoomWindow, Screen, Span, Wall }
+
+// Something on the plan that can be picked up. The numbers are indexes into the room's lists.
+pub type Piece = interpreter | lectern | screen | window(Size) | pillar(Size) | block(Size)
+
+pub table Addition | label: Str {
+  chairs           | "Chairs"
+  pillar           | "Pillar"
+  window           | "Window"
+  screen           | "Screen"
+}
+
+// This leaves the speaker room to stand behind the lectern.
+const lectern_margin = 75
+
+pub fn pieces(room: Room) -> List<Piece> {
+  var all: List<Piece> = [:interpreter, :lectern]
+  if room.screen is not none { all.push(:screen) }
+  for index in 0..room.windows.size { all.push(:window(index)) }
+  for index in 0..room.pillars.size { all.push(:pillar(index)) }
+  for index in 0..room.blocks.size { all.push(:block(index)) }
+  all
+}
+
+pub fn position(room: Room, piece: Piece) -> Point {
+  match piece {
+    :interpreter => room.interpreter
+    :lectern => room.lectern
+    :screen => middle_of(room, room.screen?.span else panic("there's no screen"))
+    :window(index) => middle_of(room, room.windows[index].span)
+    :pillar(index) => room.pillars[index].at
+    :block(index) => room.blocks[index].at
+  }
+}
+
+fn middle_of(room: Room, span: Span) -> Point {
+  room.point_on(span.wall, span.start + span.width / 2)
+}
+
+// Moves a piece as near to (x, y) as it can go. A window or the screen goes to the nearest wall.
+pub fn move_to(edit room: Room, piece: Piece, x: Int, y: Int) {
+  at = room.nearest_inside(x, y, 0)
+  match piece {
+    :interpreter => room.interpreter = at
+    :lectern => room.lectern = at
+    :screen => room.screen =
+      room.screen.map(screen => Screen { ..screen, span: hung_near(room, screen.span, at) })
+    :window(index) => room.windows[index].span = hung_near(room, room.windows[index].span, at)
+    :pillar(index) => room.pillars[index].at = at
+    :block(index) => room.blocks[index].at = at
+  }
+
+  fit(edit room)
+}
+
+fn hung_near(room: Room, span: Span, at: Point) -> Span {
+  // In a corner, it stays on the wall that it's on.
+  wall = Wall.all.min_by(wall => (distance_to(room, wall, at), wall != span.wall)) else span.wall
+  along = if wall.runs_across() { at.x } else { at.y }
+  Span { wall, start: max(0, along - span.width / 2), width: span.width }
+}
+
+fn distance_to(room: Room, wall: Wall, at: Point) -> Int {
+  match wall {
+    :front => at.y
+    :back => room.depth - at.y
+    :left => at.x
+    :right => room.width - at.x
+  }
+}
+
+// Brings every piece inside the walls, as after the room has shrunk.
+pub fn fit(edit room: Room) {
+  walls = copy room
+  room.interpreter = walls.nearest_inside(room.interpreter.x, room.interpreter.y, signing_radius)
+  room.lectern = walls.nearest_inside(room.lectern.x, room.lectern.y, lectern_margin)
+  if edit room.screen is some(screen) { screen.span = fitted(walls, screen.span) }
+  for edit window in room.windows { window.span = fitted(walls, window.span) }
+  for edit pillar in room.pillars {
+    pillar.at = walls.nearest_inside(pillar.at.x, pillar.at.y, 0)
+  }
+
+  for edit block in room.blocks {
+    block.at = walls.nearest_inside(block.at.x, block.at.y, 0)
+    (rows, per_row) = (block.rows, block.per_row)
+    block.removed.retain(slot => 0 <= slot.row < rows and 0 <= slot.column < per_row)
+  }
+}
+
+fn fitted(room: Room, span: Span) -> Span {
+  width = min(span.width, room.length_of(span.wall))
+  Span { wall: span.wall, start: min(span.start, room.length_of(span.wall) - width), width }
+}
+
+// Adds a piece, where it won't hide the last one of its kind, and returns it.
+pub fn add(edit room: Room, addition: Addition) -> Piece {
+  (middle, halfway) = (room.width / 2, room.depth / 2)
+  piece: Piece = match addition {
+    :chairs => {
+      room.blocks.push(Block { at: staggered(room, middle, halfway, room.blocks.size) })
+      :block(room.blocks.size - 1)
+    }
+    :pillar => {
+      room.pillars.push(Pillar { at: staggered(room, middle / 2, halfway / 2, room.pillars.size) })
+      :pillar(room.pillars.size - 1)
+    }
+    :window => {
+      start = (50 + 200 * room.windows.size) % (room.depth - 150)
+      room.windows.push(RoomWindow { span: Span { wall: :left, start, width: 150 } })
+      :window(room.windows.size - 1)
+    }
+    :screen => {
+      room.screen = room.screen
+        else Screen { span: Span { wall: :front, start: middle - 120, width: 240 } }
+      :screen
+    }
+  }
+
+  fit(edit room)
+  piece
+}
+
+// Later pieces go to the right and the left of the first, by turns.
+fn staggered(room: Room, x: Int, y: Int, count: Size) -> Point {
+  shift = (count + 1) / 2 * if count % 2 == 1 { 330 } else { -330 }
+  Point { x: (x + shift).floor_mod(room.width), y }
+}
+
+pub fn Piece.can_be_removed(self) -> Bool { self is not :interpreter | :lectern }
+
+pub fn remove(edit room: Room, piece: Piece) {
+  match piece {
+    :interpreter | :lectern => {}
+    :screen => room.screen = none
+    :window(index) => _ = room.windows.remove(index)
+    :pillar(index) => _ = room.pillars.remove(index)
+    :block(index) => _ = room.blocks.remove(index)
+  }
+}

@@ -1,0 +1,52 @@
+import ./examples { Example }
+import ./plan { Plan }
+import ./room { WallLength }
+import ./samples { at, bare_room }
+
+test "the interpreter stops short of the walls" {
+  var room = bare_room()
+  move_to(edit room, :interpreter, -300, 4000)
+  expect room.interpreter == at(40, 960)
+}
+
+test "a window slides along the nearest wall, and stops at its end" {
+  var room = bare_room()
+  piece = add(edit room, :window)
+  move_to(edit room, piece, 500, 60)
+  expect room.windows[0].span == Span { wall: :front, start: 425, width: 150 }
+  move_to(edit room, piece, 1000, 990)
+  expect room.windows[0].span == Span { wall: :right, start: 850, width: 150 }
+}
+
+test "a second block of chairs goes beside the first" {
+  var room = bare_room()
+  for _ in 0..3 { _ = add(edit room, :chairs) }
+  expect Plan(room).seats.size == 60
+}
+
+type Few = Int where 0 <= it <= 11
+type Step = add(Addition) | remove(Few) | move(Few, i16, i16) | resize(WallLength, WallLength)
+
+test "whatever is done, every piece stays in the room and it can be planned" (steps: List<Step>) {
+  var room = Example.seminar.room()
+  for step in steps {
+    all = pieces(room)
+    match step {
+      :add(addition) => _ = add(edit room, addition)
+      :remove(pick) => remove(edit room, all[pick % all.size])
+      :move(pick, x, y) => move_to(edit room, all[pick % all.size], x, y)
+      :resize(width, depth) => {
+        (room.width, room.depth) = (width, depth)
+        fit(edit room)
+      }
+    }
+
+    expect pieces(room)
+      .map(piece => position(room, piece))
+      .all(at => room.has_space_at(at.x, at.y, 0))
+    expect room.windows.all(it => it.span.start + it.span.width <= room.length_of(it.span.wall))
+  }
+
+  plan = Plan(room)
+  expect plan.seats.size + plan.left_out == room.chair_count()
+}
