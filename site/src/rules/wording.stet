@@ -1,0 +1,81 @@
+// Puts a plan's findings into words. The screen and the printout both use these.
+import ./blockers { Blocker }
+import ./editing { Piece }
+import ./measures { Point }
+import ./plan { Plan }
+import ./verdict { Reason }
+
+pub type Metres = Decimal(2)
+
+const most_seats_named = 4
+
+pub fn metres(centimetres: Int) -> Text { "{Metres.units(centimetres)} m" }
+
+pub fn place(at: Point) -> Text {
+  "{metres(at.x)} from the left wall, {metres(at.y)} from the front"
+}
+
+// Returns a list such as "A1, A2 and A3".
+pub fn listed(items: [Text]) -> Text {
+  last = items.last() else return ""
+  if items.size == 1 { last } else { "{items[..items.size - 1].join(", ")} and {last}" }
+}
+
+pub fn piece_name(piece: Piece) -> Text {
+  match piece {
+    :interpreter => "Interpreter"
+    :lectern => "Lectern"
+    :screen => "Screen"
+    :window(index) => "Window {index + 1}"
+    :pillar(index) => "Pillar {index + 1}"
+    :block(index) => "Chair block {index + 1}"
+  }
+}
+
+pub fn outcome(plan: Plan) -> Text {
+  requested = plan.room.requested.with_noun("seat")
+  if plan.room.requested == 0 { return "No seats requested" }
+  if plan.shortfall == 0 { return "{requested} reserved" }
+  "{plan.shortfall} short: {plan.reserved.size} of {requested} reserved"
+}
+
+pub fn explain(reason: Reason, plan: Plan) -> Text {
+  limits = plan.room.limits
+  match reason {
+    :no_standing_room => "The interpreter has no room to stand and sign there."
+    :signing_blocked(by) => "The signing space is blocked by {culprits(by, plan)}."
+    :glare(windows) => "The interpreter is against the light of {listed(windows.map(index => "window {index + 1}"))}."
+    :speaker_hidden(by) => "The speaker’s face is hidden by {culprits(by, plan)}."
+    :screen_hidden(by) => "The screen is partly hidden by {culprits(by, plan)}."
+    :speaker_swing(swing) =>
+      "The eyes swing {swing}° to the speaker, and the limit is {limits.speaker_swing}°."
+    :screen_swing(swing) =>
+      "The eyes swing {swing}° to the screen, and the limit is {limits.screen_swing}°."
+    :turn(turn) => "The head turns {turn}° to the interpreter, and the limit is {limits.turn}°."
+    :too_far(distance) =>
+      "The interpreter is {metres(distance)} away, and the limit is {metres(limits.distance)}."
+  }
+}
+
+fn culprits(blockers: [Blocker], plan: Plan) -> Text {
+  var seats = List<Text>(), others = List<Text>()
+  for blocker in blockers {
+    match blocker {
+      :sitter(index) => seats.push(plan.seats[index].name)
+      :pillar(index) => others.push("pillar {index + 1}")
+      :lectern => others.push("the lectern")
+      :speaker => others.push("the speaker")
+      :interpreter => others.push("the interpreter")
+    }
+  }
+
+  if not seats.is_empty() { others.push(sitters(seats)) }
+  listed(others)
+}
+
+fn sitters(seats: [Text]) -> Text {
+  if seats.size == 1 { return "the person in {seats[0]}" }
+  if seats.size <= most_seats_named { return "the people in {listed(seats)}" }
+  named = most_seats_named - 1
+  "the people in {seats[..named].join(", ")} and {seats.size - named} more seats"
+}
