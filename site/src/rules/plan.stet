@@ -6,6 +6,12 @@ import ./room { Room }
 import ./seating { Seat }
 import ./verdict { Verdict, judge }
 
+pub table Status | label: Str {
+  reserved       | "Reserved"
+  recommended    | "Recommended"
+  rejected       | "Rejected"
+}
+
 // `reserved` has indexes into `seats`, and so into `verdicts`.
 pub type Plan {
   pub readonly room: Room,
@@ -37,6 +43,15 @@ pub fn Plan.new(room: Room) -> Plan {
   reservation.Reservation { chosen, shortfall } =
     reservation.reserve(verdicts, room.requested, room.limits)
   Plan { room, seats, left_out, verdicts, reserved: chosen, shortfall }
+}
+
+pub fn Plan.status_of(self, index: Size) -> Status {
+  require index < @seats.size
+  claim (result == :rejected) == not @verdicts[index].is_recommended()
+  claim (result == :reserved) == @reserved.has(index)
+
+  if not @verdicts[index].is_recommended() { return :rejected }
+  if @reserved.has(index) { :reserved } else { :recommended }
 }
 
 pub fn Plan.recommended_count(self) -> Int { @verdicts.count(verdict => verdict.is_recommended()) }

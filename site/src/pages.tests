@@ -1,0 +1,29 @@
+// What the page tests share.
+import json
+import test_tabs { BrowserTab, css, open_tab }
+import ./rules/room { Room }
+import ./rules/samples { room_with_chairs }
+
+// A2 is right behind A3, so it's the only seat that's rejected. The interpreter is at (500, 100).
+pub fn four_chairs() -> Room {
+  Room { ..room_with_chairs([(650, 500), (500, 500), (500, 400), (100, 500)]), requested: 2 }
+}
+
+pub fn open_with(room: Room) -> BrowserTab {
+  tab = open_tab("/")
+  tab.store(:local, "room", json.encode(room))
+  tab.reload()
+  tab
+}
+
+pub fn saved_room(tab: BrowserTab) -> Room {
+  json.decode<Room>(tab.stored(:local, "room") else panic("nothing is saved"))
+}
+
+pub fn enter(tab: BrowserTab, label: Str, text: Str) {
+  tab.type(label, text)
+  tab.press("enter")
+}
+
+// Returns the text of the one element that a selector matches.
+pub fn read_text(tab: BrowserTab, selector: Str) -> Text { tab.texts(css(selector)).join("|") }

@@ -1,0 +1,49 @@
+// How many seats were asked for, and which ones are reserved.
+import icons { Icon }
+import ../planner
+import ../rules/room { most_chairs }
+import ../rules/verdict
+import ../rules/wording
+import ./fields { NumberField }
+
+pub view ReserveCard() {
+  plan = planner.plan
+  is_short = plan.shortfall > 0
+
+  <section class="panel reserve" aria-label="Seats to reserve">
+    <div class="request">
+      <NumberField
+        label="Seats requested"
+        unit=""
+        number={plan.room.requested}
+        least={0}
+        most={most_chairs}
+        on.change={planner.change(it => it.requested = value)}
+      />
+      <div class="outcome" class.short={is_short} role="status">
+        <strong id="outcome">
+          <Icon name={if is_short { icons.triangle_alert } else { icons.circle_check }}/>
+          {wording.outcome(plan)}
+        </strong>
+        <span id="tally">
+          "{plan.recommended_count()} of {plan.seats.size.with_noun("seat")} recommended"
+        </span>
+      </div>
+    </div>
+    if not plan.reserved.is_empty() {
+      <ul id="reserved" aria-label="Reserved seats">
+        for name in plan.reserved_names() { <li>{name}</li> }
+      </ul>
+    }
+    if not verdict.has_standing_room(plan.room, plan.seats) {
+      <p class="alert danger">
+        "The interpreter has no room to sign there. Move them clear of the furniture."
+      </p>
+    }
+    if plan.left_out > 0 {
+      <p class="alert warning" id="left-out">
+        "{plan.left_out.with_noun("chair")} left off the plan, for lack of room."
+      </p>
+    }
+  </section>
+}

@@ -1,0 +1,37 @@
+text { text-anchor: middle; dominant-baseline: central; fill: var(--ink); }
+.floor { fill: var(--floor); }
+.grid { stroke: var(--floor-line); stroke-width: 1; vector-effect: non-scaling-stroke; }
+.walls { fill: none; stroke: var(--ink); stroke-width: 10; stroke-linejoin: round; }
+.dimension { fill: var(--muted-foreground); font-size: 0.9em; }
+.grip { fill: transparent; }
+.tag { font-weight: 600; font-size: 0.9em; }
+
+.chair { --edge: var(--rejected-edge); --cushion: var(--rejected); --label: var(--muted-foreground); }
+.chair.recommended { --edge: var(--good); --cushion: var(--good-tint); --label: var(--good); }
+.chair.reserved { --edge: var(--good); --cushion: var(--good); --label: var(--floor); }
+.cushion { fill: var(--cushion); stroke: var(--edge); stroke-width: 3; }
+.rejected .cushion { stroke-width: 1; }
+.backrest { stroke: var(--edge); stroke-width: 5; stroke-linecap: round; }
+.chair text { fill: var(--label); font-weight: 700; letter-spacing: -0.04em; }
+.rejected text { font-weight: 400; }
+
+.interpreter { --figure: var(--signer); }
+.lectern { --figure: var(--speaker); }
+.signing-space { fill: var(--signer-tint); stroke: var(--signer); stroke-width: 2; stroke-dasharray: 7 5; }
+.signing-space.on-riser { stroke-width: 4; stroke-dasharray: none; }
+.arms { fill: none; stroke: var(--figure); stroke-width: 7; stroke-linecap: round; }
+.shoulders { fill: var(--figure); }
+.head, .hand { fill: var(--skin); stroke: var(--figure); stroke-width: 2; }
+.desk { fill: var(--wood); }
+.interpreter .tag, .lectern .tag {
+  fill: var(--figure); stroke: var(--floor); stroke-width: 0.25em; stroke-linejoin: round; paint-order: stroke;
+}
+
+.pillar circle { fill: var(--stone); }
+.pillar text { fill: var(--floor); font-weight: 600; }
+.screen .pane { fill: var(--slide); }
+.screen .tag { fill: var(--slide); }
+.window .pane { fill: var(--rejected-edge); stroke: var(--ink); stroke-width: 2; }
+.window.bright .pane { fill: var(--sun); }
+.window .tag { fill: var(--muted-foreground); font-weight: 500; }
+.daylight { fill: var(--sun); opacity: 0.13; pointer-events: none; }

@@ -1,0 +1,122 @@
+// The parts of a floor plan. One unit of the drawing is a centimetre of the room.
+import ../rules/bodies { lectern_radius, signing_radius }
+import ../rules/measures { Point }
+import ../rules/plan { Status }
+import ../rules/room { Pillar, Room, RoomWindow, Screen, Span }
+import ../rules/seating { Seat }
+import ../rules/wording { metres }
+
+// Labels grow with the room, so that they stay the same size on the page.
+pub fn text_size(room: Room) -> Int { max(12, max(room.width, room.depth) / 56) }
+
+fn margin(room: Room) -> Int { text_size(room) * 3 }
+
+pub fn drawing_size(room: Room) -> (Int, Int) {
+  (room.width + 2 * margin(room), room.depth + 2 * margin(room))
+}
+
+pub fn view_box(room: Room) -> Text {
+  (width, height) = drawing_size(room)
+  "{-margin(room)} {-margin(room)} {width} {height}"
+}
+
+pub view Floor(room: Room) {
+  size = text_size(room)
+
+  <rect class="floor" width={room.width} height={room.depth}/>
+  for x in 100..room.width by 100 { <line class="grid" x1={x} x2={x} y2={room.depth}/> }
+  for y in 100..room.depth by 100 { <line class="grid" y1={y} y2={y} x2={room.width}/> }
+  <rect class="walls" x="-5" y="-5" width={room.width + 10} height={room.depth + 10}/>
+  <text class="dimension" x={room.width / 2} y={room.depth + size * 9 / 4}>
+    "{metres(room.width)} wide × {metres(room.depth)} deep · each square is 1 m"
+  </text>
+}
+
+pub view Chair(seat: Seat, status: Status) {
+  <g class="chair {status.name}" transform="translate({seat.at.x} {seat.at.y})">
+    <g transform="rotate({seat.angle})">
+      <rect class="cushion" x="-22" y="-21" width="44" height="41" rx="9"/>
+      <path class="backrest" d="M-19 25h38"/>
+    </g>
+    <text font-size={if seat.name.size > 3 { 15 } else { 19 }}>
+      {seat.name}
+    </text>
+  </g>
+}
+
+pub view Interpreter(room: Room) {
+  <g class="interpreter" transform="translate({room.interpreter.x} {room.interpreter.y})">
+    <circle class="signing-space" class.on-riser={room.has_riser} r={signing_radius}/>
+    <path class="arms" d="M-19 0Q-27 18-13 26M19 0Q27 18 13 26"/>
+    <ellipse class="shoulders" rx="23" ry="11"/>
+    <circle class="head" r="10"/>
+    <circle class="hand" cx="-11" cy="27" r="5"/>
+    <circle class="hand" cx="11" cy="27" r="5"/>
+    <text class="tag" y={signing_radius + text_size(room) * 3 / 4}>"Interpreter"</text>
+  </g>
+}
+
+pub view Lectern(room: Room) {
+  (at, speaker) = (room.lectern, bodies.speaker(room).at)
+
+  <g class="lectern">
+    <circle class="grip" cx={at.x} cy={at.y - 25} r="50"/>
+    <rect class="desk" x={at.x - 27} y={at.y - 22} width="54" height="38" rx="6"/>
+    <ellipse class="shoulders" cx={speaker.x} cy={speaker.y} rx="23" ry="11"/>
+    <circle class="head" cx={speaker.x} cy={speaker.y} r="10"/>
+    <text class="tag" x={at.x} y={at.y + lectern_radius + text_size(room) / 4}>"Speaker"</text>
+  </g>
+}
+
+pub view PillarShape(pillar: Pillar, number: Int) {
+  <g class="pillar" transform="translate({pillar.at.x} {pillar.at.y})">
+    <circle r={F64(pillar.diameter) / 2.0}/>
+    <text font-size={pillar.diameter * 2 / 5}>"P{number}"</text>
+  </g>
+}
+
+pub view ScreenShape(room: Room, screen: Screen) {
+  <g class="screen"><WallPiece room={room} span={screen.span} label="Screen" inset={9}/></g>
+}
+
+pub view WindowShape(room: Room, window: RoomWindow, number: Int) {
+  label = if window.is_bright { "Window {number}" } else { "Window {number}, shaded" }
+
+  <g class="window" class.bright={window.is_bright}>
+    if window.is_bright {
+      half = window.span.width / 2
+      <g transform={wall_frame(room, window.span)}>
+        for reach in [25, 50, 75] {
+          <path class="daylight" d="M{-half} 0H{half}l{reach / 5} {reach}H{-half - reach / 5}z"/>
+        }
+      </g>
+    }
+    <WallPiece room={room} span={window.span} label={label} inset={-5}/>
+  </g>
+}
+
+view WallPiece(room: Room, span: Span, label: Str, inset: Int) {
+  half = F64(span.width) / 2.0
+  upright = if span.wall == :back { 180 } else { 0 }
+
+  <g transform={wall_frame(room, span)}>
+    <rect class="grip" x={-half} y="-45" width={span.width} height="70"/>
+    <rect class="pane" x={-half} y={inset - 7} width={span.width} height="14" rx="3"/>
+    <text class="tag" transform="translate(0 {-text_size(room) - 8}) rotate({upright})">
+      {label}
+    </text>
+  </g>
+}
+
+// Puts the origin in the middle of a span, with x along the wall and y pointing into the room.
+fn wall_frame(room: Room, span: Span) -> Text {
+  Point { x, y } = room.point_on(span.wall, span.start + span.width / 2)
+  turn = match span.wall {
+    :front => 0
+    :right => 90
+    :back => 180
+    :left => 270
+  }
+
+  "translate({x} {y}) rotate({turn})"
+}
