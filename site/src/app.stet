@@ -1,12 +1,32 @@
 // The page's frame. The room is described on the left, drawn in the middle and judged on the right.
 import icons { Icon }
+import widgets/shortcuts
 import widgets/toasts
 import ./planner
+import ./selection
 import ./views/floor_plan { FloorPlan, Legend }
 import ./views/reserve_card { ReserveCard }
 
+type Shortcut = undo | redo | let_go
+
+const commands = [
+  shortcuts.Command { id: Shortcut.undo, label: "Undo", keys: "mod+z" },
+  shortcuts.Command { id: Shortcut.redo, label: "Redo", keys: "mod+shift+z" },
+  shortcuts.Command { id: Shortcut.let_go, label: "Let go", keys: "escape" },
+]
+
+fn run(shortcut: Shortcut) {
+  match shortcut {
+    :undo => planner.undo()
+    :redo => planner.redo()
+    :let_go => if planner.is_dragging { planner.cancel_drag() } else { selection.select(none) }
+  }
+}
+
 view Page() {
-  <div class="app">
+  var listener = shortcuts.Listener()
+
+  <div class="app" on.keydown={if @listener.press(event, commands) is some(id) { run(id) }}>
     <header class="top">
       <hgroup>
         <h1><Icon name={icons.hand}/>"Where the Interpreter Stands"</h1>

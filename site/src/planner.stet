@@ -2,23 +2,28 @@
 import storage
 import extra/undo
 import widgets/toasts
-import ./rules/editing
+import ./rules/editing { Piece }
 import ./rules/examples { Example }
 import ./rules/plan { Plan }
 import ./rules/room { Room, most_chairs }
 
+// A drag is only a draft until the piece is dropped, so one that's interrupted changes nothing.
+data Drag { piece: Piece, draft: Room }
+
+var drag: Drag? = none
 var history = undo.History<Room>.new(max_steps: 200)
 
-// Undoing after another tab's change would erase that tab's work.
-live saved = storage.slot("room", Example.town_hall.room(), on.outside_change: @history.clear())
+live saved = storage.slot("room", Example.town_hall.room(), on.outside_change: forget_own_work())
 
-pub live room = @saved.value
+pub live room = @drag?.draft else @saved.value
+pub live is_dragging = @drag is not none
 pub live plan = Plan(@room)
 pub live can_undo = @history.can_undo()
 pub live can_redo = @history.can_redo()
 
 // Makes a change as one step that can be undone.
 pub fn change(make_change: fn(edit Room)) {
+  cancel_drag()
   var changed = copy @saved.value
   make_change(edit changed)
   editing.fit(edit changed)
@@ -31,11 +36,32 @@ pub fn change(make_change: fn(edit Room)) {
 }
 
 pub fn undo() {
+  cancel_drag()
   var earlier = copy @saved.value
   if @history.undo(edit earlier) { @saved.set(earlier) }
 }
 
 pub fn redo() {
+  cancel_drag()
   var later = copy @saved.value
   if @history.redo(edit later) { @saved.set(later) }
+}
+
+pub fn start_drag(piece: Piece) { @drag = Drag { piece, draft: @saved.value } }
+
+pub fn drag_to(x: Int, y: Int) {
+  if edit @drag is some(held) { editing.move_to(edit held.draft, held.piece, x, y) }
+}
+
+pub fn drop_piece() {
+  dropped = @drag.take() else return
+  change(it => it = dropped.draft)
+}
+
+pub fn cancel_drag() { @drag = none }
+
+// After another tab has changed the room, an undo or a drop here would erase its work.
+fn forget_own_work() {
+  cancel_drag()
+  @history.clear()
 }

@@ -1,1 +1,2 @@
 svg { display: block; width: 100%; height: 100%; user-select: none; -webkit-user-select: none; }
+.seat { cursor: pointer; }

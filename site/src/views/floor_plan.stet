@@ -2,28 +2,67 @@
 import extra/zoomable { Zoomable }
 import ../planner
 import ../rules/plan { Status }
+import ../rules/room { Room }
+import ../rules/seating { Seat }
+import ../selection
+import ./handles { Handle }
 import ./shapes
 
 pub view FloorPlan() {
   room = planner.room
 
-  <Zoomable label="Floor plan" fills={true} class="frame">
-    <svg id="plan" viewBox={shapes.view_box(room)} font-size={shapes.text_size(room)}>
+  <Zoomable label="Floor plan" fills={true}>
+    <svg
+      id="plan"
+      viewBox={shapes.view_box(room)}
+      font-size={shapes.text_size(room)}
+      on.pointermove={handles.follow(event)}
+      on.pointerup={handles.release(event)}
+      on.pointercancel={planner.cancel_drag()}
+    >
       <shapes.Floor room={room}/>
-      for index, window in room.windows key index {
-        <shapes.WindowShape room={room} window={window} number={index + 1}/>
+      for index, block in room.blocks key index {
+        <Handle piece={:block(index)}><shapes.BlockOutline block={block}/></Handle>
       }
-      if room.screen is some(screen) { <shapes.ScreenShape room={room} screen={screen}/> }
-      for index, seat in planner.plan.seats {
-        <shapes.Chair seat={seat} status={planner.plan.status_of(index)}/>
-      }
-      for index, pillar in room.pillars key index {
-        <shapes.PillarShape pillar={pillar} number={index + 1}/>
-      }
-      <shapes.Lectern room={room}/>
-      <shapes.Interpreter room={room}/>
+      <Chairs/>
+      <Fixtures room={room}/>
+      <Handle piece={:interpreter}><shapes.Interpreter room={room}/></Handle>
     </svg>
   </Zoomable>
+}
+
+view Fixtures(room: Room) {
+  for index, window in room.windows key index {
+    <Handle piece={:window(index)}>
+      <shapes.WindowShape room={room} window={window} number={index + 1}/>
+    </Handle>
+  }
+  if room.screen is some(screen) {
+    <Handle piece={:screen}><shapes.ScreenShape room={room} screen={screen}/></Handle>
+  }
+  for index, pillar in room.pillars key index {
+    <Handle piece={:pillar(index)}><shapes.PillarShape pillar={pillar} number={index + 1}/></Handle>
+  }
+  <Handle piece={:lectern}><shapes.Lectern room={room}/></Handle>
+}
+
+view Chairs() {
+  for index, seat in planner.plan.seats {
+    <g
+      class="seat"
+      data-seat={seat.name}
+      on.pointerdown={press_seat(seat, event)}
+      on.pointermove={}
+    >
+      <shapes.Chair seat={seat} status={planner.plan.status_of(index)}/>
+    </g>
+  }
+}
+
+// A finger on a chair is more likely to be scrolling than moving the whole block.
+fn press_seat(seat: Seat, event: PointerEvent) {
+  selection.inspect(seat.name)
+  if not event.touch { handles.grab(:block(seat.block), event) }
 }
 
 pub view Legend() {

@@ -35,3 +35,4 @@ text { text-anchor: middle; dominant-baseline: central; fill: var(--ink); }
 .window.bright .pane { fill: var(--sun); }
 .window .tag { fill: var(--muted-foreground); font-weight: 500; }
 .daylight { fill: var(--sun); opacity: 0.13; pointer-events: none; }
+.block { fill: transparent; stroke: var(--rejected-edge); stroke-width: 1.5; stroke-dasharray: 3 7; }

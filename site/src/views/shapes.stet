@@ -2,7 +2,7 @@
 import ../rules/bodies { lectern_radius, signing_radius }
 import ../rules/measures { Point }
 import ../rules/plan { Status }
-import ../rules/room { Pillar, Room, RoomWindow, Screen, Span }
+import ../rules/room { Block, Pillar, Room, RoomWindow, Screen, Span }
 import ../rules/seating { Seat }
 import ../rules/wording { metres }
 
@@ -42,6 +42,22 @@ pub view Chair(seat: Seat, status: Status) {
       {seat.name}
     </text>
   </g>
+}
+
+pub view BlockOutline(block: Block) {
+  padding = 36
+  half = (block.per_row - 1) * block.seat_pitch / 2 + padding
+  stagger = if block.is_staggered and block.rows > 1 { block.seat_pitch / 2 } else { 0 }
+
+  <rect
+    class="block"
+    transform="translate({block.at.x} {block.at.y}) rotate({block.angle})"
+    x={-half}
+    y={-padding}
+    width={2 * half + stagger}
+    height={(block.rows - 1) * block.row_pitch + 2 * padding}
+    rx="18"
+  />
 }
 
 pub view Interpreter(room: Room) {

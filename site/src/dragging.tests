@@ -1,0 +1,84 @@
+import json
+import test_tabs { BrowserTab, css, open_tab }
+import ./pages { enter, four_chairs, open_with, read_text, saved_room }
+import ./rules/room { Pillar, Room }
+import ./rules/samples { at }
+
+with test_tabs
+
+fn hold(tab: BrowserTab, from: (F64, F64), to: (F64, F64)) {
+  tab.point_at(css("#plan"), from.0, from.1)
+  tab.pointer_down()
+  tab.point_at(css("#plan"), to.0, to.1)
+}
+
+fn interpreter_drawn_at(tab: BrowserTab) -> Text? {
+  tab.attribute(css("#plan .interpreter"), "transform")
+}
+
+test "the seats follow a drag as it goes, and the whole drag is one step to undo" {
+  tab = open_with(four_chairs())
+  hold(tab, (510.0, 110.0), (460.0, 160.0))
+  tab.point_at(css("#plan"), 110.0, 110.0)
+  expect read_text(tab, "#tally") == "0 of 4 seats recommended"
+  tab.pointer_up()
+  expect saved_room(tab).interpreter == at(100, 100)
+  tab.press("ctrl+z")
+  expect saved_room(tab) == four_chairs() and tab.is_disabled("Undo")
+}
+
+test "a piece stays under the pointer when the plan is zoomed in" {
+  tab = open_with(Room { ..four_chairs(), pillars: [Pillar { at: at(400, 600) }] })
+  tab.click("Zoom in")
+  test_tabs.wait(1s)
+  hold(tab, (400.0, 600.0), (600.0, 620.0))
+  tab.pointer_up()
+  expect saved_room(tab).pillars[0].at == at(600, 620)
+}
+
+test "Escape abandons a drag, however the pointer goes on" {
+  tab = open_with(four_chairs())
+  hold(tab, (500.0, 100.0), (300.0, 200.0))
+  expect interpreter_drawn_at(tab) == "translate(300 200)"
+  tab.press("escape")
+  tab.point_at(css("#plan"), 200.0, 200.0)
+  tab.pointer_up()
+  expect interpreter_drawn_at(tab) == "translate(500 100)" and saved_room(tab) == four_chairs()
+}
+
+test "a finger drags a piece, and a touch that's interrupted leaves it where it was" {
+  tab = open_with(four_chairs())
+  tab.finger_down(css("#plan"), 500.0, 100.0)
+  tab.finger_move(css("#plan"), 300.0, 250.0)
+  expect interpreter_drawn_at(tab) == "translate(300 250)"
+  tab.cancel_touch()
+  expect interpreter_drawn_at(tab) == "translate(500 100)" and saved_room(tab) == four_chairs()
+}
+
+test "a drop doesn't erase what another tab did during the drag" {
+  tab = open_with(four_chairs())
+  hold(tab, (500.0, 100.0), (300.0, 200.0))
+  tab.store(:local, "room", json.encode(Room { ..four_chairs(), requested: 9 }))
+  tab.pointer_up()
+  expect saved_room(tab).requested == 9
+}
+
+test "dragging a chair moves its block, and a click moves nothing" {
+  tab = open_with(Room { ..four_chairs(), interpreter: at(502, 101) })
+  hold(tab, (502.0, 101.0), (503.0, 101.0))
+  tab.pointer_up()
+  expect tab.is_disabled("Undo")
+  hold(tab, (100.0, 500.0), (200.0, 700.0))
+  tab.pointer_up()
+  expect saved_room(tab).blocks[3].at == at(200, 700)
+}
+
+test "the keys move a piece, and remove any but the interpreter and the lectern" {
+  tab = open_with(Room { ..four_chairs(), pillars: [Pillar { at: at(400, 600) }] })
+  tab.press_in("Move Interpreter", "left")
+  tab.press("shift+down")
+  tab.press("delete")
+  expect saved_room(tab).interpreter == at(495, 150)
+  tab.press_in("Move Pillar 1", "delete")
+  expect saved_room(tab).pillars == []
+}

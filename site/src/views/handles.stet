@@ -1,0 +1,95 @@
+// Moves the pieces of the plan, by pointer or by keyboard.
+import ../planner
+import ../rules/editing { Piece }
+import ../rules/measures { Point }
+import ../rules/wording
+import ../selection
+import ./shapes
+
+const snap = 5
+const long_step = 50
+
+// A press that moves fewer pixels than this is a click.
+const click_slack = 4.0
+
+// `from` is where the piece was, and `x` and `y` are where the pointer was in the window.
+data Press { piece: Piece, pointer: Int, from: Point, x: F64, y: F64, has_moved: Bool = false }
+
+var press: Press? = none
+
+pub fn grab(piece: Piece, event: PointerEvent) {
+  // Otherwise the frame would take this as the start of a pan.
+  event.stop_propagation()
+  if event.button != 0 or (planner.is_dragging and @press?.pointer != event.id) { return }
+  planner.start_drag(piece)
+  from = editing.position(planner.room, piece)
+  @press = Press { piece, pointer: event.id, from, x: event.client_x, y: event.client_y }
+}
+
+// The event has to be the <svg>'s own, since its size gives the scale.
+pub fn follow(event: PointerEvent) {
+  held = @press else return
+  if held.pointer != event.id or not planner.is_dragging { return }
+  (across, down) = (event.client_x - held.x, event.client_y - held.y)
+  if not held.has_moved and across.hypot(down) < click_slack { return }
+
+  (width, height) = shapes.drawing_size(planner.room)
+  scale = max(F64(width) / event.width, F64(height) / event.height)
+  planner.drag_to(snapped(held.from.x, across * scale), snapped(held.from.y, down * scale))
+  selection.select(held.piece)
+  @press = Press { ..held, has_moved: true }
+}
+
+fn snapped(from: Int, moved: F64) -> Int {
+  ((F64(from) + moved) / F64(snap)).round().to_int_clamped(-10_000, 10_000) * snap
+}
+
+pub fn release(event: PointerEvent) {
+  if @press?.pointer != event.id { return }
+  @press = none
+  planner.drop_piece()
+}
+
+fn press_key(piece: Piece, event: KeyEvent) {
+  step = if event.shift { long_step } else { snap }
+  match event.key {
+    "ArrowLeft" => nudge(piece, -step, 0)
+    "ArrowRight" => nudge(piece, step, 0)
+    "ArrowUp" => nudge(piece, 0, -step)
+    "ArrowDown" => nudge(piece, 0, step)
+    "Delete" | "Backspace" => selection.remove(piece)
+    "Enter" | " " => selection.select(piece)
+    else => return
+  }
+
+  event.prevent_default()
+  event.stop_propagation()
+}
+
+fn nudge(piece: Piece, across: Int, down: Int) {
+  selection.select(piece)
+  planner.change(it => {
+    from = editing.position(it, piece)
+    editing.move_to(edit it, piece, from.x + across, from.y + down)
+  })
+}
+
+// Browsers ignore `touch-action` inside an <svg>, so a touch is kept from scrolling by its event.
+pub view Handle(piece: Piece, children: view()) {
+  <g
+    class="handle"
+    class.selected={selection.piece == piece}
+    role="button"
+    tabindex="0"
+    aria-label="Move {wording.piece_name(piece)}"
+    on.pointerdown={
+      selection.select(piece)
+      grab(piece, event)
+    }
+    on.pointermove={}
+    on.touchstart.prevent={}
+    on.keydown={press_key(piece, event)}
+  >
+    children()
+  </g>
+}
