@@ -6,6 +6,7 @@ import ./planner
 import ./selection
 import ./views/floor_plan { FloorPlan, Legend }
 import ./views/reserve_card { ReserveCard }
+import ./views/setup { Setup }
 
 type Shortcut = undo | redo | let_go
 
@@ -56,6 +57,7 @@ view Page() {
       </div>
     </header>
     <main class="workspace">
+      <Setup/>
       <section class="board" aria-label="Plan"><FloorPlan/><Legend/></section>
       <div class="findings"><ReserveCard/></div>
     </main>

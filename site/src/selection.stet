@@ -26,3 +26,9 @@ pub fn remove(unwanted: Piece) {
   planner.change(it => editing.remove(edit it, unwanted))
   @chosen_piece = none
 }
+
+pub fn add(addition: editing.Addition) {
+  var added: Piece? = none
+  planner.change(it => added = editing.add(edit it, addition))
+  @chosen_piece = added
+}

@@ -58,3 +58,10 @@ view Frame(label: Str, unit: Str, problem: Str, children: view()) {
     if not problem.is_empty() { <small class="danger" role="alert">{problem}</small> }
   </label>
 }
+
+pub view Switch(label: Str, is_on: Bool, on.change: Bool) {
+  <label class="whole">
+    <input type="checkbox" role="switch" checked={is_on} on.change={on.change(checked)}/>
+    {label}
+  </label>
+}

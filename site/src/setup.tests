@@ -1,0 +1,136 @@
+import test_tabs { BrowserTab, css }
+import ./pages { enter, four_chairs, open_with, read_text, saved_room }
+import ./rules/room { Block, Limits, People, Pillar, Room, RoomWindow, Screen, Span }
+import ./rules/samples { at, bare_room }
+
+with test_tabs
+
+fn fill(tab: BrowserTab, entries: [(Str, Str)]) {
+  for (label, text) in entries { enter(tab, label, text) }
+}
+
+test "a venue can be entered from its measurements" {
+  tab = open_with(bare_room())
+  fill(tab, [("Event", " Budget talk "), ("Room width", "12.5"), ("Room depth", "9")])
+  fill(tab, [("From left wall", "4.2"), ("From front wall", "1.15"), ("Their height", "180")])
+  tab.click("A riser is available")
+  enter(tab, "Riser height", "30")
+  tab.click("Lectern")
+  fill(tab, [("From left wall", "3"), ("Speaker’s height", "160"), ("Stage under it", "20")])
+  tab.click("Add screen")
+  fill(tab, [
+    ("From left wall", "5"), ("Width", "3"), ("Above the floor", "1.8"), ("Height", "1.7"),
+  ])
+  tab.click("Add window")
+  tab.type("Wall", "Right")
+  fill(tab, [("From front wall", "2"), ("Width", "1.2")])
+  tab.click("Bright, with no blind drawn")
+  tab.click("Add pillar")
+  fill(tab, [("From left wall", "10"), ("From front wall", "4"), ("Thickness", "45")])
+  tab.click("Add chairs")
+  fill(tab, [
+    ("Rows", "3"), ("Chairs in a row", "7"), ("Row to row", "100"), ("Chair to chair", "55"),
+  ])
+  enter(tab, "Turned right", "-10")
+  tab.click("Stagger the rows")
+  tab.click("Attendee")
+  fill(tab, [("Attendee’s eyes", "110"), ("Others’ heads", "135"), ("Distance", "8")])
+  fill(tab, [("Swing to speaker", "20"), ("Swing to screen", "35"), ("Head turn", "50")])
+
+  expect saved_room(tab) == Room {
+    name: "Budget talk",
+    width: 1250,
+    depth: 900,
+    lectern: at(300, 150),
+    stage_height: 20,
+    interpreter: at(420, 115),
+    has_riser: true,
+    riser_height: 30,
+    screen: Screen {
+      span: Span { wall: :front, start: 500, width: 300 },
+      bottom: 180,
+      height: 170,
+    },
+    windows: [RoomWindow { span: Span { wall: :right, start: 200, width: 120 }, is_bright: false }],
+    pillars: [Pillar { at: at(1000, 400), diameter: 45 }],
+    blocks: [
+      Block {
+        at: at(625, 450),
+        rows: 3,
+        per_row: 7,
+        seat_pitch: 55,
+        row_pitch: 100,
+        angle: -10,
+        is_staggered: true,
+      },
+    ],
+    people: People {
+      interpreter_height: 180,
+      speaker_height: 160,
+      eye_height: 110,
+      head_height: 135,
+    },
+    limits: Limits { speaker_swing: 20, screen_swing: 35, turn: 50, distance: 800 },
+  }
+}
+
+test "every field takes both ends of the range that it offers" {
+  set_time_limit(120s)
+  tab = open_with(Room { ..bare_room(), has_riser: true })
+  tab.click(
+    each("Room", "Lectern", "Add screen", "Add window", "Add pillar", "Add chairs", "Attendee")
+  )
+  for label in tab.texts(css(".setup label:has([type=number])")) {
+    field =
+      label.strip_suffix("cm") else label.strip_suffix("m") else label.strip_suffix("°") else label
+    for end in ["max", "min"] {
+      enter(tab, field.trim(), tab.attribute(field.trim(), end) else panic("{field} has no {end}"))
+      expect tab.count(css(".setup [role=alert]")) == 0
+    }
+  }
+}
+
+test "a length in the wrong unit is turned down" {
+  tab = open_with(four_chairs())
+  enter(tab, "Room width", "1200")
+  expect tab.is_visible("Enter 3.00 to 50.00.") and saved_room(tab) == four_chairs()
+}
+
+test "a smaller room keeps its pieces inside, and says which chairs no longer fit" {
+  tab = open_with(four_chairs())
+  expect tab.count(css("#left-out")) == 0
+  enter(tab, "Room depth", "4.5")
+  expect read_text(tab, "#left-out") == "3 chairs left off the plan, for lack of room."
+  expect read_text(tab, "#plan .chair") == "A3"
+}
+
+test "a half-typed entry goes to its own piece when another is opened" {
+  tab = open_with(four_chairs())
+  tab.type("From left wall", "3")
+  tab.click("Lectern")
+  expect saved_room(tab) == Room { ..four_chairs(), interpreter: at(300, 100) }
+  expect tab.value("From left wall") == "6.00"
+}
+
+test "undoing an addition closes its fields, and a removal can be undone" {
+  tab = open_with(four_chairs())
+  tab.click("Add pillar")
+  expect tab.is_visible("Thickness")
+  tab.click("Undo")
+  expect not tab.is_visible("Thickness")
+  tab.click("Chair block 3")
+  tab.click("Remove Chair block 3")
+  expect read_text(tab, "#tally") == "3 of 3 seats recommended"
+  tab.click("Undo")
+  expect saved_room(tab) == four_chairs()
+}
+
+test "more chairs than a plan can have are refused" {
+  tab = open_with(Room {
+    ..bare_room(),
+    blocks: [Block { at: at(500, 900), rows: 25, per_row: 40 }],
+  })
+
+  tab.click("Add chairs")
+  expect tab.is_visible("A plan can have up to 1,000 chairs.") and saved_room(tab).blocks.size == 1
+}

@@ -1,0 +1,182 @@
+// Where the venue's measurements and the attendee's needs are entered.
+import icons { Icon }
+import widgets/tabs
+import ../planner { change }
+import ../rules/editing { Addition, Piece }
+import ../rules/measures { longest_wall }
+import ../rules/room { Room }
+import ../rules/wording { piece_name }
+import ../selection
+import ./fields { LengthField, NumberField }
+import ./piece_fields { PieceFields }
+
+table Topic | label: Str {
+  room      | "Room"
+  attendee  | "Attendee"
+}
+
+pub view Setup() {
+  var topic = Topic.room
+
+  <section class="panel setup" aria-label="Measurements">
+    <tabs.Tabs
+      id="setup"
+      aria-label="Measurements"
+      items={Topic.all}
+      selected={@topic}
+      on.select={@topic = value}
+    >
+      view label(topic) { {topic.label} }
+    </tabs.Tabs>
+    <tabs.Panel id="setup" class="stack">
+      match @topic {
+        :room => <RoomSetup room={planner.room}/>
+        :attendee => <AttendeeSetup room={planner.room}/>
+      }
+    </tabs.Panel>
+  </section>
+}
+
+view RoomSetup(room: Room) {
+  <div class="fields">
+    <label class="whole">
+      "Event"
+      <input
+        value={room.name}
+        maxlength="120"
+        placeholder="Name and venue"
+        on.change={change(it => it.name = value.trim())}
+      />
+    </label>
+    <LengthField
+      label="Room width"
+      length={room.width}
+      least={300}
+      most={longest_wall}
+      on.change={change(it => it.width = value)}
+    />
+    <LengthField
+      label="Room depth"
+      length={room.depth}
+      least={300}
+      most={longest_wall}
+      on.change={change(it => it.depth = value)}
+    />
+  </div>
+  <div class="additions">
+    for addition in Addition.all {
+      if addition == :screen and room.screen is not none { continue }
+      <button class="small" aria-label="Add {addition.name}" on.click={selection.add(addition)}>
+        <Icon name={icons.plus}/>{addition.label}
+      </button>
+    }
+  </div>
+  <ul class="pieces" tabindex="-1">
+    for piece in editing.pieces(room) key piece_name(piece) {
+      <PieceRow room={room} piece={piece}/>
+    }
+  </ul>
+}
+
+view PieceRow(room: Room, piece: Piece) {
+  (name, is_open) = (piece_name(piece), selection.piece == piece)
+
+  <li class.open={is_open}>
+    <div class="title">
+      <button
+        class="plain"
+        aria-expanded={is_open}
+        on.click={selection.select(if is_open { none } else { piece })}
+      >
+        <Icon name={icon_of(piece)}/>
+        {name}
+      </button>
+      if is_open and piece.can_be_removed() {
+        <button
+          class="ghost icon small"
+          aria-label="Remove {name}"
+          title="Remove"
+          on.click={selection.remove(piece)}
+        >
+          <Icon name={icons.trash_2}/>
+        </button>
+      }
+    </div>
+    if is_open {
+      <div class="fields"><PieceFields room={room} piece={piece}/></div>
+    }
+  </li>
+}
+
+fn icon_of(piece: Piece) -> icons.Drawing {
+  match piece {
+    :interpreter => icons.hand
+    :lectern => icons.lectern
+    :screen => icons.presentation
+    :window(_) => icons.sun
+    :pillar(_) => icons.cylinder
+    :block(_) => icons.armchair
+  }
+}
+
+view AttendeeSetup(room: Room) {
+  (people, limits) = (room.people, room.limits)
+
+  <div class="fields">
+    <h3>"Seated, above the floor"</h3>
+    <NumberField
+      label="Attendee’s eyes"
+      unit="cm"
+      number={people.eye_height}
+      least={80}
+      most={160}
+      on.change={change(it => it.people.eye_height = value)}
+    />
+    <NumberField
+      label="Others’ heads"
+      unit="cm"
+      number={people.head_height}
+      least={80}
+      most={160}
+      on.change={change(it => it.people.head_height = value)}
+    />
+    <small>
+      "Every other seat is taken to hold someone this tall. For a child, lower the eyes."
+    </small>
+    <h3>"The most that one glance allows"</h3>
+    <NumberField
+      label="Swing to speaker"
+      unit="°"
+      number={limits.speaker_swing}
+      least={5}
+      most={90}
+      on.change={change(it => it.limits.speaker_swing = value)}
+    />
+    <NumberField
+      label="Swing to screen"
+      unit="°"
+      number={limits.screen_swing}
+      least={5}
+      most={90}
+      on.change={change(it => it.limits.screen_swing = value)}
+    />
+    <NumberField
+      label="Head turn"
+      unit="°"
+      number={limits.turn}
+      least={5}
+      most={90}
+      on.change={change(it => it.limits.turn = value)}
+    />
+    <LengthField
+      label="Distance"
+      length={limits.distance}
+      least={300}
+      most={longest_wall}
+      on.change={change(it => it.limits.distance = value)}
+    />
+    <small>
+      "Each is measured to or from the interpreter. These are starting points and not a standard, so ask the attendee what suits them."
+    </small>
+  </div>
+}
