@@ -6,6 +6,7 @@ import ./planner
 import ./selection
 import ./views/floor_plan { FloorPlan, Legend }
 import ./views/reserve_card { ReserveCard }
+import ./views/seat_card { SeatCard }
 import ./views/setup { Setup }
 
 type Shortcut = undo | redo | let_go
@@ -59,7 +60,7 @@ view Page() {
     <main class="workspace">
       <Setup/>
       <section class="board" aria-label="Plan"><FloorPlan/><Legend/></section>
-      <div class="findings"><ReserveCard/></div>
+      <div class="findings"><ReserveCard/><SeatCard/></div>
     </main>
     <toasts.ToastList/>
   </div>

@@ -25,5 +25,7 @@ pub fn enter(tab: BrowserTab, label: Str, text: Str) {
   tab.press("enter")
 }
 
-// Returns the text of the one element that a selector matches.
+pub fn click_seat(tab: BrowserTab, name: Str) { tab.click(css("#plan [data-seat={name}]")) }
+
+// Returns the text of each element that a selector matches, with bars between them.
 pub fn read_text(tab: BrowserTab, selector: Str) -> Text { tab.texts(css(selector)).join("|") }

@@ -32,3 +32,8 @@ pub fn add(addition: editing.Addition) {
   planner.change(it => added = editing.add(edit it, addition))
   @chosen_piece = added
 }
+
+pub fn step(offset: Int) {
+  (current, seats) = (@seat else return, planner.plan.seats)
+  inspect(seats[(current + offset).floor_mod(seats.size)].name)
+}

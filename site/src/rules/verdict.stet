@@ -91,3 +91,11 @@ pub fn strains(angles: Glance, limits: Limits) -> List<Reason> {
   if angles.distance > limits.distance { reasons.push(:too_far(angles.distance)) }
   reasons
 }
+
+// Returns everything that hides the interpreter, the speaker or the screen from this seat.
+pub fn Verdict.culprits(self) -> List<Blocker> {
+  @reasons.flat_map(reason => match reason {
+    :signing_blocked(by) | :speaker_hidden(by) | :screen_hidden(by) => by
+    else => []
+  })
+}

@@ -7,6 +7,7 @@ import ../rules/seating { Seat }
 import ../selection
 import ./handles { Handle }
 import ./shapes
+import ./sight_lines { SightLines }
 
 pub view FloorPlan() {
   room = planner.room
@@ -25,6 +26,7 @@ pub view FloorPlan() {
         <Handle piece={:block(index)}><shapes.BlockOutline block={block}/></Handle>
       }
       <Chairs/>
+      if selection.seat is some(index) { <SightLines plan={planner.plan} index={index}/> }
       <Fixtures room={room}/>
       <Handle piece={:interpreter}><shapes.Interpreter room={room}/></Handle>
     </svg>

@@ -1,10 +1,11 @@
-.request { display: grid; grid-template-columns: 6.75rem 1fr; gap: 0.75rem; align-items: stretch; }
+.request { display: grid; grid-template-columns: 7.5rem 1fr; gap: 0.75rem; align-items: stretch; }
 .outcome {
   display: grid; align-content: center; padding: 0.4rem 0.75rem; border-radius: var(--radius);
   background: var(--good-tint); color: var(--good);
 }
 .outcome.short { background: var(--warning-soft); color: var(--warning); }
-.outcome strong { display: flex; gap: 0.4rem; align-items: center; font-size: 1.05rem; line-height: 1.25; }
+.outcome strong { display: flex; gap: 0.4rem; align-items: center; font-size: 0.95rem; line-height: 1.25; }
 .outcome span { color: var(--foreground); font-size: 0.9em; }
 ul { display: flex; flex-wrap: wrap; gap: 0.3rem; margin: 0; padding: 0; list-style: none; }
 li { margin: 0; }
+li button { border-color: var(--good); background: var(--good); color: var(--floor); font-weight: 600; }

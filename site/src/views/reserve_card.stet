@@ -4,6 +4,7 @@ import ../planner
 import ../rules/room { most_chairs }
 import ../rules/verdict
 import ../rules/wording
+import ../selection
 import ./fields { NumberField }
 
 pub view ReserveCard() {
@@ -32,7 +33,13 @@ pub view ReserveCard() {
     </div>
     if not plan.reserved.is_empty() {
       <ul id="reserved" aria-label="Reserved seats">
-        for name in plan.reserved_names() { <li>{name}</li> }
+        for name in plan.reserved_names() {
+          <li>
+            <button class="small" aria-label="Show seat {name}" on.click={selection.inspect(name)}>
+              {name}
+            </button>
+          </li>
+        }
       </ul>
     }
     if not verdict.has_standing_room(plan.room, plan.seats) {

@@ -1,0 +1,64 @@
+import test_tabs { css }
+import ./pages { click_seat, four_chairs, open_with, read_text }
+import ./rules/room { Room, RoomWindow, Screen, Span }
+import ./rules/samples { bare_room }
+
+with test_tabs
+
+// From A1 at (650, 500, 118), the interpreter's face is at (500, 100, 156), the speaker's at
+// (600, 100, 163) and the screen's middle at (850, 0, 220). The angles are 13.43, 42.30 and 20.56.
+test "a seat shows its swings, its turn and its distance, and marks those over their limits" {
+  tab = open_with(Room {
+    ..four_chairs(),
+    screen: Screen { span: Span { wall: :front, start: 750, width: 200 } },
+  })
+
+  click_seat(tab, "A1")
+  expect read_text(tab, "#seat dt") == "To speaker|To screen|Head turn|Distance"
+  expect read_text(tab, "#seat dd") == "14°|43°|21°|4.28 m"
+  expect read_text(tab, "#seat .over dt") == "To screen"
+  expect tab.attribute(css("#plan .to-screen"), "x2") == "850"
+  expect tab.attribute(css("#plan .to-speaker"), "x2") == "600"
+}
+
+test "a rejected seat gives its reasons, and the plan rings the head that's in the way" {
+  tab = open_with(Room {
+    ..four_chairs(),
+    windows: [RoomWindow { span: Span { wall: :front, start: 480, width: 40 } }],
+  })
+
+  click_seat(tab, "A2")
+  expect read_text(tab, "#seat h2, #seat .verdict") == "Seat A2|Rejected"
+  expect tab.texts(css("#reasons li")) == [
+    "The signing space is blocked by the person in A3.",
+    "The interpreter is against the light of window 1.",
+  ]
+  expect tab.attribute(css("#plan .culprit"), "cy") == "400"
+  expect tab.attribute(css("#plan .cone.blocked"), "d") == "M500 500L540 100L460 100z"
+}
+
+test "the buttons go through every seat, and round again" {
+  tab = open_with(four_chairs())
+  expect read_text(tab, "#seat h2, #seat .verdict") == "Seat A1|Reserved"
+  tab.click("Previous seat")
+  expect read_text(tab, "#seat h2, #seat .verdict") == "Seat A4|Recommended"
+  tab.click("Show seat A3")
+  tab.click("Next seat")
+  expect read_text(tab, "#seat h2") == "Seat A4"
+}
+
+test "taking a chair away clears the view from behind it, until it's put back" {
+  tab = open_with(four_chairs())
+  click_seat(tab, "A3")
+  tab.click("Take this chair away")
+  expect read_text(tab, "#reserved li") == "A1|A2"
+  tab.click("Chair block 3")
+  tab.click("Put back 1 chair")
+  expect read_text(tab, "#reserved li") == "A1|A3"
+}
+
+test "a room with no chairs says what to do" {
+  tab = open_with(bare_room())
+  expect tab.has_text(css("#seat"), "Add some chairs")
+  expect read_text(tab, "#outcome") == "4 short: 0 of 4 seats reserved"
+}

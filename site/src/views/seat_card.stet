@@ -1,0 +1,85 @@
+// One seat: whether it's recommended, why not, and what it asks of the attendee.
+import icons { Icon }
+import widgets/toasts
+import ../planner
+import ../rules/glance { Glance }
+import ../rules/plan { Plan }
+import ../rules/room { Limits }
+import ../rules/seating { Seat }
+import ../rules/wording { metres }
+import ../selection
+
+pub view SeatCard() {
+  <section class="panel" id="seat" aria-label="The chosen seat" tabindex="-1">
+    if selection.seat is some(index) and index < planner.plan.seats.size {
+      <SeatDetails plan={planner.plan} index={index}/>
+    } else {
+      <p class="empty">"There are no seats yet. Add some chairs, and each one will be checked."</p>
+    }
+  </section>
+}
+
+view SeatDetails(plan: Plan, index: Size) {
+  (verdict, status) = (plan.verdicts[index], plan.status_of(index))
+
+  <header>
+    <h2>"Seat {verdict.seat.name}"</h2>
+    <span class="verdict {status.name}">{status.label}</span>
+    <button class="ghost icon small" aria-label="Previous seat" on.click={selection.step(-1)}>
+      <Icon name={icons.chevron_left}/>
+    </button>
+    <button class="ghost icon small" aria-label="Next seat" on.click={selection.step(1)}>
+      <Icon name={icons.chevron_right}/>
+    </button>
+  </header>
+  <ul id="reasons">
+    if verdict.is_recommended() {
+      <li class="clear">
+        <Icon name={icons.check}/>
+        "The interpreter is in clear view from waist to head, with every other seat taken."
+      </li>
+    }
+    for position, reason in verdict.reasons key position {
+      <li><Icon name={icons.x}/>{wording.explain(reason, plan)}</li>
+    }
+  </ul>
+  <Gauges angles={verdict.glance} limits={plan.room.limits}/>
+  <button class="link" on.click={take_away(verdict.seat)}>"Take this chair away"</button>
+}
+
+view Gauges(angles: Glance, limits: Limits) {
+  <dl>
+    <Gauge
+      label="To speaker"
+      text="{angles.to_speaker}°"
+      amount={angles.to_speaker}
+      limit={limits.speaker_swing}
+    />
+    if angles.to_screen is some(swing) {
+      <Gauge label="To screen" text="{swing}°" amount={swing} limit={limits.screen_swing}/>
+    }
+    <Gauge label="Head turn" text="{angles.turn}°" amount={angles.turn} limit={limits.turn}/>
+    <Gauge
+      label="Distance"
+      text={metres(angles.distance)}
+      amount={angles.distance}
+      limit={limits.distance}
+    />
+  </dl>
+}
+
+// The bar is full at the limit.
+view Gauge(label: Str, text: Str, amount: Int, limit: Int) {
+  <div class.over={amount > limit}>
+    <dt>{label}</dt>
+    <dd>
+      {text}<span class="bar"><span style.width="{min(100, amount * 100 / limit)}%"></span></span>
+    </dd>
+  </div>
+}
+
+// The seat that's shown next is a different one, so the page says what happened to this one.
+fn take_away(seat: Seat) {
+  planner.change(it => it.blocks[seat.block].removed.push(seat.slot))
+  toasts.show("Chair {seat.name} is off the plan. Undo brings it back.")
+}
