@@ -46,10 +46,10 @@ body { background: var(--desk); }
   gap: 0.75rem; height: max(36rem, 100dvh - var(--top-height)); padding: 0 1rem 1rem;
 }
 .board { grid-area: board; display: grid; grid-template-rows: minmax(0, 1fr) auto; gap: 0.5rem; min-height: 0; }
-.findings { grid-area: findings; display: grid; align-content: start; gap: 0.75rem; overflow-y: auto; }
+.findings { grid-area: findings; display: grid; grid-auto-rows: max-content; gap: 0.75rem; overflow-y: auto; }
 
 .panel {
-  display: grid; align-content: start; gap: 0.65rem; padding: 0.85rem;
+  display: grid; grid-auto-rows: max-content; gap: 0.65rem; padding: 0.85rem;
   border: 1px solid var(--border); border-radius: calc(var(--radius) * 1.5); background: var(--card);
 }
 .panel h2 { margin: 0; font-size: 1.15rem; }

@@ -62,3 +62,13 @@ test "a room with no chairs says what to do" {
   expect tab.has_text(css("#seat"), "Add some chairs")
   expect read_text(tab, "#outcome") == "4 short: 0 of 4 seats reserved"
 }
+
+test "the picture from a seat has the head that's in the way, in front of the interpreter" {
+  tab = open_with(four_chairs())
+  click_seat(tab, "A2")
+  head = tab.bounding_box(css("#view .culprit .head"))
+  expect head.overlaps(tab.bounding_box(css("#view .signing-space.blocked")))
+  expect tab.bounding_box(css("#view .speaker")).x > tab.bounding_box(css("#view .interpreter")).x
+  click_seat(tab, "A3")
+  expect tab.count(css("#view .sitter, #view .blocked")) == 0
+}

@@ -1,9 +1,12 @@
 // Everything that's worked out from a room. The page shows a Plan, so what's claimed here holds
 // whatever the coordinator does.
+import ./blockers { Blocker }
+import ./bodies
 import ./promises { has_clear_view }
 import ./reservation
 import ./room { Room }
 import ./seating { Seat }
+import ./sight { Column }
 import ./verdict { Verdict, judge }
 
 pub table Status | label: Str {
@@ -59,3 +62,14 @@ pub fn Plan.recommended_count(self) -> Int { @verdicts.count(verdict => verdict.
 pub fn Plan.reserved_names(self) -> List<Text> { @reserved.map(index => @seats[index].name) }
 
 pub fn Plan.find_seat(self, name: Str) -> Size? { @seats.find_where(seat => seat.name == name) }
+
+// Returns the widest part of something that can get in the way.
+pub fn Plan.outline_of(self, blocker: Blocker) -> Column {
+  match blocker {
+    :sitter(index) => bodies.seated(@room, @seats[index].at).body()
+    :pillar(index) => bodies.pillar_column(@room.pillars[index])
+    :lectern => bodies.lectern(@room)
+    :speaker => bodies.speaker(@room).body()
+    :interpreter => bodies.interpreter(@room).body()
+  }
+}

@@ -99,3 +99,7 @@ pub fn Verdict.culprits(self) -> List<Blocker> {
     else => []
   })
 }
+
+pub fn Verdict.is_signing_blocked(self) -> Bool {
+  @reasons.any(reason => reason is :signing_blocked(_))
+}

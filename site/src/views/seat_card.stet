@@ -8,6 +8,7 @@ import ../rules/room { Limits }
 import ../rules/seating { Seat }
 import ../rules/wording { metres }
 import ../selection
+import ./seat_view { SeatView }
 
 pub view SeatCard() {
   <section class="panel" id="seat" aria-label="The chosen seat" tabindex="-1">
@@ -32,6 +33,7 @@ view SeatDetails(plan: Plan, index: Size) {
       <Icon name={icons.chevron_right}/>
     </button>
   </header>
+  <SeatView plan={plan} index={index}/>
   <ul id="reasons">
     if verdict.is_recommended() {
       <li class="clear">

@@ -11,5 +11,5 @@ li { margin: 0; border-radius: var(--radius); }
 li:hover, li.open { background: var(--secondary); }
 li .fields { padding: 0.1rem 0.45rem 0.65rem; }
 .title { display: flex; align-items: center; }
-.title .plain { display: flex; flex: 1; align-items: center; gap: 0.5rem; padding: 0.4rem 0.45rem; }
+.title .plain { display: flex; flex: 1; justify-content: start; align-items: center; gap: 0.5rem; padding: 0.4rem 0.45rem; }
 .open .title .plain { font-weight: 600; }

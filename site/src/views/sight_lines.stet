@@ -1,24 +1,25 @@
 // Draws one seat's lines of sight on the floor plan, and rings whatever is in their way.
-import ../rules/blockers { Blocker }
 import ../rules/bodies { signing_radius }
 import ../rules/measures { Point }
 import ../rules/plan { Plan }
-import ../rules/sight { Column }
 
 pub view SightLines(plan: Plan, index: Size) {
   room = plan.room
   verdict = plan.verdicts.get(index) else return
   eye = verdict.seat.at
-  is_blocked = verdict.reasons.any(reason => reason is :signing_blocked(_))
 
   <g class="sight-lines">
-    <path class="cone" class.blocked={is_blocked} d={cone(eye, room.interpreter)}/>
+    <path
+      class="cone"
+      class.blocked={verdict.is_signing_blocked()}
+      d={cone(eye, room.interpreter)}
+    />
     <Line class="to-speaker" from={eye} to={bodies.speaker(room).at}/>
     if room.screen is some(screen) {
       <Line class="to-screen" from={eye} to={room.screen_point(screen, screen.span.width / 2)}/>
     }
     for position, blocker in verdict.culprits() key position {
-      column = outline_of(blocker, plan)
+      column = plan.outline_of(blocker)
       <circle class="culprit" cx={column.at.x} cy={column.at.y} r={column.radius + 7}/>
     }
     <circle class="viewer" cx={eye.x} cy={eye.y} r="36"/>
@@ -36,14 +37,4 @@ fn cone(eye: Point, target: Point) -> Text {
   })
 
   "M{eye.x} {eye.y}L{corners.join("L")}z"
-}
-
-fn outline_of(blocker: Blocker, plan: Plan) -> Column {
-  match blocker {
-    :sitter(index) => bodies.seated(plan.room, plan.seats[index].at).body()
-    :pillar(index) => bodies.pillar_column(plan.room.pillars[index])
-    :lectern => bodies.lectern(plan.room)
-    :speaker => bodies.speaker(plan.room).body()
-    :interpreter => bodies.interpreter(plan.room).body()
-  }
 }

@@ -1,0 +1,86 @@
+// What someone in a seat sees. Equal angles take equal widths across the picture, so a gap in it is
+// the swing that the eyes make.
+import ./blockers { Blocker }
+import ./bodies
+import ./glance { bearing }
+import ./measures { Point }
+import ./plan { Plan }
+import ./room { Room, Span }
+
+pub const picture_width = 360.0
+pub const picture_height = 200.0
+pub const horizon = 132.0
+
+// `aim` is how many degrees the picture's middle is to the right of the interpreter, and
+// `half_view` is how many it takes in to each side.
+pub type Camera { eye: Point, eye_height: Int, interpreter: Point, aim: F64, half_view: F64 }
+
+// Where something is drawn. `y` is for the floor under it, and `scale` is for each centimetre.
+pub data Placing { x: F64, y: F64, scale: F64 }
+
+pub data Figure { key what: Blocker, placing: Placing }
+
+// Frames the interpreter, the speaker and the screen. If they won't all fit, the interpreter does.
+pub fn Camera.new(room: Room, eye: Point) -> Camera {
+  var subjects: List<Point> = [room.interpreter, bodies.speaker(room).at]
+  if room.screen is some(screen) {
+    (start, end) = room.ends_of(screen.span)
+    subjects.extend([start, end])
+  }
+
+  bearings = subjects.map(place => bearing(eye, room.interpreter, place).clamp(-90.0, 90.0))
+  (left, right) = (bearings.min() else 0.0, bearings.max() else 0.0)
+
+  // From close by, it takes a wide view to fit a standing person's height.
+  to_fit_height = 9000.0 / max(eye.distance(room.interpreter), 1.0)
+  half_view = max((right - left) / 2.0 + 10.0, to_fit_height).clamp(20.0, 65.0)
+  aim = ((left + right) / 2.0).clamp(10.0 - half_view, half_view - 10.0)
+  Camera { eye, eye_height: room.people.eye_height, interpreter: room.interpreter, aim, half_view }
+}
+
+// Returns none for a place that's behind the viewer, or at their eye.
+pub fn Camera.place(self, at: Point) -> Placing? {
+  degrees = bearing(@eye, @interpreter, at) - @aim
+  if degrees.abs() > 90.0 or at == @eye { return none }
+  per_degree = picture_width / 2.0 / @half_view
+  scale = per_degree * (1.0 / @eye.distance(at)).to_degrees()
+  Placing {
+    x: picture_width / 2.0 + degrees * per_degree,
+    y: horizon + F64(@eye_height) * scale,
+    scale,
+  }
+}
+
+pub fn Placing.y_at(self, height: Int) -> F64 { @y - F64(height) * @scale }
+
+// Returns everyone and everything that's in the picture, from the farthest to the nearest.
+pub fn Camera.figures(self, plan: Plan) -> List<Figure> {
+  var all: List<Blocker> = [:interpreter, :speaker, :lectern]
+  for index in 0..plan.room.pillars.size { all.push(:pillar(index)) }
+  for index in 0..plan.seats.size { all.push(:sitter(index)) }
+
+  var shown = List<Figure>()
+  for what in all {
+    outline = plan.outline_of(what)
+    placing = @place(outline.at) else continue
+
+    // Twice the radius leaves room for the interpreter's arms.
+    reach = F64(2 * outline.radius) * placing.scale
+    if -reach < placing.x < picture_width + reach { shown.push(Figure { what, placing }) }
+  }
+
+  shown.sorted_by(figure => -plan.outline_of(figure.what).at.squared_distance(@eye))
+}
+
+// Returns the `points` of a polygon for a patch of wall, whose edges curve in this projection.
+pub fn Camera.patch(self, room: Room, span: Span, bottom: Int, top: Int) -> Text {
+  steps = span.width.ceil_div(20)
+  var upper = List<Text>(), lower = List<Text>()
+  for step in 0..=steps {
+    placing = @place(room.point_on(span.wall, span.start + span.width * step / steps)) else continue
+    upper.push("{placing.x.to_fixed(1)},{placing.y_at(top).to_fixed(1)}")
+    lower.push("{placing.x.to_fixed(1)},{placing.y_at(bottom).to_fixed(1)}")
+  }
+
+  (upper + lower.reversed()).join(" ")
+}
