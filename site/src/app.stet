@@ -5,9 +5,11 @@ import widgets/toasts
 import ./planner
 import ./selection
 import ./views/floor_plan { FloorPlan, Legend }
+import ./views/remedy_card { RemedyCard }
 import ./views/reserve_card { ReserveCard }
 import ./views/seat_card { SeatCard }
 import ./views/setup { Setup }
+import ./views/standing_spots { SpotList }
 
 type Shortcut = undo | redo | let_go
 
@@ -59,8 +61,8 @@ view Page() {
     </header>
     <main class="workspace">
       <Setup/>
-      <section class="board" aria-label="Plan"><FloorPlan/><Legend/></section>
-      <div class="findings"><ReserveCard/><SeatCard/></div>
+      <section class="board" aria-label="Plan"><SpotList/><FloorPlan/><Legend/></section>
+      <div class="findings"><ReserveCard/><SeatCard/><RemedyCard/></div>
     </main>
     <toasts.ToastList/>
   </div>

@@ -8,6 +8,7 @@ import ../selection
 import ./handles { Handle }
 import ./shapes
 import ./sight_lines { SightLines }
+import ./standing_spots { SpotMap, SpotPins }
 
 pub view FloorPlan() {
   room = planner.room
@@ -22,12 +23,14 @@ pub view FloorPlan() {
       on.pointercancel={planner.cancel_drag()}
     >
       <shapes.Floor room={room}/>
+      <SpotMap/>
       for index, block in room.blocks key index {
         <Handle piece={:block(index)}><shapes.BlockOutline block={block}/></Handle>
       }
       <Chairs/>
       if selection.seat is some(index) { <SightLines plan={planner.plan} index={index}/> }
       <Fixtures room={room}/>
+      <SpotPins/>
       <Handle piece={:interpreter}><shapes.Interpreter room={room}/></Handle>
     </svg>
   </Zoomable>
@@ -72,5 +75,6 @@ pub view Legend() {
     for status in Status.all {
       <li><span class="swatch {status.name}"></span>{status.label}</li>
     }
+    <li><span class="swatch dots"></span>"Bigger dots are better places to stand"</li>
   </ul>
 }

@@ -1,0 +1,34 @@
+import test_tabs { css }
+import ./pages { enter, open_with, read_text }
+import ./rules/room { Block, Room, RoomWindow, Span }
+import ./rules/samples { at, bare_room, room_with_chairs }
+
+with test_tabs
+
+test "blinds are offered when they'd add seats, and only during a shortfall" {
+  window = RoomWindow { span: Span { wall: :front, start: 400, width: 200 } }
+  tab = open_with(Room { ..room_with_chairs([(500, 500)]), windows: [window], requested: 0 })
+  expect tab.count(css("#remedies")) == 0
+  enter(tab, "Seats requested", "1")
+  expect read_text(tab, "#remedies p > *") == "Draw the blinds|1 seat in all"
+  tab.click("Draw the blinds")
+  expect read_text(tab, "#outcome") == "1 seat reserved"
+}
+
+// B1 is 2 m behind A1. It sees over that head with a 60 cm riser, or round it from 70 cm aside.
+test "a higher riser and staggered rows are offered, and give what they promise" {
+  block = Block { at: at(500, 300), rows: 2, per_row: 1, row_pitch: 200, seat_pitch: 140 }
+  tab = open_with(Room {
+    ..bare_room(),
+    lectern: at(425, 125),
+    blocks: [block],
+    has_riser: true,
+    requested: 2,
+    limits: room.Limits { speaker_swing: 40 },
+  })
+
+  expect read_text(tab, "#remedies p > *")
+    == "Stagger the rows|2 seats in all|Use a 60 cm riser|2 seats in all"
+  tab.click(each("Stagger the rows", "Use a 60 cm riser"))
+  expect read_text(tab, "#outcome") == "2 seats reserved"
+}

@@ -1,0 +1,46 @@
+// Things to ask the venue for, when there aren't enough seats.
+import ./plan { Plan }
+import ./room { Room }
+import ./seating
+import ./spots
+
+const riser_step = 20
+const highest_worth_asking = 80
+
+pub type Remedy = riser(height: room.RiserHeight) | blinds | staggering
+
+// `seats` is how many would be recommended afterward.
+pub data Offer { key remedy: Remedy, seats: Int }
+
+// Returns each single change that would add seats, with the interpreter where they are now.
+pub fn offers(plan: Plan) -> List<Offer> {
+  claim every offer in result { offer.seats > plan.recommended_count() }
+
+  var remedies: List<Remedy> = [:blinds, :staggering]
+  height = plan.room.riser_height + if plan.room.has_riser { riser_step } else { 0 }
+  if height <= highest_worth_asking { remedies.push(:riser(height)) }
+  now = plan.recommended_count()
+  remedies.map(remedy => try_remedy(plan.room, remedy)).filter(offer => offer.seats > now)
+}
+
+fn try_remedy(room: Room, remedy: Remedy) -> Offer {
+  var trial = copy room
+  remedy.apply(edit trial)
+  Offer { remedy, seats: spots.try_spot(trial, seating.set_out(trial).seats, trial.interpreter).seats }
+}
+
+pub fn Remedy.apply(self, edit room: Room) {
+  match self {
+    :riser(height) => (room.has_riser, room.riser_height) = (true, height)
+    :blinds => for edit window in room.windows { window.is_bright = false }
+    :staggering => for edit block in room.blocks { block.is_staggered = true }
+  }
+}
+
+pub fn Remedy.label(self) -> Text {
+  match self {
+    :riser(height) => "Use a {height} cm riser"
+    :blinds => "Draw the blinds"
+    :staggering => "Stagger the rows"
+  }
+}

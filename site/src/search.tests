@@ -1,0 +1,54 @@
+import test_tabs { css, wait }
+import ./pages { enter, open_with, read_text, saved_room }
+import ./rules/room { Room }
+import ./rules/samples { bare_room, room_with_chairs }
+
+with test_tabs
+
+// All three seats are clear once the interpreter is to the right of the speaker, and so is off the
+// line through A2 and A3. There's only room there for two spots that are a metre apart.
+fn three_chairs() -> Room {
+  Room { ..room_with_chairs([(650, 500), (500, 500), (500, 400)]), requested: 2 }
+}
+
+test "each suggested spot gives the seats that it says, at the place that it says" {
+  tab = open_with(Room { ..three_chairs(), requested: 5 })
+  wait(1s)
+  (number, seats) = each((1, 3), (2, 3), (3, 2))
+  expect read_text(tab, "#spot-{number} strong") == "{seats} seats, {5 - seats} short"
+  tab.click("Stand at spot {number}")
+  expect read_text(tab, "#tally") == "{seats} of 3 seats recommended"
+  (x, y) = (tab.value("From left wall"), tab.value("From front wall"))
+  expect read_text(tab, "#spot-{number} small") == "{x} m from left|{y} m from front"
+  expect read_text(tab, "#spots [aria-pressed=true] .pin") == "{number}"
+}
+
+test "suggestions for an earlier room are never shown" {
+  tab = open_with(three_chairs())
+  wait(1s)
+  expect tab.count(css("#spots button")) == 3 and tab.count(css(".spot-map circle")) > 0
+  tab.click("Chair block 1")
+  tab.click("Remove Chair block 1")
+  expect tab.count(css("#spots button, .spot-pin, .spot-map circle")) == 0
+  wait(1s)
+  expect read_text(tab, "#spot-1 strong") == "2 seats"
+}
+
+test "moving the interpreter keeps the suggestions, and a pin on the plan moves them" {
+  tab = open_with(three_chairs())
+  wait(1s)
+  enter(tab, "From left wall", "1")
+  expect tab.count(css("#spots button")) == 3
+  pin = css(".spot-pin", text: "2")
+  place = tab.attribute(pin, "transform")
+  tab.click(pin)
+  expect tab.attribute(css("#plan .interpreter"), "transform") == place
+  tab.click("Mark the floor")
+  expect tab.count(css(".spot-pin, .spot-map circle")) == 0
+}
+
+test "the page says so if there's nowhere good to stand" {
+  tab = open_with(bare_room())
+  wait(1s)
+  expect read_text(tab, "#spots") == "No spot within 5 m of the lectern gives a recommended seat."
+}

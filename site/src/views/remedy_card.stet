@@ -1,0 +1,18 @@
+// What else would help, when there's a shortfall.
+import ../planner
+import ../rules/remedies
+
+pub view RemedyCard() {
+  live offers = if planner.plan.shortfall > 0 { remedies.offers(planner.plan) } else { [] }
+
+  if @offers.is_empty() { return }
+  <section class="panel" id="remedies" aria-label="What else would help">
+    <h2>"What else would help"</h2>
+    for offer in @offers {
+      <p>
+        <button class="small" on.click={planner.change(it => offer.remedy.apply(edit it))}>{offer.remedy.label()}</button>
+        <span>"{offer.seats.with_noun("seat")} in all"</span>
+      </p>
+    }
+  </section>
+}

@@ -1,0 +1,22 @@
+header { display: flex; align-items: center; justify-content: space-between; }
+/* The height is fixed, or the plan below would shift under a drag as the search starts and ends. */
+#spots { display: grid; grid-template-columns: repeat(3, minmax(0, 1fr)); gap: 0.5rem; height: 4.2rem; }
+#spots p { grid-column: 1 / -1; align-self: center; color: var(--muted-foreground); }
+.spot {
+  display: flex; justify-content: start; align-items: center; gap: 0.55rem; padding: 0.4rem 0.55rem;
+  border: 1px solid var(--border); border-radius: var(--radius); text-align: start; white-space: nowrap; overflow: hidden;
+}
+.spot:hover { border-color: var(--signer); }
+.spot[aria-pressed="true"] { border-color: var(--signer); background: var(--signer-tint); }
+.spot strong, .spot small { display: block; line-height: 1.3; }
+.spot small { color: var(--muted-foreground); font-size: 0.75rem; font-weight: 400; }
+.pin {
+  display: grid; flex: none; place-items: center; width: 1.6rem; height: 1.6rem; border-radius: 50%;
+  background: var(--signer); color: var(--floor); font-weight: 700;
+}
+
+.spot-map { fill: var(--signer); pointer-events: none; }
+.spot-pin { cursor: pointer; }
+.spot-pin circle { fill: var(--signer); stroke: var(--floor); stroke-width: 3; }
+.spot-pin:hover circle { stroke: var(--signer); }
+.spot-pin text { fill: var(--floor); font-weight: 700; text-anchor: middle; dominant-baseline: central; }

@@ -1,0 +1,85 @@
+// The suggested standing spots, as a row of buttons and as marks on the plan.
+import ../planner
+import ../rules/spots { Spot, grid_step, search_radius }
+import ../rules/wording { metres }
+import ../search
+import ./shapes
+
+var shows_map = true
+
+pub view SpotList() {
+  <section class="panel" aria-label="Where to stand">
+    <header>
+      <h2>"Where to stand"</h2>
+      <label>
+        <input type="checkbox" role="switch" checked={edit @shows_map}/>"Mark the floor"
+      </label>
+    </header>
+    <div id="spots" aria-busy={search.tried is none}>
+      if search.tried is none {
+        <p>"Trying every spot within {search_radius / 100} m of the lectern…"</p>
+      } else if search.suggested.is_empty() {
+        <p>"No spot within {search_radius / 100} m of the lectern gives a recommended seat."</p>
+      }
+      for index, spot in search.suggested { <SpotButton spot={spot} number={index + 1}/> }
+    </div>
+  </section>
+}
+
+view SpotButton(spot: Spot, number: Int) {
+  lacking = planner.room.requested - spot.seats
+
+  <button
+    class="plain spot"
+    aria-label="Stand at spot {number}"
+    aria-describedby="spot-{number}"
+    aria-pressed={planner.room.interpreter == spot.at}
+    on.click={search.stand_at(spot.at)}
+  >
+    <span class="pin">{number}</span>
+    <span id="spot-{number}">
+      <strong>
+        {spot.seats.with_noun("seat")} if lacking > 0 {
+          <span class="warning">", {lacking} short"</span>
+        }
+      </strong>
+      <small>"{metres(spot.at.x)} from left"</small><small>"{metres(spot.at.y)} from front"</small>
+    </span>
+  </button>
+}
+
+// The more seats a place gives, the bigger and darker its dot.
+pub view SpotMap() {
+  most = search.suggested.first()?.seats else return
+
+  if not @shows_map { return }
+  <g class="spot-map">
+    for spot in search.tried else [] {
+      if spot.seats == 0 { continue }
+      share = F64(spot.seats) / F64(most)
+      <circle
+        cx={spot.at.x}
+        cy={spot.at.y}
+        r={(share * F64(grid_step) * 0.4 + 1.5).to_fixed(1)}
+        opacity={(0.12 + 0.5 * share).to_fixed(2)}
+      />
+    }
+  </g>
+}
+
+// These repeat the buttons above the plan, which are there for the keyboard.
+pub view SpotPins() {
+  if not @shows_map { return }
+  for index, spot in search.suggested {
+    if spot.at == planner.room.interpreter { continue }
+    <g
+      class="spot-pin" role="presentation"
+      transform="translate({spot.at.x} {spot.at.y})"
+      on.pointerdown={event.stop_propagation()}
+      on.click={search.stand_at(spot.at)}
+    >
+      <circle r={shapes.text_size(planner.room) * 4 / 5}/>
+      <text>{index + 1}</text>
+    </g>
+  }
+}
