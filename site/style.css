@@ -45,7 +45,6 @@ body { background: var(--desk); }
   display: grid; grid-template-columns: 18rem minmax(0, 1fr) 24rem; grid-template-areas: "setup board findings";
   gap: 0.75rem; height: max(36rem, 100dvh - var(--top-height)); padding: 0 1rem 1rem;
 }
-.board { grid-area: board; display: grid; grid-template-rows: auto minmax(0, 1fr) auto; gap: 0.5rem; min-height: 0; }
 .findings { grid-area: findings; display: grid; grid-auto-rows: max-content; gap: 0.75rem; overflow-y: auto; }
 
 .panel {
@@ -62,3 +61,8 @@ body { background: var(--desk); }
 .swatch.recommended { background: var(--good-tint); }
 .swatch.rejected { border: 1px solid var(--rejected-edge); background: var(--rejected); }
 .swatch.dots { border: 0; border-radius: 50%; background: var(--signer); opacity: 0.6; scale: 0.8; }
+
+.verdict { padding: 0.1rem 0.6rem; border-radius: 1rem; font-size: 0.9em; font-weight: 600; }
+.verdict.reserved { background: var(--good); color: var(--floor); }
+.verdict.recommended { background: var(--good-tint); color: var(--good); }
+.verdict.rejected { background: var(--destructive-soft); color: var(--destructive); }

@@ -4,12 +4,11 @@ import widgets/shortcuts
 import widgets/toasts
 import ./planner
 import ./selection
-import ./views/floor_plan { FloorPlan, Legend }
+import ./views/board { Board }
 import ./views/remedy_card { RemedyCard }
 import ./views/reserve_card { ReserveCard }
 import ./views/seat_card { SeatCard }
 import ./views/setup { Setup }
-import ./views/standing_spots { SpotList }
 
 type Shortcut = undo | redo | let_go
 
@@ -61,7 +60,7 @@ view Page() {
     </header>
     <main class="workspace">
       <Setup/>
-      <section class="board" aria-label="Plan"><SpotList/><FloorPlan/><Legend/></section>
+      <Board/>
       <div class="findings"><ReserveCard/><SeatCard/><RemedyCard/></div>
     </main>
     <toasts.ToastList/>

@@ -1,4 +1,4 @@
-import test_tabs { css }
+import test_tabs { css, role }
 import ./pages { click_seat, four_chairs, open_with, read_text }
 import ./rules/room { Room, RoomWindow, Screen, Span }
 import ./rules/samples { bare_room }
@@ -71,4 +71,20 @@ test "the picture from a seat has the head that's in the way, in front of the in
   expect tab.bounding_box(css("#view .speaker")).x > tab.bounding_box(css("#view .interpreter")).x
   click_seat(tab, "A3")
   expect tab.count(css("#view .sitter, #view .blocked")) == 0
+}
+
+test "the table has every seat, with the reserved first and the reasons for each that's rejected" {
+  tab = open_with(four_chairs())
+  tab.click("Every seat")
+  expect read_text(tab, "tbody .link") == "A1|A3|A4|A2"
+  expect read_text(tab, "tbody .verdict") == "Reserved|Reserved|Recommended|Rejected"
+  expect read_text(tab, "tbody tr:has(.rejected) > *")
+    == "A2|Rejected|14°|–|The signing space is blocked by the person in A3."
+  tab.click("Look from A4")
+  expect read_text(tab, "#seat h2") == "Seat A4"
+  tab.click("Columns")
+  tab.click(role(:checkbox, "Head turn"))
+  tab.click(role(:checkbox, "Distance"))
+  expect read_text(tab, "tbody tr:has(.recommended) > *")
+    .starts_with("A4|Recommended|7°|–|45°|5.66 m")
 }

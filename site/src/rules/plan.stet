@@ -1,5 +1,6 @@
 // Everything that's worked out from a room. The page shows a Plan, so what's claimed here holds
 // whatever the coordinator does.
+import fields
 import ./blockers { Blocker }
 import ./bodies
 import ./promises { has_clear_view }
@@ -14,6 +15,8 @@ pub table Status | label: Str {
   recommended    | "Recommended"
   rejected       | "Rejected"
 }
+
+pub Status is fields.Fields
 
 // `reserved` has indexes into `seats`, and so into `verdicts`.
 pub type Plan {

@@ -1,9 +1,6 @@
 #seat { outline: none; }
 header { display: flex; align-items: center; gap: 0.15rem; }
-.verdict { margin-inline: 0.5rem auto; padding: 0.1rem 0.6rem; border-radius: 1rem; font-size: 0.9em; font-weight: 600; }
-.verdict.reserved { background: var(--good); color: var(--floor); }
-.verdict.recommended { background: var(--good-tint); color: var(--good); }
-.verdict.rejected { background: var(--destructive-soft); color: var(--destructive); }
+.verdict { margin-inline: 0.5rem auto; }
 ul { display: grid; gap: 0.3rem; margin: 0; padding: 0; list-style: none; }
 li { display: grid; grid-template-columns: auto 1fr; gap: 0.4rem; margin: 0; }
 li :global(svg) { margin-top: 0.2em; color: var(--bad); }
