@@ -30,7 +30,9 @@
   --stone: light-dark(#6d685f, #9b958a);
 }
 
-body { background: var(--desk); }
+@media screen { body { background: var(--desk); } }
+@media print { .app:has(#sheet) > :is(.top, .workspace) { display: none; } }
+@page { margin: 14mm; }
 
 .top {
   display: flex; align-items: center; justify-content: space-between; gap: 0.5rem 1rem;

@@ -5,6 +5,7 @@ import widgets/toasts
 import ./planner
 import ./selection
 import ./views/board { Board }
+import ./views/printout { Printout }
 import ./views/remedy_card { RemedyCard }
 import ./views/reserve_card { ReserveCard }
 import ./views/seat_card { SeatCard }
@@ -56,6 +57,7 @@ view Page() {
         >
           <Icon name={icons.redo_2}/>
         </button>
+        <button class="primary" on.click={printout.open()}><Icon name={icons.printer}/>"Print plan"</button>
       </div>
     </header>
     <main class="workspace">
@@ -63,6 +65,7 @@ view Page() {
       <Board/>
       <div class="findings"><ReserveCard/><SeatCard/><RemedyCard/></div>
     </main>
+    <Printout/>
     <toasts.ToastList/>
   </div>
 }

@@ -61,6 +61,7 @@ pub view BlockOutline(block: Block) {
 }
 
 pub view Interpreter(room: Room) {
+  (label_x, label_y) = label_offset(room)
   <g class="interpreter" transform="translate({room.interpreter.x} {room.interpreter.y})">
     <circle class="signing-space" class.on-riser={room.has_riser} r={signing_radius}/>
     <path class="arms" d="M-19 0Q-27 18-13 26M19 0Q27 18 13 26"/>
@@ -68,8 +69,19 @@ pub view Interpreter(room: Room) {
     <circle class="head" r="10"/>
     <circle class="hand" cx="-11" cy="27" r="5"/>
     <circle class="hand" cx="11" cy="27" r="5"/>
-    <text class="tag" y={signing_radius + text_size(room) * 3 / 4}>"Interpreter"</text>
+    <text class="tag" x={label_x} y={label_y}>"Interpreter"</text>
   </g>
+}
+
+// The label goes under the interpreter, or to one side if it would cover the speaker there.
+fn label_offset(room: Room) -> (Int, Int) {
+  (across, behind) = (room.interpreter.x - room.lectern.x, room.lectern.y - room.interpreter.y)
+  half_label = text_size(room) * 5 / 2
+  if across.abs() < half_label + lectern_radius and 0 < behind < 150 {
+    ((signing_radius + half_label) * if across < 0 { -1 } else { 1 }, 0)
+  } else {
+    (0, signing_radius + text_size(room) * 3 / 4)
+  }
 }
 
 pub view Lectern(room: Room) {

@@ -1,0 +1,55 @@
+// What the venue's staff have to set up, for the reserved seats to be as good as the plan says.
+import ./plan { Plan }
+import ./room { Block, Room }
+import ./wording { listed, metres, place }
+
+pub data Instruction { key subject: Text, detail: Text }
+
+pub fn for_venue(plan: Plan) -> List<Instruction> {
+  room = plan.room
+  footing = if room.has_riser { "on a {room.riser_height} cm riser" } else { "on the floor" }
+  stage = if room.stage_height > 0 { ", on a {room.stage_height} cm stage" } else { "" }
+  var all: List<Instruction> = [
+    Instruction { subject: "Interpreter", detail: "{place(room.interpreter)}, {footing}." },
+    Instruction { subject: "Lectern", detail: "{place(room.lectern)}{stage}." },
+  ]
+
+  if room.screen is some(screen) {
+    corner = if screen.span.wall.runs_across() { "left" } else { "front" }
+    detail = "On the {screen.span.wall.name} wall, starting {metres(screen.span.start)} from its {corner} end and {metres(screen.bottom)} above the floor."
+    all.push(Instruction { subject: "Screen", detail })
+  }
+
+  if blinds(room) is some(detail) { all.push(Instruction { subject: "Blinds", detail }) }
+  for index, block in room.blocks {
+    names = plan.seats.filter(seat => seat.block == index).map(seat => seat.name)
+    if names.is_empty() { continue }
+    subject = if names.size == 1 { "Chair {names[0]}" } else { "Chairs {names[0]}–{names[names.size - 1]}" }
+    all.push(Instruction { subject, detail: chairs(block, names.size) })
+  }
+
+  all
+}
+
+fn blinds(room: Room) -> Text? {
+  var shaded = List<Text>()
+  for index, window in room.windows {
+    if not window.is_bright { shaded.push("window {index + 1}") }
+  }
+
+  if shaded.is_empty() { none } else { "Keep {listed(shaded)} shaded." }
+}
+
+fn chairs(block: Block, count: Int) -> Text {
+  var layout: List<Text> = ["{count.with_noun("chair")} as drawn"]
+  if block.per_row > 1 { layout.push("{block.seat_pitch} cm from centre to centre") }
+  if block.rows > 1 {
+    layout.push("in {if block.is_staggered { "staggered " } else { "" }}rows {block.row_pitch} cm apart")
+  }
+
+  if block.angle != 0 {
+    layout.push("turned {block.angle.abs()}° to the {if block.angle > 0 { "right" } else { "left" }}")
+  }
+
+  "{layout.join(", ")}. The middle of row A is {place(block.at)}."
+}

@@ -1,0 +1,29 @@
+.paper { margin: 0; background: #fff; color: #1d1b18; --floor: #fff; }
+.kicker { margin: 0; color: var(--good); font-weight: 700; letter-spacing: 0.06em; text-transform: uppercase; }
+h2 { margin: 0.1rem 0 0.6rem; font-size: 1.6rem; overflow-wrap: anywhere; }
+.summary { padding: 0.5rem 0.8rem; border: 2px solid var(--good); border-radius: var(--radius); }
+.summary.short { border-color: var(--bad); }
+.summary.short strong { color: var(--bad); }
+.summary p { margin: 0; }
+.names { font-size: 1.3rem; font-weight: 700; }
+svg { display: block; width: 100%; max-height: 128mm; margin-top: 0.5rem; }
+.key { margin: 0 0 0.7rem; color: #555; font-size: 0.85rem; text-align: center; }
+dl { display: grid; grid-template-columns: max-content 1fr; gap: 0.2rem 1rem; margin: 0; }
+dt { color: inherit; font-size: inherit; font-weight: 700; }
+dd { margin: 0; }
+.assumptions { margin: 0.7rem 0 0; color: #555; font-size: 0.85rem; }
+
+#signs { display: grid; grid-template-columns: 1fr 1fr; list-style: none; break-before: page; }
+#signs li { display: grid; place-content: center; height: 58mm; margin: 0; border: 1px dashed #999; text-align: center; break-inside: avoid; }
+#signs strong { font: 700 clamp(1.4rem, 6vw, 2.8rem) / 1.1 var(--font-heading); }
+#signs b { margin-top: 0.8rem; color: var(--good); font-size: 1.4rem; }
+
+@media screen {
+  .preview { width: min(52rem, 100vw - 1rem); max-width: none; background: var(--desk); }
+  .paper { margin-top: 0.8rem; padding: clamp(0.8rem, 4vw, 2.2rem); box-shadow: 0 1px 5px #0003; }
+}
+
+@media print {
+  .controls { display: none; }
+  #signs { padding: 0; }
+}

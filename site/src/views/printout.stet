@@ -1,0 +1,89 @@
+// The plan on paper, for whoever sets out the room. An open dialog is printed in place of the page.
+import icons { Icon }
+import widgets/dialog
+import ../planner
+import ../rules/instructions
+import ../rules/plan { Plan }
+import ../rules/room { Room }
+import ../rules/wording { listed, metres }
+import ./shapes
+
+var is_open = false
+var has_signs = true
+
+pub fn open() { @is_open = true }
+
+// Printing from the browser's own menu gives the same sheets.
+task follow_printing {
+  loop {
+    await Window.wait_for(["beforeprint"])
+    was_open = copy @is_open
+    @is_open = true
+    await Window.wait_for(["afterprint"])
+    @is_open = was_open
+  }
+}
+
+pub view Printout() {
+  if not @is_open { return }
+  plan = planner.plan
+  <dialog.Dialog class="preview" aria-label="The plan to print" on.close={@is_open = false}>
+    <div class="controls row">
+      <label><input type="checkbox" role="switch" checked={edit @has_signs}/>"Add a sign for each seat"</label>
+      <button class="end" on.click={@is_open = false}>"Close"</button>
+      <button class="primary" autofocus on.click={Window.print()}><Icon name={icons.printer}/>"Print"</button>
+    </div>
+    <Sheet plan={plan}/>
+    if @has_signs and not plan.reserved.is_empty() { <Signs plan={plan}/> }
+  </dialog.Dialog>
+}
+
+view Sheet(plan: Plan) {
+  room = plan.room
+  <article id="sheet" class="paper light">
+    <p class="kicker">"Seats to reserve for Deaf attendees"</p>
+    <h2>{if room.name.is_blank() { "Seating plan" } else { room.name }}</h2>
+    <div class="summary" class.short={plan.shortfall > 0}>
+      <strong>{wording.outcome(plan)}</strong>
+      if not plan.reserved.is_empty() { <p class="names">{listed(plan.reserved_names())}</p> }
+      if plan.shortfall > 0 { <p>"No other seat passes the checks. Please don’t make up the number with one."</p> }
+    </div>
+    <Drawing plan={plan}/>
+    <p class="key">"Dark seats are reserved."
+      if plan.recommended_count() > plan.reserved.size { " Those with a heavy outline are good too, if more are needed." }</p>
+    <dl>
+      for instruction in instructions.for_venue(plan) { <dt>{instruction.subject}</dt><dd>{instruction.detail}</dd> }
+    </dl>
+    <Assumptions room={room}/>
+  </article>
+}
+
+view Drawing(plan: Plan) {
+  room = plan.room
+  <svg viewBox={shapes.view_box(room)} font-size={shapes.text_size(room)} role="img" aria-label="The floor plan">
+    <shapes.Floor room={room}/>
+    for index, window in room.windows key index { <shapes.WindowShape room={room} window={window} number={index + 1}/> }
+    if room.screen is some(screen) { <shapes.ScreenShape room={room} screen={screen}/> }
+    for index, seat in plan.seats { <shapes.Chair seat={seat} status={plan.status_of(index)}/> }
+    for index, pillar in room.pillars key index { <shapes.PillarShape pillar={pillar} number={index + 1}/> }
+    <shapes.Lectern room={room}/>
+    <shapes.Interpreter room={room}/>
+  </svg>
+}
+
+view Assumptions(room: Room) {
+  (people, limits) = (room.people, room.limits)
+  <p class="assumptions">
+    "Checked for a full room with heads at {people.head_height} cm, the attendee’s eyes at {people.eye_height} cm and an interpreter {people.interpreter_height} cm tall. "
+    "The limits are {limits.speaker_swing}° to the speaker, {limits.screen_swing}° to the screen, a head turn of {limits.turn}° and {metres(limits.distance)}. "
+    "Sit in each reserved seat before the doors open, since a chair that’s a little out can change the view."
+  </p>
+}
+
+view Signs(plan: Plan) {
+  <ul id="signs" class="paper light">
+    for name in plan.reserved_names() {
+      <li><strong>"Reserved"</strong><span>"for a clear view of the interpreter"</span><b>"Seat {name}"</b></li>
+    }
+  </ul>
+}
