@@ -8,6 +8,7 @@ import ./views/board { Board }
 import ./views/printout { Printout }
 import ./views/remedy_card { RemedyCard }
 import ./views/reserve_card { ReserveCard }
+import ./views/room_files { RoomFiles }
 import ./views/seat_card { SeatCard }
 import ./views/setup { Setup }
 
@@ -39,6 +40,7 @@ view Page() {
         </p>
       </hgroup>
       <div class="row actions">
+        <RoomFiles/>
         <button
           class="ghost icon"
           aria-label="Undo"

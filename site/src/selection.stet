@@ -37,3 +37,5 @@ pub fn step(offset: Int) {
   (current, seats) = (@seat else return, planner.plan.seats)
   inspect(seats[(current + offset).floor_mod(seats.size)].name)
 }
+
+pub fn reset() { (@chosen_piece, @chosen_seat) = (:interpreter, none) }

@@ -3,10 +3,10 @@ import ./measures { Point }
 import ./room { Block, Pillar, Room, RoomWindow, Screen, Span, Wall }
 
 pub table Example | label: Str {
-  town_hall       | "Town hall with pillars"
-  seminar         | "Seminar room"
-  ballroom        | "Hotel ballroom"
-  empty           | "Empty room"
+  empty | "Empty room"
+  town_hall | "Example: town hall"
+  seminar | "Example: seminar room"
+  ballroom | "Example: hotel ballroom"
 }
 
 pub fn Example.room(self) -> Room {
@@ -24,8 +24,8 @@ fn town_hall() -> Room {
     name: "Residents’ meeting, Albion Hall",
     width: 1200,
     depth: 950,
-    lectern: at(450, 150),
-    interpreter: at(300, 175),
+    lectern: at(375, 125),
+    interpreter: at(270, 150),
     has_riser: true,
     screen: Screen { span: Span { wall: :front, start: 500, width: 280 }, bottom: 170 },
     windows: [

@@ -1,0 +1,56 @@
+import json
+import test_tabs { css, open_tab, wait }
+import ./pages { four_chairs, open_with, read_text, saved_room }
+import ./rules/examples { Example }
+import ./rules/room { Block, Room }
+import ./rules/samples { at }
+
+with test_tabs
+
+test "a saved file opens as the same room" {
+  room = Room { ..four_chairs(), name: "Budget talk" }
+  tab = open_with(room)
+  tab.click("Save")
+  file = tab.downloads()[0]
+  expect file.name == "Budget talk.json"
+  tab.click("New")
+  tab.click("Empty room")
+  expect read_text(tab, "#tally") == "0 of 0 seats recommended"
+  tab.add_file("room.json", "application/json", file.body)
+  tab.type(css("input[type=file]"), "room.json")
+  expect saved_room(tab) == room
+}
+
+test "a file that isn't a room changes nothing" {
+  crowd = Block { at: at(500, 500), rows: 26, per_row: 40 }
+  text = each(
+    "minutes",
+    "[]",
+    json.encode(four_chairs()).replace(`"width":1000`, `"width":7`),
+    json.encode(Room { ..four_chairs(), blocks: [crowd] }),
+  )
+  tab = open_with(four_chairs())
+  tab.add_file("room.json", "application/json", text.bytes)
+  tab.type(css("input[type=file]"), "room.json")
+  expect tab.is_visible("That file isn’t a room that this page saved.")
+  expect saved_room(tab) == four_chairs()
+}
+
+test "each example fits its room, has a spot that meets its request, and can be undone" {
+  tab = open_with(four_chairs())
+  tab.click("New")
+  tab.click(each(Example.town_hall, Example.seminar, Example.ballroom).label)
+  wait(1s)
+  tab.click("Stand at spot 1")
+  expect tab.count(css("#left-out, .outcome.short")) == 0
+  tab.click("Undo")
+  tab.click("Undo")
+  expect saved_room(tab) == four_chairs()
+}
+
+test "a damaged save gives the first example, and not a blank page" {
+  tab = open_tab("/")
+  tab.store(:local, "room", "nonsense")
+  tab.reload()
+  expect tab.value("Event") == Example.town_hall.room().name
+}

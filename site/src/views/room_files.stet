@@ -1,0 +1,46 @@
+// Starts from an example, or keeps a room in a file, to use again or to send to a colleague.
+import browser
+import icons { Icon }
+import json
+import uploads
+import widgets/menus
+import widgets/toasts
+import ../planner
+import ../rules/examples { Example }
+import ../rules/room { Room, most_chairs }
+import ../selection
+
+fn switch_to(room: Room) {
+  planner.change(it => it = copy room)
+  selection.reset()
+  if planner.can_undo { toasts.show("The room is open. Undo brings back the last one.") }
+}
+
+action open_file(file: File) {
+  restart if running
+
+  text = await Files.read_text(file)
+  if json.try_decode<Room>(text else "") is some(room) and room.chair_count() <= most_chairs {
+    switch_to(room)
+  } else {
+    toasts.show("That file isn’t a room that this page saved.", kind: :error)
+  }
+}
+
+fn save_file() {
+  name = if planner.room.name.is_blank() { "Room" } else { planner.room.name }
+  Files.download(File([json.encode(planner.room)], "{name}.json"))
+}
+
+pub view RoomFiles() {
+  <menus.Menu class="ghost" aria-label="New">
+    view label() { <Icon name={icons.file_plus}/><span class="wide-only">"New"</span> }
+    for example in Example.all {
+      <menus.MenuItem on.click={switch_to(example.room())}>{example.label}</menus.MenuItem>
+    }
+  </menus.Menu>
+  <uploads.FileButton class="ghost" aria-label="Open" accept=".json,application/json" multiple={false} on.files={for file in value { open_file(file) }}>
+    <Icon name={icons.folder_open}/><span class="wide-only">"Open"</span>
+  </uploads.FileButton>
+  <button class="ghost" aria-label="Save" on.click={save_file()}><Icon name={icons.download}/><span class="wide-only">"Save"</span></button>
+}
