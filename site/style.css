@@ -55,8 +55,9 @@
 }
 .panel h2 { margin: 0; font-size: 1.15rem; }
 .panel p { margin: 0; }
+.panel :is(p, li) { text-wrap: pretty; }
 
-.legend { display: flex; flex-wrap: wrap; justify-content: center; gap: 0.25rem 1rem; margin: 0; padding: 0; list-style: none; }
+.legend { display: flex; flex-wrap: wrap; justify-content: center; gap: 0.1rem 0.9rem; margin: 0; padding: 0; list-style: none; font-size: 0.9em; }
 .legend li { display: flex; align-items: center; gap: 0.4rem; margin: 0; }
 .swatch { width: 0.95rem; height: 0.95rem; border: 2px solid var(--good); border-radius: 0.25rem; print-color-adjust: exact; }
 .swatch.reserved { background: var(--good); }
@@ -68,3 +69,18 @@
 .verdict.reserved { background: var(--good); color: var(--floor); }
 .verdict.recommended { background: var(--good-tint); color: var(--good); }
 .verdict.rejected { background: var(--destructive-soft); color: var(--destructive); }
+
+/* On a tablet, the measurements go under the plan. */
+@media screen and (max-width: 75rem) {
+  .workspace {
+    grid-template: "board findings" max(36rem, 100dvh - var(--top-height) - 4rem) "setup findings" auto / minmax(0, 1fr) 22rem;
+    height: auto;
+  }
+  .top p { display: none; }
+}
+
+@media screen and (max-width: 50rem) {
+  .top { flex-wrap: wrap; padding-inline: 0.6rem; }
+  .actions { flex: 1; justify-content: space-between; }
+  .workspace { grid-template: "board" min(100vw + 13rem, 50rem) "findings" auto "setup" auto / minmax(0, 1fr); padding-inline: 0.6rem; }
+}

@@ -5,6 +5,7 @@ import widgets/toasts
 import ./planner
 import ./selection
 import ./views/board { Board }
+import ./views/help { Help }
 import ./views/printout { Printout }
 import ./views/remedy_card { RemedyCard }
 import ./views/reserve_card { ReserveCard }
@@ -59,7 +60,10 @@ view Page() {
         >
           <Icon name={icons.redo_2}/>
         </button>
-        <button class="primary" on.click={printout.open()}><Icon name={icons.printer}/>"Print plan"</button>
+        <Help/>
+        <button class="primary" on.click={printout.open()}>
+          <Icon name={icons.printer}/>"Print plan"
+        </button>
       </div>
     </header>
     <main class="workspace">

@@ -50,3 +50,26 @@ test "two tabs share the room, and neither undoes the other's work" {
   enter(other, "Seats requested", "1")
   expect read_text(tab, "#outcome") == "1 seat reserved" and tab.is_disabled("Undo")
 }
+
+test "the page fits a phone and a tablet" {
+  tab = open_tab("/")
+  tab.resize(each(360, 820), 800)
+  for button in ["Floor plan", "Every seat", "Help", "Close", "Print plan"] {
+    tab.click(button)
+    expect not tab.overflows_horizontally(css("html"))
+  }
+}
+
+test "nothing that's clicked or typed at random breaks the page" {
+  set_time_limit(3m)
+  open_with(four_chairs()).run_random_steps(80)
+}
+
+test "a field's problem moves nothing, so the click that left the field still lands" {
+  tab = open_with(four_chairs())
+  tab.type("Seats requested", "9000")
+  before = tab.bounding_box("Show seat A3")
+  tab.click("Show seat A3")
+  expect tab.is_visible("Enter 0 to 1000.") and read_text(tab, "#seat h2") == "Seat A3"
+  expect tab.bounding_box("Show seat A3") == before
+}

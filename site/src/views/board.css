@@ -1,6 +1,12 @@
-.board { grid-area: board; display: grid; grid-template: auto minmax(0, 1fr) / minmax(0, 1fr); gap: 0.5rem; min-height: 0; }
+.hint { position: absolute; inset: 0.4rem 0 auto auto; margin: 0; color: var(--muted-foreground); }
+.board { position: relative; grid-area: board; display: grid; grid-template: auto minmax(0, 1fr) / minmax(0, 1fr); gap: 0.5rem; min-height: 0; }
 .showing-plan, .showing-table { margin: 0; }
 .showing-plan { display: grid; grid-template: minmax(0, 1fr) auto auto / minmax(0, 1fr); gap: 0.5rem; padding: 0; }
 .showing-table {
-  overflow: auto; padding: 0.85rem; border: 1px solid var(--border); border-radius: calc(var(--radius) * 1.5); background: var(--card);
+  --background: var(--card); overflow: auto; padding: 0.85rem; border: 1px solid var(--border); border-radius: calc(var(--radius) * 1.5); background: var(--card);
 }
+
+/* The zoom buttons sit beside the key, where they cover none of the room. */
+.showing-plan :global(.zoomable) { overflow: visible; }
+.showing-plan :global(.zoomable-buttons) { inset: calc(100% + 0.4rem) 0 auto auto; }
+.showing-plan :global(.legend) { justify-content: start; align-content: center; min-height: 2.2rem; margin-inline-end: 7.5rem; }

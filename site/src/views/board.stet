@@ -16,6 +16,7 @@ pub view Board() {
     <tabs.Tabs id="board" aria-label="Show the seats as" items={Display.all} selected={@display} on.select={@display = value}>
       view label(display) { {display.label} }
     </tabs.Tabs>
+    if @display == :plan { <p class="hint wide-only">"Drag to move things. Click a seat to look from it."</p> }
     <tabs.Panel id="board" class="showing-{@display.name}">
       match @display {
         :plan => {

@@ -2,60 +2,49 @@
 import ../rules/wording { Metres }
 
 pub view NumberField(label: Str, unit: Str, number: Int, least: Int, most: Int, on.change: Int) {
-  var was_refused = false
+  live check = range_check(least, most)
 
-  fn enter(entry: Int) {
-    @was_refused = not least <= entry <= most
-    if not @was_refused { on.change(entry) }
-  }
-
-  <Frame
-    label={label}
-    unit={unit}
-    problem={if @was_refused { "Enter {least} to {most}." } else { "" }}
-  >
-    <input
-      type="number"
-      aria-label={label}
-      min={least}
-      max={most}
-      value={number}
-      on.change={enter(value)}
-    />
+  <Frame label={label} unit={unit} problem={if @check.was_refused { "Enter {least} to {most}." } else { none }}>
+    <input type="number" aria-label={label} min={least} max={most} value={number} on.change={if @check.accepts(value) { on.change(value) }}/>
   </Frame>
 }
 
 // It's given centimetres and gives them back, but shows metres.
 pub view LengthField(label: Str, length: Int, least: Int, most: Int, on.change: Int) {
-  var was_refused = false
-
-  fn enter(entry: Metres) {
-    @was_refused = not least <= entry.units <= most
-    if not @was_refused { on.change(entry.units) }
-  }
+  live check = range_check(least, most)
 
   (low, high) = (Metres.units(least), Metres.units(most))
-
-  <Frame label={label} unit="m" problem={if @was_refused { "Enter {low} to {high}." } else { "" }}>
-    <input
-      type="number"
-      aria-label={label}
-      step="0.01"
-      min="{low}"
-      max="{high}"
-      value={Metres.units(length)}
-      on.change={enter(value)}
-    />
+  <Frame label={label} unit="m" problem={if @check.was_refused { "Enter {low} to {high}." } else { none }}>
+    <input type="number" aria-label={label} step="0.01" min="{low}" max="{high}" value={Metres.units(length)} on.change={if @check.accepts(value.units) { on.change(value.units) }}/>
   </Frame>
 }
 
-view Frame(label: Str, unit: Str, problem: Str, children: view()) {
+helper range_check(least: Int, most: Int) {
+  pub var was_refused = false
+
+  // The field goes back to its last good value, so the message needn't stay.
+  action fade() {
+    restart if running
+
+    await sleep(6s)
+    @was_refused = false
+  }
+
+  pub fn accepts(entry: Int) -> Bool {
+    @was_refused = not least <= entry <= most
+    if @was_refused { fade() }
+    not @was_refused
+  }
+}
+
+view Frame(label: Str, unit: Str, problem: Text?, children: view()) {
   <label>
     {label}
     <span class="input">
-      children() if not unit.is_empty() { <span>{unit}</span> }
+      children()
+      if not unit.is_empty() { <span>{unit}</span> }
     </span>
-    if not problem.is_empty() { <small class="danger" role="alert">{problem}</small> }
+    if problem is some(message) { <small class="problem" role="alert">{message}</small> }
   </label>
 }
 

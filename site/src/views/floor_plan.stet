@@ -75,6 +75,6 @@ pub view Legend() {
     for status in Status.all {
       <li><span class="swatch {status.name}"></span>{status.label}</li>
     }
-    <li><span class="swatch dots"></span>"Bigger dots are better places to stand"</li>
+    <li><span class="swatch dots"></span>"Good places to stand"</li>
   </ul>
 }

@@ -1,6 +1,6 @@
-.request { display: grid; grid-template-columns: 7.5rem 1fr; gap: 0.75rem; align-items: stretch; }
+.request { display: grid; grid-template-columns: 7.5rem 1fr; gap: 0.75rem; align-items: center; }
 .outcome {
-  display: grid; align-content: center; padding: 0.4rem 0.75rem; border-radius: var(--radius);
+  display: grid; align-content: center; min-height: 4.6rem; padding: 0.4rem 0.75rem; border-radius: var(--radius);
   background: var(--good-tint); color: var(--good);
 }
 .outcome.short { background: var(--warning-soft); color: var(--warning); }

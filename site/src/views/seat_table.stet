@@ -50,7 +50,7 @@ pub view SeatTable() {
   live rows = List.filled_by(planner.plan.seats.size, index => row_for(planner.plan, index))
   live table = data_table.table(@rows, row => row.seat, columns, default_sort: "status")
 
-  <DataTable table={@table} label="Every seat" empty="There are no seats yet.">
+  <DataTable table={@table} label="Every seat" empty="There are no seats yet." class="seats">
     view cell(row, field) {
       match field {
         "seat" => <button

@@ -15,6 +15,7 @@ svg { display: block; width: 100%; border-radius: var(--radius); }
 .speaker { --clothes: #b3621d; --face: #c68e63; }
 .interpreter { --clothes: #4d2a99; --face: #edc3a0; }
 .culprit, .culprit .sitter { --clothes: #d4685c; --face: #b5352a; --solid: #c9584c; }
+.culprit { opacity: 0.82; }
 .culprit :is(.speaker, .interpreter) .torso { stroke: #c2372b; stroke-width: 4; }
 .torso { fill: var(--clothes); stroke: #0002; stroke-width: 0.5; }
 .head, .neck, .hand { fill: var(--face); }
@@ -26,4 +27,4 @@ svg { display: block; width: 100%; border-radius: var(--radius); }
 .platform { fill: #57514a; }
 
 .signing-space { fill: none; stroke: #0d8a73; stroke-width: 1.5; vector-effect: non-scaling-stroke; }
-.signing-space.blocked { stroke: #c2372b; stroke-dasharray: 4 3; }
+.signing-space.blocked { stroke: #fff; stroke-dasharray: 4 3; filter: drop-shadow(0 0 1px #600); }

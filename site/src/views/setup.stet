@@ -79,9 +79,18 @@ view RoomSetup(room: Room) {
 }
 
 view PieceRow(room: Room, piece: Piece) {
+  // A piece that's picked on the plan may be far down the list. On a narrow screen, scrolling to it
+  // would take the plan out of sight.
+  task reveal_fields {
+    run while selection.piece == piece
+
+    await next_draw()
+    if Window.matches_media("(width > 75rem)") { Window.scroll_into_view("open-piece") }
+  }
+
   (name, is_open) = (piece_name(piece), selection.piece == piece)
 
-  <li class.open={is_open}>
+  <li class.open={is_open} id={if is_open { "open-piece" } else { none }}>
     <div class="title">
       <button
         class="plain"

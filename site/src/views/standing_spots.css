@@ -20,3 +20,9 @@ header { display: flex; align-items: center; justify-content: space-between; }
 .spot-pin circle { fill: var(--signer); stroke: var(--floor); stroke-width: 3; }
 .spot-pin:hover circle { stroke: var(--signer); }
 .spot-pin text { fill: var(--floor); font-weight: 700; text-anchor: middle; dominant-baseline: central; }
+
+@media (max-width: 30rem) {
+  .pin { position: absolute; inset: 0.25rem 0.25rem auto auto; width: 1.05rem; height: 1.05rem; font-size: 0.7rem; }
+  .spot { position: relative; padding-inline: 0.4rem 0; }
+  .spot .warning { display: none; }
+}

@@ -1,0 +1,1 @@
+.seats :global(.wrap) { width: 100%; }
