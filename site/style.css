@@ -63,7 +63,6 @@
 .swatch.reserved { background: var(--good); }
 .swatch.recommended { background: var(--good-tint); }
 .swatch.rejected { border: 1px solid var(--rejected-edge); background: var(--rejected); }
-.swatch.dots { border: 0; border-radius: 50%; background: var(--signer); opacity: 0.6; scale: 0.8; }
 
 .verdict { padding: 0.1rem 0.6rem; border-radius: 1rem; font-size: 0.9em; font-weight: 600; }
 .verdict.reserved { background: var(--good); color: var(--floor); }

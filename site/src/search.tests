@@ -43,7 +43,7 @@ test "moving the interpreter keeps the suggestions, and a pin on the plan moves 
   place = tab.attribute(pin, "transform")
   tab.click(pin)
   expect tab.attribute(css("#plan .interpreter"), "transform") == place
-  tab.click("Mark the floor")
+  tab.click("Dot the good places")
   expect tab.count(css(".spot-pin, .spot-map circle")) == 0
 }
 

@@ -1,6 +1,6 @@
 import test_tabs { css, role }
 import ./pages { click_seat, four_chairs, open_with, read_text }
-import ./rules/room { Room, RoomWindow, Screen, Span }
+import ./rules/room { Limits, Room, RoomWindow, Screen, Span }
 import ./rules/samples { bare_room }
 
 with test_tabs
@@ -87,4 +87,13 @@ test "the table has every seat, with the reserved first and the reasons for each
   tab.click(role(:checkbox, "Distance"))
   expect read_text(tab, "tbody tr:has(.recommended) > *")
     .starts_with("A4|Recommended|7°|–|45°|5.66 m")
+}
+
+test "a rejected chair is marked with each kind of reason that it has" {
+  // From A4 this is 9.25 degrees from the interpreter, and glare only reaches 9.05.
+  window = RoomWindow { span: Span { wall: :front, start: 420, width: 40 } }
+  tab = open_with(Room { ..four_chairs(), windows: [window], limits: Limits { turn: 30 } })
+  expect read_text(tab, "#plan .chair:has(.blocked)") == "A2"
+  expect read_text(tab, "#plan .chair:has(.glare)") == "A1|A2|A3"
+  expect read_text(tab, "#plan .chair:has(.strain)") == "A4"
 }

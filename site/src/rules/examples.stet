@@ -3,10 +3,10 @@ import ./measures { Point }
 import ./room { Block, Pillar, Room, RoomWindow, Screen, Span, Wall }
 
 pub table Example | label: Str {
-  empty | "Empty room"
-  town_hall | "Example: town hall"
-  seminar | "Example: seminar room"
-  ballroom | "Example: hotel ballroom"
+  empty           | "Empty room"
+  town_hall       | "Example: town hall"
+  seminar         | "Example: seminar room"
+  ballroom        | "Example: hotel ballroom"
 }
 
 pub fn Example.room(self) -> Room {

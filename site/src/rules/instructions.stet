@@ -24,7 +24,12 @@ pub fn for_venue(plan: Plan) -> List<Instruction> {
   for index, block in room.blocks {
     names = plan.seats.filter(seat => seat.block == index).map(seat => seat.name)
     if names.is_empty() { continue }
-    subject = if names.size == 1 { "Chair {names[0]}" } else { "Chairs {names[0]}–{names[names.size - 1]}" }
+    subject = if names.size == 1 {
+      "Chair {names[0]}"
+    } else {
+      "Chairs {names[0]}–{names[names.size - 1]}"
+    }
+
     all.push(Instruction { subject, detail: chairs(block, names.size) })
   }
 
@@ -44,11 +49,15 @@ fn chairs(block: Block, count: Int) -> Text {
   var layout: List<Text> = ["{count.with_noun("chair")} as drawn"]
   if block.per_row > 1 { layout.push("{block.seat_pitch} cm from centre to centre") }
   if block.rows > 1 {
-    layout.push("in {if block.is_staggered { "staggered " } else { "" }}rows {block.row_pitch} cm apart")
+    layout.push(
+      "in {if block.is_staggered { "staggered " } else { "" }}rows {block.row_pitch} cm apart"
+    )
   }
 
   if block.angle != 0 {
-    layout.push("turned {block.angle.abs()}° to the {if block.angle > 0 { "right" } else { "left" }}")
+    layout.push(
+      "turned {block.angle.abs()}° to the {if block.angle > 0 { "right" } else { "left" }}"
+    )
   }
 
   "{layout.join(", ")}. The middle of row A is {place(block.at)}."

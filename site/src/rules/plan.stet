@@ -62,7 +62,10 @@ pub fn Plan.status_of(self, index: Size) -> Status {
 
 pub fn Plan.recommended_count(self) -> Int { @verdicts.count(verdict => verdict.is_recommended()) }
 
-pub fn Plan.reserved_names(self) -> List<Text> { @reserved.map(index => @seats[index].name) }
+// Returns the names row by row, as an usher would look for them.
+pub fn Plan.reserved_names(self) -> List<Text> {
+  @reserved.sorted_by(index => @seats[index].slot.row).map(index => @seats[index].name)
+}
 
 pub fn Plan.find_seat(self, name: Str) -> Size? { @seats.find_where(seat => seat.name == name) }
 

@@ -1,4 +1,5 @@
-import ./samples { room_with_chairs }
+import ./room { Block }
+import ./samples { at, bare_room, room_with_chairs }
 
 // A2 is behind A3. Of the others, A3 is straight ahead and nearest, and A4 has the farthest to
 // turn.
@@ -21,4 +22,11 @@ test "a rejected seat is never used to make up the numbers" {
 
 test "a room with no chairs is short of all that were requested" {
   expect Plan(Room { ..room_with_chairs([]), requested: 3 }).shortfall == 3
+}
+
+test "reserved seats are listed row by row, across the blocks" {
+  pair = Block { at: at(700, 500), rows: 2, per_row: 1 }
+  blocks = [pair, Block { ..pair, at: at(900, 500) }]
+  room = Room { ..bare_room(), lectern: at(400, 150), has_riser: true, riser_height: 20, blocks }
+  expect Plan(room).reserved_names() == ["A1", "A2", "B1", "B2"]
 }

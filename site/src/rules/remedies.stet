@@ -26,7 +26,10 @@ pub fn offers(plan: Plan) -> List<Offer> {
 fn try_remedy(room: Room, remedy: Remedy) -> Offer {
   var trial = copy room
   remedy.apply(edit trial)
-  Offer { remedy, seats: spots.try_spot(trial, seating.set_out(trial).seats, trial.interpreter).seats }
+  Offer {
+    remedy,
+    seats: spots.try_spot(trial, seating.set_out(trial).seats, trial.interpreter).seats,
+  }
 }
 
 pub fn Remedy.apply(self, edit room: Room) {

@@ -18,6 +18,21 @@ pub type Reason =
   | turn(Int)
   | too_far(Int)
 
+// The reasons in three broad kinds, which is as many as a chair on the plan has room to show.
+pub table Concern | label: Str {
+  blocked         | "Blocked"
+  glare           | "Glare"
+  strain          | "Angle or distance"
+}
+
+pub fn Reason.concern(self) -> Concern {
+  match self {
+    :no_standing_room | :signing_blocked(_) | :speaker_hidden(_) | :screen_hidden(_) => :blocked
+    :glare(_) => :glare
+    :speaker_swing(_) | :screen_swing(_) | :turn(_) | :too_far(_) => :strain
+  }
+}
+
 pub data Verdict { seat: Seat, glance: Glance, reasons: List<Reason> }
 
 // Nothing else can reject a seat, so one that's rejected always has a reason to give.
@@ -102,4 +117,8 @@ pub fn Verdict.culprits(self) -> List<Blocker> {
 
 pub fn Verdict.is_signing_blocked(self) -> Bool {
   @reasons.any(reason => reason is :signing_blocked(_))
+}
+
+pub fn Verdict.concerns(self) -> List<Concern> {
+  Concern.all.filter(concern => @reasons.any(reason => reason.concern() == concern))
 }

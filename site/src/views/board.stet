@@ -5,18 +5,26 @@ import ./seat_table { SeatTable }
 import ./standing_spots { SpotList }
 
 table Display | label: Str {
-  plan | "Floor plan"
-  table | "Every seat"
+  plan        | "Floor plan"
+  table       | "Every seat"
 }
 
 pub view Board() {
   var display = Display.plan
 
   <section class="board" aria-label="Seats">
-    <tabs.Tabs id="board" aria-label="Show the seats as" items={Display.all} selected={@display} on.select={@display = value}>
+    <tabs.Tabs
+      id="board"
+      aria-label="Show the seats as"
+      items={Display.all}
+      selected={@display}
+      on.select={@display = value}
+    >
       view label(display) { {display.label} }
     </tabs.Tabs>
-    if @display == :plan { <p class="hint wide-only">"Drag to move things. Click a seat to look from it."</p> }
+    if @display == :plan {
+      <p class="hint wide-only">"Drag to move things. Click a seat to look from it."</p>
+    }
     <tabs.Panel id="board" class="showing-{@display.name}">
       match @display {
         :plan => {

@@ -4,8 +4,19 @@ import ../rules/wording { Metres }
 pub view NumberField(label: Str, unit: Str, number: Int, least: Int, most: Int, on.change: Int) {
   live check = range_check(least, most)
 
-  <Frame label={label} unit={unit} problem={if @check.was_refused { "Enter {least} to {most}." } else { none }}>
-    <input type="number" aria-label={label} min={least} max={most} value={number} on.change={if @check.accepts(value) { on.change(value) }}/>
+  <Frame
+    label={label}
+    unit={unit}
+    problem={if @check.was_refused { "Enter {least} to {most}." } else { none }}
+  >
+    <input
+      type="number"
+      aria-label={label}
+      min={least}
+      max={most}
+      value={number}
+      on.change={if @check.accepts(value) { on.change(value) }}
+    />
   </Frame>
 }
 
@@ -14,8 +25,21 @@ pub view LengthField(label: Str, length: Int, least: Int, most: Int, on.change: 
   live check = range_check(least, most)
 
   (low, high) = (Metres.units(least), Metres.units(most))
-  <Frame label={label} unit="m" problem={if @check.was_refused { "Enter {low} to {high}." } else { none }}>
-    <input type="number" aria-label={label} step="0.01" min="{low}" max="{high}" value={Metres.units(length)} on.change={if @check.accepts(value.units) { on.change(value.units) }}/>
+
+  <Frame
+    label={label}
+    unit="m"
+    problem={if @check.was_refused { "Enter {low} to {high}." } else { none }}
+  >
+    <input
+      type="number"
+      aria-label={label}
+      step="0.01"
+      min="{low}"
+      max="{high}"
+      value={Metres.units(length)}
+      on.change={if @check.accepts(value.units) { on.change(value.units) }}
+    />
   </Frame>
 }
 

@@ -1,2 +1,3 @@
-svg { display: block; width: 100%; height: 100%; user-select: none; -webkit-user-select: none; }
+.key { width: 0.75rem; height: 0.75rem; }
+#plan { display: block; width: 100%; height: 100%; user-select: none; -webkit-user-select: none; }
 .seat { cursor: pointer; }

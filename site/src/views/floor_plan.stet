@@ -4,6 +4,7 @@ import ../planner
 import ../rules/plan { Status }
 import ../rules/room { Room }
 import ../rules/seating { Seat }
+import ../rules/verdict { Concern }
 import ../selection
 import ./handles { Handle }
 import ./shapes
@@ -59,7 +60,11 @@ view Chairs() {
       on.pointerdown={press_seat(seat, event)}
       on.pointermove={}
     >
-      <shapes.Chair seat={seat} status={planner.plan.status_of(index)}/>
+      <shapes.Chair
+        seat={seat}
+        status={planner.plan.status_of(index)}
+        concerns={planner.plan.verdicts[index].concerns()}
+      />
     </g>
   }
 }
@@ -75,6 +80,13 @@ pub view Legend() {
     for status in Status.all {
       <li><span class="swatch {status.name}"></span>{status.label}</li>
     }
-    <li><span class="swatch dots"></span>"Good places to stand"</li>
+    for concern in Concern.all {
+      <li>
+        <svg class="key" viewBox="-7 -7 14 14" aria-hidden="true">
+          <shapes.Mark concern={concern}/>
+        </svg>
+        {concern.label}
+      </li>
+    }
   </ul>
 }

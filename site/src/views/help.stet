@@ -8,22 +8,36 @@ import ../rules/spots { grid_step }
 pub view Help() {
   var is_open = false
 
-  <button class="ghost icon" aria-label="Help" title="Help" on.click={@is_open = true}><Icon name={icons.circle_question_mark}/></button>
+  <button class="ghost icon" aria-label="Help" title="Help" on.click={@is_open = true}>
+    <Icon name={icons.circle_question_mark}/>
+  </button>
   if @is_open {
     <dialog.Dialog class="stack" aria-label="Help" on.close={@is_open = false}>
       <h2>"Planning a room"</h2>
       <ol>
         <li>"Enter the venue’s measurements. Left and right are as the audience sees them."</li>
-        <li>"Drag things into place, or pick one and use the arrow keys. Shift takes bigger steps, and Escape abandons a drag."</li>
+        <li>
+          "Drag things into place, or pick one and use the arrow keys. Shift takes bigger steps, and Escape abandons a drag."
+        </li>
         <li>"Try a suggested spot, and click any seat to look from it."</li>
-        <li>"Print the plan for the venue. The room stays in this browser, and is sent nowhere."</li>
+        <li>
+          "Print the plan for the venue. The room stays in this browser, and is sent nowhere."
+        </li>
       </ol>
       <h2>"A seat is recommended when"</h2>
       <ul>
-        <li>"Nothing hides any of the signing space, which is {2 * signing_radius} cm across, from the waist to the top of the head."</li>
-        <li>"No bright window is behind that space, or within {glare_margin.to_fixed(0)}° of it."</li>
-        <li>"The speaker’s face shows, no head covers the middle of the screen, and nothing else reaches a quarter of the way up it."</li>
-        <li>"The swings, the head turn and the distance are within the limits on the Attendee tab."</li>
+        <li>
+          "Nothing hides any of the signing space, which is {2 * signing_radius} cm across, from the waist to the top of the head."
+        </li>
+        <li>
+          "No bright window is behind that space, or within {glare_margin.to_fixed(0)}° of it."
+        </li>
+        <li>
+          "The speaker’s face shows, no head covers the middle of the screen, and nothing else reaches a quarter of the way up it."
+        </li>
+        <li>
+          "The swings, the head turn and the distance are within the limits on the Attendee tab."
+        </li>
       </ul>
       <p class="muted">
         "The floor is taken to be level, and every other seat to hold someone who sits still, with a head {2 * head_radius} cm wide and shoulders of {2 * shoulder_radius} cm. "

@@ -26,12 +26,18 @@ task follow_printing {
 
 pub view Printout() {
   if not @is_open { return }
+
   plan = planner.plan
+
   <dialog.Dialog class="preview" aria-label="The plan to print" on.close={@is_open = false}>
     <div class="controls row">
-      <label><input type="checkbox" role="switch" checked={edit @has_signs}/>"Add a sign for each seat"</label>
+      <label>
+        <input type="checkbox" role="switch" checked={edit @has_signs}/>"Add a sign for each seat"
+      </label>
       <button class="end" on.click={@is_open = false}>"Close"</button>
-      <button class="primary" autofocus on.click={Window.print()}><Icon name={icons.printer}/>"Print"</button>
+      <button class="primary" autofocus on.click={Window.print()}>
+        <Icon name={icons.printer}/>"Print"
+      </button>
     </div>
     <Sheet plan={plan}/>
     if @has_signs and not plan.reserved.is_empty() { <Signs plan={plan}/> }
@@ -40,19 +46,30 @@ pub view Printout() {
 
 view Sheet(plan: Plan) {
   room = plan.room
+
   <article id="sheet" class="paper light">
     <p class="kicker">"Seats to reserve for Deaf attendees"</p>
-    <h2>{if room.name.is_blank() { "Seating plan" } else { room.name }}</h2>
+    <h2>
+      {if room.name.is_blank() { "Seating plan" } else { room.name }}
+    </h2>
     <div class="summary" class.short={plan.shortfall > 0}>
       <strong>{wording.outcome(plan)}</strong>
       if not plan.reserved.is_empty() { <p class="names">{listed(plan.reserved_names())}</p> }
-      if plan.shortfall > 0 { <p>"No other seat passes the checks. Please don’t make up the number with one."</p> }
+      if plan.shortfall > 0 {
+        <p>"No other seat passes the checks. Please don’t make up the number with one."</p>
+      }
     </div>
     <Drawing plan={plan}/>
-    <p class="key">"Dark seats are reserved."
-      if plan.recommended_count() > plan.reserved.size { " Those with a heavy outline are good too, if more are needed." }</p>
+    <p class="key">
+      "Dark seats are reserved."
+      if plan.recommended_count() > plan.reserved.size {
+        " Those with a heavy outline are good too, if more are needed."
+      }
+    </p>
     <dl>
-      for instruction in instructions.for_venue(plan) { <dt>{instruction.subject}</dt><dd>{instruction.detail}</dd> }
+      for instruction in instructions.for_venue(plan) {
+        <dt>{instruction.subject}</dt><dd>{instruction.detail}</dd>
+      }
     </dl>
     <Assumptions room={room}/>
   </article>
@@ -60,12 +77,24 @@ view Sheet(plan: Plan) {
 
 view Drawing(plan: Plan) {
   room = plan.room
-  <svg viewBox={shapes.view_box(room)} font-size={shapes.text_size(room)} role="img" aria-label="The floor plan">
+
+  <svg
+    viewBox={shapes.view_box(room)}
+    font-size={shapes.text_size(room)}
+    role="img"
+    aria-label="The floor plan"
+  >
     <shapes.Floor room={room}/>
-    for index, window in room.windows key index { <shapes.WindowShape room={room} window={window} number={index + 1}/> }
+    for index, window in room.windows key index {
+      <shapes.WindowShape room={room} window={window} number={index + 1}/>
+    }
     if room.screen is some(screen) { <shapes.ScreenShape room={room} screen={screen}/> }
-    for index, seat in plan.seats { <shapes.Chair seat={seat} status={plan.status_of(index)}/> }
-    for index, pillar in room.pillars key index { <shapes.PillarShape pillar={pillar} number={index + 1}/> }
+    for index, seat in plan.seats {
+      <shapes.Chair seat={seat} status={plan.status_of(index)}/>
+    }
+    for index, pillar in room.pillars key index {
+      <shapes.PillarShape pillar={pillar} number={index + 1}/>
+    }
     <shapes.Lectern room={room}/>
     <shapes.Interpreter room={room}/>
   </svg>
@@ -73,6 +102,7 @@ view Drawing(plan: Plan) {
 
 view Assumptions(room: Room) {
   (people, limits) = (room.people, room.limits)
+
   <p class="assumptions">
     "Checked for a full room with heads at {people.head_height} cm, the attendee’s eyes at {people.eye_height} cm and an interpreter {people.interpreter_height} cm tall. "
     "The limits are {limits.speaker_swing}° to the speaker, {limits.screen_swing}° to the screen, a head turn of {limits.turn}° and {metres(limits.distance)}. "
@@ -83,7 +113,11 @@ view Assumptions(room: Room) {
 view Signs(plan: Plan) {
   <ul id="signs" class="paper light">
     for name in plan.reserved_names() {
-      <li><strong>"Reserved"</strong><span>"for a clear view of the interpreter"</span><b>"Seat {name}"</b></li>
+      <li>
+        <strong>"Reserved"</strong>
+        <span>"for a clear view of the interpreter"</span>
+        <b>"Seat {name}"</b>
+      </li>
     }
   </ul>
 }

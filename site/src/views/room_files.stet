@@ -13,7 +13,9 @@ import ../selection
 fn switch_to(room: Room) {
   planner.change(it => it = copy room)
   selection.reset()
-  if planner.can_undo { toasts.show("The room is open. Undo brings back the last one.") }
+  if planner.can_undo {
+    toasts.show("The room is open. Undo brings back the last one.")
+  }
 }
 
 action open_file(file: File) {
@@ -34,13 +36,23 @@ fn save_file() {
 
 pub view RoomFiles() {
   <menus.Menu class="ghost" aria-label="New">
-    view label() { <Icon name={icons.file_plus}/><span class="wide-only">"New"</span> }
+    view label() {
+      <Icon name={icons.file_plus}/><span class="wide-only">"New"</span>
+    }
     for example in Example.all {
       <menus.MenuItem on.click={switch_to(example.room())}>{example.label}</menus.MenuItem>
     }
   </menus.Menu>
-  <uploads.FileButton class="ghost" aria-label="Open" accept=".json,application/json" multiple={false} on.files={for file in value { open_file(file) }}>
+  <uploads.FileButton
+    class="ghost"
+    aria-label="Open"
+    accept=".json,application/json"
+    multiple={false}
+    on.files={for file in value { open_file(file) }}
+  >
     <Icon name={icons.folder_open}/><span class="wide-only">"Open"</span>
   </uploads.FileButton>
-  <button class="ghost" aria-label="Save" on.click={save_file()}><Icon name={icons.download}/><span class="wide-only">"Save"</span></button>
+  <button class="ghost" aria-label="Save" on.click={save_file()}>
+    <Icon name={icons.download}/><span class="wide-only">"Save"</span>
+  </button>
 }

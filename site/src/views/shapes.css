@@ -36,3 +36,6 @@ text { text-anchor: middle; dominant-baseline: central; fill: var(--ink); }
 .window .tag { fill: var(--muted-foreground); font-weight: 500; }
 .daylight { fill: var(--sun); opacity: 0.13; pointer-events: none; }
 .block { fill: transparent; stroke: var(--rejected-edge); stroke-width: 1.5; stroke-dasharray: 3 7; }
+.mark.blocked { fill: var(--bad); opacity: 0.7; }
+.mark.glare { fill: var(--sun); stroke: #b88a00; }
+.mark.strain { fill: var(--slide); opacity: 0.75; }

@@ -5,6 +5,7 @@ import ../rules/plan { Status }
 import ../rules/room { Block, Pillar, Room, RoomWindow, Screen, Span }
 import ../rules/seating { Seat }
 import ../rules/wording { metres }
+import ../rules/verdict { Concern }
 
 // Labels grow with the room, so that they stay the same size on the page.
 pub fn text_size(room: Room) -> Int { max(12, max(room.width, room.depth) / 56) }
@@ -32,7 +33,7 @@ pub view Floor(room: Room) {
   </text>
 }
 
-pub view Chair(seat: Seat, status: Status) {
+pub view Chair(seat: Seat, status: Status, concerns: [Concern] = []) {
   <g class="chair {status.name}" transform="translate({seat.at.x} {seat.at.y})">
     <g transform="rotate({seat.angle})">
       <rect class="cushion" x="-22" y="-21" width="44" height="41" rx="9"/>
@@ -41,7 +42,21 @@ pub view Chair(seat: Seat, status: Status) {
     <text font-size={if seat.name.size > 3 { 15 } else { 19 }}>
       {seat.name}
     </text>
+    for concern in concerns {
+      <g transform="translate({Int(concern) * 14 - 14} -20)"><Mark concern={concern}/></g>
+    }
   </g>
+}
+
+// Each kind has its own shape, so they can be told apart without their colors.
+pub view Mark(concern: Concern) {
+  outline = match concern {
+    :blocked => "M-5-5h10v10h-10z"
+    :glare => "M-6 0a6 6 0 0 0 12 0a6 6 0 0 0-12 0"
+    :strain => "M0-6.5L6.5 5h-13z"
+  }
+
+  <path class="mark {concern.name}" d={outline}/>
 }
 
 pub view BlockOutline(block: Block) {
@@ -62,6 +77,7 @@ pub view BlockOutline(block: Block) {
 
 pub view Interpreter(room: Room) {
   (label_x, label_y) = label_offset(room)
+
   <g class="interpreter" transform="translate({room.interpreter.x} {room.interpreter.y})">
     <circle class="signing-space" class.on-riser={room.has_riser} r={signing_radius}/>
     <path class="arms" d="M-19 0Q-27 18-13 26M19 0Q27 18 13 26"/>

@@ -12,7 +12,7 @@ pub view SpotList() {
     <header>
       <h2>"Where to stand"</h2>
       <label>
-        <input type="checkbox" role="switch" checked={edit @shows_map}/>"Mark the floor"
+        <input type="checkbox" role="switch" checked={edit @shows_map}/>"Dot the good places"
       </label>
     </header>
     <div id="spots" aria-busy={search.tried is none}>
@@ -73,7 +73,8 @@ pub view SpotPins() {
   for index, spot in search.suggested {
     if spot.at == planner.room.interpreter { continue }
     <g
-      class="spot-pin" role="presentation"
+      class="spot-pin"
+      role="presentation"
       transform="translate({spot.at.x} {spot.at.y})"
       on.pointerdown={event.stop_propagation()}
       on.click={search.stand_at(spot.at)}
