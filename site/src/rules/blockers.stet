@@ -67,6 +67,9 @@ fn sight_of(room: Room, eye: Point, target: Point, radius: Radius, bottom: Heigh
 }
 
 pub fn is_hidden_by(sight: Sight, person: Person) -> Bool {
+  claim result == (sight.is_blocked_by(person.head()) or sight.is_blocked_by(person.body()))
+
+  if sight.passes_wide_of(person.at, bodies.shoulder_radius) { return false }
   sight.is_blocked_by(person.head()) or sight.is_blocked_by(person.body())
 }
 

@@ -43,8 +43,22 @@ pub data Gap { a: Int, b: Int, c: Int }
 pub data Stretch { from: Int, to: Int, whole: Int }
 
 pub fn Sight.is_blocked_by(self, column: Column) -> Bool {
+  if @passes_wide_of(column.at, column.radius) { return false }
   stretch = @stretch_below(column.top) else return false
   @gap_to(column).closes_in(stretch)
+}
+
+// Most of a large audience is nowhere near the lines, which this finds quickly. It's true if a
+// circle is outside the box that holds them, or too far to one side of the middle line.
+pub fn Sight.passes_wide_of(self, at: Point, radius: Radius) -> Bool {
+  (target_x, target_y) = (@target.x - @eye.x, @target.y - @eye.y)
+  (x, y) = (at.x - @eye.x, at.y - @eye.y)
+  reach = @radius + radius
+  y - reach > max(0, target_y)
+    or y + reach < min(0, target_y)
+    or x - reach > max(0, target_x)
+    or x + reach < min(0, target_x)
+    or (target_x * y - target_y * x).abs() > reach * (target_x.abs() + target_y.abs())
 }
 
 // Returns the part of the way over which the lowest lines are no higher than `top`.

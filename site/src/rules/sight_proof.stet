@@ -14,6 +14,7 @@ proof fn hit_is_found(sight: Sight, ray: Ray, column: Column) {
   require hits(sight, ray, column)
   claim sight.is_blocked_by(column)
 
+  hit_is_near(sight, ray, column)
   hit_closes_gap(sight, ray, column)
   hit_is_low(sight, ray, column.top)
   if sight.stretch_below(column.top) is some(stretch) {
@@ -23,6 +24,60 @@ proof fn hit_is_found(sight: Sight, ray: Ray, column: Column) {
 
 spec fn parabola(a: Int, b: Int, c: Int, part: Int, whole: Int) -> Int {
   a * part * part - 2 * b * part * whole + c * whole * whole
+}
+
+// The quick test never lets off a column that a line hits.
+proof fn hit_is_near(sight: Sight, ray: Ray, column: Column) {
+  require hits(sight, ray, column)
+  claim not sight.passes_wide_of(column.at, column.radius)
+
+  Ray { part, whole, .. } = ray
+  (target_x, target_y) = (sight.target.x - sight.eye.x, sight.target.y - sight.eye.y)
+  (x, y) = (column.at.x - sight.eye.x, column.at.y - sight.eye.y)
+  (off_x, off_y) = (part * target_x - whole * x, part * target_y - whole * y)
+  reach = sight.radius + column.radius
+  hit_closes_gap(sight, ray, column)
+  touching = part * sight.radius + whole * column.radius
+  prove off_x * off_x + off_y * off_y <= touching * touching
+  sides_are_shorter(off_x, off_y, touching)
+  prove touching <= whole * reach
+  is_in_box(target_x, x, reach, part, whole)
+  is_in_box(target_y, y, reach, part, whole)
+  is_in_band(target_x, target_y, x, y, reach, part, whole)
+}
+
+proof fn sides_are_shorter(x: Int, y: Int, length: Int) {
+  require length >= 0, x * x + y * y <= length * length
+  claim -length <= x <= length and -length <= y <= length
+
+  root_is_smaller(x, length)
+  root_is_smaller(-x, length)
+  root_is_smaller(y, length)
+  root_is_smaller(-y, length)
+}
+
+proof fn is_in_box(target: Int, at: Int, reach: Int, part: Int, whole: Int) {
+  require whole > 0, 0 <= part <= whole
+  require -whole * reach <= part * target - whole * at <= whole * reach
+  claim min(0, target) <= at + reach and at - reach <= max(0, target)
+}
+
+proof fn is_in_band(target_x: Int, target_y: Int, x: Int, y: Int, reach: Int, part: Int, whole: Int) {
+  require whole > 0
+  require -whole * reach <= part * target_x - whole * x <= whole * reach
+  require -whole * reach <= part * target_y - whole * y <= whole * reach
+  spec width = reach * (max(target_x, -target_x) + max(target_y, -target_y))
+  claim -width <= target_x * y - target_y * x <= width
+
+  product_is_within(target_x, part * target_y - whole * y, whole * reach)
+  product_is_within(target_y, part * target_x - whole * x, whole * reach)
+  factor_cancels(target_x * y - target_y * x, width, whole)
+  factor_cancels(-width, target_x * y - target_y * x, whole)
+}
+
+proof fn product_is_within(a: Int, b: Int, most: Int) {
+  require -most <= b <= most
+  claim -max(a, -a) * most <= a * b <= max(a, -a) * most
 }
 
 // A line can only hit a column within the stretch that `stretch_below` gives.

@@ -1,0 +1,28 @@
+import test_tabs { css, wait }
+import ./pages { open_with, read_text }
+import ./rules/examples { Example }
+import ./rules/room { Block, Room }
+import ./rules/samples { at }
+
+with test_tabs
+
+test "the largest plan can be searched and dragged over" {
+  set_time_limit(3m)
+  crowd = Block { at: at(1500, 600), rows: 25, per_row: 40, is_staggered: true }
+  tab = open_with(Room {
+    ..Example.ballroom.room(),
+    width: 3000,
+    depth: 3000,
+    pillars: [],
+    blocks: [crowd],
+  })
+
+  expect read_text(tab, "#tally").ends_with("of 1,000 seats recommended")
+  wait(1s)
+  expect tab.count(css("#spots button")) == 3
+  tab.point_at(css("#plan"), 1300.0, 250.0)
+  tab.pointer_down()
+  for x in [1200.0, 1100.0, 1000.0, 900.0] { tab.point_at(css("#plan"), x, 100.0) }
+  tab.pointer_up()
+  expect tab.value("From left wall") == "9.00"
+}
