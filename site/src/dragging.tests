@@ -82,3 +82,14 @@ test "the keys move a piece, and remove any but the interpreter and the lectern"
   tab.press_in("Move Pillar 1", "delete")
   expect saved_room(tab).pillars == []
 }
+
+// The chair is left out once it's in the wall, and the pointer's events stop going to it.
+test "a drag ends when the button is let go, even if the chair that was held has gone" {
+  tab = open_with(four_chairs())
+  hold(tab, (100.0, 500.0), (10.0, 500.0))
+  tab.point_at(css("#plan"), -300.0, 500.0)
+  tab.pointer_up()
+  tab.point_at(css("#plan"), 300.0, 800.0)
+  expect saved_room(tab).blocks[3].at.x <= 10
+  expect read_text(tab, "#left-out") == "1 chair left off the plan, for lack of room."
+}

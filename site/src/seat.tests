@@ -97,3 +97,9 @@ test "a rejected chair is marked with each kind of reason that it has" {
   expect read_text(tab, "#plan .chair:has(.glare)") == "A1|A2|A3"
   expect read_text(tab, "#plan .chair:has(.strain)") == "A4"
 }
+
+test "a double click takes away only one chair" {
+  tab = open_with(four_chairs())
+  tab.double_click("Take this chair away")
+  expect read_text(tab, "#plan .chair") == "A2|A3|A4"
+}

@@ -62,10 +62,19 @@ proof fn is_in_box(target: Int, at: Int, reach: Int, part: Int, whole: Int) {
   claim min(0, target) <= at + reach and at - reach <= max(0, target)
 }
 
-proof fn is_in_band(target_x: Int, target_y: Int, x: Int, y: Int, reach: Int, part: Int, whole: Int) {
+proof fn is_in_band(
+  target_x: Int,
+  target_y: Int,
+  x: Int,
+  y: Int,
+  reach: Int,
+  part: Int,
+  whole: Int,
+) {
   require whole > 0
   require -whole * reach <= part * target_x - whole * x <= whole * reach
   require -whole * reach <= part * target_y - whole * y <= whole * reach
+
   spec width = reach * (max(target_x, -target_x) + max(target_y, -target_y))
   claim -width <= target_x * y - target_y * x <= width
 

@@ -50,6 +50,16 @@ pub fn release(event: PointerEvent) {
   planner.drop_piece()
 }
 
+// A chair that's dragged into a wall is left off the plan, and loses its hold on the pointer. The
+// release may then be outside the <svg>.
+task release_anywhere {
+  run while planner.is_dragging
+
+  await Window.wait_for(["pointerup"])
+  @press = none
+  planner.drop_piece()
+}
+
 fn press_key(piece: Piece, event: KeyEvent) {
   step = if event.shift { long_step } else { snap }
   match event.key {

@@ -46,7 +46,7 @@ view SeatDetails(plan: Plan, index: Size) {
     }
   </ul>
   <Gauges angles={verdict.glance} limits={plan.room.limits}/>
-  <button class="link" on.click={take_away(verdict.seat)}>"Take this chair away"</button>
+  <button class="link" on.click={take_away(verdict.seat, event)}>"Take this chair away"</button>
 }
 
 view Gauges(angles: Glance, limits: Limits) {
@@ -80,8 +80,10 @@ view Gauge(label: Str, text: Str, amount: Int, limit: Int) {
   </div>
 }
 
-// The seat that's shown next is a different one, so the page says what happened to this one.
-fn take_away(seat: Seat) {
+// Another seat is shown in this one's place, and the second half of a double click would take it
+// too.
+fn take_away(seat: Seat, click: PointerEvent) {
+  if click.click_count > 1 { return }
   planner.change(it => it.blocks[seat.block].removed.push(seat.slot))
   toasts.show("Chair {seat.name} is off the plan. Undo brings it back.")
 }
