@@ -20,7 +20,6 @@ pub view FloorPlan() {
       viewBox={shapes.view_box(room)}
       font-size={shapes.text_size(room)}
       on.pointermove={handles.follow(event)}
-      on.pointerup={handles.release(event)}
       on.pointercancel={planner.cancel_drag()}
     >
       <shapes.Floor room={room}/>

@@ -44,14 +44,8 @@ fn snapped(from: Int, moved: F64) -> Int {
   ((F64(from) + moved) / F64(snap)).round().to_int_clamped(-10_000, 10_000) * snap
 }
 
-pub fn release(event: PointerEvent) {
-  if @press?.pointer != event.id { return }
-  @press = none
-  planner.drop_piece()
-}
-
-// A chair that's dragged into a wall is left off the plan, and loses its hold on the pointer. The
-// release may then be outside the <svg>.
+// A chair that's dragged into a wall is left off the plan, and loses its hold on the pointer. So
+// it's the window that listens for the release.
 task release_anywhere {
   run while planner.is_dragging
 
