@@ -1,7 +1,7 @@
 import test_tabs { css, role }
 import ./pages { click_seat, four_chairs, open_with, read_text }
 import ./rules/room { Limits, Room, RoomWindow, Screen, Span }
-import ./rules/samples { bare_room }
+import ./rules/samples { bare_room, room_with_chairs }
 
 with test_tabs
 
@@ -102,4 +102,13 @@ test "a double click takes away only one chair" {
   tab = open_with(four_chairs())
   tab.double_click("Take this chair away")
   expect read_text(tab, "#plan .chair") == "A2|A3|A4"
+}
+
+// A1 is the easier seat, but its view passes 10 cm from the head in A2.
+test "a view that a leaning head would spoil is flagged, and is reserved last" {
+  tab = open_with(Room { ..room_with_chairs([(500, 500), (460, 300)]), requested: 1 })
+  expect read_text(tab, "#reserved li") == "A2" and tab.count(css("#reasons .caution")) == 0
+  click_seat(tab, "A1")
+  expect read_text(tab, "#seat .verdict") == "Recommended"
+  expect tab.has_text(css("#reasons .caution"), "leans 15 cm")
 }

@@ -11,6 +11,9 @@ import ./sight_proof
 // A seat and a pillar are given by their indexes.
 pub type Blocker = sitter(Size) | pillar(Size) | lectern | speaker | interpreter
 
+// Someone who shifts in their chair moves their head about this far.
+pub const lean = 15
+
 const face_length = 24
 
 pub fn signing_sight(room: Room, eye: Point) -> Sight {
@@ -28,6 +31,19 @@ pub fn of_signing(room: Room, seats: [Seat], index: Size) -> List<Blocker> {
   var found = sitters(room, seats, index, sight) + furniture(room, sight)
   if is_hidden_by(sight, bodies.speaker(room)) { found.push(:speaker) }
   found
+}
+
+pub fn could_lean_into_view(room: Room, seats: [Seat], index: Size) -> Bool {
+  sight = signing_sight(room, seats[index].at)
+  seats.size.any_below(other => {
+    swaying = Column {
+      at: seats[other].at,
+      radius: head_radius + lean,
+      top: room.people.head_height,
+    }
+
+    other != index and sight.is_blocked_by(swaying)
+  })
 }
 
 // It's the speaker's face that has to show.

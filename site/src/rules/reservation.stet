@@ -23,14 +23,14 @@ pub fn reserve(verdicts: [Verdict], requested: Size, limits: Limits) -> Reservat
     if verdict.is_recommended() { chosen.push(index) }
   }
 
-  chosen.sort_by(index => effort(verdicts[index].glance, limits))
+  // A view with room to spare comes before an easier one that depends on people sitting still.
+  chosen.sort_by(index => (verdicts[index].is_tight, effort(verdicts[index].glance, limits)))
   chosen.truncate(requested)
   chosen.sort()
   Reservation { shortfall: requested - chosen.size, chosen }
 }
 
-// Adds up the share of each limit that a seat uses, in thousandths. The easiest seats are reserved
-// first.
+// Adds up the share of each limit that a seat uses, in thousandths.
 fn effort(angles: Glance, limits: Limits) -> Int {
   angles.to_speaker * 1000 / limits.speaker_swing
     + (angles.to_screen else 0) * 1000 / limits.screen_swing

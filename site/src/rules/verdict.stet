@@ -33,7 +33,8 @@ pub fn Reason.concern(self) -> Concern {
   }
 }
 
-pub data Verdict { seat: Seat, glance: Glance, reasons: List<Reason> }
+// A recommended seat `is_tight` if its view lasts only while the people ahead sit upright.
+pub data Verdict { seat: Seat, glance: Glance, reasons: List<Reason>, is_tight: Bool }
 
 // Nothing else can reject a seat, so one that's rejected always has a reason to give.
 pub fn Verdict.is_recommended(self) -> Bool { @reasons.is_empty() }
@@ -50,11 +51,9 @@ pub fn judge(room: Room, seats: [Seat], index: Size) -> Verdict {
 
   seat = seats[index]
   angles = glance.glance_from(room, seat)
-  Verdict {
-    seat,
-    glance: angles,
-    reasons: obstructions(room, seats, index) + strains(angles, room.limits),
-  }
+  reasons = obstructions(room, seats, index) + strains(angles, room.limits)
+  is_tight = reasons.is_empty() and blockers.could_lean_into_view(room, seats, index)
+  Verdict { seat, glance: angles, reasons, is_tight }
 }
 
 spec fn is_true_of(reason: Reason, room: Room, seats: [Seat], index: Size) -> Bool {

@@ -41,7 +41,7 @@ pub view Help() {
       </ul>
       <p class="muted">
         "The floor is taken to be level, and every other seat to hold someone who sits still, with a head {2 * head_radius} cm wide and shoulders of {2 * shoulder_radius} cm. "
-        "The seats that use the least of the limits are reserved first. Standing spots are tried every {grid_step} cm."
+        "Seats that a leaning head wouldn’t spoil are reserved first, and of those the easiest on the eyes. Standing spots are tried every {grid_step} cm."
       </p>
       <button on.click={@is_open = false}>"Close"</button>
     </dialog.Dialog>

@@ -2,6 +2,7 @@
 import icons { Icon }
 import widgets/toasts
 import ../planner
+import ../rules/blockers
 import ../rules/glance { Glance }
 import ../rules/plan { Plan }
 import ../rules/room { Limits }
@@ -39,6 +40,12 @@ view SeatDetails(plan: Plan, index: Size) {
       <li class="clear">
         <Icon name={icons.check}/>
         "The interpreter is in clear view from waist to head, with every other seat taken."
+      </li>
+    }
+    if verdict.is_tight {
+      <li class="caution">
+        <Icon name={icons.triangle_alert}/>
+        "Someone ahead who leans {blockers.lean} cm would get in the way, so safer seats are reserved first."
       </li>
     }
     for position, reason in verdict.reasons key position {
