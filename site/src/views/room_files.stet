@@ -14,7 +14,7 @@ fn switch_to(room: Room) {
   planner.change(it => it = copy room)
   selection.reset()
   if planner.can_undo {
-    toasts.show("The room is open. Undo brings back the last one.")
+    toasts.show("Undo brings back the last room.")
   }
 }
 

@@ -17,7 +17,7 @@ text { text-anchor: middle; dominant-baseline: central; fill: var(--ink); }
 
 .interpreter { --figure: var(--signer); }
 .lectern { --figure: var(--speaker); }
-.signing-space { fill: var(--signer-tint); stroke: var(--signer); stroke-width: 2; stroke-dasharray: 7 5; }
+.signing-space { fill: color-mix(in srgb, var(--signer) 10%, var(--floor)); stroke: var(--signer); stroke-width: 2; stroke-dasharray: 7 5; }
 .signing-space.on-riser { stroke-width: 4; stroke-dasharray: none; }
 .arms { fill: none; stroke: var(--figure); stroke-width: 7; stroke-linecap: round; }
 .shoulders { fill: var(--figure); }
@@ -25,6 +25,7 @@ text { text-anchor: middle; dominant-baseline: central; fill: var(--ink); }
 .desk { fill: var(--wood); }
 .interpreter .tag, .lectern .tag {
   fill: var(--figure); stroke: var(--floor); stroke-width: 0.25em; stroke-linejoin: round; paint-order: stroke;
+  pointer-events: none;
 }
 
 .pillar circle { fill: var(--stone); }

@@ -60,8 +60,8 @@ pub view SpotMap() {
       <circle
         cx={spot.at.x}
         cy={spot.at.y}
-        r={(share * F64(grid_step) * 0.4 + 1.5).to_fixed(1)}
-        opacity={(0.12 + 0.5 * share).to_fixed(2)}
+        r={(share * F64(grid_step) * 0.32 + 1.5).to_fixed(1)}
+        opacity={(0.1 + 0.3 * share).to_fixed(2)}
       />
     }
   </g>
