@@ -1,0 +1,68 @@
+// Reads the drawings back, and compares them with the measurements.
+import test_tabs { BrowserTab, css, wait }
+import ./pages { enter, four_chairs, open_with }
+import ./rules/room { Block, Pillar, Room, RoomWindow, Screen, Span, Wall }
+import ./rules/samples { at, room_with_chairs }
+
+with test_tabs
+
+// Returns whether an element's middle is drawn within 3 cm of a place in a room that's 10 m wide.
+fn is_drawn_at(tab: BrowserTab, selector: Str, x: F64, y: F64) -> Bool {
+  (floor, shape) =
+    (tab.bounding_box(css("#plan .floor")), tab.bounding_box(css("#plan {selector}")))
+  scale = 1000.0 / floor.width
+  ((shape.x + shape.width / 2.0 - floor.x) * scale).is_near(x, 3.0)
+    and ((shape.y + shape.height / 2.0 - floor.y) * scale).is_near(y, 3.0)
+}
+
+test "a screen is drawn just inside its wall, and a window in it" {
+  (wall, screen_at, window_at) = each(
+    (Wall.front, (200.0, 9.0), (650.0, -5.0)),
+    (Wall.back, (200.0, 791.0), (650.0, 805.0)),
+    (Wall.left, (9.0, 200.0), (-5.0, 650.0)),
+    (Wall.right, (991.0, 200.0), (1005.0, 650.0)),
+  )
+
+  screen = Screen { span: Span { wall, start: 100, width: 200 } }
+  windows = [RoomWindow { span: Span { wall, start: 600, width: 100 } }]
+  tab = open_with(Room { ..four_chairs(), depth: 800, screen, windows })
+  expect is_drawn_at(tab, ".screen .pane", screen_at.0, screen_at.1)
+  expect is_drawn_at(tab, ".window .pane", window_at.0, window_at.1)
+}
+
+test "a pillar, the speaker and a turned chair are drawn where they stand" {
+  blocks = [Block { at: at(200, 600), rows: 1, per_row: 1, angle: 90 }]
+  tab = open_with(Room { ..four_chairs(), blocks, pillars: [Pillar { at: at(800, 300) }] })
+  expect is_drawn_at(tab, ".pillar circle", 800.0, 300.0)
+  expect is_drawn_at(tab, ".lectern .head", 600.0, 100.0)
+  expect is_drawn_at(tab, ".backrest", 175.0, 600.0)
+}
+
+test "each suggested spot has its dot on the floor" {
+  tab = open_with(four_chairs())
+  wait(1s)
+  tab.click("Stand at spot 1")
+  spot = pages.saved_room(tab).interpreter
+  expect tab.count(
+    css(`.spot-map [cx="` + "{spot.x}" + `"][cy="` + "{spot.y}" + `"][opacity="0.40"]`)
+  ) == 1
+}
+
+// An interpreter of 168 cm on a 40 cm riser has their waist at 140 cm, and their crown at 208.
+test "the picture from a seat frames the signing space, and lights only the bright windows" {
+  span = Span { wall: :front, start: 300, width: 100 }
+  windows = [RoomWindow { span }, RoomWindow { span }, RoomWindow { span, is_bright: false }]
+  tab = open_with(Room { ..room_with_chairs([(500, 500)]), has_riser: true, windows })
+  expect ["y", "height", "width"].map(
+    name => tab.attribute(css("#view .signing-space"), name) else ""
+  ) == ["-212", "72", "80"]
+  expect tab.count(css("#view .window.bright")) == 2
+}
+
+test "an interpreter who's put on a chair is told that there's no room" {
+  tab = open_with(four_chairs())
+  expect tab.count(css(".reserve .alert")) == 0
+  enter(tab, "From front wall", "4")
+  expect tab.has_text(css(".reserve .alert"), "no room to sign")
+  expect tab.is_visible("The interpreter has no room to stand and sign there.")
+}
