@@ -38,7 +38,6 @@ proof fn hit_is_near(sight: Sight, ray: Ray, column: Column) {
   reach = sight.radius + column.radius
   hit_closes_gap(sight, ray, column)
   touching = part * sight.radius + whole * column.radius
-  prove off_x * off_x + off_y * off_y <= touching * touching
   sides_are_shorter(off_x, off_y, touching)
   prove touching <= whole * reach
   is_in_box(target_x, x, reach, part, whole)
@@ -49,11 +48,6 @@ proof fn hit_is_near(sight: Sight, ray: Ray, column: Column) {
 proof fn sides_are_shorter(x: Int, y: Int, length: Int) {
   require length >= 0, x * x + y * y <= length * length
   claim -length <= x <= length and -length <= y <= length
-
-  root_is_smaller(x, length)
-  root_is_smaller(-x, length)
-  root_is_smaller(y, length)
-  root_is_smaller(-y, length)
 }
 
 proof fn is_in_box(target: Int, at: Int, reach: Int, part: Int, whole: Int) {
@@ -77,16 +71,6 @@ proof fn is_in_band(
 
   spec width = reach * (max(target_x, -target_x) + max(target_y, -target_y))
   claim -width <= target_x * y - target_y * x <= width
-
-  product_is_within(target_x, part * target_y - whole * y, whole * reach)
-  product_is_within(target_y, part * target_x - whole * x, whole * reach)
-  factor_cancels(target_x * y - target_y * x, width, whole)
-  factor_cancels(-width, target_x * y - target_y * x, whole)
-}
-
-proof fn product_is_within(a: Int, b: Int, most: Int) {
-  require -most <= b <= most
-  claim -max(a, -a) * most <= a * b <= max(a, -a) * most
 }
 
 // A line can only hit a column within the stretch that `stretch_below` gives.
@@ -145,8 +129,6 @@ proof fn closing_is_found(gap: Gap, stretch: Stretch, part: Int, whole: Int) {
   scaling_keeps_sign(a, b, c, part, whole, steps)
   if parabola(a, b, c, from, steps) > 0 and parabola(a, b, c, to, steps) > 0 {
     dip_has_turning_point(a, b, c, from * whole, part * steps, to * whole, steps * whole)
-    factor_cancels(a * from, b * steps, whole)
-    factor_cancels(b * steps, a * to, whole)
   }
 }
 
@@ -154,14 +136,6 @@ proof fn scaling_keeps_sign(a: Int, b: Int, c: Int, part: Int, whole: Int, facto
   require factor > 0
   claim (parabola(a, b, c, part * factor, whole * factor) > 0)
     == (parabola(a, b, c, part, whole) > 0)
-
-  prove parabola(a, b, c, part * factor, whole * factor)
-    == factor * factor * parabola(a, b, c, part, whole)
-}
-
-proof fn factor_cancels(a: Int, b: Int, factor: Int) {
-  require factor > 0, a * factor <= b * factor
-  claim a <= b
 }
 
 // A parabola that's above zero at both ends, and isn't in between, turns there at zero or below.
@@ -170,16 +144,13 @@ proof fn dip_has_turning_point(a: Int, b: Int, c: Int, low: Int, dip: Int, high:
   require parabola(a, b, c, low, whole) > 0, parabola(a, b, c, high, whole) > 0
   claim a > 0 and a * low <= b * whole <= a * high and b * b >= a * c
 
-  prove (dip - low) * (2 * b * whole - a * (low + dip)) > 0
+  // It falls from `low` to the dip, and rises from there to `high`.
   prove a * (low + dip) < 2 * b * whole
-  prove (high - dip) * (a * (high + dip) - 2 * b * whole) > 0
   prove 2 * b * whole < a * (high + dip)
-  prove a > 0
 
+  // Completing the square shows that the turning point is no higher than the dip.
   off_centre = a * dip - b * whole
   prove a * parabola(a, b, c, dip, whole)
     == off_centre * off_centre + (a * c - b * b) * (whole * whole)
-  prove a * parabola(a, b, c, dip, whole) <= 0
   prove (a * c - b * b) * (whole * whole) <= 0
-  factor_cancels(a * c - b * b, 0, whole * whole)
 }

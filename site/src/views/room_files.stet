@@ -13,9 +13,7 @@ import ../selection
 fn switch_to(room: Room) {
   planner.change(it => it = copy room)
   selection.reset()
-  if planner.can_undo {
-    toasts.show("Undo brings back the last room.")
-  }
+  if planner.can_undo { toasts.show("Undo brings back the last room.") }
 }
 
 action open_file(file: File) {
