@@ -2,6 +2,7 @@
 import icons { Icon }
 import widgets/shortcuts
 import widgets/toasts
+import widgets/tooltips
 import ./planner
 import ./selection
 import ./views/board { Board }
@@ -45,7 +46,7 @@ view Page() {
         <button
           class="ghost icon"
           aria-label="Undo"
-          title="Undo"
+          data-tip="Undo"
           disabled={not planner.can_undo}
           on.click={planner.undo()}
         >
@@ -54,7 +55,7 @@ view Page() {
         <button
           class="ghost icon"
           aria-label="Redo"
-          title="Redo"
+          data-tip="Redo"
           disabled={not planner.can_redo}
           on.click={planner.redo()}
         >
@@ -73,5 +74,6 @@ view Page() {
     </main>
     <Printout/>
     <toasts.ToastList/>
+    <tooltips.Tooltips/>
   </div>
 }

@@ -8,7 +8,7 @@ import ../rules/spots { grid_step }
 pub view Help() {
   var is_open = false
 
-  <button class="ghost icon" aria-label="Help" title="Help" on.click={@is_open = true}>
+  <button class="ghost icon" aria-label="Help" data-tip="Help" on.click={@is_open = true}>
     <Icon name={icons.circle_question_mark}/>
   </button>
   if @is_open {

@@ -104,7 +104,7 @@ view PieceRow(room: Room, piece: Piece) {
         <button
           class="ghost icon small"
           aria-label="Remove {name}"
-          title="Remove"
+          data-tip="Remove"
           on.click={selection.remove(piece)}
         >
           <Icon name={icons.trash_2}/>
