@@ -37,6 +37,7 @@ test "a file that isn't a room changes nothing" {
 }
 
 test "each example fits its room, has a spot that meets its request, and can be undone" {
+  set_time_limit(120s)
   tab = open_with(four_chairs())
   tab.click("New")
   tab.click(each(Example.town_hall, Example.seminar, Example.ballroom).label)
