@@ -25,7 +25,7 @@ pub fn of_signing(room: Room, seats: [Seat], index: Size) -> List<Blocker> {
 
   sight = signing_sight(room, seats[index].at)
   prove every column: Column { sight.is_blocked_by(column) or is_clear_of(sight, column) } by {
-    sight_proof.unblocked_is_clear(sight, column)
+    sight_proof.formula_is_exact(sight, column)
   }
 
   var found = sitters(room, seats, index, sight) + furniture(room, sight)

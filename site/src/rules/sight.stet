@@ -8,8 +8,9 @@ pub data Column { at: Point, radius: Radius, top: Height }
 // All the lines from an eye to a target. The target is an upright cylinder too, from `bottom` up.
 pub data Sight { eye: Point, eye_height: Height, target: Point, radius: Radius, bottom: Height }
 
-// The line from the eye to the point (x, y, z), followed for `part / whole` of the way.
-pub spec data Ray { x: Int, y: Int, z: Int, part: Int, whole: Int }
+// The line from the eye to the point (x, y, z), followed for `part / whole` of the way. The point
+// is given in steps of 1 / `scale` cm, so it can be as finely placed as anyone likes.
+pub spec data Ray { x: Int, y: Int, z: Int, scale: Int, part: Int, whole: Int }
 
 // This is what "clear" means: no line from the eye to the target so much as grazes the column.
 pub spec fn is_clear_of(sight: Sight, column: Column) -> Bool {
@@ -17,18 +18,19 @@ pub spec fn is_clear_of(sight: Sight, column: Column) -> Bool {
 }
 
 pub spec fn hits(sight: Sight, ray: Ray, column: Column) -> Bool {
-  Ray { x, y, z, part, whole } = ray
-  is_aimed_at_target =
-    z >= sight.bottom and is_within(x - sight.target.x, y - sight.target.y, sight.radius)
+  Ray { x, y, z, scale, part, whole } = ray
+  is_aimed_at_target = z >= scale * sight.bottom
+    and is_within(x - scale * sight.target.x, y - scale * sight.target.y, scale * sight.radius)
 
-  // These say where the ray stops. Each is multiplied by `whole`, which saves dividing by it.
-  stop_x = whole * sight.eye.x + part * (x - sight.eye.x)
-  stop_y = whole * sight.eye.y + part * (y - sight.eye.y)
-  stop_z = whole * sight.eye_height + part * (z - sight.eye_height)
-  stops_in_column = stop_z <= whole * column.top
-    and is_within(stop_x - whole * column.at.x, stop_y - whole * column.at.y, whole * column.radius)
+  // These say where the ray stops. Each is multiplied by `unit`, which saves dividing by it.
+  unit = whole * scale
+  stop_x = unit * sight.eye.x + part * (x - scale * sight.eye.x)
+  stop_y = unit * sight.eye.y + part * (y - scale * sight.eye.y)
+  stop_z = unit * sight.eye_height + part * (z - scale * sight.eye_height)
+  stops_in_column = stop_z <= unit * column.top
+    and is_within(stop_x - unit * column.at.x, stop_y - unit * column.at.y, unit * column.radius)
 
-  whole > 0 and 0 <= part <= whole and is_aimed_at_target and stops_in_column
+  scale > 0 and whole > 0 and 0 <= part <= whole and is_aimed_at_target and stops_in_column
 }
 
 spec fn is_within(across: Int, along: Int, radius: Int) -> Bool {

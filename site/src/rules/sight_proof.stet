@@ -1,13 +1,16 @@
-// The proof that the formula in sight.stet never misses a blocked line.
+// The proof that the formula in sight.stet never misses a blocked line, or blames a column that no
+// line touches.
 import ./measures { Height }
 import ./sight { Column, Gap, Ray, Sight, Stretch, hits, is_clear_of }
 
-pub proof fn unblocked_is_clear(sight: Sight, column: Column) {
-  claim sight.is_blocked_by(column) or is_clear_of(sight, column)
+pub proof fn formula_is_exact(sight: Sight, column: Column) {
+  claim sight.is_blocked_by(column) == not is_clear_of(sight, column)
 
   prove every ray: Ray { not hits(sight, ray, column) or sight.is_blocked_by(column) } by {
     if hits(sight, ray, column) { hit_is_found(sight, ray, column) }
   }
+
+  if sight.is_blocked_by(column) { blame_is_fair(sight, column) }
 }
 
 proof fn hit_is_found(sight: Sight, ray: Ray, column: Column) {
@@ -16,10 +19,16 @@ proof fn hit_is_found(sight: Sight, ray: Ray, column: Column) {
 
   hit_is_near(sight, ray, column)
   hit_closes_gap(sight, ray, column)
-  hit_is_low(sight, ray, column.top)
+  hit_is_low(sight, ray, column)
+  low_is_in_stretch(sight, column.top, ray.part, ray.whole)
   if sight.stretch_below(column.top) is some(stretch) {
     closing_is_found(sight.gap_to(column), stretch, ray.part, ray.whole)
   }
+}
+
+// The lowest lines are no higher than `top`, at `part / whole` of the way.
+spec fn is_low(sight: Sight, top: Int, part: Int, whole: Int) -> Bool {
+  whole * sight.eye_height + part * (sight.bottom - sight.eye_height) <= whole * top
 }
 
 spec fn parabola(a: Int, b: Int, c: Int, part: Int, whole: Int) -> Int {
@@ -73,13 +82,17 @@ proof fn is_in_band(
   claim -width <= target_x * y - target_y * x <= width
 }
 
+proof fn hit_is_low(sight: Sight, ray: Ray, column: Column) {
+  require hits(sight, ray, column)
+  claim is_low(sight, column.top, ray.part, ray.whole)
+}
+
 // A line can only hit a column within the stretch that `stretch_below` gives.
-proof fn hit_is_low(sight: Sight, ray: Ray, top: Height) {
-  require ray.z >= sight.bottom, 0 <= ray.part <= ray.whole, ray.whole > 0
-  require ray.whole * sight.eye_height + ray.part * (ray.z - sight.eye_height) <= ray.whole * top
+proof fn low_is_in_stretch(sight: Sight, top: Height, part: Int, whole: Int) {
+  require 0 <= part <= whole, whole > 0, is_low(sight, top, part, whole)
   claim sight.stretch_below(top) is some(stretch)
     and stretch.whole > 0
-    and stretch.from * ray.whole <= ray.part * stretch.whole <= stretch.to * ray.whole
+    and stretch.from * whole <= part * stretch.whole <= stretch.to * whole
 }
 
 // Where a line hits, it's inside both circles, so they touch.
@@ -89,14 +102,18 @@ proof fn hit_closes_gap(sight: Sight, ray: Ray, column: Column) {
   spec gap = sight.gap_to(column)
   claim parabola(gap.a, gap.b, gap.c, ray.part, ray.whole) <= 0
 
+  Ray { x, y, scale, part, whole, .. } = ray
+  unit = whole * scale
   triangle_inequality(
-    ray.whole * sight.eye.x + ray.part * (ray.x - sight.eye.x) - ray.whole * column.at.x,
-    ray.whole * sight.eye.y + ray.part * (ray.y - sight.eye.y) - ray.whole * column.at.y,
-    ray.whole * column.radius,
-    ray.part * (ray.x - sight.target.x),
-    ray.part * (ray.y - sight.target.y),
-    ray.part * sight.radius,
+    unit * sight.eye.x + part * (x - scale * sight.eye.x) - unit * column.at.x,
+    unit * sight.eye.y + part * (y - scale * sight.eye.y) - unit * column.at.y,
+    unit * column.radius,
+    part * (x - scale * sight.target.x),
+    part * (y - scale * sight.target.y),
+    part * scale * sight.radius,
   )
+  prove parabola(gap.a, gap.b, gap.c, part * scale, whole * scale) <= 0
+  scaling_keeps_sign(gap.a, gap.b, gap.c, part, whole, scale)
 }
 
 proof fn triangle_inequality(x: Int, y: Int, r: Int, u: Int, v: Int, s: Int) {
@@ -153,4 +170,62 @@ proof fn dip_has_turning_point(a: Int, b: Int, c: Int, low: Int, dip: Int, high:
   prove a * parabola(a, b, c, dip, whole)
     == off_centre * off_centre + (a * c - b * b) * (whole * whole)
   prove (a * c - b * b) * (whole * whole) <= 0
+}
+
+// The circles touch at an end of the stretch or at the turning point, and a line hits there.
+proof fn blame_is_fair(sight: Sight, column: Column) {
+  require sight.is_blocked_by(column)
+  claim not is_clear_of(sight, column)
+
+  Gap { a, b, c } = sight.gap_to(column)
+  if sight.stretch_below(column.top) is some(stretch) {
+    Stretch { from, to, whole } = stretch
+    if parabola(a, b, c, from, whole) <= 0 {
+      touch_is_hit(sight, column, from, whole)
+    } else if parabola(a, b, c, to, whole) <= 0 {
+      touch_is_hit(sight, column, to, whole)
+    } else {
+      prove a > 0 and a * from <= b * whole <= a * to and b * b >= a * c
+      prove parabola(a, b, c, b, a) == a * (a * c - b * b)
+      touch_is_hit(sight, column, b, a)
+    }
+  }
+}
+
+// The line that hits leans from the middle of the target toward the column, by no more than it can.
+proof fn touch_is_hit(sight: Sight, column: Column, part: Int, whole: Int) {
+  spec gap = sight.gap_to(column)
+
+  require whole > 0, 0 <= part <= whole, is_low(sight, column.top, part, whole)
+  require parabola(gap.a, gap.b, gap.c, part, whole) <= 0
+
+  claim not is_clear_of(sight, column)
+
+  off_x = whole * (column.at.x - sight.eye.x) - part * (sight.target.x - sight.eye.x)
+  off_y = whole * (column.at.y - sight.eye.y) - part * (sight.target.y - sight.eye.y)
+  touching = part * sight.radius + whole * column.radius
+  prove off_x * off_x + off_y * off_y <= touching * touching
+  if touching == 0 {
+    sides_are_shorter(off_x, off_y, touching)
+    middle = Ray { x: sight.target.x, y: sight.target.y, z: sight.bottom, scale: 1, part, whole }
+    prove hits(sight, middle, column)
+    return
+  }
+
+  x = touching * sight.target.x + sight.radius * off_x
+  y = touching * sight.target.y + sight.radius * off_y
+  (unit, reach) = (whole * touching, whole * column.radius)
+  circle_scales(off_x, off_y, touching, sight.radius)
+  circle_scales(off_x, off_y, touching, -reach)
+  prove unit * sight.eye.x + part * (x - touching * sight.eye.x) - unit * column.at.x
+    == -reach * off_x
+  prove unit * sight.eye.y + part * (y - touching * sight.eye.y) - unit * column.at.y
+    == -reach * off_y
+  prove hits(sight, Ray { x, y, z: touching * sight.bottom, scale: touching, part, whole }, column)
+}
+
+proof fn circle_scales(x: Int, y: Int, radius: Int, factor: Int) {
+  require x * x + y * y <= radius * radius
+  claim (factor * x) * (factor * x) + (factor * y) * (factor * y)
+    <= (factor * radius) * (factor * radius)
 }
