@@ -2,10 +2,10 @@
 // seat is taken to be occupied.
 import ./bodies { Person, head_radius, signing_radius }
 import ./measures { Height, Point, Radius }
-import ./promises
+import ./promises { hides_screen, hides_signing, hides_speaker, is_in_way }
 import ./room { Room }
 import ./seating { Seat }
-import ./sight { Column, Sight, is_clear_of }
+import ./sight { Column, Sight }
 import ./sight_proof
 
 // A seat and a pillar are given by their indexes.
@@ -21,20 +21,25 @@ pub fn signing_sight(room: Room, eye: Point) -> Sight {
 }
 
 pub fn of_signing(room: Room, seats: [Seat], index: Size) -> List<Blocker> {
-  claim if result.is_empty() { promises.has_clear_view(room, seats, index) }
-
-  sight = signing_sight(room, seats[index].at)
-  prove every column: Column { sight.is_blocked_by(column) or is_clear_of(sight, column) } by {
-    sight_proof.formula_is_exact(sight, column)
+  require index < seats.size
+  claim result.is_empty() == promises.has_clear_view(room, seats, index)
+  claim every blocker: Blocker {
+    result.has(blocker) == hides_signing(blocker, room, seats, index)
   }
 
+  sight = signing_sight(room, seats[index].at)
+  proof sight_proof.formula_is_exact(sight)
   var found = sitters(room, seats, index, sight) + furniture(room, sight)
   if is_hidden_by(sight, bodies.speaker(room)) { found.push(:speaker) }
   found
 }
 
 pub fn could_lean_into_view(room: Room, seats: [Seat], index: Size) -> Bool {
+  require index < seats.size
+  claim result == promises.depends_on_sitting_still(room, seats, index)
+
   sight = signing_sight(room, seats[index].at)
+  proof sight_proof.formula_is_exact(sight)
   seats.size.any_below(other => {
     swaying = Column {
       at: seats[other].at,
@@ -48,8 +53,14 @@ pub fn could_lean_into_view(room: Room, seats: [Seat], index: Size) -> Bool {
 
 // It's the speaker's face that has to show.
 pub fn of_speaker(room: Room, seats: [Seat], index: Size) -> List<Blocker> {
+  require index < seats.size
+  claim every blocker: Blocker {
+    result.has(blocker) == hides_speaker(blocker, room, seats, index)
+  }
+
   speaker = bodies.speaker(room)
   sight = sight_of(room, seats[index].at, speaker.at, head_radius, speaker.top - face_length)
+  proof sight_proof.formula_is_exact(sight)
   var found = sitters(room, seats, index, sight) + furniture(room, sight)
   if is_hidden_by(sight, bodies.interpreter(room)) { found.push(:interpreter) }
   found
@@ -58,19 +69,48 @@ pub fn of_speaker(room: Room, seats: [Seat], index: Size) -> List<Blocker> {
 // Heads hide the foot of most screens, so they only count if they cover its very middle. Anything
 // else counts if it reaches a quarter of the way up the screen, anywhere along it.
 pub fn of_screen(room: Room, seats: [Seat], index: Size) -> List<Blocker> {
+  require index < seats.size
+  claim every blocker: Blocker {
+    result.has(blocker) == hides_screen(blocker, room, seats, index)
+  }
+
   screen = room.screen else return []
   (eye, width) = (seats[index].at, screen.span.width)
   middle = sight_of(room, eye, room.screen_point(screen, width / 2), 0, screen.middle_height())
+  proof sight_proof.formula_is_exact(middle)
   var found = sitters(room, seats, index, middle)
 
   // The screen is taken in pieces that are 20 cm wide.
   for piece in 0..width.ceil_div(20) {
+    invariant every blocker: Blocker {
+      found.has(blocker)
+        == if blocker is :sitter(_) {
+          is_in_way(blocker, middle, room, seats, index)
+        } else {
+          any strip in 0..piece {
+            is_in_way(blocker, promises.view_of_strip(room, eye, screen, strip), room, seats, index)
+          }
+        }
+    }
+
     place = room.screen_point(screen, min(piece * 20 + 10, width - 10))
     sight = sight_of(room, eye, place, 10, screen.bottom + screen.height / 4)
+    prove sight == promises.view_of_strip(room, eye, screen, piece)
+    proof sight_proof.formula_is_exact(sight)
     var standing = furniture(room, sight)
     if is_hidden_by(sight, bodies.speaker(room)) { standing.push(:speaker) }
     if is_hidden_by(sight, bodies.interpreter(room)) { standing.push(:interpreter) }
-    for blocker in standing {
+    prove every blocker: Blocker {
+      standing.has(blocker)
+        == (blocker is not :sitter(_) and is_in_way(blocker, sight, room, seats, index))
+    }
+
+    spec before = found
+    for position, blocker in standing {
+      invariant every it: Blocker {
+        found.has(it) == (before.has(it) or standing[..position].has(it))
+      }
+
       if not found.has(blocker) { found.push(blocker) }
     }
   }
@@ -94,6 +134,14 @@ fn sitters(room: Room, seats: [Seat], own: Size, sight: Sight) -> List<Blocker> 
     other == own or not is_hidden_by(sight, bodies.seated(room, seats[other].at))
   }
 
+  claim every blocker: Blocker {
+    result.has(blocker)
+      == (blocker is :sitter(other)
+        and other < seats.size
+        and other != own
+        and is_hidden_by(sight, bodies.seated(room, seats[other].at)))
+  }
+
   var found = List<Blocker>()
   for other, seat in seats {
     if other != own and is_hidden_by(sight, bodies.seated(room, seat.at)) {
@@ -108,6 +156,14 @@ fn furniture(room: Room, sight: Sight) -> List<Blocker> {
   claim result.is_empty()
     == (not sight.is_blocked_by(bodies.lectern(room))
       and every pillar in room.pillars { not sight.is_blocked_by(bodies.pillar_column(pillar)) })
+  claim every blocker: Blocker {
+    result.has(blocker) == match blocker {
+      :pillar(index) => room.pillars.get(index) is some(pillar)
+        and sight.is_blocked_by(bodies.pillar_column(pillar))
+      :lectern => sight.is_blocked_by(bodies.lectern(room))
+      else => false
+    }
+  }
 
   var found = List<Blocker>()
   for index, pillar in room.pillars {

@@ -34,6 +34,13 @@ pub fn glance_from(room: Room, seat: Seat) -> Glance {
 // Returns the indexes of the bright windows that are behind the interpreter, seen from `eye`. A
 // window counts at any height.
 pub fn glaring_windows(room: Room, eye: Point) -> List<Size> {
+  claim every index: Size {
+    result.has(index)
+      == (room.windows.get(index) is some(window)
+        and window.is_bright
+        and is_backdrop(room, eye, window.span))
+  }
+
   var found = List<Size>()
   for index, window in room.windows {
     if window.is_bright and is_backdrop(room, eye, window.span) { found.push(index) }

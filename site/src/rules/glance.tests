@@ -45,6 +45,14 @@ test "a window glares only from the seats that have it behind the interpreter" {
   expect glaring_windows(with_window(:left, 0, 100), at(900, 150)) == [0]
 }
 
+test "every bright window behind the interpreter is named" {
+  windows = [(420, true), (900, true), (480, false), (540, true)].map(((start, is_bright)) => {
+    RoomWindow { span: Span { wall: :front, start, width: 40 }, is_bright }
+  })
+
+  expect glaring_windows(Room { ..bare_room(), windows }, at(500, 500)) == [0, 3]
+}
+
 // From 4 m the hands reach 5.74 degrees to each side. With the margin, that's 94.8 cm at the wall.
 test "a window just beside the hands glares too" {
   expect glaring_windows(with_window(:front, 594, 100), at(500, 500)) == [0]

@@ -3,7 +3,7 @@
 import fields
 import ./blockers { Blocker }
 import ./bodies
-import ./promises { has_clear_view }
+import ./promises { has_clear_view, sees_all_three }
 import ./reservation
 import ./room { Room }
 import ./seating { Seat }
@@ -32,6 +32,10 @@ pub type Plan {
   // A recommended seat has a clear view of the interpreter.
   claim every index, verdict in @verdicts {
     if verdict.is_recommended() { has_clear_view(@room, @seats, index) }
+  }
+  // It sees the speaker and the screen too.
+  claim every index, verdict in @verdicts {
+    if verdict.is_recommended() { sees_all_three(@room, @seats, index) }
   }
   // Exactly the number requested are reserved, or else all that can be, and the rest are owed.
   claim @reserved.size == min(@room.requested, @verdicts.count(verdict => verdict.is_recommended()))

@@ -3,7 +3,15 @@
 import ./measures { Height }
 import ./sight { Column, Gap, Ray, Sight, Stretch, hits, is_clear_of }
 
-pub proof fn formula_is_exact(sight: Sight, column: Column) {
+pub proof fn formula_is_exact(sight: Sight) {
+  claim every column: Column {
+    sight.is_blocked_by(column) == not is_clear_of(sight, column)
+  } by {
+    column_is_judged_exactly(sight, column)
+  }
+}
+
+proof fn column_is_judged_exactly(sight: Sight, column: Column) {
   claim sight.is_blocked_by(column) == not is_clear_of(sight, column)
 
   prove every ray: Ray { not hits(sight, ray, column) or sight.is_blocked_by(column) } by {
@@ -54,7 +62,7 @@ proof fn hit_is_near(sight: Sight, ray: Ray, column: Column) {
   is_in_band(target_x, target_y, x, y, reach, part, whole)
 }
 
-proof fn sides_are_shorter(x: Int, y: Int, length: Int) {
+pub proof fn sides_are_shorter(x: Int, y: Int, length: Int) {
   require length >= 0, x * x + y * y <= length * length
   claim -length <= x <= length and -length <= y <= length
 }
@@ -224,7 +232,7 @@ proof fn touch_is_hit(sight: Sight, column: Column, part: Int, whole: Int) {
   prove hits(sight, Ray { x, y, z: touching * sight.bottom, scale: touching, part, whole }, column)
 }
 
-proof fn circle_scales(x: Int, y: Int, radius: Int, factor: Int) {
+pub proof fn circle_scales(x: Int, y: Int, radius: Int, factor: Int) {
   require x * x + y * y <= radius * radius
   claim (factor * x) * (factor * x) + (factor * y) * (factor * y)
     <= (factor * radius) * (factor * radius)

@@ -42,7 +42,14 @@ pub fn Verdict.is_recommended(self) -> Bool { @reasons.is_empty() }
 pub fn judge(room: Room, seats: [Seat], index: Size) -> Verdict {
   require index < seats.size
   claim result.seat == seats[index]
+  claim result.glance == glance.glance_from(room, seats[index])
   claim if result.is_recommended() { promises.has_clear_view(room, seats, index) }
+
+  // Nothing but a real obstruction, glare or a limit keeps a seat from being recommended.
+  claim result.is_recommended()
+    == (promises.sees_all_three(room, seats, index) and is_comfortable(room, seats[index]))
+  claim result.is_tight
+    == (result.is_recommended() and promises.depends_on_sitting_still(room, seats, index))
 
   // A seat is rejected only for a fault that it has, and each fault is among its reasons.
   claim every reason: Reason {
@@ -54,6 +61,15 @@ pub fn judge(room: Room, seats: [Seat], index: Size) -> Verdict {
   reasons = obstructions(room, seats, index) + strains(angles, room.limits)
   is_tight = reasons.is_empty() and blockers.could_lean_into_view(room, seats, index)
   Verdict { seat, glance: angles, reasons, is_tight }
+}
+
+spec fn is_comfortable(room: Room, seat: Seat) -> Bool {
+  (angles, limits) = (glance.glance_from(room, seat), room.limits)
+  glance.glaring_windows(room, seat.at).is_empty()
+    and angles.to_speaker <= limits.speaker_swing
+    and (angles.to_screen else 0) <= limits.screen_swing
+    and angles.turn <= limits.turn
+    and angles.distance <= limits.distance
 }
 
 spec fn is_true_of(reason: Reason, room: Room, seats: [Seat], index: Size) -> Bool {
@@ -73,6 +89,8 @@ spec fn is_true_of(reason: Reason, room: Room, seats: [Seat], index: Size) -> Bo
 
 // The interpreter needs the whole signing space free of walls, fixtures and chairs.
 pub fn has_standing_room(room: Room, seats: [Seat]) -> Bool {
+  claim result == promises.has_room_to_sign(room, seats)
+
   at = room.interpreter
   room.has_space_at(at.x, at.y, signing_radius)
     and not bodies.fixtures(room).any(column => bodies.overlaps(column, at, signing_radius))
@@ -80,10 +98,20 @@ pub fn has_standing_room(room: Room, seats: [Seat]) -> Bool {
 }
 
 fn obstructions(room: Room, seats: [Seat], index: Size) -> List<Reason> {
+  require index < seats.size
+  claim result.is_empty()
+    == (promises.sees_all_three(room, seats, index)
+      and glance.glaring_windows(room, seats[index].at).is_empty())
+  claim every reason: Reason {
+    result.has(reason) == (reason.concern() != :strain and is_true_of(reason, room, seats, index))
+  }
+
   before_hands = blockers.of_signing(room, seats, index)
   windows = glance.glaring_windows(room, seats[index].at)
   before_speaker = blockers.of_speaker(room, seats, index)
   before_screen = blockers.of_screen(room, seats, index)
+  prove before_speaker.is_empty() or promises.hides_speaker(before_speaker[0], room, seats, index)
+  prove before_screen.is_empty() or promises.hides_screen(before_screen[0], room, seats, index)
 
   var reasons = List<Reason>()
   if not has_standing_room(room, seats) { reasons.push(:no_standing_room) }

@@ -64,6 +64,22 @@ test "a head hides a screen only by covering its middle" {
   expect reasons_at_first_seat(Room { ..room_with_chairs([(500, 500), (425, 400)]), screen }) == []
 }
 
+// The head is a quarter of the way to the speaker, where the line to their chin is at 126 cm. A
+// stage of 40 cm lifts it to 136.
+test "a head hides the speaker's face, unless a stage lifts it clear" {
+  room = room_with_chairs([(500, 500), (525, 400)])
+  expect reasons_at_first_seat(room) == [:speaker_hidden([:sitter(1)])]
+  expect reasons_at_first_seat(Room { ..room, stage_height: 40 }) == []
+}
+
+// The lines meet the speaker's head 76.6% of the way along, so its crown covers the wall to 192 cm.
+test "the speaker hides a screen by reaching a quarter of the way up it" {
+  screen = Screen { span: Span { wall: :front, start: 515, width: 200 }, bottom: 92, height: 400 }
+  expect reasons_at_first_seat(Room { ..one_chair(), screen }) == [:screen_hidden([:speaker])]
+  expect reasons_at_first_seat(Room { ..one_chair(), screen: Screen { ..screen, bottom: 93 } })
+    == []
+}
+
 test "a limit may be met, and not passed" {
   angles = Glance { to_speaker: 25, to_screen: 40, turn: 60, distance: 1000 }
   expect strains(angles, Limits {}) == []
