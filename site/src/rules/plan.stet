@@ -7,6 +7,7 @@ import ./promises { has_clear_view, sees_all_three }
 import ./reservation
 import ./room { Room }
 import ./seating { Seat }
+import ./seating_proof
 import ./sight { Column }
 import ./verdict { Verdict, judge }
 
@@ -27,6 +28,10 @@ pub type Plan {
   pub readonly reserved: List<Size>,
   pub readonly shortfall: Size,
 }
+  // The seats that are judged, and taken to be occupied, are the room's chairs.
+  claim promises.are_chairs_of(@room, @seats)
+  // The page and the signs tell seats apart by their names.
+  claim promises.have_own_names(@seats)
   claim @verdicts.size == @seats.size
   claim every index, verdict in @verdicts { verdict.seat == @seats[index] }
   // A recommended seat has a clear view of the interpreter.
@@ -49,6 +54,7 @@ pub fn Plan.new(room: Room) -> Plan {
   claim every index, verdict in result.verdicts { verdict == judge(room, result.seats, index) }
 
   seating.Seating { seats, left_out } = seating.set_out(room)
+  proof seating_proof.names_differ(room, seats)
   verdicts = List.filled_by(seats.size, index => judge(room, seats, index))
   reservation.Reservation { chosen, shortfall } =
     reservation.reserve(verdicts, room.requested, room.limits)

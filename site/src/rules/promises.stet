@@ -2,9 +2,71 @@
 // so that a slip in one can't change the other. None of it runs.
 import ./blockers { Blocker }
 import ./measures { Point }
-import ./room { Room, Screen }
+import ./room { Block, Room, Screen, Slot }
 import ./seating { Seat }
 import ./sight { Column, Sight, is_clear_of }
+
+// The seats are the room's chairs. None is made up or listed twice, and a chair is missing only if
+// it was taken away or there's no room for it.
+pub spec fn are_chairs_of(room: Room, seats: [Seat]) -> Bool {
+  opaque
+
+  (every seat in seats { is_chair_of(room, seat) })
+    and are_in_order(seats)
+    and every index in 0..room.blocks.size {
+      every slot: Slot { is_accounted_for(room, seats, index, slot) }
+    }
+}
+
+pub spec fn has_chair(block: Block, slot: Slot) -> Bool {
+  0 <= slot.row < block.rows and 0 <= slot.column < block.per_row and not block.removed.has(slot)
+}
+
+pub spec fn is_chair_of(room: Room, seat: Seat) -> Bool {
+  room.blocks.get(seat.block) is some(block)
+    and has_chair(block, seat.slot)
+    and seating.position_of(block, seat.slot) == (seat.at.x, seat.at.y)
+    and seat.angle == block.angle
+    and seat.name.bytes == [u8(65 + seat.slot.row)] + signed_decimal(number_of(room, seat))
+    and is_free_floor(room, seat.at.x, seat.at.y, 21)
+}
+
+// Numbers run on from one block to the next.
+pub spec fn number_of(room: Room, seat: Seat) -> Int {
+  1
+    + room.blocks[..min(seat.block, room.blocks.size)].sum(block => block.per_row)
+    + seat.slot.column
+}
+
+pub spec fn have_own_names(seats: [Seat]) -> Bool {
+  every later in 0..seats.size {
+    every earlier in 0..later { seats[earlier].name != seats[later].name }
+  }
+}
+
+// Where the chairs of two blocks overlap, it's the later block that gives way.
+pub spec fn is_accounted_for(room: Room, seats: [Seat], block: Size, slot: Slot) -> Bool {
+  if not has_chair(room.blocks[block], slot) { return true }
+  (x, y) = seating.position_of(room.blocks[block], slot)
+  not is_free_floor(room, x, y, 21) or any seat in seats {
+    (seat.block == block and seat.slot == slot)
+      or (seat.block < block and not are_apart(seat.at, x, y, 42))
+  }
+}
+
+pub spec fn are_in_order(seats: [Seat]) -> Bool {
+  every later in 0..seats.size {
+    every earlier in 0..later {
+      seats[earlier].block < seats[later].block
+        or (seats[earlier].block == seats[later].block
+          and comes_before(seats[earlier].slot, seats[later].slot))
+    }
+  }
+}
+
+pub spec fn comes_before(one: Slot, other: Slot) -> Bool {
+  one.row < other.row or (one.row == other.row and one.column < other.column)
+}
 
 // With every other seat occupied, nothing touches a line from the attendee's eye to the
 // interpreter, from the waist up and for 40 cm all round.

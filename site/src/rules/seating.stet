@@ -1,6 +1,7 @@
 // Sets out the chairs of each block, and names them.
 import ./bodies
 import ./measures { Point }
+import ./promises { are_in_order, comes_before, has_chair, is_accounted_for, is_chair_of }
 import ./room { Angle, Block, Room, Slot }
 import ./sight { Column }
 
@@ -15,11 +16,37 @@ pub data Seating { seats: List<Seat>, left_out: Int }
 // Rows are lettered from the front. Numbers run on from one block to the next, so no two seats
 // share a name, and taking a chair away renames no other.
 pub fn set_out(room: Room) -> Seating {
+  claim promises.are_chairs_of(room, result.seats)
+  claim result.seats.size + result.left_out == room.blocks.sum(block => slots_of(block).size)
+
   var seats = List<Seat>(), left_out = 0, first_number = 1
   var taken = bodies.fixtures(room)
   for index, block in room.blocks {
+    invariant every seat in seats { seat.block < index and is_chair_of(room, seat) }
+    invariant are_in_order(seats)
+    invariant seats.size + left_out == room.blocks[..index].sum(done => slots_of(done).size)
+    invariant first_number == 1 + room.blocks[..index].sum(done => done.per_row)
+    invariant taken == bodies.fixtures(room) + seats.map(footprint)
+    invariant every done in 0..index {
+      every slot: Slot { is_accounted_for(room, seats, done, slot) }
+    }
+
+    spec earlier = seats
+    spec counted = seats.size + left_out
     first_of_block = seats.size
-    for slot in slots_of(block) {
+    slots = slots_of(block)
+    for position, slot in slots {
+      invariant seats.size + left_out == counted + position
+      invariant seats.size >= first_of_block and seats[..first_of_block] == earlier
+      invariant every seat in seats[first_of_block..] {
+        seat.block == index
+          and is_chair_of(room, seat)
+          and every next in slots[position..] { comes_before(seat.slot, next) }
+      }
+
+      invariant are_in_order(seats)
+      invariant every done in slots[..position] { is_accounted_for(room, seats, index, done) }
+
       (x, y) = position_of(block, slot)
       if room.has_space_at(x, y, chair_radius)
           and not taken.any(column => bodies.overlaps(column, Point { x, y }, chair_radius)) {
@@ -43,16 +70,43 @@ pub fn footprint(seat: Seat) -> Column { Column { at: seat.at, radius: chair_rad
 fn row_letter(row: Int) -> Char { Char(u8(65 + row)) }
 
 fn slots_of(block: Block) -> List<Slot> {
+  claim every slot: Slot { result.has(slot) == has_chair(block, slot) }
+  claim is_row_by_row(result)
+
   var slots = List<Slot>()
   for row in 0..block.rows {
-    for column in 0..block.per_row { slots.push(Slot { row, column }) }
+    invariant every slot: Slot {
+      slots.has(slot) == (has_chair(block, slot) and slot.row < row)
+    }
+
+    invariant is_row_by_row(slots)
+
+    for column in 0..block.per_row {
+      invariant every slot: Slot {
+        slots.has(slot) == (has_chair(block, slot) and comes_before(slot, Slot { row, column }))
+      }
+
+      invariant is_row_by_row(slots)
+
+      slot = Slot { row, column }
+      if not block.removed.has(slot) { slots.push(slot) }
+    }
   }
 
-  slots.filter(slot => not block.removed.has(slot))
+  slots
+}
+
+spec fn is_row_by_row(slots: [Slot]) -> Bool {
+  every later in 0..slots.size {
+    every earlier in 0..later { comes_before(slots[earlier], slots[later]) }
+  }
 }
 
 // This may be outside the room.
-fn position_of(block: Block, slot: Slot) -> (Int, Int) {
+pub fn position_of(block: Block, slot: Slot) -> (Int, Int) {
+  require 0 <= slot.row < block.rows
+  claim never panics
+
   stagger = if block.is_staggered and slot.row % 2 == 1 { 0.5 } else { 0.0 }
   across = (F64(slot.column) - F64(block.per_row - 1) / 2.0 + stagger) * F64(block.seat_pitch)
   back = F64(slot.row * block.row_pitch)

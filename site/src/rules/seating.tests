@@ -52,3 +52,27 @@ test "no two seats share a name or a place" (blocks: [Block; 3]) {
     expect seats[..index].all(other => other.at.squared_distance(seat.at) >= 42 * 42)
   }
 }
+
+// Rounding to the centimetre moves a chair by up to 0.71 cm.
+test "a tape measure finds each chair where its block says" (block: Block) {
+  small = Block {
+    ..block,
+    at: at(2500, 2500),
+    rows: min(block.rows, 4),
+    per_row: min(block.per_row, 9),
+    removed: [],
+  }
+
+  seats = set_out(Room { ..with_blocks([small]), width: 5000, depth: 5000 }).seats
+  expect seats.size == small.rows * small.per_row
+  for seat in seats {
+    (east, south) = (F64(seat.at.x - 2500), F64(seat.at.y - 2500))
+    (length, heading) = (east.hypot(south), east.atan2(-south) - F64(small.angle).to_radians())
+    half_pitches = 2 * seat.slot.column
+      + 1
+      - small.per_row
+      + if small.is_staggered { seat.slot.row % 2 } else { 0 }
+    expect (length * heading.sin()).is_near(F64(half_pitches * small.seat_pitch) / 2.0, 0.71)
+    expect (length * heading.cos()).is_near(-F64(seat.slot.row * small.row_pitch), 0.71)
+  }
+}
