@@ -48,6 +48,8 @@ pub type Plan {
   // Nobody is sent to a rejected seat to make up the numbers, or to a seat that's someone else's.
   claim every index in @reserved { index < @verdicts.size and @verdicts[index].is_recommended() }
   claim every index in @reserved { @reserved.count(other => other == index) == 1 }
+  // The best seats go first.
+  claim promises.are_best_seats(@reserved, @verdicts, @room.limits)
 
 pub fn Plan.new(room: Room) -> Plan {
   claim result.room == room

@@ -1,10 +1,12 @@
 // What a verdict means. It's written out in plain measurements, apart from the code that it judges,
 // so that a slip in one can't change the other. None of it runs.
 import ./blockers { Blocker }
+import ./glance { Glance }
 import ./measures { Point }
-import ./room { Block, Room, Screen, Slot }
+import ./room { Block, Limits, Room, Screen, Slot }
 import ./seating { Seat }
 import ./sight { Column, Sight, is_clear_of }
+import ./verdict { Verdict }
 
 // The seats are the room's chairs. None is made up or listed twice, and a chair is missing only if
 // it was taken away or there's no room for it.
@@ -177,6 +179,31 @@ pub spec fn depends_on_sitting_still(room: Room, seats: [Seat], index: Size) -> 
     swaying = Column { at: seats[other].at, radius: 10 + 15, top: room.people.head_height }
     other != index and not is_clear_of(waist_to_head(room, seats[index].at), swaying)
   }
+}
+
+// No recommended seat that's left over is a better choice than one that's reserved.
+pub spec fn are_best_seats(reserved: [Size], verdicts: [Verdict], limits: Limits) -> Bool {
+  every taken in reserved {
+    every spare, verdict in verdicts {
+      if taken < verdicts.size and verdict.is_recommended() and not reserved.has(spare) {
+        not is_better(verdict, verdicts[taken], limits)
+      }
+    }
+  }
+}
+
+// A view that survives a leaning head is better. After that, so is using less of the limits.
+pub spec fn is_better(one: Verdict, other: Verdict, limits: Limits) -> Bool {
+  if one.is_tight != other.is_tight { return other.is_tight }
+  thousandths_used(one.glance, limits) < thousandths_used(other.glance, limits)
+}
+
+spec fn thousandths_used(angles: Glance, limits: Limits) -> Int {
+  screen = if angles.to_screen is some(swing) { 1000 * swing / limits.screen_swing } else { 0 }
+  1000 * angles.distance / limits.distance
+    + 1000 * angles.turn / limits.turn
+    + 1000 * angles.to_speaker / limits.speaker_swing
+    + screen
 }
 
 // The signing space reaches into no wall, fixture or chair.

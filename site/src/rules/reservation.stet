@@ -1,5 +1,6 @@
 // Chooses the seats to reserve.
 import ./glance { Glance }
+import ./promises
 import ./room { Limits }
 import ./verdict { Verdict }
 
@@ -14,18 +15,29 @@ pub fn reserve(verdicts: [Verdict], requested: Size, limits: Limits) -> Reservat
 
   // No seat is counted twice.
   claim every index in result.chosen { result.chosen.count(other => other == index) == 1 }
+  claim promises.are_best_seats(result.chosen, verdicts, limits)
 
   var chosen = List<Size>()
   for index, verdict in verdicts {
     invariant every earlier in chosen { earlier < index and verdicts[earlier].is_recommended() }
     invariant every seat: Size { chosen.count(other => other == seat) <= 1 }
+    invariant every seat in 0..index { not verdicts[seat].is_recommended() or chosen.has(seat) }
 
     if verdict.is_recommended() { chosen.push(index) }
   }
 
   // A view with room to spare comes before an easier one that depends on people sitting still.
   chosen.sort_by(index => (verdicts[index].is_tight, effort(verdicts[index].glance, limits)))
+  spec ranked = chosen
+  prove every later in 0..ranked.size {
+    every earlier in 0..later {
+      not promises.is_better(verdicts[ranked[later]], verdicts[ranked[earlier]], limits)
+    }
+  }
+
+  prove every seat, verdict in verdicts { not verdict.is_recommended() or ranked.has(seat) }
   chosen.truncate(requested)
+  prove promises.are_best_seats(chosen, verdicts, limits)
   chosen.sort()
   Reservation { shortfall: requested - chosen.size, chosen }
 }

@@ -1,0 +1,30 @@
+import ./room { Slot }
+import ./samples { at }
+import ./seating { Seat }
+
+// Each of these uses two fifths of its default limit.
+const middling = Glance { to_speaker: 10, to_screen: 16, turn: 24, distance: 400 }
+
+fn first_choice(glances: [Glance], limits: Limits = Limits {}) -> List<Size> {
+  seat = Seat { name: "A1", at: at(0, 0), angle: 0, block: 0, slot: Slot { row: 0, column: 0 } }
+  verdicts = glances.map(glance => Verdict { seat, glance, reasons: [], is_tight: false })
+  reserve(verdicts, 1, limits).chosen
+}
+
+test "a seat that's easier in any one way goes first, and a tie goes to the earlier seat" {
+  easier = each(
+    Glance { ..middling, to_speaker: 9 },
+    Glance { ..middling, to_screen: 15 },
+    Glance { ..middling, turn: 23 },
+    Glance { ..middling, distance: 399 },
+  )
+
+  expect first_choice([middling, easier, easier]) == [1]
+}
+
+// 5° is a fifth of the default limit to the speaker, and 6° is 15% of the one to the screen.
+test "a swing counts for its share of the attendee's own limit" {
+  glances = [Glance { ..middling, to_speaker: 15 }, Glance { ..middling, to_screen: 22 }]
+  expect first_choice(glances) == [1]
+  expect first_choice(glances, limits: Limits { speaker_swing: 50 }) == [0]
+}
