@@ -1,5 +1,5 @@
 // The people and the furniture, as the columns that can get in the way of a view.
-import ./measures { Height, Point, ceiling }
+import ./measures { Height, Point, Radius, ceiling }
 import ./room { Pillar, Room }
 import ./sight { Column }
 
@@ -60,7 +60,7 @@ pub fn fixtures(room: Room) -> List<Column> {
   room.pillars.map(pillar_column) + [lectern(room), speaker(room).body()]
 }
 
-pub fn overlaps(column: Column, at: Point, radius: Int) -> Bool {
+pub fn overlaps(column: Column, at: Point, radius: Radius) -> Bool {
   reach = column.radius + radius
   column.at.squared_distance(at) < reach * reach
 }

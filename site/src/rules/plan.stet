@@ -52,6 +52,7 @@ pub type Plan {
   claim promises.are_best_seats(@reserved, @verdicts, @room.limits)
 
 pub fn Plan.new(room: Room) -> Plan {
+  claim never panics
   claim result.room == room
   claim every index, verdict in result.verdicts { verdict == judge(room, result.seats, index) }
 

@@ -16,6 +16,7 @@ pub data Seating { seats: List<Seat>, left_out: Int }
 // Rows are lettered from the front. Numbers run on from one block to the next, so no two seats
 // share a name, and taking a chair away renames no other.
 pub fn set_out(room: Room) -> Seating {
+  claim never panics
   claim promises.are_chairs_of(room, result.seats)
   claim result.seats.size + result.left_out == room.blocks.sum(block => slots_of(block).size)
 
@@ -26,6 +27,7 @@ pub fn set_out(room: Room) -> Seating {
     invariant are_in_order(seats)
     invariant seats.size + left_out == room.blocks[..index].sum(done => slots_of(done).size)
     invariant first_number == 1 + room.blocks[..index].sum(done => done.per_row)
+    invariant 0 <= left_out <= 26 * 40 * index
     invariant taken == bodies.fixtures(room) + seats.map(footprint)
     invariant every done in 0..index {
       every slot: Slot { is_accounted_for(room, seats, done, slot) }
@@ -37,6 +39,7 @@ pub fn set_out(room: Room) -> Seating {
     slots = slots_of(block)
     for position, slot in slots {
       invariant seats.size + left_out == counted + position
+      invariant 0 <= left_out <= 26 * 40 * index + position
       invariant seats.size >= first_of_block and seats[..first_of_block] == earlier
       invariant every seat in seats[first_of_block..] {
         seat.block == index
@@ -71,7 +74,7 @@ fn row_letter(row: Int) -> Char { Char(u8(65 + row)) }
 
 fn slots_of(block: Block) -> List<Slot> {
   claim every slot: Slot { result.has(slot) == has_chair(block, slot) }
-  claim is_row_by_row(result)
+  claim is_row_by_row(result) and result.size <= 26 * 40
 
   var slots = List<Slot>()
   for row in 0..block.rows {
@@ -79,14 +82,14 @@ fn slots_of(block: Block) -> List<Slot> {
       slots.has(slot) == (has_chair(block, slot) and slot.row < row)
     }
 
-    invariant is_row_by_row(slots)
+    invariant is_row_by_row(slots) and slots.size <= 40 * row
 
     for column in 0..block.per_row {
       invariant every slot: Slot {
         slots.has(slot) == (has_chair(block, slot) and comes_before(slot, Slot { row, column }))
       }
 
-      invariant is_row_by_row(slots)
+      invariant is_row_by_row(slots) and slots.size <= 40 * row + column
 
       slot = Slot { row, column }
       if not block.removed.has(slot) { slots.push(slot) }
