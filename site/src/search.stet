@@ -12,8 +12,7 @@ data Finished { question: Room, tried: List<Spot> }
 
 var finished: Finished? = none
 
-// The answer doesn't depend on these, so it stays while the interpreter is dragged over it.
-live question = Room { ..planner.room, name: "", requested: 0, interpreter: Point { x: 0, y: 0 } }
+live question = spots.question_for(planner.room)
 
 // This is none during a search, since an answer for an earlier room would mislead.
 pub live tried: List<Spot>? = if @finished is some(last) and last.question == @question {

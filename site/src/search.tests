@@ -1,6 +1,7 @@
-import test_tabs { css, wait }
+import test_tabs { BrowserTab, css, wait }
 import ./pages { enter, open_with, read_text, saved_room }
-import ./rules/room { Room }
+import ./rules/plan { Plan }
+import ./rules/room { Room, Screen, Span }
 import ./rules/samples { bare_room, room_with_chairs }
 
 with test_tabs
@@ -21,6 +22,43 @@ test "each suggested spot gives the seats that it says, at the place that it say
   (x, y) = (tab.value("From left wall"), tab.value("From front wall"))
   expect read_text(tab, "#spot-{number} small") == "{x} m from left|{y} m from front"
   expect read_text(tab, "#spots [aria-pressed=true] .pin") == "{number}"
+}
+
+// Returns how many places give any seats, and how many of those give the most.
+fn count_dots(tab: BrowserTab) -> (Int, Int) {
+  (tab.count(css(".spot-map circle")), tab.count(css(`.spot-map [opacity="0.40"]`)))
+}
+
+test "the spots follow the attendee's limits and heights" {
+  screen = Screen { span: Span { wall: :front, start: 700, width: 200 } }
+  room = Room { ..three_chairs(), screen, has_riser: true }
+  tab = open_with(room)
+  wait(1s)
+  dots_before = count_dots(tab)
+  tab.click("Attendee")
+  (label, entry) = each(
+    ("Swing to speaker", "10"),
+    ("Swing to screen", "25"),
+    ("Head turn", "10"),
+    ("Distance", "3.5"),
+    ("Attendee’s eyes", "80"),
+    ("Others’ heads", "100"),
+  )
+
+  enter(tab, label, entry)
+  wait(1s)
+  edited = saved_room(tab)
+  counts = spots.candidates(edited, Plan(edited).seats)
+    .map(at => Plan(Room { ..edited, interpreter: at }).recommended_count())
+  most = counts.max() else 0
+  expect count_dots(tab) == (counts.count(seats => seats > 0), counts.count(seats => seats == most))
+  expect count_dots(tab) != dots_before
+  expect tab.count(css("#spots button")) > 0
+  for number in 1..=tab.count(css("#spots button")) {
+    promised = read_text(tab, "#spot-{number} strong").cut(' ').0
+    tab.click("Stand at spot {number}")
+    expect read_text(tab, "#tally") == "{promised} of 3 seats recommended"
+  }
 }
 
 test "suggestions for an earlier room are never shown" {

@@ -24,6 +24,14 @@ test "a second block of chairs goes beside the first" {
   expect Plan(room).seats.size == 60
 }
 
+test "fitting an example moves nothing, wherever the interpreter has room to stand" {
+  room = each(Example.empty, Example.town_hall, Example.seminar, Example.ballroom).room()
+  corner = each(at(40, 40), at(room.width - 40, room.depth - 40))
+  var fitted_room = Room { ..room, interpreter: corner }
+  fit(edit fitted_room)
+  expect fitted_room == Room { ..room, interpreter: corner }
+}
+
 type Few = Int where 0 <= it <= 11
 type Step = add(Addition) | remove(Few) | move(Few, i16, i16) | resize(WallLength, WallLength)
 
@@ -46,6 +54,11 @@ test "whatever is done, every piece stays in the room and it can be planned" (st
       .all(at => room.has_space_at(at.x, at.y, 0))
     expect room.windows.all(it => it.span.start + it.span.width <= room.length_of(it.span.wall))
   }
+
+  // The page fits a room after every change, which mustn't move what a spot or a remedy counted on.
+  var refitted = copy room
+  fit(edit refitted)
+  expect refitted == room
 
   plan = Plan(room)
   expect plan.seats.size + plan.left_out == room.chair_count()

@@ -54,6 +54,7 @@ pub type Plan {
 pub fn Plan.new(room: Room) -> Plan {
   claim never panics
   claim result.room == room
+  claim seating.Seating { seats: result.seats, left_out: result.left_out } == seating.set_out(room)
   claim every index, verdict in result.verdicts { verdict == judge(room, result.seats, index) }
 
   seating.Seating { seats, left_out } = seating.set_out(room)

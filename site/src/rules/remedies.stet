@@ -15,6 +15,9 @@ pub data Offer { key remedy: Remedy, seats: Int }
 // Returns each single change that would add seats, with the interpreter where they are now.
 pub fn offers(plan: Plan) -> List<Offer> {
   claim every offer in result { offer.seats > plan.recommended_count() }
+  claim every offer in result {
+    offer.seats == Plan(offer.remedy.applied_to(plan.room)).recommended_count()
+  }
 
   var remedies: List<Remedy> = [:blinds, :staggering]
   height = plan.room.riser_height + if plan.room.has_riser { riser_step } else { 0 }
@@ -24,20 +27,25 @@ pub fn offers(plan: Plan) -> List<Offer> {
 }
 
 fn try_remedy(room: Room, remedy: Remedy) -> Offer {
-  var trial = copy room
-  remedy.apply(edit trial)
+  claim result.remedy == remedy
+    and result.seats == Plan(remedy.applied_to(room)).recommended_count()
+
+  trial = remedy.applied_to(room)
   Offer {
     remedy,
     seats: spots.try_spot(trial, seating.set_out(trial).seats, trial.interpreter).seats,
   }
 }
 
-pub fn Remedy.apply(self, edit room: Room) {
+pub fn Remedy.applied_to(self, room: Room) -> Room {
+  var changed = copy room
   match self {
-    :riser(height) => (room.has_riser, room.riser_height) = (true, height)
-    :blinds => for edit window in room.windows { window.is_bright = false }
-    :staggering => for edit block in room.blocks { block.is_staggered = true }
+    :riser(height) => (changed.has_riser, changed.riser_height) = (true, height)
+    :blinds => for edit window in changed.windows { window.is_bright = false }
+    :staggering => for edit block in changed.blocks { block.is_staggered = true }
   }
+
+  changed
 }
 
 pub fn Remedy.label(self) -> Text {

@@ -3,8 +3,11 @@ import ./blockers
 import ./bodies
 import ./glance
 import ./measures { Point }
+import ./plan { Plan }
+import ./promises
 import ./room { Room }
 import ./seating { Seat }
+import ./sight_proof
 import ./verdict { judge }
 
 pub const grid_step = 25
@@ -18,8 +21,31 @@ const most_suggestions = 3
 // `seats` is how many would be recommended with the interpreter there.
 pub data Spot { key at: Point, seats: Int }
 
+// Blanks what the search doesn't depend on, so its answer stays while the interpreter is dragged.
+pub fn question_for(room: Room) -> Room {
+  Room { ..room, name: "", requested: 0, interpreter: Point { x: 0, y: 0 } }
+}
+
+// A spot gives the seats that it says, once the interpreter stands there in the real room.
+pub proof fn spot_keeps_its_word(room: Room, at: Point) {
+  spec question = question_for(room)
+  claim try_spot(question, seating.set_out(question).seats, at).seats
+    == Plan(Room { ..room, interpreter: at }).recommended_count()
+
+  moved = Room { ..room, interpreter: at }
+  prove seating.set_out(question) == seating.set_out(moved)
+  seats = seating.set_out(moved).seats
+  prove every index in 0..seats.size {
+    judge(Room { ..question, interpreter: at }, seats, index) == judge(moved, seats, index)
+  }
+}
+
 // Returns the places on a grid round the lectern where there's room to stand.
 pub fn candidates(room: Room, seats: [Seat]) -> List<Point> {
+  claim every at in result {
+    promises.has_room_to_sign(Room { ..room, interpreter: at }, seats)
+  }
+
   var found = List<Point>(), trial = copy room
   for y in 0..=room.depth by grid_step {
     for x in 0..=room.width by grid_step {
@@ -34,10 +60,14 @@ pub fn candidates(room: Room, seats: [Seat]) -> List<Point> {
 
 pub fn try_spot(room: Room, seats: [Seat], at: Point) -> Spot {
   claim result.at == at
+  claim result.seats == range_list(0, seats.size)
+    .count(index => verdict.passes(Room { ..room, interpreter: at }, seats, index))
 
   trial = Room { ..room, interpreter: at }
   var count = 0
   for index in 0..seats.size {
+    invariant count == range_list(0, index).count(done => verdict.passes(trial, seats, done))
+
     if is_recommended(trial, seats, index) { count += 1 }
   }
 
@@ -48,8 +78,10 @@ pub fn try_spot(room: Room, seats: [Seat], at: Point) -> Spot {
 fn is_recommended(room: Room, seats: [Seat], index: Size) -> Bool {
   require index < seats.size
   claim if judge(room, seats, index) returns full { result == full.is_recommended() }
+  claim result == verdict.passes(room, seats, index)
 
   sight = blockers.signing_sight(room, seats[index].at)
+  proof sight_proof.formula_is_exact(sight)
 
   // Seats are set out from the front, so the likeliest heads come just before this one.
   for other in reverse 0..index {
@@ -63,8 +95,19 @@ fn is_recommended(room: Room, seats: [Seat], index: Size) -> Bool {
 // Returns the spots that give the most seats, best first. They're far enough apart to be real
 // alternatives, and a tie goes to the one that's nearer the lectern.
 pub fn suggest(spots: [Spot], lectern: Point) -> List<Spot> {
+  claim every spot in result { spots.has(spot) and spot.seats != 0 }
+
+  // No spot that was tried beats the first suggestion, and there's one if any spot gives a seat.
+  claim every spot in spots {
+    spot.seats <= 0 or (result.first() is some(first) and first.seats >= spot.seats)
+  }
+
   var best = List<Spot>()
-  for spot in spots.sorted_by(spot => (-spot.seats, spot.at.squared_distance(lectern))) {
+  ranked = spots.sorted_by(spot => (-spot.seats, spot.at.squared_distance(lectern)))
+  prove every spot in spots { ranked[0].seats >= spot.seats }
+  for position, spot in ranked {
+    invariant if position == 0 { best.is_empty() } else { best.first() == ranked[0] }
+
     if spot.seats == 0 or best.size == most_suggestions { break }
     if best.all(other => other.at.squared_distance(spot.at) >= least_apart * least_apart) {
       best.push(spot)

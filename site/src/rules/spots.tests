@@ -1,5 +1,4 @@
 import ./examples { Example }
-import ./plan { Plan }
 import ./room { Pillar }
 import ./samples { at, room_with_chairs }
 
@@ -25,6 +24,13 @@ test "nobody is asked to stand in a wall, a pillar, the lectern or a chair, or f
   expect not [at(500, 25), at(350, 200), at(550, 150), at(500, 350), at(600, 675)].any(
     place => places.has(place)
   )
+}
+
+test "every place on the grid is tried, if it's within 5 m and there's room to stand" {
+  room = Room { ..room_with_chairs([]), width: 500, depth: 400, lectern: at(250, 200) }
+
+  // The walls leave 17 places by 13. The lectern takes 21 of them, and the speaker 10 more.
+  expect candidates(room, []).size == 17 * 13 - 31
 }
 
 test "standing on a spot gives the number of seats that it promised" {

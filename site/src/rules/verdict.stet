@@ -46,8 +46,7 @@ pub fn judge(room: Room, seats: [Seat], index: Size) -> Verdict {
   claim if result.is_recommended() { promises.has_clear_view(room, seats, index) }
 
   // Nothing but a real obstruction, glare or a limit keeps a seat from being recommended.
-  claim result.is_recommended()
-    == (promises.sees_all_three(room, seats, index) and is_comfortable(room, seats[index]))
+  claim result.is_recommended() == passes(room, seats, index)
   claim result.is_tight
     == (result.is_recommended() and promises.depends_on_sitting_still(room, seats, index))
 
@@ -61,6 +60,12 @@ pub fn judge(room: Room, seats: [Seat], index: Size) -> Verdict {
   reasons = obstructions(room, seats, index) + strains(angles, room.limits)
   is_tight = reasons.is_empty() and blockers.could_lean_into_view(room, seats, index)
   Verdict { seat, glance: angles, reasons, is_tight }
+}
+
+pub spec fn passes(room: Room, seats: [Seat], index: Int) -> Bool {
+  0 <= index < seats.size
+    and promises.sees_all_three(room, seats, index)
+    and is_comfortable(room, seats[index])
 }
 
 spec fn is_comfortable(room: Room, seat: Seat) -> Bool {

@@ -10,7 +10,7 @@ pub view RemedyCard() {
     <h2>"What else would help"</h2>
     for offer in @offers {
       <p>
-        <button class="small" on.click={planner.change(it => offer.remedy.apply(edit it))}>
+        <button class="small" on.click={planner.change(it => it = offer.remedy.applied_to(it))}>
           {offer.remedy.label()}
         </button>
         <span>"{offer.seats.with_noun("seat")} in all"</span>
