@@ -89,6 +89,22 @@ test "the table has every seat, with the reserved first and the reasons for each
     .starts_with("A4|Recommended|7°|–|45°|5.66 m")
 }
 
+// A2 has a head in the way, a window behind the interpreter, and is a metre too far.
+test "a seat with several reasons gives them all, on its card and in the table" {
+  window = RoomWindow { span: Span { wall: :front, start: 480, width: 40 } }
+  tab = open_with(Room { ..four_chairs(), windows: [window], limits: Limits { distance: 300 } })
+  reasons = [
+    "The signing space is blocked by the person in A3.",
+    "The interpreter is against the light of window 1.",
+    "The interpreter is 4.00 m away, and the limit is 3.00 m.",
+  ]
+
+  click_seat(tab, "A2")
+  expect read_text(tab, "#reasons li") == reasons.join("|")
+  tab.click("Every seat")
+  expect read_text(tab, `tr:has([aria-label="Look from A2"]) .wrap`) == reasons.join(" ")
+}
+
 test "a rejected chair is marked with each kind of reason that it has" {
   // From A4 this is 9.25 degrees from the interpreter, and glare only reaches 9.05.
   window = RoomWindow { span: Span { wall: :front, start: 420, width: 40 } }

@@ -78,10 +78,17 @@ pub fn Plan.recommended_count(self) -> Int { @verdicts.count(verdict => verdict.
 
 // Returns the names row by row, as an usher would look for them.
 pub fn Plan.reserved_names(self) -> List<Text> {
+  claim result.size == @reserved.size
+  claim every index, seat in @seats { result.has(seat.name) == @reserved.has(index) }
+
   @reserved.sorted_by(index => @seats[index].slot.row).map(index => @seats[index].name)
 }
 
-pub fn Plan.find_seat(self, name: Str) -> Size? { @seats.find_where(seat => seat.name == name) }
+pub fn Plan.find_seat(self, name: Str) -> Size? {
+  claim every index, seat in @seats { (result == index) == (seat.name == name) }
+
+  @seats.find_where(seat => seat.name == name)
+}
 
 // Returns the widest part of something that can get in the way.
 pub fn Plan.outline_of(self, blocker: Blocker) -> Column {

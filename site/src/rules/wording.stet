@@ -33,13 +33,34 @@ pub fn piece_name(piece: Piece) -> Text {
 }
 
 pub fn outcome(plan: Plan) -> Text {
+  spec asked = plan.room.requested.with_noun("seat")
+  spec found = plan.recommended_count()
+  claim if 0 < plan.room.requested <= found { result == "{asked} reserved" }
+  claim if found < plan.room.requested {
+    result == "{plan.room.requested - found} short: {found} of {asked} reserved"
+  }
+
   requested = plan.room.requested.with_noun("seat")
   if plan.room.requested == 0 { return "No seats requested" }
   if plan.shortfall == 0 { return "{requested} reserved" }
   "{plan.shortfall} short: {plan.reserved.size} of {requested} reserved"
 }
 
-pub fn explain(reason: Reason, plan: Plan) -> Text {
+// Returns a sentence for each of a seat's reasons. The seat's card and the table both show these.
+pub fn reasons_for(plan: Plan, index: Size) -> List<Text> {
+  require index < plan.seats.size
+  claim result.is_empty() == (plan.status_of(index) != :rejected)
+  claim result.size == plan.verdicts[index].reasons.size
+  claim every position, reason in plan.verdicts[index].reasons {
+    result[position] == explain(reason, plan)
+  }
+
+  plan.verdicts[index].reasons.map(reason => explain(reason, plan))
+}
+
+fn explain(reason: Reason, plan: Plan) -> Text {
+  claim not result.is_empty()
+
   limits = plan.room.limits
   match reason {
     :no_standing_room => "The interpreter has no room to stand and sign there."

@@ -48,8 +48,8 @@ view SeatDetails(plan: Plan, index: Size) {
         "Someone ahead who leans {blockers.lean} cm would get in the way, so safer seats are reserved first."
       </li>
     }
-    for position, reason in verdict.reasons key position {
-      <li><Icon name={icons.x}/>{wording.explain(reason, plan)}</li>
+    for position, reason in wording.reasons_for(plan, index) key position {
+      <li><Icon name={icons.x}/>{reason}</li>
     }
   </ul>
   <Gauges angles={verdict.glance} limits={plan.room.limits}/>

@@ -42,7 +42,7 @@ fn row_for(plan: Plan, index: Size) -> SeatRow {
     to_screen: verdict.glance.to_screen,
     turn: verdict.glance.turn,
     distance: Metres.units(verdict.glance.distance),
-    reasons: verdict.reasons.map(reason => wording.explain(reason, plan)).join(" "),
+    reasons: wording.reasons_for(plan, index).join(" "),
   }
 }
 
