@@ -14,6 +14,11 @@ pub data Glance { to_speaker: Int, to_screen: Int?, turn: Int, distance: Int }
 data Direction { x: F64, y: F64, z: F64 }
 
 pub fn glance_from(room: Room, seat: Seat) -> Glance {
+  spec squared =
+    (seat.at.x - room.interpreter.x).power(2) + (seat.at.y - room.interpreter.y).power(2)
+  claim result.distance >= 0 and squared <= result.distance * result.distance
+  claim result.distance == 0 or (result.distance - 1) * (result.distance - 1) < squared
+
   (signer, speaker) = (bodies.interpreter(room), bodies.speaker(room))
   resting = direction(room, seat, signer.at, signer.face_height())
   to_screen = room.screen.map(screen => {
@@ -27,7 +32,7 @@ pub fn glance_from(room: Room, seat: Seat) -> Glance {
     to_speaker: resting.angle_to(direction(room, seat, speaker.at, speaker.face_height())),
     to_screen,
     turn: ahead.angle_to(Direction { ..resting, z: 0.0 }),
-    distance: round_up(seat.at.distance(signer.at)),
+    distance: whole_distance(seat.at, signer.at),
   }
 }
 
@@ -83,6 +88,12 @@ fn Direction.angle_to(self, other: Direction) -> Int {
 }
 
 fn Direction.dot(self, other: Direction) -> F64 { @x * other.x + @y * other.y + @z * other.z }
+
+fn whole_distance(from: Point, to: Point) -> Int {
+  squared = from.squared_distance(to)
+  root = squared.isqrt()
+  if root * root == squared { root } else { root + 1 }
+}
 
 // The allowance stops a float's error from turning exactly 45 into 46.
 fn round_up(value: F64) -> Int { (value - 1e-4).ceil().to_int_clamped(0, 10_000) }

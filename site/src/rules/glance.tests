@@ -84,3 +84,54 @@ test "glare agrees with trying each centimetre of the window" (
     expect glaring_windows(lit, eye).is_empty() == (nearest > reach)
   }
 }
+
+// 3,520² + 3,551² is one more than 5,000².
+test "a distance that's only just over a whole centimetre is rounded up" {
+  far = Room { ..bare_room(), width: 5000, depth: 5000 }
+  expect glance_from(far, seat_at(500 + 3520, 100 + 3551)).distance == 5001
+  expect glance_from(far, seat_at(500 + 3000, 100 + 4000)).distance == 5000
+}
+
+// Uses the law of cosines, on the triangle that the eye makes with two things that it looks at.
+fn is_swing(degrees: Int, eye: (Point, Int), one: (Point, Int), other: (Point, Int)) -> Bool {
+  (a, b, c) = (squared_length(eye, one), squared_length(eye, other), squared_length(one, other))
+  if a == 0 or b == 0 { return true }
+  exact = (F64(a + b - c) / (2.0 * F64(a * b).sqrt())).clamp(-1.0, 1.0).acos().to_degrees()
+  exact - 0.001 <= F64(degrees) < exact + 1.0
+}
+
+fn squared_length(from: (Point, Int), to: (Point, Int)) -> Int {
+  (from.0.x - to.0.x).pow(2) + (from.0.y - to.0.y).pow(2) + (from.1 - to.1).pow(2)
+}
+
+test "the angles agree with the triangles that they're in" (
+  venue: Room,
+  place: Point,
+  facing: room.Angle,
+) {
+  (people, signer) = (venue.people, venue.interpreter)
+  angles = glance_from(venue, seat_at(place.x, place.y, angle: facing))
+  eye = (place, Int(people.eye_height))
+
+  // Eyes are 12 cm below the crown, and the speaker is 50 cm behind the lectern.
+  riser = if venue.has_riser { venue.riser_height } else { 0 }
+  face = (signer, riser + people.interpreter_height - 12)
+  speaker = at(venue.lectern.x, max(0, venue.lectern.y - 50))
+  expect is_swing(
+    angles.to_speaker,
+    eye,
+    face,
+    (speaker, venue.stage_height + people.speaker_height - 12),
+  )
+  expect (angles.to_screen is none) == (venue.screen is none)
+  if venue.screen is some(screen) and angles.to_screen is some(swing) {
+    middle = venue.point_on(screen.span.wall, screen.span.start + screen.span.width / 2)
+    expect is_swing(swing, eye, face, (middle, screen.bottom + screen.height / 2))
+  }
+
+  if place != signer {
+    heading = F64(signer.x - place.x).atan2(F64(place.y - signer.y)).to_degrees()
+    turn = ((heading - F64(facing) + 180.0).floor_mod(360.0) - 180.0).abs()
+    expect turn - 0.001 <= F64(angles.turn) < turn + 1.0
+  }
+}
