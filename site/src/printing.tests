@@ -1,6 +1,6 @@
 import test_tabs { css }
 import ./pages { four_chairs, open_with, read_text }
-import ./rules/room { Block, Room, RoomWindow, Screen, Span }
+import ./rules/room { Block, Limits, People, Pillar, Room, RoomWindow, Screen, Span }
 import ./rules/samples { at, bare_room }
 
 with test_tabs
@@ -21,6 +21,7 @@ test "the printout states a shortfall" {
   tab.click("Print plan")
   expect read_text(tab, "#sheet .short strong, #sheet .names")
     == "1 short: 3 of 4 seats reserved|A1, A3 and A4"
+  expect tab.has_text(css("#sheet .summary"), "Please don’t make up the number")
 }
 
 test "the printout says how to set up the room that was checked" {
@@ -53,6 +54,52 @@ test "the printout says how to set up the room that was checked" {
     css(".assumptions"),
     "25° to the speaker, 40° to the screen, a head turn of 60° and 10.00 m",
   )
+}
+
+test "the printout asks for no riser, stage or staggering that wasn't counted on" {
+  tab = open_with(Room {
+    ..bare_room(),
+    screen: Screen { span: Span { wall: :front, start: 120, width: 200 } },
+    blocks: [
+      Block { at: at(300, 500), rows: 2, per_row: 3, row_pitch: 110, seat_pitch: 70, angle: 20 },
+      Block { at: at(800, 400), rows: 1, per_row: 1 },
+    ],
+    people: People { interpreter_height: 181, eye_height: 105, head_height: 140 },
+    limits: Limits { speaker_swing: 21, screen_swing: 33, turn: 47, distance: 750 },
+  })
+
+  tab.click("Print plan")
+  expect read_text(tab, "#sheet dt") == "Interpreter|Lectern|Screen|Chairs A1–B3|Chair A4"
+  expect tab.texts(css("#sheet dd")) == [
+    "5.00 m from the left wall, 1.00 m from the front, on the floor.",
+    "6.00 m from the left wall, 1.50 m from the front.",
+    "On the front wall, starting 1.20 m from its left end and 1.50 m above the floor.",
+    "6 chairs as drawn, 70 cm from centre to centre, in rows 110 cm apart, turned 20° to the right. The middle of row A is 3.00 m from the left wall, 5.00 m from the front.",
+    "1 chair as drawn. The middle of row A is 8.00 m from the left wall, 4.00 m from the front.",
+  ]
+
+  expect read_text(tab, ".assumptions").starts_with(
+    "Checked for a full room with heads at 140 cm, the attendee’s eyes at 105 cm and an interpreter 181 cm tall. The limits are 21° to the speaker, 33° to the screen, a head turn of 47° and 7.50 m."
+  )
+}
+
+test "the printed drawing has every piece in its place" {
+  tab = open_with(Room {
+    ..four_chairs(),
+    screen: Screen { span: Span { wall: :front, start: 700, width: 200 } },
+    windows: [RoomWindow { span: Span { wall: :left, start: 300, width: 100 } }],
+    pillars: [Pillar { at: at(800, 300) }],
+  })
+
+  tab.click("Print plan")
+  pieces = [".interpreter", ".pillar", ".screen > g", ".window > g:last-child"]
+  expect pieces.map(piece => tab.attribute(css("#sheet {piece}"), "transform") else "") == [
+    "translate(500 100)",
+    "translate(800 300)",
+    "translate(800 0) rotate(0)",
+    "translate(0 350) rotate(270)",
+  ]
+  expect tab.attribute(css("#sheet .lectern .head"), "cx") == "600"
 }
 
 test "printing from the browser's menu gives the sheet and nothing else" {
