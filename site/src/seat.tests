@@ -1,7 +1,7 @@
 import test_tabs { css, role }
 import ./pages { click_seat, four_chairs, open_with, read_text }
-import ./rules/room { Limits, Room, RoomWindow, Screen, Span }
-import ./rules/samples { bare_room, room_with_chairs }
+import ./rules/room { Block, Limits, Pillar, Room, RoomWindow, Screen, Span }
+import ./rules/samples { at, bare_room, room_with_chairs }
 
 with test_tabs
 
@@ -19,6 +19,42 @@ test "a seat shows its swings, its turn and its distance, and marks those over t
   expect read_text(tab, "#seat .over dt") == "To screen"
   expect tab.attribute(css("#plan .to-screen"), "x2") == "850"
   expect tab.attribute(css("#plan .to-speaker"), "x2") == "600"
+}
+
+// These are the same four measurements, which first meet their limits and then pass one by 1.
+test "each measurement is held to the attendee's own limit for it" {
+  met = Limits { speaker_swing: 14, screen_swing: 43, turn: 21, distance: 428 }
+  (limits, gauge, ending) = each(
+    (met, "", "with every other seat taken."),
+    (
+      Limits { ..met, speaker_swing: 13 },
+      "To speaker",
+      "14° to the speaker, and the limit is 13°.",
+    ),
+    (Limits { ..met, screen_swing: 42 }, "To screen", "43° to the screen, and the limit is 42°."),
+    (Limits { ..met, turn: 20 }, "Head turn", "21° to the interpreter, and the limit is 20°."),
+    (Limits { ..met, distance: 427 }, "Distance", "4.28 m away, and the limit is 4.27 m."),
+  )
+
+  screen = Screen { span: Span { wall: :front, start: 750, width: 200 } }
+  tab = open_with(Room { ..room_with_chairs([(650, 500)]), screen, limits })
+  expect read_text(tab, "#seat .over dt") == gauge
+  expect tab.count(css("#reasons li")) == 1 and read_text(tab, "#reasons li").ends_with(ending)
+}
+
+// The first pillar hides the speaker, and the second one end of the screen.
+test "the plan rings whatever hides the speaker or the screen" {
+  tab = open_with(Room {
+    ..room_with_chairs([(500, 500)]),
+    screen: Screen { span: Span { wall: :front, start: 200, width: 340 } },
+    pillars: [Pillar { at: at(570, 300) }, Pillar { at: at(350, 250) }],
+  })
+
+  expect read_text(tab, "#reasons li")
+    == "The speaker’s face is hidden by pillar 1.|The screen is partly hidden by pillar 2."
+  expect ["", "[cx='570'][cy='300']", "[cx='350'][cy='250']"].map(
+    place => tab.count(css("#plan .culprit{place}"))
+  ) == [2, 1, 1]
 }
 
 test "a rejected seat gives its reasons, and the plan rings the head that's in the way" {
@@ -55,6 +91,14 @@ test "taking a chair away clears the view from behind it, until it's put back" {
   tab.click("Chair block 3")
   tab.click("Put back 1 chair")
   expect read_text(tab, "#reserved li") == "A1|A3"
+}
+
+test "the chair that's taken away is the one that was chosen" {
+  block = Block { at: at(300, 500), rows: 2, per_row: 2 }
+  tab = open_with(Room { ..bare_room(), blocks: [block, Block { ..block, at: at(700, 500) }] })
+  click_seat(tab, "B4")
+  tab.click("Take this chair away")
+  expect read_text(tab, "#plan .chair") == "A1|A2|B1|B2|A3|A4|B3"
 }
 
 test "a room with no chairs says what to do" {

@@ -104,6 +104,15 @@ test "a smaller room keeps its pieces inside, and says which chairs no longer fi
   expect read_text(tab, "#plan .chair") == "A3"
 }
 
+test "a smaller room keeps its screen and windows on their walls, and its people off them" {
+  span = Span { wall: :front, start: 700, width: 200 }
+  tab = open_with(Room { ..bare_room(), screen: Screen { span }, windows: [RoomWindow { span }] })
+  enter(tab, "Room width", "5")
+  room = saved_room(tab)
+  expect (room.interpreter, room.lectern) == (at(460, 100), at(425, 150))
+  expect room.screen?.span == Span { ..span, start: 300 } and room.windows[0].span.start == 300
+}
+
 test "a half-typed entry goes to its own piece when another is opened" {
   tab = open_with(four_chairs())
   tab.type("From left wall", "3")

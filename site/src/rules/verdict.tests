@@ -98,3 +98,16 @@ test "an interpreter on a high riser still can't stand on a chair" {
   room = Room { ..room_with_chairs([(500, 900), (500, 120)]), has_riser: true, riser_height: 100 }
   expect reasons_at_first_seat(room) == [:no_standing_room]
 }
+
+test "each reason is of the kind that its mark says" {
+  blocked: List<Reason> = [
+    :no_standing_room,
+    :signing_blocked([]),
+    :speaker_hidden([]),
+    :screen_hidden([]),
+  ]
+  strained: List<Reason> = [:speaker_swing(0), :screen_swing(0), :turn(0), :too_far(0)]
+  expect blocked.all(reason => reason.concern() == :blocked)
+  expect strained.all(reason => reason.concern() == :strain)
+  expect Reason.glare([]).concern() == :glare
+}
