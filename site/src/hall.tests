@@ -1,11 +1,12 @@
 // Reads a full hall back from every place where the page shows it, and compares it with the plan.
-import test_tabs { BrowserTab, css }
+import test_tabs { BrowserTab, css, wait }
 import ./pages { click_seat, open_with, read_text }
 import ./rules/plan { Plan, Status }
 import ./rules/room { Block, Limits, Pillar, Room, RoomWindow, Screen, Span }
 import ./rules/samples { at }
 import ./rules/verdict { Concern }
 import ./rules/wording
+import ./rules/spots
 
 with test_tabs
 
@@ -119,4 +120,19 @@ test "the table's pages give each seat once, with its angles and all of its reas
   })
 
   expect rows.sorted() == expected.sorted()
+}
+
+// With this many chairs the search takes many turns, and mustn't lose a place between two of them.
+test "the search tries every place, and suggests the best" {
+  set_time_limit(120s)
+  plan = hall(4)
+  tried =
+    spots.candidates(plan.room, plan.seats).map(at => spots.try_spot(plan.room, plan.seats, at))
+  most = tried.map(spot => spot.seats).max() else 0
+  tab = open_with(plan.room)
+  wait(1s)
+  expect tab.count(css(".spot-map circle")) == tried.count(spot => spot.seats > 0)
+  expect read_text(tab, "#spot-1 strong") == "{most} seats"
+  tab.click("Stand at spot 1")
+  expect read_text(tab, "#tally") == "{most} of 126 seats recommended"
 }

@@ -1,6 +1,6 @@
 import test_tabs { css }
 import ./pages { enter, open_with, read_text }
-import ./rules/room { Block, Room, RoomWindow, Span }
+import ./rules/room { Block, Limits, Room, RoomWindow, Span }
 import ./rules/samples { at, bare_room, room_with_chairs }
 
 with test_tabs
@@ -24,11 +24,32 @@ test "a higher riser and staggered rows are offered, and give what they promise"
     blocks: [block],
     has_riser: true,
     requested: 2,
-    limits: room.Limits { speaker_swing: 40 },
+    limits: Limits { speaker_swing: 40 },
   })
 
   expect read_text(tab, "#remedies p > *")
     == "Stagger the rows|2 seats in all|Use a 60 cm riser|2 seats in all"
   tab.click(each("Stagger the rows", "Use a 60 cm riser"))
   expect read_text(tab, "#outcome") == "2 seats reserved"
+}
+
+test "the blinds are drawn on every window" {
+  windows = [440, 520].map(start => RoomWindow { span: Span { wall: :front, start, width: 40 } })
+  tab = open_with(Room { ..room_with_chairs([(500, 500)]), windows, requested: 1 })
+  tab.click("Draw the blinds")
+  expect read_text(tab, "#outcome") == "1 seat reserved"
+}
+
+test "a riser is offered when there's none, and its button brings one" {
+  room = Room {
+    ..room_with_chairs([(500, 500), (500, 300)]),
+    riser_height: 55,
+    requested: 2,
+    limits: Limits { speaker_swing: 40 },
+  }
+
+  tab = open_with(room)
+  expect read_text(tab, "#remedies p > *") == "Use a 55 cm riser|2 seats in all"
+  tab.click("Use a 55 cm riser")
+  expect pages.saved_room(tab) == Room { ..room, has_riser: true }
 }
