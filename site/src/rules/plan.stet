@@ -7,7 +7,6 @@ import ./promises { has_clear_view, sees_all_three }
 import ./reservation
 import ./room { Room }
 import ./seating { Seat }
-import ./seating_proof
 import ./sight { Column }
 import ./verdict { Verdict, judge }
 
@@ -58,7 +57,7 @@ pub fn Plan.new(room: Room) -> Plan {
   claim every index, verdict in result.verdicts { verdict == judge(room, result.seats, index) }
 
   seating.Seating { seats, left_out } = seating.set_out(room)
-  proof seating_proof.names_differ(room, seats)
+  proof seating.names_differ(room, seats)
   verdicts = List.filled_by(seats.size, index => judge(room, seats, index))
   reservation.Reservation { chosen, shortfall } =
     reservation.reserve(verdicts, room.requested, room.limits)

@@ -24,8 +24,6 @@ pub proof fn strips_cover_screen(room: Room, seats: [Seat], index: Size) {
     strip = view_of_strip(room, eye, screen, number)
     line_is_in_strip(room, eye, screen, distance, number)
     part_is_clear_too(strip, view_of_line(room, eye, screen, distance))
-    prove not hides_screen(blocker, room, seats, index)
-    prove blocker is :sitter(_) or not is_in_way(blocker, strip, room, seats, index)
   }
 }
 
@@ -49,13 +47,11 @@ proof fn hit_is_shared(whole: Sight, part: Sight, ray: Ray, column: Column) {
   require is_part_of(part, whole), hits(part, ray, column)
   claim hits(whole, ray, column)
 
-  (across, along) = (part.target.x - whole.target.x, part.target.y - whole.target.y)
   sight_proof.sides_are_shorter(
     ray.x - ray.scale * part.target.x,
     ray.y - ray.scale * part.target.y,
     0,
   )
-  sight_proof.circle_scales(across, along, whole.radius, ray.scale)
 }
 
 proof fn line_is_in_strip(room: Room, eye: Point, screen: Screen, distance: Int, strip: Int) {

@@ -68,6 +68,11 @@ pub fn set_out(room: Room) -> Seating {
   Seating { seats, left_out }
 }
 
+pub proof fn names_differ(room: Room, seats: [Seat]) {
+  require promises.are_chairs_of(room, seats)
+  claim promises.have_own_names(seats)
+}
+
 pub fn footprint(seat: Seat) -> Column { Column { at: seat.at, radius: chair_radius, top: 0 } }
 
 fn row_letter(row: Int) -> Char { Char(u8(65 + row)) }
@@ -78,18 +83,12 @@ fn slots_of(block: Block) -> List<Slot> {
 
   var slots = List<Slot>()
   for row in 0..block.rows {
-    invariant every slot: Slot {
-      slots.has(slot) == (has_chair(block, slot) and slot.row < row)
-    }
-
     invariant is_row_by_row(slots) and slots.size <= 40 * row
 
     for column in 0..block.per_row {
       invariant every slot: Slot {
         slots.has(slot) == (has_chair(block, slot) and comes_before(slot, Slot { row, column }))
       }
-
-      invariant is_row_by_row(slots) and slots.size <= 40 * row + column
 
       slot = Slot { row, column }
       if not block.removed.has(slot) { slots.push(slot) }

@@ -28,6 +28,8 @@ proof fn hit_is_found(sight: Sight, ray: Ray, column: Column) {
   hit_is_near(sight, ray, column)
   hit_closes_gap(sight, ray, column)
   hit_is_low(sight, ray, column)
+
+  // So the circles touch within the stretch, which is where the formula looks.
   low_is_in_stretch(sight, column.top, ray.part, ray.whole)
   if sight.stretch_below(column.top) is some(stretch) {
     closing_is_found(sight.gap_to(column), stretch, ray.part, ray.whole)
@@ -56,7 +58,6 @@ proof fn hit_is_near(sight: Sight, ray: Ray, column: Column) {
   hit_closes_gap(sight, ray, column)
   touching = part * sight.radius + whole * column.radius
   sides_are_shorter(off_x, off_y, touching)
-  prove touching <= whole * reach
   is_in_box(target_x, x, reach, part, whole)
   is_in_box(target_y, y, reach, part, whole)
   is_in_band(target_x, target_y, x, y, reach, part, whole)
@@ -146,9 +147,10 @@ proof fn closing_is_found(gap: Gap, stretch: Stretch, part: Int, whole: Int) {
   require parabola(gap.a, gap.b, gap.c, part, whole) <= 0
   claim gap.closes_in(stretch)
 
-  // The three fractions are put over one denominator.
   (a, b, c) = (gap.a, gap.b, gap.c)
   (from, to, steps) = (stretch.from, stretch.to, stretch.whole)
+
+  // The three fractions are put over one denominator.
   scaling_keeps_sign(a, b, c, from, steps, whole)
   scaling_keeps_sign(a, b, c, to, steps, whole)
   scaling_keeps_sign(a, b, c, part, whole, steps)
@@ -232,7 +234,7 @@ proof fn touch_is_hit(sight: Sight, column: Column, part: Int, whole: Int) {
   prove hits(sight, Ray { x, y, z: touching * sight.bottom, scale: touching, part, whole }, column)
 }
 
-pub proof fn circle_scales(x: Int, y: Int, radius: Int, factor: Int) {
+proof fn circle_scales(x: Int, y: Int, radius: Int, factor: Int) {
   require x * x + y * y <= radius * radius
   claim (factor * x) * (factor * x) + (factor * y) * (factor * y)
     <= (factor * radius) * (factor * radius)

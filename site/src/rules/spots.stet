@@ -66,8 +66,6 @@ pub fn try_spot(room: Room, seats: [Seat], at: Point) -> Spot {
   trial = Room { ..room, interpreter: at }
   var count = 0
   for index in 0..seats.size {
-    invariant count == range_list(0, index).count(done => verdict.passes(trial, seats, done))
-
     if is_recommended(trial, seats, index) { count += 1 }
   }
 
@@ -104,7 +102,6 @@ pub fn suggest(spots: [Spot], lectern: Point) -> List<Spot> {
 
   var best = List<Spot>()
   ranked = spots.sorted_by(spot => (-spot.seats, spot.at.squared_distance(lectern)))
-  prove every spot in spots { ranked[0].seats >= spot.seats }
   for position, spot in ranked {
     invariant if position == 0 { best.is_empty() } else { best.first() == ranked[0] }
 
