@@ -26,7 +26,7 @@ It's written in Stet, whose pages are experimental. It has only been tried in Ch
   the speaker and 40° to the screen, a head turn of 60°, and 10 m. These and the body sizes below
   are estimates, and no standard or Deaf attendee has vetted them. The limits and the heights can be
   changed on the page.
-- **Should reserved seats be together?** They needn't be. Seats whose view would survive someone
+- **Should reserved seats be together?** They needn't be. Seats whose view would survive a head
   leaning 15 cm are taken first, and of those the ones that use the least of the limits.
 
 ## The rules
@@ -55,29 +55,52 @@ something else is left off the plan, and the page says how many were.
 
 ## What's proved
 
-These hold for every room, of any plan that's worked out without a panic.
+These hold for every room. [promises.stet](site/src/rules/promises.stet) says what "clear", "hidden"
+and "the room's chairs" mean in plain measurements, apart from the code that it judges.
 
-- **The view is clear.** From a recommended seat, no straight line from the eye to any centimetre of
-  the signing space touches a head or shoulders in another seat, a pillar, the lectern or the
-  speaker. [promises.stet](site/src/rules/promises.stet) states this apart from the code that it
-  judges. Working out where the chairs are is only tested.
-- **The reasons are complete.** A seat's reasons are exactly the faults that were found, and a seat
-  with none is recommended. Finding glare, a hidden speaker or screen and a lack of standing room
-  is only tested, as are measuring the angles, and that a head that's blamed really is in the way.
+- **The seats are the room's chairs.** None is made up or listed twice, and no two share a name. A
+  chair is missing only if it was taken away, or would be in a wall, a fixture or an earlier block's
+  chair, and those that don't fit are counted. The formula for a chair's position is only tested.
+- **The view is clear.** From a recommended seat, no straight line from the eye to the signing space
+  touches a head or shoulders in another seat, a pillar, the lectern or the speaker. The speaker's
+  face and the screen show too, by the rules above, and the interpreter has room to sign.
+- **The reasons are complete, and fair.** A seat's reasons are exactly its faults, and a seat with
+  none is recommended. A person or a thing is blamed exactly when it's in the way, and the distance
+  is right. Each reason gets a sentence, though what that says is only tested. Every window that
+  glares and every angle that's over its limit is a reason, but measuring the angles, and whether a
+  window is behind the interpreter, are only tested.
 - **The count is right.** The number reserved is the number requested, or every recommended seat if
   there are fewer, and the shortfall is the difference. No rejected seat is reserved, and none is
-  reserved twice.
-- **The search's shortcut is safe.** It accepts a seat exactly when the full check would.
+  reserved twice. The headline has those numbers, and the list of names has just those seats.
+- **The best seats go first.** No spare seat beats a reserved one, in the order given under Open
+  questions. A seat is flagged exactly when it's recommended and a leaning head would block it.
+- **A spot or a remedy gives the seats that it says,** in the room with that one change. Each spot
+  has room to sign, and none that was tried beats the first suggestion. Running the search in the
+  background, and making the change at a click, are only tested.
+- **Any room can be planned without a panic.** That doesn't cover the wording, the search or the
+  drawing, and the claims about the first two are for calls that return.
+
+The proofs stop at the values that the views are given. None says what's drawn.
 
 ## What's only tested
 
-- The sight formula against walking along the lines, and glare against trying each centimetre of a
-  window, on generated inputs.
-- The choice and order of reserved seats and standing spots, and that a spot or a remedy gives the
-  seats that it says. Spots are tried every 25 cm within 5 m of the lectern, so one in between may
-  be better.
-- All that the page shows and prints, and dragging, typing, undo, files, two tabs at once and a
-  phone's width. The printout's page breaks and screen readers aren't tested.
+- Chair positions against a tape measure, the angles against the law of cosines, and glare against
+  trying each centimetre of a window, on generated inputs. An angle within 0.0001° above a whole
+  degree counts as that degree.
+- Which spots are tried, and the choice of the second and third. They're tried every 25 cm within
+  5 m of the lectern, so one in between may be better.
+- That the search follows the attendee's limits and heights, and never shows an earlier room's
+  answer, and that a remedy does what its button says.
+- The order of seats that tie, and of the reserved names.
+- All that the page shows and prints. A hall of 126 chairs is read back from the floor plan, each
+  seat's card, the table, the printout and the signs.
+- Dragging, typing, undo, files, two tabs at once, a phone's width, and keeping the pieces inside
+  the walls. The printout's page breaks and screen readers aren't tested.
+
+## What's checked as it runs
+
+Each measurement is checked against its range when it's typed, or read from a file or the browser's
+storage. The limit of 1,000 chairs is checked at each change, and when a file is opened.
 
 ## The code
 
