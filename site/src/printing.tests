@@ -83,6 +83,14 @@ test "the printout asks for no riser, stage or staggering that wasn't counted on
   )
 }
 
+// The wall leaves out two chairs of each row, and the other four are at 70, 130, 190 and 250 cm.
+test "the printout places a row by the chairs that it really has" {
+  tab = open_with(Room { ..bare_room(), blocks: [Block { at: at(100, 500), rows: 2, per_row: 6 }] })
+  tab.click("Print plan")
+  expect read_text(tab, "#sheet dd:last-child")
+    .ends_with("The middle of row A is 1.60 m from the left wall, 5.00 m from the front.")
+}
+
 test "the printed drawing has every piece in its place" {
   tab = open_with(Room {
     ..four_chairs(),
