@@ -1,0 +1,37 @@
+import ./room { Pillar, Slot }
+import ./samples { at, bare_room }
+import ./wording { Metres }
+
+type Inside = Int where 0 <= it <= 1000
+type Few = Int where 0 <= it <= 4
+
+// Reads the row and the place from "The middle of row B is 1.60 m from the left wall, 5.00 m …".
+fn read_middle(detail: Str) -> (Text, Int, Int)? {
+  words = (try detail.cut_text("The middle of row ").1).split(' ').list()
+  (words[0], (try Metres.read(words[2])).units, (try Metres.read(words[8])).units)
+}
+
+test "a crew that measures to the middle of a row has its end chairs equally far to each side" (
+  block: Block,
+  places: [Inside; 4],
+  taken_away: List<(Few, Few)>,
+) {
+  small = Block {
+    ..block,
+    at: at(places[0], places[1]),
+    rows: min(block.rows, 3),
+    per_row: min(block.per_row, 5),
+    removed: taken_away.map(((row, column)) => Slot { row, column }),
+  }
+
+  pillars = [Pillar { at: at(places[2], places[3]), diameter: 200 }]
+  plan = Plan(Room { ..bare_room(), pillars, blocks: [small] })
+  middles = for_venue(plan).filter_map(instruction => read_middle(instruction.detail))
+  expect middles.size == min(plan.seats.size, 1)
+  for (letter, x, y) in middles {
+    row = plan.seats.filter(seat => seat.name.starts_with(letter)).map(seat => seat.at)
+    expect not row.is_empty()
+    (one, other) = (row[0], row[row.size - 1])
+    expect ((x - one.x) - (other.x - x)).abs() <= 1 and ((y - one.y) - (other.y - y)).abs() <= 1
+  }
+}
