@@ -1,6 +1,8 @@
 // What the venue's staff have to set up, for the reserved seats to be as good as the plan says.
+import ./measures { Point }
 import ./plan { Plan }
 import ./room { Block, Room }
+import ./seating { Seat, row_letter }
 import ./wording { listed, metres, place }
 
 pub data Instruction { key subject: Text, detail: Text }
@@ -22,15 +24,15 @@ pub fn for_venue(plan: Plan) -> List<Instruction> {
 
   if blinds(room) is some(detail) { all.push(Instruction { subject: "Blinds", detail }) }
   for index, block in room.blocks {
-    names = plan.seats.filter(seat => seat.block == index).map(seat => seat.name)
-    if names.is_empty() { continue }
-    subject = if names.size == 1 {
-      "Chair {names[0]}"
+    seats = plan.seats.filter(seat => seat.block == index)
+    if seats.is_empty() { continue }
+    subject = if seats.size == 1 {
+      "Chair {seats[0].name}"
     } else {
-      "Chairs {names[0]}–{names[names.size - 1]}"
+      "Chairs {seats[0].name}–{seats[seats.size - 1].name}"
     }
 
-    all.push(Instruction { subject, detail: chairs(block, names.size) })
+    all.push(Instruction { subject, detail: "{chairs(block, seats.size)}. {first_row(seats)}." })
   }
 
   all
@@ -60,5 +62,15 @@ fn chairs(block: Block, count: Int) -> Text {
     )
   }
 
-  "{layout.join(", ")}. The middle of row A is {place(block.at)}."
+  layout.join(", ")
+}
+
+// This goes by the chairs that are set out, since a row may have lost some, or all of them.
+fn first_row(seats: [Seat]) -> Text {
+  require not seats.is_empty()
+
+  row = seats.filter(seat => seat.slot.row == seats[0].slot.row)
+  (one, other) = (row[0].at, row[row.size - 1].at)
+  middle = Point { x: (one.x + other.x) / 2, y: (one.y + other.y) / 2 }
+  "The middle of row {row_letter(row[0].slot.row)} is {place(middle)}"
 }

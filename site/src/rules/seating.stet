@@ -75,7 +75,7 @@ pub proof fn names_differ(room: Room, seats: [Seat]) {
 
 pub fn footprint(seat: Seat) -> Column { Column { at: seat.at, radius: chair_radius, top: 0 } }
 
-fn row_letter(row: Int) -> Char { Char(u8(65 + row)) }
+pub fn row_letter(row: Int) -> Char { Char(u8(65 + row)) }
 
 fn slots_of(block: Block) -> List<Slot> {
   claim every slot: Slot { result.has(slot) == has_chair(block, slot) }
