@@ -1,4 +1,4 @@
-import ./room { Pillar, Slot }
+import ./room { Pillar, Screen, Slot, Span, Wall }
 import ./samples { at, bare_room }
 import ./wording { Metres }
 
@@ -34,4 +34,18 @@ test "a crew that measures to the middle of a row has its end chairs equally far
     (one, other) = (row[0], row[row.size - 1])
     expect ((x - one.x) - (other.x - x)).abs() <= 1 and ((y - one.y) - (other.y - y)).abs() <= 1
   }
+}
+
+// Someone who faces the back wall to hang a screen has the room's left wall on their right.
+test "a screen is measured from a wall, like everything else" {
+  (wall, origin) = each(
+    (Wall.front, "left wall"),
+    (Wall.back, "left wall"),
+    (Wall.left, "front"),
+    (Wall.right, "front"),
+  )
+
+  room = Room { ..bare_room(), screen: Screen { span: Span { wall, start: 120, width: 200 } } }
+  expect for_venue(Plan(room)).first_where(it => it.subject == "Screen")?.detail
+    == "On the {wall.name} wall, starting 1.20 m from the {origin} and 1.50 m above the floor."
 }
