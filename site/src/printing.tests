@@ -41,7 +41,7 @@ test "the printout says how to set up the room that was checked" {
   expect tab.texts(css("#sheet dd")) == [
     "5.00 m from the left wall, 1.00 m from the front, on a 30 cm riser.",
     "6.00 m from the left wall, 1.50 m from the front, on a 20 cm stage.",
-    "On the right wall, starting 1.20 m from its front end and 1.50 m above the floor.",
+    "On the right wall, starting 1.20 m from the front and 1.50 m above the floor.",
     "Keep window 2 shaded.",
     "6 chairs as drawn, 60 cm from centre to centre, in staggered rows 95 cm apart, turned 10° to the left. The middle of row A is 4.50 m from the left wall, 5.00 m from the front.",
   ]
@@ -73,7 +73,7 @@ test "the printout asks for no riser, stage or staggering that wasn't counted on
   expect tab.texts(css("#sheet dd")) == [
     "5.00 m from the left wall, 1.00 m from the front, on the floor.",
     "6.00 m from the left wall, 1.50 m from the front.",
-    "On the front wall, starting 1.20 m from its left end and 1.50 m above the floor.",
+    "On the front wall, starting 1.20 m from the left wall and 1.50 m above the floor.",
     "6 chairs as drawn, 70 cm from centre to centre, in rows 110 cm apart, turned 20° to the right. The middle of row A is 3.00 m from the left wall, 5.00 m from the front.",
     "1 chair as drawn. The middle of row A is 8.00 m from the left wall, 4.00 m from the front.",
   ]

@@ -17,8 +17,8 @@ pub fn for_venue(plan: Plan) -> List<Instruction> {
   ]
 
   if room.screen is some(screen) {
-    corner = if screen.span.wall.runs_across() { "left" } else { "front" }
-    detail = "On the {screen.span.wall.name} wall, starting {metres(screen.span.start)} from its {corner} end and {metres(screen.bottom)} above the floor."
+    origin = if screen.span.wall.runs_across() { "left wall" } else { "front" }
+    detail = "On the {screen.span.wall.name} wall, starting {metres(screen.span.start)} from the {origin} and {metres(screen.bottom)} above the floor."
     all.push(Instruction { subject: "Screen", detail })
   }
 
