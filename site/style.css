@@ -31,7 +31,12 @@
 }
 
 @media screen { body { background: var(--desk); } }
-@media print { .app:has(#sheet) > :is(.top, .workspace) { display: none; } }
+@media print {
+  .app:has(#sheet) > :is(.top, .workspace) { display: none; }
+
+  /* The preview may open as printing starts, and paper would keep the first frame of its fade. */
+  * { animation: none !important; }
+}
 @page { margin: 14mm; }
 
 .top {
