@@ -58,7 +58,7 @@ test "a finger drags a piece, and a touch that's interrupted leaves it where it 
 test "a drop doesn't erase what another tab did during the drag" {
   tab = open_with(four_chairs())
   hold(tab, (500.0, 100.0), (300.0, 200.0))
-  tab.store(:local, "room", json.encode(Room { ..four_chairs(), requested: 9 }))
+  tab.store(:unsent, "room", json.encode(Room { ..four_chairs(), requested: 9 }))
   tab.pointer_up()
   expect saved_room(tab).requested == 9
 }

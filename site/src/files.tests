@@ -1,6 +1,6 @@
 import json
 import test_tabs { css, open_tab, wait }
-import ./pages { four_chairs, open_with, read_text, saved_room }
+import ./pages { enter, four_chairs, open_with, read_text, saved_room }
 import ./rules/examples { Example }
 import ./rules/room { Block, Room }
 import ./rules/samples { at }
@@ -51,7 +51,18 @@ test "each example fits its room, has a spot that meets its request, and can be 
 
 test "a damaged save gives the first example, and not a blank page" {
   tab = open_tab("/")
-  tab.store(:local, "room", "nonsense")
+  tab.store(:unsent, "room", "nonsense")
   tab.reload()
   expect tab.value("Event") == Example.town_hall.room().name
+}
+
+test "a room that an earlier version saved is still there, and can be changed" {
+  tab = open_tab("/")
+  tab.store(:local, "room", json.encode(four_chairs()))
+  tab.reload()
+  expect read_text(tab, "#tally") == "3 of 4 seats recommended"
+  enter(tab, "Seats requested", "3")
+  tab.reload()
+  expect read_text(tab, "#outcome") == "3 seats reserved"
+  expect saved_room(tab) == Room { ..four_chairs(), requested: 3 }
 }

@@ -11,13 +11,13 @@ pub fn four_chairs() -> Room {
 
 pub fn open_with(room: Room) -> BrowserTab {
   tab = open_tab("/")
-  tab.store(:local, "room", json.encode(room))
+  tab.store(:unsent, "room", json.encode(room))
   tab.reload()
   tab
 }
 
 pub fn saved_room(tab: BrowserTab) -> Room {
-  json.decode<Room>(tab.stored(:local, "room") else panic("nothing is saved"))
+  json.decode<Room>(tab.stored(:unsent, "room") else panic("nothing is saved"))
 }
 
 pub fn enter(tab: BrowserTab, label: Str, text: Str) {

@@ -13,7 +13,12 @@ data Drag { piece: Piece, draft: Room }
 var drag: Drag? = none
 var history = undo.History<Room>.new(max_steps: 200)
 
-live saved = storage.slot("room", Example.town_hall.room(), on.outside_change: forget_own_work())
+// Only `:unsent` outlasts a crash. Until it has a room, the page shows any that an earlier version
+// left in `:local`.
+live inherited = storage.slot("room", Example.town_hall.room())
+
+live saved =
+  storage.slot("room", @inherited.value, area: :unsent, on.outside_change: forget_own_work())
 
 pub live room = @drag?.draft else @saved.value
 pub live is_dragging = @drag is not none
