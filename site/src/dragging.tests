@@ -93,3 +93,12 @@ test "a drag ends when the button is let go, even if the chair that was held has
   expect saved_room(tab).blocks[3].at.x <= 10
   expect read_text(tab, "#left-out") == "1 chair left off the plan, for lack of room."
 }
+
+// A tablet's number pad may have no Enter, so touching the next piece is how an entry ends.
+test "a measurement that's just been typed is kept when a finger picks another piece" {
+  tab = open_with(Room { ..four_chairs(), pillars: [Pillar { at: at(400, 600) }] })
+  tab.type("Their height", "150")
+  tab.finger_down(css("#plan"), 400.0, 600.0)
+  tab.finger_up()
+  expect tab.is_visible("Thickness") and saved_room(tab).people.interpreter_height == 150
+}
