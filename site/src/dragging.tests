@@ -1,7 +1,8 @@
 import json
 import test_tabs { BrowserTab, css, open_tab }
 import ./pages { enter, four_chairs, open_with, read_text, saved_room }
-import ./rules/room { Pillar, Room }
+import ./rules/editing { Piece }
+import ./rules/room { Pillar, Room, RoomWindow, Screen, Span }
 import ./rules/samples { at }
 
 with test_tabs
@@ -101,4 +102,33 @@ test "a measurement that's just been typed is kept when a finger picks another p
   tab.finger_down(css("#plan"), 400.0, 600.0)
   tab.finger_up()
   expect tab.is_visible("Thickness") and saved_room(tab).people.interpreter_height == 150
+}
+
+test "a drag that starts in the middle of an entry keeps the entry, and moves its piece" {
+  set_time_limit(120s)
+  span = Span { wall: :front, start: 700, width: 200 }
+  room = Room {
+    ..four_chairs(),
+    screen: Screen { span },
+    windows: [RoomWindow { span: Span { ..span, start: 100 } }],
+    pillars: [Pillar { at: at(400, 600) }],
+  }
+
+  piece: Piece = each(:interpreter, :lectern, :screen, :window(0), :pillar(0))
+  from = editing.position(room, piece)
+  (x, y) = (F64(from.x), F64(from.y))
+  tab = open_with(room)
+  tab.type(each("Their height", "Seats requested"), "150")
+  if each(false, true) {
+    tab.finger_down(css("#plan"), x, y)
+    tab.finger_move(css("#plan"), x - 100.0, y)
+    tab.finger_up()
+  } else {
+    hold(tab, (x, y), (x - 100.0, y))
+    tab.pointer_up()
+  }
+
+  after = saved_room(tab)
+  expect after.people.interpreter_height == 150 or after.requested == 150
+  expect editing.position(after, piece) == at(from.x - 100, from.y)
 }
