@@ -1,5 +1,5 @@
 import json
-import test_tabs { BrowserTab, css, open_tab }
+import test_tabs { BrowserTab, css, open_tab, role }
 import ./pages { enter, four_chairs, open_with, read_text, saved_room }
 import ./rules/editing { Piece }
 import ./rules/room { Pillar, Room, RoomWindow, Screen, Span }
@@ -114,21 +114,31 @@ test "a drag that starts in the middle of an entry keeps the entry, and moves it
     pillars: [Pillar { at: at(400, 600) }],
   }
 
-  piece: Piece = each(:interpreter, :lectern, :screen, :window(0), :pillar(0))
-  from = editing.position(room, piece)
-  (x, y) = (F64(from.x), F64(from.y))
+  (field, is_finger) = (each("Their height", "Seats requested"), each(false, true))
   tab = open_with(room)
-  tab.type(each("Their height", "Seats requested"), "150")
-  if each(false, true) {
-    tab.finger_down(css("#plan"), x, y)
-    tab.finger_move(css("#plan"), x - 100.0, y)
-    tab.finger_up()
-  } else {
-    hold(tab, (x, y), (x - 100.0, y))
-    tab.pointer_up()
-  }
+  pieces: List<Piece> = [:lectern, :screen, :window(0), :pillar(0), :interpreter]
+  for number, piece in pieces {
+    if not tab.is_visible("Their height") { tab.click(role(:button, "Interpreter")) }
+    tab.type(field, "{150 + number}")
+    from = editing.position(room, piece)
+    (x, y) = (F64(from.x), F64(from.y))
+    if is_finger {
+      tab.finger_down(css("#plan"), x, y)
+      tab.finger_move(css("#plan"), x + 100.0, y)
+      tab.finger_up()
+    } else {
+      hold(tab, (x, y), (x + 100.0, y))
+      tab.pointer_up()
+    }
 
-  after = saved_room(tab)
-  expect after.people.interpreter_height == 150 or after.requested == 150
-  expect editing.position(after, piece) == at(from.x - 100, from.y)
+    after = saved_room(tab)
+    kept: Int = if field == "Their height" {
+      after.people.interpreter_height
+    } else {
+      after.requested
+    }
+
+    expect kept == 150 + number
+    expect editing.position(after, piece) == at(from.x + 100, from.y)
+  }
 }

@@ -78,6 +78,15 @@ fn nudge(piece: Piece, across: Int, down: Int) {
   })
 }
 
+// A mouse's press moves the focus, which ends any entry in a field, but a finger's or a pen's
+// doesn't. This has to come before the press, which closes the field and starts a drag.
+fn end_entry(piece: Piece, event: PointerEvent) {
+  is_typing = not Window.find("input:focus", "").is_empty()
+  if is_typing and (event.touch or event.pen) {
+    Window.focus_match("[aria-label='Move {wording.piece_name(piece)}']", 0)
+  }
+}
+
 // Browsers ignore `touch-action` inside an <svg>, so a touch is kept from scrolling by its event.
 pub view Handle(piece: Piece, children: view()) {
   <g
@@ -86,6 +95,7 @@ pub view Handle(piece: Piece, children: view()) {
     role="button"
     tabindex="0"
     aria-label="Move {wording.piece_name(piece)}"
+    on.pointerover={end_entry(piece, event)}
     on.pointerdown={
       selection.select(piece)
       grab(piece, event)
