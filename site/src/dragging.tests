@@ -142,3 +142,21 @@ test "a drag that starts in the middle of an entry keeps the entry, and moves it
     expect editing.position(after, piece) == at(from.x + 100, from.y)
   }
 }
+
+// The next piece of the same kind takes the removed one's number, and so has the focus.
+test "holding a key down removes only the piece that was picked" {
+  window = RoomWindow { span: Span { wall: :left, start: 100, width: 100 } }
+  room = Room {
+    ..four_chairs(),
+    windows: [window, window, window],
+    pillars: [200, 300, 400].map(x => Pillar { at: at(x, 600) }),
+  }
+
+  tab = open_with(room)
+  tab.focus(each("Move Pillar 1", "Move Window 1", "Move Chair block 1"))
+  key = each("delete", "backspace")
+  tab.key_down(key)
+  for _ in 0..3 { tab.key_repeat(key) }
+  tab.key_up(key)
+  expect editing.pieces(saved_room(tab)).size == editing.pieces(room).size - 1
+}
