@@ -61,7 +61,8 @@ fn press_key(piece: Piece, event: KeyEvent) {
     "ArrowRight" => nudge(piece, step, 0)
     "ArrowUp" => nudge(piece, 0, -step)
     "ArrowDown" => nudge(piece, 0, step)
-    "Delete" | "Backspace" => selection.remove(piece)
+    // The next piece of its kind inherits the focus, and a key that's held would remove that too.
+    "Delete" | "Backspace" => if not event.repeat { selection.remove(piece) }
     "Enter" | " " => selection.select(piece)
     else => return
   }
