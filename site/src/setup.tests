@@ -96,6 +96,13 @@ test "a length in the wrong unit is turned down" {
   expect tab.is_visible("Enter 3.00 to 50.00.") and saved_room(tab) == four_chairs()
 }
 
+test "a lectern that's too near a wall is turned down, and isn't put somewhere else" {
+  tab = open_with(four_chairs())
+  tab.click("Lectern")
+  enter(tab, "From left wall", "0.4")
+  expect tab.is_visible("Enter 0.75 to 9.25.") and saved_room(tab) == four_chairs()
+}
+
 test "a smaller room keeps its pieces inside, and says which chairs no longer fit" {
   tab = open_with(four_chairs())
   expect tab.count(css("#left-out")) == 0
