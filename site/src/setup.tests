@@ -74,7 +74,7 @@ test "a venue can be entered from its measurements" {
   }
 }
 
-test "every field takes both ends of the range that it offers" {
+test "every field takes both ends of the range that it offers, just as they're typed" {
   set_time_limit(120s)
   tab = open_with(Room { ..bare_room(), has_riser: true })
   tab.click(
@@ -84,8 +84,10 @@ test "every field takes both ends of the range that it offers" {
     field =
       label.strip_suffix("cm") else label.strip_suffix("m") else label.strip_suffix("°") else label
     for end in ["max", "min"] {
-      enter(tab, field.trim(), tab.attribute(field.trim(), end) else panic("{field} has no {end}"))
+      entry = tab.attribute(field.trim(), end) else panic("{field} has no {end}")
+      enter(tab, field.trim(), entry)
       expect tab.count(css(".setup [role=alert]")) == 0
+      expect tab.value(field.trim()) == entry
     }
   }
 }
@@ -118,6 +120,27 @@ test "a smaller room keeps its screen and windows on their walls, and its people
   room = saved_room(tab)
   expect (room.interpreter, room.lectern) == (at(460, 100), at(425, 150))
   expect room.screen?.span == Span { ..span, start: 300 } and room.windows[0].span.start == 300
+}
+
+test "an entry that pushes another measurement aside says so" {
+  notice = "Something was moved to keep it inside the walls. Undo puts it back."
+  room = Room {
+    ..bare_room(),
+    windows: [RoomWindow { span: Span { wall: :front, start: 700, width: 200 } }],
+    pillars: [Pillar { at: at(200, 800) }],
+  }
+
+  (field, harmless, pushy) =
+    each(("Room width", "9", "8"), ("Room depth", "8", "7"), ("Width", "3", "4"))
+  tab = open_with(room)
+  tab.click("Window 1")
+  enter(tab, field, harmless)
+  expect not tab.is_visible(notice)
+  before = saved_room(tab)
+  enter(tab, field, pushy)
+  expect tab.is_visible(notice)
+  tab.click("Undo")
+  expect saved_room(tab) == before
 }
 
 test "a half-typed entry goes to its own piece when another is opened" {
