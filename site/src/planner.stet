@@ -31,12 +31,15 @@ pub fn change(make_change: fn(edit Room)) {
   cancel_drag()
   var changed = copy @saved.value
   make_change(edit changed)
-  editing.fit(edit changed)
+  has_moved = editing.fit(edit changed)
   if changed.chair_count() > most_chairs {
     toasts.show("A plan can have up to {most_chairs.with_commas()} chairs.", kind: :warning)
   } else if changed != @saved.value {
     @history.record(@saved.value)
     @saved.set(changed)
+    if has_moved {
+      toasts.show("Something was moved to keep it inside the walls. Undo puts it back.", kind: :warning)
+    }
   }
 }
 

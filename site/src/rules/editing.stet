@@ -13,9 +13,6 @@ pub table Addition | label: Str {
   screen           | "Screen"
 }
 
-// This leaves the speaker room to stand behind the lectern.
-const lectern_margin = 75
-
 pub fn pieces(room: Room) -> List<Piece> {
   var all: List<Piece> = [:interpreter, :lectern]
   if room.screen is not none { all.push(:screen) }
@@ -72,22 +69,34 @@ fn distance_to(room: Room, wall: Wall, at: Point) -> Int {
   }
 }
 
-// Brings every piece inside the walls, as after the room has shrunk.
-pub fn fit(edit room: Room) {
+// Returns how near to a wall a piece's position may be.
+pub table wall_margin(piece: Piece) -> Int {
+  :interpreter => signing_radius
+  :lectern     => 75  // The speaker needs room to stand behind it.
+  else         => 0
+}
+
+// Brings every piece inside the walls, as after the room has shrunk. Returns whether any moved.
+pub fn fit(edit room: Room) -> ignorable Bool {
   walls = copy room
-  room.interpreter = walls.nearest_inside(room.interpreter.x, room.interpreter.y, signing_radius)
-  room.lectern = walls.nearest_inside(room.lectern.x, room.lectern.y, lectern_margin)
+  room.interpreter =
+    walls.nearest_inside(room.interpreter.x, room.interpreter.y, wall_margin(:interpreter))
+  room.lectern = walls.nearest_inside(room.lectern.x, room.lectern.y, wall_margin(:lectern))
   if edit room.screen is some(screen) { screen.span = fitted(walls, screen.span) }
   for edit window in room.windows { window.span = fitted(walls, window.span) }
   for edit pillar in room.pillars {
     pillar.at = walls.nearest_inside(pillar.at.x, pillar.at.y, 0)
   }
 
+  for edit block in room.blocks { block.at = walls.nearest_inside(block.at.x, block.at.y, 0) }
+
+  has_moved = room != walls
   for edit block in room.blocks {
-    block.at = walls.nearest_inside(block.at.x, block.at.y, 0)
     (rows, per_row) = (block.rows, block.per_row)
     block.removed.retain(slot => 0 <= slot.row < rows and 0 <= slot.column < per_row)
   }
+
+  has_moved
 }
 
 fn fitted(room: Room, span: Span) -> Span {

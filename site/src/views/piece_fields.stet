@@ -44,20 +44,20 @@ pub view PieceFields(room: Room, piece: Piece) {
 }
 
 view PositionFields(room: Room, piece: Piece) {
-  at = editing.position(room, piece)
+  (at, margin) = (editing.position(room, piece), editing.wall_margin(piece))
 
   <LengthField
     label="From left wall"
     length={at.x}
-    least={0}
-    most={room.width}
+    least={margin}
+    most={room.width - margin}
     on.change={change(it => editing.move_to(edit it, piece, value, at.y))}
   />
   <LengthField
     label="From front wall"
     length={at.y}
-    least={0}
-    most={room.depth}
+    least={margin}
+    most={room.depth - margin}
     on.change={change(it => editing.move_to(edit it, piece, at.x, value))}
   />
 }
