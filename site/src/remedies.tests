@@ -53,3 +53,19 @@ test "a riser is offered when there's none, and its button brings one" {
   tab.click("Use a 55 cm riser")
   expect pages.saved_room(tab) == Room { ..room, has_riser: true }
 }
+
+// A1 is 2 m behind A2, and sees over that head once the riser is about 55 cm high.
+test "a riser that would help is offered, even if the next one up wouldn't" {
+  (has_riser, riser_height) = each((false, 40), (true, 20), (false, 100))
+  tab = open_with(Room {
+    ..room_with_chairs([(500, 500), (500, 300)]),
+    has_riser,
+    riser_height,
+    requested: 2,
+    limits: Limits { speaker_swing: 40 },
+  })
+
+  expect read_text(tab, "#remedies p > *") == "Use a 60 cm riser|2 seats in all"
+  tab.click("Use a 60 cm riser")
+  expect read_text(tab, "#outcome") == "2 seats reserved"
+}
