@@ -38,7 +38,10 @@ pub fn change(make_change: fn(edit Room)) {
     @history.record(@saved.value)
     @saved.set(changed)
     if has_moved {
-      toasts.show("Something was moved to keep it inside the walls. Undo puts it back.", kind: :warning)
+      toasts.show(
+        "Something was moved to keep it inside the walls. Undo puts it back.",
+        kind: :warning,
+      )
     }
   }
 }
