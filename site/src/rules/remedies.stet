@@ -19,11 +19,24 @@ pub fn offers(plan: Plan) -> List<Offer> {
     offer.seats == Plan(offer.remedy.applied_to(plan.room)).recommended_count()
   }
 
+  // Nothing that would help is kept back.
+  claim is_on_offer(:blinds, plan, result) and is_on_offer(:staggering, plan, result)
+  claim every height in [20, 40, 60, 80] { is_on_offer(:riser(height), plan, result) }
+
   var remedies: List<Remedy> = [:blinds, :staggering]
   height = plan.room.riser_height + if plan.room.has_riser { riser_step } else { 0 }
   if height <= highest_worth_asking { remedies.push(:riser(height)) }
   now = plan.recommended_count()
   remedies.map(remedy => try_remedy(plan.room, remedy)).filter(offer => offer.seats > now)
+}
+
+// If the remedy would cut the shortfall, one of its kind is offered that cuts it as far.
+spec fn is_on_offer(remedy: Remedy, plan: Plan, offered: [Offer]) -> Bool {
+  seats = min(Plan(remedy.applied_to(plan.room)).recommended_count(), plan.room.requested)
+  seats <= plan.recommended_count() or any offer in offered {
+    (offer.remedy == remedy or (offer.remedy is :riser(_) and remedy is :riser(_)))
+      and offer.seats >= seats
+  }
 }
 
 fn try_remedy(room: Room, remedy: Remedy) -> Offer {
