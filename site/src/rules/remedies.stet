@@ -4,7 +4,7 @@ import ./room { Room }
 import ./seating
 import ./spots
 
-const riser_step = 20
+const usual_risers: List<room.RiserHeight> = [20, 40, 60, 80]
 const highest_worth_asking = 80
 
 pub type Remedy = riser(height: room.RiserHeight) | blinds | staggering
@@ -12,7 +12,7 @@ pub type Remedy = riser(height: room.RiserHeight) | blinds | staggering
 // `seats` is how many would be recommended afterward.
 pub data Offer { key remedy: Remedy, seats: Int }
 
-// Returns each single change that would add seats, with the interpreter where they are now.
+// Returns the single changes that would add seats, with the interpreter where they are now.
 pub fn offers(plan: Plan) -> List<Offer> {
   claim every offer in result { offer.seats > plan.recommended_count() }
   claim every offer in result {
@@ -23,11 +23,9 @@ pub fn offers(plan: Plan) -> List<Offer> {
   claim is_on_offer(:blinds, plan, result) and is_on_offer(:staggering, plan, result)
   claim every height in [20, 40, 60, 80] { is_on_offer(:riser(height), plan, result) }
 
-  var remedies: List<Remedy> = [:blinds, :staggering]
-  height = plan.room.riser_height + if plan.room.has_riser { riser_step } else { 0 }
-  if height <= highest_worth_asking { remedies.push(:riser(height)) }
-  now = plan.recommended_count()
-  remedies.map(remedy => try_remedy(plan.room, remedy)).filter(offer => offer.seats > now)
+  (room, now) = (plan.room, plan.recommended_count())
+  tried: List<Offer> = [try_remedy(room, :blinds), try_remedy(room, :staggering), best_riser(room)]
+  tried.filter(offer => offer.seats > now)
 }
 
 // If the remedy would cut the shortfall, one of its kind is offered that cuts it as far.
@@ -37,6 +35,31 @@ spec fn is_on_offer(remedy: Remedy, plan: Plan, offered: [Offer]) -> Bool {
     (offer.remedy == remedy or (offer.remedy is :riser(_) and remedy is :riser(_)))
       and offer.seats >= seats
   }
+}
+
+// A higher riser clears more heads but widens the swings, so each height has to be tried. The one
+// that's entered is likeliest to be at hand, and after that the lowest that's enough.
+fn best_riser(room: Room) -> Offer {
+  claim result.remedy is :riser(_)
+    and result.seats == Plan(result.remedy.applied_to(room)).recommended_count()
+  claim result.seats >= room.requested or every height in usual_risers {
+    result.seats >= Plan(Remedy.riser(height).applied_to(room)).recommended_count()
+  }
+
+  first = if room.riser_height <= highest_worth_asking {
+    room.riser_height
+  } else {
+    usual_risers[0]
+  }
+
+  var best = try_remedy(room, :riser(first))
+  for height in usual_risers {
+    if best.seats >= room.requested { break }
+    offer = try_remedy(room, :riser(height))
+    if offer.seats > best.seats { best = offer }
+  }
+
+  best
 }
 
 fn try_remedy(room: Room, remedy: Remedy) -> Offer {
