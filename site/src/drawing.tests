@@ -59,6 +59,11 @@ test "the picture from a seat frames the signing space, and lights only the brig
   expect tab.count(css("#view .window.bright")) == 2
 }
 
+test "the picture from a seat has the head of an interpreter who's on a high riser" {
+  tab = open_with(Room { ..room_with_chairs([(500, 400)]), has_riser: true, riser_height: 80 })
+  expect tab.bounding_box(css("#view .interpreter .head")).y >= tab.bounding_box(css("#view")).y
+}
+
 test "an interpreter who's put on a chair is told that there's no room" {
   tab = open_with(four_chairs())
   expect tab.count(css(".reserve .alert")) == 0
