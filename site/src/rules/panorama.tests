@@ -32,3 +32,21 @@ test "the interpreter is always in the picture" (eye: Point, lectern: Point, spa
     expect 0.0 < (Camera(room, eye).place(room.interpreter)?.x else 0.0) < picture_width
   }
 }
+
+test "the whole signing space is in the picture, from any chair that leaves room for it" (
+  venue: Room,
+  across: i8,
+  along: i8,
+  spread: u8,
+) {
+  times = 1 + Int(spread) % 8
+  room = Room { ..venue, interpreter: at(2500, 2500) }
+  eye = at(2500 + times * Int(across), 2500 + times * Int(along))
+  if eye.distance(room.interpreter) < 61.0 { return }
+
+  placing = Camera(room, eye).place(room.interpreter) else panic("the interpreter isn't drawn")
+  reach = 40.0 * placing.scale
+  expect reach <= placing.x <= picture_width - reach
+  expect 0.0 <= placing.y_at(bodies.interpreter(room).top)
+  expect placing.y_at(bodies.interpreter_waist(room)) <= picture_height
+}
