@@ -11,6 +11,8 @@ pub const picture_width = 360.0
 pub const picture_height = 200.0
 pub const horizon = 132.0
 
+const spare = 8
+
 // `aim` is how many degrees the picture's middle is to the right of the interpreter, and
 // `half_view` is how many it takes in to each side.
 pub type Camera { eye: Point, eye_height: Int, interpreter: Point, aim: F64, half_view: F64 }
@@ -32,9 +34,17 @@ pub fn Camera.new(room: Room, eye: Point) -> Camera {
   (left, right) = (bearings.min() else 0.0, bearings.max() else 0.0)
 
   // From close by, it takes a wide view to fit a standing person's height.
-  to_fit_height = 9000.0 / max(eye.distance(room.interpreter), 1.0)
-  half_view = max((right - left) / 2.0 + 10.0, to_fit_height).clamp(20.0, 65.0)
-  aim = ((left + right) / 2.0).clamp(10.0 - half_view, half_view - 10.0)
+  distance = max(eye.distance(room.interpreter), 1.0)
+  preferred = max((right - left) / 2.0 + 10.0, 9000.0 / distance).clamp(20.0, 65.0)
+
+  // It's wider still if the signing space, with a little to spare, would cross an edge.
+  per_cm = (1.0 / distance).to_degrees()
+  beside = max(10.0, F64(bodies.signing_radius + spare) * per_cm)
+  above = F64(bodies.interpreter(room).top + spare - room.people.eye_height) * per_cm
+  below = F64(room.people.eye_height - bodies.interpreter_waist(room) + spare) * per_cm
+  to_fit_height = picture_width / 2.0 * max(above / horizon, below / (picture_height - horizon))
+  half_view = max(preferred, max(beside, to_fit_height))
+  aim = ((left + right) / 2.0).clamp(beside - half_view, half_view - beside)
   Camera { eye, eye_height: room.people.eye_height, interpreter: room.interpreter, aim, half_view }
 }
 
