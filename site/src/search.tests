@@ -1,8 +1,8 @@
 import test_tabs { BrowserTab, css, wait }
 import ./pages { enter, open_with, read_text, saved_room }
 import ./rules/plan { Plan }
-import ./rules/room { Room, Screen, Span }
-import ./rules/samples { bare_room, room_with_chairs }
+import ./rules/room { Room, RoomWindow, Screen, Span }
+import ./rules/samples { at, bare_room, room_with_chairs }
 
 with test_tabs
 
@@ -89,4 +89,17 @@ test "the page says so if there's nowhere good to stand" {
   tab = open_with(bare_room())
   wait(1s)
   expect read_text(tab, "#spots") == "No spot within 5 m of the lectern gives a recommended seat."
+}
+
+// The gap between the windows is only just wide enough, and no place on the grid is in front of it.
+test "the page doesn't say that there's nowhere to stand when it has only tried a grid" {
+  windows = [(0, 385), (570, 430)].map(((start, width)) => {
+    RoomWindow { span: Span { wall: :front, start, width } }
+  })
+
+  tab = open_with(Room { ..room_with_chairs([(500, 500)]), interpreter: at(480, 45), windows })
+  wait(1s)
+  expect read_text(tab, "#tally") == "1 of 1 seat recommended"
+  expect read_text(tab, "#spots")
+    == "None of the spots tried gives a recommended seat. They’re 25 cm apart, within 5 m of the lectern."
 }
