@@ -88,7 +88,8 @@ test "moving the interpreter keeps the suggestions, and a pin on the plan moves 
 test "the page says so if there's nowhere good to stand" {
   tab = open_with(bare_room())
   wait(1s)
-  expect read_text(tab, "#spots") == "No spot within 5 m of the lectern gives a recommended seat."
+  expect read_text(tab, "#spots")
+    == "None of the spots tried gives a recommended seat. They’re 25 cm apart, within 5 m of the lectern."
 }
 
 // The gap between the windows is only just wide enough, and no place on the grid is in front of it.

@@ -17,9 +17,9 @@ pub view SpotList() {
     </header>
     <div id="spots" aria-busy={search.tried is none}>
       if search.tried is none {
-        <p>"Trying every spot within {search_radius / 100} m of the lectern…"</p>
+        <p>"Trying spots within {search_radius / 100} m of the lectern…"</p>
       } else if search.suggested.is_empty() {
-        <p>"No spot within {search_radius / 100} m of the lectern gives a recommended seat."</p>
+        <p>"None of the spots tried gives a recommended seat. They’re {grid_step} cm apart, within {search_radius / 100} m of the lectern."</p>
       }
       for index, spot in search.suggested { <SpotButton spot={spot} number={index + 1}/> }
     </div>
