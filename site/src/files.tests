@@ -1,5 +1,5 @@
 import json
-import test_tabs { css, open_tab, wait }
+import test_tabs { TabStorageArea, css, open_tab, wait }
 import ./pages { enter, four_chairs, open_with, read_text, saved_room }
 import ./rules/examples { Example }
 import ./rules/room { Block, Room }
@@ -65,4 +65,18 @@ test "a room that an earlier version saved is still there, and can be changed" {
   tab.reload()
   expect read_text(tab, "#outcome") == "3 seats reserved"
   expect saved_room(tab) == Room { ..four_chairs(), requested: 3 }
+}
+
+test "the page says when the saved room can't be read, and doesn't destroy it" {
+  area: TabStorageArea = each(:unsent, :local)
+  text = each("nonsense", json.encode(four_chairs()).replace(`"width":1000`, `"width":7`))
+  warning = "The room that was saved in this browser couldn’t be read, so this is a different one."
+  tab = open_tab("/")
+  expect not tab.is_visible(warning)
+  tab.store(area, "room", text)
+  tab.reload()
+  expect tab.is_visible(warning)
+  enter(tab, "Seats requested", "3")
+  expect not tab.is_visible(warning)
+  expect tab.stored_keys(area).any(key => tab.stored(area, key) == text)
 }
