@@ -12,6 +12,11 @@ pub view ReserveCard() {
   is_short = plan.shortfall > 0
 
   <section class="panel reserve" aria-label="Seats to reserve">
+    if planner.is_substitute {
+      <p class="alert danger" role="alert">
+        "The room that was saved in this browser couldn’t be read, so this is a different one."
+      </p>
+    }
     <div class="request">
       <NumberField
         label="Seats requested"
