@@ -21,6 +21,28 @@ test "a saved file opens as the same room" {
   expect saved_room(tab) == room
 }
 
+// This is written out, so that a change to the format can't change both sides of the test.
+test "a file that was saved earlier still opens" {
+  text = [
+    `{"name":"Staff training, Room 2","width":750,"depth":750,"lectern":{"x":560,"y":130},`,
+    `"stage_height":0,"interpreter":{"x":150,"y":125},"has_riser":false,"riser_height":40,`,
+    `"screen":{"span":{"wall":"front","start":250,"width":200},"bottom":140,"height":115},`,
+    `"windows":[{"span":{"wall":"left","start":80,"width":200},"is_bright":false}],`,
+    `"pillars":[{"at":{"x":60,"y":700},"diameter":35}],"blocks":[{"at":{"x":375,"y":400},`,
+    `"rows":3,"per_row":7,"seat_pitch":75,"row_pitch":110,"angle":0,"is_staggered":false,`,
+    `"removed":[{"row":0,"column":6}]}],"people":{"interpreter_height":168,`,
+    `"speaker_height":175,"eye_height":118,"head_height":132},"limits":{"speaker_swing":25,`,
+    `"screen_swing":40,"turn":60,"distance":1000},"requested":3}`,
+  ].join("")
+
+  tab = open_with(four_chairs())
+  tab.add_file("room.json", "application/json", text.bytes)
+  tab.type(css("input[type=file]"), "room.json")
+  expect tab.value("Event") == "Staff training, Room 2" and tab.count(css("#plan .chair")) == 20
+  tab.click("Save")
+  expect tab.downloads()[0].text() == text
+}
+
 test "a file that isn't a room changes nothing" {
   crowd = Block { at: at(500, 500), rows: 26, per_row: 40 }
   text = each(

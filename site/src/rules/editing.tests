@@ -2,6 +2,9 @@ import ./examples { Example }
 import ./plan { Plan }
 import ./room { WallLength }
 import ./samples { at, bare_room }
+import ./instructions
+import ./wording
+import ./panorama
 
 test "the interpreter stops short of the walls" {
   var room = bare_room()
@@ -62,4 +65,21 @@ test "whatever is done, every piece stays in the room and it can be planned" (st
 
   plan = Plan(room)
   expect plan.seats.size + plan.left_out == room.chair_count()
+}
+
+test "any room that a file can hold can be fitted, put into words and pictured" (venue: Room) {
+  var room = copy venue
+  room.blocks.truncate(3)
+  for edit block in room.blocks {
+    (block.rows, block.per_row) = (min(block.rows, 3), min(block.per_row, 4))
+  }
+
+  fit(edit room)
+  expect not fit(edit room)
+  plan = Plan(room)
+  expect instructions.for_venue(plan).size >= 2
+  for index, verdict in plan.verdicts {
+    expect wording.reasons_for(plan, index).size == verdict.reasons.size
+    expect panorama.Camera(room, verdict.seat.at).figures(plan).all(it => it.what != :sitter(index))
+  }
 }
