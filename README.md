@@ -10,24 +10,47 @@ hands, the speaker and the screen in one glance. It runs in the browser, with no
 3. Click any seat to see the room from it, with its reasons if it's rejected.
 4. Print the plan, with the set-up for the venue and a sign for each reserved seat.
 
-The room is kept in the browser, and can be saved to a file. Changes can be undone until the page is
-reloaded.
+The browser keeps one room, which all its tabs share, and it can be saved to a file. The last 200
+changes can be undone, until the page is reloaded or another tab changes the room.
 
     stet run --watch    # serves it at http://127.0.0.1:8080
     stet prove          # proves the claims
     stet test           # runs the tests, some of them in Chromium
+    stet test --scripts # also prints to PDF and kills the browser, with Python 3
     stet release        # writes the site to site/dist
 
 It's written in Stet, whose pages are experimental. It has only been tried in Chromium.
 
 ## Open questions
 
+The first five are ways that a reserved seat can pass every rule and still let its attendee down.
+They should be answered before a release.
+
+- **Which way do the interpreter and the speaker face?** The page doesn't ask, so a view of their
+  backs counts as clear. With two rows that face each other, it can suggest a spot between them and
+  reserve seats in both. The speaker is always put 50 cm nearer the front wall than the lectern,
+  even if the chairs face another way. The alternative is to give each a direction, and reject
+  seats beyond some angle from it.
+- **Should taller neighbours be allowed for?** Everyone's head is at one height, 132 cm unless it's
+  changed. A seat that sees over a head can be reserved with no warning, and be blocked by someone
+  5 cm taller. The alternative is to flag those seats and reserve them last, as for a leaning head.
+- **How much of the screen has to show?** Heads may cover any of it but the very middle, and a
+  screen on a side wall passes when it's seen almost edge on. The alternative is a least share of
+  the screen, and a least viewing angle.
+- **May the interpreter's hands cross the speaker's face or the screen?** Only their head and body
+  count as in the way. In the town hall, at the first suggested spot, the signing space overlaps
+  the speaker's face from the reserved seat A9. Counting all of it would reject more seats.
+- **Where does the stage end?** It has a height but no outline, so it hides nothing, and every spot
+  is tried with the same footing. The printout can say "on the floor" of a place that's really on
+  the stage. The alternative is to draw the stage on the plan.
 - **How wide is one glance?** The brief doesn't say. The page starts at 25° from the interpreter to
   the speaker and 40° to the screen, a head turn of 60°, and 10 m. These and the body sizes below
   are estimates, and no standard or Deaf attendee has vetted them. The limits and the heights can be
   changed on the page.
 - **Should reserved seats be together?** They needn't be. Seats whose view would survive a head
   leaning 15 cm are taken first, and of those the ones that use the least of the limits.
+- **Is one room enough?** New and Open replace it without asking, so one that wasn't saved to a file
+  is gone after the next reload. The alternative is a list of rooms.
 
 ## The rules
 
@@ -51,7 +74,8 @@ and furniture are upright cylinders. A head is 20 cm across, shoulders 46 and th
 Everyone in the audience is the same height, and sits still. The signing space is 80 cm across, and
 starts at three fifths of the interpreter's height. A stage lifts only the speaker and the lectern,
 so if the interpreter shares it, enter it as their riser too. A chair that would be in a wall or in
-something else is left off the plan, and the page says how many were.
+something else is left off the plan, and the page says how many were. The lectern stays 75 cm from
+the walls and the interpreter 40, and the page says if an entry pushes anything else inside them.
 
 ## What's proved
 
@@ -65,8 +89,9 @@ and "the room's chairs" mean in plain measurements, apart from the code that it 
   touches a head or shoulders in another seat, a pillar, the lectern or the speaker. The speaker's
   face and the screen show too, by the rules above, and the interpreter has room to sign.
 - **The reasons are complete, and fair.** A seat's reasons are exactly its faults, and a seat with
-  none is recommended. A person or a thing is blamed exactly when it's in the way, and the distance
-  is right. Each reason gets a sentence, though what that says is only tested. Every window that
+  none is recommended. A person or a thing is blamed exactly when it's in the way, though for
+  anything but the audience the screen is taken to reach 10 cm out from its wall. The distance is
+  right. Each reason gets a sentence, though what that says is only tested. Every window that
   glares and every angle that's over its limit is a reason, but measuring the angles, and whether a
   window is behind the interpreter, are only tested.
 - **The count is right.** The number reserved is the number requested, or every recommended seat if
@@ -77,6 +102,9 @@ and "the room's chairs" mean in plain measurements, apart from the code that it 
 - **A spot or a remedy gives the seats that it says,** in the room with that one change. Each spot
   has room to sign, and none that was tried beats the first suggestion. Running the search in the
   background, and making the change at a click, are only tested.
+- **No remedy is kept back.** If blinds, staggered rows or a riser of 20, 40, 60 or 80 cm would cut
+  the shortfall, one of that kind is offered that cuts it as far. Other heights, and two remedies
+  together, may do better.
 - **Any room can be planned without a panic.** That doesn't cover the wording, the search or the
   drawing, and the claims about the first two are for calls that return.
 
@@ -88,14 +116,18 @@ The proofs stop at the values that the views are given. None says what's drawn.
   trying each centimetre of a window, on generated inputs. An angle within 0.0001° above a whole
   degree counts as that degree.
 - Which spots are tried, and the choice of the second and third. They're tried every 25 cm within
-  5 m of the lectern, so one in between may be better.
+  5 m of the lectern, so one in between may be better. Trying every 5 cm finds one more seat in two
+  of the three examples.
 - That the search follows the attendee's limits and heights, and never shows an earlier room's
   answer, and that a remedy does what its button says.
 - The order of seats that tie, and of the reserved names.
 - All that the page shows and prints. A hall of 126 chairs is read back from the floor plan, each
   seat's card, the table, the printout and the signs.
+- That the printout places each block by the chairs that it really has, and that the picture from a
+  seat has the whole signing space in it, on generated rooms.
 - Dragging, typing, undo, files, two tabs at once, a phone's width, and keeping the pieces inside
-  the walls. The printout's page breaks and screen readers aren't tested.
+  the walls. The scripts in test/ check that the room outlasts a killed browser, and that a PDF has
+  the right number of pages at full strength. A pen and screen readers aren't tested.
 
 ## What's checked as it runs
 
