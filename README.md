@@ -102,9 +102,9 @@ and "the room's chairs" mean in plain measurements, apart from the code that it 
 - **A spot or a remedy gives the seats that it says,** in the room with that one change. Each spot
   has room to sign, and none that was tried beats the first suggestion. Running the search in the
   background, and making the change at a click, are only tested.
-- **No remedy is kept back.** If blinds, staggered rows or a riser of 20, 40, 60 or 80 cm would cut
-  the shortfall, one of that kind is offered that cuts it as far. Other heights, and two remedies
-  together, may do better.
+- **The usual remedies are all tried.** If blinds, staggered rows or a riser of 20, 40, 60 or 80 cm
+  would cut the shortfall, one of that kind is offered that cuts it as far. Other heights, and two
+  remedies together, may do better.
 - **Any room can be planned without a panic.** That doesn't cover the wording, the search or the
   drawing, and the claims about the first two are for calls that return.
 
@@ -116,8 +116,8 @@ The proofs stop at the values that the views are given. None says what's drawn.
   trying each centimetre of a window, on generated inputs. An angle within 0.0001° above a whole
   degree counts as that degree.
 - Which spots are tried, and the choice of the second and third. They're tried every 25 cm within
-  5 m of the lectern, so one in between may be better. Trying every 5 cm finds one more seat in two
-  of the three examples.
+  5 m of the lectern, so one in between may be better. In two of the three examples, a place near the
+  first suggestion gives one more seat.
 - That the search follows the attendee's limits and heights, and never shows an earlier room's
   answer, and that a remedy does what its button says.
 - The order of seats that tie, and of the reserved names.

@@ -21,11 +21,13 @@ live saved =
   storage.slot("room", @inherited.value, area: :unsent, on.outside_change: forget_own_work())
 
 pub live room = @drag?.draft else @saved.value
-pub live is_substitute = @saved.is_unreadable or (@saved.found is none and @inherited.is_unreadable)
 pub live is_dragging = @drag is not none
 pub live plan = Plan(@room)
 pub live can_undo = @history.can_undo()
 pub live can_redo = @history.can_redo()
+
+// This is true while another room stands in for a saved one that can't be read.
+pub live is_substitute = @saved.is_unreadable or (@saved.found is none and @inherited.is_unreadable)
 
 // Makes a change as one step that can be undone.
 pub fn change(make_change: fn(edit Room)) {

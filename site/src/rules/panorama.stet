@@ -11,6 +11,7 @@ pub const picture_width = 360.0
 pub const picture_height = 200.0
 pub const horizon = 132.0
 
+// The centimetres that are kept in view all round the signing space.
 const spare = 8
 
 // `aim` is how many degrees the picture's middle is to the right of the interpreter, and

@@ -19,7 +19,7 @@ pub fn offers(plan: Plan) -> List<Offer> {
     offer.seats == Plan(offer.remedy.applied_to(plan.room)).recommended_count()
   }
 
-  // Nothing that would help is kept back.
+  // None of the usual remedies is kept back.
   claim is_on_offer(:blinds, plan, result) and is_on_offer(:staggering, plan, result)
   claim every height in [20, 40, 60, 80] { is_on_offer(:riser(height), plan, result) }
 

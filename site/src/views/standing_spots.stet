@@ -19,7 +19,9 @@ pub view SpotList() {
       if search.tried is none {
         <p>"Trying spots within {search_radius / 100} m of the lectern…"</p>
       } else if search.suggested.is_empty() {
-        <p>"None of the spots tried gives a recommended seat. They’re {grid_step} cm apart, within {search_radius / 100} m of the lectern."</p>
+        <p>
+          "None of the spots tried gives a recommended seat. They’re {grid_step} cm apart, within {search_radius / 100} m of the lectern."
+        </p>
       }
       for index, spot in search.suggested { <SpotButton spot={spot} number={index + 1}/> }
     </div>
