@@ -17,3 +17,8 @@ pub fn room_with_chairs(places: [(Int, Int)]) -> Room {
     blocks: places.map(((x, y)) => Block { at: at(x, y), rows: 1, per_row: 1 }),
   }
 }
+
+// The same, with the lectern and the interpreter somewhere else, and one seat requested.
+pub fn meeting(lectern: Point, interpreter: Point, chairs: [(Int, Int)]) -> Room {
+  Room { ..room_with_chairs(chairs), lectern, interpreter, requested: 1 }
+}
