@@ -1,4 +1,5 @@
-import ./room { Block }
+import ./measures { Point }
+import ./room { AngleLimit, Block, Limits, Wall }
 import ./samples { at, bare_room, room_with_chairs }
 
 // A2 is behind A3. Of the others, A3 is straight ahead and nearest, and A4 has the farthest to
@@ -29,4 +30,49 @@ test "reserved seats are listed row by row, across the blocks" {
   blocks = [pair, Block { ..pair, at: at(900, 500) }]
   room = Room { ..bare_room(), lectern: at(400, 150), has_riser: true, riser_height: 20, blocks }
   expect Plan(room).reserved_names() == ["A1", "A2", "B1", "B2"]
+}
+
+type Offset = Int where 0 <= it < 15
+
+// A chair every 15° round the middle of the room, each turned to the interpreter there. The limits
+// on one glance are as wide as they go, so most of the chairs pass them.
+fn in_the_round(offset: Offset) -> Room {
+  blocks = List.filled_by(24, step => {
+    angle = step * 15 + offset - 180
+    turn = F64(angle).to_radians()
+    (x, y) = (500.0 - 400.0 * turn.sin(), 500.0 + 400.0 * turn.cos())
+    Block { at: at(x.to_int_clamped(), y.to_int_clamped()), rows: 1, per_row: 1, angle }
+  })
+
+  limits = Limits { speaker_swing: 90, screen_swing: 90, turn: 90 }
+  Room { ..bare_room(), interpreter: at(500, 500), lectern: at(620, 620), blocks, limits }
+}
+
+fn distance_from(wall: Wall, place: Point) -> Int {
+  match wall {
+    :front => place.y
+    :back => 1000 - place.y
+    :left => place.x
+    :right => 1000 - place.x
+  }
+}
+
+// A seat that's `ahead` of something by that much of its `distance` is within the angle of it.
+fn is_within(degrees: Int, ahead: Int, distance: F64) -> Bool {
+  F64(ahead) >= distance * F64(degrees).to_radians().cos() - 0.01
+}
+
+test "no recommended seat is behind the interpreter, or further round them than the limit" (
+  facing: Wall,
+  limit: AngleLimit,
+  offset: Offset,
+) {
+  var room = Room { ..in_the_round(offset), facing }
+  room.limits.round_interpreter = limit
+  plan = Plan(room)
+  expect limit < 15 or plan.recommended_count() > 0
+  for verdict in plan.verdicts.filter(it => it.is_recommended()) {
+    ahead = distance_from(facing, room.interpreter) - distance_from(facing, verdict.seat.at)
+    expect ahead >= 0 and is_within(limit, ahead, verdict.seat.at.distance(room.interpreter))
+  }
 }

@@ -62,8 +62,10 @@ pub data Limits {
   screen_swing: AngleLimit = 40,
   turn: AngleLimit = 60,
   distance: WallLength = 1000,
+  round_interpreter: AngleLimit = 75,
 }
 
+// `facing` is the wall that the speaker and the interpreter both face.
 pub data Room {
   name: Text = "",
   width: WallLength,
@@ -71,6 +73,7 @@ pub data Room {
   lectern: Point,
   stage_height: StageHeight = 0,
   interpreter: Point,
+  facing: Wall = :back,
   has_riser: Bool = false,
   riser_height: RiserHeight = 40,
   screen: Screen? = none,
