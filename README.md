@@ -23,14 +23,9 @@ It's written in Stet, whose pages are experimental. It has only been tried in Ch
 
 ## Open questions
 
-The first five are ways that a reserved seat can pass every rule and still let its attendee down.
+The first four are ways that a reserved seat can pass every rule and still let its attendee down.
 They should be answered before a release.
 
-- **Which way do the interpreter and the speaker face?** The page doesn't ask, so a view of their
-  backs counts as clear. With two rows that face each other, it can suggest a spot between them and
-  reserve seats in both. The speaker is always put 50 cm nearer the front wall than the lectern,
-  even if the chairs face another way. The alternative is to give each a direction, and reject
-  seats beyond some angle from it.
 - **Should taller neighbours be allowed for?** Everyone's head is at one height, 132 cm unless it's
   changed. A seat that sees over a head can be reserved with no warning, and be blocked by someone
   5 cm taller. The alternative is to flag those seats and reserve them last, as for a leaning head.
@@ -64,8 +59,12 @@ A seat is also rejected if:
 - a bright window, at any height, is behind the signing space or within 5° of it;
 - the speaker's face is hidden;
 - a head covers the middle of the screen, or anything else reaches a quarter of the way up it;
-- a swing, the head turn or the distance, rounded up, is over its limit; or
+- a swing, the head turn or the distance, rounded up, is over its limit;
+- it's over 75° round from the way that the interpreter faces, on the floor plan and rounded up; or
 - the signing space overlaps a wall, a chair, a pillar, the lectern or the speaker.
+
+The speaker and the interpreter both face one wall, which starts as the back wall. The speaker
+stands 50 cm behind the lectern, away from that wall.
 
 ### What "clear" takes for granted
 

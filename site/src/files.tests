@@ -40,7 +40,12 @@ test "a file that was saved earlier still opens" {
   tab.type(css("input[type=file]"), "room.json")
   expect tab.value("Event") == "Staff training, Room 2" and tab.count(css("#plan .chair")) == 20
   tab.click("Save")
-  expect tab.downloads()[0].text() == text
+
+  // It's saved as it was, with the starting values of what it didn't have.
+  expect tab.downloads()[0].text()
+    == text
+      .replace(`"has_riser"`, `"facing":"back","has_riser"`)
+      .replace(`"distance":1000`, `"distance":1000,"round_interpreter":75`)
 }
 
 test "a file that isn't a room changes nothing" {

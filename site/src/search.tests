@@ -41,6 +41,7 @@ test "the spots follow the attendee's limits and heights" {
     ("Swing to screen", "25"),
     ("Head turn", "10"),
     ("Distance", "3.5"),
+    ("Round interpreter", "10"),
     ("Attendee’s eyes", "80"),
     ("Others’ heads", "100"),
   )

@@ -13,6 +13,7 @@ test "a venue can be entered from its measurements" {
   tab = open_with(bare_room())
   fill(tab, [("Event", " Budget talk "), ("Room width", "12.5"), ("Room depth", "9")])
   fill(tab, [("From left wall", "4.2"), ("From front wall", "1.15"), ("Their height", "180")])
+  tab.type("Wall that the speaker and interpreter face", "Left")
   tab.click("A riser is available")
   enter(tab, "Riser height", "30")
   tab.click("Lectern")
@@ -36,6 +37,7 @@ test "a venue can be entered from its measurements" {
   tab.click("Attendee")
   fill(tab, [("Attendee’s eyes", "110"), ("Others’ heads", "135"), ("Distance", "8")])
   fill(tab, [("Swing to speaker", "20"), ("Swing to screen", "35"), ("Head turn", "50")])
+  enter(tab, "Round interpreter", "70")
 
   expect saved_room(tab) == Room {
     name: "Budget talk",
@@ -44,6 +46,7 @@ test "a venue can be entered from its measurements" {
     lectern: at(300, 150),
     stage_height: 20,
     interpreter: at(420, 115),
+    facing: :left,
     has_riser: true,
     riser_height: 30,
     screen: Screen {
@@ -70,7 +73,13 @@ test "a venue can be entered from its measurements" {
       eye_height: 110,
       head_height: 135,
     },
-    limits: Limits { speaker_swing: 20, screen_swing: 35, turn: 50, distance: 800 },
+    limits: Limits {
+      speaker_swing: 20,
+      screen_swing: 35,
+      turn: 50,
+      distance: 800,
+      round_interpreter: 70,
+    },
   }
 }
 

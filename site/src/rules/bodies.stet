@@ -28,8 +28,16 @@ pub fn Person.face_height(self) -> Height { @top - eyes_below_crown }
 
 pub fn seated(room: Room, at: Point) -> Person { Person { at, top: room.people.head_height } }
 
+// The speaker stands behind the lectern, on the side away from the wall that they face.
 pub fn speaker(room: Room) -> Person {
-  at = Point { x: room.lectern.x, y: max(0, room.lectern.y - speaker_setback) }
+  Point { x, y } = room.lectern
+  at = match room.facing {
+    :front => Point { x, y: min(room.depth, y + speaker_setback) }
+    :back => Point { x, y: max(0, y - speaker_setback) }
+    :left => Point { x: min(room.width, x + speaker_setback), y }
+    :right => Point { x: max(0, x - speaker_setback), y }
+  }
+
   Person { at, top: room.stage_height + room.people.speaker_height }
 }
 

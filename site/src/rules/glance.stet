@@ -1,15 +1,22 @@
 // The angles at a seat: how far the eyes and the head have to move, and what's behind the hands.
 import ./bodies { signing_radius }
 import ./measures { Point }
-import ./room { Room, Span }
+import ./room { Room, Span, Wall }
 import ./seating { Seat }
 
 // A bright window this many degrees to either side of the signing space still dazzles.
 pub const glare_margin = 5.0
 
-// Everything is measured from the interpreter's face, where a signer's eyes rest. `turn` is how far
-// that is from straight ahead. Angles are in degrees, and all four are rounded up.
-pub data Glance { to_speaker: Int, to_screen: Int?, turn: Int, distance: Int }
+// The swings are measured from the interpreter's face, where a signer's eyes rest, and `turn` is
+// how far that is from straight ahead. `round_interpreter` is how far the seat is round from the
+// way that they face. Angles are in degrees, and everything is rounded up.
+pub data Glance {
+  to_speaker: Int,
+  to_screen: Int?,
+  turn: Int,
+  distance: Int,
+  round_interpreter: Int,
+}
 
 data Direction { x: F64, y: F64, z: F64 }
 
@@ -33,7 +40,16 @@ pub fn glance_from(room: Room, seat: Seat) -> Glance {
     to_screen,
     turn: ahead.angle_to(Direction { ..resting, z: 0.0 }),
     distance: whole_distance(seat.at, signer.at),
+    round_interpreter: angle_round(signer.at, room.facing, seat.at),
   }
+}
+
+// For something at `subject` that faces a wall, returns how far `eye` is round from straight in
+// front of it, on the floor plan.
+fn angle_round(subject: Point, facing: Wall, eye: Point) -> Int {
+  (x, y) = facing.toward()
+  to_eye = Direction { x: F64(eye.x - subject.x), y: F64(eye.y - subject.y), z: 0.0 }
+  Direction { x: F64(x), y: F64(y), z: 0.0 }.angle_to(to_eye)
 }
 
 // Returns the indexes of the bright windows that are behind the interpreter, seen from `eye`. A

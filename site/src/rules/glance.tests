@@ -14,7 +14,7 @@ fn level_room() -> Room {
 
 test "a swing is the angle between two faces, rounded up" {
   expect glance_from(level_room(), seat_at(500, 200))
-    == Glance { to_speaker: 45, to_screen: none, turn: 0, distance: 100 }
+    == Glance { to_speaker: 45, to_screen: none, turn: 0, distance: 100, round_interpreter: 0 }
 
   // atan(100 / 400) is 14.04 degrees.
   expect glance_from(level_room(), seat_at(500, 500)).to_speaker == 15
@@ -116,7 +116,14 @@ test "the angles agree with the triangles that they're in" (
   // Eyes are 12 cm below the crown, and the speaker is 50 cm behind the lectern.
   riser = if venue.has_riser { venue.riser_height } else { 0 }
   face = (signer, riser + people.interpreter_height - 12)
-  speaker = at(venue.lectern.x, max(0, venue.lectern.y - 50))
+  Point { x, y } = venue.lectern
+  speaker = match venue.facing {
+    :front => at(x, min(venue.depth, y + 50))
+    :back => at(x, max(0, y - 50))
+    :left => at(min(venue.width, x + 50), y)
+    :right => at(max(0, x - 50), y)
+  }
+
   expect is_swing(
     angles.to_speaker,
     eye,
@@ -133,5 +140,20 @@ test "the angles agree with the triangles that they're in" (
     heading = F64(signer.x - place.x).atan2(F64(place.y - signer.y)).to_degrees()
     turn = ((heading - F64(facing) + 180.0).floor_mod(360.0) - 180.0).abs()
     expect turn - 0.001 <= F64(angles.turn) < turn + 1.0
+    expect is_angle_round(angles.round_interpreter, signer, venue.facing, place)
   }
+}
+
+// Compares two compass headings: the one to the wall, and the one to the eye.
+fn is_angle_round(degrees: Int, subject: Point, facing: Wall, eye: Point) -> Bool {
+  ahead = match facing {
+    :front => 0.0
+    :right => 90.0
+    :back => 180.0
+    :left => 270.0
+  }
+
+  heading = F64(eye.x - subject.x).atan2(F64(subject.y - eye.y)).to_degrees()
+  exact = ((heading - ahead + 180.0).floor_mod(360.0) - 180.0).abs()
+  exact - 0.001 <= F64(degrees) < exact + 1.0
 }

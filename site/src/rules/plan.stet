@@ -3,6 +3,7 @@
 import fields
 import ./blockers { Blocker }
 import ./bodies
+import ./glance
 import ./promises { has_clear_view, sees_all_three }
 import ./reservation
 import ./room { Room }
@@ -40,6 +41,12 @@ pub type Plan {
   // It sees the speaker and the screen too.
   claim every index, verdict in @verdicts {
     if verdict.is_recommended() { sees_all_three(@room, @seats, index) }
+  }
+  // It's no further round the interpreter than the limit.
+  claim every verdict in @verdicts {
+    if verdict.is_recommended() {
+      glance.glance_from(@room, verdict.seat).round_interpreter <= @room.limits.round_interpreter
+    }
   }
   // Exactly the number requested are reserved, or else all that can be, and the rest are owed.
   claim @reserved.size == min(@room.requested, @verdicts.count(verdict => verdict.is_recommended()))

@@ -246,7 +246,12 @@ spec fn feet(room: Room) -> Int {
 }
 
 spec fn speaker_at(room: Room) -> Point {
-  Point { x: room.lectern.x, y: max(0, room.lectern.y - 50) }
+  match room.facing {
+    :front => Point { ..room.lectern, y: min(room.lectern.y + 50, room.depth) }
+    :back => Point { ..room.lectern, y: max(room.lectern.y - 50, 0) }
+    :left => Point { ..room.lectern, x: min(room.lectern.x + 50, room.width) }
+    :right => Point { ..room.lectern, x: max(room.lectern.x - 50, 0) }
+  }
 }
 
 spec fn along_screen(room: Room, screen: Screen, distance: Int) -> Point {

@@ -3,7 +3,13 @@ import ./samples { at }
 import ./seating { Seat }
 
 // Each of these uses two fifths of its default limit.
-const middling = Glance { to_speaker: 10, to_screen: 16, turn: 24, distance: 400 }
+const middling = Glance {
+  to_speaker: 10,
+  to_screen: 16,
+  turn: 24,
+  distance: 400,
+  round_interpreter: 30,
+}
 
 fn first_choice(glances: [Glance], limits: Limits = Limits {}) -> List<Size> {
   seat = Seat { name: "A1", at: at(0, 0), angle: 0, block: 0, slot: Slot { row: 0, column: 0 } }
@@ -27,4 +33,8 @@ test "a swing counts for its share of the attendee's own limit" {
   glances = [Glance { ..middling, to_speaker: 15 }, Glance { ..middling, to_screen: 22 }]
   expect first_choice(glances) == [1]
   expect first_choice(glances, limits: Limits { speaker_swing: 50 }) == [0]
+}
+
+test "how far round a seat is doesn't count in its rank" {
+  expect first_choice([middling, Glance { ..middling, round_interpreter: each(0, 75) }]) == [0]
 }

@@ -98,6 +98,16 @@ Room is Json
 
 pub fn Wall.runs_across(self) -> Bool { self is :front | :back }
 
+// Returns the x and y of a step straight toward the wall.
+pub fn Wall.toward(self) -> (Int, Int) {
+  match self {
+    :front => (0, -1)
+    :back => (0, 1)
+    :left => (-1, 0)
+    :right => (1, 0)
+  }
+}
+
 pub fn Room.length_of(self, wall: Wall) -> WallLength {
   if wall.runs_across() { @width } else { @depth }
 }

@@ -17,6 +17,7 @@ pub type Reason =
   | screen_swing(Int)
   | turn(Int)
   | too_far(Int)
+  | round_interpreter(Int)
 
 // The reasons in three broad kinds, which is as many as a chair on the plan has room to show.
 pub table Concern | label: Str {
@@ -30,6 +31,7 @@ pub fn Reason.concern(self) -> Concern {
     :no_standing_room | :signing_blocked(_) | :speaker_hidden(_) | :screen_hidden(_) => :blocked
     :glare(_) => :glare
     :speaker_swing(_) | :screen_swing(_) | :turn(_) | :too_far(_) => :strain
+    :round_interpreter(_) => :strain
   }
 }
 
@@ -75,6 +77,7 @@ spec fn is_comfortable(room: Room, seat: Seat) -> Bool {
     and (angles.to_screen else 0) <= limits.screen_swing
     and angles.turn <= limits.turn
     and angles.distance <= limits.distance
+    and angles.round_interpreter <= limits.round_interpreter
 }
 
 spec fn is_true_of(reason: Reason, room: Room, seats: [Seat], index: Size) -> Bool {
@@ -89,6 +92,8 @@ spec fn is_true_of(reason: Reason, room: Room, seats: [Seat], index: Size) -> Bo
     :screen_swing(swing) => angles.to_screen == swing and swing > limits.screen_swing
     :turn(turn) => turn == angles.turn and turn > limits.turn
     :too_far(distance) => distance == angles.distance and distance > limits.distance
+    :round_interpreter(angle) =>
+      angle == angles.round_interpreter and angle > limits.round_interpreter
   }
 }
 
@@ -136,6 +141,10 @@ pub fn strains(angles: Glance, limits: Limits) -> List<Reason> {
 
   if angles.turn > limits.turn { reasons.push(:turn(angles.turn)) }
   if angles.distance > limits.distance { reasons.push(:too_far(angles.distance)) }
+  if angles.round_interpreter > limits.round_interpreter {
+    reasons.push(:round_interpreter(angles.round_interpreter))
+  }
+
   reasons
 }
 

@@ -1,5 +1,5 @@
 import ./room { Pillar, RoomWindow, Screen, Span }
-import ./samples { at, room_with_chairs }
+import ./samples { at, meeting, room_with_chairs }
 
 fn reasons_at_first_seat(room: Room) -> List<Reason> {
   judge(room, seating.set_out(room).seats, 0).reasons
@@ -81,10 +81,11 @@ test "the speaker hides a screen by reaching a quarter of the way up it" {
 }
 
 test "a limit may be met, and not passed" {
-  angles = Glance { to_speaker: 25, to_screen: 40, turn: 60, distance: 1000 }
+  angles = Glance { to_speaker: 25, to_screen: 40, turn: 60, distance: 1000, round_interpreter: 75 }
   expect strains(angles, Limits {}) == []
-  expect strains(Glance { to_speaker: 26, to_screen: 41, turn: 61, distance: 1001 }, Limits {})
-    == [:speaker_swing(26), :screen_swing(41), :turn(61), :too_far(1001)]
+  over = Glance { to_speaker: 26, to_screen: 41, turn: 61, distance: 1001, round_interpreter: 76 }
+  expect strains(over, Limits {})
+    == [:speaker_swing(26), :screen_swing(41), :turn(61), :too_far(1001), :round_interpreter(76)]
 }
 
 test "a seat gives all of its reasons" {
@@ -106,8 +107,28 @@ test "each reason is of the kind that its mark says" {
     :speaker_hidden([]),
     :screen_hidden([]),
   ]
-  strained: List<Reason> = [:speaker_swing(0), :screen_swing(0), :turn(0), :too_far(0)]
+  strained: List<Reason> = [
+    :speaker_swing(0), :screen_swing(0), :turn(0), :too_far(0), :round_interpreter(0),
+  ]
   expect blocked.all(reason => reason.concern() == :blocked)
   expect strained.all(reason => reason.concern() == :strain)
   expect Reason.glare([]).concern() == :glare
+}
+
+// The chair faces the left wall, and is 4 m to the side of the interpreter.
+fn side_on(y: Int) -> Room {
+  var room = meeting(at(200, 500), at(200, 380), [(600, y)])
+  room.blocks[0].angle = -90
+  room
+}
+
+test "a seat may be round the interpreter as far as the limit, from whichever way they face" {
+  expect reasons_at_first_seat(side_on(480)) == [:round_interpreter(76)]
+  expect reasons_at_first_seat(side_on(490)) == []
+  expect reasons_at_first_seat(Room { ..side_on(480), limits: Limits { round_interpreter: 76 } })
+    == []
+
+  turned = Room { ..side_on(480), facing: :right }
+  facing_it = judge(turned, seating.set_out(turned).seats, 0)
+  expect facing_it.reasons == [] and facing_it.glance.to_speaker == 17
 }

@@ -1,4 +1,5 @@
-// Fields for numbers. An entry that's out of range is turned down, and the field says why.
+// Fields for measurements. A number that's out of range is turned down, and the field says why.
+import ../rules/room { Wall }
 import ../rules/wording { Metres }
 
 pub view NumberField(label: Str, unit: Str, number: Int, least: Int, most: Int, on.change: Int) {
@@ -76,5 +77,14 @@ pub view Switch(label: Str, is_on: Bool, on.change: Bool) {
   <label class="whole">
     <input type="checkbox" role="switch" checked={is_on} on.change={on.change(checked)}/>
     {label}
+  </label>
+}
+
+pub view WallField(label: Str, wall: Wall, on.change: Wall) {
+  <label class="whole">
+    {label}
+    <select aria-label={label} value={wall} on.change={on.change(value)}>
+      for choice in Wall.all { <option value={choice.name}>{choice.label}</option> }
+    </select>
   </label>
 }

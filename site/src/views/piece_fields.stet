@@ -1,8 +1,8 @@
 // The measurements of each kind of piece.
 import ../planner { change }
 import ../rules/editing { Piece }
-import ../rules/room { Block, Room, Screen, Span, Wall }
-import ./fields { LengthField, NumberField, Switch }
+import ../rules/room { Block, Room, Screen, Span }
+import ./fields { LengthField, NumberField, Switch, WallField }
 
 pub view PieceFields(room: Room, piece: Piece) {
   match piece {
@@ -134,12 +134,7 @@ view ScreenFields(room: Room, screen: Screen) {
 view SpanFields(room: Room, span: Span, on.change: Span) {
   length = room.length_of(span.wall)
 
-  <label class="whole">
-    "Wall"
-    <select aria-label="Wall" value={span.wall} on.change={on.change(Span { ..span, wall: value })}>
-      for wall in Wall.all { <option value={wall.name}>{wall.label}</option> }
-    </select>
-  </label>
+  <WallField label="Wall" wall={span.wall} on.change={on.change(Span { ..span, wall: value })}/>
   <LengthField
     label={if span.wall.runs_across() { "From left wall" } else { "From front wall" }}
     length={span.start}

@@ -7,7 +7,7 @@ import ../rules/measures { longest_wall }
 import ../rules/room { Room }
 import ../rules/wording { piece_name }
 import ../selection
-import ./fields { LengthField, NumberField }
+import ./fields { LengthField, NumberField, WallField }
 import ./piece_fields { PieceFields }
 
 table Topic | label: Str {
@@ -61,6 +61,11 @@ view RoomSetup(room: Room) {
       least={300}
       most={longest_wall}
       on.change={change(it => it.depth = value)}
+    />
+    <WallField
+      label="Wall that the speaker and interpreter face"
+      wall={room.facing}
+      on.change={change(it => it.facing = value)}
     />
   </div>
   <div class="additions">
@@ -184,8 +189,18 @@ view AttendeeSetup(room: Room) {
       most={longest_wall}
       on.change={change(it => it.limits.distance = value)}
     />
+    <small>"Each is measured to or from the interpreter."</small>
+    <h3>"The farthest from straight in front"</h3>
+    <NumberField
+      label="Round interpreter"
+      unit="°"
+      number={limits.round_interpreter}
+      least={5}
+      most={90}
+      on.change={change(it => it.limits.round_interpreter = value)}
+    />
     <small>
-      "Each is measured to or from the interpreter. These are starting points and not a standard, so ask the attendee what suits them."
+      "All these limits are starting points and not a standard, so ask the attendee what suits them."
     </small>
   </div>
 }
