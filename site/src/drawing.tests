@@ -38,6 +38,19 @@ test "a pillar, the speaker and a turned chair are drawn where they stand" {
   expect is_drawn_at(tab, ".backrest", 175.0, 600.0)
 }
 
+test "the interpreter and the speaker are drawn facing the chosen wall" {
+  (facing, x, y) = each(
+    (Wall.back, 0.0, 1.0),
+    (Wall.front, 0.0, -1.0),
+    (Wall.left, -1.0, 0.0),
+    (Wall.right, 1.0, 0.0),
+  )
+  tab = open_with(Room { ..four_chairs(), facing, interpreter: at(300, 200) })
+  expect is_drawn_at(tab, ".interpreter .facing", 300.0 + 45.0 * x, 200.0 + 45.0 * y)
+  expect is_drawn_at(tab, ".lectern .shoulders", 600.0 - 50.0 * x, 150.0 - 50.0 * y)
+  expect is_drawn_at(tab, ".lectern .grip", 600.0 - 25.0 * x, 150.0 - 25.0 * y)
+}
+
 test "each suggested spot has its dot on the floor" {
   tab = open_with(four_chairs())
   wait(1s)

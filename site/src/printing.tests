@@ -31,16 +31,18 @@ test "the printout says how to set up the room that was checked" {
     has_riser: true,
     riser_height: 30,
     stage_height: 20,
+    facing: :right,
     screen: Screen { span },
     windows: [RoomWindow { span }, RoomWindow { span, is_bright: false }],
     blocks: [Block { at: at(450, 500), rows: 2, per_row: 3, angle: -10, is_staggered: true }],
   })
 
   tab.click("Print plan")
-  expect read_text(tab, "#sheet dt") == "Interpreter|Lectern|Screen|Blinds|Chairs A1–B3"
+  expect read_text(tab, "#sheet dt") == "Interpreter|Lectern|Facing|Screen|Blinds|Chairs A1–B3"
   expect tab.texts(css("#sheet dd")) == [
     "5.00 m from the left wall, 1.00 m from the front, on a 30 cm riser.",
     "6.00 m from the left wall, 1.50 m from the front, on a 20 cm stage.",
+    "The speaker and the interpreter face the right wall.",
     "On the right wall, starting 1.20 m from the front and 1.50 m above the floor.",
     "Keep window 2 shaded.",
     "6 chairs as drawn, 60 cm from centre to centre, in staggered rows 95 cm apart, turned 10° to the left. The middle of row A is 4.50 m from the left wall, 5.00 m from the front.",
@@ -65,21 +67,28 @@ test "the printout asks for no riser, stage or staggering that wasn't counted on
       Block { at: at(800, 400), rows: 1, per_row: 1 },
     ],
     people: People { interpreter_height: 181, eye_height: 105, head_height: 140 },
-    limits: Limits { speaker_swing: 21, screen_swing: 33, turn: 47, distance: 750 },
+    limits: Limits {
+      speaker_swing: 21,
+      screen_swing: 33,
+      turn: 47,
+      distance: 750,
+      round_interpreter: 68,
+    },
   })
 
   tab.click("Print plan")
-  expect read_text(tab, "#sheet dt") == "Interpreter|Lectern|Screen|Chairs A1–B3|Chair A4"
+  expect read_text(tab, "#sheet dt") == "Interpreter|Lectern|Facing|Screen|Chairs A1–B3|Chair A4"
   expect tab.texts(css("#sheet dd")) == [
     "5.00 m from the left wall, 1.00 m from the front, on the floor.",
     "6.00 m from the left wall, 1.50 m from the front.",
+    "The speaker and the interpreter face the back wall.",
     "On the front wall, starting 1.20 m from the left wall and 1.50 m above the floor.",
     "6 chairs as drawn, 70 cm from centre to centre, in rows 110 cm apart, turned 20° to the right. The middle of row A is 3.00 m from the left wall, 5.00 m from the front.",
     "1 chair as drawn. The middle of row A is 8.00 m from the left wall, 4.00 m from the front.",
   ]
 
   expect read_text(tab, ".assumptions").starts_with(
-    "Checked for a full room with heads at 140 cm, the attendee’s eyes at 105 cm and an interpreter 181 cm tall. The limits are 21° to the speaker, 33° to the screen, a head turn of 47° and 7.50 m."
+    "Checked for a full room with heads at 140 cm, the attendee’s eyes at 105 cm and an interpreter 181 cm tall. The limits are 21° to the speaker, 33° to the screen, a head turn of 47° and 7.50 m. A seat may be 68° round from the way that the interpreter faces."
   )
 }
 

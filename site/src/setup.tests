@@ -13,7 +13,7 @@ test "a venue can be entered from its measurements" {
   tab = open_with(bare_room())
   fill(tab, [("Event", " Budget talk "), ("Room width", "12.5"), ("Room depth", "9")])
   fill(tab, [("From left wall", "4.2"), ("From front wall", "1.15"), ("Their height", "180")])
-  tab.type("Wall that the speaker and interpreter face", "Left")
+  tab.type("Wall faced by speaker and interpreter", "Left")
   tab.click("A riser is available")
   enter(tab, "Riser height", "30")
   tab.click("Lectern")

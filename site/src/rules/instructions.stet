@@ -14,6 +14,10 @@ pub fn for_venue(plan: Plan) -> List<Instruction> {
   var all: List<Instruction> = [
     Instruction { subject: "Interpreter", detail: "{place(room.interpreter)}, {footing}." },
     Instruction { subject: "Lectern", detail: "{place(room.lectern)}{stage}." },
+    Instruction {
+      subject: "Facing",
+      detail: "The speaker and the interpreter face the {room.facing.name} wall.",
+    },
   ]
 
   if room.screen is some(screen) {

@@ -5,7 +5,7 @@ import ./bodies
 import ./glance { bearing }
 import ./measures { Point }
 import ./plan { Plan }
-import ./room { Room, Span }
+import ./room { Room, Span, Wall }
 
 pub const picture_width = 360.0
 pub const picture_height = 200.0
@@ -20,6 +20,9 @@ pub type Camera { eye: Point, eye_height: Int, interpreter: Point, aim: F64, hal
 
 // Where something is drawn. `y` is for the floor under it, and `scale` is for each centimetre.
 pub data Placing { x: F64, y: F64, scale: F64 }
+
+// The way that someone faces, as shares of a step to the picture's right and toward the viewer.
+pub data Pose { rightward: F64, forward: F64 }
 
 pub data Figure { key what: Blocker, placing: Placing }
 
@@ -61,6 +64,23 @@ pub fn Camera.place(self, at: Point) -> Placing? {
     scale,
   }
 }
+
+pub fn Camera.pose(self, at: Point, facing: Wall) -> Pose {
+  (x, y) = facing.toward()
+  (eye_x, eye_y) = (@eye.x - at.x, @eye.y - at.y)
+  distance = max(@eye.distance(at), 1.0)
+  Pose {
+    rightward: F64(x * eye_y - y * eye_x) / distance,
+    forward: F64(x * eye_x + y * eye_y) / distance,
+  }
+}
+
+// Returns how far right of someone's middle to draw a part that's `beside` it, as seen from in
+// front, and `ahead` of it.
+pub fn Pose.x_of(self, beside: F64, ahead: F64) -> F64 { beside * @forward + ahead * @rightward }
+
+// Returns whether that part is on the viewer's side of them.
+pub fn Pose.shows(self, beside: F64, ahead: F64) -> Bool { ahead * @forward > beside * @rightward }
 
 pub fn Placing.y_at(self, height: Int) -> F64 { @y - F64(height) * @scale }
 

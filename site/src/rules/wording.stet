@@ -75,8 +75,7 @@ fn explain(reason: Reason, plan: Plan) -> Text {
     :turn(turn) => "The head turns {turn}° to the interpreter, and the limit is {limits.turn}°."
     :too_far(distance) =>
       "The interpreter is {metres(distance)} away, and the limit is {metres(limits.distance)}."
-    :round_interpreter(angle) =>
-      "The interpreter is seen from {angle}° round, and the limit is {limits.round_interpreter}°."
+    :round_interpreter(angle) => "The interpreter is seen {angle}° from straight in front, and the limit is {limits.round_interpreter}°."
   }
 }
 

@@ -41,6 +41,6 @@ test "a reason names what's to blame, and the limit that was passed" {
     "The eyes swing 44° to the screen, and the limit is 40°.",
     "The head turns 75° to the interpreter, and the limit is 60°.",
     "The interpreter is 11.04 m away, and the limit is 10.00 m.",
-    "The interpreter is seen from 82° round, and the limit is 75°.",
+    "The interpreter is seen 82° from straight in front, and the limit is 75°.",
   ]
 }

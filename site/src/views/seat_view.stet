@@ -1,6 +1,6 @@
 // A picture of the room from one seat, with every other seat taken.
-import ../rules/bodies { lectern_height, signing_radius }
-import ../rules/panorama { Camera, Figure, Placing, horizon, picture_height, picture_width }
+import ../rules/bodies { Person, lectern_height, signing_radius }
+import ../rules/panorama { Camera, Figure, Placing, Pose, horizon, picture_height, picture_width }
 import ../rules/plan { Plan }
 import ../rules/room { Room, Span, Wall }
 
@@ -28,7 +28,7 @@ pub view SeatView(plan: Plan, index: Size) {
         class.culprit={culprits.has(figure.what)}
         transform={standing_at(figure.placing)}
       >
-        <FigureShape plan={plan} figure={figure}/>
+        <FigureShape plan={plan} figure={figure} camera={camera}/>
       </g>
     }
     if camera.place(room.interpreter) is some(placing) {
@@ -87,7 +87,7 @@ view Backdrop(room: Room, camera: Camera) {
   }
 }
 
-view FigureShape(plan: Plan, figure: Figure) {
+view FigureShape(plan: Plan, figure: Figure, camera: Camera) {
   room = plan.room
 
   match figure.what {
@@ -111,33 +111,54 @@ view FigureShape(plan: Plan, figure: Figure) {
         d="M-30 {-lectern_height}h60v14l-8 5V0h-44V{19 - lectern_height}l-8-5z"
       />
     }
-    :speaker => <g class="speaker">
-      <Standing top={bodies.speaker(room).top} feet={room.stage_height}/>
-    </g>
+    :speaker => {
+      Person { at, top } = bodies.speaker(room)
+      <g class="speaker">
+        <Standing top={top} feet={room.stage_height} pose={camera.pose(at, room.facing)}/>
+      </g>
+    }
     :interpreter => {
-      top = bodies.interpreter(room).top
+      Person { at, top } = bodies.interpreter(room)
+      pose = camera.pose(at, room.facing)
+
+      // From behind, the body is drawn over the hands.
       <g class="interpreter">
-        <Standing top={top} feet={bodies.lift(room)}/>
-        <g transform="translate(0 {-top})">
-          <path class="arms" d="M-19 35L-31 57L-13 47M19 35L32 52L26 27"/>
-          <ellipse class="hand" cx="-9" cy="44" rx="7" ry="5"/>
-          <ellipse class="hand" cx="25" cy="21" rx="5" ry="7"/>
-        </g>
+        if pose.forward < 0.0 { <Arms top={top} pose={pose}/> }
+        <Standing top={top} feet={bodies.lift(room)} pose={pose}/>
+        if pose.forward >= 0.0 { <Arms top={top} pose={pose}/> }
       </g>
     }
   }
 }
 
-view Standing(top: Int, feet: Int) {
+fn drawn_x(pose: Pose, beside: F64, ahead: F64) -> Text { pose.x_of(beside, ahead).to_fixed(1) }
+
+view Arms(top: Int, pose: Pose) {
+  low = "M{drawn_x(pose, -19.0, 0.0)} 35L{drawn_x(pose, -31.0, 8.0)} 57L{drawn_x(pose, -13.0, 26.0)} 47"
+  high = "M{drawn_x(pose, 19.0, 0.0)} 35L{drawn_x(pose, 32.0, 8.0)} 52L{drawn_x(pose, 26.0, 22.0)} 27"
+
+  <g transform="translate(0 {-top})">
+    <path class="arms" d="{low}{high}"/>
+    <ellipse class="hand" cx={drawn_x(pose, -9.0, 30.0)} cy="44" rx="7" ry="5"/>
+    <ellipse class="hand" cx={drawn_x(pose, 25.0, 24.0)} cy="21" rx="5" ry="7"/>
+  </g>
+}
+
+view Standing(top: Int, feet: Int, pose: Pose) {
   hips = feet + (top - feet) / 2
 
   <Platform height={feet}/>
   <path class="legs" d="M-17 {-hips - 8}h34L15 {-feet}H3L0 {-hips}L-3 {-feet}H-15z"/>
   <Bust top={top} bottom={hips}/>
   <g class="features" transform="translate(0 {-top})">
-    <path d="M-10 11a10 11 0 0 1 20 0q-9-2-12-7q-3 5-8 7z"/>
-    <circle cx="-4" cy="13" r="1.1"/>
-    <circle cx="4" cy="13" r="1.1"/>
+    if pose.forward < 0.0 {
+      <rect class="back-of-head" x="-10" width="20" height="22" rx="10"/>
+    } else {
+      <path d="M-10 11a10 11 0 0 1 20 0q-9-2-12-7q-3 5-8 7z"/>
+      for side, beside in [-4.0, 4.0] key side {
+        if pose.shows(beside, 7.0) { <circle class="eye" cx={drawn_x(pose, beside, 7.0)} cy="13" r="1.1"/> }
+      }
+    }
   </g>
 }
 

@@ -63,7 +63,7 @@ view RoomSetup(room: Room) {
       on.change={change(it => it.depth = value)}
     />
     <WallField
-      label="Wall that the speaker and interpreter face"
+      label="Wall faced by speaker and interpreter"
       wall={room.facing}
       on.change={change(it => it.facing = value)}
     />

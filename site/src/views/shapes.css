@@ -23,6 +23,8 @@ text { text-anchor: middle; dominant-baseline: central; fill: var(--ink); }
 .shoulders { fill: var(--figure); }
 .head, .hand { fill: var(--skin); stroke: var(--figure); stroke-width: 2; }
 .desk { fill: var(--wood); }
+.facing { fill: var(--figure); }
+.lectern .facing { fill: var(--floor); }
 .interpreter .tag, .lectern .tag {
   fill: var(--figure); stroke: var(--floor); stroke-width: 0.25em; stroke-linejoin: round; paint-order: stroke;
   pointer-events: none;

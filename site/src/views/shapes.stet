@@ -2,10 +2,12 @@
 import ../rules/bodies { lectern_radius, signing_radius }
 import ../rules/measures { Point }
 import ../rules/plan { Status }
-import ../rules/room { Block, Pillar, Room, RoomWindow, Screen, Span }
+import ../rules/room { Block, Pillar, Room, RoomWindow, Screen, Span, Wall }
 import ../rules/seating { Seat }
 import ../rules/wording { metres }
 import ../rules/verdict { Concern }
+
+const arrow_length = 15
 
 // Labels grow with the room, so that they stay the same size on the page.
 pub fn text_size(room: Room) -> Int { max(12, max(room.width, room.depth) / 56) }
@@ -80,35 +82,55 @@ pub view Interpreter(room: Room) {
 
   <g class="interpreter" transform="translate({room.interpreter.x} {room.interpreter.y})">
     <circle class="signing-space" class.on-riser={room.has_riser} r={signing_radius}/>
-    <path class="arms" d="M-19 0Q-27 18-13 26M19 0Q27 18 13 26"/>
-    <ellipse class="shoulders" rx="23" ry="11"/>
-    <circle class="head" r="10"/>
-    <circle class="hand" cx="-11" cy="27" r="5"/>
-    <circle class="hand" cx="11" cy="27" r="5"/>
+    <g transform="rotate({turn_to(room.facing)})">
+      <path class="arms" d="M-19 0Q-27 18-13 26M19 0Q27 18 13 26"/>
+      <ellipse class="shoulders" rx="23" ry="11"/>
+      <circle class="head" r="10"/>
+      <circle class="hand" cx="-11" cy="27" r="5"/>
+      <circle class="hand" cx="11" cy="27" r="5"/>
+      <path class="facing" d="M-11 {signing_radius - 2}h22l-11 {arrow_length}z"/>
+    </g>
     <text class="tag" x={label_x} y={label_y}>"Interpreter"</text>
   </g>
 }
 
 // The label goes under the interpreter, or to one side if it would cover the speaker there.
 fn label_offset(room: Room) -> (Int, Int) {
-  (across, behind) = (room.interpreter.x - room.lectern.x, room.lectern.y - room.interpreter.y)
+  (at, speaker) = (room.interpreter, bodies.speaker(room).at)
+  across = min((at.x - room.lectern.x).abs(), (at.x - speaker.x).abs())
+  behind = max(room.lectern.y, speaker.y) - at.y
   half_label = text_size(room) * 5 / 2
-  if across.abs() < half_label + lectern_radius and 0 < behind < 150 {
-    ((signing_radius + half_label) * if across < 0 { -1 } else { 1 }, 0)
+  reach = signing_radius + arrow_length
+  if across < half_label + lectern_radius and 0 < behind < 150 {
+    ((reach + half_label) * if at.x < room.lectern.x { -1 } else { 1 }, 0)
   } else {
-    (0, signing_radius + text_size(room) * 3 / 4)
+    (0, reach + text_size(room) / 2)
   }
 }
 
+// People are drawn facing the back wall, and then turned by this many degrees.
+table turn_to(wall: Wall) -> Int {
+  :back  => 0
+  :left  => 90
+  :front => 180
+  :right => 270
+}
+
 pub view Lectern(room: Room) {
-  (at, speaker) = (room.lectern, bodies.speaker(room).at)
+  (at, speaker, turn) = (room.lectern, bodies.speaker(room).at, turn_to(room.facing))
+  label_y = max(at.y, speaker.y) + lectern_radius + text_size(room) / 2
 
   <g class="lectern">
-    <circle class="grip" cx={at.x} cy={at.y - 25} r="50"/>
-    <rect class="desk" x={at.x - 27} y={at.y - 22} width="54" height="38" rx="6"/>
-    <ellipse class="shoulders" cx={speaker.x} cy={speaker.y} rx="23" ry="11"/>
+    <g transform="translate({at.x} {at.y}) rotate({turn})">
+      <circle class="grip" cy="-25" r="50"/>
+      <rect class="desk" x="-27" y="-22" width="54" height="38" rx="6"/>
+      <path class="facing" d="M-11-10h22l-11 {arrow_length}z"/>
+    </g>
+    <g transform="rotate({turn} {speaker.x} {speaker.y})">
+      <ellipse class="shoulders" cx={speaker.x} cy={speaker.y} rx="23" ry="11"/>
+    </g>
     <circle class="head" cx={speaker.x} cy={speaker.y} r="10"/>
-    <text class="tag" x={at.x} y={at.y + lectern_radius + text_size(room) / 4}>"Speaker"</text>
+    <text class="tag" x={(at.x + speaker.x) / 2} y={label_y}>"Speaker"</text>
   </g>
 }
 
