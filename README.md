@@ -11,7 +11,8 @@ hands, the speaker and the screen in one glance. It runs in the browser, with no
 4. Print the plan, with the set-up for the venue and a sign for each reserved seat.
 
 The browser keeps one room, which all its tabs share, and it can be saved to a file. The last 200
-changes can be undone, until the page is reloaded or another tab changes the room.
+changes can be undone, until the page is reloaded or another tab changes the room. New and Open ask
+before they replace it, unless it's exactly an example or the empty room, and offer to save it first.
 
     stet run --watch    # serves it at http://127.0.0.1:8080
     stet prove          # proves the claims
@@ -44,8 +45,6 @@ They should be answered before a release.
   changed on the page.
 - **Should reserved seats be together?** They needn't be. Seats whose view would survive a head
   leaning 15 cm are taken first, and of those the ones that use the least of the limits.
-- **Is one room enough?** New and Open replace it without asking, so one that wasn't saved to a file
-  is gone after the next reload. The alternative is a list of rooms.
 
 ## The rules
 

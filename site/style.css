@@ -32,7 +32,7 @@
 
 @media screen { body { background: var(--desk); } }
 @media print {
-  .app:has(#sheet) > :is(.top, .workspace) { display: none; }
+  .app:has(#sheet) > :is(.top, .workspace, .question) { display: none; }
 
   /* The preview may open as printing starts, and paper would keep the first frame of its fade. */
   * { animation: none !important; }

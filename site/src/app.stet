@@ -10,7 +10,7 @@ import ./views/help { Help }
 import ./views/printout { Printout }
 import ./views/remedy_card { RemedyCard }
 import ./views/reserve_card { ReserveCard }
-import ./views/room_files { RoomFiles }
+import ./views/room_files { ReplaceQuestion, RoomFiles }
 import ./views/seat_card { SeatCard }
 import ./views/setup { Setup }
 
@@ -72,6 +72,7 @@ view Page() {
       <Board/>
       <div class="findings"><ReserveCard/><SeatCard/><RemedyCard/></div>
     </main>
+    <ReplaceQuestion/>
     <Printout/>
     <toasts.ToastList/>
     <tooltips.Tooltips/>

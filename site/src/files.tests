@@ -15,6 +15,7 @@ test "a saved file opens as the same room" {
   expect file.name == "Budget talk.json"
   tab.click("New")
   tab.click("Empty room")
+  tab.click("Replace it")
   expect read_text(tab, "#tally") == "0 of 0 seats recommended"
   tab.add_file("room.json", "application/json", file.body)
   tab.type(css("input[type=file]"), "room.json")
@@ -38,6 +39,7 @@ test "a file that was saved earlier still opens" {
   tab = open_with(four_chairs())
   tab.add_file("room.json", "application/json", text.bytes)
   tab.type(css("input[type=file]"), "room.json")
+  tab.click("Replace it")
   expect tab.value("Event") == "Staff training, Room 2" and tab.count(css("#plan .chair")) == 20
   tab.click("Save")
 
@@ -60,6 +62,7 @@ test "a file that isn't a room changes nothing" {
   tab.add_file("room.json", "application/json", text.bytes)
   tab.type(css("input[type=file]"), "room.json")
   expect tab.is_visible("That file isn’t a room that this page saved.")
+  expect tab.count(css("dialog")) == 0
   expect saved_room(tab) == four_chairs()
 }
 
@@ -68,6 +71,7 @@ test "each example fits its room, has a spot that meets its request, and can be 
   tab = open_with(four_chairs())
   tab.click("New")
   tab.click(each(Example.town_hall, Example.seminar, Example.ballroom).label)
+  tab.click("Replace it")
   wait(1s)
   tab.click("Stand at spot 1")
   expect tab.count(css("#left-out, .outcome.short")) == 0

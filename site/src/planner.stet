@@ -29,6 +29,9 @@ pub live can_redo = @history.can_redo()
 // This is true while another room stands in for a saved one that can't be read.
 pub live is_substitute = @saved.is_unreadable or (@saved.found is none and @inherited.is_unreadable)
 
+// Anything but an untouched example is the coordinator's work. A drag in progress doesn't count.
+pub live is_own_work = Example.all.all(example => example.room() != @saved.value)
+
 // Makes a change as one step that can be undone.
 pub fn change(make_change: fn(edit Room)) {
   cancel_drag()

@@ -3,6 +3,7 @@ import browser
 import icons { Icon }
 import json
 import uploads
+import widgets/dialog
 import widgets/menus
 import widgets/toasts
 import ../planner
@@ -10,7 +11,16 @@ import ../rules/examples { Example }
 import ../rules/room { Room, most_chairs }
 import ../selection
 
+// The room that was chosen by New or Open, while the page asks about the one that it would replace.
+var waiting: Room? = none
+
+// Undo doesn't outlast a reload, so it isn't enough to protect the coordinator's work.
+fn choose(room: Room) {
+  if planner.is_own_work { @waiting = room } else { switch_to(room) }
+}
+
 fn switch_to(room: Room) {
+  @waiting = none
   planner.change(it => it = copy room)
   selection.reset()
   if planner.can_undo { toasts.show("Undo brings back the last room.") }
@@ -21,7 +31,7 @@ action open_file(file: File) {
 
   text = await Files.read_text(file)
   if json.try_decode<Room>(text else "") is some(room) and room.chair_count() <= most_chairs {
-    switch_to(room)
+    choose(room)
   } else {
     toasts.show("That file isn’t a room that this page saved.", kind: :error)
   }
@@ -38,7 +48,7 @@ pub view RoomFiles() {
       <Icon name={icons.file_plus}/><span class="wide-only">"New"</span>
     }
     for example in Example.all {
-      <menus.MenuItem on.click={switch_to(example.room())}>{example.label}</menus.MenuItem>
+      <menus.MenuItem on.click={choose(example.room())}>{example.label}</menus.MenuItem>
     }
   </menus.Menu>
   <uploads.FileButton
@@ -53,4 +63,32 @@ pub view RoomFiles() {
   <button class="ghost" aria-label="Save" on.click={save_file()}>
     <Icon name={icons.download}/><span class="wide-only">"Save"</span>
   </button>
+}
+
+pub view ReplaceQuestion() {
+  next = @waiting else return
+  title = if planner.room.name.is_blank() {
+    "Replace this room?"
+  } else {
+    "Replace “{planner.room.name}”?"
+  }
+
+  <dialog.AlertDialog class="stack question" aria-label={title} on.close={@waiting = none}>
+    <h2>{title}</h2>
+    <p>"This browser keeps only one room. Undo can bring this one back, but not after a reload."</p>
+    <footer class="row">
+      <button class="end" on.click={@waiting = none}>"Cancel"</button>
+      <button class="danger" on.click={switch_to(next)}>"Replace it"</button>
+      <button
+        class="primary"
+        autofocus
+        on.click={
+          save_file()
+          switch_to(next)
+        }
+      >
+        "Save to a file and go on"
+      </button>
+    </footer>
+  </dialog.AlertDialog>
 }
