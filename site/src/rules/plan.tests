@@ -1,3 +1,4 @@
+import ./examples { Example }
 import ./measures { Point }
 import ./room { AngleLimit, Block, Limits, Wall }
 import ./samples { at, bare_room, room_with_chairs }
@@ -30,6 +31,17 @@ test "reserved seats are listed row by row, across the blocks" {
   blocks = [pair, Block { ..pair, at: at(900, 500) }]
   room = Room { ..bare_room(), lectern: at(400, 150), has_riser: true, riser_height: 20, blocks }
   expect Plan(room).reserved_names() == ["A1", "A2", "B1", "B2"]
+}
+
+fn town_hall() -> Plan {
+  Plan(Room { ..Example.town_hall.room(), interpreter: at(450, 75) })
+}
+
+test "the town hall's A9 has the hands across the speaker's face, so it isn't reserved" {
+  plan = town_hall()
+  index = plan.find_seat("A9") else panic("there's no A9")
+  expect plan.verdicts[index].reasons == [:speaker_hidden([:interpreter])]
+  expect plan.recommended_count() == 11
 }
 
 type Offset = Int where 0 <= it < 15

@@ -132,3 +132,10 @@ test "a seat may be round the interpreter as far as the limit, from whichever wa
   facing_it = judge(turned, seating.set_out(turned).seats, 0)
   expect facing_it.reasons == [] and facing_it.glance.to_speaker == 17
 }
+
+// The line to the edge of the face passes 33 cm from the interpreter's middle, and then 43.
+test "the interpreter's hands hide the speaker's face" {
+  expect reasons_at_first_seat(meeting(at(500, 150), at(540, 250), [(500, 600)]))
+    == [:speaker_hidden([:interpreter])]
+  expect reasons_at_first_seat(meeting(at(500, 150), at(550, 250), [(500, 600)])) == []
+}
