@@ -134,8 +134,10 @@ view FigureShape(plan: Plan, figure: Figure, camera: Camera) {
 fn drawn_x(pose: Pose, beside: F64, ahead: F64) -> Text { pose.x_of(beside, ahead).to_fixed(1) }
 
 view Arms(top: Int, pose: Pose) {
-  low = "M{drawn_x(pose, -19.0, 0.0)} 35L{drawn_x(pose, -31.0, 8.0)} 57L{drawn_x(pose, -13.0, 26.0)} 47"
-  high = "M{drawn_x(pose, 19.0, 0.0)} 35L{drawn_x(pose, 32.0, 8.0)} 52L{drawn_x(pose, 26.0, 22.0)} 27"
+  low =
+    "M{drawn_x(pose, -19.0, 0.0)} 35L{drawn_x(pose, -31.0, 8.0)} 57L{drawn_x(pose, -13.0, 26.0)} 47"
+  high =
+    "M{drawn_x(pose, 19.0, 0.0)} 35L{drawn_x(pose, 32.0, 8.0)} 52L{drawn_x(pose, 26.0, 22.0)} 27"
 
   <g transform="translate(0 {-top})">
     <path class="arms" d="{low}{high}"/>
@@ -156,7 +158,9 @@ view Standing(top: Int, feet: Int, pose: Pose) {
     } else {
       <path d="M-10 11a10 11 0 0 1 20 0q-9-2-12-7q-3 5-8 7z"/>
       for side, beside in [-4.0, 4.0] key side {
-        if pose.shows(beside, 7.0) { <circle class="eye" cx={drawn_x(pose, beside, 7.0)} cy="13" r="1.1"/> }
+        if pose.shows(beside, 7.0) {
+          <circle class="eye" cx={drawn_x(pose, beside, 7.0)} cy="13" r="1.1"/>
+        }
       }
     }
   </g>
