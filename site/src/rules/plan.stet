@@ -42,6 +42,10 @@ pub type Plan {
   claim every index, verdict in @verdicts {
     if verdict.is_recommended() { sees_all_three(@room, @seats, index) }
   }
+  // The interpreter's hands never cross the speaker's face.
+  claim every verdict in @verdicts {
+    if verdict.is_recommended() { promises.sees_face_past_hands(@room, verdict.seat.at) }
+  }
   // It's no further round the interpreter than the limit.
   claim every verdict in @verdicts {
     if verdict.is_recommended() {

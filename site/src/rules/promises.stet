@@ -102,11 +102,16 @@ pub spec fn hides_signing(blocker: Blocker, room: Room, seats: [Seat], index: Si
     and is_in_way(blocker, waist_to_head(room, seats[index].at), room, seats, index)
 }
 
-// The face is the top 24 cm of the speaker, and is as wide as a head.
 pub spec fn hides_speaker(blocker: Blocker, room: Room, seats: [Seat], index: Size) -> Bool {
-  chin = room.stage_height + room.people.speaker_height - 24
-  face = view_of(room, seats[index].at, speaker_at(room), 10, chin)
-  blocker != :speaker and is_in_way(blocker, face, room, seats, index)
+  blocker != :speaker
+    and is_in_way(blocker, view_of_face(room, seats[index].at), room, seats, index)
+}
+
+// Wherever the hands go, up to 40 cm from the interpreter's middle and as high as their head, they
+// cross no line from the eye to the speaker's face.
+pub spec fn sees_face_past_hands(room: Room, eye: Point) -> Bool {
+  top = feet(room) + room.people.interpreter_height
+  is_clear_of(view_of_face(room, eye), Column { at: room.interpreter, radius: 40, top })
 }
 
 // Someone sitting hides the screen by covering its middle. Anything else does by reaching a quarter
@@ -230,6 +235,11 @@ pub spec fn are_apart(at: Point, x: Int, y: Int, least: Int) -> Bool {
 
 spec fn waist_to_head(room: Room, eye: Point) -> Sight {
   view_of(room, eye, room.interpreter, 40, feet(room) + room.people.interpreter_height * 60 / 100)
+}
+
+// The face is the top 24 cm of the speaker, and is as wide as a head.
+spec fn view_of_face(room: Room, eye: Point) -> Sight {
+  view_of(room, eye, speaker_at(room), 10, room.stage_height + room.people.speaker_height - 24)
 }
 
 spec fn view_of(room: Room, eye: Point, target: Point, radius: Int, bottom: Int) -> Sight {
