@@ -24,7 +24,7 @@ It's written in Stet, whose pages are experimental. It has only been tried in Ch
 
 ## Open questions
 
-The first four are ways that a reserved seat can pass every rule and still let its attendee down.
+The first three are ways that a reserved seat can pass every rule and still let its attendee down.
 They should be answered before a release.
 
 - **Should taller neighbours be allowed for?** Everyone's head is at one height, 132 cm unless it's
@@ -33,9 +33,6 @@ They should be answered before a release.
 - **How much of the screen has to show?** Heads may cover any of it but the very middle, and a
   screen on a side wall passes when it's seen almost edge on. The alternative is a least share of
   the screen, and a least viewing angle.
-- **May the interpreter's hands cross the speaker's face or the screen?** Only their head and body
-  count as in the way. In the town hall, at the first suggested spot, the signing space overlaps
-  the speaker's face from the reserved seat A9. Counting all of it would reject more seats.
 - **Where does the stage end?** It has a height but no outline, so it hides nothing, and every spot
   is tried with the same footing. The printout can say "on the floor" of a place that's really on
   the stage. The alternative is to draw the stage on the plan.
@@ -56,8 +53,10 @@ They should be answered before a release.
 A seat is also rejected if:
 
 - a bright window, at any height, is behind the signing space or within 5° of it;
-- the speaker's face is hidden;
-- a head covers the middle of the screen, or anything else reaches a quarter of the way up it;
+- the speaker's face is hidden, for which the interpreter counts as 80 cm across, from the floor to
+  the top of their head;
+- a head covers the middle of the screen, or anything else reaches a quarter of the way up it, where
+  the interpreter's head and body count, but not their hands;
 - a swing, the head turn or the distance, rounded up, is over its limit;
 - it's over 75° round from the way that the interpreter faces, on the floor plan and rounded up; or
 - the signing space overlaps a wall, a chair, a pillar, the lectern or the speaker.

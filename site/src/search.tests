@@ -1,4 +1,4 @@
-import test_tabs { BrowserTab, css, wait }
+import test_tabs { BrowserTab, css, open_tab, wait }
 import ./pages { enter, open_with, read_text, saved_room }
 import ./rules/plan { Plan }
 import ./rules/room { Room, RoomWindow, Screen, Span }
@@ -38,7 +38,7 @@ test "the spots follow the attendee's limits and heights" {
   tab.click("Attendee")
   (label, entry) = each(
     ("Swing to speaker", "10"),
-    ("Swing to screen", "25"),
+    ("Swing to screen", "35"),
     ("Head turn", "10"),
     ("Distance", "3.5"),
     ("Round interpreter", "10"),
@@ -60,6 +60,12 @@ test "the spots follow the attendee's limits and heights" {
     tab.click("Stand at spot {number}")
     expect read_text(tab, "#tally") == "{promised} of 3 seats recommended"
   }
+}
+
+test "the town hall's best spot keeps the hands off the speaker's face" {
+  tab = open_tab("/")
+  wait(1s)
+  expect read_text(tab, "#spot-1 > *") == "12 seats|4.50 m from left|0.50 m from front"
 }
 
 test "suggestions for an earlier room are never shown" {

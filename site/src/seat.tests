@@ -1,7 +1,7 @@
 import test_tabs { css, role }
 import ./pages { click_seat, four_chairs, open_with, read_text }
 import ./rules/room { Block, Limits, Pillar, Room, RoomWindow, Screen, Span }
-import ./rules/samples { at, bare_room, room_with_chairs }
+import ./rules/samples { at, bare_room, meeting, room_with_chairs }
 
 with test_tabs
 
@@ -55,6 +55,12 @@ test "the plan rings whatever hides the speaker or the screen" {
   expect ["", "[cx='570'][cy='300']", "[cx='350'][cy='250']"].map(
     place => tab.count(css("#plan .culprit{place}"))
   ) == [2, 1, 1]
+}
+
+test "the plan rings all that the interpreter's hands reach, when they hide the speaker" {
+  tab = open_with(meeting(at(500, 150), at(540, 250), [(500, 600)]))
+  expect read_text(tab, "#reasons li") == "The speaker’s face is hidden by the interpreter."
+  expect tab.attribute(css("#plan .culprit"), "r") == "47"
 }
 
 test "a rejected seat gives its reasons, and the plan rings the head that's in the way" {

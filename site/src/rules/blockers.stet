@@ -51,7 +51,7 @@ pub fn could_lean_into_view(room: Room, seats: [Seat], index: Size) -> Bool {
   })
 }
 
-// It's the speaker's face that has to show.
+// It's the speaker's face that has to show, wherever the interpreter's hands go.
 pub fn of_speaker(room: Room, seats: [Seat], index: Size) -> List<Blocker> {
   require index < seats.size
   claim every blocker: Blocker {
@@ -62,7 +62,7 @@ pub fn of_speaker(room: Room, seats: [Seat], index: Size) -> List<Blocker> {
   sight = sight_of(room, seats[index].at, speaker.at, head_radius, speaker.top - face_length)
   proof sight_proof.formula_is_exact(sight)
   var found = sitters(room, seats, index, sight) + furniture(room, sight)
-  if is_hidden_by(sight, bodies.interpreter(room)) { found.push(:interpreter) }
+  if sight.is_blocked_by(bodies.interpreter_reach(room)) { found.push(:interpreter) }
   found
 }
 

@@ -45,6 +45,11 @@ pub fn interpreter(room: Room) -> Person {
   Person { at: room.interpreter, top: lift(room) + room.people.interpreter_height }
 }
 
+// Everywhere that the interpreter's hands can be, and the floor below that.
+pub fn interpreter_reach(room: Room) -> Column {
+  Column { at: room.interpreter, radius: signing_radius, top: interpreter(room).top }
+}
+
 // A waist is at three fifths of a person's height.
 pub fn interpreter_waist(room: Room) -> Height {
   lift(room) + room.people.interpreter_height * 3 / 5

@@ -95,7 +95,7 @@ pub fn Camera.figures(self, plan: Plan) -> List<Figure> {
     outline = plan.outline_of(what)
     placing = @place(outline.at) else continue
 
-    // Twice the radius leaves room for the interpreter's arms.
+    // Twice the radius leaves room for the speaker's stage.
     reach = F64(2 * outline.radius) * placing.scale
     if -reach < placing.x < picture_width + reach { shown.push(Figure { what, placing }) }
   }

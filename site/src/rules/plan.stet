@@ -107,6 +107,6 @@ pub fn Plan.outline_of(self, blocker: Blocker) -> Column {
     :pillar(index) => bodies.pillar_column(@room.pillars[index])
     :lectern => bodies.lectern(@room)
     :speaker => bodies.speaker(@room).body()
-    :interpreter => bodies.interpreter(@room).body()
+    :interpreter => bodies.interpreter_reach(@room)
   }
 }

@@ -103,6 +103,7 @@ pub spec fn hides_signing(blocker: Blocker, room: Room, seats: [Seat], index: Si
 }
 
 pub spec fn hides_speaker(blocker: Blocker, room: Room, seats: [Seat], index: Size) -> Bool {
+  if blocker == :interpreter { return not sees_face_past_hands(room, seats[index].at) }
   blocker != :speaker
     and is_in_way(blocker, view_of_face(room, seats[index].at), room, seats, index)
 }

@@ -139,3 +139,12 @@ test "the interpreter's hands hide the speaker's face" {
     == [:speaker_hidden([:interpreter])]
   expect reasons_at_first_seat(meeting(at(500, 150), at(550, 250), [(500, 600)])) == []
 }
+
+// The line to the screen's end passes 28 cm from the interpreter's middle, and then 20.
+test "the interpreter hides a screen with their head or body, and not their hands" {
+  screen = Screen { span: Span { wall: :front, start: 265, width: 200 }, bottom: 50, height: 100 }
+  expect reasons_at_first_seat(Room { ..one_chair(), screen }) == []
+  nearer = Screen { ..screen, span: Span { ..screen.span, start: 275 } }
+  expect reasons_at_first_seat(Room { ..one_chair(), screen: nearer })
+    == [:screen_hidden([:interpreter])]
+}

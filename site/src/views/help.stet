@@ -33,7 +33,7 @@ pub view Help() {
           "No bright window is behind that space, or within {glare_margin.to_fixed(0)}° of it."
         </li>
         <li>
-          "The speaker’s face shows, no head covers the middle of the screen, and nothing else reaches a quarter of the way up it."
+          "The speaker’s face shows past the interpreter’s hands, no head covers the middle of the screen, and nothing else reaches a quarter of the way up it."
         </li>
         <li>
           "The swings, the head turn, the distance and how far it is round from the way that the interpreter faces are within the limits on the Attendee tab."
