@@ -42,6 +42,22 @@ test "each measurement is held to the attendee's own limit for it" {
   expect tab.count(css("#reasons li")) == 1 and read_text(tab, "#reasons li").ends_with(ending)
 }
 
+test "a seat that sees the screen almost edge on is rejected, and one at the limit isn't" {
+  (x, verdict, sentence) = each(
+    (100, "Rejected", "The screen is seen 79° from straight in front, and the limit is 60°."),
+    (285, "Rejected", "The screen is seen 61° from straight in front, and the limit is 60°."),
+    (
+      290,
+      "Reserved",
+      "The interpreter is in clear view from waist to head, with every other seat taken.",
+    ),
+  )
+
+  screen = Screen { span: Span { wall: :left, start: 100, width: 200 }, bottom: 150, height: 140 }
+  tab = open_with(Room { ..meeting(at(300, 150), at(180, 120), [(x, 700)]), screen })
+  expect read_text(tab, "#seat .verdict, #reasons li") == "{verdict}|{sentence}"
+}
+
 // The first pillar hides the speaker, and the second one end of the screen.
 test "the plan rings whatever hides the speaker or the screen" {
   tab = open_with(Room {
