@@ -1,6 +1,6 @@
 import ./examples { Example }
 import ./measures { Point }
-import ./room { AngleLimit, Block, Limits, Wall }
+import ./room { AngleLimit, Block, Limits, Screen, Span, Wall }
 import ./samples { at, bare_room, room_with_chairs }
 
 // A2 is behind A3. Of the others, A3 is straight ahead and nearest, and A4 has the farthest to
@@ -86,5 +86,23 @@ test "no recommended seat is behind the interpreter, or further round them than 
   for verdict in plan.verdicts.filter(it => it.is_recommended()) {
     ahead = distance_from(facing, room.interpreter) - distance_from(facing, verdict.seat.at)
     expect ahead >= 0 and is_within(limit, ahead, verdict.seat.at.distance(room.interpreter))
+  }
+}
+
+type Start = Int where 0 <= it <= 800
+
+test "no recommended seat is further round the screen than the limit" (
+  wall: Wall,
+  start: Start,
+  facing: Wall,
+  limit: AngleLimit,
+  offset: Offset,
+) {
+  screen = Screen { span: Span { wall, start, width: 200 }, bottom: 250 }
+  var room = Room { ..in_the_round(offset), facing, screen }
+  room.limits.round_screen = limit
+  middle = room.point_on(wall, start + 100)
+  for verdict in Plan(room).verdicts.filter(it => it.is_recommended()) {
+    expect is_within(limit, distance_from(wall, verdict.seat.at), verdict.seat.at.distance(middle))
   }
 }

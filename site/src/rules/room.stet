@@ -63,6 +63,7 @@ pub data Limits {
   turn: AngleLimit = 60,
   distance: WallLength = 1000,
   round_interpreter: AngleLimit = 75,
+  round_screen: AngleLimit = 60,
 }
 
 // `facing` is the wall that the speaker and the interpreter both face.
