@@ -24,15 +24,12 @@ It's written in Stet, whose pages are experimental. It has only been tried in Ch
 
 ## Open questions
 
-The first three are ways that a reserved seat can pass every rule and still let its attendee down.
+The first two are ways that a reserved seat can pass every rule and still let its attendee down.
 They should be answered before a release.
 
 - **Should taller neighbours be allowed for?** Everyone's head is at one height, 132 cm unless it's
   changed. A seat that sees over a head can be reserved with no warning, and be blocked by someone
   5 cm taller. The alternative is to flag those seats and reserve them last, as for a leaning head.
-- **How much of the screen has to show?** Heads may cover any of it but the very middle, and a
-  screen on a side wall passes when it's seen almost edge on. The alternative is a least share of
-  the screen, and a least viewing angle.
 - **Where does the stage end?** It has a height but no outline, so it hides nothing, and every spot
   is tried with the same footing. The printout can say "on the floor" of a place that's really on
   the stage. The alternative is to draw the stage on the plan.
@@ -58,7 +55,8 @@ A seat is also rejected if:
 - a head covers the middle of the screen, or anything else reaches a quarter of the way up it, where
   the interpreter's head and body count, but not their hands;
 - a swing, the head turn or the distance, rounded up, is over its limit;
-- it's over 75° round from the way that the interpreter faces, on the floor plan and rounded up; or
+- it's too far round from the way that the interpreter faces, or from straight in front of the
+  screen's middle, on the floor plan and rounded up; or
 - the signing space overlaps a wall, a chair, a pillar, the lectern or the speaker.
 
 The speaker and the interpreter both face one wall, which starts as the back wall. The speaker

@@ -22,9 +22,9 @@ test "a saved file opens as the same room" {
   expect saved_room(tab) == room
 }
 
-// This is written out, so that a change to the format can't change both sides of the test.
-test "a file that was saved earlier still opens" {
-  text = [
+// This is written out, so that a change to the format can't change both sides of a test.
+fn saved_earlier() -> Text {
+  [
     `{"name":"Staff training, Room 2","width":750,"depth":750,"lectern":{"x":560,"y":130},`,
     `"stage_height":0,"interpreter":{"x":150,"y":125},"has_riser":false,"riser_height":40,`,
     `"screen":{"span":{"wall":"front","start":250,"width":200},"bottom":140,"height":115},`,
@@ -35,7 +35,10 @@ test "a file that was saved earlier still opens" {
     `"speaker_height":175,"eye_height":118,"head_height":132},"limits":{"speaker_swing":25,`,
     `"screen_swing":40,"turn":60,"distance":1000},"requested":3}`,
   ].join("")
+}
 
+test "a file that was saved earlier still opens" {
+  text = saved_earlier()
   tab = open_with(four_chairs())
   tab.add_file("room.json", "application/json", text.bytes)
   tab.type(css("input[type=file]"), "room.json")
@@ -47,7 +50,18 @@ test "a file that was saved earlier still opens" {
   expect tab.downloads()[0].text()
     == text
       .replace(`"has_riser"`, `"facing":"back","has_riser"`)
-      .replace(`"distance":1000`, `"distance":1000,"round_interpreter":75`)
+      .replace(`"distance":1000`, `"distance":1000,"round_interpreter":75,"round_screen":60`)
+}
+
+test "a room that's in the browser from earlier faces the back wall, with the starting limits" {
+  tab = open_tab("/")
+  area: TabStorageArea = each(:unsent, :local)
+  tab.store(area, "room", saved_earlier())
+  tab.reload()
+  expect tab.value("Event") == "Staff training, Room 2" and tab.count(css("#plan .chair")) == 20
+  expect tab.value("Wall faced by speaker and interpreter") == "back"
+  tab.click("Attendee")
+  expect (tab.value("Round interpreter"), tab.value("Round screen")) == ("75", "60")
 }
 
 test "a file that isn't a room changes nothing" {

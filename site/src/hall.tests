@@ -25,7 +25,14 @@ fn hall(requested: Int) -> Plan {
     windows: [100, 250].map(start => RoomWindow { span: Span { wall: :front, start, width: 100 } }),
     pillars: [Pillar { at: at(700, 600) }],
     blocks: [side, Block { ..side, at: at(1020, 450), angle: -5 }],
-    limits: Limits { speaker_swing: 17, screen_swing: 45, turn: 50, distance: 900 },
+    limits: Limits {
+      speaker_swing: 17,
+      screen_swing: 45,
+      turn: 50,
+      distance: 900,
+      round_interpreter: 65,
+      round_screen: 45,
+    },
     requested,
   })
 }
@@ -48,6 +55,8 @@ test "the hall has seats of every kind" {
   expect reasons.any(it => it is :speaker_hidden(_)) and reasons.any(it => it is :screen_hidden(_))
   expect reasons.any(it => it is :speaker_swing(_)) and reasons.any(it => it is :screen_swing(_))
   expect reasons.any(it => it is :turn(_)) and reasons.any(it => it is :too_far(_))
+  expect reasons.any(it => it is :round_interpreter(_))
+    and reasons.any(it => it is :round_screen(_))
 }
 
 test "the floor plan and the printout draw every chair in its place, with its verdict" {

@@ -73,6 +73,7 @@ test "the printout asks for no riser, stage or staggering that wasn't counted on
       turn: 47,
       distance: 750,
       round_interpreter: 68,
+      round_screen: 52,
     },
   })
 
@@ -88,7 +89,7 @@ test "the printout asks for no riser, stage or staggering that wasn't counted on
   ]
 
   expect read_text(tab, ".assumptions").starts_with(
-    "Checked for a full room with heads at 140 cm, the attendee’s eyes at 105 cm and an interpreter 181 cm tall. The limits are 21° to the speaker, 33° to the screen, a head turn of 47° and 7.50 m. A seat may be 68° round from the way that the interpreter faces."
+    "Checked for a full room with heads at 140 cm, the attendee’s eyes at 105 cm and an interpreter 181 cm tall. The limits are 21° to the speaker, 33° to the screen, a head turn of 47° and 7.50 m. A seat may be up to 68° from straight in front of the interpreter, and 52° for the screen."
   )
 }
 

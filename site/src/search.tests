@@ -42,6 +42,7 @@ test "the spots follow the attendee's limits and heights" {
     ("Head turn", "10"),
     ("Distance", "3.5"),
     ("Round interpreter", "10"),
+    ("Round screen", "32"),
     ("Attendee’s eyes", "80"),
     ("Others’ heads", "100"),
   )

@@ -37,7 +37,7 @@ test "a venue can be entered from its measurements" {
   tab.click("Attendee")
   fill(tab, [("Attendee’s eyes", "110"), ("Others’ heads", "135"), ("Distance", "8")])
   fill(tab, [("Swing to speaker", "20"), ("Swing to screen", "35"), ("Head turn", "50")])
-  enter(tab, "Round interpreter", "70")
+  fill(tab, [("Round interpreter", "70"), ("Round screen", "55")])
 
   expect saved_room(tab) == Room {
     name: "Budget talk",
@@ -79,6 +79,7 @@ test "a venue can be entered from its measurements" {
       turn: 50,
       distance: 800,
       round_interpreter: 70,
+      round_screen: 55,
     },
   }
 }

@@ -8,14 +8,15 @@ import ./seating { Seat }
 pub const glare_margin = 5.0
 
 // The swings are measured from the interpreter's face, where a signer's eyes rest, and `turn` is
-// how far that is from straight ahead. `round_interpreter` is how far the seat is round from the
-// way that they face. Angles are in degrees, and everything is rounded up.
+// how far that is from straight ahead. The last two say how far the seat is round from straight in
+// front of the interpreter and of the screen. Angles are in degrees, and everything is rounded up.
 pub data Glance {
   to_speaker: Int,
   to_screen: Int?,
   turn: Int,
   distance: Int,
   round_interpreter: Int,
+  round_screen: Int?,
 }
 
 data Direction { x: F64, y: F64, z: F64 }
@@ -33,6 +34,11 @@ pub fn glance_from(room: Room, seat: Seat) -> Glance {
     resting.angle_to(direction(room, seat, middle, screen.middle_height()))
   })
 
+  round_screen = room.screen.map(screen => {
+    middle = room.screen_point(screen, screen.span.width / 2)
+    angle_round(middle, screen.span.wall.opposite(), seat.at)
+  })
+
   facing = F64(seat.angle).to_radians()
   ahead = Direction { x: facing.sin(), y: -facing.cos(), z: 0.0 }
   Glance {
@@ -41,6 +47,7 @@ pub fn glance_from(room: Room, seat: Seat) -> Glance {
     turn: ahead.angle_to(Direction { ..resting, z: 0.0 }),
     distance: whole_distance(seat.at, signer.at),
     round_interpreter: angle_round(signer.at, room.facing, seat.at),
+    round_screen,
   }
 }
 

@@ -13,8 +13,14 @@ fn level_room() -> Room {
 }
 
 test "a swing is the angle between two faces, rounded up" {
-  expect glance_from(level_room(), seat_at(500, 200))
-    == Glance { to_speaker: 45, to_screen: none, turn: 0, distance: 100, round_interpreter: 0 }
+  expect glance_from(level_room(), seat_at(500, 200)) == Glance {
+    to_speaker: 45,
+    to_screen: none,
+    turn: 0,
+    distance: 100,
+    round_interpreter: 0,
+    round_screen: none,
+  }
 
   // atan(100 / 400) is 14.04 degrees.
   expect glance_from(level_room(), seat_at(500, 500)).to_speaker == 15
@@ -136,23 +142,30 @@ test "the angles agree with the triangles that they're in" (
     expect is_swing(swing, eye, face, (middle, screen.bottom + screen.height / 2))
   }
 
+  expect (angles.round_screen is none) == (venue.screen is none)
+  if venue.screen is some(screen) and angles.round_screen is some(angle) {
+    middle = venue.point_on(screen.span.wall, screen.span.start + screen.span.width / 2)
+    expect place == middle
+      or is_angle_round(angle, middle, heading_to(screen.span.wall) + 180.0, place)
+  }
+
   if place != signer {
     heading = F64(signer.x - place.x).atan2(F64(place.y - signer.y)).to_degrees()
     turn = ((heading - F64(facing) + 180.0).floor_mod(360.0) - 180.0).abs()
     expect turn - 0.001 <= F64(angles.turn) < turn + 1.0
-    expect is_angle_round(angles.round_interpreter, signer, venue.facing, place)
+    expect is_angle_round(angles.round_interpreter, signer, heading_to(venue.facing), place)
   }
 }
 
-// Compares two compass headings: the one to the wall, and the one to the eye.
-fn is_angle_round(degrees: Int, subject: Point, facing: Wall, eye: Point) -> Bool {
-  ahead = match facing {
-    :front => 0.0
-    :right => 90.0
-    :back => 180.0
-    :left => 270.0
-  }
+table heading_to(wall: Wall) -> F64 {
+  :front => 0.0
+  :right => 90.0
+  :back  => 180.0
+  :left  => 270.0
+}
 
+// Compares two compass headings: the way that the subject faces, and the way to the eye.
+fn is_angle_round(degrees: Int, subject: Point, ahead: F64, eye: Point) -> Bool {
   heading = F64(eye.x - subject.x).atan2(F64(subject.y - eye.y)).to_degrees()
   exact = ((heading - ahead + 180.0).floor_mod(360.0) - 180.0).abs()
   exact - 0.001 <= F64(degrees) < exact + 1.0

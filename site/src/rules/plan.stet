@@ -46,10 +46,13 @@ pub type Plan {
   claim every verdict in @verdicts {
     if verdict.is_recommended() { promises.sees_face_past_hands(@room, verdict.seat.at) }
   }
-  // It's no further round the interpreter than the limit.
+  // It's no further round the interpreter or the screen than the limits.
   claim every verdict in @verdicts {
     if verdict.is_recommended() {
-      glance.glance_from(@room, verdict.seat).round_interpreter <= @room.limits.round_interpreter
+      angles = glance.glance_from(@room, verdict.seat)
+      angles.round_interpreter <= @room.limits.round_interpreter
+        and (@room.screen is none
+          or (angles.round_screen is some(angle) and angle <= @room.limits.round_screen))
     }
   }
   // Exactly the number requested are reserved, or else all that can be, and the rest are owed.

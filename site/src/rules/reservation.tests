@@ -9,6 +9,7 @@ const middling = Glance {
   turn: 24,
   distance: 400,
   round_interpreter: 30,
+  round_screen: 24,
 }
 
 fn first_choice(glances: [Glance], limits: Limits = Limits {}) -> List<Size> {
@@ -37,4 +38,5 @@ test "a swing counts for its share of the attendee's own limit" {
 
 test "how far round a seat is doesn't count in its rank" {
   expect first_choice([middling, Glance { ..middling, round_interpreter: each(0, 75) }]) == [0]
+  expect first_choice([middling, Glance { ..middling, round_screen: each(0, 60) }]) == [0]
 }

@@ -99,6 +99,15 @@ Room is Json
 
 pub fn Wall.runs_across(self) -> Bool { self is :front | :back }
 
+pub fn Wall.opposite(self) -> Wall {
+  match self {
+    :front => :back
+    :back => :front
+    :left => :right
+    :right => :left
+  }
+}
+
 // Returns the x and y of a step straight toward the wall.
 pub fn Wall.toward(self) -> (Int, Int) {
   match self {

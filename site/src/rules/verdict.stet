@@ -18,6 +18,7 @@ pub type Reason =
   | turn(Int)
   | too_far(Int)
   | round_interpreter(Int)
+  | round_screen(Int)
 
 // The reasons in three broad kinds, which is as many as a chair on the plan has room to show.
 pub table Concern | label: Str {
@@ -31,7 +32,7 @@ pub fn Reason.concern(self) -> Concern {
     :no_standing_room | :signing_blocked(_) | :speaker_hidden(_) | :screen_hidden(_) => :blocked
     :glare(_) => :glare
     :speaker_swing(_) | :screen_swing(_) | :turn(_) | :too_far(_) => :strain
-    :round_interpreter(_) => :strain
+    :round_interpreter(_) | :round_screen(_) => :strain
   }
 }
 
@@ -78,6 +79,7 @@ spec fn is_comfortable(room: Room, seat: Seat) -> Bool {
     and angles.turn <= limits.turn
     and angles.distance <= limits.distance
     and angles.round_interpreter <= limits.round_interpreter
+    and (angles.round_screen else 0) <= limits.round_screen
 }
 
 spec fn is_true_of(reason: Reason, room: Room, seats: [Seat], index: Size) -> Bool {
@@ -94,6 +96,7 @@ spec fn is_true_of(reason: Reason, room: Room, seats: [Seat], index: Size) -> Bo
     :too_far(distance) => distance == angles.distance and distance > limits.distance
     :round_interpreter(angle) =>
       angle == angles.round_interpreter and angle > limits.round_interpreter
+    :round_screen(angle) => angles.round_screen == angle and angle > limits.round_screen
   }
 }
 
@@ -143,6 +146,10 @@ pub fn strains(angles: Glance, limits: Limits) -> List<Reason> {
   if angles.distance > limits.distance { reasons.push(:too_far(angles.distance)) }
   if angles.round_interpreter > limits.round_interpreter {
     reasons.push(:round_interpreter(angles.round_interpreter))
+  }
+
+  if angles.round_screen is some(angle) and angle > limits.round_screen {
+    reasons.push(:round_screen(angle))
   }
 
   reasons

@@ -81,11 +81,29 @@ test "the speaker hides a screen by reaching a quarter of the way up it" {
 }
 
 test "a limit may be met, and not passed" {
-  angles = Glance { to_speaker: 25, to_screen: 40, turn: 60, distance: 1000, round_interpreter: 75 }
+  angles = Glance {
+    to_speaker: 25,
+    to_screen: 40,
+    turn: 60,
+    distance: 1000,
+    round_interpreter: 75,
+    round_screen: 60,
+  }
+
   expect strains(angles, Limits {}) == []
-  over = Glance { to_speaker: 26, to_screen: 41, turn: 61, distance: 1001, round_interpreter: 76 }
-  expect strains(over, Limits {})
-    == [:speaker_swing(26), :screen_swing(41), :turn(61), :too_far(1001), :round_interpreter(76)]
+  over = Glance {
+    to_speaker: 26,
+    to_screen: 41,
+    turn: 61,
+    distance: 1001,
+    round_interpreter: 76,
+    round_screen: 61,
+  }
+
+  expect strains(over, Limits {}) == [
+    :speaker_swing(26), :screen_swing(41), :turn(61), :too_far(1001), :round_interpreter(76),
+    :round_screen(61),
+  ]
 }
 
 test "a seat gives all of its reasons" {
@@ -109,6 +127,7 @@ test "each reason is of the kind that its mark says" {
   ]
   strained: List<Reason> = [
     :speaker_swing(0), :screen_swing(0), :turn(0), :too_far(0), :round_interpreter(0),
+    :round_screen(0),
   ]
   expect blocked.all(reason => reason.concern() == :blocked)
   expect strained.all(reason => reason.concern() == :strain)

@@ -76,6 +76,8 @@ fn explain(reason: Reason, plan: Plan) -> Text {
     :too_far(distance) =>
       "The interpreter is {metres(distance)} away, and the limit is {metres(limits.distance)}."
     :round_interpreter(angle) => "The interpreter is seen {angle}° from straight in front, and the limit is {limits.round_interpreter}°."
+    :round_screen(angle) =>
+      "The screen is seen {angle}° from straight in front, and the limit is {limits.round_screen}°."
   }
 }
 

@@ -29,6 +29,7 @@ test "a reason names what's to blame, and the limit that was passed" {
     :turn(75),
     :too_far(1104),
     :round_interpreter(82),
+    :round_screen(63),
   ]
 
   expect reasons.map(reason => explain(reason, plan)) == [
@@ -42,5 +43,6 @@ test "a reason names what's to blame, and the limit that was passed" {
     "The head turns 75° to the interpreter, and the limit is 60°.",
     "The interpreter is 11.04 m away, and the limit is 10.00 m.",
     "The interpreter is seen 82° from straight in front, and the limit is 75°.",
+    "The screen is seen 63° from straight in front, and the limit is 60°.",
   ]
 }

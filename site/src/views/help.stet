@@ -36,7 +36,7 @@ pub view Help() {
           "The speaker’s face shows past the interpreter’s hands, no head covers the middle of the screen, and nothing else reaches a quarter of the way up it."
         </li>
         <li>
-          "The swings, the head turn, the distance and how far it is round from the way that the interpreter faces are within the limits on the Attendee tab."
+          "The swings, the head turn, the distance and the angles from straight in front of the interpreter and the screen are within the limits on the Attendee tab."
         </li>
       </ul>
       <p class="muted">

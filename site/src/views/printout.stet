@@ -106,7 +106,7 @@ view Assumptions(room: Room) {
   <p class="assumptions">
     "Checked for a full room with heads at {people.head_height} cm, the attendee’s eyes at {people.eye_height} cm and an interpreter {people.interpreter_height} cm tall. "
     "The limits are {limits.speaker_swing}° to the speaker, {limits.screen_swing}° to the screen, a head turn of {limits.turn}° and {metres(limits.distance)}. "
-    "A seat may be {limits.round_interpreter}° round from the way that the interpreter faces. "
+    "A seat may be up to {limits.round_interpreter}° from straight in front of the interpreter, and {limits.round_screen}° for the screen. "
     "Sit in each reserved seat before the doors open, since a chair that’s a little out can change the view."
   </p>
 }

@@ -199,6 +199,14 @@ view AttendeeSetup(room: Room) {
       most={90}
       on.change={change(it => it.limits.round_interpreter = value)}
     />
+    <NumberField
+      label="Round screen"
+      unit="°"
+      number={limits.round_screen}
+      least={5}
+      most={90}
+      on.change={change(it => it.limits.round_screen = value)}
+    />
     <small>
       "All these limits are starting points and not a standard, so ask the attendee what suits them."
     </small>
