@@ -27,9 +27,6 @@ It's written in Stet, whose pages are experimental. It has only been tried in Ch
 The first two are ways that a reserved seat can pass every rule and still let its attendee down.
 They should be answered before a release.
 
-- **Should taller neighbours be allowed for?** Everyone's head is at one height, 132 cm unless it's
-  changed. A seat that sees over a head can be reserved with no warning, and be blocked by someone
-  5 cm taller. The alternative is to flag those seats and reserve them last, as for a leaning head.
 - **Where does the stage end?** It has a height but no outline, so it hides nothing, and every spot
   is tried with the same footing. The printout can say "on the floor" of a place that's really on
   the stage. The alternative is to draw the stage on the plan.
@@ -37,8 +34,6 @@ They should be answered before a release.
   the speaker and 40° to the screen, a head turn of 60°, and 10 m. These and the body sizes below
   are estimates, and no standard or Deaf attendee has vetted them. The limits and the heights can be
   changed on the page.
-- **Should reserved seats be together?** They needn't be. Seats whose view would survive a head
-  leaning 15 cm are taken first, and of those the ones that use the least of the limits.
 
 ## The rules
 
@@ -61,6 +56,12 @@ A seat is also rejected if:
 
 The speaker and the interpreter both face one wall, which starts as the back wall. The speaker
 stands 50 cm behind the lectern, away from that wall.
+
+A recommended seat is flagged if its view of the signing space would be blocked by a head that leans
+15 cm, or by someone 10 cm taller than assumed who sits upright. Its card says which, and the
+printout names the reserved seats that are flagged. Seats with no flag are reserved first, and then
+those that use the least of the limits on the swings, the head turn and the distance. Reserved seats
+needn't be together.
 
 ### What "clear" takes for granted
 
@@ -92,8 +93,9 @@ and "the room's chairs" mean in plain measurements, apart from the code that it 
 - **The count is right.** The number reserved is the number requested, or every recommended seat if
   there are fewer, and the shortfall is the difference. No rejected seat is reserved, and none is
   reserved twice. The headline has those numbers, and the list of names has just those seats.
-- **The best seats go first.** No spare seat beats a reserved one, in the order given under Open
-  questions. A seat is flagged exactly when it's recommended and a leaning head would block it.
+- **The best seats go first.** No spare seat beats a reserved one, in the order given above. A seat
+  has a flag exactly when it's recommended and that kind of neighbour would block it, and the list
+  of flagged names has just the reserved seats that have one.
 - **A spot or a remedy gives the seats that it says,** in the room with that one change. Each spot
   has room to sign, and none that was tried beats the first suggestion. Running the search in the
   background, and making the change at a click, are only tested.

@@ -2,11 +2,17 @@
 import json
 import test_tabs { BrowserTab, css, open_tab }
 import ./rules/room { Room }
-import ./rules/samples { room_with_chairs }
+import ./rules/samples { at, meeting, room_with_chairs }
 
 // A2 is right behind A3, so it's the only seat that's rejected. The interpreter is at (500, 100).
 pub fn four_chairs() -> Room {
   Room { ..room_with_chairs([(650, 500), (500, 500), (500, 400), (100, 500)]), requested: 2 }
+}
+
+// A2 sees over the head in A1, with little to spare.
+pub fn one_behind_another() -> Room {
+  room = meeting(at(620, 150), at(500, 150), [(500, 500), (500, 650)])
+  Room { ..room, has_riser: true, riser_height: 80 }
 }
 
 pub fn open_with(room: Room) -> BrowserTab {

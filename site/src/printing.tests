@@ -1,5 +1,6 @@
 import test_tabs { css }
-import ./pages { four_chairs, open_with, read_text }
+import ./pages { four_chairs, one_behind_another, open_with, read_text }
+import ./rules/examples { Example }
 import ./rules/room { Block, Limits, People, Pillar, Room, RoomWindow, Screen, Span }
 import ./rules/samples { at, bare_room }
 
@@ -22,6 +23,27 @@ test "the printout states a shortfall" {
   expect read_text(tab, "#sheet .short strong, #sheet .names")
     == "1 short: 3 of 4 seats reserved|A1, A3 and A4"
   expect tab.has_text(css("#sheet .summary"), "Please don’t make up the number")
+}
+
+test "the printout names a flagged seat only if it's reserved" {
+  (requested, flagged) = each(
+    (1, ""),
+    (
+      2,
+      "Flagged: A2. Check with people seated, since a neighbour who leans or is taller could block the view.",
+    ),
+  )
+
+  tab = open_with(Room { ..one_behind_another(), requested })
+  tab.click("Print plan")
+  expect tab.count(css("#signs li")) == requested and read_text(tab, "#sheet .flagged") == flagged
+}
+
+test "the town hall's printout flags one of its eight seats" {
+  tab = open_with(Room { ..Example.town_hall.room(), interpreter: at(450, 75) })
+  tab.click("Print plan")
+  expect read_text(tab, "#sheet .names") == "A3, A4, A5, A6, A7, A8, B4 and C7"
+  expect read_text(tab, "#sheet .flagged").starts_with("Flagged: B4. ")
 }
 
 test "the printout says how to set up the room that was checked" {

@@ -1,5 +1,5 @@
 import test_tabs { css, role }
-import ./pages { click_seat, four_chairs, open_with, read_text }
+import ./pages { click_seat, four_chairs, one_behind_another, open_with, read_text }
 import ./rules/room { Block, Limits, Pillar, Room, RoomWindow, Screen, Span }
 import ./rules/samples { at, bare_room, meeting, room_with_chairs }
 
@@ -186,11 +186,34 @@ test "a double click takes away only one chair" {
   expect read_text(tab, "#plan .chair") == "A2|A3|A4"
 }
 
+const leaning =
+  "Someone ahead who leans 15 cm would get in the way, so safer seats are reserved first."
+
+const taller = "Someone ahead who’s 10 cm taller than assumed would get in the way, so safer seats are reserved first."
+
 // A1 is the easier seat, but its view passes 10 cm from the head in A2.
 test "a view that a leaning head would spoil is flagged, and is reserved last" {
   tab = open_with(Room { ..room_with_chairs([(500, 500), (460, 300)]), requested: 1 })
   expect read_text(tab, "#reserved li") == "A2" and tab.count(css("#reasons .caution")) == 0
   click_seat(tab, "A1")
   expect read_text(tab, "#seat .verdict") == "Recommended"
-  expect tab.has_text(css("#reasons .caution"), "leans 15 cm")
+  expect tab.texts(css("#reasons .caution")).has(leaning)
+}
+
+// On the riser, the line to the waist passes just over A1's head.
+test "a view that a taller neighbour would block is flagged, and is reserved last" {
+  tab = open_with(one_behind_another())
+  expect read_text(tab, "#tally") == "2 of 2 seats recommended"
+  expect read_text(tab, "#reserved li") == "A1" and tab.count(css("#reasons .caution")) == 0
+  click_seat(tab, "A2")
+  expect read_text(tab, "#seat .verdict, #reasons .caution") == "Recommended|{taller}"
+}
+
+// Halfway along, the lines reach 20 cm to the side. A leaning head reaches 25 cm toward them, and
+// the shoulders 23, though only a taller person's are high enough to matter.
+test "a seat's card says which flags apply" {
+  (aside, cautions) = each((40, "{leaning}|{taller}"), (44, "{leaning}"), (46, ""))
+  tab = open_with(room_with_chairs([(500, 500), (500 - aside, 300)]))
+  click_seat(tab, "A1")
+  expect read_text(tab, "#reasons .caution") == cautions
 }

@@ -14,6 +14,9 @@ pub type Blocker = sitter(Size) | pillar(Size) | lectern | speaker | interpreter
 // Someone who shifts in their chair moves their head about this far.
 pub const lean = 15
 
+// A neighbour may well be this much taller than the audience is taken to be.
+pub const extra_height = 10
+
 const face_length = 24
 
 pub fn signing_sight(room: Room, eye: Point) -> Sight {
@@ -48,6 +51,18 @@ pub fn could_lean_into_view(room: Room, seats: [Seat], index: Size) -> Bool {
     }
 
     other != index and sight.is_blocked_by(swaying)
+  })
+}
+
+pub fn could_be_tall_enough_to_block(room: Room, seats: [Seat], index: Size) -> Bool {
+  require index < seats.size
+  claim result == promises.depends_on_heights(room, seats, index)
+
+  sight = signing_sight(room, seats[index].at)
+  proof sight_proof.formula_is_exact(sight)
+  seats.size.any_below(other => {
+    taller = Person { at: seats[other].at, top: room.people.head_height + extra_height }
+    other != index and is_hidden_by(sight, taller)
   })
 }
 

@@ -97,6 +97,16 @@ pub fn Plan.reserved_names(self) -> List<Text> {
   @reserved.sorted_by(index => @seats[index].slot.row).map(index => @seats[index].name)
 }
 
+// Returns the reserved seats that are flagged, in the same order.
+pub fn Plan.flagged_names(self) -> List<Text> {
+  claim every index, seat in @seats {
+    result.has(seat.name) == (@reserved.has(index) and @verdicts[index].is_flagged())
+  }
+
+  flagged = @reserved.filter(index => @verdicts[index].is_flagged())
+  flagged.sorted_by(index => @seats[index].slot.row).map(index => @seats[index].name)
+}
+
 pub fn Plan.find_seat(self, name: Str) -> Size? {
   claim every index, seat in @seats { (result == index) == (seat.name == name) }
 

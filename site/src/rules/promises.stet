@@ -187,6 +187,14 @@ pub spec fn depends_on_sitting_still(room: Room, seats: [Seat], index: Size) -> 
   }
 }
 
+// Someone else would be in the way of the signing space, sitting upright, if they were 10 cm taller.
+pub spec fn depends_on_heights(room: Room, seats: [Seat], index: Size) -> Bool {
+  view = waist_to_head(room, seats[index].at)
+  any other in 0..seats.size {
+    other != index and not sees_past_person(view, seats[other].at, room.people.head_height + 10)
+  }
+}
+
 // No recommended seat that's left over is a better choice than one that's reserved.
 pub spec fn are_best_seats(reserved: [Size], verdicts: [Verdict], limits: Limits) -> Bool {
   every taken in reserved {
@@ -198,9 +206,9 @@ pub spec fn are_best_seats(reserved: [Size], verdicts: [Verdict], limits: Limits
   }
 }
 
-// A view that survives a leaning head is better. After that, so is using less of the limits.
+// A seat with no flag is better than one with either or both. After that, so is using less of the limits.
 pub spec fn is_better(one: Verdict, other: Verdict, limits: Limits) -> Bool {
-  if one.is_tight != other.is_tight { return other.is_tight }
+  if one.flags.is_empty() != other.flags.is_empty() { return one.flags.is_empty() }
   thousandths_used(one.glance, limits) < thousandths_used(other.glance, limits)
 }
 

@@ -26,8 +26,8 @@ pub fn reserve(verdicts: [Verdict], requested: Size, limits: Limits) -> Reservat
     if verdict.is_recommended() { chosen.push(index) }
   }
 
-  // A view with room to spare comes before an easier one that depends on people sitting still.
-  chosen.sort_by(index => (verdicts[index].is_tight, effort(verdicts[index].glance, limits)))
+  // A view with room to spare comes before an easier one that depends on who sits nearby.
+  chosen.sort_by(index => (verdicts[index].is_flagged(), effort(verdicts[index].glance, limits)))
   spec ranked = chosen
   prove every later in 0..ranked.size {
     every earlier in 0..later {

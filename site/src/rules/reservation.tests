@@ -1,6 +1,7 @@
 import ./room { Slot }
 import ./samples { at }
 import ./seating { Seat }
+import ./verdict { Flag }
 
 // Each of these uses two fifths of its default limit.
 const middling = Glance {
@@ -12,9 +13,10 @@ const middling = Glance {
   round_screen: 24,
 }
 
+const seat = Seat { name: "A1", at: at(0, 0), angle: 0, block: 0, slot: Slot { row: 0, column: 0 } }
+
 fn first_choice(glances: [Glance], limits: Limits = Limits {}) -> List<Size> {
-  seat = Seat { name: "A1", at: at(0, 0), angle: 0, block: 0, slot: Slot { row: 0, column: 0 } }
-  verdicts = glances.map(glance => Verdict { seat, glance, reasons: [], is_tight: false })
+  verdicts = glances.map(glance => Verdict { seat, glance, reasons: [], flags: [] })
   reserve(verdicts, 1, limits).chosen
 }
 
@@ -39,4 +41,12 @@ test "a swing counts for its share of the attendee's own limit" {
 test "how far round a seat is doesn't count in its rank" {
   expect first_choice([middling, Glance { ..middling, round_interpreter: each(0, 75) }]) == [0]
   expect first_choice([middling, Glance { ..middling, round_screen: each(0, 60) }]) == [0]
+}
+
+test "either flag puts a seat after the unflagged, and neither it nor both count for more" {
+  kinds: List<List<Flag>> = [[:leaning], [:taller], [:leaning, :taller]]
+  hard = Verdict { seat, glance: middling, reasons: [], flags: kinds[each(0..3)] }
+  easy = Verdict { ..hard, glance: Glance { ..middling, turn: 0 }, flags: kinds[each(0..3)] }
+  expect reserve([hard, easy], 1, Limits {}).chosen == [1]
+  expect reserve([easy, Verdict { ..hard, flags: [] }], 1, Limits {}).chosen == [1]
 }

@@ -36,8 +36,12 @@ pub fn Reason.concern(self) -> Concern {
   }
 }
 
-// A recommended seat `is_tight` if its view lasts only while the people ahead sit upright.
-pub data Verdict { seat: Seat, glance: Glance, reasons: List<Reason>, is_tight: Bool }
+// A kind of neighbour who would block a recommended seat's view of the signing space.
+pub type Flag = leaning | taller
+
+pub data Verdict { seat: Seat, glance: Glance, reasons: List<Reason>, flags: List<Flag> }
+
+pub fn Verdict.is_flagged(self) -> Bool { not @flags.is_empty() }
 
 // Nothing else can reject a seat, so one that's rejected always has a reason to give.
 pub fn Verdict.is_recommended(self) -> Bool { @reasons.is_empty() }
@@ -50,7 +54,9 @@ pub fn judge(room: Room, seats: [Seat], index: Size) -> Verdict {
 
   // Nothing but a real obstruction, glare or a limit keeps a seat from being recommended.
   claim result.is_recommended() == passes(room, seats, index)
-  claim result.is_tight
+  claim result.flags.has(:taller)
+    == (result.is_recommended() and promises.depends_on_heights(room, seats, index))
+  claim result.flags.has(:leaning)
     == (result.is_recommended() and promises.depends_on_sitting_still(room, seats, index))
 
   // A seat is rejected only for a fault that it has, and each fault is among its reasons.
@@ -61,8 +67,13 @@ pub fn judge(room: Room, seats: [Seat], index: Size) -> Verdict {
   seat = seats[index]
   angles = glance.glance_from(room, seat)
   reasons = obstructions(room, seats, index) + strains(angles, room.limits)
-  is_tight = reasons.is_empty() and blockers.could_lean_into_view(room, seats, index)
-  Verdict { seat, glance: angles, reasons, is_tight }
+  var flags = List<Flag>()
+  if reasons.is_empty() {
+    if blockers.could_lean_into_view(room, seats, index) { flags.push(:leaning) }
+    if blockers.could_be_tall_enough_to_block(room, seats, index) { flags.push(:taller) }
+  }
+
+  Verdict { seat, glance: angles, reasons, flags }
 }
 
 pub spec fn passes(room: Room, seats: [Seat], index: Int) -> Bool {

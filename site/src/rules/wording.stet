@@ -1,9 +1,9 @@
 // Puts a plan's findings into words. The screen and the printout both use these.
-import ./blockers { Blocker }
+import ./blockers { Blocker, extra_height, lean }
 import ./editing { Piece }
 import ./measures { Point }
 import ./plan { Plan }
-import ./verdict { Reason }
+import ./verdict { Flag, Reason }
 
 pub type Metres = Decimal(2)
 
@@ -79,6 +79,15 @@ fn explain(reason: Reason, plan: Plan) -> Text {
     :round_screen(angle) =>
       "The screen is seen {angle}° from straight in front, and the limit is {limits.round_screen}°."
   }
+}
+
+pub fn caution(flag: Flag) -> Text {
+  neighbour = match flag {
+    :leaning => "who leans {lean} cm"
+    :taller => "who’s {extra_height} cm taller than assumed"
+  }
+
+  "Someone ahead {neighbour} would get in the way, so safer seats are reserved first."
 }
 
 fn culprits(blockers: [Blocker], plan: Plan) -> Text {

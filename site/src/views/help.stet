@@ -1,6 +1,7 @@
 // How to use the page, and what it takes for granted.
 import icons { Icon }
 import widgets/dialog
+import ../rules/blockers { extra_height }
 import ../rules/bodies { head_radius, shoulder_radius, signing_radius }
 import ../rules/glance { glare_margin }
 import ../rules/spots { grid_step }
@@ -41,7 +42,7 @@ pub view Help() {
       </ul>
       <p class="muted">
         "The floor is taken to be level, and every other seat to hold someone who sits still, with a head {2 * head_radius} cm wide and shoulders of {2 * shoulder_radius} cm. "
-        "Seats that a leaning head wouldn’t spoil are reserved first, and of those the easiest on the eyes. Standing spots are tried every {grid_step} cm."
+        "Seats that a leaning head or someone {extra_height} cm taller wouldn’t spoil are reserved first, and of those the easiest on the eyes. Standing spots are tried every {grid_step} cm."
       </p>
       <button on.click={@is_open = false}>"Close"</button>
     </dialog.Dialog>

@@ -45,7 +45,7 @@ pub view Printout() {
 }
 
 view Sheet(plan: Plan) {
-  room = plan.room
+  (room, flagged) = (plan.room, plan.flagged_names())
 
   <article id="sheet" class="paper light">
     <p class="kicker">"Seats to reserve for Deaf attendees"</p>
@@ -55,6 +55,11 @@ view Sheet(plan: Plan) {
     <div class="summary" class.short={plan.shortfall > 0}>
       <strong>{wording.outcome(plan)}</strong>
       if not plan.reserved.is_empty() { <p class="names">{listed(plan.reserved_names())}</p> }
+      if not flagged.is_empty() {
+        <p class="flagged">
+          "Flagged: {listed(flagged)}. Check with people seated, since a neighbour who leans or is taller could block the view."
+        </p>
+      }
       if plan.shortfall > 0 {
         <p>"No other seat passes the checks. Please don’t make up the number with one."</p>
       }

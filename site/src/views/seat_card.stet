@@ -2,7 +2,6 @@
 import icons { Icon }
 import widgets/toasts
 import ../planner
-import ../rules/blockers
 import ../rules/glance { Glance }
 import ../rules/plan { Plan }
 import ../rules/room { Limits }
@@ -42,11 +41,8 @@ view SeatDetails(plan: Plan, index: Size) {
         "The interpreter is in clear view from waist to head, with every other seat taken."
       </li>
     }
-    if verdict.is_tight {
-      <li class="caution">
-        <Icon name={icons.triangle_alert}/>
-        "Someone ahead who leans {blockers.lean} cm would get in the way, so safer seats are reserved first."
-      </li>
+    for flag in verdict.flags {
+      <li class="caution"><Icon name={icons.triangle_alert}/>{wording.caution(flag)}</li>
     }
     for position, reason in wording.reasons_for(plan, index) key position {
       <li><Icon name={icons.x}/>{reason}</li>
