@@ -24,12 +24,6 @@ It's written in Stet, whose pages are experimental. It has only been tried in Ch
 
 ## Open questions
 
-The first two are ways that a reserved seat can pass every rule and still let its attendee down.
-They should be answered before a release.
-
-- **Where does the stage end?** It has a height but no outline, so it hides nothing, and every spot
-  is tried with the same footing. The printout can say "on the floor" of a place that's really on
-  the stage. The alternative is to draw the stage on the plan.
 - **How wide is one glance?** The brief doesn't say. The page starts at 25° from the interpreter to
   the speaker and 40° to the screen, a head turn of 60°, and 10 m. These and the body sizes below
   are estimates, and no standard or Deaf attendee has vetted them. The limits and the heights can be
@@ -68,10 +62,14 @@ needn't be together.
 The floor is level and the room is a rectangle, up to 50 m each way, with up to 1,000 chairs. People
 and furniture are upright cylinders. A head is 20 cm across, shoulders 46 and the lectern 60.
 Everyone in the audience is the same height, and sits still. The signing space is 80 cm across, and
-starts at three fifths of the interpreter's height. A stage lifts only the speaker and the lectern,
-so if the interpreter shares it, enter it as their riser too. A chair that would be in a wall or in
+starts at three fifths of the interpreter's height. A chair that would be in a wall or in
 something else is left off the plan, and the page says how many were. The lectern stays 75 cm from
 the walls and the interpreter 40, and the page says if an entry pushes anything else inside them.
+
+A stage has a height but no outline. It lifts only the speaker and the lectern and hides nothing, and
+the page can't tell whether a spot is on it. If the interpreter shares it, enter it as their riser
+too. In a room with a stage, the printout and the list of spots give the height that's assumed for
+the interpreter's feet, and say to check the spot against the stage's edge.
 
 ## What's proved
 

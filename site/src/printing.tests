@@ -62,7 +62,7 @@ test "the printout says how to set up the room that was checked" {
   tab.click("Print plan")
   expect read_text(tab, "#sheet dt") == "Interpreter|Lectern|Facing|Screen|Blinds|Chairs A1–B3"
   expect tab.texts(css("#sheet dd")) == [
-    "5.00 m from the left wall, 1.00 m from the front, on a 30 cm riser.",
+    "5.00 m from the left wall, 1.00 m from the front. The plan takes the interpreter’s feet to be 30 cm above the room’s floor. Check the spot against the stage’s edge.",
     "6.00 m from the left wall, 1.50 m from the front, on a 20 cm stage.",
     "The speaker and the interpreter face the right wall.",
     "On the right wall, starting 1.20 m from the front and 1.50 m above the floor.",
@@ -113,6 +113,25 @@ test "the printout asks for no riser, stage or staggering that wasn't counted on
   expect read_text(tab, ".assumptions").starts_with(
     "Checked for a full room with heads at 140 cm, the attendee’s eyes at 105 cm and an interpreter 181 cm tall. The limits are 21° to the speaker, 33° to the screen, a head turn of 47° and 7.50 m. A seat may be up to 68° from straight in front of the interpreter, and 52° for the screen."
   )
+}
+
+test "with a stage, the printout and the spots give the feet's height, and a caution" {
+  set_time_limit(120s)
+  (has_riser, height) = each((false, "level with"), (true, "60 cm above"))
+  caution = "The plan takes the interpreter’s feet to be {height} the room’s floor. Check the spot against the stage’s edge."
+  tab = open_with(Room { ..Example.ballroom.room(), has_riser, interpreter: at(850, 75) })
+  expect read_text(tab, "#stage-caution") == caution
+  tab.click("Print plan")
+  expect tab.texts(css("#sheet dd"))[0]
+    == "8.50 m from the left wall, 0.75 m from the front. {caution}"
+}
+
+test "with no stage, the printout names the riser, and there's no caution" {
+  tab = open_with(Example.town_hall.room())
+  expect tab.count(css("#stage-caution")) == 0
+  tab.click("Print plan")
+  expect tab.texts(css("#sheet dd"))[0]
+    == "2.70 m from the left wall, 1.50 m from the front, on a 40 cm riser."
 }
 
 // The wall leaves out two chairs of each row, and the other four are at 70, 130, 190 and 250 cm.

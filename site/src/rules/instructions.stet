@@ -9,10 +9,9 @@ pub data Instruction { key subject: Text, detail: Text }
 
 pub fn for_venue(plan: Plan) -> List<Instruction> {
   room = plan.room
-  footing = if room.has_riser { "on a {room.riser_height} cm riser" } else { "on the floor" }
-  stage = if room.stage_height > 0 { ", on a {room.stage_height} cm stage" } else { "" }
+  stage = if room.has_stage() { ", on a {room.stage_height} cm stage" } else { "" }
   var all: List<Instruction> = [
-    Instruction { subject: "Interpreter", detail: "{place(room.interpreter)}, {footing}." },
+    Instruction { subject: "Interpreter", detail: standing_spot(room) },
     Instruction { subject: "Lectern", detail: "{place(room.lectern)}{stage}." },
     Instruction {
       subject: "Facing",
@@ -40,6 +39,17 @@ pub fn for_venue(plan: Plan) -> List<Instruction> {
   }
 
   all
+}
+
+// A stage has no outline, so in a room with one there's no knowing what's underfoot.
+fn standing_spot(room: Room) -> Text {
+  spot = place(room.interpreter)
+  if room.has_stage() { return "{spot}. {wording.stage_caution(room)}" }
+  if room.has_riser {
+    "{spot}, on a {room.riser_height} cm riser."
+  } else {
+    "{spot}, on the floor."
+  }
 }
 
 fn blinds(room: Room) -> Text? {

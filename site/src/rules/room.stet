@@ -118,6 +118,8 @@ pub fn Wall.toward(self) -> (Int, Int) {
   }
 }
 
+pub fn Room.has_stage(self) -> Bool { @stage_height > 0 }
+
 pub fn Room.length_of(self, wall: Wall) -> WallLength {
   if wall.runs_across() { @width } else { @depth }
 }

@@ -3,6 +3,7 @@ import ./blockers { Blocker, extra_height, lean }
 import ./editing { Piece }
 import ./measures { Point }
 import ./plan { Plan }
+import ./room { Room }
 import ./verdict { Flag, Reason }
 
 pub type Metres = Decimal(2)
@@ -13,6 +14,11 @@ pub fn metres(centimetres: Int) -> Text { "{Metres.units(centimetres)} m" }
 
 pub fn place(at: Point) -> Text {
   "{metres(at.x)} from the left wall, {metres(at.y)} from the front"
+}
+
+pub fn stage_caution(room: Room) -> Text {
+  height = if room.has_riser { "{room.riser_height} cm above" } else { "level with" }
+  "The plan takes the interpreter’s feet to be {height} the room’s floor. Check the spot against the stage’s edge."
 }
 
 // Returns a list such as "A1, A2 and A3".

@@ -25,6 +25,9 @@ pub view SpotList() {
       }
       for index, spot in search.suggested { <SpotButton spot={spot} number={index + 1}/> }
     </div>
+    if planner.room.has_stage() {
+      <p id="stage-caution" class="muted">{wording.stage_caution(planner.room)}</p>
+    }
   </section>
 }
 
