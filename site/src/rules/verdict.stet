@@ -51,6 +51,7 @@ pub fn judge(room: Room, seats: [Seat], index: Size) -> Verdict {
   claim result.seat == seats[index]
   claim result.glance == glance.glance_from(room, seats[index])
   claim if result.is_recommended() { promises.has_clear_view(room, seats, index) }
+  claim if result.is_recommended() { promises.sees_face_past_hands(room, seats[index].at) }
 
   // Nothing but a real obstruction, glare or a limit keeps a seat from being recommended.
   claim result.is_recommended() == passes(room, seats, index)
