@@ -60,6 +60,13 @@ test "the page fits a phone and a tablet" {
   }
 }
 
+test "all of the help shows at any width" {
+  tab = open_with(four_chairs())
+  tab.resize(each(360, 820, 1400), 800)
+  tab.click("Help")
+  expect tab.is_visible(css("dialog p")) and tab.has_text(css("dialog p"), "10 cm taller")
+}
+
 test "nothing that's clicked or typed at random breaks the page" {
   set_time_limit(3m)
   open_with(four_chairs()).run_random_steps(80)
