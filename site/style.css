@@ -45,7 +45,7 @@
 }
 .top h1 { display: flex; align-items: center; gap: 0.5rem; margin: 0; font-size: 1.35rem; line-height: 1.2; }
 .top h1 svg { color: var(--signer); }
-.top p { margin: 0; color: var(--muted-foreground); }
+.top hgroup p { margin: 0; color: var(--muted-foreground); }
 .actions { flex-wrap: nowrap; --gap: 0.3rem; }
 
 .workspace {
@@ -80,7 +80,7 @@
     grid-template: "board findings" max(36rem, 100dvh - var(--top-height) - 4rem) "setup findings" auto / minmax(0, 1fr) 22rem;
     height: auto;
   }
-  .top p { display: none; }
+  .top hgroup p { display: none; }
 }
 
 @media screen and (max-width: 50rem) {
