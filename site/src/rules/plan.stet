@@ -99,6 +99,7 @@ pub fn Plan.reserved_names(self) -> List<Text> {
 
 // Returns the reserved seats that are flagged, in the same order.
 pub fn Plan.flagged_names(self) -> List<Text> {
+  claim result.size == @reserved.count(index => @verdicts[index].is_flagged())
   claim every index, seat in @seats {
     result.has(seat.name) == (@reserved.has(index) and @verdicts[index].is_flagged())
   }

@@ -187,7 +187,8 @@ pub spec fn depends_on_sitting_still(room: Room, seats: [Seat], index: Size) -> 
   }
 }
 
-// Someone else would be in the way of the signing space, sitting upright, if they were 10 cm taller.
+// Someone else would be in the way of the signing space, sitting upright, if they were 10 cm
+// taller.
 pub spec fn depends_on_heights(room: Room, seats: [Seat], index: Size) -> Bool {
   view = waist_to_head(room, seats[index].at)
   any other in 0..seats.size {
@@ -206,7 +207,8 @@ pub spec fn are_best_seats(reserved: [Size], verdicts: [Verdict], limits: Limits
   }
 }
 
-// A seat with no flag is better than one with either or both. After that, so is using less of the limits.
+// A seat with no flag is better than one with either or both. After that, so is using less of the
+// limits.
 pub spec fn is_better(one: Verdict, other: Verdict, limits: Limits) -> Bool {
   if one.flags.is_empty() != other.flags.is_empty() { return one.flags.is_empty() }
   thousandths_used(one.glance, limits) < thousandths_used(other.glance, limits)
