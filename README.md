@@ -4,7 +4,8 @@ A meeting room planner that finds the seats from which a Deaf attendee can see t
 hands, the speaker and the screen in one glance. It runs in the browser, with no server.
 
 1. Enter the venue's measurements, and drag the lectern, screen, windows, pillars, chairs and
-   interpreter into place. Say whether there's a riser, and how many seats are wanted.
+   interpreter into place. Say which wall the speaker and the interpreter face, whether there's a
+   riser, and how many seats are wanted.
 2. Try a suggested standing spot. If there are still too few seats, the page says whether a riser,
    blinds or staggered rows would help.
 3. Click any seat to see the room from it, with its reasons if it's rejected.
@@ -12,7 +13,9 @@ hands, the speaker and the screen in one glance. It runs in the browser, with no
 
 The browser keeps one room, which all its tabs share, and it can be saved to a file. The last 200
 changes can be undone, until the page is reloaded or another tab changes the room. New and Open ask
-before they replace it, unless it's exactly an example or the empty room, and offer to save it first.
+before they replace the room, unless it's exactly an example or the empty room, and offer to save it
+first. The page can't tell whether the browser then kept the file. A saved room with no facing faces
+the back wall, and a limit that it lacks has its starting value.
 
     stet run --watch    # serves it at http://127.0.0.1:8080
     stet prove          # proves the claims
@@ -21,13 +24,6 @@ before they replace it, unless it's exactly an example or the empty room, and of
     stet release        # writes the site to site/dist
 
 It's written in Stet, whose pages are experimental. It has only been tried in Chromium.
-
-## Open questions
-
-- **How wide is one glance?** The brief doesn't say. The page starts at 25° from the interpreter to
-  the speaker and 40° to the screen, a head turn of 60°, and 10 m. These and the body sizes below
-  are estimates, and no standard or Deaf attendee has vetted them. The limits and the heights can be
-  changed on the page.
 
 ## The rules
 
@@ -48,6 +44,13 @@ A seat is also rejected if:
   screen's middle, on the floor plan and rounded up; or
 - the signing space overlaps a wall, a chair, a pillar, the lectern or the speaker.
 
+Heads may cover all of the screen but its middle.
+
+The limits start at 25° from the interpreter to the speaker and 40° to the screen, a head turn of
+60°, a distance of 10 m, 75° round the interpreter and 60° round the screen. A seat passes at its
+limit. These and the body sizes below are estimates, and no standard or Deaf attendee has vetted
+them. The limits and the heights can be changed on the page, each angle from 5° to 90°.
+
 The speaker and the interpreter both face one wall, which starts as the back wall. The speaker
 stands 50 cm behind the lectern, away from that wall.
 
@@ -66,10 +69,10 @@ starts at three fifths of the interpreter's height. A chair that would be in a w
 something else is left off the plan, and the page says how many were. The lectern stays 75 cm from
 the walls and the interpreter 40, and the page says if an entry pushes anything else inside them.
 
-A stage has a height but no outline. It lifts only the speaker and the lectern and hides nothing, and
-the page can't tell whether a spot is on it. If the interpreter shares it, enter it as their riser
-too. In a room with a stage, the printout and the list of spots give the height that's assumed for
-the interpreter's feet, and say to check the spot against the stage's edge.
+A stage has a height but no outline. It lifts only the speaker and the lectern and hides nothing,
+and the page can't tell whether a spot is on it. If the interpreter shares it, enter it as their
+riser too. In a room with a stage, the printout and the list of spots give the height that's assumed
+for the interpreter's feet, and say to check the spot against the stage's edge.
 
 ## What's proved
 
@@ -81,7 +84,10 @@ and "the room's chairs" mean in plain measurements, apart from the code that it 
   chair, and those that don't fit are counted. The formula for a chair's position is only tested.
 - **The view is clear.** From a recommended seat, no straight line from the eye to the signing space
   touches a head or shoulders in another seat, a pillar, the lectern or the speaker. The speaker's
-  face and the screen show too, by the rules above, and the interpreter has room to sign.
+  face and the screen show too, by the rules above, so the hands never cross that face, and the
+  interpreter has room to sign.
+- **No recommended seat is over a limit,** including those round the interpreter and the screen.
+  That goes by the page's own angles, and measuring them is only tested.
 - **The reasons are complete, and fair.** A seat's reasons are exactly its faults, and a seat with
   none is recommended. A person or a thing is blamed exactly when it's in the way, though for
   anything but the audience the screen is taken to reach 10 cm out from its wall. The distance is
@@ -110,6 +116,9 @@ The proofs stop at the values that the views are given. None says what's drawn.
 - Chair positions against a tape measure, the angles against the law of cosines, and glare against
   trying each centimetre of a window, on generated inputs. An angle within 0.0001° above a whole
   degree counts as that degree.
+- That no recommended seat is behind the interpreter, or really further round them or the screen
+  than its limit, on generated rooms with chairs all round.
+- That New and Open replace the coordinator's own room only with consent, on generated visits.
 - Which spots are tried, and the choice of the second and third. They're tried every 25 cm within
   5 m of the lectern, so one in between may be better. In two of the three examples, a place near the
   first suggestion gives one more seat.
