@@ -26,4 +26,8 @@ dd { margin: 0; }
 @media print {
   .controls { display: none; }
   #signs { padding: 0; }
+
+  /* The drawing gives up some of its height, to keep the words on the same sheet. */
+  #sheet { display: flex; flex-direction: column; min-height: calc(100vh - 15mm); }
+  #sheet > svg { flex: 1 0 95mm; min-height: 0; }
 }
