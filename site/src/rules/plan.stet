@@ -89,23 +89,30 @@ pub fn Plan.status_of(self, index: Size) -> Status {
 
 pub fn Plan.recommended_count(self) -> Int { @verdicts.count(verdict => verdict.is_recommended()) }
 
-// Returns the names row by row, as an usher would look for them.
 pub fn Plan.reserved_names(self) -> List<Text> {
   claim result.size == @reserved.size
   claim every index, seat in @seats { result.has(seat.name) == @reserved.has(index) }
 
-  @reserved.sorted_by(index => @seats[index].slot.row).map(index => @seats[index].name)
+  @names_of(@reserved)
 }
 
-// Returns the reserved seats that are flagged, in the same order.
+// Returns the reserved seats that are flagged.
 pub fn Plan.flagged_names(self) -> List<Text> {
   claim result.size == @reserved.count(index => @verdicts[index].is_flagged())
   claim every index, seat in @seats {
     result.has(seat.name) == (@reserved.has(index) and @verdicts[index].is_flagged())
   }
 
-  flagged = @reserved.filter(index => @verdicts[index].is_flagged())
-  flagged.sorted_by(index => @seats[index].slot.row).map(index => @seats[index].name)
+  @names_of(@reserved.filter(index => @verdicts[index].is_flagged()))
+}
+
+// Returns the names row by row, as an usher would look for them.
+fn Plan.names_of(self, indexes: [Size]) -> List<Text> {
+  require indexes.all(index => index < @seats.size)
+  claim result.size == indexes.size
+  claim every index, seat in @seats { result.has(seat.name) == indexes.has(index) }
+
+  indexes.sorted_by(index => @seats[index].slot.row).map(index => @seats[index].name)
 }
 
 pub fn Plan.find_seat(self, name: Str) -> Size? {

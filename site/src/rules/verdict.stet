@@ -68,6 +68,7 @@ pub fn judge(room: Room, seats: [Seat], index: Size) -> Verdict {
   seat = seats[index]
   angles = glance.glance_from(room, seat)
   reasons = obstructions(room, seats, index) + strains(angles, room.limits)
+  prove if reasons.is_empty() { not promises.hides_speaker(:interpreter, room, seats, index) }
   var flags = List<Flag>()
   if reasons.is_empty() {
     if blockers.could_lean_into_view(room, seats, index) { flags.push(:leaning) }
