@@ -5,17 +5,18 @@ hands, the speaker and the screen in one glance. It runs in the browser, with no
 
 1. Enter the venue's measurements, and drag the lectern, screen, windows, pillars, chairs and
    interpreter into place. Say which wall the speaker and the interpreter face, whether there's a
-   riser, and how many seats are wanted.
+   riser, which parties are coming, and how many single seats are wanted.
 2. Try a suggested standing spot. If there are still too few seats, the page says whether a riser,
    blinds or staggered rows would help.
-3. Click any seat to see the room from it, with its reasons if it's rejected.
-4. Print the plan, with the set-up for the venue and a sign for each reserved seat.
+3. Click any seat to see the room from it, with its reasons if it's rejected, or to mark it as taken.
+4. Print the plan, with the set-up for the venue and a sign for each seat that's given out.
 
 The browser keeps one room, which all its tabs share, and it can be saved to a file. The last 200
 changes can be undone, until the page is reloaded or another tab changes the room. New and Open ask
 before they replace the room, unless it's exactly an example or the empty room, and offer to save it
 first. The page can't tell whether the browser then kept the file. A saved room with no facing faces
-the back wall, and a limit that it lacks has its starting value.
+the back wall, and a limit that it lacks has its starting value. One that was saved before there
+were parties and taken seats has none.
 
     stet run --watch    # serves it at http://127.0.0.1:8080
     stet prove          # proves the claims
@@ -31,6 +32,9 @@ It's written in Stet, whose pages are experimental. It has only been tried in Ch
   occupied.
 - Each rejected seat gives its reasons.
 - The page reserves exactly the number requested, or states the shortfall.
+- A party sits side by side, or is named as unseated. No seat is given twice, and no taken seat is
+  given.
+- Nobody is left out when moving the parties ahead of them would make room.
 
 A seat is also rejected if:
 
@@ -57,8 +61,41 @@ stands 50 cm behind the lectern, away from that wall.
 A recommended seat is flagged if its view of the signing space would be blocked by a head that leans
 15 cm, or by someone 10 cm taller than assumed who sits upright. Its card says which, and the
 printout names the reserved seats that are flagged. Seats with no flag are reserved first, and then
-those that use the least of the limits on the swings, the head turn and the distance. Reserved seats
+those that use the least of the limits on the swings, the head turn and the distance. Single seats
 needn't be together.
+
+### Parties and taken seats
+
+A room has up to 8 parties, each with 1 to 8 Deaf members, 0 to 4 companions and a name of up to 40
+characters (Unicode code points). One with a blank name is called by its position, as "Party 1".
+Single seats are for Deaf attendees outside any party.
+
+A party gets one run of neighbouring chairs, in one row of one block, or nothing. A missing or taken
+chair breaks a run. Its Deaf members get the run's best recommended seats. Its companions get the
+rest, which may be rejected seats, and their signs promise no view. Most important first:
+
+1. Going down the list, a party is seated if it fits along with all those seated above it, even if
+   they must move.
+2. As many single seats as possible are reserved, up to the number asked for, even if parties must
+   move.
+3. Each party in turn gets its best run that keeps 1 and 2. That's the one with the fewest flagged
+   seats for its Deaf members, then the fewest recommended seats for companions, then the least
+   total of the limits used by its Deaf members, then the first by block, row and number.
+4. Singles get the best recommended seats that are left.
+
+The headline and the shortfall count Deaf attendees only. Companions' seats are counted beside them.
+
+A seat that's marked as taken is still occupied and judged, but is never given out or counted as
+recommended. The mark belongs to a place in a block, so it moves with the block, and is still there
+if the chair is taken away and put back. It's dropped if the block loses that row or column.
+
+Spots go by the least shortfall, then the most recommended seats, then the nearest to the lectern. A
+remedy is offered exactly when it cuts the shortfall, though of the risers only the best is shown.
+Each spot and remedy gives the shortfall that it would leave.
+
+The printout says that no other seat passes only when there's a shortfall and no free seat does. If
+the names of the seats that are given out would print smaller than 6 points on A4, it adds close-ups
+of those seats after the plan.
 
 ### What "clear" takes for granted
 
