@@ -69,3 +69,10 @@ test "a riser that would help is offered, even if the next one up wouldn't" {
   tab.click("Use a 60 cm riser")
   expect read_text(tab, "#outcome") == "2 seats reserved"
 }
+
+test "it's “an 80 cm riser” on the button and on paper" {
+  tab = open_with(Room { ..pages.one_behind_another(), has_riser: false, requested: 2 })
+  tab.click("Use an 80 cm riser")
+  tab.click("Print plan")
+  expect tab.texts(css("#sheet dd"))[0].ends_with(", on an 80 cm riser.")
+}

@@ -3,13 +3,13 @@ import ./measures { Point }
 import ./plan { Plan }
 import ./room { Block, Room }
 import ./seating { Seat, row_letter }
-import ./wording { listed, metres, place }
+import ./wording { a_height_of, listed, metres, place }
 
 pub data Instruction { key subject: Text, detail: Text }
 
 pub fn for_venue(plan: Plan) -> List<Instruction> {
   room = plan.room
-  stage = if room.has_stage() { ", on a {room.stage_height} cm stage" } else { "" }
+  stage = if room.has_stage() { ", on {a_height_of(room.stage_height)} stage" } else { "" }
   var all: List<Instruction> = [
     Instruction { subject: "Interpreter", detail: standing_spot(room) },
     Instruction { subject: "Lectern", detail: "{place(room.lectern)}{stage}." },
@@ -46,7 +46,7 @@ fn standing_spot(room: Room) -> Text {
   spot = place(room.interpreter)
   if room.has_stage() { return "{spot}. {wording.stage_caution(room)}" }
   if room.has_riser {
-    "{spot}, on a {room.riser_height} cm riser."
+    "{spot}, on {a_height_of(room.riser_height)} riser."
   } else {
     "{spot}, on the floor."
   }

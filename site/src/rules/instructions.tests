@@ -49,3 +49,8 @@ test "a screen is measured from a wall, like everything else" {
   expect for_venue(Plan(room)).first_where(it => it.subject == "Screen")?.detail
     == "On the {wall.name} wall, starting 1.20 m from the {origin} and 1.50 m above the floor."
 }
+
+test "it's “an 18 cm stage”" {
+  expect for_venue(Plan(Room { ..bare_room(), stage_height: 18 }))[1].detail
+    .ends_with(", on an 18 cm stage.")
+}

@@ -3,6 +3,7 @@ import ./plan { Plan }
 import ./room { Room }
 import ./seating
 import ./spots
+import ./wording
 
 const usual_risers: List<room.RiserHeight> = [20, 40, 60, 80]
 const highest_worth_asking = 80
@@ -86,7 +87,7 @@ pub fn Remedy.applied_to(self, room: Room) -> Room {
 
 pub fn Remedy.label(self) -> Text {
   match self {
-    :riser(height) => "Use a {height} cm riser"
+    :riser(height) => "Use {wording.a_height_of(height)} riser"
     :blinds => "Draw the blinds"
     :staggering => "Stagger the rows"
   }

@@ -12,6 +12,13 @@ const most_seats_named = 4
 
 pub fn metres(centimetres: Int) -> Text { "{Metres.units(centimetres)} m" }
 
+// Returns "a 60 cm" or "an 80 cm", to go before a noun.
+pub fn a_height_of(centimetres: Int) -> Text {
+  require 0 <= centimetres <= 100
+
+  "{if centimetres is 8 | 11 | 18 | 80..=89 { "an" } else { "a" }} {centimetres} cm"
+}
+
 pub fn place(at: Point) -> Text {
   "{metres(at.x)} from the left wall, {metres(at.y)} from the front"
 }

@@ -4,6 +4,11 @@ import ./samples { room_with_chairs }
 expect metres(5) == "0.05 m" and metres(1230) == "12.30 m"
 expect [listed([]), listed(["a"]), listed(["a", "b", "c"])] == ["", "a", "a, b and c"]
 
+test "a height takes “an” if it's said with a vowel first" {
+  expect List.filled_by(101, a_height_of).filter(it => not it.starts_with("a "))
+    == [8, 11, 18, 80, 81, 82, 83, 84, 85, 86, 87, 88, 89].map(height => "an {height} cm")
+}
+
 fn five_abreast(requested: Int) -> Plan {
   Plan(Room { ..room_with_chairs([300, 400, 500, 600, 700].map(x => (x, 500))), requested })
 }
