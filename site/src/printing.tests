@@ -25,6 +25,13 @@ test "the printout states a shortfall" {
   expect tab.has_text(css("#sheet .summary"), "Please don’t make up the number")
 }
 
+test "the printout says when the interpreter has no room to sign, whatever is requested" {
+  (y, has_room) = each((100, true), (400, false))
+  tab = open_with(Room { ..four_chairs(), interpreter: at(500, y), requested: each(0, 2) })
+  tab.click("Print plan")
+  expect tab.has_text(css("#sheet .summary"), "The interpreter has no room to sign") == not has_room
+}
+
 test "the printout names a flagged seat only if it's reserved" {
   (requested, flagged) = each(
     (1, ""),

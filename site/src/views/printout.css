@@ -5,6 +5,7 @@ h2 { margin: 0.1rem 0 0.6rem; font-size: 1.6rem; overflow-wrap: anywhere; }
 .summary.short { border-color: var(--bad); }
 .summary.short strong { color: var(--bad); }
 .summary p { margin: 0; }
+.no-room { color: var(--bad); font-weight: 700; }
 .names { font-size: 1.3rem; font-weight: 700; }
 svg { display: block; width: 100%; max-height: 128mm; margin-top: 0.5rem; }
 .key { margin: 0 0 0.7rem; color: #555; font-size: 0.85rem; text-align: center; }

@@ -5,6 +5,7 @@ import ../planner
 import ../rules/instructions
 import ../rules/plan { Plan }
 import ../rules/room { Room }
+import ../rules/verdict
 import ../rules/wording { listed, metres }
 import ./shapes
 
@@ -54,6 +55,11 @@ view Sheet(plan: Plan) {
     </h2>
     <div class="summary" class.short={plan.shortfall > 0}>
       <strong>{wording.outcome(plan)}</strong>
+      if not verdict.has_standing_room(room, plan.seats) {
+        <p class="no-room">
+          "The interpreter has no room to sign where they’re drawn, and has to be moved clear of the furniture."
+        </p>
+      }
       if not plan.reserved.is_empty() { <p class="names">{listed(plan.reserved_names())}</p> }
       if not flagged.is_empty() {
         <p class="flagged">
