@@ -67,11 +67,16 @@
 .swatch { width: 0.95rem; height: 0.95rem; border: 2px solid var(--good); border-radius: 0.25rem; print-color-adjust: exact; }
 .swatch.reserved { background: var(--good); }
 .swatch.recommended { background: var(--good-tint); }
+.swatch.taken {
+  --stroke: transparent 42%, var(--stone) 0 58%, transparent 0;
+  border: 1px solid var(--stone); background: linear-gradient(45deg, var(--stroke)), linear-gradient(-45deg, var(--stroke));
+}
 .swatch.rejected { border: 1px solid var(--rejected-edge); background: var(--rejected); }
 
 .verdict { padding: 0.1rem 0.6rem; border-radius: 1rem; font-size: 0.9em; font-weight: 600; }
 .verdict.reserved { background: var(--good); color: var(--floor); }
 .verdict.recommended { background: var(--good-tint); color: var(--good); }
+.verdict.taken { background: var(--stone); color: var(--floor); }
 .verdict.rejected { background: var(--destructive-soft); color: var(--destructive); }
 
 /* On a tablet, the measurements go under the plan. */

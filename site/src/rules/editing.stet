@@ -1,7 +1,7 @@
 // The changes that can be made to a room.
 import ./bodies { signing_radius }
 import ./measures { Point }
-import ./room { Block, Pillar, Room, RoomWindow, Screen, Span, Wall }
+import ./room { Block, Pillar, Room, RoomWindow, Screen, Slot, Span, Wall }
 
 // Something on the plan that can be picked up. The numbers are indexes into the room's lists.
 pub type Piece = interpreter | lectern | screen | window(Size) | pillar(Size) | block(Size)
@@ -94,6 +94,7 @@ pub fn fit(edit room: Room) -> ignorable Bool {
   for edit block in room.blocks {
     (rows, per_row) = (block.rows, block.per_row)
     block.removed.retain(slot => 0 <= slot.row < rows and 0 <= slot.column < per_row)
+    block.taken.retain(slot => 0 <= slot.row < rows and 0 <= slot.column < per_row)
   }
 
   has_moved
@@ -148,4 +149,9 @@ pub fn remove(edit room: Room, piece: Piece) {
     :pillar(index) => _ = room.pillars.remove(index)
     :block(index) => _ = room.blocks.remove(index)
   }
+}
+
+pub fn set_taken(edit block: Block, slot: Slot, is_taken: Bool) {
+  block.taken.retain(other => other != slot)
+  if is_taken { block.taken.push(slot) }
 }

@@ -2,7 +2,14 @@ import ./room { RoomWindow, Screen, Wall }
 import ./samples { at, bare_room }
 
 fn seat_at(x: Int, y: Int, angle: Int = 0) -> Seat {
-  Seat { name: "A1", at: at(x, y), angle, block: 0, slot: room.Slot { row: 0, column: 0 } }
+  Seat {
+    name: "A1",
+    at: at(x, y),
+    angle,
+    block: 0,
+    slot: room.Slot { row: 0, column: 0 },
+    is_taken: false,
+  }
 }
 
 // Every face is level with the eye, so the angles are those on the plan.

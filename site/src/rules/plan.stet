@@ -14,6 +14,7 @@ import ./verdict { Verdict, judge }
 pub table Status | label: Str {
   reserved       | "Reserved"
   recommended    | "Recommended"
+  taken          | "Taken"
   rejected       | "Rejected"
 }
 
@@ -56,10 +57,10 @@ pub type Plan {
     }
   }
   // Exactly the number requested are reserved, or else all that can be, and the rest are owed.
-  claim @reserved.size == min(@room.requested, @verdicts.count(verdict => verdict.is_recommended()))
+  claim @reserved.size == min(@room.requested, @verdicts.count(verdict => verdict.is_available()))
   claim @reserved.size + @shortfall == @room.requested
   // Nobody is sent to a rejected seat to make up the numbers, or to a seat that's someone else's.
-  claim every index in @reserved { index < @verdicts.size and @verdicts[index].is_recommended() }
+  claim every index in @reserved { index < @verdicts.size and @verdicts[index].is_available() }
   claim every index in @reserved { @reserved.count(other => other == index) == 1 }
   // The best seats go first.
   claim promises.are_best_seats(@reserved, @verdicts, @room.limits)
@@ -80,14 +81,16 @@ pub fn Plan.new(room: Room) -> Plan {
 
 pub fn Plan.status_of(self, index: Size) -> Status {
   require index < @seats.size
-  claim (result == :rejected) == not @verdicts[index].is_recommended()
+  claim (result == :taken) == @seats[index].is_taken
+  claim (result is :reserved | :recommended) == @verdicts[index].is_available()
   claim (result == :reserved) == @reserved.has(index)
 
+  if @seats[index].is_taken { return :taken }
   if not @verdicts[index].is_recommended() { return :rejected }
   if @reserved.has(index) { :reserved } else { :recommended }
 }
 
-pub fn Plan.recommended_count(self) -> Int { @verdicts.count(verdict => verdict.is_recommended()) }
+pub fn Plan.recommended_count(self) -> Int { @verdicts.count(verdict => verdict.is_available()) }
 
 pub fn Plan.reserved_names(self) -> List<Text> {
   claim result.size == @reserved.size
@@ -104,6 +107,13 @@ pub fn Plan.flagged_names(self) -> List<Text> {
   }
 
   @names_of(@reserved.filter(index => @verdicts[index].is_flagged()))
+}
+
+pub fn Plan.names_with(self, status: Status) -> List<Text> {
+  claim every index, seat in @seats { result.has(seat.name) == (@status_of(index) == status) }
+
+  every_seat = List.filled_by(@seats.size, index => Size(index))
+  @names_of(every_seat.filter(index => @status_of(index) == status))
 }
 
 // Returns the names row by row, as an usher would look for them.

@@ -29,6 +29,7 @@ pub spec fn is_chair_of(room: Room, seat: Seat) -> Bool {
     and has_chair(block, seat.slot)
     and seating.position_of(block, seat.slot) == (seat.at.x, seat.at.y)
     and seat.angle == block.angle
+    and seat.is_taken == block.taken.has(seat.slot)
     and seat.name.bytes == [u8(65 + seat.slot.row)] + signed_decimal(number_of(room, seat))
     and is_free_floor(room, seat.at.x, seat.at.y, 21)
 }
@@ -198,10 +199,10 @@ pub spec fn depends_on_heights(room: Room, seats: [Seat], index: Size) -> Bool {
 
 // No recommended seat that's left over is a better choice than one that's reserved.
 pub spec fn are_best_seats(reserved: [Size], verdicts: [Verdict], limits: Limits) -> Bool {
-  every taken in reserved {
+  every chosen in reserved {
     every spare, verdict in verdicts {
-      if taken < verdicts.size and verdict.is_recommended() and not reserved.has(spare) {
-        not is_better(verdict, verdicts[taken], limits)
+      if chosen < verdicts.size and verdict.is_available() and not reserved.has(spare) {
+        not is_better(verdict, verdicts[chosen], limits)
       }
     }
   }

@@ -8,10 +8,10 @@ import ./verdict { Verdict }
 pub data Reservation { chosen: List<Size>, shortfall: Size }
 
 pub fn reserve(verdicts: [Verdict], requested: Size, limits: Limits) -> Reservation {
-  spec available = verdicts.count(verdict => verdict.is_recommended())
+  spec available = verdicts.count(verdict => verdict.is_available())
   claim result.chosen.size == min(requested, available)
   claim result.chosen.size + result.shortfall == requested
-  claim every index in result.chosen { index < verdicts.size and verdicts[index].is_recommended() }
+  claim every index in result.chosen { index < verdicts.size and verdicts[index].is_available() }
 
   // No seat is counted twice.
   claim every index in result.chosen { result.chosen.count(other => other == index) == 1 }
@@ -19,11 +19,11 @@ pub fn reserve(verdicts: [Verdict], requested: Size, limits: Limits) -> Reservat
 
   var chosen = List<Size>()
   for index, verdict in verdicts {
-    invariant every earlier in chosen { earlier < index and verdicts[earlier].is_recommended() }
+    invariant every earlier in chosen { earlier < index and verdicts[earlier].is_available() }
     invariant every seat: Size { chosen.count(other => other == seat) <= 1 }
-    invariant every seat in 0..index { not verdicts[seat].is_recommended() or chosen.has(seat) }
+    invariant every seat in 0..index { not verdicts[seat].is_available() or chosen.has(seat) }
 
-    if verdict.is_recommended() { chosen.push(index) }
+    if verdict.is_available() { chosen.push(index) }
   }
 
   // A view with room to spare comes before an easier one that depends on who sits nearby.
@@ -35,7 +35,7 @@ pub fn reserve(verdicts: [Verdict], requested: Size, limits: Limits) -> Reservat
     }
   }
 
-  prove every seat, verdict in verdicts { not verdict.is_recommended() or ranked.has(seat) }
+  prove every seat, verdict in verdicts { not verdict.is_available() or ranked.has(seat) }
   chosen.truncate(requested)
   prove promises.are_best_seats(chosen, verdicts, limits)
   chosen.sort()

@@ -13,7 +13,14 @@ const middling = Glance {
   round_screen: 24,
 }
 
-const seat = Seat { name: "A1", at: at(0, 0), angle: 0, block: 0, slot: Slot { row: 0, column: 0 } }
+const seat = Seat {
+  name: "A1",
+  at: at(0, 0),
+  angle: 0,
+  block: 0,
+  slot: Slot { row: 0, column: 0 },
+  is_taken: false,
+}
 
 fn first_choice(glances: [Glance], limits: Limits = Limits {}) -> List<Size> {
   verdicts = glances.map(glance => Verdict { seat, glance, reasons: [], flags: [] })

@@ -37,7 +37,8 @@ pub data Pillar { at: Point, diameter: Diameter = 50 }
 pub data Slot { row: Int, column: Int }
 
 // Rows of chairs. `at` is the middle of the first row, and `angle` is in degrees to the right of
-// facing the front wall.
+// facing the front wall. `removed` has the chairs that were taken away, and `taken` those that are
+// someone else's.
 pub data Block {
   at: Point,
   rows: RowCount = 4,
@@ -47,6 +48,7 @@ pub data Block {
   angle: Angle = 0,
   is_staggered: Bool = false,
   removed: List<Slot> = [],
+  taken: List<Slot> = [],
 }
 
 pub data People {

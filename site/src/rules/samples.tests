@@ -1,4 +1,5 @@
 // Rooms for the tests to start from.
+import ./examples { Example }
 import ./measures { Point }
 import ./room { Block, Room }
 
@@ -22,3 +23,12 @@ pub fn room_with_chairs(places: [(Int, Int)]) -> Room {
 pub fn meeting(lectern: Point, interpreter: Point, chairs: [(Int, Int)]) -> Room {
   Room { ..room_with_chairs(chairs), lectern, interpreter, requested: 1 }
 }
+
+// Its recommended seats are A3 to A10, B4, B7, C7 and C8, of which B4, B7 and C8 are flagged. An
+// aisle parts A6 from A7.
+pub fn the_hall() -> Room {
+  Room { ..Example.town_hall.room(), interpreter: at(450, 50) }
+}
+
+// Its recommended seats are A1 to A6 and B4, which is flagged.
+pub fn the_seminar() -> Room { Room { ..Example.seminar.room(), interpreter: at(475, 75) } }

@@ -8,7 +8,7 @@ import ./sight { Column }
 pub const chair_radius = 21
 
 // `block` is an index into the room's blocks.
-pub data Seat { key name: Text, at: Point, angle: Angle, block: Size, slot: Slot }
+pub data Seat { key name: Text, at: Point, angle: Angle, block: Size, slot: Slot, is_taken: Bool }
 
 // `left_out` counts the chairs that would be in a wall, a fixture or another chair.
 pub data Seating { seats: List<Seat>, left_out: Int }
@@ -21,14 +21,14 @@ pub fn set_out(room: Room) -> Seating {
   claim result.seats.size + result.left_out == room.blocks.sum(block => slots_of(block).size)
 
   var seats = List<Seat>(), left_out = 0, first_number = 1
-  var taken = bodies.fixtures(room)
+  var occupied = bodies.fixtures(room)
   for index, block in room.blocks {
     invariant every seat in seats { seat.block < index and is_chair_of(room, seat) }
     invariant are_in_order(seats)
     invariant seats.size + left_out == room.blocks[..index].sum(done => slots_of(done).size)
     invariant first_number == 1 + room.blocks[..index].sum(done => done.per_row)
     invariant 0 <= left_out <= 26 * 40 * index
-    invariant taken == bodies.fixtures(room) + seats.map(footprint)
+    invariant occupied == bodies.fixtures(room) + seats.map(footprint)
     invariant every done in 0..index {
       every slot: Slot { is_accounted_for(room, seats, done, slot) }
     }
@@ -52,16 +52,17 @@ pub fn set_out(room: Room) -> Seating {
 
       (x, y) = position_of(block, slot)
       if room.has_space_at(x, y, chair_radius)
-          and not taken.any(column => bodies.overlaps(column, Point { x, y }, chair_radius)) {
+          and not occupied.any(column => bodies.overlaps(column, Point { x, y }, chair_radius)) {
         name = "{row_letter(slot.row)}{first_number + slot.column}"
-        seats.push(Seat { name, at: Point { x, y }, angle: block.angle, block: index, slot })
+        (at, is_taken) = (Point { x, y }, block.taken.has(slot))
+        seats.push(Seat { name, at, angle: block.angle, block: index, slot, is_taken })
       } else {
         left_out += 1
       }
     }
 
     // A block's own chairs are a pitch apart, so they only get in the way of later blocks.
-    for seat in seats[first_of_block..] { taken.push(footprint(seat)) }
+    for seat in seats[first_of_block..] { occupied.push(footprint(seat)) }
     first_number += block.per_row
   }
 

@@ -60,13 +60,15 @@ pub fn candidates(room: Room, seats: [Seat]) -> List<Point> {
 
 pub fn try_spot(room: Room, seats: [Seat], at: Point) -> Spot {
   claim result.at == at
-  claim result.seats == range_list(0, seats.size)
-    .count(index => verdict.passes(Room { ..room, interpreter: at }, seats, index))
+  claim result.seats == range_list(0, seats.size).count(
+    index => verdict.passes(Room { ..room, interpreter: at }, seats, index)
+      and not seats[index].is_taken
+  )
 
   trial = Room { ..room, interpreter: at }
   var count = 0
   for index in 0..seats.size {
-    if is_recommended(trial, seats, index) { count += 1 }
+    if not seats[index].is_taken and is_recommended(trial, seats, index) { count += 1 }
   }
 
   Spot { at, seats: count }

@@ -59,10 +59,22 @@ pub fn outcome(plan: Plan) -> Text {
   "{plan.shortfall} short: {plan.reserved.size} of {requested} reserved"
 }
 
+// Returns the warning against making up a shortfall, unless a free seat would pass.
+pub fn no_other_seat(plan: Plan) -> Text? {
+  claim (result is not none)
+    == (plan.shortfall > 0
+      and every index in 0..plan.seats.size { plan.status_of(index) != :recommended })
+
+  if plan.shortfall == 0 or not plan.names_with(:recommended).is_empty() { return none }
+  passing = plan.verdicts.count(verdict => verdict.is_recommended())
+  proviso = if passing > plan.reserved.size { " and is free" } else { "" }
+  "No other seat passes the checks{proviso}. Please don’t make up the number with one."
+}
+
 // Returns a sentence for each of a seat's reasons. The seat's card and the table both show these.
 pub fn reasons_for(plan: Plan, index: Size) -> List<Text> {
   require index < plan.seats.size
-  claim result.is_empty() == (plan.status_of(index) != :rejected)
+  claim result.is_empty() == plan.verdicts[index].is_recommended()
   claim result.size == plan.verdicts[index].reasons.size
   claim every position, reason in plan.verdicts[index].reasons {
     result[position] == explain(reason, plan)

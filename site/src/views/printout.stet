@@ -46,7 +46,7 @@ pub view Printout() {
 }
 
 view Sheet(plan: Plan) {
-  (room, flagged) = (plan.room, plan.flagged_names())
+  (room, flagged, taken) = (plan.room, plan.flagged_names(), plan.names_with(:taken))
 
   <article id="sheet" class="paper light">
     <p class="kicker">"Seats to reserve for Deaf attendees"</p>
@@ -66,14 +66,16 @@ view Sheet(plan: Plan) {
           "Flagged: {listed(flagged)}. Check with people seated, since a neighbour who leans or is taller could block the view."
         </p>
       }
-      if plan.shortfall > 0 {
-        <p>"No other seat passes the checks. Please don’t make up the number with one."</p>
+      if not taken.is_empty() {
+        <p class="taken">"Taken by someone else: {listed(taken)}."</p>
       }
+      if wording.no_other_seat(plan) is some(warning) { <p>{warning}</p> }
     </div>
     <Drawing plan={plan}/>
     <p class="key">
       "Dark seats are reserved."
-      if plan.recommended_count() > plan.reserved.size {
+      if not taken.is_empty() { " Crossed ones are taken." }
+      if not plan.names_with(:recommended).is_empty() {
         " Those with a heavy outline are good too, if more are needed."
       }
     </p>

@@ -14,4 +14,3 @@ dd { margin: 0; font-size: 1.1rem; font-weight: 600; font-variant-numeric: tabul
 .bar span { background: var(--good); }
 .over dd { color: var(--bad); }
 .over .bar span { background: var(--bad); }
-.link { justify-self: start; }

@@ -2,6 +2,7 @@
 import icons { Icon }
 import widgets/toasts
 import ../planner
+import ../rules/editing
 import ../rules/glance { Glance }
 import ../rules/plan { Plan }
 import ../rules/room { Limits }
@@ -49,7 +50,20 @@ view SeatDetails(plan: Plan, index: Size) {
     }
   </ul>
   <Gauges angles={verdict.glance} limits={plan.room.limits}/>
-  <button class="link" on.click={take_away(verdict.seat, event)}>"Take this chair away"</button>
+  <div class="row">
+    <label>
+      <input
+        type="checkbox"
+        role="switch"
+        checked={verdict.seat.is_taken}
+        on.change={mark(verdict.seat, checked)}
+      />
+      "Taken by someone else"
+    </label>
+    <button class="link end" on.click={take_away(verdict.seat, event)}>
+      "Take this chair away"
+    </button>
+  </div>
 }
 
 view Gauges(angles: Glance, limits: Limits) {
@@ -81,6 +95,12 @@ view Gauge(label: Str, text: Str, amount: Int, limit: Int) {
       {text}<span class="bar"><span style.width="{min(100, amount * 100 / limit)}%"></span></span>
     </dd>
   </div>
+}
+
+// The card may only be showing this seat because it's reserved, and would then move on to another.
+fn mark(seat: Seat, is_taken: Bool) {
+  selection.inspect(seat.name)
+  planner.change(it => editing.set_taken(edit it.blocks[seat.block], seat.slot, is_taken))
 }
 
 // Another seat is shown in this one's place, and the second half of a double click would take it

@@ -9,11 +9,14 @@ text { text-anchor: middle; dominant-baseline: central; fill: var(--ink); }
 .chair { --edge: var(--rejected-edge); --cushion: var(--rejected); --label: var(--muted-foreground); }
 .chair.recommended { --edge: var(--good); --cushion: var(--good-tint); --label: var(--good); }
 .chair.reserved { --edge: var(--good); --cushion: var(--good); --label: var(--floor); }
+.chair.taken { --edge: var(--stone); --cushion: var(--floor); --label: var(--ink); }
 .cushion { fill: var(--cushion); stroke: var(--edge); stroke-width: 3; }
-.rejected .cushion { stroke-width: 1; }
+.rejected .cushion, .taken .cushion { stroke-width: 1; }
+.cross { stroke: var(--edge); stroke-width: 4; }
 .backrest { stroke: var(--edge); stroke-width: 5; stroke-linecap: round; }
 .chair text { fill: var(--label); font-weight: 700; letter-spacing: -0.04em; }
 .rejected text { font-weight: 400; }
+.taken text { stroke: var(--cushion); stroke-width: 3; paint-order: stroke; font-weight: 400; }
 
 .interpreter { --figure: var(--signer); }
 .lectern { --figure: var(--speaker); }

@@ -39,6 +39,7 @@ pub view Chair(seat: Seat, status: Status, concerns: [Concern] = []) {
   <g class="chair {status.name}" transform="translate({seat.at.x} {seat.at.y})">
     <g transform="rotate({seat.angle})">
       <rect class="cushion" x="-22" y="-21" width="44" height="41" rx="9"/>
+      if status == :taken { <path class="cross" d="M-19-18L19 17M19-18L-19 17"/> }
       <path class="backrest" d="M-19 25h38"/>
     </g>
     <text font-size={if seat.name.size > 3 { 15 } else { 19 }}>
