@@ -1,0 +1,100 @@
+// Fits parties into runs of chairs, so that no two overlap. It knows nothing about rooms.
+
+// The seats from index `start` up to `end`. `cost` is how many of them are recommended, all of
+// which are lost to the singles.
+pub data Run { start: Size, end: Size, cost: Size } where start < end
+
+pub fn Run.has(self, index: Int) -> Bool { @start <= index < @end }
+
+// A layout has an entry for each party, which is its run, or none if it's unseated.
+pub spec fn has_no_overlap(layout: [Run?]) -> Bool {
+  every one in 0..layout.size {
+    every other in 0..layout.size {
+      if one != other and layout[one] is some(a) and layout[other] is some(b) {
+        a.end <= b.start or b.end <= a.start
+      }
+    }
+  }
+}
+
+pub fn cost_of(layout: [Run?]) -> Int { layout.sum(run => run?.cost else 0) }
+
+// Each party that has choices gets one of them.
+pub spec fn seats_all(layout: [Run?], choices: [List<Run>]) -> Bool {
+  layout.size == choices.size and has_no_overlap(layout) and every party, runs in choices {
+    runs.is_empty() or (layout[party] is some(run) and runs.has(run))
+  }
+}
+
+// Nobody else is seated.
+pub spec fn seats_just(layout: [Run?], choices: [List<Run>]) -> Bool {
+  seats_all(layout, choices) and every party, runs in choices {
+    if runs.is_empty() { layout[party] is none }
+  }
+}
+
+// A set of parties, with a bit for each.
+type Group = Int where 0 <= it < 256
+type Member = Int where 0 <= it < 8
+
+fn is_in(party: Member, group: Group) -> Bool { (group & (1 << party)) != 0 }
+
+fn without(party: Member, group: Group) -> Group { group & ~(1 << party) }
+
+// A layout for one group, which uses no seat from `end` on.
+data Packing { layout: List<Run?>, end: Size, cost: Int }
+
+// Returns the cheapest way to seat all the parties that have choices, or none if they don't fit.
+//
+// A group is packed by putting one of its parties after a packing of the others. Only how soon that
+// ends and what it costs matter to what comes after it, so each group keeps just a few.
+pub fn cheapest(choices: [List<Run>]) -> List<Run?>? {
+  require choices.size <= 8
+  claim if result is some(layout) { seats_just(layout, choices) }
+  claim every other: List<Run?> {
+    if seats_all(other, choices) { result is some(layout) and cost_of(layout) <= cost_of(other) }
+  }
+
+  nobody = Packing { layout: List<Run?>.filled(choices.size, none), end: 0, cost: 0 }
+  var packings: List<List<Packing>> = [[nobody]]
+  everyone = group_with(choices)
+  for group in 1..=everyone { packings.push(pack(group, packings, choices)) }
+  packings[everyone].min_by(packing => packing.cost)?.layout
+}
+
+fn group_with(choices: [List<Run>]) -> Group {
+  require choices.size <= 8
+
+  var group: Group = 0
+  for party, runs in choices {
+    if not runs.is_empty() { group |= 1 << party }
+  }
+
+  group
+}
+
+// `smaller` has the packings of each group that comes before this one.
+fn pack(group: Group, smaller: [List<Packing>], choices: [List<Run>]) -> List<Packing> {
+  var found = List<Packing>()
+  for party, runs in choices {
+    if not is_in(party, group) { continue }
+    for others in smaller[without(party, group)] { add_after(edit found, others, party, runs) }
+  }
+
+  found
+}
+
+fn add_after(edit found: List<Packing>, others: Packing, party: Member, runs: [Run]) {
+  for run in runs {
+    cost = others.cost + run.cost
+    if run.start < others.end or has_as_good(found, run.end, cost) { continue }
+    var layout = copy others.layout
+    layout[party] = run
+    found.retain(packing => packing.end < run.end or packing.cost < cost)
+    found.push(Packing { layout, end: run.end, cost })
+  }
+}
+
+fn has_as_good(packings: [Packing], end: Int, cost: Int) -> Bool {
+  packings.any(packing => packing.end <= end and packing.cost <= cost)
+}
