@@ -51,6 +51,7 @@ test "a file that was saved earlier still opens" {
     == text
       .replace(`"has_riser"`, `"facing":"back","has_riser"`)
       .replace(`"column":6}]`, `"column":6}],"taken":[]`)
+      .replace(`"requested":3`, `"requested":3,"parties":[]`)
       .replace(`"distance":1000`, `"distance":1000,"round_interpreter":75,"round_screen":60`)
 }
 

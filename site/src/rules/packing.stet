@@ -17,6 +17,10 @@ pub spec fn has_no_overlap(layout: [Run?]) -> Bool {
   }
 }
 
+pub fn party_at(layout: [Run?], seat: Int) -> Size? {
+  layout.find_where(place => place is some(run) and run.has(seat))
+}
+
 pub fn cost_of(layout: [Run?]) -> Int { layout.sum(run => run?.cost else 0) }
 
 // Each party that has choices gets one of them.

@@ -4,6 +4,7 @@ import fields
 import ./blockers { Blocker }
 import ./bodies
 import ./glance
+import ./packing { Run }
 import ./promises { has_clear_view, sees_all_three }
 import ./reservation
 import ./room { Room }
@@ -13,6 +14,7 @@ import ./verdict { Verdict, judge }
 
 pub table Status | label: Str {
   reserved       | "Reserved"
+  companion      | "Companion"
   recommended    | "Recommended"
   taken          | "Taken"
   rejected       | "Rejected"
@@ -20,12 +22,14 @@ pub table Status | label: Str {
 
 pub Status is fields.Fields
 
-// `reserved` has indexes into `seats`, and so into `verdicts`.
+// `layout` has each party's run. `reserved` has the seats of all the Deaf attendees, as indexes
+// into `seats` and so into `verdicts`. The rest of a run is for companions.
 pub type Plan {
   pub readonly room: Room,
   pub readonly seats: List<Seat>,
   pub readonly left_out: Int,
   pub readonly verdicts: List<Verdict>,
+  pub readonly layout: List<Run?>,
   pub readonly reserved: List<Size>,
   pub readonly shortfall: Size,
 }
@@ -57,13 +61,15 @@ pub type Plan {
     }
   }
   // Exactly the number requested are reserved, or else all that can be, and the rest are owed.
-  claim @reserved.size == min(@room.requested, @verdicts.count(verdict => verdict.is_available()))
-  claim @reserved.size + @shortfall == @room.requested
+  claim if @room.parties.is_empty() {
+    @reserved.size == min(@room.requested, @verdicts.count(verdict => verdict.is_available()))
+  }
+  claim @reserved.size + @shortfall == @room.deaf_count()
   // Nobody is sent to a rejected seat to make up the numbers, or to a seat that's someone else's.
   claim every index in @reserved { index < @verdicts.size and @verdicts[index].is_available() }
   claim every index in @reserved { @reserved.count(other => other == index) == 1 }
   // The best seats go first.
-  claim promises.are_best_seats(@reserved, @verdicts, @room.limits)
+  claim if @room.parties.is_empty() { promises.are_best_seats(@reserved, @verdicts, @room.limits) }
 
 pub fn Plan.new(room: Room) -> Plan {
   claim never panics
@@ -74,21 +80,26 @@ pub fn Plan.new(room: Room) -> Plan {
   seating.Seating { seats, left_out } = seating.set_out(room)
   proof seating.names_differ(room, seats)
   verdicts = List.filled_by(seats.size, index => judge(room, seats, index))
-  reservation.Reservation { chosen, shortfall } =
-    reservation.reserve(verdicts, room.requested, room.limits)
-  Plan { room, seats, left_out, verdicts, reserved: chosen, shortfall }
+  reservation.Reservation { layout, chosen } = reservation.reserve(room, seats, verdicts)
+  shortfall = room.deaf_count() - chosen.size
+  Plan { room, seats, left_out, verdicts, layout, reserved: chosen, shortfall }
 }
 
 pub fn Plan.status_of(self, index: Size) -> Status {
   require index < @seats.size
   claim (result == :taken) == @seats[index].is_taken
-  claim (result is :reserved | :recommended) == @verdicts[index].is_available()
+  claim (result == :companion) == (@party_at(index) is not none and not @reserved.has(index))
+  claim (result == :recommended)
+    == (@verdicts[index].is_available() and @party_at(index) is none and not @reserved.has(index))
   claim (result == :reserved) == @reserved.has(index)
 
   if @seats[index].is_taken { return :taken }
-  if not @verdicts[index].is_recommended() { return :rejected }
-  if @reserved.has(index) { :reserved } else { :recommended }
+  if @reserved.has(index) { return :reserved }
+  if @party_at(index) is not none { return :companion }
+  if @verdicts[index].is_recommended() { :recommended } else { :rejected }
 }
+
+pub fn Plan.party_at(self, index: Size) -> Size? { packing.party_at(@layout, index) }
 
 pub fn Plan.recommended_count(self) -> Int { @verdicts.count(verdict => verdict.is_available()) }
 
@@ -112,9 +123,21 @@ pub fn Plan.flagged_names(self) -> List<Text> {
 pub fn Plan.names_with(self, status: Status) -> List<Text> {
   claim every index, seat in @seats { result.has(seat.name) == (@status_of(index) == status) }
 
-  every_seat = List.filled_by(@seats.size, index => Size(index))
-  @names_of(every_seat.filter(index => @status_of(index) == status))
+  @names_of(@every_seat().filter(index => @status_of(index) == status))
 }
+
+// Returns a party's seats of one kind. With no party, they're the seats outside every run.
+pub fn Plan.names_for(self, party: Size?, status: Status) -> List<Text> {
+  claim every index, seat in @seats {
+    result.has(seat.name) == (@party_at(index) == party and @status_of(index) == status)
+  }
+
+  @names_of(
+    @every_seat().filter(index => @party_at(index) == party and @status_of(index) == status)
+  )
+}
+
+fn Plan.every_seat(self) -> List<Size> { List.filled_by(@seats.size, index => Size(index)) }
 
 // Returns the names row by row, as an usher would look for them.
 fn Plan.names_of(self, indexes: [Size]) -> List<Text> {

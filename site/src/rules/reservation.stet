@@ -1,45 +1,121 @@
-// Chooses the seats to reserve.
+// Chooses who sits where.
 import ./glance { Glance }
+import ./packing { Run, cost_of }
+import ./priority
 import ./promises
-import ./room { Limits }
+import ./room { Limits, Party, Room }
+import ./seating { Seat }
 import ./verdict { Verdict }
 
-// `chosen` has indexes into the verdicts, in the order that the seats were set out.
-pub data Reservation { chosen: List<Size>, shortfall: Size }
+// `layout` has each party's run. `chosen` has the seats of all the Deaf attendees, as indexes in
+// the order that the seats were set out, so the rest of a run is for companions.
+pub data Reservation { layout: List<Run?>, chosen: List<Size> }
 
-pub fn reserve(verdicts: [Verdict], requested: Size, limits: Limits) -> Reservation {
-  spec available = verdicts.count(verdict => verdict.is_available())
-  claim result.chosen.size == min(requested, available)
-  claim result.chosen.size + result.shortfall == requested
-  claim every index in result.chosen { index < verdicts.size and verdicts[index].is_available() }
+pub fn reserve(room: Room, seats: [Seat], verdicts: [Verdict]) -> Reservation {
+  require verdicts.size == seats.size
 
-  // No seat is counted twice.
-  claim every index in result.chosen { result.chosen.count(other => other == index) == 1 }
-  claim promises.are_best_seats(result.chosen, verdicts, limits)
-
-  var chosen = List<Size>()
-  for index, verdict in verdicts {
-    invariant every earlier in chosen { earlier < index and verdicts[earlier].is_available() }
-    invariant every seat: Size { chosen.count(other => other == seat) <= 1 }
-    invariant every seat in 0..index { not verdicts[seat].is_available() or chosen.has(seat) }
-
-    if verdict.is_available() { chosen.push(index) }
-  }
-
-  // A view with room to spare comes before an easier one that depends on who sits nearby.
-  chosen.sort_by(index => (verdicts[index].is_flagged(), effort(verdicts[index].glance, limits)))
-  spec ranked = chosen
-  prove every later in 0..ranked.size {
-    every earlier in 0..later {
-      not promises.is_better(verdicts[ranked[later]], verdicts[ranked[earlier]], limits)
+  layout = seat_parties(room, seats, verdicts)
+  spare = available_in(verdicts, 0, verdicts.size)
+    .filter(index => packing.party_at(layout, index) is none)
+  var chosen = best_of(spare, room.requested, verdicts, room.limits)
+  for index, place in layout {
+    if place is some(run) {
+      chosen.extend(deaf_seats(run, room.parties[index], verdicts, room.limits))
     }
   }
 
-  prove every seat, verdict in verdicts { not verdict.is_available() or ranked.has(seat) }
-  chosen.truncate(requested)
-  prove promises.are_best_seats(chosen, verdicts, limits)
   chosen.sort()
-  Reservation { shortfall: requested - chosen.size, chosen }
+  Reservation { layout, chosen }
+}
+
+fn seat_parties(room: Room, seats: [Seat], verdicts: [Verdict]) -> List<Run?> {
+  is_available = verdicts.map(verdict => verdict.is_available())
+  choices = choices_for(room.parties, seats, is_available)
+  cheapest = priority.admit(choices)
+
+  // The parties may use whatever the singles don't need.
+  budget = max(cost_of(cheapest), is_available.count(it => it) - room.requested)
+  ranked = List.filled_by(choices.size, index => {
+    best_first(choices[index], room.parties[index], verdicts, room.limits)
+  })
+
+  priority.settle(ranked, cheapest, budget)
+}
+
+// Returns every run that each party could have to itself.
+pub fn choices_for(parties: [Party], seats: [Seat], is_available: [Bool]) -> List<List<Run>> {
+  require is_available.size == seats.size
+
+  parties.map(party => runs_for(party, seats, is_available))
+}
+
+fn runs_for(party: Party, seats: [Seat], is_available: [Bool]) -> List<Run> {
+  require is_available.size == seats.size
+
+  size = party.deaf + party.companions
+  var runs = List<Run>()
+  for start in 0..seats.size - size + 1 {
+    end = start + size
+    cost = is_available[start..end].count(it => it)
+    if cost >= party.deaf and are_free_neighbours(seats[start..end]) {
+      runs.push(Run { start, end, cost })
+    }
+  }
+
+  runs
+}
+
+fn are_free_neighbours(seats: [Seat]) -> Bool {
+  for position, seat in seats {
+    is_in_line = seat.block == seats[0].block
+      and seat.slot.row == seats[0].slot.row
+      and seat.slot.column == seats[0].slot.column + position
+    if seat.is_taken or not is_in_line { return false }
+  }
+
+  true
+}
+
+fn best_first(runs: [Run], party: Party, verdicts: [Verdict], limits: Limits) -> List<Run> {
+  runs
+    .map(run => (rank(run, party, verdicts, limits), run))
+    .sorted_by(ranked => ranked.0)
+    .map(ranked => ranked.1)
+}
+
+// A lower rank is better, and each field counts only if those before it tie.
+pub data Rank { flagged: Int, for_companions: Int, effort: Int, start: Int }
+Rank is Ordered
+
+pub fn rank(run: Run, party: Party, verdicts: [Verdict], limits: Limits) -> Rank {
+  deaf = deaf_seats(run, party, verdicts, limits)
+  Rank {
+    flagged: deaf.count(index => verdicts[index].is_flagged()),
+    for_companions: run.cost - party.deaf,
+    effort: deaf.sum(index => effort(verdicts[index].glance, limits)),
+    start: run.start,
+  }
+}
+
+fn deaf_seats(run: Run, party: Party, verdicts: [Verdict], limits: Limits) -> List<Size> {
+  best_of(available_in(verdicts, run.start, run.end), party.deaf, verdicts, limits)
+}
+
+fn available_in(verdicts: [Verdict], start: Size, end: Size) -> List<Size> {
+  var found = List<Size>()
+  for index in start..end {
+    if verdicts[index].is_available() { found.push(index) }
+  }
+
+  found
+}
+
+// A view with room to spare comes before an easier one that depends on who sits nearby.
+fn best_of(pool: [Size], wanted: Size, verdicts: [Verdict], limits: Limits) -> List<Size> {
+  var chosen =
+    pool.sorted_by(index => (verdicts[index].is_flagged(), effort(verdicts[index].glance, limits)))
+  chosen.truncate(wanted)
+  chosen
 }
 
 // Adds up the share of each limit that a seat uses, in thousandths.

@@ -24,7 +24,7 @@ const seat = Seat {
 
 fn first_choice(glances: [Glance], limits: Limits = Limits {}) -> List<Size> {
   verdicts = glances.map(glance => Verdict { seat, glance, reasons: [], flags: [] })
-  reserve(verdicts, 1, limits).chosen
+  best_of(available_in(verdicts, 0, verdicts.size), 1, verdicts, limits)
 }
 
 test "a seat that's easier in any one way goes first, and a tie goes to the earlier seat" {
@@ -54,6 +54,6 @@ test "either flag puts a seat after the unflagged, and neither it nor both count
   kinds: List<List<Flag>> = [[:leaning], [:taller], [:leaning, :taller]]
   hard = Verdict { seat, glance: middling, reasons: [], flags: kinds[each(0..3)] }
   easy = Verdict { ..hard, glance: Glance { ..middling, turn: 0 }, flags: kinds[each(0..3)] }
-  expect reserve([hard, easy], 1, Limits {}).chosen == [1]
-  expect reserve([easy, Verdict { ..hard, flags: [] }], 1, Limits {}).chosen == [1]
+  expect best_of([0, 1], 1, [hard, easy], Limits {}) == [1]
+  expect best_of([0, 1], 1, [easy, Verdict { ..hard, flags: [] }], Limits {}) == [1]
 }

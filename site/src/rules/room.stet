@@ -3,6 +3,10 @@ import json { Json }
 import ./measures { Coordinate, Height, Point, longest_wall }
 
 pub const most_chairs = 1000
+pub const most_parties = 8
+pub const most_deaf = 8
+pub const most_companions = 4
+pub const longest_party_name = 40
 
 pub type WallLength = Int where 300 <= it <= longest_wall
 pub type SpanWidth = Int where 30 <= it <= longest_wall
@@ -18,6 +22,9 @@ pub type Pitch = Int where 45 <= it <= 300
 pub type Angle = Int where -180 <= it <= 180
 pub type AngleLimit = Int where 5 <= it <= 90
 pub type Request = Int where 0 <= it <= most_chairs
+pub type DeafCount = Int where 1 <= it <= most_deaf
+pub type CompanionCount = Int where 0 <= it <= most_companions
+pub type PartyName = Text where it.char_count() <= longest_party_name
 
 pub table Wall | label: Str {
   front        | "Front"
@@ -68,7 +75,13 @@ pub data Limits {
   round_screen: AngleLimit = 60,
 }
 
-// `facing` is the wall that the speaker and the interpreter both face.
+// Deaf attendees who sit side by side, with their hearing companions.
+pub data Party { name: PartyName = "", deaf: DeafCount = 2, companions: CompanionCount = 0 }
+
+pub type Parties = List<Party> where it.size <= most_parties
+
+// `facing` is the wall that the speaker and the interpreter both face. `requested` is the number of
+// single seats, which are for Deaf attendees outside any party.
 pub data Room {
   name: Text = "",
   width: WallLength,
@@ -86,6 +99,7 @@ pub data Room {
   people: People = People {},
   limits: Limits = Limits {},
   requested: Request = 4,
+  parties: Parties = [],
 }
 
 Wall is Json
@@ -97,6 +111,7 @@ Slot is Json
 Block is Json
 People is Json
 Limits is Json
+Party is Json
 Room is Json
 
 pub fn Wall.runs_across(self) -> Bool { self is :front | :back }
@@ -160,3 +175,5 @@ pub fn Room.has_space_at(self, x: Int, y: Int, margin: Int) -> Bool {
 
 // This includes the chairs that were taken away, and those that don't fit.
 pub fn Room.chair_count(self) -> Int { @blocks.sum(block => block.rows * block.per_row) }
+
+pub fn Room.deaf_count(self) -> Int { @requested + @parties.sum(party => party.deaf) }

@@ -1,7 +1,7 @@
 // Rooms for the tests to start from.
 import ./examples { Example }
 import ./measures { Point }
-import ./room { Block, Room }
+import ./room { Block, Party, Room }
 
 pub fn at(x: Int, y: Int) -> Point { Point { x, y } }
 
@@ -32,3 +32,9 @@ pub fn the_hall() -> Room {
 
 // Its recommended seats are A1 to A6 and B4, which is flagged.
 pub fn the_seminar() -> Room { Room { ..Example.seminar.room(), interpreter: at(475, 75) } }
+
+// Each pair is a party's Deaf members and its companions.
+pub fn with_parties(room: Room, sizes: [(Int, Int)], singles: Int) -> Room {
+  parties = sizes.map(((deaf, companions)) => Party { deaf, companions })
+  Room { ..room, parties, requested: singles }
+}

@@ -46,15 +46,15 @@ pub fn piece_name(piece: Piece) -> Text {
 }
 
 pub fn outcome(plan: Plan) -> Text {
-  spec asked = plan.room.requested.with_noun("seat")
-  spec found = plan.recommended_count()
-  claim if 0 < plan.room.requested <= found { result == "{asked} reserved" }
-  claim if found < plan.room.requested {
-    result == "{plan.room.requested - found} short: {found} of {asked} reserved"
+  spec asked = plan.room.deaf_count()
+  spec found = plan.reserved.size
+  claim if 0 < asked <= found { result == "{asked.with_noun("seat")} reserved" }
+  claim if found < asked {
+    result == "{asked - found} short: {found} of {asked.with_noun("seat")} reserved"
   }
 
-  requested = plan.room.requested.with_noun("seat")
-  if plan.room.requested == 0 { return "No seats requested" }
+  requested = plan.room.deaf_count().with_noun("seat")
+  if plan.room.deaf_count() == 0 { return "No seats requested" }
   if plan.shortfall == 0 { return "{requested} reserved" }
   "{plan.shortfall} short: {plan.reserved.size} of {requested} reserved"
 }
