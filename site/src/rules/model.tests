@@ -1,0 +1,132 @@
+// Compares the seating with a model that tries every way, written from the ticket's words.
+import random
+import ./glance { Glance }
+import ./reservation
+import ./room { Room, Slot }
+import ./samples { at, bare_room, with_parties }
+import ./seating { Seat }
+import ./verdict { Verdict }
+
+type Count = Int where 1 <= it <= 4
+type Singles = Int where 0 <= it <= 12
+
+// Two blocks of two rows, with chairs of every kind. Seats differ only in their distance, of which
+// there are few, so that ties are common.
+fn draw_verdicts(edit dice: random.Rng) -> List<Verdict> {
+  var verdicts = List<Verdict>()
+  for block in 0..2 {
+    per_row = 2 + dice.below(6)
+    for row in 0..2 {
+      for column in 0..per_row {
+        if dice.below(12) == 0 { continue }
+        (slot, is_taken) = (Slot { row, column }, dice.below(12) == 0)
+        seat = Seat { name: "", at: at(0, 0), angle: 0, block, slot, is_taken }
+        glance = Glance {
+          to_speaker: 0,
+          to_screen: none,
+          turn: 0,
+          distance: 100 + 100 * dice.below(3),
+          round_interpreter: 0,
+          round_screen: none,
+        }
+
+        verdicts.push(match dice.below(6) {
+          0 | 1 => Verdict { seat, glance, reasons: [:no_standing_room], flags: [] }
+          2 => Verdict { seat, glance, reasons: [], flags: [:leaning] }
+          else => Verdict { seat, glance, reasons: [], flags: [] }
+        })
+      }
+    }
+  }
+
+  verdicts
+}
+
+// Returns the recommended seats among some, best first.
+fn recommended(seats: [Int], verdicts: [Verdict]) -> List<Int> {
+  seats
+    .filter(seat => verdicts[seat].reasons.is_empty() and not verdicts[seat].seat.is_taken)
+    .sorted_by(seat => (verdicts[seat].flags.size, verdicts[seat].glance.distance, seat))
+}
+
+// Returns `size` free chairs from this one rightward, if they're all there.
+fn run_from(first: Seat, size: Int, verdicts: [Verdict]) -> List<Int>? {
+  var run = List<Int>()
+  for step in 0..size {
+    slot = Slot { ..first.slot, column: first.slot.column + step }
+    run.push(try verdicts.find_where(it => {
+      it.seat.block == first.block and it.seat.slot == slot and not it.seat.is_taken
+    }))
+  }
+
+  run
+}
+
+// A way has a list of seats for each party, which is empty if it's unseated.
+fn every_way(room: Room, verdicts: [Verdict]) -> List<List<List<Int>>> {
+  var ways: List<List<List<Int>>> = [[]]
+  for party in room.parties {
+    var runs = verdicts
+      .filter_map(it => run_from(it.seat, party.deaf + party.companions, verdicts))
+      .filter(run => recommended(run, verdicts).size >= party.deaf)
+    runs.push([])
+    ways = ways.flat_map(way => {
+      runs
+        .filter(run => not way.any(other => other.any(seat => run.has(seat))))
+        .map(run => way + [run])
+    })
+  }
+
+  ways
+}
+
+fn singles(way: [List<Int>], room: Room, verdicts: [Verdict]) -> List<Int> {
+  left =
+    List.filled_by(verdicts.size, seat => seat).filter(seat => not way.any(run => run.has(seat)))
+  best = recommended(left, verdicts)
+  best[..min(best.size, room.requested)]
+}
+
+// The best way has the least of these, which are in the order of the ticket's rules.
+fn faults(way: [List<Int>], room: Room, verdicts: [Verdict]) -> List<Int> {
+  var all = way.map(run => if run.is_empty() { 1 } else { 0 })
+  all.push(room.requested - singles(way, room, verdicts).size)
+  for party, run in way {
+    if run.is_empty() { continue }
+    good = recommended(run, verdicts)
+    deaf = good[..room.parties[party].deaf]
+    all.push(deaf.sum(seat => verdicts[seat].flags.size))
+    all.push(good.size - deaf.size)
+    all.push(deaf.sum(seat => verdicts[seat].glance.distance))
+    all.push(run[0])
+  }
+
+  all
+}
+
+test "everyone sits where trying every way would put them" (
+  seed: u32,
+  count: Count,
+  requested: Singles,
+) {
+  set_time_limit(120s)
+  var dice = random.new(seed)
+  verdicts = draw_verdicts(edit dice)
+  sizes = List.filled_by(count, _ => (1 + dice.below(3), dice.below(3)))
+  room = with_parties(bare_room(), sizes, requested)
+
+  best = every_way(room, verdicts).min_by(way => faults(way, room, verdicts)) else panic("no way")
+  var deaf = singles(best, room, verdicts)
+  for party, run in best {
+    if not run.is_empty() { deaf.extend(recommended(run, verdicts)[..sizes[party].0]) }
+  }
+
+  found = reservation.reserve(room, verdicts.map(it => it.seat), verdicts)
+  expect found.layout.map(place => if place is some(run) {
+    List.filled_by(run.end - run.start, step => run.start + step)
+  } else {
+    List<Int>()
+  }) == best
+
+  expect found.chosen.map(seat => Int(seat)) == deaf.sorted()
+}
