@@ -17,6 +17,8 @@
   --ink: light-dark(#33302b, #d9d4ca);
   --good: light-dark(#0d6b5f, #5fd4bf);
   --good-tint: light-dark(#d7f2ea, #173d37);
+  --companion: light-dark(#1d4f91, #9cc6f8);
+  --companion-tint: light-dark(#dce9fa, #1b3250);
   --bad: light-dark(#c2372b, #ff8a7a);
   --rejected: light-dark(#f0ece4, #2d2b27);
   --rejected-edge: light-dark(#c4bdaf, #57534b);
@@ -66,6 +68,7 @@
 .legend li { display: flex; align-items: center; gap: 0.4rem; margin: 0; }
 .swatch { width: 0.95rem; height: 0.95rem; border: 2px solid var(--good); border-radius: 0.25rem; print-color-adjust: exact; }
 .swatch.reserved { background: var(--good); }
+.swatch.companion { border-color: var(--companion); border-radius: 50%; background: var(--companion-tint); }
 .swatch.recommended { background: var(--good-tint); }
 .swatch.taken {
   --stroke: transparent 42%, var(--stone) 0 58%, transparent 0;
@@ -75,6 +78,7 @@
 
 .verdict { padding: 0.1rem 0.6rem; border-radius: 1rem; font-size: 0.9em; font-weight: 600; }
 .verdict.reserved { background: var(--good); color: var(--floor); }
+.verdict.companion { background: var(--companion-tint); color: var(--companion); }
 .verdict.recommended { background: var(--good-tint); color: var(--good); }
 .verdict.taken { background: var(--stone); color: var(--floor); }
 .verdict.rejected { background: var(--destructive-soft); color: var(--destructive); }

@@ -17,25 +17,25 @@ test "the page reserves the number requested, or states the shortfall" {
   expect read_text(tab, "#outcome") == "2 seats reserved"
   expect read_text(tab, "#tally") == "3 of 4 seats recommended"
   expect read_text(tab, "#reserved li") == "A1|A3"
-  enter(tab, "Seats requested", "5")
+  enter(tab, "Single seats", "5")
   expect read_text(tab, "#outcome") == "2 short: 3 of 5 seats reserved"
   expect read_text(tab, "#reserved li") == "A1|A3|A4"
 }
 
 test "a request that makes no sense is turned down" {
   tab = open_with(four_chairs())
-  enter(tab, "Seats requested", "-1")
-  expect tab.is_visible("Enter 0 to 1000.") and tab.value("Seats requested") == "2"
-  enter(tab, "Seats requested", each("", "2.5"))
+  enter(tab, "Single seats", "-1")
+  expect tab.is_visible("Enter 0 to 1000.") and tab.value("Single seats") == "2"
+  enter(tab, "Single seats", each("", "2.5"))
   expect saved_room(tab) == four_chairs()
-  enter(tab, "Seats requested", "1")
+  enter(tab, "Single seats", "1")
   expect not tab.is_visible("Enter 0 to 1000.") and read_text(tab, "#reserved li") == "A3"
 }
 
 test "a change can be undone and redone, and outlasts a reload" {
   tab = open_with(four_chairs())
   expect tab.is_disabled("Undo")
-  enter(tab, "Seats requested", "3")
+  enter(tab, "Single seats", "3")
   tab.click("Undo")
   expect read_text(tab, "#outcome") == "2 seats reserved"
   tab.click("Redo")
@@ -46,8 +46,8 @@ test "a change can be undone and redone, and outlasts a reload" {
 test "two tabs share the room, and neither undoes the other's work" {
   tab = open_with(four_chairs())
   other = open_tab("/")
-  enter(tab, "Seats requested", "3")
-  enter(other, "Seats requested", "1")
+  enter(tab, "Single seats", "3")
+  enter(other, "Single seats", "1")
   expect read_text(tab, "#outcome") == "1 seat reserved" and tab.is_disabled("Undo")
 }
 
@@ -74,7 +74,7 @@ test "nothing that's clicked or typed at random breaks the page" {
 
 test "a field's problem moves nothing, so the click that left the field still lands" {
   tab = open_with(four_chairs())
-  tab.type("Seats requested", "9000")
+  tab.type("Single seats", "9000")
   before = tab.bounding_box("Show seat A3")
   tab.click("Show seat A3")
   expect tab.is_visible("Enter 0 to 1000.") and read_text(tab, "#seat h2") == "Seat A3"

@@ -114,7 +114,7 @@ test "a drag that starts in the middle of an entry keeps the entry, and moves it
     pillars: [Pillar { at: at(400, 600) }],
   }
 
-  (field, is_finger) = (each("Their height", "Seats requested"), each(false, true))
+  (field, is_finger) = (each("Their height", "Single seats"), each(false, true))
   tab = open_with(room)
   pieces: List<Piece> = [:lectern, :screen, :window(0), :pillar(0), :interpreter]
   for number, piece in pieces {

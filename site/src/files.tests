@@ -108,7 +108,7 @@ test "a room that an earlier version saved is still there, and can be changed" {
   tab.store(:local, "room", json.encode(four_chairs()))
   tab.reload()
   expect read_text(tab, "#tally") == "3 of 4 seats recommended"
-  enter(tab, "Seats requested", "3")
+  enter(tab, "Single seats", "3")
   tab.reload()
   expect read_text(tab, "#outcome") == "3 seats reserved"
   expect saved_room(tab) == Room { ..four_chairs(), requested: 3 }
@@ -123,7 +123,7 @@ test "the page says when the saved room can't be read, and doesn't destroy it" {
   tab.store(area, "room", text)
   tab.reload()
   expect tab.is_visible(warning)
-  enter(tab, "Seats requested", "3")
+  enter(tab, "Single seats", "3")
   expect not tab.is_visible(warning)
   expect tab.stored_keys(area).any(key => tab.stored(area, key) == text)
 }

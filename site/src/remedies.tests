@@ -9,7 +9,7 @@ test "blinds are offered when they'd add seats, and only during a shortfall" {
   window = RoomWindow { span: Span { wall: :front, start: 400, width: 200 } }
   tab = open_with(Room { ..room_with_chairs([(500, 500)]), windows: [window], requested: 0 })
   expect tab.count(css("#remedies")) == 0
-  enter(tab, "Seats requested", "1")
+  enter(tab, "Single seats", "1")
   expect read_text(tab, "#remedies p > *") == "Draw the blinds|1 seat in all"
   tab.click("Draw the blinds")
   expect read_text(tab, "#outcome") == "1 seat reserved"

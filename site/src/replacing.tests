@@ -69,7 +69,7 @@ test "Open asks in the same way each time, and Undo still brings the room back" 
 
 test "the page's shortcuts change nothing behind the question" {
   tab = open_my_venue()
-  enter(tab, "Seats requested", "9")
+  enter(tab, "Single seats", "9")
   choose_new(tab, :empty)
   tab.press("ctrl+z")
   tab.press("escape")
@@ -126,7 +126,7 @@ fn touch_up(tab: BrowserTab, touch: Touch) {
   match touch {
     :nothing => {}
     :name => enter(tab, "Event", "My venue")
-    :request => enter(tab, "Seats requested", "1")
+    :request => enter(tab, "Single seats", "1")
     :facing => tab.type("Wall faced by speaker and interpreter", "Left")
     :nudge => tab.press_in("Move Lectern", "left")
     :undo => if not tab.is_disabled("Undo") { tab.click("Undo") }

@@ -1,4 +1,5 @@
 // Puts a plan's findings into words. The screen and the printout both use these.
+import unicode
 import ./blockers { Blocker, extra_height, lean }
 import ./editing { Piece }
 import ./measures { Point }
@@ -9,6 +10,8 @@ import ./verdict { Flag, Reason }
 pub type Metres = Decimal(2)
 
 const most_seats_named = 4
+
+pub const unseated = "Couldn’t be seated together."
 
 pub fn metres(centimetres: Int) -> Text { "{Metres.units(centimetres)} m" }
 
@@ -57,6 +60,28 @@ pub fn outcome(plan: Plan) -> Text {
   if plan.room.deaf_count() == 0 { return "No seats requested" }
   if plan.shortfall == 0 { return "{requested} reserved" }
   "{plan.shortfall} short: {plan.reserved.size} of {requested} reserved"
+}
+
+// Returns "2 more for companions", to go beside the outcome.
+pub fn companions(plan: Plan) -> Text? {
+  count = plan.names_with(:companion).size
+  if count == 0 { none } else { "{count} more for {if count == 1 { "a companion" } else { "companions" }}" }
+}
+
+pub fn party_name(room: Room, index: Size) -> Text {
+  name = room.parties[index].name
+  if unicode.trim(name).is_empty() { "Party {index + 1}" } else { name }
+}
+
+// Returns a party's seats in a sentence, or says that it has none.
+pub fn party_seats(plan: Plan, index: Size) -> Text {
+  if plan.layout[index] is none { return unseated }
+  (deaf, others) = (listed(plan.names_for(index, :reserved)), plan.names_for(index, :companion))
+  match others {
+    [] => "{deaf}."
+    [one] => "{deaf}, with a companion in {one}."
+    else => "{deaf}, with companions in {listed(others)}."
+  }
 }
 
 // Returns the warning against making up a shortfall, unless a free seat would pass.

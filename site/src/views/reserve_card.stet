@@ -1,6 +1,7 @@
 // How many seats were asked for, and which ones are reserved.
 import icons { Icon }
 import ../planner
+import ../rules/plan { Plan }
 import ../rules/room { most_chairs }
 import ../rules/verdict
 import ../rules/wording
@@ -19,7 +20,7 @@ pub view ReserveCard() {
     }
     <div class="request">
       <NumberField
-        label="Seats requested"
+        label="Single seats"
         unit=""
         number={plan.room.requested}
         least={0}
@@ -31,21 +32,27 @@ pub view ReserveCard() {
           <Icon name={if is_short { icons.triangle_alert } else { icons.circle_check }}/>
           {wording.outcome(plan)}
         </strong>
+        if wording.companions(plan) is some(others) { <span id="companions">{others}</span> }
         <span id="tally">
           "{plan.recommended_count()} of {plan.seats.size.with_noun("seat")} recommended"
         </span>
       </div>
     </div>
-    if not plan.reserved.is_empty() {
-      <ul id="reserved" aria-label="Reserved seats">
-        for name in plan.reserved_names() {
-          <li>
-            <button class="small" aria-label="Show seat {name}" on.click={selection.inspect(name)}>
-              {name}
-            </button>
-          </li>
+    for index, place in plan.layout key index {
+      <div class="party" id="party-{index + 1}">
+        <h3>{wording.party_name(plan.room, index)}</h3>
+        if place is none {
+          <p class="warning">{wording.unseated}</p>
+        } else {
+          <SeatButtons plan={plan} party={index}/>
         }
-      </ul>
+      </div>
+    }
+    if not plan.names_for(none, :reserved).is_empty() {
+      <div class="party" id="reserved">
+        if not plan.layout.is_empty() { <h3>"Singles"</h3> }
+        <SeatButtons plan={plan} party={none}/>
+      </div>
     }
     if not verdict.has_standing_room(plan.room, plan.seats) {
       <p class="alert danger">
@@ -58,4 +65,23 @@ pub view ReserveCard() {
       </p>
     }
   </section>
+}
+
+view SeatButtons(plan: Plan, party: Size?) {
+  <ul aria-label="Reserved seats">
+    for name in plan.names_for(party, :reserved) {
+      <li>
+        <button class="small" aria-label="Show seat {name}" on.click={selection.inspect(name)}>
+          {name}
+        </button>
+      </li>
+    }
+    for name in plan.names_for(party, :companion) {
+      <li class="companion">
+        <button class="small" aria-label="Show companion’s seat {name}" on.click={selection.inspect(name)}>
+          {name}<small>"companion"</small>
+        </button>
+      </li>
+    }
+  </ul>
 }

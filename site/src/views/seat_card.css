@@ -14,3 +14,4 @@ dd { margin: 0; font-size: 1.1rem; font-weight: 600; font-variant-numeric: tabul
 .bar span { background: var(--good); }
 .over dd { color: var(--bad); }
 .over .bar span { background: var(--bad); }
+#sitter { overflow-wrap: anywhere; }

@@ -34,6 +34,10 @@ view SeatDetails(plan: Plan, index: Size) {
       <Icon name={icons.chevron_right}/>
     </button>
   </header>
+  if plan.party_at(index) is some(party) {
+    whom = if status == :companion { "a companion" } else { "a Deaf member" }
+    <p id="sitter">"For {whom} in " <b>{wording.party_name(plan.room, party)}</b></p>
+  }
   <SeatView plan={plan} index={index}/>
   <ul id="reasons">
     if verdict.is_recommended() {

@@ -9,6 +9,7 @@ text { text-anchor: middle; dominant-baseline: central; fill: var(--ink); }
 .chair { --edge: var(--rejected-edge); --cushion: var(--rejected); --label: var(--muted-foreground); }
 .chair.recommended { --edge: var(--good); --cushion: var(--good-tint); --label: var(--good); }
 .chair.reserved { --edge: var(--good); --cushion: var(--good); --label: var(--floor); }
+.chair.companion { --edge: var(--companion); --cushion: var(--companion-tint); --label: var(--companion); }
 .chair.taken { --edge: var(--stone); --cushion: var(--floor); --label: var(--ink); }
 .cushion { fill: var(--cushion); stroke: var(--edge); stroke-width: 3; }
 .rejected .cushion, .taken .cushion { stroke-width: 1; }

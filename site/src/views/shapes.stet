@@ -35,10 +35,15 @@ pub view Floor(room: Room) {
   </text>
 }
 
+// A companion's is round and a taken one is crossed, so they can be told apart without their colors.
 pub view Chair(seat: Seat, status: Status, concerns: [Concern] = []) {
   <g class="chair {status.name}" transform="translate({seat.at.x} {seat.at.y})">
     <g transform="rotate({seat.angle})">
-      <rect class="cushion" x="-22" y="-21" width="44" height="41" rx="9"/>
+      if status == :companion {
+        <circle class="cushion" r="22"/>
+      } else {
+        <rect class="cushion" x="-22" y="-21" width="44" height="41" rx="9"/>
+      }
       if status == :taken { <path class="cross" d="M-19-18L19 17M19-18L-19 17"/> }
       <path class="backrest" d="M-19 25h38"/>
     </g>

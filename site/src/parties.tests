@@ -1,0 +1,52 @@
+import test_tabs { css }
+import ./pages { click_seat, enter, open_with, read_text }
+import ./rules/room { Party, Room }
+import ./rules/samples { the_hall, the_seminar, with_parties }
+
+with test_tabs
+
+fn family() -> Room {
+  Room { ..the_hall(), parties: [Party { name: "Family", deaf: 2, companions: 2 }], requested: 2 }
+}
+
+test "the headline counts the Deaf attendees, and each party shows its seats" {
+  tab = open_with(family())
+  expect read_text(tab, "#outcome, #companions") == "4 seats reserved|2 more for companions"
+  expect read_text(tab, "#party-1 :is(h3, li)") == "Family|A3|A4|A1 companion|A2 companion"
+  expect read_text(tab, "#reserved :is(h3, li)") == "Singles|A5|A6"
+}
+
+test "the plan and the table tell a companion's seat by more than its colour" {
+  tab = open_with(family())
+  expect read_text(tab, "#plan .chair.reserved:has(rect.cushion)") == "A3|A4|A5|A6"
+  expect read_text(tab, "#plan .chair:has(circle.cushion)") == "A1|A2"
+  tab.click("Every seat")
+  expect read_text(tab, "tr:has(.verdict.companion) > :nth-child(-n+2)")
+    == "A1|Companion|A2|Companion"
+}
+
+test "a companion's seat that's rejected still gives its reasons" {
+  tab = open_with(Room { ..family(), parties: [] })
+  click_seat(tab, "A1")
+  reasons = read_text(tab, "#reasons li:not(.clear)")
+  expect not reasons.is_empty()
+  other = open_with(family())
+  other.click("Show companion’s seat A1")
+  expect read_text(other, "#seat .verdict, #sitter, #reasons li")
+    == "Companion|For a companion in Family|{reasons}"
+}
+
+test "a party that doesn't fit is named, and its companions aren't counted" {
+  tab = open_with(with_parties(the_seminar(), [(3, 0), (5, 1), (2, 0)], 0))
+  expect read_text(tab, "#outcome, #companions") == "5 short: 5 of 10 seats reserved"
+  expect read_text(tab, ".party :is(h3, li, p)")
+    == "Party 1|A4|A5|A6|Party 2|Couldn’t be seated together.|Party 3|A2|A3"
+}
+
+test "a party moves when more single seats are asked for" {
+  tab = open_with(with_parties(the_seminar(), [(1, 2)], 5))
+  expect read_text(tab, "#plan .chair.companion") == "A5|A7"
+  enter(tab, "Single seats", "7")
+  expect read_text(tab, "#plan .chair.companion") == "B2|B3"
+  expect read_text(tab, "#outcome") == "1 short: 7 of 8 seats reserved"
+}
