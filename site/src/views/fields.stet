@@ -44,6 +44,24 @@ pub view LengthField(label: Str, length: Int, least: Int, most: Int, on.change: 
   </Frame>
 }
 
+// `maxlength` would count some characters twice.
+pub view NameField(label: Str, name: Str, placeholder: Str, longest: Int, on.change: Text) {
+  live check = range_check(0, longest)
+
+  <Frame
+    label={label}
+    unit=""
+    problem={if @check.was_refused { "Enter up to {longest} characters." } else { none }}
+  >
+    <input
+      aria-label={label}
+      placeholder={placeholder}
+      value={name}
+      on.change={if @check.accepts(value.trim().char_count()) { on.change(value.trim()) }}
+    />
+  </Frame>
+}
+
 helper range_check(least: Int, most: Int) {
   pub var was_refused = false
 

@@ -8,10 +8,12 @@ import ../rules/room { Room }
 import ../rules/wording { piece_name }
 import ../selection
 import ./fields { LengthField, NumberField, WallField }
+import ./party_list { PartyList }
 import ./piece_fields { PieceFields }
 
 table Topic | label: Str {
   room      | "Room"
+  parties   | "Parties"
   attendee  | "Attendee"
 }
 
@@ -31,6 +33,7 @@ pub view Setup() {
     <tabs.Panel id="setup" class="stack">
       match @topic {
         :room => <RoomSetup room={planner.room}/>
+        :parties => <PartyList room={planner.room}/>
         :attendee => <AttendeeSetup room={planner.room}/>
       }
     </tabs.Panel>
