@@ -95,5 +95,5 @@
 @media screen and (max-width: 50rem) {
   .top { flex-wrap: wrap; padding-inline: 0.6rem; }
   .actions { flex: 1; justify-content: space-between; }
-  .workspace { grid-template: "board" min(100vw + 13rem, 50rem) "findings" auto "setup" auto / minmax(0, 1fr); padding-inline: 0.6rem; }
+  .workspace { grid-template: "board" min(100vw + 15rem, 50rem) "findings" auto "setup" auto / minmax(0, 1fr); padding-inline: 0.6rem; }
 }

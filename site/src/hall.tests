@@ -137,10 +137,10 @@ test "the search tries every place, and suggests the best" {
   plan = hall(4)
   tried =
     spots.candidates(plan.room, plan.seats).map(at => spots.try_spot(plan.room, plan.seats, at))
-  most = tried.map(spot => spot.seats).max() else 0
+  most = tried.map(spot => spot.seats()).max() else 0
   tab = open_with(plan.room)
   wait(1s)
-  expect tab.count(css(".spot-map circle")) == tried.count(spot => spot.seats > 0)
+  expect tab.count(css(".spot-map circle")) == tried.count(spot => spot.seats() > 0)
   expect read_text(tab, "#spot-1 strong") == "{most} seats"
   tab.click("Stand at spot 1")
   expect read_text(tab, "#tally") == "{most} of 126 seats recommended"

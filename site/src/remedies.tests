@@ -1,7 +1,8 @@
 import test_tabs { css }
 import ./pages { enter, open_with, read_text }
+import ./rules/examples { Example }
 import ./rules/room { Block, Limits, Room, RoomWindow, Span }
-import ./rules/samples { at, bare_room, room_with_chairs }
+import ./rules/samples { at, bare_room, room_with_chairs, with_parties }
 
 with test_tabs
 
@@ -10,7 +11,7 @@ test "blinds are offered when they'd add seats, and only during a shortfall" {
   tab = open_with(Room { ..room_with_chairs([(500, 500)]), windows: [window], requested: 0 })
   expect tab.count(css("#remedies")) == 0
   enter(tab, "Single seats", "1")
-  expect read_text(tab, "#remedies p > *") == "Draw the blinds|1 seat in all"
+  expect read_text(tab, "#remedies p > *") == "Draw the blinds|1 seat in all, no shortfall"
   tab.click("Draw the blinds")
   expect read_text(tab, "#outcome") == "1 seat reserved"
 }
@@ -28,7 +29,7 @@ test "a higher riser and staggered rows are offered, and give what they promise"
   })
 
   expect read_text(tab, "#remedies p > *")
-    == "Stagger the rows|2 seats in all|Use a 60 cm riser|2 seats in all"
+    == "Stagger the rows|2 seats in all, no shortfall|Use a 60 cm riser|2 seats in all, no shortfall"
   tab.click(each("Stagger the rows", "Use a 60 cm riser"))
   expect read_text(tab, "#outcome") == "2 seats reserved"
 }
@@ -49,7 +50,7 @@ test "a riser is offered when there's none, and its button brings one" {
   }
 
   tab = open_with(room)
-  expect read_text(tab, "#remedies p > *") == "Use a 55 cm riser|2 seats in all"
+  expect read_text(tab, "#remedies p > *") == "Use a 55 cm riser|2 seats in all, no shortfall"
   tab.click("Use a 55 cm riser")
   expect pages.saved_room(tab) == Room { ..room, has_riser: true }
 }
@@ -65,7 +66,7 @@ test "a riser that would help is offered, even if the next one up wouldn't" {
     limits: Limits { speaker_swing: 40 },
   })
 
-  expect read_text(tab, "#remedies p > *") == "Use a 60 cm riser|2 seats in all"
+  expect read_text(tab, "#remedies p > *") == "Use a 60 cm riser|2 seats in all, no shortfall"
   tab.click("Use a 60 cm riser")
   expect read_text(tab, "#outcome") == "2 seats reserved"
 }
@@ -75,4 +76,27 @@ test "it's “an 80 cm riser” on the button and on paper" {
   tab.click("Use an 80 cm riser")
   tab.click("Print plan")
   expect tab.texts(css("#sheet dd"))[0].ends_with(", on an 80 cm riser.")
+}
+
+test "a remedy is offered if it seats a party, and not if it only adds seats" {
+  tab = open_with(with_parties(Example.town_hall.room(), [(2, 0)], 0))
+  expect read_text(tab, "#outcome, #remedies p > *")
+    == "2 short: 0 of 2 seats reserved|Draw the blinds|4 seats in all, no shortfall"
+  tab.click("Draw the blinds")
+  expect read_text(tab, "#party-1 li") == "A1|A2"
+  tab.click("Parties")
+  enter(tab, "Deaf members", "3")
+  expect read_text(tab, "#plan .chair.recommended") == "A1|A2|B2|C8"
+  tab.click("Undo")
+  tab.click("Undo")
+  enter(tab, "Deaf members", "3")
+  expect read_text(tab, "#outcome, #remedies") == "3 short: 0 of 3 seats reserved"
+}
+
+test "a remedy that only helps gives the shortfall that it leaves" {
+  tab = open_with(with_parties(Example.town_hall.room(), [(3, 0), (2, 0)], 1))
+  expect read_text(tab, "#remedies p:first-of-type > *")
+    == "Draw the blinds|4 seats in all, 3 short"
+  tab.click("Draw the blinds")
+  expect read_text(tab, "#outcome") == "3 short: 3 of 6 seats reserved"
 }

@@ -21,7 +21,7 @@ pub live tried: List<Spot>? = if @finished is some(last) and last.question == @q
   none
 }
 
-pub live suggested = spots.suggest(@tried else [], planner.room.lectern)
+pub live suggested = spots.suggest(@tried else [], planner.room)
 
 task try_every_spot {
   restart on @question

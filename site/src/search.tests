@@ -2,7 +2,7 @@ import test_tabs { BrowserTab, css, open_tab, wait }
 import ./pages { enter, open_with, read_text, saved_room }
 import ./rules/plan { Plan }
 import ./rules/room { Room, RoomWindow, Screen, Span }
-import ./rules/samples { at, bare_room, room_with_chairs }
+import ./rules/samples { at, bare_room, room_with_chairs, the_hall, with_parties }
 
 with test_tabs
 
@@ -16,7 +16,7 @@ test "each suggested spot gives the seats that it says, at the place that it say
   tab = open_with(Room { ..three_chairs(), requested: 5 })
   wait(1s)
   (number, seats) = each((1, 3), (2, 3), (3, 2))
-  expect read_text(tab, "#spot-{number} strong") == "{seats} seats, {5 - seats} short"
+  expect read_text(tab, "#spot-{number} :is(strong, b)") == "{seats} seats|{5 - seats} short"
   tab.click("Stand at spot {number}")
   expect read_text(tab, "#tally") == "{seats} of 3 seats recommended"
   (x, y) = (tab.value("From left wall"), tab.value("From front wall"))
@@ -66,7 +66,7 @@ test "the spots follow the attendee's limits and heights" {
 test "the town hall's best spot keeps the hands off the speaker's face" {
   tab = open_tab("/")
   wait(1s)
-  expect read_text(tab, "#spot-1 > *") == "12 seats|4.50 m from left|0.50 m from front"
+  expect read_text(tab, "#spot-1 > *") == "12 seats|no shortfall|4.50 m from left|0.50 m from front"
 }
 
 test "suggestions for an earlier room are never shown" {
@@ -111,4 +111,36 @@ test "the page doesn't say that there's nowhere to stand when it has only tried 
   expect read_text(tab, "#tally") == "1 of 1 seat recommended"
   expect read_text(tab, "#spots")
     == "None of the spots tried gives a recommended seat. They’re 25 cm apart, within 5 m of the lectern."
+}
+
+test "a spot that seats the party comes before one with more seats" {
+  tab = open_with(with_parties(the_hall(), [(5, 0)], 2))
+  wait(1s)
+  expect read_text(tab, "#outcome, #reserved li") == "5 short: 2 of 7 seats reserved|A4|A5"
+  expect read_text(tab, "#spot-1 > *") == "9 seats|no shortfall|4.75 m from left|0.50 m from front"
+  expect read_text(tab, "#spot-2 :is(b, small)") == "5 short|3.00 m from left|0.75 m from front"
+  expect read_text(tab, "#spot-3 :is(b, small)") == "5 short|5.00 m from left|1.50 m from front"
+  expect tab.count(css(`.spot-map [cx="450"][cy="50"][opacity="0.40"]`)) == 1
+  tab.click("Stand at spot 1")
+  expect read_text(tab, "#party-1 li, #reserved li") == "A7|A8|A9|A10|A11|A5|A6"
+  tab.click("Parties")
+  tab.click("Remove Party 1")
+  wait(1s)
+  expect read_text(tab, "#spot-1 small") == "4.50 m from left|0.50 m from front"
+}
+
+test "the spots follow the number of single seats, and a party's name, with no new search" {
+  tab = open_with(with_parties(three_chairs(), [(1, 0)], 2))
+  wait(1s)
+  enter(tab, "Single seats", "4")
+  tab.click("Parties")
+  enter(tab, "Name", "Ana")
+  expect read_text(tab, "#spots b") == "2 short|2 short|3 short"
+}
+
+test "a spot gives its shortfall on a phone too" {
+  tab = open_with(Room { ..three_chairs(), requested: 5 })
+  tab.resize(360, 800)
+  wait(1s)
+  expect tab.is_visible(css("#spot-1 b")) and not tab.overflows_horizontally("Stand at spot 1")
 }

@@ -3,7 +3,7 @@ import ./glance { Glance }
 import ./packing { Run, cost_of }
 import ./priority
 import ./promises
-import ./room { Limits, Party, Room }
+import ./room { Limits, Parties, Party, Room }
 import ./seating { Seat }
 import ./verdict { Verdict }
 
@@ -42,8 +42,30 @@ fn seat_parties(room: Room, seats: [Seat], verdicts: [Verdict]) -> List<Run?> {
   priority.settle(ranked, cheapest, budget)
 }
 
+// What a room has to give, whatever the number of single seats. `in_parties` counts the Deaf members
+// who are seated, and `spare` the most recommended seats that they can leave.
+pub data Capacity { recommended: Int, in_parties: Int, spare: Int }
+
+// This is much quicker than `reserve`, and needn't know how good each recommended seat is.
+pub fn capacity(parties: Parties, seats: [Seat], is_available: [Bool]) -> Capacity {
+  require is_available.size == seats.size
+
+  layout = priority.admit(choices_for(parties, seats, is_available))
+  recommended = is_available.count(it => it)
+  var in_parties = 0
+  for index, party in parties {
+    if layout[index] is not none { in_parties += party.deaf }
+  }
+
+  Capacity { recommended, in_parties, spare: recommended - cost_of(layout) }
+}
+
+pub fn Capacity.shortfall(self, room: Room) -> Int {
+  room.deaf_count() - @in_parties - min(room.requested, @spare)
+}
+
 // Returns every run that each party could have to itself.
-pub fn choices_for(parties: [Party], seats: [Seat], is_available: [Bool]) -> List<List<Run>> {
+fn choices_for(parties: [Party], seats: [Seat], is_available: [Bool]) -> List<List<Run>> {
   require is_available.size == seats.size
 
   parties.map(party => runs_for(party, seats, is_available))

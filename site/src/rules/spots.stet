@@ -5,7 +5,8 @@ import ./glance
 import ./measures { Point }
 import ./plan { Plan }
 import ./promises
-import ./room { Room }
+import ./reservation { Capacity }
+import ./room { Party, Room }
 import ./seating { Seat }
 import ./sight_proof
 import ./verdict { judge }
@@ -18,19 +19,26 @@ pub const search_radius = 500
 const least_apart = 100
 const most_suggestions = 3
 
-// `seats` is how many would be recommended with the interpreter there.
-pub data Spot { key at: Point, seats: Int }
+pub data Spot { key at: Point, capacity: Capacity }
+
+// Returns how many would be recommended with the interpreter there.
+pub fn Spot.seats(self) -> Int { @capacity.recommended }
+
+pub fn Spot.shortfall(self, room: Room) -> Int { @capacity.shortfall(room) }
 
 // Blanks what the search doesn't depend on, so its answer stays while the interpreter is dragged.
 pub fn question_for(room: Room) -> Room {
-  Room { ..room, name: "", requested: 0, interpreter: Point { x: 0, y: 0 } }
+  parties = room.parties.map(party => Party { ..party, name: "" })
+  Room { ..room, name: "", requested: 0, parties, interpreter: Point { x: 0, y: 0 } }
 }
 
-// A spot gives the seats that it says, once the interpreter stands there in the real room.
+// A spot gives the seats and the shortfall that it says, once the interpreter stands there in the
+// real room.
 pub proof fn spot_keeps_its_word(room: Room, at: Point) {
   spec question = question_for(room)
-  claim try_spot(question, seating.set_out(question).seats, at).seats
-    == Plan(Room { ..room, interpreter: at }).recommended_count()
+  spec spot = try_spot(question, seating.set_out(question).seats, at)
+  claim spot.seats() == Plan(Room { ..room, interpreter: at }).recommended_count()
+  claim spot.shortfall(room) == Plan(Room { ..room, interpreter: at }).shortfall
 
   moved = Room { ..room, interpreter: at }
   prove seating.set_out(question) == seating.set_out(moved)
@@ -60,18 +68,13 @@ pub fn candidates(room: Room, seats: [Seat]) -> List<Point> {
 
 pub fn try_spot(room: Room, seats: [Seat], at: Point) -> Spot {
   claim result.at == at
-  claim result.seats == range_list(0, seats.size).count(
-    index => verdict.passes(Room { ..room, interpreter: at }, seats, index)
-      and not seats[index].is_taken
-  )
 
   trial = Room { ..room, interpreter: at }
-  var count = 0
-  for index in 0..seats.size {
-    if not seats[index].is_taken and is_recommended(trial, seats, index) { count += 1 }
-  }
-
-  Spot { at, seats: count }
+  is_available = List.filled_by(
+    seats.size,
+    index => not seats[index].is_taken and is_recommended(trial, seats, index),
+  )
+  Spot { at, capacity: reservation.capacity(room.parties, seats, is_available) }
 }
 
 // Most seats fail on an angle or on a head, which is much quicker to find than all their reasons.
@@ -92,22 +95,30 @@ fn is_recommended(room: Room, seats: [Seat], index: Size) -> Bool {
     and judge(room, seats, index).is_recommended()
 }
 
-// Returns the spots that give the most seats, best first. They're far enough apart to be real
-// alternatives, and a tie goes to the one that's nearer the lectern.
-pub fn suggest(spots: [Spot], lectern: Point) -> List<Spot> {
-  claim every spot in result { spots.has(spot) and spot.seats != 0 }
+// Returns the spots that leave the least shortfall, and then give the most seats, best first.
+// They're far enough apart to be real alternatives, and a tie goes to the one that's nearer the
+// lectern.
+pub fn suggest(spots: [Spot], room: Room) -> List<Spot> {
+  claim every spot in result { spots.has(spot) and spot.seats() > 0 }
 
   // No spot that was tried beats the first suggestion, and there's one if any spot gives a seat.
   claim every spot in spots {
-    spot.seats <= 0 or (result.first() is some(first) and first.seats >= spot.seats)
+    spot.seats() <= 0
+      or (result.first() is some(first)
+        and first.shortfall(room) <= spot.shortfall(room)
+        and (first.shortfall(room) < spot.shortfall(room) or first.seats() >= spot.seats()))
   }
 
   var best = List<Spot>()
-  ranked = spots.sorted_by(spot => (-spot.seats, spot.at.squared_distance(lectern)))
+  ranked = spots
+    .filter(spot => spot.seats() > 0)
+    .sorted_by(
+      spot => (spot.shortfall(room), -spot.seats(), spot.at.squared_distance(room.lectern))
+    )
   for position, spot in ranked {
     invariant if position == 0 { best.is_empty() } else { best.first() == ranked[0] }
 
-    if spot.seats == 0 or best.size == most_suggestions { break }
+    if best.size == most_suggestions { break }
     if best.all(other => other.at.squared_distance(spot.at) >= least_apart * least_apart) {
       best.push(spot)
     }

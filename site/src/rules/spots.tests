@@ -1,18 +1,20 @@
 import ./examples { Example }
 import ./room { Pillar }
-import ./samples { at, room_with_chairs }
+import ./samples { at, bare_room, room_with_chairs, with_parties }
 
-fn spot(x: Int, y: Int, seats: Int) -> Spot { Spot { at: at(x, y), seats } }
+fn spot(x: Int, y: Int, seats: Int) -> Spot {
+  Spot { at: at(x, y), capacity: Capacity { recommended: seats, in_parties: 0, spare: seats } }
+}
 
 test "suggestions are the best spots that are a metre apart" {
   spots = [
     spot(100, 100, 4), spot(300, 100, 9), spot(375, 100, 8), spot(400, 100, 7), spot(700, 100, 4),
   ]
-  expect suggest(spots, at(600, 150)) == [spot(300, 100, 9), spot(400, 100, 7), spot(700, 100, 4)]
+  expect suggest(spots, bare_room()) == [spot(300, 100, 9), spot(400, 100, 7), spot(700, 100, 4)]
 }
 
 test "a spot that gives no seats isn't suggested" {
-  expect suggest([spot(100, 100, 0), spot(300, 100, 1)], at(600, 150)) == [spot(300, 100, 1)]
+  expect suggest([spot(100, 100, 0), spot(300, 100, 1)], bare_room()) == [spot(300, 100, 1)]
 }
 
 test "nobody is asked to stand in a wall, a pillar, the lectern or a chair, or far away" {
@@ -38,7 +40,18 @@ test "standing on a spot gives the number of seats that it promised" {
   seats = seating.set_out(room).seats
   for index, place in candidates(room, seats) {
     if index % 20 != 0 { continue }
-    expect try_spot(room, seats, place).seats
+    expect try_spot(room, seats, place).seats()
       == Plan(Room { ..room, interpreter: place }).recommended_count()
+  }
+}
+
+test "standing on a spot leaves the shortfall that it promised" {
+  example = each(Example.town_hall, Example.seminar).room()
+  room = with_parties(example, [(3, 1), (1, 2), (2, 0)], each(0, 3))
+  (question, seats) = (question_for(room), seating.set_out(room).seats)
+  for index, place in candidates(room, seats) {
+    if index % 10 != 0 { continue }
+    expect try_spot(question, seats, place).shortfall(room)
+      == Plan(Room { ..room, interpreter: place }).shortfall
   }
 }

@@ -1,2 +1,4 @@
 p { display: flex; align-items: center; justify-content: space-between; gap: 0.5rem; }
-span { color: var(--good); font-weight: 600; }
+button { flex: none; }
+span { color: var(--good); font-weight: 600; text-align: end; }
+span.warning { color: var(--warning); }

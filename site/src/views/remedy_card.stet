@@ -1,6 +1,7 @@
 // What else would help, when there's a shortfall.
 import ../planner
 import ../rules/remedies
+import ../rules/wording
 
 pub view RemedyCard() {
   live offers = if planner.plan.shortfall > 0 { remedies.offers(planner.plan) } else { [] }
@@ -13,7 +14,9 @@ pub view RemedyCard() {
         <button class="small" on.click={planner.change(it => it = offer.remedy.applied_to(it))}>
           {offer.remedy.label()}
         </button>
-        <span>"{offer.seats.with_noun("seat")} in all"</span>
+        <span class.warning={offer.shortfall > 0}>
+          "{offer.seats.with_noun("seat")} in all, {wording.shortfall(offer.shortfall)}"
+        </span>
       </p>
     }
   </section>

@@ -1,6 +1,6 @@
 header { display: flex; align-items: center; justify-content: space-between; }
 /* The height is fixed, or the plan below would shift under a drag as the search starts and ends. */
-#spots { display: grid; grid-template-columns: repeat(3, minmax(0, 1fr)); gap: 0.5rem; height: 4.2rem; }
+#spots { display: grid; grid-template-columns: repeat(3, minmax(0, 1fr)); gap: 0.5rem; height: 5.2rem; }
 #spots p { grid-column: 1 / -1; align-self: center; color: var(--muted-foreground); }
 .spot {
   display: flex; justify-content: start; align-items: center; gap: 0.55rem; padding: 0.4rem 0.55rem;
@@ -8,7 +8,9 @@ header { display: flex; align-items: center; justify-content: space-between; }
 }
 .spot:hover { border-color: var(--signer); }
 .spot[aria-pressed="true"] { border-color: var(--signer); background: var(--signer-tint); }
-.spot strong, .spot small { display: block; line-height: 1.3; }
+.spot strong, .spot b, .spot small { display: block; line-height: 1.3; }
+.spot b { font-size: 0.85rem; font-weight: 600; }
+.spot b:not(.warning) { color: var(--good); }
 .spot small { color: var(--muted-foreground); font-size: 0.75rem; font-weight: 400; }
 .pin {
   display: grid; flex: none; place-items: center; width: 1.6rem; height: 1.6rem; border-radius: 50%;
@@ -24,5 +26,5 @@ header { display: flex; align-items: center; justify-content: space-between; }
 @media (max-width: 30rem) {
   .pin { position: absolute; inset: 0.25rem 0.25rem auto auto; width: 1.05rem; height: 1.05rem; font-size: 0.7rem; }
   .spot { position: relative; padding-inline: 0.4rem 0; }
-  .spot .warning { display: none; }
+  .spot small { font-size: 0.68rem; }
 }

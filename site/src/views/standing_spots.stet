@@ -32,7 +32,7 @@ pub view SpotList() {
 }
 
 view SpotButton(spot: Spot, number: Int) {
-  lacking = planner.room.requested - spot.seats
+  shortfall = spot.shortfall(planner.room)
 
   <button
     class="plain spot"
@@ -43,11 +43,8 @@ view SpotButton(spot: Spot, number: Int) {
   >
     <span class="pin">{number}</span>
     <span id="spot-{number}">
-      <strong>
-        {spot.seats.with_noun("seat")} if lacking > 0 {
-          <span class="warning">", {lacking} short"</span>
-        }
-      </strong>
+      <strong>{spot.seats().with_noun("seat")}</strong>
+      <b class.warning={shortfall > 0}>{wording.shortfall(shortfall)}</b>
       <small>"{metres(spot.at.x)} from left"</small><small>"{metres(spot.at.y)} from front"</small>
     </span>
   </button>
@@ -55,13 +52,13 @@ view SpotButton(spot: Spot, number: Int) {
 
 // The more seats a place gives, the bigger and darker its dot.
 pub view SpotMap() {
-  most = search.suggested.first()?.seats else return
+  most = (search.tried else []).map(spot => spot.seats()).max() else return
 
   if not @shows_map { return }
   <g class="spot-map">
     for spot in search.tried else [] {
-      if spot.seats == 0 { continue }
-      share = F64(spot.seats) / F64(most)
+      if spot.seats() == 0 { continue }
+      share = F64(spot.seats()) / F64(most)
       <circle
         cx={spot.at.x}
         cy={spot.at.y}
