@@ -13,11 +13,10 @@ text { text-anchor: middle; dominant-baseline: central; fill: var(--ink); }
 .chair.taken { --edge: var(--stone); --cushion: var(--floor); --label: var(--ink); }
 .cushion { fill: var(--cushion); stroke: var(--edge); stroke-width: 3; }
 .rejected .cushion, .taken .cushion { stroke-width: 1; }
-.cross { stroke: var(--edge); stroke-width: 4; }
+.cross { stroke: var(--edge); stroke-width: 5; }
 .backrest { stroke: var(--edge); stroke-width: 5; stroke-linecap: round; }
 .chair text { fill: var(--label); font-weight: 700; letter-spacing: -0.04em; }
-.rejected text { font-weight: 400; }
-.taken text { stroke: var(--cushion); stroke-width: 3; paint-order: stroke; font-weight: 400; }
+.rejected text, .taken text { font-weight: 400; }
 
 .interpreter { --figure: var(--signer); }
 .lectern { --figure: var(--speaker); }

@@ -44,7 +44,7 @@ pub view Chair(seat: Seat, status: Status, concerns: [Concern] = []) {
       } else {
         <rect class="cushion" x="-22" y="-21" width="44" height="41" rx="9"/>
       }
-      if status == :taken { <path class="cross" d="M-19-18L19 17M19-18L-19 17"/> }
+      if status == :taken { <path class="cross" d="M-21-20l12 11M21-20l-12 11M-21 19l12-11M21 19l-12-11"/> }
       <path class="backrest" d="M-19 25h38"/>
     </g>
     <text font-size={if seat.name.size > 3 { 15 } else { 19 }}>
