@@ -50,3 +50,62 @@ test "a party moves when more single seats are asked for" {
   expect read_text(tab, "#plan .chair.companion") == "B2|B3"
   expect read_text(tab, "#outcome") == "1 short: 7 of 8 seats reserved"
 }
+
+test "the printout lists a party's seats, and its signs promise the companions no view" {
+  tab = open_with(family())
+  tab.click("Print plan")
+  expect tab.texts(css("#sheet .summary :is(strong, li, p)")) == [
+    "4 seats reserved, with 2 more for companions",
+    "Family: A3 and A4, with companions in A1 and A2.",
+    "Single seats: A5 and A6.",
+  ]
+  expect read_text(tab, "#sheet .chair:has(circle.cushion)") == "A1|A2"
+  expect tab.has_text(css("#sheet .key"), "Round ones are for companions.")
+  expect List.filled_by(
+    tab.count(css("#signs li")),
+    index => read_text(tab, "#signs li:nth-child({index + 1}) > *"),
+  )
+    == [
+      "Reserved|for a clear view of the interpreter|Family|Seat A3",
+      "Reserved|for a clear view of the interpreter|Family|Seat A4",
+      "Reserved|for a companion|Family|Seat A1",
+      "Reserved|for a companion|Family|Seat A2",
+      "Reserved|for a clear view of the interpreter|Seat A5",
+      "Reserved|for a clear view of the interpreter|Seat A6",
+    ]
+}
+
+test "the printout names a Deaf member's seat that's flagged" {
+  tab = open_with(with_parties(the_hall(), [(2, 0), (4, 0), (4, 0)], 0))
+  tab.click("Print plan")
+  expect read_text(tab, "#sheet .flagged").starts_with("Flagged: C8. ")
+}
+
+test "the printout names an unseated party, and doesn't say that nothing passes while A1 is free" {
+  tab = open_with(with_parties(the_seminar(), [(3, 0), (4, 0), (2, 0)], 0))
+  tab.click("Print plan")
+  expect tab.texts(css("#sheet .summary :is(strong, li, p)")) == [
+    "4 short: 5 of 9 seats reserved",
+    "Party 1: A4, A5 and A6.",
+    "Party 2: Couldn’t be seated together.",
+    "Party 3: A2 and A3.",
+  ]
+  expect read_text(tab, "#sheet .chair.recommended") == "A1|B4"
+}
+
+test "a recommended seat that a companion has isn't free" {
+  var room = with_parties(the_seminar(), [(5, 2)], 2)
+  room.blocks[0].rows = 1
+  tab = open_with(room)
+  tab.click("Print plan")
+  expect tab.texts(css("#sheet .summary p"))
+    == ["No other seat passes the checks and is free. Please don’t make up the number with one."]
+  expect read_text(tab, "#sheet .key") == "Dark seats are reserved. Round ones are for companions."
+}
+
+test "one companion is spoken of as one" {
+  tab = open_with(with_parties(the_seminar(), [(6, 1)], 0))
+  tab.click("Print plan")
+  expect read_text(tab, "#sheet .summary :is(strong, li)")
+    == "6 seats reserved, with 1 more for a companion|Party 1: A1, A2, A3, A4, A5 and A6, with a companion in A7."
+}

@@ -7,6 +7,9 @@ h2 { margin: 0.1rem 0 0.6rem; font-size: 1.6rem; overflow-wrap: anywhere; }
 .summary p { margin: 0; }
 .no-room { color: var(--bad); font-weight: 700; }
 .names { font-size: 1.3rem; font-weight: 700; }
+.parties { margin: 0; padding: 0; list-style: none; overflow-wrap: anywhere; }
+.parties li { margin: 0; }
+.unseated { color: var(--bad); }
 svg { display: block; width: 100%; max-height: 128mm; margin-top: 0.5rem; }
 .key { margin: 0 0 0.7rem; color: #555; font-size: 0.85rem; text-align: center; }
 dl { display: grid; grid-template-columns: max-content 1fr; gap: 0.2rem 1rem; margin: 0; }
@@ -17,6 +20,7 @@ dd { margin: 0; }
 #signs { display: grid; grid-template-columns: 1fr 1fr; list-style: none; break-before: page; }
 #signs li { display: grid; place-content: center; height: 58mm; margin: 0; border: 1px dashed #999; text-align: center; break-inside: avoid; }
 #signs strong { font: 700 clamp(1.4rem, 6vw, 2.8rem) / 1.1 var(--font-heading); }
+#signs em { margin: 0.4rem 0.6rem 0; font: 700 1.25rem / 1.15 var(--font-heading); overflow-wrap: anywhere; }
 #signs b { margin-top: 0.8rem; color: var(--good); font-size: 1.4rem; }
 
 @media screen {

@@ -6,7 +6,7 @@ import ../rules/instructions
 import ../rules/plan { Plan }
 import ../rules/room { Room }
 import ../rules/verdict
-import ../rules/wording { listed, metres }
+import ../rules/wording { listed, metres, party_name }
 import ./shapes
 
 var is_open = false
@@ -54,13 +54,20 @@ view Sheet(plan: Plan) {
       {if room.name.is_blank() { "Seating plan" } else { room.name }}
     </h2>
     <div class="summary" class.short={plan.shortfall > 0}>
-      <strong>{wording.outcome(plan)}</strong>
+      <strong>
+        {wording.outcome(plan)}
+        if wording.companions(plan) is some(others) { ", with {others}" }
+      </strong>
       if not verdict.has_standing_room(room, plan.seats) {
         <p class="no-room">
           "The interpreter has no room to sign where they’re drawn, and has to be moved clear of the furniture."
         </p>
       }
-      if not plan.reserved.is_empty() { <p class="names">{listed(plan.reserved_names())}</p> }
+      if not room.parties.is_empty() {
+        <Parties plan={plan}/>
+      } else if not plan.reserved.is_empty() {
+        <p class="names">{listed(plan.reserved_names())}</p>
+      }
       if not flagged.is_empty() {
         <p class="flagged">
           "Flagged: {listed(flagged)}. Check with people seated, since a neighbour who leans or is taller could block the view."
@@ -74,6 +81,7 @@ view Sheet(plan: Plan) {
     <Drawing plan={plan}/>
     <p class="key">
       "Dark seats are reserved."
+      if wording.companions(plan) is not none { " Round ones are for companions." }
       if not taken.is_empty() { " Crossed ones are taken." }
       if not plan.names_with(:recommended).is_empty() {
         " Those with a heavy outline are good too, if more are needed."
@@ -86,6 +94,19 @@ view Sheet(plan: Plan) {
     </dl>
     <Assumptions room={room}/>
   </article>
+}
+
+view Parties(plan: Plan) {
+  singles = plan.names_for(none, :reserved)
+
+  <ul class="parties">
+    for index, place in plan.layout key index {
+      <li class.unseated={place is none}>
+        <b>"{party_name(plan.room, index)}:"</b>" {wording.party_seats(plan, index)}"
+      </li>
+    }
+    if not singles.is_empty() { <li><b>"Single seats:"</b>" {listed(singles)}."</li> }
+  </ul>
 }
 
 view Drawing(plan: Plan) {
@@ -126,12 +147,24 @@ view Assumptions(room: Room) {
 
 view Signs(plan: Plan) {
   <ul id="signs" class="paper light">
-    for name in plan.reserved_names() {
-      <li>
-        <strong>"Reserved"</strong>
-        <span>"for a clear view of the interpreter"</span>
-        <b>"Seat {name}"</b>
-      </li>
+    for index in 0..plan.layout.size {
+      party = party_name(plan.room, index)
+      for name in plan.names_for(index, :reserved) { <Sign seat={name} party={party}/> }
+      for name in plan.names_for(index, :companion) {
+        <Sign seat={name} party={party} is_for_companion={true}/>
+      }
     }
+    for name in plan.names_for(none, :reserved) { <Sign seat={name} party={none}/> }
   </ul>
+}
+
+view Sign(seat: Str, party: Text?, is_for_companion: Bool = false) {
+  <li>
+    <strong>"Reserved"</strong>
+    <span>
+      if is_for_companion { "for a companion" } else { "for a clear view of the interpreter" }
+    </span>
+    if party is some(name) { <em>{name}</em> }
+    <b>"Seat {seat}"</b>
+  </li>
 }
