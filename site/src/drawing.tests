@@ -2,7 +2,7 @@
 import test_tabs { BrowserTab, css, wait }
 import ./pages { enter, four_chairs, open_with }
 import ./rules/room { Block, Pillar, Room, RoomWindow, Screen, Span, Wall }
-import ./rules/samples { at, room_with_chairs }
+import ./rules/samples { at, room_with_chairs, the_arena, the_hall }
 
 with test_tabs
 
@@ -83,4 +83,44 @@ test "an interpreter who's put on a chair is told that there's no room" {
   enter(tab, "From front wall", "4")
   expect tab.has_text(css(".reserve .alert"), "no room to sign")
   expect tab.is_visible("The interpreter has no room to stand and sign there.")
+}
+
+fn expect_apart(tab: BrowserTab, selectors: [Str]) {
+  boxes = selectors.map(selector => tab.bounding_box(css(selector)))
+  for index, a in boxes {
+    for b in boxes[..index] {
+      expect a.x + a.width <= b.x
+        or b.x + b.width <= a.x
+        or a.y + a.height <= b.y
+        or b.y + b.height <= a.y
+    }
+  }
+}
+
+test "the labels and the pins are drawn clear of each other and of the interpreter" {
+  set_time_limit(3m)
+  tab = open_with(each(Room { ..the_hall(), interpreter: at(300, 75) }, the_arena()))
+  wait(1s)
+  pins = [1, 2, 3].map(number => "#plan :nth-child({number} of .spot-pin) circle")
+  expect_apart(tab, [
+    "#plan .lectern .tag",
+    "#plan .interpreter .tag",
+    "#plan .signing-space",
+    pins[0],
+    pins[1],
+    pins[2],
+  ])
+  expect tab.texts(css(".spot-pin")) == ["1", "2", "3"]
+
+  // A pin that has had to move still leads to its spot.
+  (x, y) = (
+    tab.attribute(css(":nth-child(1 of .leader) line"), "x2") else "",
+    tab.attribute(css(":nth-child(1 of .leader) line"), "y2") else "",
+  )
+  tab.click(css(".spot-pin[transform='translate({x} {y})']"))
+  spot = pages.saved_room(tab).interpreter
+  expect tab.count(css(".leader [cx='{spot.x}'][cy='{spot.y}']")) == 1
+  expect tab.count(css("#spots [aria-pressed=true]")) == 1
+  tab.click("Print plan")
+  expect_apart(tab, ["#sheet .lectern .tag", "#sheet .interpreter .tag"])
 }

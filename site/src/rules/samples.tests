@@ -38,3 +38,18 @@ pub fn with_parties(room: Room, sizes: [(Int, Int)], singles: Int) -> Room {
   parties = sizes.map(((deaf, companions)) => Party { deaf, companions })
   Room { ..room, parties, requested: singles }
 }
+
+// A thousand chairs in the largest room, with as many parties as there can be.
+pub fn the_arena() -> Room {
+  room = Room {
+    width: 5000,
+    depth: 5000,
+    lectern: at(2300, 200),
+    interpreter: at(2420, 170),
+    has_riser: true,
+    riser_height: 80,
+    blocks: [Block { at: at(2500, 600), rows: 25, per_row: 40, is_staggered: true }],
+  }
+
+  with_parties(room, List.filled(8, (2, 1)), 5)
+}

@@ -1,6 +1,7 @@
 // The plan that the coordinator works on.
 import extra/zoomable { Zoomable }
 import ../planner
+import ../rules/labels
 import ../rules/plan { Status }
 import ../rules/room { Room }
 import ../rules/seating { Seat }
@@ -18,7 +19,7 @@ pub view FloorPlan() {
     <svg
       id="plan"
       viewBox={shapes.view_box(room)}
-      font-size={shapes.text_size(room)}
+      font-size={labels.text_size(room)}
       on.pointermove={handles.follow(event)}
       on.pointercancel={planner.cancel_drag()}
     >

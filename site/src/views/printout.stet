@@ -3,6 +3,7 @@ import icons { Icon }
 import widgets/dialog
 import ../planner
 import ../rules/instructions
+import ../rules/labels
 import ../rules/plan { Plan }
 import ../rules/room { Room }
 import ../rules/verdict
@@ -114,7 +115,7 @@ view Drawing(plan: Plan) {
 
   <svg
     viewBox={shapes.view_box(room)}
-    font-size={shapes.text_size(room)}
+    font-size={labels.text_size(room)}
     role="img"
     aria-label="The floor plan"
   >

@@ -1,16 +1,12 @@
 // The parts of a floor plan. One unit of the drawing is a centimetre of the room.
-import ../rules/bodies { lectern_radius, signing_radius }
+import ../rules/bodies { signing_radius }
+import ../rules/labels { arrow_length, text_size }
 import ../rules/measures { Point }
 import ../rules/plan { Status }
 import ../rules/room { Block, Pillar, Room, RoomWindow, Screen, Span, Wall }
 import ../rules/seating { Seat }
 import ../rules/wording { metres }
 import ../rules/verdict { Concern }
-
-const arrow_length = 15
-
-// Labels grow with the room, so that they stay the same size on the page.
-pub fn text_size(room: Room) -> Int { max(12, max(room.width, room.depth) / 56) }
 
 fn margin(room: Room) -> Int { text_size(room) * 3 }
 
@@ -84,7 +80,7 @@ pub view BlockOutline(block: Block) {
 }
 
 pub view Interpreter(room: Room) {
-  (label_x, label_y) = label_offset(room)
+  label = labels.for_people(room).interpreter
 
   <g class="interpreter" transform="translate({room.interpreter.x} {room.interpreter.y})">
     <circle class="signing-space" class.on-riser={room.has_riser} r={signing_radius}/>
@@ -96,22 +92,8 @@ pub view Interpreter(room: Room) {
       <circle class="hand" cx="11" cy="27" r="5"/>
       <path class="facing" d="M-11 {signing_radius - 2}h22l-11 {arrow_length}z"/>
     </g>
-    <text class="tag" x={label_x} y={label_y}>"Interpreter"</text>
+    <text class="tag" x={label.x - room.interpreter.x} y={label.y - room.interpreter.y}>"Interpreter"</text>
   </g>
-}
-
-// The label goes under the interpreter, or to one side if it would cover the speaker there.
-fn label_offset(room: Room) -> (Int, Int) {
-  (at, speaker) = (room.interpreter, bodies.speaker(room).at)
-  across = min((at.x - room.lectern.x).abs(), (at.x - speaker.x).abs())
-  behind = max(room.lectern.y, speaker.y) - at.y
-  half_label = text_size(room) * 5 / 2
-  reach = signing_radius + arrow_length
-  if across < half_label + lectern_radius and 0 < behind < 150 {
-    ((reach + half_label) * if at.x < room.lectern.x { -1 } else { 1 }, 0)
-  } else {
-    (0, reach + text_size(room) / 2)
-  }
 }
 
 // People are drawn facing the back wall, and then turned by this many degrees.
@@ -124,7 +106,7 @@ table turn_to(wall: Wall) -> Int {
 
 pub view Lectern(room: Room) {
   (at, speaker, turn) = (room.lectern, bodies.speaker(room).at, turn_to(room.facing))
-  label_y = max(at.y, speaker.y) + lectern_radius + text_size(room) / 2
+  label = labels.for_people(room).speaker
 
   <g class="lectern">
     <g transform="translate({at.x} {at.y}) rotate({turn})">
@@ -136,7 +118,7 @@ pub view Lectern(room: Room) {
       <ellipse class="shoulders" cx={speaker.x} cy={speaker.y} rx="23" ry="11"/>
     </g>
     <circle class="head" cx={speaker.x} cy={speaker.y} r="10"/>
-    <text class="tag" x={(at.x + speaker.x) / 2} y={label_y}>"Speaker"</text>
+    <text class="tag" x={label.x} y={label.y}>"Speaker"</text>
   </g>
 }
 

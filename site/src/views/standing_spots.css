@@ -18,7 +18,9 @@ header { display: flex; align-items: center; justify-content: space-between; }
 }
 
 .spot-map { fill: var(--signer); pointer-events: none; }
-.spot-pin { cursor: pointer; }
+.leader { fill: var(--signer); pointer-events: none; }
+.leader line { stroke: var(--signer); stroke-width: 1.5; vector-effect: non-scaling-stroke; }
+.spot-pin { cursor: pointer; font-size: 1.5em; }
 .spot-pin circle { fill: var(--signer); stroke: var(--floor); stroke-width: 3; }
 .spot-pin:hover circle { stroke: var(--signer); }
 .spot-pin text { fill: var(--floor); font-weight: 700; text-anchor: middle; dominant-baseline: central; }

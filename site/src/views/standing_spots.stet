@@ -1,9 +1,9 @@
 // The suggested standing spots, as a row of buttons and as marks on the plan.
 import ../planner
+import ../rules/labels
 import ../rules/spots { Spot, grid_step, search_radius }
 import ../rules/wording { metres }
 import ../search
-import ./shapes
 
 var shows_map = true
 
@@ -71,17 +71,27 @@ pub view SpotMap() {
 
 // These repeat the buttons above the plan, which are there for the keyboard.
 pub view SpotPins() {
+  live pins = labels.for_pins(planner.room, search.suggested.map(spot => spot.at))
+
   if not @shows_map { return }
   for index, spot in search.suggested {
-    if spot.at == planner.room.interpreter { continue }
+    pin = @pins[index]
+    if (pin.x, pin.y) == (spot.at.x, spot.at.y) { continue }
+    <g class="leader">
+      <line x1={spot.at.x} y1={spot.at.y} x2={pin.x} y2={pin.y}/>
+      <circle cx={spot.at.x} cy={spot.at.y} r={pin.across / 4}/>
+    </g>
+  }
+  for index, spot in search.suggested {
+    pin = @pins[index]
     <g
       class="spot-pin"
       role="presentation"
-      transform="translate({spot.at.x} {spot.at.y})"
+      transform="translate({pin.x} {pin.y})"
       on.pointerdown={event.stop_propagation()}
       on.click={search.stand_at(spot.at)}
     >
-      <circle r={shapes.text_size(planner.room) * 4 / 5}/>
+      <circle r={pin.across - 2}/>
       <text>{index + 1}</text>
     </g>
   }
