@@ -1,6 +1,13 @@
 # Drives the built site in Chromium, for what a page test can't do: make a PDF, or kill the browser.
 import fcntl, functools, http.server, json, os, shutil, signal, subprocess, sys, threading, time
 
+# A thousand chairs in the largest room, with as many parties as there can be.
+arena = dict(
+    width=5000, depth=5000, lectern=dict(x=2300, y=200), interpreter=dict(x=2420, y=170), has_riser=True, riser_height=80,
+    blocks=[dict(at=dict(x=2500, y=600), rows=25, per_row=40, is_staggered=True)],
+    parties=[dict(deaf=2, companions=1)] * 8, requested=5,
+)
+
 
 class QuietHandler(http.server.SimpleHTTPRequestHandler):
     def log_message(self, *_):
@@ -72,7 +79,7 @@ class Browser:
                 return reply.get("result", {})
 
     def evaluate(self, code):
-        return self.call("Runtime.evaluate", expression=code).get("result", {}).get("value")
+        return self.call("Runtime.evaluate", expression=code, awaitPromise=True, returnByValue=True).get("result", {}).get("value")
 
     def becomes_true(self, code, seconds=30):
         deadline = time.monotonic() + seconds
@@ -87,3 +94,13 @@ class Browser:
             .find(it => (it.ariaLabel ?? it.textContent.trim()) == {json.dumps(label)})"""
         assert self.becomes_true(f"!!{button}"), f"there's no button called {label}"
         self.evaluate(f"{button}.click()")
+
+    def open_room(self, room):
+        """Opens a room as a file, in place of an example."""
+        self.evaluate(f"""{{
+            const files = new DataTransfer(), field = document.querySelector('input[type=file]')
+            files.items.add(new File([{json.dumps(json.dumps(room))}], 'room.json', {{type: 'application/json'}}))
+            field.files = files.files
+            field.dispatchEvent(new Event('change', {{bubbles: true}}))
+        }}""")
+        assert self.becomes_true(f"document.querySelector('#plan .floor').width.baseVal.value == {room['width']}")

@@ -12,6 +12,10 @@ def print_to_pdf(browser):
 
 
 with tempfile.TemporaryDirectory(ignore_cleanup_errors=True) as profile, Browser(serve_site(), profile) as browser:
+    browser.click("Stand at spot 1")
+    assert browser.becomes_true("document.querySelectorAll('#reserved li').length == 8")
+    assert print_to_pdf(browser)[0] == 2, "the town hall needs one page, and one more for its signs"
+    browser.click("Undo")
     browser.click("New")
     browser.click("Example: hotel ballroom")
     browser.click("Stand at spot 1")
@@ -21,6 +25,6 @@ with tempfile.TemporaryDirectory(ignore_cleanup_errors=True) as profile, Browser
     assert browser.becomes_true("document.querySelector('#sheet') && !document.getAnimations().length")
     from_button = print_to_pdf(browser)
 
-# The plan takes one page, and the twelve signs go eight to a page.
-assert from_button[0] == 3, f"the button printed {from_button[0]} pages"
+# The plan takes one page and its close-ups another, and the twelve signs go eight to a page.
+assert from_button[0] == 4, f"the button printed {from_button[0]} pages"
 assert from_menu == from_button, f"the menu printed {from_menu}, and the button {from_button}"

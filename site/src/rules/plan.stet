@@ -22,6 +22,8 @@ pub table Status | label: Str {
 
 pub Status is fields.Fields
 
+pub fn Status.is_given_out(self) -> Bool { self is :reserved | :companion }
+
 // `layout` has each party's run. `reserved` has the seats of all the Deaf attendees, as indexes
 // into `seats` and so into `verdicts`. The rest of a run is for companions.
 pub type Plan {

@@ -17,6 +17,9 @@ dt { color: inherit; font-size: inherit; font-weight: 700; }
 dd { margin: 0; }
 .assumptions { margin: 0.7rem 0 0; color: #555; font-size: 0.85rem; }
 
+#close-ups { margin-top: 0.8rem; }
+#close-ups > p { margin: 0; break-after: avoid; }
+
 #signs { display: grid; grid-template-columns: 1fr 1fr; list-style: none; break-before: page; }
 #signs li { display: grid; place-content: center; height: 58mm; margin: 0; border: 1px dashed #999; text-align: center; break-inside: avoid; }
 #signs strong { font: 700 clamp(1.4rem, 6vw, 2.8rem) / 1.1 var(--font-heading); }
@@ -30,9 +33,9 @@ dd { margin: 0; }
 
 @media print {
   .controls { display: none; }
-  #signs { padding: 0; }
+  #signs, #close-ups { padding: 0; }
 
   /* The drawing gives up some of its height, to keep the words on the same sheet. */
   #sheet { display: flex; flex-direction: column; min-height: calc(100vh - 15mm); }
-  #sheet > svg { flex: 1 0 95mm; min-height: 0; }
+  #sheet > svg { flex: 1 0; min-height: 0; }
 }

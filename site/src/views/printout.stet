@@ -3,11 +3,12 @@ import icons { Icon }
 import widgets/dialog
 import ../planner
 import ../rules/instructions
-import ../rules/labels
+import ../rules/labels { Patch }
 import ../rules/plan { Plan }
 import ../rules/room { Room }
 import ../rules/verdict
 import ../rules/wording { listed, metres, party_name }
+import ./close_ups { CloseUps, Outlines }
 import ./shapes
 
 var is_open = false
@@ -30,6 +31,7 @@ pub view Printout() {
   if not @is_open { return }
 
   plan = planner.plan
+  frames = close_ups.frames(plan)
 
   <dialog.Dialog class="preview" aria-label="The plan to print" on.close={@is_open = false}>
     <div class="controls row">
@@ -41,12 +43,19 @@ pub view Printout() {
         <Icon name={icons.printer}/>"Print"
       </button>
     </div>
-    <Sheet plan={plan}/>
+    <Sheet plan={plan} frames={frames}/>
+    if not frames.is_empty() {
+      <article id="close-ups" class="paper light">
+        <p class="kicker">"The seats that are given out"</p>
+        <p>"Each close-up is outlined on the plan, and is the same way up."</p>
+        <CloseUps plan={plan} frames={frames}/>
+      </article>
+    }
     if @has_signs and not plan.reserved.is_empty() { <Signs plan={plan}/> }
   </dialog.Dialog>
 }
 
-view Sheet(plan: Plan) {
+view Sheet(plan: Plan, frames: [Patch]) {
   (room, flagged, taken) = (plan.room, plan.flagged_names(), plan.names_with(:taken))
 
   <article id="sheet" class="paper light">
@@ -79,7 +88,7 @@ view Sheet(plan: Plan) {
       }
       if wording.no_other_seat(plan) is some(warning) { <p>{warning}</p> }
     </div>
-    <Drawing plan={plan}/>
+    <Drawing plan={plan} frames={frames}/>
     <p class="key">
       "Dark seats are reserved."
       if wording.companions(plan) is not none { " Round ones are for companions." }
@@ -87,6 +96,7 @@ view Sheet(plan: Plan) {
       if not plan.names_with(:recommended).is_empty() {
         " Those with a heavy outline are good too, if more are needed."
       }
+      if not frames.is_empty() { " The numbered areas have close-ups, which follow." }
     </p>
     <dl>
       for instruction in instructions.for_venue(plan) {
@@ -110,12 +120,13 @@ view Parties(plan: Plan) {
   </ul>
 }
 
-view Drawing(plan: Plan) {
+view Drawing(plan: Plan, frames: [Patch]) {
   room = plan.room
 
   <svg
     viewBox={shapes.view_box(room)}
     font-size={labels.text_size(room)}
+    style.flex-basis="{close_ups.least_height(plan).round_to(1)}mm"
     role="img"
     aria-label="The floor plan"
   >
@@ -124,15 +135,23 @@ view Drawing(plan: Plan) {
       <shapes.WindowShape room={room} window={window} number={index + 1}/>
     }
     if room.screen is some(screen) { <shapes.ScreenShape room={room} screen={screen}/> }
-    for index, seat in plan.seats {
-      <shapes.Chair seat={seat} status={plan.status_of(index)}/>
-    }
+    <Chairs plan={plan} are_given_out={false}/>
     for index, pillar in room.pillars key index {
       <shapes.PillarShape pillar={pillar} number={index + 1}/>
     }
     <shapes.Lectern room={room}/>
     <shapes.Interpreter room={room}/>
+    <Chairs plan={plan} are_given_out={true}/>
+    <Outlines frames={frames}/>
   </svg>
+}
+
+// Those that are given out are drawn last, so that no label covers their names.
+view Chairs(plan: Plan, are_given_out: Bool) {
+  for index, seat in plan.seats {
+    status = plan.status_of(index)
+    if status.is_given_out() == are_given_out { <shapes.Chair seat={seat} status={status}/> }
+  }
 }
 
 view Assumptions(room: Room) {

@@ -31,6 +31,8 @@ pub view Floor(room: Room) {
   </text>
 }
 
+pub fn name_size(seat: Seat) -> Int { if seat.name.size > 3 { 15 } else { 19 } }
+
 // A companion's is round and a taken one is crossed, so they can be told apart without their colors.
 pub view Chair(seat: Seat, status: Status, concerns: [Concern] = []) {
   <g class="chair {status.name}" transform="translate({seat.at.x} {seat.at.y})">
@@ -43,7 +45,7 @@ pub view Chair(seat: Seat, status: Status, concerns: [Concern] = []) {
       if status == :taken { <path class="cross" d="M-21-20l12 11M21-20l-12 11M-21 19l12-11M21 19l-12-11"/> }
       <path class="backrest" d="M-19 25h38"/>
     </g>
-    <text font-size={if seat.name.size > 3 { 15 } else { 19 }}>
+    <text font-size={name_size(seat)}>
       {seat.name}
     </text>
     for concern in concerns {
