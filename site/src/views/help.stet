@@ -20,7 +20,12 @@ pub view Help() {
         <li>
           "Drag things into place, or pick one and use the arrow keys. Shift takes bigger steps, and Escape abandons a drag."
         </li>
-        <li>"Try a suggested spot, and click any seat to look from it."</li>
+        <li>
+          "On the Parties tab, list those who have to sit side by side, most important first. Single seats are for Deaf attendees outside any party."
+        </li>
+        <li>
+          "Try a suggested spot, and click any seat to look from it, or to mark it as taken by someone else."
+        </li>
         <li>
           "Print the plan for the venue. The room stays in this browser, and is sent nowhere."
         </li>
