@@ -15,7 +15,9 @@ pub data Offer { key remedy: Remedy, seats: Int, shortfall: Int }
 
 // Returns the single changes that would cut the shortfall, with the interpreter where they are now.
 pub fn offers(plan: Plan) -> List<Offer> {
-  claim every offer in result { offer.shortfall < plan.shortfall and is_true(offer, plan.room) }
+  claim every offer in result {
+    offer.shortfall < plan.shortfall and is_true(offer, plan.room)
+  }
 
   // None of the usual remedies is kept back.
   claim is_on_offer(:blinds, plan, result) and is_on_offer(:staggering, plan, result)

@@ -62,12 +62,18 @@ pub fn outcome(plan: Plan) -> Text {
   "{plan.shortfall} short: {plan.reserved.size} of {requested} reserved"
 }
 
-pub fn shortfall(count: Int) -> Text { if count == 0 { "no shortfall" } else { "{count} short" } }
+pub fn shortfall(count: Int) -> Text {
+  if count == 0 { "no shortfall" } else { "{count} short" }
+}
 
 // Returns "2 more for companions", to go beside the outcome.
 pub fn companions(plan: Plan) -> Text? {
   count = plan.names_with(:companion).size
-  if count == 0 { none } else { "{count} more for {if count == 1 { "a companion" } else { "companions" }}" }
+  if count == 0 {
+    none
+  } else {
+    "{count} more for {if count == 1 { "a companion" } else { "companions" }}"
+  }
 }
 
 pub fn party_name(room: Room, index: Size) -> Text {

@@ -44,7 +44,10 @@ pub view PartyList(room: Room) {
       }
     </Sortable>
   }
-  <button disabled={room.parties.size == most_parties} on.click={change(it => it.parties.push(Party {}))}>
+  <button
+    disabled={room.parties.size == most_parties}
+    on.click={change(it => it.parties.push(Party {}))}
+  >
     <Icon name={icons.plus}/>"Add a party"
   </button>
   if room.parties.size == most_parties {

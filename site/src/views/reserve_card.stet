@@ -78,7 +78,11 @@ view SeatButtons(plan: Plan, party: Size?) {
     }
     for name in plan.names_for(party, :companion) {
       <li class="companion">
-        <button class="small" aria-label="Show companion’s seat {name}" on.click={selection.inspect(name)}>
+        <button
+          class="small"
+          aria-label="Show companion’s seat {name}"
+          on.click={selection.inspect(name)}
+        >
           {name}<small>"companion"</small>
         </button>
       </li>

@@ -31,9 +31,12 @@ pub view Floor(room: Room) {
   </text>
 }
 
-pub fn name_size(seat: Seat) -> Int { if seat.name.size > 3 { 15 } else { 19 } }
+pub fn name_size(seat: Seat) -> Int {
+  if seat.name.size > 3 { 15 } else { 19 }
+}
 
-// A companion's is round and a taken one is crossed, so they can be told apart without their colors.
+// A companion's is round and a taken one is crossed, so they can be told apart without their
+// colors.
 pub view Chair(seat: Seat, status: Status, concerns: [Concern] = []) {
   <g class="chair {status.name}" transform="translate({seat.at.x} {seat.at.y})">
     <g transform="rotate({seat.angle})">
@@ -42,12 +45,12 @@ pub view Chair(seat: Seat, status: Status, concerns: [Concern] = []) {
       } else {
         <rect class="cushion" x="-22" y="-21" width="44" height="41" rx="9"/>
       }
-      if status == :taken { <path class="cross" d="M-21-20l12 11M21-20l-12 11M-21 19l12-11M21 19l-12-11"/> }
+      if status == :taken {
+        <path class="cross" d="M-21-20l12 11M21-20l-12 11M-21 19l12-11M21 19l-12-11"/>
+      }
       <path class="backrest" d="M-19 25h38"/>
     </g>
-    <text font-size={name_size(seat)}>
-      {seat.name}
-    </text>
+    <text font-size={name_size(seat)}>{seat.name}</text>
     for concern in concerns {
       <g transform="translate({Int(concern) * 14 - 14} -20)"><Mark concern={concern}/></g>
     }
@@ -94,7 +97,9 @@ pub view Interpreter(room: Room) {
       <circle class="hand" cx="11" cy="27" r="5"/>
       <path class="facing" d="M-11 {signing_radius - 2}h22l-11 {arrow_length}z"/>
     </g>
-    <text class="tag" x={label.x - room.interpreter.x} y={label.y - room.interpreter.y}>"Interpreter"</text>
+    <text class="tag" x={label.x - room.interpreter.x} y={label.y - room.interpreter.y}>
+      "Interpreter"
+    </text>
   </g>
 }
 
