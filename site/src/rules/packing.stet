@@ -1,4 +1,5 @@
 // Fits parties into runs of chairs, so that no two overlap. It knows nothing about rooms.
+part packing_proof
 
 // The seats from index `start` up to `end`. `cost` is how many of them are recommended, all of
 // which are lost to the singles.
@@ -21,7 +22,14 @@ pub fn party_at(layout: [Run?], seat: Int) -> Size? {
   layout.find_where(place => place is some(run) and run.has(seat))
 }
 
-pub fn cost_of(layout: [Run?]) -> Int { layout.sum(run => run?.cost else 0) }
+pub spec fn cost_of(layout: [Run?]) -> Int { layout.sum(run => run?.cost else 0) }
+
+pub fn total_cost(layout: [Run?]) -> Int {
+  require layout.size <= 8
+  claim result == cost_of(layout)
+
+  layout.sum(run => run?.cost else 0)
+}
 
 // Each party that has choices gets one of them.
 pub spec fn seats_all(layout: [Run?], choices: [List<Run>]) -> Bool {
@@ -43,7 +51,23 @@ type Member = Int where 0 <= it < 8
 
 fn is_in(party: Member, group: Group) -> Bool { (group & (1 << party)) != 0 }
 
-fn without(party: Member, group: Group) -> Group { group & ~(1 << party) }
+fn joined(party: Member, group: Group) -> Group {
+  claim every other in 0..8 {
+    is_in(other, result) == (other == party or is_in(other, group))
+  }
+
+  group | (1 << party)
+}
+
+fn without(party: Member, group: Group) -> Group {
+  claim every other in 0..8 {
+    is_in(other, result) == (other != party and is_in(other, group))
+  }
+
+  claim if is_in(party, group) { result < group }
+
+  group & ~(1 << party)
+}
 
 // A layout for one group, which uses no seat from `end` on.
 data Packing { layout: List<Run?>, end: Size, cost: Int }
@@ -54,6 +78,7 @@ data Packing { layout: List<Run?>, end: Size, cost: Int }
 // ends and what it costs matter to what comes after it, so each group keeps just a few.
 pub fn cheapest(choices: [List<Run>]) -> List<Run?>? {
   require choices.size <= 8
+  claim never panics
   claim if result is some(layout) { seats_just(layout, choices) }
   claim every other: List<Run?> {
     if seats_all(other, choices) { result is some(layout) and cost_of(layout) <= cost_of(other) }
@@ -62,16 +87,38 @@ pub fn cheapest(choices: [List<Run>]) -> List<Run?>? {
   nobody = Packing { layout: List<Run?>.filled(choices.size, none), end: 0, cost: 0 }
   var packings: List<List<Packing>> = [[nobody]]
   everyone = group_with(choices)
-  for group in 1..=everyone { packings.push(pack(group, packings, choices)) }
+  for group in 1..everyone + 1 {
+    invariant packings.size == group and has_as_good(packings[0], 0, 0)
+    invariant every done in 0..group { are_packings_of(done, packings[done], choices) }
+    invariant every done in 0..group { misses_none(done, packings[done], packings, choices) }
+
+    packings.push(pack(group, packings, choices))
+  }
+
+  prove every other: List<Run?> {
+    if seats_all(other, choices) {
+      is_matched(packings[everyone], Size.largest(), cost_of(other))
+    }
+  } by {
+    nothing_is_better(other, everyone, Size.largest(), packings, choices)
+  }
+
   packings[everyone].min_by(packing => packing.cost)?.layout
 }
 
 fn group_with(choices: [List<Run>]) -> Group {
   require choices.size <= 8
+  claim every party in 0..8 {
+    is_in(party, result) == (party < choices.size and not choices[party].is_empty())
+  }
 
   var group: Group = 0
   for party, runs in choices {
-    if not runs.is_empty() { group |= 1 << party }
+    invariant every other in 0..8 {
+      is_in(other, group) == (other < party and not choices[other].is_empty())
+    }
+
+    if not runs.is_empty() { group = joined(party, group) }
   }
 
   group
@@ -79,26 +126,82 @@ fn group_with(choices: [List<Run>]) -> Group {
 
 // `smaller` has the packings of each group that comes before this one.
 fn pack(group: Group, smaller: [List<Packing>], choices: [List<Run>]) -> List<Packing> {
+  proved require choices.size <= 8 and smaller.size == group
+  proved require every done in 0..group { are_packings_of(done, smaller[done], choices) }
+  claim never panics
+  claim are_packings_of(group, result, choices) and misses_none(group, result, smaller, choices)
+
   var found = List<Packing>()
   for party, runs in choices {
+    invariant are_packings_of(group, found, choices)
+    invariant every done in 0..party {
+      if is_in(done, group) {
+        follows_each(found, smaller[without(done, group)], choices[done])
+      }
+    }
+
     if not is_in(party, group) { continue }
-    for others in smaller[without(party, group)] { add_after(edit found, others, party, runs) }
+    rest = smaller[without(party, group)]
+    for position, others in rest {
+      invariant are_packings_of(group, found, choices)
+      invariant every done in 0..party {
+        if is_in(done, group) {
+          follows_each(found, smaller[without(done, group)], choices[done])
+        }
+      }
+
+      invariant follows_each(found, rest[..position], runs)
+
+      spec before = found
+      add_after(edit found, others, party, runs)
+      prove every packing in found { is_packing_of(group, packing, choices) } by {
+        if not before.has(packing) { extension_is_packing(packing, others, party, group, choices) }
+      }
+    }
   }
 
   found
 }
 
 fn add_after(edit found: List<Packing>, others: Packing, party: Member, runs: [Run]) {
-  for run in runs {
+  proved require party < others.layout.size and 0 <= others.cost <= 8 * Size.largest()
+  claim never panics
+  claim every packing in found {
+    (old found).has(packing) or extends(packing, others, party, runs)
+  }
+
+  claim every packing in old found { is_matched(found, packing.end, packing.cost) }
+  claim follows(found, others, runs)
+
+  for position, run in runs {
+    invariant every packing in found {
+      (old found).has(packing) or extends(packing, others, party, runs)
+    }
+
+    invariant every packing in old found { is_matched(found, packing.end, packing.cost) }
+    invariant follows(found, others, runs[..position])
+
     cost = others.cost + run.cost
     if run.start < others.end or has_as_good(found, run.end, cost) { continue }
     var layout = copy others.layout
     layout[party] = run
-    found.retain(packing => packing.end < run.end or packing.cost < cost)
-    found.push(Packing { layout, end: run.end, cost })
+    keep(edit found, Packing { layout, end: run.end, cost })
   }
 }
 
+// Adds a packing, and drops those that are no better in either way.
+fn keep(edit found: List<Packing>, new: Packing) {
+  claim never panics
+  claim every packing in found { packing == new or (old found).has(packing) }
+  claim every packing in old found { is_matched(found, packing.end, packing.cost) }
+  claim is_matched(found, new.end, new.cost)
+
+  found.retain(packing => packing.end < new.end or packing.cost < new.cost)
+  found.push(new)
+}
+
 fn has_as_good(packings: [Packing], end: Int, cost: Int) -> Bool {
+  claim result == is_matched(packings, end, cost)
+
   packings.any(packing => packing.end <= end and packing.cost <= cost)
 }

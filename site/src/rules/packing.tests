@@ -31,5 +31,5 @@ fn least_cost(choices: [List<Run>], used: List<Run>) -> Int? {
 
 test "it's as cheap as trying every way" (drawn: Choices) {
   choices = drawn.map(runs => runs.map(((start, size, cost)) => run(start, start + size, cost)))
-  expect cheapest(choices).map(layout => cost_of(layout)) == least_cost(choices, [])
+  expect cheapest(choices).map(layout => total_cost(layout)) == least_cost(choices, [])
 }

@@ -1,5 +1,5 @@
 // Settles whose wishes give way when the parties compete for runs: a later party's, always.
-import ./packing { Run, cheapest, cost_of, has_no_overlap, seats_just }
+import ./packing { Run, cheapest, cost_of, has_no_overlap, seats_just, total_cost }
 
 // Each party is unseated, or has one of its choices to itself.
 pub spec fn is_possible(layout: [Run?], choices: [List<Run>]) -> Bool {
@@ -73,7 +73,7 @@ fn move_up(party: Size, choices: [List<Run>], first: [Run?], budget: Int) -> Lis
   while low < high {
     middle = min(2 * low, (low + high) / 2)
     trial[party] = choices[party][..=middle]
-    if cheapest(trial) is some(found) and cost_of(found) <= budget {
+    if cheapest(trial) is some(found) and total_cost(found) <= budget {
       (layout, high) = (found, middle)
     } else {
       low = middle + 1

@@ -1,6 +1,6 @@
 // Chooses who sits where.
 import ./glance { Glance }
-import ./packing { Run, cost_of }
+import ./packing { Run, total_cost }
 import ./priority
 import ./promises
 import ./room { Limits, Parties, Party, Room }
@@ -34,7 +34,7 @@ fn seat_parties(room: Room, seats: [Seat], verdicts: [Verdict]) -> List<Run?> {
   cheapest = priority.admit(choices)
 
   // The parties may use whatever the singles don't need.
-  budget = max(cost_of(cheapest), is_available.count(it => it) - room.requested)
+  budget = max(total_cost(cheapest), is_available.count(it => it) - room.requested)
   ranked = List.filled_by(choices.size, index => {
     best_first(choices[index], room.parties[index], verdicts, room.limits)
   })
@@ -42,8 +42,8 @@ fn seat_parties(room: Room, seats: [Seat], verdicts: [Verdict]) -> List<Run?> {
   priority.settle(ranked, cheapest, budget)
 }
 
-// What a room has to give, whatever the number of single seats. `in_parties` counts the Deaf members
-// who are seated, and `spare` the most recommended seats that they can leave.
+// What a room has to give, whatever the number of single seats. `in_parties` counts the Deaf
+// members who are seated, and `spare` the most recommended seats that they can leave.
 pub data Capacity { recommended: Int, in_parties: Int, spare: Int }
 
 // This is much quicker than `reserve`, and needn't know how good each recommended seat is.
@@ -57,7 +57,7 @@ pub fn capacity(parties: Parties, seats: [Seat], is_available: [Bool]) -> Capaci
     if layout[index] is not none { in_parties += party.deaf }
   }
 
-  Capacity { recommended, in_parties, spare: recommended - cost_of(layout) }
+  Capacity { recommended, in_parties, spare: recommended - total_cost(layout) }
 }
 
 pub fn Capacity.shortfall(self, room: Room) -> Int {
