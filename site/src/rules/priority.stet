@@ -1,5 +1,5 @@
 // Settles whose wishes give way when the parties compete for runs: a later party's, always.
-import ./packing { Run, cheapest, cost_of, has_no_overlap, seats_just, total_cost }
+import ./packing { Run, cheapest, cost_of, has_no_overlap, seats_all, seats_just, total_cost }
 
 // Each party is unseated, or has one of its choices to itself.
 pub spec fn is_possible(layout: [Run?], choices: [List<Run>]) -> Bool {
@@ -15,10 +15,25 @@ pub spec fn keeps_seated(other: [Run?], layout: [Run?], end: Int) -> Bool {
   }
 }
 
+// The two layouts have the same runs for the parties before `end`.
+pub spec fn agree_before(other: [Run?], layout: [Run?], end: Int) -> Bool {
+  every party in 0..min(end, min(layout.size, other.size)) { other[party] == layout[party] }
+}
+
+// `place` comes no later in the list than `other` does.
+pub spec fn is_no_later(place: Run?, other: Run?, runs: [Run]) -> Bool {
+  every position, run in runs {
+    if other == some(run) {
+      any earlier in 0..=position { place == some(runs[earlier]) }
+    }
+  }
+}
+
 // Goes down the list, and seats each party that fits along with those seated above it. The layout
 // is the one that leaves the most for the singles.
 pub fn admit(choices: [List<Run>]) -> List<Run?> {
   require choices.size <= 8
+  claim never panics
   claim is_possible(result, choices)
   claim every other: List<Run?> {
     every party, place in result {
@@ -37,6 +52,25 @@ pub fn admit(choices: [List<Run>]) -> List<Run?> {
   var admitted = List.filled(choices.size, List<Run>())
   var layout = List<Run?>.filled(choices.size, none)
   for party, runs in choices {
+    invariant admitted.size == choices.size and seats_just(layout, admitted)
+    invariant every other in 0..choices.size {
+      admitted[other].is_empty() or (other < party and admitted[other] == choices[other])
+    }
+
+    invariant every other: List<Run?> {
+      if seats_all(other, admitted) { cost_of(layout) <= cost_of(other) }
+    }
+
+    invariant every other: List<Run?> {
+      every done in 0..party {
+        if layout[done] is none
+            and is_possible(other, choices)
+            and keeps_seated(other, layout, done) {
+          other[done] is none
+        }
+      }
+    }
+
     admitted[party] = runs
     if cheapest(admitted) is some(found) { layout = found } else { admitted[party] = [] }
   }
@@ -49,6 +83,16 @@ pub fn admit(choices: [List<Run>]) -> List<Run?> {
 pub fn settle(choices: [List<Run>], first: [Run?], budget: Int) -> List<Run?> {
   require choices.size <= 8
   proved require is_possible(first, choices) and cost_of(first) <= budget
+  claim never panics
+  claim is_possible(result, choices) and cost_of(result) <= budget
+  claim every party, place in result { (place is none) == (first[party] is none) }
+  claim every other: List<Run?> {
+    every party in 0..choices.size {
+      if is_rival(other, first, choices, budget) and agree_before(other, result, party) {
+        first[party] is none or is_no_later(result[party], other[party], choices[party])
+      }
+    }
+  }
 
   var layout: List<Run?> = first
   var open = List.filled_by(choices.size, party => {
@@ -56,6 +100,28 @@ pub fn settle(choices: [List<Run>], first: [Run?], budget: Int) -> List<Run?> {
   })
 
   for party in 0..choices.size {
+    invariant open.size == choices.size and seats_just(layout, open)
+    invariant is_possible(layout, choices) and cost_of(layout) <= budget
+    invariant every other in 0..choices.size {
+      match layout[other] {
+        none => first[other] is none and open[other].is_empty()
+        some(run) => first[other] is not none
+          and if other < party {
+            open[other].size == 1 and open[other][0] == run
+          } else {
+            open[other] == choices[other]
+          }
+      }
+    }
+
+    invariant every other: List<Run?> {
+      every done in 0..party {
+        if is_rival(other, first, choices, budget) and agree_before(other, layout, done) {
+          first[done] is none or is_no_later(layout[done], other[done], choices[done])
+        }
+      }
+    }
+
     if first[party] is none { continue }
     layout = move_up(party, open, layout, budget)
     open[party] = [layout[party] else panic("a party lost its seats")]
@@ -64,13 +130,40 @@ pub fn settle(choices: [List<Run>], first: [Run?], budget: Int) -> List<Run?> {
   layout
 }
 
+// `other` seats the same parties as `first`, or more, within the budget.
+pub spec fn is_rival(other: [Run?], first: [Run?], choices: [List<Run>], budget: Int) -> Bool {
+  is_possible(other, choices)
+    and keeps_seated(other, first, first.size)
+    and cost_of(other) <= budget
+}
+
 // One of a party's first few choices is usually possible, so the search doubles before it halves.
 fn move_up(party: Size, choices: [List<Run>], first: [Run?], budget: Int) -> List<Run?> {
   require party < choices.size <= 8 and not choices[party].is_empty()
+  proved require seats_just(first, choices) and cost_of(first) <= budget
+  claim never panics
+  claim seats_just(result, choices) and cost_of(result) <= budget
+  claim every other: List<Run?> {
+    if seats_all(other, choices) and cost_of(other) <= budget {
+      is_no_later(result[party], other[party], choices[party])
+    }
+  }
 
   var layout: List<Run?> = first, trial: List<List<Run>> = choices
   var low = 0, high = choices[party].size - 1
   while low < high {
+    invariant 0 <= low <= high < choices[party].size and trial.size == choices.size
+    invariant every other in 0..choices.size { other == party or trial[other] == choices[other] }
+    invariant seats_just(layout, choices) and cost_of(layout) <= budget
+    invariant any position in 0..=high { layout[party] == some(choices[party][position]) }
+    invariant every other: List<Run?> {
+      every position in 0..low {
+        if seats_all(other, choices) and cost_of(other) <= budget {
+          other[party] != some(choices[party][position])
+        }
+      }
+    }
+
     middle = min(2 * low, (low + high) / 2)
     trial[party] = choices[party][..=middle]
     if cheapest(trial) is some(found) and total_cost(found) <= budget {
