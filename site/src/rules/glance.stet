@@ -7,14 +7,18 @@ import ./seating { Seat }
 // A bright window this many degrees to either side of the signing space still dazzles.
 pub const glare_margin = 5.0
 
+// No angle comes near this many degrees, and no room is this many centimetres from corner to
+// corner.
+pub type Reading = Int where 0 <= it <= 10_000
+
 // The swings are measured from the interpreter's face, where a signer's eyes rest, and `turn` is
 // how far that is from straight ahead. The last two say how far the seat is round from straight in
 // front of the interpreter and of the screen. Angles are in degrees, and everything is rounded up.
 pub data Glance {
-  to_speaker: Int,
-  to_screen: Int?,
-  turn: Int,
-  distance: Int,
+  to_speaker: Reading,
+  to_screen: Reading?,
+  turn: Reading,
+  distance: Reading,
   round_interpreter: Int,
   round_screen: Int?,
 }
@@ -104,7 +108,7 @@ fn direction(room: Room, seat: Seat, to: Point, height: Int) -> Direction {
   }
 }
 
-fn Direction.angle_to(self, other: Direction) -> Int {
+fn Direction.angle_to(self, other: Direction) -> Reading {
   along = @dot(other)
   apart = max(0.0, @dot(self) * other.dot(other) - along * along).sqrt()
   round_up(apart.atan2(along).to_degrees())

@@ -121,12 +121,13 @@ test "everyone sits where trying every way would put them" (
     if not run.is_empty() { deaf.extend(recommended(run, verdicts)[..sizes[party].0]) }
   }
 
-  found = reservation.reserve(room, verdicts.map(it => it.seat), verdicts)
-  expect found.layout.map(place => if place is some(run) {
+  seats = verdicts.map(it => it.seat)
+  layout = reservation.seat_parties(room, seats, verdicts)
+  expect layout.map(place => if place is some(run) {
     List.filled_by(run.end - run.start, step => run.start + step)
   } else {
     List<Int>()
   }) == best
 
-  expect found.chosen.map(seat => Int(seat)) == deaf.sorted()
+  expect reservation.reserve(room, seats, verdicts, layout).map(seat => Int(seat)) == deaf.sorted()
 }

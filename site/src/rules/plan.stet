@@ -5,6 +5,7 @@ import ./blockers { Blocker }
 import ./bodies
 import ./glance
 import ./packing { Run }
+import ./party_promises { availability }
 import ./promises { has_clear_view, sees_all_three }
 import ./reservation
 import ./room { Room }
@@ -62,16 +63,26 @@ pub type Plan {
           or (angles.round_screen is some(angle) and angle <= @room.limits.round_screen))
     }
   }
+  // A party sits side by side, on seats that are neither taken nor another's, or it's unseated.
+  claim party_promises.is_layout(@layout, @room.parties, @seats, availability(@verdicts))
+  claim party_promises.seats_each_member(@reserved, @layout, @room.parties)
+  // Nobody is left out when moving the parties would make room.
+  claim party_promises.leaves_nobody_out(@layout, @room, @seats, availability(@verdicts))
+  claim party_promises.leaves_most_for_singles(@layout, @room, @seats, availability(@verdicts))
   // Exactly the number requested are reserved, or else all that can be, and the rest are owed.
+  claim @reserved.size
+    == party_promises.deaf_in(@layout, @room.parties)
+      + party_promises.singles_beside(@layout, @room, availability(@verdicts))
   claim if @room.parties.is_empty() {
     @reserved.size == min(@room.requested, @verdicts.count(verdict => verdict.is_available()))
   }
-  claim @reserved.size + @shortfall == @room.deaf_count()
+  claim @reserved.size + @shortfall == @room.requested + @room.parties.sum(party => party.deaf)
   // Nobody is sent to a rejected seat to make up the numbers, or to a seat that's someone else's.
   claim every index in @reserved { index < @verdicts.size and @verdicts[index].is_available() }
   claim every index in @reserved { @reserved.count(other => other == index) == 1 }
-  // The best seats go first.
-  claim if @room.parties.is_empty() { promises.are_best_seats(@reserved, @verdicts, @room.limits) }
+  // The best runs and the best seats go first.
+  claim party_promises.has_best_runs(@layout, @room, @seats, @verdicts)
+  claim party_promises.are_best_seats(@reserved, @layout, @verdicts, @room.limits)
 
 pub fn Plan.new(room: Room) -> Plan {
   claim never panics
@@ -79,12 +90,24 @@ pub fn Plan.new(room: Room) -> Plan {
   claim seating.Seating { seats: result.seats, left_out: result.left_out } == seating.set_out(room)
   claim every index, verdict in result.verdicts { verdict == judge(room, result.seats, index) }
 
+  // The search for spots gets the same count in its quicker way.
+  claim result.reserved.size
+    == reservation.headcount(room, result.seats, availability(result.verdicts))
+
   seating.Seating { seats, left_out } = seating.set_out(room)
   proof seating.names_differ(room, seats)
   verdicts = List.filled_by(seats.size, index => judge(room, seats, index))
-  reservation.Reservation { layout, chosen } = reservation.reserve(room, seats, verdicts)
-  shortfall = room.deaf_count() - chosen.size
-  Plan { room, seats, left_out, verdicts, layout, reserved: chosen, shortfall }
+  layout = reservation.seat_parties(room, seats, verdicts)
+  reserved = reservation.reserve(room, seats, verdicts, layout)
+  Plan {
+    room,
+    seats,
+    left_out,
+    verdicts,
+    layout,
+    reserved,
+    shortfall: room.deaf_count() - reserved.size,
+  }
 }
 
 pub fn Plan.status_of(self, index: Size) -> Status {

@@ -197,17 +197,6 @@ pub spec fn depends_on_heights(room: Room, seats: [Seat], index: Size) -> Bool {
   }
 }
 
-// No recommended seat that's left over is a better choice than one that's reserved.
-pub spec fn are_best_seats(reserved: [Size], verdicts: [Verdict], limits: Limits) -> Bool {
-  every chosen in reserved {
-    every spare, verdict in verdicts {
-      if chosen < verdicts.size and verdict.is_available() and not reserved.has(spare) {
-        not is_better(verdict, verdicts[chosen], limits)
-      }
-    }
-  }
-}
-
 // A seat with no flag is better than one with either or both. After that, so is using less of the
 // limits.
 pub spec fn is_better(one: Verdict, other: Verdict, limits: Limits) -> Bool {

@@ -24,7 +24,7 @@ const seat = Seat {
 
 fn first_choice(glances: [Glance], limits: Limits = Limits {}) -> List<Size> {
   verdicts = glances.map(glance => Verdict { seat, glance, reasons: [], flags: [] })
-  best_of(available_in(verdicts, 0, verdicts.size), 1, verdicts, limits)
+  best_of(List.filled_by(verdicts.size, index => Size(index)), 1, verdicts, limits)
 }
 
 test "a seat that's easier in any one way goes first, and a tie goes to the earlier seat" {

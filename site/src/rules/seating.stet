@@ -74,6 +74,14 @@ pub proof fn names_differ(room: Room, seats: [Seat]) {
   claim promises.have_own_names(seats)
 }
 
+// So any chairs that are side by side make a range of indexes, which is all that a run can be.
+pub proof fn neighbours_are_listed_together(room: Room, seats: [Seat], left: Size, right: Size) {
+  require promises.are_chairs_of(room, seats) and left < seats.size and right < seats.size
+  require seats[left].block == seats[right].block and seats[left].slot.row == seats[right].slot.row
+  require seats[left].slot.column + 1 == seats[right].slot.column
+  claim right == left + 1
+}
+
 pub fn footprint(seat: Seat) -> Column { Column { at: seat.at, radius: chair_radius, top: 0 } }
 
 pub fn row_letter(row: Int) -> Char { Char(u8(65 + row)) }

@@ -3,6 +3,7 @@ import ./blockers
 import ./bodies
 import ./glance
 import ./measures { Point }
+import ./party_promises
 import ./plan { Plan }
 import ./promises
 import ./reservation { Capacity }
@@ -46,6 +47,11 @@ pub proof fn spot_keeps_its_word(room: Room, at: Point) {
   prove every index in 0..seats.size {
     judge(Room { ..question, interpreter: at }, seats, index) == judge(moved, seats, index)
   }
+
+  is_available = availability(Room { ..question, interpreter: at }, seats)
+  prove is_available == party_promises.availability(Plan(moved).verdicts)
+  prove Plan(moved).reserved.size == reservation.headcount(moved, seats, is_available)
+  reservation.capacity_is_exact(spot.capacity, question.parties, moved, seats, is_available)
 }
 
 // Returns the places on a grid round the lectern where there's room to stand.
@@ -69,12 +75,20 @@ pub fn candidates(room: Room, seats: [Seat]) -> List<Point> {
 pub fn try_spot(room: Room, seats: [Seat], at: Point) -> Spot {
   claim result.at == at
 
-  trial = Room { ..room, interpreter: at }
-  is_available = List.filled_by(
-    seats.size,
-    index => not seats[index].is_taken and is_recommended(trial, seats, index),
-  )
+  is_available = availability(Room { ..room, interpreter: at }, seats)
   Spot { at, capacity: reservation.capacity(room.parties, seats, is_available) }
+}
+
+fn availability(room: Room, seats: [Seat]) -> List<Bool> {
+  claim result.size == seats.size
+  claim every index, seat in seats {
+    result[index] == (not seat.is_taken and verdict.passes(room, seats, index))
+  }
+
+  List.filled_by(
+    seats.size,
+    index => not seats[index].is_taken and is_recommended(room, seats, index),
+  )
 }
 
 // Most seats fail on an angle or on a head, which is much quicker to find than all their reasons.
