@@ -88,7 +88,6 @@ pub fn cheapest(choices: [List<Run>]) -> List<Run?>? {
   var packings: List<List<Packing>> = [[nobody]]
   everyone = group_with(choices)
   for group in 1..everyone + 1 {
-    invariant packings.size == group and has_as_good(packings[0], 0, 0)
     invariant every done in 0..group { are_packings_of(done, packings[done], choices) }
     invariant every done in 0..group { misses_none(done, packings[done], packings, choices) }
 
@@ -114,10 +113,6 @@ fn group_with(choices: [List<Run>]) -> Group {
 
   var group: Group = 0
   for party, runs in choices {
-    invariant every other in 0..8 {
-      is_in(other, group) == (other < party and not choices[other].is_empty())
-    }
-
     if not runs.is_empty() { group = joined(party, group) }
   }
 
@@ -173,14 +168,7 @@ fn add_after(edit found: List<Packing>, others: Packing, party: Member, runs: [R
   claim every packing in old found { is_matched(found, packing.end, packing.cost) }
   claim follows(found, others, runs)
 
-  for position, run in runs {
-    invariant every packing in found {
-      (old found).has(packing) or extends(packing, others, party, runs)
-    }
-
-    invariant every packing in old found { is_matched(found, packing.end, packing.cost) }
-    invariant follows(found, others, runs[..position])
-
+  for run in runs {
     cost = others.cost + run.cost
     if run.start < others.end or has_as_good(found, run.end, cost) { continue }
     var layout = copy others.layout

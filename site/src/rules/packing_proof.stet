@@ -96,19 +96,12 @@ proof fn nothing_is_better(
   claim is_matched(packings[group], end, cost_of(layout))
   decreases end
 
-  if end == 0 {
-    prove group == 0
-  } else if range_list(0, layout.size)
-          .first_where(party => is_in(party, group) and layout[party]?.end == end)
-        is some(last)
-      and layout[last] is some(run) {
-    nothing_is_better(
-      layout.with_item_at(last, none),
-      without(last, group),
-      run.start,
-      packings,
-      choices,
-    )
+  if end == 0 { return }
+  parties = range_list(0, layout.size)
+  ending_there = parties.first_where(party => is_in(party, group) and layout[party]?.end == end)
+  if ending_there is some(last) and layout[last] is some(run) {
+    rest = layout.with_item_at(last, none)
+    nothing_is_better(rest, without(last, group), run.start, packings, choices)
   } else {
     nothing_is_better(layout, group, end - 1, packings, choices)
   }

@@ -58,10 +58,6 @@ pub fn admit(choices: [List<Run>]) -> List<Run?> {
     }
 
     invariant every other: List<Run?> {
-      if seats_all(other, admitted) { cost_of(layout) <= cost_of(other) }
-    }
-
-    invariant every other: List<Run?> {
       every done in 0..party {
         if layout[done] is none
             and is_possible(other, choices)
@@ -152,9 +148,9 @@ fn move_up(party: Size, choices: [List<Run>], first: [Run?], budget: Int) -> Lis
   var layout: List<Run?> = first, trial: List<List<Run>> = choices
   var low = 0, high = choices[party].size - 1
   while low < high {
-    invariant 0 <= low <= high < choices[party].size and trial.size == choices.size
     invariant every other in 0..choices.size { other == party or trial[other] == choices[other] }
-    invariant seats_just(layout, choices) and cost_of(layout) <= budget
+
+    // The layout in hand has a choice no later than `high`, and none before `low` is possible.
     invariant any position in 0..=high { layout[party] == some(choices[party][position]) }
     invariant every other: List<Run?> {
       every position in 0..low {

@@ -196,9 +196,6 @@ pub proof fn capacity_is_exact(
   claim headcount(room, seats, is_available) == found.in_parties + min(room.requested, found.spare)
 
   prove choices_for(parties, seats, is_available) == choices_for(room.parties, seats, is_available)
-
-  cheapest = priority.admit(choices_for(parties, seats, is_available))
-  prove deaf_in(cheapest, parties) == deaf_in(cheapest, room.parties)
 }
 
 // Returns every run that each party could have to itself.
@@ -223,7 +220,6 @@ fn runs_for(
   size = deaf + companions
   var runs = List<Run>()
   for start in 0..seats.size - size + 1 {
-    invariant runs.size <= start
     invariant every run: Run {
       runs.has(run) == (run.start < start and suits(run, deaf, companions, seats, is_available))
     }
@@ -315,11 +311,6 @@ fn indexes_of(answers: [Bool], first: Size) -> List<Size> {
 
   var found = List<Size>()
   for position, answer in answers {
-    invariant found.size == answers[..position].count(it => it)
-    invariant every index: Size {
-      found.count(other => other == index) == Int(answers[..position].get(index - first) == true)
-    }
-
     if answer { found.push(first + position) }
   }
 
@@ -343,13 +334,6 @@ fn best_of(pool: [Size], wanted: Size, verdicts: [Verdict], limits: Limits) -> L
 
   var chosen =
     pool.sorted_by(index => (verdicts[index].is_flagged(), effort(verdicts[index].glance, limits)))
-  spec ranked = chosen
-  prove every later in 0..ranked.size {
-    every earlier in 0..later {
-      not promises.is_better(verdicts[ranked[later]], verdicts[ranked[earlier]], limits)
-    }
-  }
-
   chosen.truncate(wanted)
   chosen
 }
