@@ -60,7 +60,8 @@ test "the printout lists a party's seats, and its signs promise the companions n
     "Single seats: A5 and A6.",
   ]
   expect read_text(tab, "#sheet .chair:has(circle.cushion)") == "A1|A2"
-  expect tab.has_text(css("#sheet .key"), "Round ones are for companions.")
+  expect read_text(tab, "#sheet .key")
+    == "Dark seats are reserved. Round ones are for companions. Square ones with a heavy outline are good too, if more are needed."
   expect List.filled_by(
     tab.count(css("#signs li")),
     index => read_text(tab, "#signs li:nth-child({index + 1}) > *"),

@@ -57,6 +57,7 @@ pub view Printout() {
 
 view Sheet(plan: Plan, frames: [Patch]) {
   (room, flagged, taken) = (plan.room, plan.flagged_names(), plan.names_with(:taken))
+  has_companions = wording.companions(plan) is not none
 
   <article id="sheet" class="paper light">
     <p class="kicker">"Seats to reserve for Deaf attendees"</p>
@@ -91,10 +92,10 @@ view Sheet(plan: Plan, frames: [Patch]) {
     <Drawing plan={plan} frames={frames}/>
     <p class="key">
       "Dark seats are reserved."
-      if wording.companions(plan) is not none { " Round ones are for companions." }
+      if has_companions { " Round ones are for companions." }
       if not taken.is_empty() { " Crossed ones are taken." }
       if not plan.names_with(:recommended).is_empty() {
-        " Those with a heavy outline are good too, if more are needed."
+        " {if has_companions { "Square ones" } else { "Those" }} with a heavy outline are good too, if more are needed."
       }
       if not frames.is_empty() { " The numbered areas have close-ups, which follow." }
     </p>
