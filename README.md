@@ -21,7 +21,7 @@ were parties and taken seats has none.
     stet run --watch    # serves it at http://127.0.0.1:8080
     stet prove          # proves the claims
     stet test           # runs the tests, some of them in Chromium
-    stet test --scripts # also prints to PDF and kills the browser, with Python 3
+    stet test --scripts # also prints, times and kills the browser, with Python 3
     stet release        # writes the site to site/dist
 
 It's written in Stet, whose pages are experimental. It has only been tried in Chromium.
@@ -95,7 +95,8 @@ Each spot and remedy gives the shortfall that it would leave.
 
 The printout says that no other seat passes only when there's a shortfall and no free seat does. If
 the names of the seats that are given out would print smaller than 6 points on A4, it adds close-ups
-of those seats after the plan.
+of those seats after the plan. A pin that would cover a person, a label or another pin stands aside,
+with a line to its spot.
 
 ### What "clear" takes for granted
 
@@ -114,11 +115,13 @@ for the interpreter's feet, and say to check the spot against the stage's edge.
 ## What's proved
 
 These hold for every room. [promises.stet](site/src/rules/promises.stet) says what "clear", "hidden"
-and "the room's chairs" mean in plain measurements, apart from the code that it judges.
+and "the room's chairs" mean in plain measurements, apart from the code that it judges, and
+[party_promises.stet](site/src/rules/party_promises.stet) does the same for who sits where.
 
 - **The seats are the room's chairs.** None is made up or listed twice, and no two share a name. A
   chair is missing only if it was taken away, or would be in a wall, a fixture or an earlier block's
-  chair, and those that don't fit are counted. The formula for a chair's position is only tested.
+  chair, and those that don't fit are counted. A seat is taken exactly when its block marks it. The
+  formula for a chair's position is only tested.
 - **The view is clear.** From a recommended seat, no straight line from the eye to the signing space
   touches a head or shoulders in another seat, a pillar, the lectern or the speaker. The speaker's
   face and the screen show too, by the rules above, so the hands never cross that face, and the
@@ -131,18 +134,29 @@ and "the room's chairs" mean in plain measurements, apart from the code that it 
   right. Each reason gets a sentence, though what that says is only tested. Every window that
   glares and every angle that's over its limit is a reason, but measuring the angles, and whether a
   window is behind the interpreter, are only tested.
-- **The count is right.** The number reserved is the number requested, or every recommended seat if
-  there are fewer, and the shortfall is the difference. No rejected seat is reserved, and none is
-  reserved twice. The headline has those numbers, and the list of names has just those seats.
-- **The best seats go first.** No spare seat beats a reserved one, in the order given above. A seat
-  has a flag exactly when it's recommended and that kind of neighbour would block it, and the list
+- **A party sits side by side, or not at all.** Its run has a chair for each of its people, in one
+  row of one block, and a recommended seat for each Deaf member. No seat is given twice, and no
+  taken seat is given.
+- **Nobody is left out who could be fitted in.** An unseated party wouldn't fit however those seated
+  above it moved, and no other way of seating the same parties gives more single seats.
+- **The count is right.** The number reserved is the seated parties' Deaf members, plus the single
+  seats requested, or every recommended seat that's left if there are fewer. The shortfall is the
+  rest of the Deaf attendees. No rejected seat is reserved. The headline has those numbers, and each
+  list of names has just its seats. Counting the companions is only tested.
+- **The best runs and seats go first.** No party could have a run that ranks better without moving a
+  party above it, unseating one or losing a single seat. Working out a run's rank is only tested.
+  Within a run, and among the seats outside them all, no spare seat beats a reserved one. A seat has
+  a flag exactly when it passes the checks and that kind of neighbour would block it, and the list
   of flagged names has just the reserved seats that have one.
-- **A spot or a remedy gives the seats that it says,** in the room with that one change. Each spot
-  has room to sign, and none that was tried beats the first suggestion. Running the search in the
-  background, and making the change at a click, are only tested.
+- **A spot or a remedy gives the seats and the shortfall that it says,** in the room with that one
+  change. Each spot has room to sign, and none that was tried and gives a seat beats the first
+  suggestion. Running the search in the background, and making the change at a click, are only
+  tested.
 - **The usual remedies are all tried.** If blinds, staggered rows or a riser of 20, 40, 60 or 80 cm
-  would cut the shortfall, one of that kind is offered that cuts it as far. Other heights, and two
-  remedies together, may do better.
+  would cut the shortfall, one of that kind is offered that cuts it as far, and none is offered that
+  doesn't cut it. Other heights, and two remedies together, may do better.
+- **"No other seat passes" is only said when it's true:** when there's a shortfall, and every seat
+  that passes is given out or taken.
 - **Any room can be planned without a panic.** That doesn't cover the wording, the search or the
   drawing, and the claims about the first two are for calls that return.
 
@@ -161,28 +175,35 @@ The proofs stop at the values that the views are given. None says what's drawn.
   first suggestion gives one more seat.
 - That the search follows the attendee's limits and heights, and never shows an earlier room's
   answer, and that a remedy does what its button says.
+- Who sits where, against trying every way, for up to four parties in generated rows of chairs.
 - The order of seats that tie, and of the reserved names.
+- That the labels and the pins cover neither each other nor the people, and that each seat that's
+  given out is in a close-up when there are any, on generated inputs.
 - All that the page shows and prints. A hall of 126 chairs is read back from the floor plan, each
   seat's card, the table, the printout and the signs.
 - That the printout places each block by the chairs that it really has, and that the picture from a
   seat has the whole signing space in it, on generated rooms.
 - Dragging, typing, undo, files, two tabs at once, a phone's width, and keeping the pieces inside
-  the walls. The scripts in test/ check that the room outlasts a killed browser, and that a PDF has
-  the right number of pages at full strength. A pen and screen readers aren't tested.
+  the walls. The scripts in test/ check that the room outlasts a killed browser, that a PDF has the
+  right number of pages at full strength, that seat names can be read on A4, and that a move among
+  1,000 chairs and 8 parties takes under half a second. That room has 29 recommended seats. With
+  limits so wide that nearly all 1,000 pass, a move takes about 1.5 s. A pen and screen readers
+  aren't tested.
 
 ## What's checked as it runs
 
-Each measurement is checked against its range when it's typed, or read from a file or the browser's
-storage. The limit of 1,000 chairs is checked at each change, and when a file is opened.
+Each measurement, and each party's name and numbers, is checked against its range when it's typed,
+or read from a file or the browser's storage. So is the limit of 8 parties. The limit of 1,000
+chairs is checked at each change, and when a file is opened.
 
 ## The code
 
 | In site/src | |
 |-|-|
-| rules/ | The geometry, the verdicts and the wording, with no state. Start at plan.stet |
+| rules/ | The geometry, the verdicts, who sits where and the wording, with no state. Start at plan.stet |
 | planner.stet, selection.stet, search.stet | The saved room and its history, what's chosen, and the search in the background |
 | views/, app.stet | What's drawn |
 
-It uses Stet's look, data table, zoomable frame, undo, tabs, menus, dialogs, toasts, tooltips,
-shortcuts, file button and icons. It leaves extra/panes, since the three columns have to restack on
-a tablet or a phone, where panes would scroll sideways.
+It uses Stet's look, data table, sortable list, zoomable frame, undo, tabs, menus, dialogs, toasts,
+tooltips, shortcuts, file button and icons. It leaves extra/panes, since the three columns have to
+restack on a tablet or a phone, where panes would scroll sideways.
