@@ -39,7 +39,7 @@ test "the spots follow the facing" {
   wait(1s)
   tab.type("Wall faced by speaker and interpreter", wall)
   wait(1s)
-  expect read_text(tab, "#spot-1 strong") == "1 seat, 1 short"
+  expect read_text(tab, "#spot-1 :is(strong, b)") == "1 seat|1 short"
   tab.click("Stand at spot 1")
   expect read_text(tab, "#reserved li") == seat
 }
