@@ -8,7 +8,8 @@ hands, the speaker and the screen in one glance. It runs in the browser, with no
    riser, which parties are coming, and how many single seats are wanted.
 2. Try a suggested standing spot. If there are still too few seats, the page says whether a riser,
    blinds or staggered rows would help.
-3. Click any seat to see the room from it, with its reasons if it's rejected, or to mark it as taken.
+3. Click any seat to see the room from it, with its reasons if it's rejected, to mark it as taken,
+   or to keep it for an attendee who has asked for it.
 4. Print the plan, with the set-up for the venue and a sign for each seat that's given out.
 
 The browser keeps one room, which all its tabs share, and it can be saved to a file. The last 200
@@ -16,7 +17,7 @@ changes can be undone, until the page is reloaded or another tab changes the roo
 before they replace the room, unless it's exactly an example or the empty room, and offer to save it
 first. The page can't tell whether the browser then kept the file. A saved room with no facing faces
 the back wall, and a limit that it lacks has its starting value. One that was saved before there
-were parties and taken seats has none.
+were parties, taken seats or kept seats has none.
 
     stet run --watch    # serves it at http://127.0.0.1:8080
     stet prove          # proves the claims
@@ -26,15 +27,23 @@ were parties and taken seats has none.
 
 It's written in Stet, whose pages are experimental. It has only been tried in Chromium.
 
+## An open question
+
+What should happen to a kept seat that no longer passes the checks? The ticket says that a kept seat
+stays reserved when the interpreter or the furniture moves. But no rejected seat is ever reserved,
+and its sign would promise a clear view. The page holds to that rule, and warns, as
+[Kept seats](#kept-seats) says.
+
 ## The rules
 
 - A recommended seat has a clear view of the interpreter from waist to head, with every other seat
   occupied.
-- Each rejected seat gives its reasons.
+- Each rejected seat gives its reasons, and is never reserved for a Deaf attendee.
 - The page reserves exactly the number requested, or states the shortfall.
 - A party sits side by side, or is named as unseated. No seat is given twice, and no taken seat is
   given.
 - Nobody is left out when moving the parties ahead of them would make room.
+- A kept seat is reserved whenever it passes the checks. When it doesn't, the page says so.
 
 A seat is also rejected if:
 
@@ -70,9 +79,9 @@ A room has up to 8 parties, each with 1 to 8 Deaf members, 0 to 4 companions and
 characters (Unicode code points). One with a blank name is called by its position, as "Party 1".
 Single seats are for Deaf attendees outside any party.
 
-A party gets one run of neighbouring chairs, in one row of one block, or nothing. A missing or taken
-chair breaks a run. Its Deaf members get the run's best recommended seats. Its companions get the
-rest, which may be rejected seats, and their signs promise no view. Most important first:
+A party gets one run of neighbouring chairs, in one row of one block, or nothing. A missing, taken
+or kept chair breaks a run. Its Deaf members get the run's best recommended seats. Its companions
+get the rest, which may be rejected seats, and their signs promise no view. Most important first:
 
 1. Going down the list, a party is seated if it fits along with all those seated above it, even if
    they must move.
@@ -81,7 +90,7 @@ rest, which may be rejected seats, and their signs promise no view. Most importa
 3. Each party in turn gets its best run that keeps 1 and 2. That's the one with the fewest flagged
    seats for its Deaf members, then the fewest recommended seats for companions, then the least
    total of the limits used by its Deaf members, then the first by block, row and number.
-4. Singles get the best recommended seats that are left.
+4. Singles get the kept seats, and then the best recommended seats that are left.
 
 The headline and the shortfall count Deaf attendees only. Companions' seats are counted beside them.
 
@@ -97,6 +106,24 @@ The printout says that no other seat passes only when there's a shortfall and no
 the names of the seats that are given out would print smaller than 6 points on A4, it adds close-ups
 of those seats after the plan. A pin that would cover a person, a label or another pin stands aside,
 with a line to its spot.
+
+### Kept seats
+
+Any recommended seat can be kept, whether it's spare, reserved or a companion's. It's then one of
+the single seats, however good the others are, and no party has it. The number of single seats goes
+up to the number kept, and can't be set below it. Spots and remedies count with the kept seats in
+place. A padlock marks them on the plan, in the list and in the table. The printout names them and
+asks the venue not to swap them, and their signs are like any single's.
+
+The mark belongs to a place in a block, so it moves with the block. A seat is released by its
+switch, by marking it as taken, or by taking its chair away, which includes its block losing that
+row or column. That leaves the number of single seats as it is.
+
+A move can leave a kept seat rejected, or its chair off the plan for lack of room. It isn't reserved
+then, and gets no sign, and the best seat that's left is reserved in its place. The page and the
+printout name it and say why. It's still kept: it counts in the number kept, no party has it, and
+it's reserved again as soon as it passes. The page's warning has a button to release it. Spots and
+remedies go by the shortfall alone, so one of them may leave a kept seat rejected.
 
 ### What "clear" takes for granted
 
