@@ -50,7 +50,7 @@ test "a file that was saved earlier still opens" {
   expect tab.downloads()[0].text()
     == text
       .replace(`"has_riser"`, `"facing":"back","has_riser"`)
-      .replace(`"column":6}]`, `"column":6}],"taken":[]`)
+      .replace(`"column":6}]`, `"column":6}],"taken":[],"kept":[]`)
       .replace(`"requested":3`, `"requested":3,"parties":[]`)
       .replace(`"distance":1000`, `"distance":1000,"round_interpreter":75,"round_screen":60`)
 }

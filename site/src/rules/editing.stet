@@ -2,6 +2,7 @@
 import ./bodies { signing_radius }
 import ./measures { Point }
 import ./room { Block, Pillar, Room, RoomWindow, Screen, Slot, Span, Wall }
+import ./seating
 
 // Something on the plan that can be picked up. The numbers are indexes into the room's lists.
 pub type Piece = interpreter | lectern | screen | window(Size) | pillar(Size) | block(Size)
@@ -76,7 +77,8 @@ pub table wall_margin(piece: Piece) -> Int {
   else         => 0
 }
 
-// Brings every piece inside the walls, as after the room has shrunk. Returns whether any moved.
+// Brings every piece inside the walls, as after the room has shrunk, and tidies the marks on the
+// chairs. Returns whether any piece moved.
 pub fn fit(edit room: Room) -> ignorable Bool {
   walls = copy room
   room.interpreter =
@@ -91,13 +93,20 @@ pub fn fit(edit room: Room) -> ignorable Bool {
   for edit block in room.blocks { block.at = walls.nearest_inside(block.at.x, block.at.y, 0) }
 
   has_moved = room != walls
-  for edit block in room.blocks {
-    (rows, per_row) = (block.rows, block.per_row)
-    block.removed.retain(slot => 0 <= slot.row < rows and 0 <= slot.column < per_row)
-    block.taken.retain(slot => 0 <= slot.row < rows and 0 <= slot.column < per_row)
-  }
+  for edit block in room.blocks { tidy_marks(edit block) }
 
+  // Each kept seat is one of the single seats.
+  room.requested = max(room.requested, seating.kept_count(room))
   has_moved
+}
+
+// A kept seat is released when it's taken, or its chair is gone.
+fn tidy_marks(edit block: Block) {
+  (rows, per_row) = (block.rows, block.per_row)
+  block.removed.retain(slot => 0 <= slot.row < rows and 0 <= slot.column < per_row)
+  block.taken.retain(slot => 0 <= slot.row < rows and 0 <= slot.column < per_row)
+  block.kept.retain(slot => 0 <= slot.row < rows and 0 <= slot.column < per_row)
+  block.kept.retain(slot => not block.removed.has(slot) and not block.taken.has(slot))
 }
 
 fn fitted(room: Room, span: Span) -> Span {
@@ -154,4 +163,9 @@ pub fn remove(edit room: Room, piece: Piece) {
 pub fn set_taken(edit block: Block, slot: Slot, is_taken: Bool) {
   block.taken.retain(other => other != slot)
   if is_taken { block.taken.push(slot) }
+}
+
+pub fn set_kept(edit block: Block, slot: Slot, is_kept: Bool) {
+  block.kept.retain(other => other != slot)
+  if is_kept { block.kept.push(slot) }
 }

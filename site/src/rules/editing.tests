@@ -1,7 +1,7 @@
 import ./examples { Example }
 import ./plan { Plan }
 import ./room { WallLength }
-import ./samples { at, bare_room }
+import ./samples { at, bare_room, the_hall, the_seminar, with_kept }
 import ./instructions
 import ./wording
 import ./panorama
@@ -33,6 +33,34 @@ test "fitting an example moves nothing, wherever the interpreter has room to sta
   var fitted_room = Room { ..room, interpreter: corner }
   fit(edit fitted_room)
   expect fitted_room == Room { ..room, interpreter: corner }
+}
+
+test "the single seats go up to the number kept, in all the blocks, and no further" {
+  expect with_kept(Room { ..the_hall(), requested: 1 }, ["A4", "A5", "A9"]).requested == 3
+  expect with_kept(Room { ..the_hall(), requested: 4 }, ["A4", "A5", "A9"]).requested == 4
+}
+
+test "releasing a seat in any way leaves the other kept, and the single seats as they are" {
+  var room = with_kept(Room { ..the_seminar(), requested: 0 }, ["A1", "B4"])
+  b4 = Slot { row: 1, column: 3 }
+  match each(0..5) {
+    0 => set_kept(edit room.blocks[0], b4, false)
+    1 => set_taken(edit room.blocks[0], b4, true)
+    2 => room.blocks[0].removed.push(b4)
+    3 => room.blocks[0].rows = 1
+    else => room.blocks[0].per_row = 3
+  }
+
+  expect not fit(edit room)
+  expect room.blocks[0].kept == [Slot { row: 0, column: 0 }] and room.requested == 2
+}
+
+test "a file's marks count once each, and only where there's a chair" {
+  var room = Room { ..the_seminar(), requested: 0 }
+  room.blocks[0].kept =
+    [(0, 1), (0, 1), (-1, 0), (3, 0)].map(((row, column)) => Slot { row, column })
+  fit(edit room)
+  expect room.requested == 1
 }
 
 type Few = Int where 0 <= it <= 11

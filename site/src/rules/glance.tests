@@ -9,6 +9,7 @@ fn seat_at(x: Int, y: Int, angle: Int = 0) -> Seat {
     block: 0,
     slot: room.Slot { row: 0, column: 0 },
     is_taken: false,
+    is_kept: false,
   }
 }
 

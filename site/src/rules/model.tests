@@ -20,7 +20,7 @@ fn draw_verdicts(edit dice: random.Rng) -> List<Verdict> {
       for column in 0..per_row {
         if dice.below(12) == 0 { continue }
         (slot, is_taken) = (Slot { row, column }, dice.below(12) == 0)
-        seat = Seat { name: "", at: at(0, 0), angle: 0, block, slot, is_taken }
+        seat = Seat { name: "", at: at(0, 0), angle: 0, block, slot, is_taken, is_kept: false }
         glance = Glance {
           to_speaker: 0,
           to_screen: none,

@@ -30,6 +30,7 @@ pub spec fn is_chair_of(room: Room, seat: Seat) -> Bool {
     and seating.position_of(block, seat.slot) == (seat.at.x, seat.at.y)
     and seat.angle == block.angle
     and seat.is_taken == block.taken.has(seat.slot)
+    and seat.is_kept == block.kept.has(seat.slot)
     and seat.name.bytes == [u8(65 + seat.slot.row)] + signed_decimal(number_of(room, seat))
     and is_free_floor(room, seat.at.x, seat.at.y, 21)
 }

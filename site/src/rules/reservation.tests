@@ -20,6 +20,7 @@ const seat = Seat {
   block: 0,
   slot: Slot { row: 0, column: 0 },
   is_taken: false,
+  is_kept: false,
 }
 
 fn first_choice(glances: [Glance], limits: Limits = Limits {}) -> List<Size> {

@@ -44,8 +44,8 @@ pub data Pillar { at: Point, diameter: Diameter = 50 }
 pub data Slot { row: Int, column: Int }
 
 // Rows of chairs. `at` is the middle of the first row, and `angle` is in degrees to the right of
-// facing the front wall. `removed` has the chairs that were taken away, and `taken` those that are
-// someone else's.
+// facing the front wall. `removed` has the chairs that were taken away, `taken` those that are
+// someone else's, and `kept` those that an attendee has asked for.
 pub data Block {
   at: Point,
   rows: RowCount = 4,
@@ -56,6 +56,7 @@ pub data Block {
   is_staggered: Bool = false,
   removed: List<Slot> = [],
   taken: List<Slot> = [],
+  kept: List<Slot> = [],
 }
 
 pub data People {
@@ -81,7 +82,7 @@ pub data Party { name: PartyName = "", deaf: DeafCount = 2, companions: Companio
 pub type Parties = List<Party> where it.size <= most_parties
 
 // `facing` is the wall that the speaker and the interpreter both face. `requested` is the number of
-// single seats, which are for Deaf attendees outside any party.
+// single seats, which are for Deaf attendees outside any party, and include the kept seats.
 pub data Room {
   name: Text = "",
   width: WallLength,

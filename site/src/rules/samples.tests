@@ -1,7 +1,9 @@
 // Rooms for the tests to start from.
+import ./editing
 import ./examples { Example }
 import ./measures { Point }
 import ./room { Block, Party, Room }
+import ./seating
 
 pub fn at(x: Int, y: Int) -> Point { Point { x, y } }
 
@@ -37,6 +39,19 @@ pub fn the_seminar() -> Room { Room { ..Example.seminar.room(), interpreter: at(
 pub fn with_parties(room: Room, sizes: [(Int, Int)], singles: Int) -> Room {
   parties = sizes.map(((deaf, companions)) => Party { deaf, companions })
   Room { ..room, parties, requested: singles }
+}
+
+// Keeps the seats with those names, as the page does.
+pub fn with_kept(room: Room, names: [Str]) -> Room {
+  var changed = copy room
+  for seat in seating.set_out(room).seats {
+    if names.has(seat.name) {
+      editing.set_kept(edit changed.blocks[seat.block], seat.slot, true)
+    }
+  }
+
+  editing.fit(edit changed)
+  changed
 }
 
 // A thousand chairs in the largest room, with as many parties as there can be.

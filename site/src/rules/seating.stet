@@ -8,7 +8,15 @@ import ./sight { Column }
 pub const chair_radius = 21
 
 // `block` is an index into the room's blocks.
-pub data Seat { key name: Text, at: Point, angle: Angle, block: Size, slot: Slot, is_taken: Bool }
+pub data Seat {
+  key name: Text,
+  at: Point,
+  angle: Angle,
+  block: Size,
+  slot: Slot,
+  is_taken: Bool,
+  is_kept: Bool,
+}
 
 // `left_out` counts the chairs that would be in a wall, a fixture or another chair.
 pub data Seating { seats: List<Seat>, left_out: Int }
@@ -54,8 +62,8 @@ pub fn set_out(room: Room) -> Seating {
       if room.has_space_at(x, y, chair_radius)
           and not occupied.any(column => bodies.overlaps(column, Point { x, y }, chair_radius)) {
         name = "{row_letter(slot.row)}{first_number + slot.column}"
-        (at, is_taken) = (Point { x, y }, block.taken.has(slot))
-        seats.push(Seat { name, at, angle: block.angle, block: index, slot, is_taken })
+        (at, is_taken, is_kept) = (Point { x, y }, block.taken.has(slot), block.kept.has(slot))
+        seats.push(Seat { name, at, angle: block.angle, block: index, slot, is_taken, is_kept })
       } else {
         left_out += 1
       }
@@ -81,6 +89,11 @@ pub proof fn neighbours_are_listed_together(room: Room, seats: [Seat], left: Siz
   require seats[left].slot.column + 1 == seats[right].slot.column
   claim right == left + 1
 }
+
+// This includes the kept chairs that are left off the plan for lack of room.
+pub fn kept_count(room: Room) -> Int { room.blocks.sum(block => kept_slots(block).size) }
+
+fn kept_slots(block: Block) -> List<Slot> { slots_of(block).filter(slot => block.kept.has(slot)) }
 
 pub fn footprint(seat: Seat) -> Column { Column { at: seat.at, radius: chair_radius, top: 0 } }
 
