@@ -12,7 +12,7 @@ type Singles = Int where 0 <= it <= 12
 
 // Two blocks of two rows, with chairs of every kind. Seats differ only in their distance, of which
 // there are few, so that ties are common.
-fn draw_verdicts(edit dice: random.Rng) -> List<Verdict> {
+fn draw_verdicts(edit dice: random.Rng, keeps_some: Bool) -> List<Verdict> {
   var verdicts = List<Verdict>()
   for block in 0..2 {
     per_row = 2 + dice.below(6)
@@ -20,7 +20,8 @@ fn draw_verdicts(edit dice: random.Rng) -> List<Verdict> {
       for column in 0..per_row {
         if dice.below(12) == 0 { continue }
         (slot, is_taken) = (Slot { row, column }, dice.below(12) == 0)
-        seat = Seat { name: "", at: at(0, 0), angle: 0, block, slot, is_taken, is_kept: false }
+        is_kept = keeps_some and not is_taken and dice.below(8) == 0
+        seat = Seat { name: "", at: at(0, 0), angle: 0, block, slot, is_taken, is_kept }
         glance = Glance {
           to_speaker: 0,
           to_screen: none,
@@ -55,7 +56,10 @@ fn run_from(first: Seat, size: Int, verdicts: [Verdict]) -> List<Int>? {
   for step in 0..size {
     slot = Slot { ..first.slot, column: first.slot.column + step }
     run.push(try verdicts.find_where(it => {
-      it.seat.block == first.block and it.seat.slot == slot and not it.seat.is_taken
+      it.seat.block == first.block
+        and it.seat.slot == slot
+        and not it.seat.is_taken
+        and not it.seat.is_kept
     }))
   }
 
@@ -84,7 +88,9 @@ fn singles(way: [List<Int>], room: Room, verdicts: [Verdict]) -> List<Int> {
   left =
     List.filled_by(verdicts.size, seat => seat).filter(seat => not way.any(run => run.has(seat)))
   best = recommended(left, verdicts)
-  best[..min(best.size, room.requested)]
+  kept = best.filter(seat => verdicts[seat].seat.is_kept)
+  others = best.filter(seat => not kept.has(seat))
+  kept + others[..min(others.size, room.requested - kept.size)]
 }
 
 // The best way has the least of these, which are in the order of the ticket's rules.
@@ -111,9 +117,9 @@ test "everyone sits where trying every way would put them" (
 ) {
   set_time_limit(120s)
   var dice = random.new(seed)
-  verdicts = draw_verdicts(edit dice)
+  verdicts = draw_verdicts(edit dice, each(false, true))
   sizes = List.filled_by(count, _ => (1 + dice.below(3), dice.below(3)))
-  room = with_parties(bare_room(), sizes, requested)
+  room = with_parties(bare_room(), sizes, max(requested, verdicts.count(it => it.seat.is_kept)))
 
   best = every_way(room, verdicts).min_by(way => faults(way, room, verdicts)) else panic("no way")
   var deaf = singles(best, room, verdicts)

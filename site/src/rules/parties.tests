@@ -1,7 +1,7 @@
 // Who sits where, in rooms that were worked out by hand.
 import ./plan { Plan }
 import ./room { Room, Slot }
-import ./samples { the_hall, the_seminar, with_parties }
+import ./samples { the_hall, the_seminar, with_kept, with_parties }
 import ./wording
 
 // Lists each party's seats, with its companions' after a "+", and last the singles'.
@@ -62,4 +62,22 @@ test "no run crosses an aisle" {
 test "a room with no chairs seats no party" {
   expect who_sits_where(Room { ..the_hall(), blocks: [] }, [(8, 4), (1, 0)], 1)
     == ",  |  | 10 short: 0 of 10 seats reserved"
+}
+
+test "a kept seat is a single's, though better seats are free" {
+  expect who_sits_where(with_kept(the_hall(), ["A9"]), [], 2) == " | A5 A9 | 2 seats reserved"
+  expect who_sits_where(with_kept(the_hall(), ["B7"]), [], 2) == " | A5 B7 | 2 seats reserved"
+}
+
+test "a kept seat breaks a run, so a party moves or goes unseated" {
+  expect who_sits_where(with_kept(the_hall(), ["A5"]), [(4, 0)], 1)
+    == "A7 A8 A9 A10 | A5 | 5 seats reserved"
+  expect who_sits_where(with_kept(the_seminar(), ["A4"]), [(4, 0)], 1)
+    == " | A4 | 4 short: 1 of 5 seats reserved"
+}
+
+test "a kept seat that's rejected goes to nobody, and another single seat takes its place" {
+  expect who_sits_where(with_kept(the_seminar(), ["A7"]), [], 1) == " | A6 | 1 seat reserved"
+  expect who_sits_where(with_kept(the_seminar(), ["A7"]), [(6, 1)], 1)
+    == " | A6 | 6 short: 1 of 7 seats reserved"
 }

@@ -12,8 +12,8 @@ pub spec fn availability(verdicts: [Verdict]) -> [Bool] {
   verdicts.map(verdict => verdict.reasons.is_empty() and not verdict.seat.is_taken)
 }
 
-// The run has a chair for everyone, side by side in one row of one block. None is taken, and enough
-// are recommended.
+// The run has a chair for everyone, side by side in one row of one block. None is taken or kept,
+// and enough are recommended.
 pub spec fn suits(
   run: Run,
   deaf: Int,
@@ -28,6 +28,7 @@ pub spec fn suits(
     and every index in run.start..run.end {
       (first, seat) = (seats[run.start], seats[index])
       not seat.is_taken
+        and not seat.is_kept
         and seat.block == first.block
         and seat.slot.row == first.slot.row
         and seat.slot.column - first.slot.column == index - run.start
@@ -124,7 +125,7 @@ pub spec fn seats_each_member(reserved: [Size], layout: [Run?], parties: [Party]
 }
 
 // Within each run, and among the seats outside them all, no recommended seat that isn't reserved is
-// a better choice than one that is.
+// a better choice than one that is, unless that one is kept.
 pub spec fn are_best_seats(
   reserved: [Size],
   layout: [Run?],
@@ -134,6 +135,7 @@ pub spec fn are_best_seats(
   every chosen in reserved {
     every spare, verdict in verdicts {
       if chosen < verdicts.size
+          and not verdicts[chosen].seat.is_kept
           and verdict.is_available()
           and not reserved.has(spare)
           and are_alike(chosen, spare, layout) {

@@ -63,7 +63,7 @@ pub type Plan {
           or (angles.round_screen is some(angle) and angle <= @room.limits.round_screen))
     }
   }
-  // A party sits side by side, on seats that are neither taken nor another's, or it's unseated.
+  // A party sits side by side, on seats that aren't taken, kept or another's, or it's unseated.
   claim party_promises.is_layout(@layout, @room.parties, @seats, availability(@verdicts))
   claim party_promises.seats_each_member(@reserved, @layout, @room.parties)
   // Nobody is left out when moving the parties would make room.

@@ -239,7 +239,7 @@ fn are_free_neighbours(seats: [Seat]) -> Bool {
     is_in_line = seat.block == seats[0].block
       and seat.slot.row == seats[0].slot.row
       and seat.slot.column.checked_sub(seats[0].slot.column) == position
-    if seat.is_taken or not is_in_line { return false }
+    if seat.is_taken or seat.is_kept or not is_in_line { return false }
   }
 
   true
@@ -286,7 +286,8 @@ fn deaf_seats(run: Run, party: Party, verdicts: [Verdict], limits: Limits) -> Li
   claim every chosen in result {
     every spare in run.start..run.end {
       if verdicts[spare].is_available() and not result.has(spare) {
-        not promises.is_better(verdicts[spare], verdicts[chosen], limits)
+        verdicts[chosen].seat.is_kept
+          or not promises.is_better(verdicts[spare], verdicts[chosen], limits)
       }
     }
   }
@@ -317,7 +318,8 @@ fn indexes_of(answers: [Bool], first: Size) -> List<Size> {
   found
 }
 
-// A view with room to spare comes before an easier one that depends on who sits nearby.
+// Kept seats come first. After them, a view with room to spare comes before an easier one that
+// depends on who sits nearby.
 fn best_of(pool: [Size], wanted: Size, verdicts: [Verdict], limits: Limits) -> List<Size> {
   proved require every index in pool { index < verdicts.size }
   claim result.size == min(wanted, pool.size)
@@ -328,12 +330,17 @@ fn best_of(pool: [Size], wanted: Size, verdicts: [Verdict], limits: Limits) -> L
   claim every index in result { pool.has(index) }
   claim every chosen in result {
     every spare in pool {
-      result.has(spare) or not promises.is_better(verdicts[spare], verdicts[chosen], limits)
+      result.has(spare)
+        or verdicts[chosen].seat.is_kept
+        or not promises.is_better(verdicts[spare], verdicts[chosen], limits)
     }
   }
 
-  var chosen =
-    pool.sorted_by(index => (verdicts[index].is_flagged(), effort(verdicts[index].glance, limits)))
+  var chosen = pool.sorted_by(index => {
+    verdict = verdicts[index]
+    (not verdict.seat.is_kept, verdict.is_flagged(), effort(verdict.glance, limits))
+  })
+
   chosen.truncate(wanted)
   chosen
 }

@@ -1,6 +1,6 @@
 import ./examples { Example }
 import ./room { Pillar }
-import ./samples { at, bare_room, room_with_chairs, with_parties }
+import ./samples { at, bare_room, room_with_chairs, with_kept, with_parties }
 
 fn spot(x: Int, y: Int, seats: Int) -> Spot {
   Spot { at: at(x, y), capacity: Capacity { recommended: seats, in_parties: 0, spare: seats } }
@@ -47,7 +47,8 @@ test "standing on a spot gives the number of seats that it promised" {
 
 test "standing on a spot leaves the shortfall that it promised" {
   example = each(Example.town_hall, Example.seminar).room()
-  room = with_parties(example, [(3, 1), (1, 2), (2, 0)], each(0, 3))
+  kept: List<Str> = if each(false, true) { ["A4", "B4"] } else { [] }
+  room = with_kept(with_parties(example, [(3, 1), (1, 2), (2, 0)], each(0, 3)), kept)
   (question, seats) = (question_for(room), seating.set_out(room).seats)
   for index, place in candidates(room, seats) {
     if index % 10 != 0 { continue }
