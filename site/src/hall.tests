@@ -106,7 +106,8 @@ test "each seat's card gives all of its reasons, and only a clear view is called
       == "Seat {verdict.seat.name}|{plan.status_of(index).label}"
     expect tab.texts(css("#reasons li:not(.clear, .caution)")) == wording.reasons_for(plan, index)
     expect tab.count(css("#reasons .clear")) == if verdict.reasons.is_empty() { 1 } else { 0 }
-    expect tab.texts(css("#reasons .caution")) == verdict.flags.map(wording.caution)
+    expect tab.texts(css("#reasons .caution"))
+      == verdict.flags.map(flag => wording.caution(flag, verdict.seat))
     tab.click("Next seat")
   }
 }

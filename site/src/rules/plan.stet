@@ -145,6 +145,16 @@ pub fn Plan.flagged_names(self) -> List<Text> {
   @names_of(@reserved.filter(index => @verdicts[index].is_flagged()))
 }
 
+// Returns the reserved seats that are kept.
+pub fn Plan.kept_names(self) -> List<Text> {
+  claim result.size == @reserved.count(index => @seats[index].is_kept)
+  claim every index, seat in @seats {
+    result.has(seat.name) == (@reserved.has(index) and seat.is_kept)
+  }
+
+  @names_of(@reserved.filter(index => @seats[index].is_kept))
+}
+
 pub fn Plan.names_with(self, status: Status) -> List<Text> {
   claim every index, seat in @seats { result.has(seat.name) == (@status_of(index) == status) }
 

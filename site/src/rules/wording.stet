@@ -5,6 +5,7 @@ import ./editing { Piece }
 import ./measures { Point }
 import ./plan { Plan }
 import ./room { Room }
+import ./seating { Seat }
 import ./verdict { Flag, Reason }
 
 pub type Metres = Decimal(2)
@@ -139,13 +140,14 @@ fn explain(reason: Reason, plan: Plan) -> Text {
   }
 }
 
-pub fn caution(flag: Flag) -> Text {
+pub fn caution(flag: Flag, seat: Seat) -> Text {
   neighbour = match flag {
     :leaning => "who leans {lean} cm"
     :taller => "who’s {extra_height} cm taller than assumed"
   }
 
-  "Someone ahead {neighbour} would get in the way, so safer seats are reserved first."
+  upshot = if seat.is_kept { "but this seat is kept" } else { "so safer seats are reserved first" }
+  "Someone ahead {neighbour} would get in the way, {upshot}."
 }
 
 fn culprits(blockers: [Blocker], plan: Plan) -> Text {

@@ -80,6 +80,10 @@ pub view Legend() {
     for status in Status.all {
       <li><span class="swatch {status.name}"></span>{status.label}</li>
     }
+    <li>
+      <svg class="key large" viewBox="-15 -15 30 30" aria-hidden="true"><shapes.Padlock/></svg>
+      "Kept"
+    </li>
     for concern in Concern.all {
       <li>
         <svg class="key" viewBox="-7 -7 14 14" aria-hidden="true">

@@ -10,6 +10,7 @@ ul { display: flex; flex-wrap: wrap; gap: 0.3rem; margin: 0; padding: 0; list-st
 li { margin: 0; }
 li button { border-color: var(--good); background: var(--good); color: var(--floor); font-weight: 600; }
 .companion button { gap: 0.3rem; border: 2px solid var(--companion); border-radius: 1rem; background: var(--companion-tint); color: var(--companion); }
-.companion small { color: inherit; font-weight: 400; }
+.kept button { gap: 0.3rem; }
+:is(.companion, .kept) small { color: inherit; font-weight: 400; }
 .party { display: flex; flex-wrap: wrap; align-items: baseline; gap: 0.2rem 0.6rem; }
 h3 { min-width: 4rem; margin: 0; font: 600 1rem var(--font-sans); overflow-wrap: anywhere; }

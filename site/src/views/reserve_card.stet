@@ -3,6 +3,7 @@ import icons { Icon }
 import ../planner
 import ../rules/plan { Plan }
 import ../rules/room { most_chairs }
+import ../rules/seating
 import ../rules/verdict
 import ../rules/wording
 import ../selection
@@ -23,7 +24,7 @@ pub view ReserveCard() {
         label="Single seats"
         unit=""
         number={plan.room.requested}
-        least={0}
+        least={seating.kept_count(plan.room)}
         most={most_chairs}
         on.change={planner.change(it => it.requested = value)}
       />
@@ -68,11 +69,19 @@ pub view ReserveCard() {
 }
 
 view SeatButtons(plan: Plan, party: Size?) {
+  kept = plan.kept_names()
+
   <ul aria-label="Reserved seats">
     for name in plan.names_for(party, :reserved) {
-      <li>
-        <button class="small" aria-label="Show seat {name}" on.click={selection.inspect(name)}>
+      is_kept = kept.has(name)
+      <li class.kept={is_kept}>
+        <button
+          class="small"
+          aria-label="Show {if is_kept { "kept seat" } else { "seat" }} {name}"
+          on.click={selection.inspect(name)}
+        >
           {name}
+          if is_kept { <Icon name={icons.lock}/><small>"kept"</small> }
         </button>
       </li>
     }

@@ -9,6 +9,7 @@ import ../rules/room { Limits }
 import ../rules/seating { Seat }
 import ../rules/wording { metres }
 import ../selection
+import ./fields { Switch }
 import ./seat_view { SeatView }
 
 pub view SeatCard() {
@@ -47,7 +48,9 @@ view SeatDetails(plan: Plan, index: Size) {
       </li>
     }
     for flag in verdict.flags {
-      <li class="caution"><Icon name={icons.triangle_alert}/>{wording.caution(flag)}</li>
+      <li class="caution">
+        <Icon name={icons.triangle_alert}/>{wording.caution(flag, verdict.seat)}
+      </li>
     }
     for position, reason in wording.reasons_for(plan, index) key position {
       <li><Icon name={icons.x}/>{reason}</li>
@@ -68,6 +71,13 @@ view SeatDetails(plan: Plan, index: Size) {
       "Take this chair away"
     </button>
   </div>
+  if verdict.is_available() or verdict.seat.is_kept {
+    <Switch
+      label="Keep this seat"
+      is_on={verdict.seat.is_kept}
+      on.change={keep(verdict.seat, value)}
+    />
+  }
 }
 
 view Gauges(angles: Glance, limits: Limits) {
@@ -105,6 +115,11 @@ view Gauge(label: Str, text: Str, amount: Int, limit: Int) {
 fn mark(seat: Seat, is_taken: Bool) {
   selection.inspect(seat.name)
   planner.change(it => editing.set_taken(edit it.blocks[seat.block], seat.slot, is_taken))
+}
+
+fn keep(seat: Seat, is_kept: Bool) {
+  selection.inspect(seat.name)
+  planner.change(it => editing.set_kept(edit it.blocks[seat.block], seat.slot, is_kept))
 }
 
 // Another seat is shown in this one's place, and the second half of a double click would take it

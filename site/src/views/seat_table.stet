@@ -1,5 +1,6 @@
 // Every seat with its verdict, to sort, filter and search.
 import fields
+import icons { Icon }
 import extra/data_table { DataTable, FilterOption, column }
 import ../planner
 import ../rules/plan { Plan, Status }
@@ -9,6 +10,7 @@ import ../selection
 data SeatRow {
   seat: Text,
   status: Status,
+  is_kept: Bool,
   to_speaker: Int,
   to_screen: Int?,
   turn: Int,
@@ -38,6 +40,7 @@ fn row_for(plan: Plan, index: Size) -> SeatRow {
   SeatRow {
     seat: verdict.seat.name,
     status: plan.status_of(index),
+    is_kept: verdict.seat.is_kept,
     to_speaker: verdict.glance.to_speaker,
     to_screen: verdict.glance.to_screen,
     turn: verdict.glance.turn,
@@ -60,7 +63,10 @@ pub view SeatTable() {
         >
           {row.seat}
         </button>
-        "status" => <span class="verdict {row.status.name}">{row.status.label}</span>
+        "status" => {
+          <span class="verdict {row.status.name}">{row.status.label}</span>
+          if row.is_kept { <span class="kept"><Icon name={icons.lock}/>"Kept"</span> }
+        }
         "to_speaker" => "{row.to_speaker}°"
         "to_screen" => if row.to_screen is some(swing) { "{swing}°" } else { "–" }
         "turn" => "{row.turn}°"

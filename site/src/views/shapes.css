@@ -17,6 +17,9 @@ text { text-anchor: middle; dominant-baseline: central; fill: var(--ink); }
 .backrest { stroke: var(--edge); stroke-width: 5; stroke-linecap: round; }
 .chair text { fill: var(--label); font-weight: 700; letter-spacing: -0.04em; }
 .rejected text, .taken text { font-weight: 400; }
+.padlock circle { fill: var(--floor); stroke: var(--ink); stroke-width: 1.5; }
+.padlock rect { fill: var(--ink); }
+.shackle { fill: none; stroke: var(--ink); stroke-width: 2.5; }
 
 .interpreter { --figure: var(--signer); }
 .lectern { --figure: var(--speaker); }

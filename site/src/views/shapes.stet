@@ -35,8 +35,8 @@ pub fn name_size(seat: Seat) -> Int {
   if seat.name.size > 3 { 15 } else { 19 }
 }
 
-// A companion's is round and a taken one is crossed, so they can be told apart without their
-// colors.
+// A companion's is round, a taken one is crossed and a kept one has a padlock, so they can be told
+// apart without their colors.
 pub view Chair(seat: Seat, status: Status, concerns: [Concern] = []) {
   <g class="chair {status.name}" transform="translate({seat.at.x} {seat.at.y})">
     <g transform="rotate({seat.angle})">
@@ -51,9 +51,18 @@ pub view Chair(seat: Seat, status: Status, concerns: [Concern] = []) {
       <path class="backrest" d="M-19 25h38"/>
     </g>
     <text font-size={name_size(seat)}>{seat.name}</text>
+    if seat.is_kept { <g transform="translate(12 22)"><Padlock/></g> }
     for concern in concerns {
       <g transform="translate({Int(concern) * 14 - 14} -20)"><Mark concern={concern}/></g>
     }
+  </g>
+}
+
+pub view Padlock() {
+  <g class="padlock">
+    <circle r="14"/>
+    <path class="shackle" d="M-4-1v-4a4 4 0 0 1 8 0v4"/>
+    <rect x="-7" y="-2" width="14" height="10" rx="2"/>
   </g>
 }
 

@@ -1,0 +1,160 @@
+import test_tabs { BrowserTab, css, open_tab }
+import ./pages { click_seat, enter, four_chairs, open_with, read_text, saved_room }
+import ./rules/room { Room }
+import ./rules/samples { the_hall, the_seminar, with_kept, with_parties }
+
+with test_tabs
+
+fn hall(singles: Int) -> Room { Room { ..the_hall(), requested: singles } }
+
+fn seminar(singles: Int) -> Room { Room { ..the_seminar(), requested: singles } }
+
+fn toggle(tab: BrowserTab, name: Str) {
+  click_seat(tab, name)
+  tab.click("Keep this seat")
+}
+
+// Returns the headline, and then each party's seats and the singles'.
+fn listing(tab: BrowserTab) -> Text { read_text(tab, "#outcome, .party :is(li, p)") }
+
+fn padlocked(tab: BrowserTab) -> Text { read_text(tab, "#plan .chair:has(.padlock)") }
+
+fn expect_a9_kept(tab: BrowserTab) {
+  expect listing(tab) == "2 seats reserved|A5|A9 kept"
+  expect read_text(tab, "#plan .chair.reserved") == "A5|A9" and padlocked(tab) == "A9"
+  tab.click("Every seat")
+  expect read_text(tab, "tr:has(.verdict.reserved) :is(button, .verdict, .kept)")
+    == "A5|Reserved|A9|Reserved|Kept"
+  expect tab.count(css("tr .kept")) == 1
+  tab.click("Floor plan")
+}
+
+test "a kept seat shows everywhere, outlasts a reload and a file, and can be released" {
+  tab = open_with(hall(2))
+  expect listing(tab) == "2 seats reserved|A4|A5"
+  toggle(tab, "A9")
+  expect_a9_kept(tab)
+  tab.reload()
+  expect_a9_kept(tab)
+
+  tab.click("Save")
+  file = tab.downloads()[0]
+  tab.click("New")
+  tab.click("Empty room")
+  tab.click("Replace it")
+  tab.add_file("room.json", "application/json", file.body)
+  tab.type(css("input[type=file]"), "room.json")
+  expect_a9_kept(tab)
+
+  tab.click("Show kept seat A9")
+  expect tab.is_checked("Keep this seat")
+  tab.click("Keep this seat")
+  expect listing(tab) == "2 seats reserved|A4|A5" and saved_room(tab) == hall(2)
+}
+
+test "a flagged seat can be kept, though seats with no flag are free" {
+  tab = open_with(hall(2))
+  toggle(tab, "B7")
+  expect listing(tab) == "2 seats reserved|A5|B7 kept"
+  expect read_text(tab, "#reasons .caution").ends_with("in the way, but this seat is kept.")
+}
+
+test "a kept seat stays reserved when the interpreter moves" {
+  tab = open_with(with_kept(hall(2), ["A9"]))
+  enter(tab, "From left wall", "4.75")
+  expect listing(tab) == "2 seats reserved|A5|A9 kept"
+  toggle(tab, "A9")
+  expect listing(tab) == "2 seats reserved|A5|A6"
+}
+
+test "a party moves for a kept seat" {
+  tab = open_with(with_parties(the_hall(), [(4, 0)], 1))
+  expect listing(tab) == "5 seats reserved|A3|A4|A5|A6|C7"
+  toggle(tab, "A5")
+  expect listing(tab) == "5 seats reserved|A7|A8|A9|A10|A5 kept"
+}
+
+test "a party goes unseated for a kept seat" {
+  tab = open_with(with_parties(the_seminar(), [(4, 0)], 1))
+  expect listing(tab) == "5 seats reserved|A3|A4|A5|A6|A2"
+  toggle(tab, "A4")
+  expect listing(tab) == "4 short: 1 of 5 seats reserved|Couldn’t be seated together.|A4 kept"
+}
+
+test "a party that's added later doesn't get a kept seat" {
+  tab = open_with(with_kept(hall(1), ["A5"]))
+  tab.click("Parties")
+  tab.click("Add a party")
+  expect listing(tab) == "3 seats reserved|A3|A4|A5 kept"
+}
+
+test "the single seats go up with the seats that are kept, and can't be set below them" {
+  tab = open_with(seminar(0))
+  toggle(tab, "A1")
+  expect tab.value("Single seats") == "1"
+  toggle(tab, "A2")
+  expect tab.value("Single seats") == "2" and listing(tab) == "2 seats reserved|A1 kept|A2 kept"
+  enter(tab, "Single seats", "1")
+  expect tab.is_visible("Enter 2 to 1000.") and tab.value("Single seats") == "2"
+  enter(tab, "Single seats", "3")
+  expect listing(tab) == "3 seats reserved|A1 kept|A2 kept|A6"
+  tab.click("Undo")
+  tab.click("Undo")
+  expect tab.value("Single seats") == "1" and padlocked(tab) == "A1"
+}
+
+test "a kept seat moves with its block, and is released for good when it's taken" {
+  tab = open_with(with_kept(seminar(1), ["A2"]))
+  tab.click("Chair block 1")
+  enter(tab, "From front wall", "4.1")
+  expect listing(tab) == "1 seat reserved|A2 kept"
+  expect read_text(tab, "#plan .chair[transform='translate(225 410)']:has(.padlock)") == "A2"
+  tab.click("Taken by someone else")
+  expect listing(tab) == "1 seat reserved|A6" and padlocked(tab) == ""
+  tab.click("Taken by someone else")
+  expect read_text(tab, "#seat h2") == "Seat A2" and not tab.is_checked("Keep this seat")
+  expect listing(tab) == "1 seat reserved|A6"
+}
+
+test "a chair that's taken away and put back isn't kept" {
+  tab = open_with(with_kept(seminar(1), ["A2"]))
+  tab.click("Take this chair away")
+  tab.click("Chair block 1")
+  tab.click("Put back 1 chair")
+  expect saved_room(tab) == seminar(1)
+}
+
+test "a companion's seat can be kept if it's recommended" {
+  tab = open_with(with_parties(the_seminar(), [(1, 2)], 5))
+  click_seat(tab, "A7")
+  expect read_text(tab, "#seat .verdict") == "Companion" and not tab.is_visible("Keep this seat")
+  tab.click("Show companion’s seat A5")
+  tab.click("Keep this seat")
+  expect listing(tab) == "6 seats reserved|B4|B2 companion|B3 companion|A2|A3|A4|A5 kept|A6"
+}
+
+test "a rejected seat and a taken one have no switch" {
+  tab = open_with(four_chairs())
+  expect tab.is_visible("Keep this seat")
+  tab.click("Taken by someone else")
+  expect not tab.is_visible("Keep this seat")
+  click_seat(tab, "A2")
+  expect not tab.is_visible("Keep this seat")
+}
+
+test "the card stays on the seat that's released, though it's no longer reserved" {
+  tab = open_with(with_kept(seminar(1), ["A2"]))
+  tab.click("Keep this seat")
+  expect read_text(tab, "#seat h2, #seat .verdict") == "Seat A2|Recommended"
+}
+
+test "two tabs that keep seats by turns lose none of them" {
+  tab = open_with(seminar(0))
+  other = open_tab("/")
+  toggle(tab, "A1")
+  toggle(other, "A2")
+  toggle(tab, "A3")
+  toggle(other, "A1")
+  expect padlocked(tab) == "A2|A3" and padlocked(other) == "A2|A3"
+  expect tab.value("Single seats") == "3"
+}
