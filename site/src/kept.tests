@@ -1,6 +1,6 @@
-import test_tabs { BrowserTab, css, open_tab }
+import test_tabs { BrowserTab, css, open_tab, wait }
 import ./pages { click_seat, enter, four_chairs, open_with, read_text, saved_room }
-import ./rules/room { Room }
+import ./rules/room { Room, RoomWindow, Span }
 import ./rules/samples { the_hall, the_seminar, with_kept, with_parties }
 
 with test_tabs
@@ -27,6 +27,18 @@ fn expect_a9_kept(tab: BrowserTab) {
     == "A5|Reserved|A9|Reserved|Kept"
   expect tab.count(css("tr .kept")) == 1
   tab.click("Floor plan")
+
+  tab.click("Print plan")
+  expect tab.texts(css("#sheet .summary > *")) == [
+    "2 seats reserved",
+    "A5 and A9",
+    "Kept at an attendee’s request: A9. Please don’t swap it for another seat.",
+  ]
+  expect read_text(tab, "#sheet .chair:has(.padlock)") == "A9"
+  expect read_text(tab, "#sheet .key").ends_with(" A padlock marks a kept seat.")
+  sign = "Reserved|for a clear view of the interpreter"
+  expect read_text(tab, "#signs li > *") == "{sign}|Seat A5|{sign}|Seat A9"
+  tab.click("Close")
 }
 
 test "a kept seat shows everywhere, outlasts a reload and a file, and can be released" {
@@ -57,6 +69,9 @@ test "a flagged seat can be kept, though seats with no flag are free" {
   toggle(tab, "B7")
   expect listing(tab) == "2 seats reserved|A5|B7 kept"
   expect read_text(tab, "#reasons .caution").ends_with("in the way, but this seat is kept.")
+  tab.click("Print plan")
+  expect read_text(tab, "#sheet .kept").starts_with("Kept at an attendee’s request: B7. ")
+  expect read_text(tab, "#sheet .flagged").starts_with("Flagged: B7. ")
 }
 
 test "a kept seat stays reserved when the interpreter moves" {
@@ -79,6 +94,13 @@ test "a party goes unseated for a kept seat" {
   expect listing(tab) == "5 seats reserved|A3|A4|A5|A6|A2"
   toggle(tab, "A4")
   expect listing(tab) == "4 short: 1 of 5 seats reserved|Couldn’t be seated together.|A4 kept"
+  tab.click("Print plan")
+  expect tab.texts(css("#sheet .summary :is(strong, li, p)")) == [
+    "4 short: 1 of 5 seats reserved",
+    "Party 1: Couldn’t be seated together.",
+    "Single seats: A4.",
+    "Kept at an attendee’s request: A4. Please don’t swap it for another seat.",
+  ]
 }
 
 test "a party that's added later doesn't get a kept seat" {
@@ -157,4 +179,32 @@ test "two tabs that keep seats by turns lose none of them" {
   toggle(other, "A1")
   expect padlocked(tab) == "A2|A3" and padlocked(other) == "A2|A3"
   expect tab.value("Single seats") == "3"
+}
+
+test "the printout names several kept seats row by row" {
+  tab = open_with(with_kept(hall(4), ["B4", "A9", "A3"]))
+  tab.click("Print plan")
+  expect read_text(tab, "#sheet .kept")
+    == "Kept at an attendee’s request: A3, A9 and B4. Please don’t swap them for other seats."
+}
+
+// A4 is in the middle of seven, so no four chairs in its row are side by side without it.
+test "the spots allow for a kept seat" {
+  var room = with_parties(the_seminar(), [(4, 0)], 1)
+  room.blocks[0].rows = 1
+  tab = open_with(room)
+  wait(1s)
+  expect read_text(tab, "#spot-1 b") == "no shortfall"
+  toggle(tab, "A4")
+  wait(1s)
+  expect read_text(tab, "#spot-1 b") == "4 short"
+}
+
+test "a remedy allows for a kept seat" {
+  var room = with_kept(with_parties(the_seminar(), [(4, 0)], 1), [each("A1", "A4")])
+  room.blocks[0].rows = 1
+  room.windows = [RoomWindow { span: Span { wall: :front, start: 0, width: 750 } }]
+  tab = open_with(room)
+  left = if padlocked(tab) == "A1" { "no shortfall" } else { "4 short" }
+  expect read_text(tab, "#remedies p > *") == "Draw the blinds|6 seats in all, {left}"
 }

@@ -57,6 +57,7 @@ pub view Printout() {
 
 view Sheet(plan: Plan, frames: [Patch]) {
   (room, flagged, taken) = (plan.room, plan.flagged_names(), plan.names_with(:taken))
+  kept = plan.kept_names()
   has_companions = wording.companions(plan) is not none
 
   <article id="sheet" class="paper light">
@@ -79,6 +80,11 @@ view Sheet(plan: Plan, frames: [Patch]) {
       } else if not plan.reserved.is_empty() {
         <p class="names">{listed(plan.reserved_names())}</p>
       }
+      if not kept.is_empty() {
+        <p class="kept">
+          "Kept at an attendee’s request: {listed(kept)}. Please don’t swap {if kept.size == 1 { "it for another seat" } else { "them for other seats" }}."
+        </p>
+      }
       if not flagged.is_empty() {
         <p class="flagged">
           "Flagged: {listed(flagged)}. Check with people seated, since a neighbour who leans or is taller could block the view."
@@ -97,6 +103,7 @@ view Sheet(plan: Plan, frames: [Patch]) {
       if not plan.names_with(:recommended).is_empty() {
         " {if has_companions { "Square ones" } else { "Those" }} with a heavy outline are good too, if more are needed."
       }
+      if plan.seats.any(seat => seat.is_kept) { " A padlock marks a kept seat." }
       if not frames.is_empty() { " The numbered areas have close-ups, which follow." }
     </p>
     <dl>
