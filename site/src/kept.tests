@@ -1,7 +1,7 @@
 import test_tabs { BrowserTab, css, open_tab, wait }
 import ./pages { click_seat, enter, four_chairs, open_with, read_text, saved_room }
-import ./rules/room { Room, RoomWindow, Span }
-import ./rules/samples { the_hall, the_seminar, with_kept, with_parties }
+import ./rules/room { Pillar, Room, RoomWindow, Span }
+import ./rules/samples { at, the_hall, the_seminar, with_kept, with_parties }
 
 with test_tabs
 
@@ -207,4 +207,46 @@ test "a remedy allows for a kept seat" {
   tab = open_with(room)
   left = if padlocked(tab) == "A1" { "no shortfall" } else { "4 short" }
   expect read_text(tab, "#remedies p > *") == "Draw the blinds|6 seats in all, {left}"
+}
+
+// From 75 cm out, the interpreter's hands cross the speaker's face for A9.
+test "a kept seat that a move spoils is named and gets no sign, until it passes again" {
+  tab = open_with(with_kept(hall(1), ["A9"]))
+  expect tab.count(css("#lapsed")) == 0
+  enter(tab, "From front wall", "0.75")
+  warning = "Kept, but not reserved: A9 (doesn’t pass the checks)."
+  expect read_text(tab, "#lapsed p") == warning and listing(tab) == "1 seat reserved|A5"
+  expect read_text(tab, "#plan .chair.rejected:has(.padlock)") == "A9"
+  tab.click("Print plan")
+  expect tab.texts(css("#sheet .summary > *")) == ["1 seat reserved", "A5", warning]
+  expect read_text(tab, "#signs b") == "Seat A5"
+  tab.click("Close")
+  enter(tab, "From front wall", "0.5")
+  expect listing(tab) == "1 seat reserved|A9 kept" and tab.count(css("#lapsed")) == 0
+}
+
+test "a kept seat that's rejected can be released from its card or from the warning" {
+  room = Room { ..hall(1), interpreter: at(450, 75) }
+  tab = open_with(with_kept(room, ["A9"]))
+  click_seat(tab, "A9")
+  tab.click(each("Keep this seat", "Release A9"))
+  expect saved_room(tab) == room and tab.count(css("#lapsed")) == 0
+}
+
+test "a kept chair with a pillar on it is named, and still counts until it's released" {
+  var room = with_kept(hall(0), ["A4", "A10"])
+  room.pillars.push(Pillar { at: at(870, 450), diameter: 20 })
+  tab = open_with(room)
+  expect read_text(tab, "#lapsed p") == "Kept, but not reserved: A10 (no room for the chair)."
+  enter(tab, "Single seats", "1")
+  expect tab.is_visible("Enter 2 to 1000.")
+  tab.click("Release A10")
+  enter(tab, "Single seats", "1")
+  expect listing(tab) == "1 seat reserved|A4 kept" and tab.count(css("#lapsed")) == 0
+}
+
+test "a double click releases only one seat" {
+  tab = open_with(Room { ..with_kept(hall(0), ["A4", "A5"]), interpreter: at(375, 125) })
+  tab.double_click("Release A4")
+  expect padlocked(tab) == "A5"
 }

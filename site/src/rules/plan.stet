@@ -9,7 +9,7 @@ import ./party_promises { availability }
 import ./promises { has_clear_view, sees_all_three }
 import ./reservation
 import ./room { Room }
-import ./seating { Seat }
+import ./seating { Place, Seat }
 import ./sight { Column }
 import ./verdict { Verdict, judge }
 
@@ -153,6 +153,15 @@ pub fn Plan.kept_names(self) -> List<Text> {
   }
 
   @names_of(@reserved.filter(index => @seats[index].is_kept))
+}
+
+// Returns the kept seats that aren't reserved, as after a move has spoiled their view.
+pub fn Plan.lapsed(self) -> List<Place> {
+  seating.kept_places(@room).filter(place => {
+    not @reserved.any(
+      index => @seats[index].block == place.block and @seats[index].slot == place.slot
+    )
+  })
 }
 
 pub fn Plan.names_with(self, status: Status) -> List<Text> {

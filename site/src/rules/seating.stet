@@ -18,6 +18,9 @@ pub data Seat {
   is_kept: Bool,
 }
 
+// A place in a block, whose chair may be left off the plan.
+pub data Place { key name: Text, block: Size, slot: Slot }
+
 // `left_out` counts the chairs that would be in a wall, a fixture or another chair.
 pub data Seating { seats: List<Seat>, left_out: Int }
 
@@ -61,7 +64,7 @@ pub fn set_out(room: Room) -> Seating {
       (x, y) = position_of(block, slot)
       if room.has_space_at(x, y, chair_radius)
           and not occupied.any(column => bodies.overlaps(column, Point { x, y }, chair_radius)) {
-        name = "{row_letter(slot.row)}{first_number + slot.column}"
+        name = name_of(slot, first_number)
         (at, is_taken, is_kept) = (Point { x, y }, block.taken.has(slot), block.kept.has(slot))
         seats.push(Seat { name, at, angle: block.angle, block: index, slot, is_taken, is_kept })
       } else {
@@ -93,9 +96,26 @@ pub proof fn neighbours_are_listed_together(room: Room, seats: [Seat], left: Siz
 // This includes the kept chairs that are left off the plan for lack of room.
 pub fn kept_count(room: Room) -> Int { room.blocks.sum(block => kept_slots(block).size) }
 
+pub fn kept_places(room: Room) -> List<Place> {
+  var places = List<Place>(), first_number = 1
+  for index, block in room.blocks {
+    for slot in kept_slots(block) {
+      places.push(Place { name: name_of(slot, first_number), block: index, slot })
+    }
+
+    first_number += block.per_row
+  }
+
+  places
+}
+
 fn kept_slots(block: Block) -> List<Slot> { slots_of(block).filter(slot => block.kept.has(slot)) }
 
 pub fn footprint(seat: Seat) -> Column { Column { at: seat.at, radius: chair_radius, top: 0 } }
+
+fn name_of(slot: Slot, first_number: Int) -> Text {
+  "{row_letter(slot.row)}{first_number + slot.column}"
+}
 
 pub fn row_letter(row: Int) -> Char { Char(u8(65 + row)) }
 

@@ -105,6 +105,23 @@ pub fn no_other_seat(plan: Plan) -> Text? {
   "No other seat passes the checks{proviso}. Please don’t make up the number with one."
 }
 
+// Returns the warning that some kept seats aren't reserved, with the reason for each.
+pub fn lapsed(plan: Plan) -> Text? {
+  claim (result is none) == plan.lapsed().is_empty()
+
+  seats = plan.lapsed().map(place => {
+    why = if plan.find_seat(place.name) is none {
+      "no room for the chair"
+    } else {
+      "doesn’t pass the checks"
+    }
+
+    "{place.name} ({why})"
+  })
+
+  if seats.is_empty() { none } else { "Kept, but not reserved: {listed(seats)}." }
+}
+
 // Returns a sentence for each of a seat's reasons. The seat's card and the table both show these.
 pub fn reasons_for(plan: Plan, index: Size) -> List<Text> {
   require index < plan.seats.size

@@ -5,7 +5,7 @@ h2 { margin: 0.1rem 0 0.6rem; font-size: 1.6rem; overflow-wrap: anywhere; }
 .summary.short { border-color: var(--bad); }
 .summary.short strong { color: var(--bad); }
 .summary p { margin: 0; }
-.no-room { color: var(--bad); font-weight: 700; }
+.no-room, .lapsed { color: var(--bad); font-weight: 700; }
 .names { font-size: 1.3rem; font-weight: 700; }
 .parties { margin: 0; padding: 0; list-style: none; overflow-wrap: anywhere; }
 .parties li { margin: 0; }

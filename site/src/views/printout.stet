@@ -85,6 +85,7 @@ view Sheet(plan: Plan, frames: [Patch]) {
           "Kept at an attendee’s request: {listed(kept)}. Please don’t swap {if kept.size == 1 { "it for another seat" } else { "them for other seats" }}."
         </p>
       }
+      if wording.lapsed(plan) is some(warning) { <p class="lapsed">{warning}</p> }
       if not flagged.is_empty() {
         <p class="flagged">
           "Flagged: {listed(flagged)}. Check with people seated, since a neighbour who leans or is taller could block the view."

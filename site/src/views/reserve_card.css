@@ -14,3 +14,5 @@ li button { border-color: var(--good); background: var(--good); color: var(--flo
 :is(.companion, .kept) small { color: inherit; font-weight: 400; }
 .party { display: flex; flex-wrap: wrap; align-items: baseline; gap: 0.2rem 0.6rem; }
 h3 { min-width: 4rem; margin: 0; font: 600 1rem var(--font-sans); overflow-wrap: anywhere; }
+.reserve { outline: none; }
+#lapsed { display: grid; gap: 0.4rem; }

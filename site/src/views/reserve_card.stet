@@ -1,9 +1,10 @@
 // How many seats were asked for, and which ones are reserved.
 import icons { Icon }
 import ../planner
+import ../rules/editing
 import ../rules/plan { Plan }
 import ../rules/room { most_chairs }
-import ../rules/seating
+import ../rules/seating { Place }
 import ../rules/verdict
 import ../rules/wording
 import ../selection
@@ -13,7 +14,7 @@ pub view ReserveCard() {
   plan = planner.plan
   is_short = plan.shortfall > 0
 
-  <section class="panel reserve" aria-label="Seats to reserve">
+  <section class="panel reserve" aria-label="Seats to reserve" tabindex="-1">
     if planner.is_substitute {
       <p class="alert danger" role="alert">
         "The room that was saved in this browser couldn’t be read, so this is a different one."
@@ -53,6 +54,16 @@ pub view ReserveCard() {
       <div class="party" id="reserved">
         if not plan.layout.is_empty() { <h3>"Singles"</h3> }
         <SeatButtons plan={plan} party={none}/>
+      </div>
+    }
+    if wording.lapsed(plan) is some(warning) {
+      <div class="alert warning" id="lapsed">
+        <p role="alert">{warning}</p>
+        <div class="row">
+          for place in plan.lapsed() {
+            <button class="small" on.click={release(place, event)}>"Release {place.name}"</button>
+          }
+        </div>
       </div>
     }
     if not verdict.has_standing_room(plan.room, plan.seats) {
@@ -97,4 +108,11 @@ view SeatButtons(plan: Plan, party: Size?) {
       </li>
     }
   </ul>
+}
+
+// The next button moves into this one's place, and the second half of a double click would release
+// that seat too.
+fn release(place: Place, click: PointerEvent) {
+  if click.click_count > 1 { return }
+  planner.change(it => editing.set_kept(edit it.blocks[place.block], place.slot, false))
 }
