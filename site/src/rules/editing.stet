@@ -1,6 +1,7 @@
 // The changes that can be made to a room.
 import ./bodies { signing_radius }
 import ./measures { Point }
+import ./promises
 import ./room { Block, Pillar, Room, RoomWindow, Screen, Slot, Span, Wall }
 import ./seating
 
@@ -80,6 +81,19 @@ pub table wall_margin(piece: Piece) -> Int {
 // Brings every piece inside the walls, as after the room has shrunk, and tidies the marks on the
 // chairs. Returns whether any piece moved.
 pub fn fit(edit room: Room) -> ignorable Bool {
+  claim room.requested == max(old room.requested, seating.kept_count(room))
+
+  // A seat stays kept until it's taken, or its chair is gone.
+  claim room.blocks.size == old room.blocks.size
+  claim every index, before in old room.blocks {
+    every slot: Slot {
+      room.blocks[index].kept.has(slot)
+        == (before.kept.has(slot)
+          and promises.has_chair(before, slot)
+          and not before.taken.has(slot))
+    }
+  }
+
   walls = copy room
   room.interpreter =
     walls.nearest_inside(room.interpreter.x, room.interpreter.y, wall_margin(:interpreter))

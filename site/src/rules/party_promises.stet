@@ -145,6 +145,13 @@ pub spec fn are_best_seats(
   }
 }
 
+// Each kept seat that's recommended is reserved.
+pub spec fn has_kept_seats(reserved: [Size], verdicts: [Verdict]) -> Bool {
+  every index, verdict in verdicts {
+    if verdict.seat.is_kept and verdict.is_available() { reserved.has(index) }
+  }
+}
+
 pub spec fn are_alike(one: Int, other: Int, layout: [Run?]) -> Bool {
   every place in layout {
     if place is some(run) { run.has(one) == run.has(other) }

@@ -8,7 +8,7 @@ import ./packing { Run }
 import ./party_promises { availability }
 import ./promises { has_clear_view, sees_all_three }
 import ./reservation
-import ./room { Room }
+import ./room { Room, Slot }
 import ./seating { Place, Seat }
 import ./sight { Column }
 import ./verdict { Verdict, judge }
@@ -80,6 +80,14 @@ pub type Plan {
   // Nobody is sent to a rejected seat to make up the numbers, or to a seat that's someone else's.
   claim every index in @reserved { index < @verdicts.size and @verdicts[index].is_available() }
   claim every index in @reserved { @reserved.count(other => other == index) == 1 }
+  // No party has a kept seat, and one that passes is reserved. `editing.fit` sees to it that there
+  // are enough single seats.
+  claim every index, seat in @seats {
+    if seat.is_kept { packing.party_at(@layout, index) is none }
+  }
+  claim if seating.kept_count(@room) <= @room.requested {
+    party_promises.has_kept_seats(@reserved, @verdicts)
+  }
   // The best runs and the best seats go first.
   claim party_promises.has_best_runs(@layout, @room, @seats, @verdicts)
   claim party_promises.are_best_seats(@reserved, @layout, @verdicts, @room.limits)
@@ -157,6 +165,16 @@ pub fn Plan.kept_names(self) -> List<Text> {
 
 // Returns the kept seats that aren't reserved, as after a move has spoiled their view.
 pub fn Plan.lapsed(self) -> List<Place> {
+  // Nobody loses the seat that they asked for without its being listed, and no other is listed.
+  claim every number, block in @room.blocks {
+    every slot: Slot {
+      result.any(place => place.block == number and place.slot == slot)
+        == (promises.has_chair(block, slot) and block.kept.has(slot) and every index in @reserved {
+          @seats[index].block != number or @seats[index].slot != slot
+        })
+    }
+  }
+
   seating.kept_places(@room).filter(place => {
     not @reserved.any(
       index => @seats[index].block == place.block and @seats[index].slot == place.slot

@@ -77,6 +77,10 @@ pub fn reserve(room: Room, seats: [Seat], verdicts: [Verdict], layout: [Run?]) -
   // No seat is counted twice.
   claim every index in result { result.count(other => other == index) == 1 }
   claim party_promises.are_best_seats(result, layout, verdicts, room.limits)
+  claim if verdicts.map(verdict => verdict.seat) == seats
+      and seats.count(seat => seat.is_kept) <= room.requested {
+    party_promises.has_kept_seats(result, verdicts)
+  }
 
   var chosen = List<Size>(), is_spare = verdicts.map(verdict => verdict.is_available())
   for party, place in layout {
@@ -111,8 +115,28 @@ pub fn reserve(room: Room, seats: [Seat], verdicts: [Verdict], layout: [Run?]) -
     cross_off(edit is_spare, run)
   }
 
-  singles = best_of(indexes_of(is_spare, 0), room.requested, verdicts, room.limits)
+  pool = indexes_of(is_spare, 0)
+  proof no_more_are_kept(pool, verdicts, verdicts.size)
+  spec has_enough = verdicts.map(verdict => verdict.seat) == seats
+    and seats.count(seat => seat.is_kept) <= room.requested
+  prove if has_enough {
+    pool.count(index => verdicts[index].seat.is_kept) <= room.requested
+  } by {
+    prove pool.count(index => verdicts[index].seat.is_kept)
+      == pool.count(index => index < verdicts.size and verdicts[index].seat.is_kept)
+    prove verdicts[..verdicts.size] == verdicts
+  }
+
+  prove if has_enough { party_promises.has_kept_seats(pool, verdicts) } by {
+    prove every index, seat in seats {
+      if seat.is_kept { not is_held(index, layout, layout.size) }
+    }
+  }
+
+  singles = best_of(pool, room.requested, verdicts, room.limits)
+  prove if has_enough { party_promises.has_kept_seats(singles, verdicts) }
   prove every seat in singles { is_spare[seat] }
+
   prove every place in layout {
     if place is some(run) { singles.count(seat => run.has(seat)) == 0 }
   }
@@ -122,8 +146,25 @@ pub fn reserve(room: Room, seats: [Seat], verdicts: [Verdict], layout: [Run?]) -
   prove party_promises.seats_each_member(chosen, layout, room.parties)
   prove party_promises.are_best_seats(chosen, layout, verdicts, room.limits)
   prove every index: Size { chosen.count(other => other == index) <= 1 }
+  prove if has_enough { party_promises.has_kept_seats(chosen, verdicts) }
   chosen.sort()
   chosen
+}
+
+// A pool that has no seat twice has no more kept seats than the room does.
+proof fn no_more_are_kept(pool: [Size], verdicts: [Verdict], end: Size) {
+  require end <= verdicts.size and every index in pool { index < verdicts.size }
+  require every index: Size { pool.count(other => other == index) <= 1 }
+  claim pool.count(index => index < end and verdicts[index].seat.is_kept)
+    <= verdicts[..end].count(verdict => verdict.seat.is_kept)
+
+  if end > 0 {
+    last: Size = end - 1
+    no_more_are_kept(pool, verdicts, last)
+    prove pool.count(index => index < end and verdicts[index].seat.is_kept)
+      == pool.count(index => index < last and verdicts[index].seat.is_kept)
+        + if verdicts[last].seat.is_kept { pool.count(other => other == last) } else { 0 }
+  }
 }
 
 // The seat is in the run of one of the parties before `end`.
@@ -336,10 +377,30 @@ fn best_of(pool: [Size], wanted: Size, verdicts: [Verdict], limits: Limits) -> L
     }
   }
 
+  claim if pool.count(index => verdicts[index].seat.is_kept) <= wanted {
+    every index in pool {
+      if verdicts[index].seat.is_kept { result.has(index) }
+    }
+  }
+
   var chosen = pool.sorted_by(index => {
     verdict = verdicts[index]
     (not verdict.seat.is_kept, verdict.is_flagged(), effort(verdict.glance, limits))
   })
+
+  prove chosen.count(index => verdicts[index].seat.is_kept)
+    == pool.count(index => verdicts[index].seat.is_kept)
+  prove every position, seat in chosen {
+    if verdicts[seat].seat.is_kept {
+      position < chosen.count(index => verdicts[index].seat.is_kept)
+    }
+  } by {
+    if verdicts[seat].seat.is_kept {
+      prove every index in chosen[..=position] { verdicts[index].seat.is_kept }
+      prove chosen[..=position].count(index => verdicts[index].seat.is_kept) == position + 1
+      prove chosen == chosen[..=position] + chosen[position + 1..]
+    }
+  }
 
   chosen.truncate(wanted)
   chosen

@@ -30,6 +30,7 @@ pub fn set_out(room: Room) -> Seating {
   claim never panics
   claim promises.are_chairs_of(room, result.seats)
   claim result.seats.size + result.left_out == room.blocks.sum(block => slots_of(block).size)
+  claim result.seats.count(seat => seat.is_kept) <= kept_count(room)
 
   var seats = List<Seat>(), left_out = 0, first_number = 1
   var occupied = bodies.fixtures(room)
@@ -39,6 +40,8 @@ pub fn set_out(room: Room) -> Seating {
     invariant seats.size + left_out == room.blocks[..index].sum(done => slots_of(done).size)
     invariant first_number == 1 + room.blocks[..index].sum(done => done.per_row)
     invariant 0 <= left_out <= 26 * 40 * index
+    invariant seats.count(seat => seat.is_kept)
+      <= room.blocks[..index].sum(done => kept_slots(done).size)
     invariant occupied == bodies.fixtures(room) + seats.map(footprint)
     invariant every done in 0..index {
       every slot: Slot { is_accounted_for(room, seats, done, slot) }
@@ -51,6 +54,9 @@ pub fn set_out(room: Room) -> Seating {
     for position, slot in slots {
       invariant seats.size + left_out == counted + position
       invariant 0 <= left_out <= 26 * 40 * index + position
+      invariant seats.count(seat => seat.is_kept)
+        <= earlier.count(seat => seat.is_kept)
+          + slots[..position].count(done => block.kept.has(done))
       invariant seats.size >= first_of_block and seats[..first_of_block] == earlier
       invariant every seat in seats[first_of_block..] {
         seat.block == index
@@ -68,12 +74,17 @@ pub fn set_out(room: Room) -> Seating {
         (at, is_taken, is_kept) = (Point { x, y }, block.taken.has(slot), block.kept.has(slot))
         seats.push(Seat { name, at, angle: block.angle, block: index, slot, is_taken, is_kept })
       } else {
+        prove every other in earlier { other.block < index and seats.has(other) }
+        prove not promises.is_free_floor(room, x, y, 21)
+          or any other in earlier { not promises.are_apart(other.at, x, y, 42) }
+        prove is_accounted_for(room, seats, index, slot)
         left_out += 1
       }
     }
 
     // A block's own chairs are a pitch apart, so they only get in the way of later blocks.
-    for seat in seats[first_of_block..] { occupied.push(footprint(seat)) }
+    occupied.extend(seats[first_of_block..].map(footprint))
+    prove seats == earlier + seats[first_of_block..]
     first_number += block.per_row
   }
 
@@ -97,6 +108,21 @@ pub proof fn neighbours_are_listed_together(room: Room, seats: [Seat], left: Siz
 pub fn kept_count(room: Room) -> Int { room.blocks.sum(block => kept_slots(block).size) }
 
 pub fn kept_places(room: Room) -> List<Place> {
+  claim result.size == kept_count(room)
+  claim every place in result {
+    room.blocks.get(place.block) is some(block)
+      and has_chair(block, place.slot)
+      and block.kept.has(place.slot)
+  }
+
+  claim every index, block in room.blocks {
+    every slot in block.kept {
+      if has_chair(block, slot) {
+        any place in result { place.block == index and place.slot == slot }
+      }
+    }
+  }
+
   var places = List<Place>(), first_number = 1
   for index, block in room.blocks {
     for slot in kept_slots(block) {
