@@ -116,6 +116,8 @@ pub fn reserve(room: Room, seats: [Seat], verdicts: [Verdict], layout: [Run?]) -
   }
 
   pool = indexes_of(is_spare, 0)
+
+  // No run has a kept seat, so those that pass are all in the pool, and there's a single for each.
   proof no_more_are_kept(pool, verdicts, verdicts.size)
   spec has_enough = verdicts.map(verdict => verdict.seat) == seats
     and seats.count(seat => seat.is_kept) <= room.requested
@@ -388,6 +390,7 @@ fn best_of(pool: [Size], wanted: Size, verdicts: [Verdict], limits: Limits) -> L
     (not verdict.seat.is_kept, verdict.is_flagged(), effort(verdict.glance, limits))
   })
 
+  // Only kept seats come before a kept one, so it's cut off only if there are too many.
   prove chosen.count(index => verdicts[index].seat.is_kept)
     == pool.count(index => verdicts[index].seat.is_kept)
   prove every position, seat in chosen {
@@ -396,9 +399,7 @@ fn best_of(pool: [Size], wanted: Size, verdicts: [Verdict], limits: Limits) -> L
     }
   } by {
     if verdicts[seat].seat.is_kept {
-      prove every index in chosen[..=position] { verdicts[index].seat.is_kept }
       prove chosen[..=position].count(index => verdicts[index].seat.is_kept) == position + 1
-      prove chosen == chosen[..=position] + chosen[position + 1..]
     }
   }
 
