@@ -13,7 +13,8 @@ nudge = """(async () => {
 })()"""
 is_searching = "document.querySelector('#spots').ariaBusy == 'true'"
 
-with tempfile.TemporaryDirectory(ignore_cleanup_errors=True) as profile, Browser(serve_site(), profile) as browser:
+address = serve_site()
+with tempfile.TemporaryDirectory(ignore_cleanup_errors=True) as profile, Browser(address, profile) as browser:
     browser.open_room(arena)
     assert browser.evaluate("document.querySelector('#outcome').textContent.trim()") == "21 seats reserved"
     browser.evaluate(nudge)
@@ -23,3 +24,11 @@ with tempfile.TemporaryDirectory(ignore_cleanup_errors=True) as profile, Browser
     # The other scripts run beside this one, and may hold up any one move.
     times = [browser.evaluate(nudge) for _ in range(9)]
     assert statistics.median(times) < 500, f"the moves took {times} ms"
+
+# It does with every chair kept too, though most are rejected and have to be named.
+every_chair = [dict(row=row, column=column) for row in range(25) for column in range(40)]
+with tempfile.TemporaryDirectory(ignore_cleanup_errors=True) as profile, Browser(address, profile) as browser:
+    browser.open_room(dict(arena, blocks=[dict(arena["blocks"][0], kept=every_chair)], requested=1000))
+    assert browser.evaluate("document.querySelectorAll('#plan .padlock').length") == 1000
+    times = [browser.evaluate(nudge) for _ in range(9)]
+    assert statistics.median(times) < 500, f"with every chair kept, the moves took {times} ms"
