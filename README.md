@@ -69,9 +69,9 @@ stands 50 cm behind the lectern, away from that wall.
 
 A recommended seat is flagged if its view of the signing space would be blocked by a head that leans
 15 cm, or by someone 10 cm taller than assumed who sits upright. Its card says which, and the
-printout names the reserved seats that are flagged. Seats with no flag are reserved first, and then
-those that use the least of the limits on the swings, the head turn and the distance. Single seats
-needn't be together.
+printout names the reserved seats that are flagged. After any kept seats, those with no flag are
+reserved first, and then those that use the least of the limits on the swings, the head turn and the
+distance. Single seats needn't be together.
 
 ### Parties and taken seats
 
@@ -147,8 +147,8 @@ and "the room's chairs" mean in plain measurements, apart from the code that it 
 
 - **The seats are the room's chairs.** None is made up or listed twice, and no two share a name. A
   chair is missing only if it was taken away, or would be in a wall, a fixture or an earlier block's
-  chair, and those that don't fit are counted. A seat is taken exactly when its block marks it. The
-  formula for a chair's position is only tested.
+  chair, and those that don't fit are counted. A seat is taken, or kept, exactly when its block marks
+  it. The formula for a chair's position is only tested.
 - **The view is clear.** From a recommended seat, no straight line from the eye to the signing space
   touches a head or shoulders in another seat, a pillar, the lectern or the speaker. The speaker's
   face and the screen show too, by the rules above, so the hands never cross that face, and the
@@ -164,6 +164,13 @@ and "the room's chairs" mean in plain measurements, apart from the code that it 
 - **A party sits side by side, or not at all.** Its run has a chair for each of its people, in one
   row of one block, and a recommended seat for each Deaf member. No seat is given twice, and no
   taken seat is given.
+- **A kept seat is reserved if it passes, and no party has it.** That needs a single seat for each
+  kept one, and the tidying that follows each change raises the number to that and no further. It
+  releases a seat exactly when it's taken or its chair is gone. Counting the kept seats, and that the
+  page does tidy after each change, are only tested.
+- **No kept seat is lost in silence.** There's a warning exactly when one isn't reserved, and its
+  list has just those seats, even if their chairs are off the plan. The names and the reasons that
+  it gives are only tested.
 - **Nobody is left out who could be fitted in.** An unseated party wouldn't fit however those seated
   above it moved, and no other way of seating the same parties gives more single seats.
 - **The count is right.** The number reserved is the seated parties' Deaf members, plus the single
@@ -172,9 +179,9 @@ and "the room's chairs" mean in plain measurements, apart from the code that it 
   list of names has just its seats. Counting the companions is only tested.
 - **The best runs and seats go first.** No party could have a run that ranks better without moving a
   party above it, unseating one or losing a single seat. Working out a run's rank is only tested.
-  Within a run, and among the seats outside them all, no spare seat beats a reserved one. A seat has
-  a flag exactly when it passes the checks and that kind of neighbour would block it, and the list
-  of flagged names has just the reserved seats that have one.
+  Within a run, and among the seats outside them all, no spare seat beats a reserved one that isn't
+  kept. A seat has a flag exactly when it passes the checks and that kind of neighbour would block
+  it, and the list of flagged names has just the reserved seats that have one.
 - **A spot or a remedy gives the seats and the shortfall that it says,** in the room with that one
   change. Each spot has room to sign, and none that was tried and gives a seat beats the first
   suggestion. Running the search in the background, and making the change at a click, are only
@@ -202,7 +209,8 @@ The proofs stop at the values that the views are given. None says what's drawn.
   first suggestion gives one more seat.
 - That the search follows the attendee's limits and heights, and never shows an earlier room's
   answer, and that a remedy does what its button says.
-- Who sits where, against trying every way, for up to four parties in generated rows of chairs.
+- Who sits where, against trying every way, for up to four parties in generated rows of chairs, with
+  and without kept seats.
 - The order of seats that tie, and of the reserved names.
 - That the labels and the pins cover neither each other nor the people, and that each seat that's
   given out is in a close-up when there are any, on generated inputs.

@@ -27,6 +27,9 @@ pub view Help() {
           "Try a suggested spot, and click any seat to look from it, or to mark it as taken by someone else."
         </li>
         <li>
+          "If an attendee has asked for a seat, turn on “Keep this seat” on its card. It’s then one of the single seats, and is reserved ahead of the parties for as long as it’s recommended."
+        </li>
+        <li>
           "Print the plan for the venue. The room stays in this browser, and is sent nowhere."
         </li>
       </ol>
