@@ -147,8 +147,8 @@ and "the room's chairs" mean in plain measurements, apart from the code that it 
 
 - **The seats are the room's chairs.** None is made up or listed twice, and no two share a name. A
   chair is missing only if it was taken away, or would be in a wall, a fixture or an earlier block's
-  chair, and those that don't fit are counted. A seat is taken, or kept, exactly when its block marks
-  it. The formula for a chair's position is only tested.
+  chair, and those that don't fit are counted. A seat is taken, or kept, exactly when its block
+  marks it. The formula for a chair's position is only tested.
 - **The view is clear.** From a recommended seat, no straight line from the eye to the signing space
   touches a head or shoulders in another seat, a pillar, the lectern or the speaker. The speaker's
   face and the screen show too, by the rules above, so the hands never cross that face, and the
@@ -166,8 +166,8 @@ and "the room's chairs" mean in plain measurements, apart from the code that it 
   taken seat is given.
 - **A kept seat is reserved if it passes, and no party has it.** That needs a single seat for each
   kept one, and the tidying that follows each change raises the number to that and no further. It
-  releases a seat exactly when it's taken or its chair is gone. Counting the kept seats, and that the
-  page does tidy after each change, are only tested.
+  releases a seat exactly when it's taken or its chair is gone. Counting the kept seats, and that
+  the page does tidy after each change, are only tested.
 - **No kept seat is lost in silence.** There's a warning exactly when one isn't reserved, and its
   list has just those seats, even if their chairs are off the plan. The names and the reasons that
   it gives are only tested.
