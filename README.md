@@ -145,56 +145,58 @@ These hold for every room. [promises.stet](site/src/rules/promises.stet) says wh
 and "the room's chairs" mean in plain measurements, apart from the code that it judges, and
 [party_promises.stet](site/src/rules/party_promises.stet) does the same for who sits where.
 
+The proofs are about the answers that the page works out. What it draws and prints, and what a click
+or an entry does, are only tested. So is the measuring that those answers rest on: where each chair
+stands, how big each angle is, and whether a window is behind the interpreter.
+
 - **The seats are the room's chairs.** None is made up or listed twice, and no two share a name. A
-  chair is missing only if it was taken away, or would be in a wall, a fixture or an earlier block's
-  chair, and those that don't fit are counted. A seat is taken, or kept, exactly when its block
-  marks it. The formula for a chair's position is only tested.
+  chair is missing only if it was taken away or doesn't fit, and those that don't fit are counted.
+  A seat is taken, or kept, exactly when it's marked so.
 - **The view is clear.** From a recommended seat, no straight line from the eye to the signing space
   touches a head or shoulders in another seat, a pillar, the lectern or the speaker. The speaker's
-  face and the screen show too, by the rules above, so the hands never cross that face, and the
-  interpreter has room to sign.
-- **No recommended seat is over a limit,** including those round the interpreter and the screen.
-  That goes by the page's own angles, and measuring them is only tested.
+  face and the screen show too, by the rules above, and the interpreter has room to sign.
+- **No recommended seat has glare, or is over a limit.**
 - **The reasons are complete, and fair.** A seat's reasons are exactly its faults, and a seat with
-  none is recommended. A person or a thing is blamed exactly when it's in the way, though for
-  anything but the audience the screen is taken to reach 10 cm out from its wall. The distance is
-  right. Each reason gets a sentence, though what that says is only tested. Every window that
-  glares and every angle that's over its limit is a reason, but measuring the angles, and whether a
-  window is behind the interpreter, are only tested.
-- **A party sits side by side, or not at all.** Its run has a chair for each of its people, in one
-  row of one block, and a recommended seat for each Deaf member. No seat is given twice, and no
-  taken seat is given.
-- **A kept seat is reserved if it passes, and no party has it.** That needs a single seat for each
-  kept one, and the tidying that follows each change raises the number to that and no further. It
-  releases a seat exactly when it's taken or its chair is gone. Counting the kept seats, and that
-  the page does tidy after each change, are only tested.
-- **No kept seat is lost in silence.** There's a warning exactly when one isn't reserved, and its
-  list has just those seats, even if their chairs are off the plan. The names and the reasons that
-  it gives are only tested.
-- **Nobody is left out who could be fitted in.** An unseated party wouldn't fit however those seated
-  above it moved, and no other way of seating the same parties gives more single seats.
+  none is recommended. A person or a thing is blamed exactly when it's in the way, except that
+  something standing up to 10 cm clear of the screen may be blamed for hiding it. The distance is
+  right. Each reason gets a sentence, whose words are only tested.
+- **A party sits side by side, or not at all.** It gets a run of neighbouring chairs in one row of
+  one block: one for each person, with a recommended seat for each Deaf member. That doesn't say how
+  close the chairs are, and a pillar may stand between two. No seat is given twice, and no taken
+  seat is given.
+- **A kept seat is reserved if it passes the checks, and no party has it.** That needs a single seat
+  for each kept one, and the number is raised to that and no further. Counting the kept seats, and
+  that this is done after every change, are only tested.
+- **A kept seat that isn't reserved gets a warning,** even if its chair no longer fits on the plan.
+  The warning's words are only tested. It's just for seats that are still kept. A seat is released,
+  with no warning, if it's marked as taken or its chair, row, column or block is removed. Nor is
+  there a warning when a change to an earlier block renumbers a kept seat.
+- **No party is left out that could sit together.** An unseated party wouldn't fit round the taken
+  and kept seats, however the parties seated above it moved. No other way of seating the same
+  parties gives more single seats.
 - **The count is right.** The number reserved is the seated parties' Deaf members, plus the single
   seats requested, or every recommended seat that's left if there are fewer. The shortfall is the
-  rest of the Deaf attendees. No rejected seat is reserved. The headline has those numbers, and each
-  list of names has just its seats. Counting the companions is only tested.
-- **The best runs and seats go first.** No party could have a run that ranks better without moving a
-  party above it, unseating one or losing a single seat. Working out a run's rank is only tested.
-  Within a run, and among the seats outside them all, no spare seat beats a reserved one that isn't
-  kept. A seat has a flag exactly when it passes the checks and that kind of neighbour would block
-  it, and the list of flagged names has just the reserved seats that have one.
-- **A spot or a remedy gives the seats and the shortfall that it says,** in the room with that one
-  change. Each spot has room to sign, and none that was tried and gives a seat beats the first
-  suggestion. Running the search in the background, and making the change at a click, are only
-  tested.
-- **The usual remedies are all tried.** If blinds, staggered rows or a riser of 20, 40, 60 or 80 cm
-  would cut the shortfall, one of that kind is offered that cuts it as far, and none is offered that
-  doesn't cut it. Other heights, and two remedies together, may do better.
-- **"No other seat passes" is only said when it's true:** when there's a shortfall, and every seat
-  that passes is given out or taken.
-- **Any room can be planned without a panic.** That doesn't cover the wording, the search or the
-  drawing, and the claims about the first two are for calls that return.
-
-The proofs stop at the values that the views are given. None says what's drawn.
+  rest of the Deaf attendees. No rejected seat is reserved for one of them. The headline has those
+  numbers, and each list of names has just its seats. Counting the companions is only tested.
+- **The best runs and seats go first.** No party could have a better run without moving a party
+  above it, unseating one or losing a single seat. Which of two runs is better is only tested. Deaf
+  members get the best seats in their run. Singles get the kept seats, and then the best that are
+  left.
+- **The flags are right.** A recommended seat is flagged exactly when a leaning or a taller
+  neighbour would block the signing space. The list of flagged seats has just those that are
+  reserved.
+- **A spot or a remedy gives the number of seats and the shortfall that it says.** They may not be
+  the same seats, so "no shortfall" doesn't promise that a kept seat stays reserved. Each spot has
+  room to sign. Of the spots tried that give a seat, the first suggestion has the least shortfall,
+  and then the most seats.
+- **The usual remedies are all tried,** with the interpreter where they stand. If blinds, staggered
+  rows or a riser of 20, 40, 60 or 80 cm would cut the shortfall, one of that kind is offered that
+  cuts it as far, and none is offered that doesn't cut it. Other heights, and two remedies together,
+  may do better. That each remedy makes the change that it's named for is only tested.
+- **"No other seat passes" is only said in a shortfall,** and only when every seat that passes is
+  given out or taken.
+- **Judging the seats and choosing who sits where never crash.** That isn't proved of editing the
+  room, the search for spots and remedies, or the wording.
 
 ## What's only tested
 
