@@ -125,6 +125,11 @@ printout name it and say why. It's still kept: it counts in the number kept, no 
 it's reserved again as soon as it passes. The page's warning has a button to release it. Spots and
 remedies go by the shortfall alone, so one of them may leave a kept seat rejected.
 
+### Changing the room
+
+A press on a seat's card, or on a button that releases a seat, acts on the chair that was shown as
+it was pressed. An entry that was still being typed counts first, even if it renames that chair.
+
 ### What "clear" takes for granted
 
 The floor is level and the room is a rectangle, up to 50 m each way, with up to 1,000 chairs. People

@@ -94,6 +94,8 @@ test "whatever an entry does to the card, it counts, and then the press acts on 
 
     editing.fit(edit expected)
     expect saved_room(tab) == expected
+    is_marked = control == :mark and entry != :removing
+    expect tab.is_checked("Taken by someone else") == is_marked
     if entry == :renaming and control != :take_away {
       expect read_text(tab, "#seat h2") == "Seat A10"
     }

@@ -8,6 +8,7 @@ import ../rules/seating { Place }
 import ../rules/verdict
 import ../rules/wording
 import ../selection
+import ./entries
 import ./fields { NumberField }
 
 pub view ReserveCard() {
@@ -61,7 +62,13 @@ pub view ReserveCard() {
         <p role="alert">{warning}</p>
         <div class="row">
           for place in plan.lapsed() {
-            <button class="small" on.click={release(place, event)}>"Release {place.name}"</button>
+            <button
+              class="small"
+              on.mousedown={entries.hold(event)}
+              on.click={await release(place, event)}
+            >
+              "Release {place.name}"
+            </button>
           }
         </div>
       </div>
@@ -114,5 +121,6 @@ view SeatButtons(plan: Plan, party: Size?) {
 // that seat too.
 fn release(place: Place, click: PointerEvent) {
   if click.click_count > 1 { return }
+  await entries.finish()
   planner.change(it => editing.set_kept(edit it.blocks[place.block], place.slot, false))
 }

@@ -9,7 +9,7 @@ import ../rules/room { Limits }
 import ../rules/seating { Seat }
 import ../rules/wording { metres }
 import ../selection
-import ./fields { Switch }
+import ./entries
 import ./seat_view { SeatView }
 
 pub view SeatCard() {
@@ -28,10 +28,20 @@ view SeatDetails(plan: Plan, index: Size) {
   <header>
     <h2>"Seat {verdict.seat.name}"</h2>
     <span class="verdict {status.name}">{status.label}</span>
-    <button class="ghost icon small" aria-label="Previous seat" on.click={selection.step(-1)}>
+    <button
+      class="ghost icon small"
+      aria-label="Previous seat"
+      on.mousedown={entries.hold(event)}
+      on.click={await step(verdict.seat, -1)}
+    >
       <Icon name={icons.chevron_left}/>
     </button>
-    <button class="ghost icon small" aria-label="Next seat" on.click={selection.step(1)}>
+    <button
+      class="ghost icon small"
+      aria-label="Next seat"
+      on.mousedown={entries.hold(event)}
+      on.click={await step(verdict.seat, 1)}
+    >
       <Icon name={icons.chevron_right}/>
     </button>
   </header>
@@ -58,26 +68,40 @@ view SeatDetails(plan: Plan, index: Size) {
   </ul>
   <Gauges angles={verdict.glance} limits={plan.room.limits}/>
   <div class="row">
-    <label>
-      <input
-        type="checkbox"
-        role="switch"
-        checked={verdict.seat.is_taken}
-        on.change={mark(verdict.seat, checked)}
-      />
-      "Taken by someone else"
-    </label>
-    <button class="link end" on.click={take_away(verdict.seat, event)}>
+    <SeatSwitch
+      label="Taken by someone else"
+      is_on={verdict.seat.is_taken}
+      on.change={await mark(verdict.seat, value)}
+    />
+    <button
+      class="link end"
+      on.mousedown={entries.hold(event)}
+      on.click={await take_away(verdict.seat, event)}
+    >
       "Take this chair away"
     </button>
   </div>
   if verdict.is_available() or verdict.seat.is_kept {
-    <Switch
+    <SeatSwitch
       label="Keep this seat"
       is_on={verdict.seat.is_kept}
-      on.change={keep(verdict.seat, value)}
+      on.change={await keep(verdict.seat, value)}
     />
   }
+}
+
+view SeatSwitch(label: Str, is_on: Bool, on.change: Bool) {
+  // A click on the words would focus the switch, and so end an entry, before the switch changed.
+  fn click_words(click: PointerEvent) {
+    if not click.target_is_self or not entries.is_under_way() { return }
+    click.prevent_default()
+    on.change(not is_on)
+  }
+
+  <label role="presentation" on.mousedown={entries.hold(event)} on.click={click_words(event)}>
+    <input type="checkbox" role="switch" checked={is_on} on.change={on.change(checked)}/>
+    {label}
+  </label>
 }
 
 view Gauges(angles: Glance, limits: Limits) {
@@ -112,13 +136,26 @@ view Gauge(label: Str, text: Str, amount: Int, limit: Int) {
 }
 
 // The card may only be showing this seat because it's reserved, and would then move on to another.
+// An entry may also give its chair another name.
+fn stay_on(shown: Seat) {
+  await entries.finish()
+  for seat in planner.plan.seats {
+    if (seat.block, seat.slot) == (shown.block, shown.slot) { selection.inspect(seat.name) }
+  }
+}
+
+fn step(seat: Seat, offset: Int) {
+  await stay_on(seat)
+  selection.step(offset)
+}
+
 fn mark(seat: Seat, is_taken: Bool) {
-  selection.inspect(seat.name)
+  await stay_on(seat)
   planner.change(it => editing.set_taken(edit it.blocks[seat.block], seat.slot, is_taken))
 }
 
 fn keep(seat: Seat, is_kept: Bool) {
-  selection.inspect(seat.name)
+  await stay_on(seat)
   planner.change(it => editing.set_kept(edit it.blocks[seat.block], seat.slot, is_kept))
 }
 
@@ -126,6 +163,7 @@ fn keep(seat: Seat, is_kept: Bool) {
 // too.
 fn take_away(seat: Seat, click: PointerEvent) {
   if click.click_count > 1 { return }
+  await entries.finish()
   planner.change(it => it.blocks[seat.block].removed.push(seat.slot))
   toasts.show("Chair {seat.name} is off the plan. Undo brings it back.")
 }
