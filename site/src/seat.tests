@@ -25,7 +25,7 @@ test "a seat shows its swings, its turn and its distance, and marks those over t
 test "each measurement is held to the attendee's own limit for it" {
   met = Limits { speaker_swing: 14, screen_swing: 43, turn: 21, distance: 428 }
   (limits, gauge, ending) = each(
-    (met, "", "with every other seat taken."),
+    (met, "", "with every other seat occupied."),
     (
       Limits { ..met, speaker_swing: 13 },
       "To speaker",
@@ -49,7 +49,7 @@ test "a seat that sees the screen almost edge on is rejected, and one at the lim
     (
       290,
       "Reserved",
-      "The interpreter is in clear view from waist to head, with every other seat taken.",
+      "The interpreter is in clear view from waist to head, with every other seat occupied.",
     ),
   )
 

@@ -54,7 +54,7 @@ view SeatDetails(plan: Plan, index: Size) {
     if verdict.is_recommended() {
       <li class="clear">
         <Icon name={icons.check}/>
-        "The interpreter is in clear view from waist to head, with every other seat taken."
+        "The interpreter is in clear view from waist to head, with every other seat occupied."
       </li>
     }
     for flag in verdict.flags {

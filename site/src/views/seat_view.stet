@@ -1,4 +1,4 @@
-// A picture of the room from one seat, with every other seat taken.
+// A picture of the room from one seat, with every other seat occupied.
 import ../rules/bodies { Person, lectern_height, signing_radius }
 import ../rules/panorama { Camera, Figure, Placing, Pose, horizon, picture_height, picture_width }
 import ../rules/plan { Plan }
