@@ -1,8 +1,9 @@
 // Windows and the screen, which are cut to fit the wall that they end up on.
 import test_tabs { BrowserTab, css }
-import ./pages { open_with, read_text, saved_room }
+import ./pages { enter, open_with, read_text, saved_room }
+import ./rules/editing { Piece }
 import ./rules/examples { Example }
-import ./rules/room { Block, Room, RoomWindow, Span }
+import ./rules/room { Block, Pillar, Room, RoomWindow, Screen, Span }
 import ./rules/samples { at }
 
 with test_tabs
@@ -51,4 +52,76 @@ test "a window that's dropped on a shorter wall is cut to fit, and the page says
   expect says_cut(tab, "Window 1")
   tab.click("Undo")
   expect saved_room(tab) == long_room()
+}
+
+// Nothing that's dragged here starts on the grid that drags snap to.
+fn furnished_room() -> Room {
+  Room {
+    ..long_room(),
+    interpreter: at(252, 101),
+    windows: [RoomWindow { span: Span { ..long_span, start: 52 } }],
+    screen: Screen { span: Span { wall: :back, start: 302, width: 900 } },
+    pillars: [Pillar { at: at(902, 301) }],
+    blocks: [Block { at: at(252, 351), rows: 1, per_row: 3 }],
+  }
+}
+
+// Some places on the walls, in the corners, on the floor and outside the room.
+type Across = Int where 0 <= it <= 5
+type Down = Int where 0 <= it <= 2
+type Detour = List<(Across, Down)> where it.size <= 3
+
+fn stop_at(across: Across, down: Down) -> (Int, Int) { (350 * across, 350 * down) }
+
+test "a drag goes by where it ends, and the page says if that cuts the piece" (
+  detour: Detour,
+  end: (Across, Down)?,
+) {
+  set_time_limit(5m)
+  room = furnished_room()
+  tab = open_with(room)
+  pieces: List<Piece> = [:pillar(0), :block(0), :interpreter, :window(0), :screen]
+  for piece in pieces {
+    start = editing.position(room, piece)
+    from: (Int, Int) = (start.x, start.y)
+    to = end.map(it => stop_at(it.0, it.1)) else from
+    var path: List<(Int, Int)> = [from, (1400, 350)]
+    path.extend(detour.map(it => stop_at(it.0, it.1)))
+    path.push(to)
+    drag_along(tab, path)
+    dropped = saved_room(tab)
+
+    (window, screen) = (dropped.windows[0].span, dropped.screen?.span else panic("it has gone"))
+    expect window.width == if window.wall.runs_across() { 1300 } else { 700 }
+    expect screen.width == if screen.wall.runs_across() { 900 } else { 700 }
+    if piece == :window(0) { expect says_cut(tab, "Window 1") == (window.width == 700) }
+    expect says_cut(tab, "Screen") == (screen.width == 700)
+
+    if dropped != room { tab.click("Undo") }
+    drag_along(tab, [from, to])
+    expect saved_room(tab) == dropped
+    if dropped != room { tab.click("Undo") }
+  }
+}
+
+test "the page says so when the arrow keys or an entry cause the cut" {
+  tab = open_with(long_room())
+  tab.click("Window 1")
+  match each(0..3) {
+    0 => tab.press_in("Wall", "down")
+    1 => tab.type("Wall", "Right")
+    else => enter(tab, "Room width", "7")
+  }
+
+  expect saved_room(tab).windows[0].span.width == 700 and says_cut(tab, "Window 1")
+}
+
+test "nothing is said to be cut when it's nudged, made narrower or removed" {
+  side = RoomWindow { span: Span { wall: :left, start: 0, width: 700 } }
+  tab = open_with(Room { ..long_room(), windows: [RoomWindow { span: long_span }, side] })
+  for key in ["shift+down", "shift+left", "shift+left"] { tab.press_in("Move Window 1", key) }
+  expect saved_room(tab).windows[0].span == Span { ..long_span, start: 0 }
+  enter(tab, "Width", "12")
+  tab.click("Remove Window 1")
+  expect saved_room(tab).windows == [side] and not tab.has_text(css("body"), "was cut")
 }
