@@ -130,6 +130,10 @@ remedies go by the shortfall alone, so one of them may leave a kept seat rejecte
 A press on a seat's card, or on a button that releases a seat, acts on the chair that was shown as
 it was pressed. An entry that was still being typed counts first, even if it renames that chair.
 
+A drag goes only by where it ends, so one that comes back to where it began changes nothing. A window
+or the screen goes to the nearest wall. If a drop, a key or an entry leaves it on a wall that's too
+short, it's cut to fit, and the page says so.
+
 ### What "clear" takes for granted
 
 The floor is level and the room is a rectangle, up to 50 m each way, with up to 1,000 chairs. People

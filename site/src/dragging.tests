@@ -95,6 +95,14 @@ test "a drag ends when the button is let go, even if the chair that was held has
   expect read_text(tab, "#left-out") == "1 chair left off the plan, for lack of room."
 }
 
+test "a block goes where it's dropped, even if the chair that was held has gone on the way" {
+  tab = open_with(four_chairs())
+  hold(tab, (100.0, 500.0), (10.0, 500.0))
+  tab.point_at(css("#plan"), -300.0, 700.0)
+  tab.pointer_up()
+  expect saved_room(tab).blocks[3].at == at(0, 700)
+}
+
 // A tablet's number pad may have no Enter, so touching the next piece is how an entry ends.
 test "a measurement that's just been typed is kept when a finger picks another piece" {
   tab = open_with(Room { ..four_chairs(), pillars: [Pillar { at: at(400, 600) }] })

@@ -6,9 +6,11 @@ import ./rules/editing { Piece }
 import ./rules/examples { Example }
 import ./rules/plan { Plan }
 import ./rules/room { Room, most_chairs }
+import ./rules/wording
 
-// A drag is only a draft until the piece is dropped, so one that's interrupted changes nothing.
-data Drag { piece: Piece, draft: Room }
+// A drag is only the place where its piece would be dropped. So one that's interrupted changes
+// nothing, and it doesn't matter how it got there.
+data Drag { piece: Piece, to: (Int, Int)? = none }
 
 var drag: Drag? = none
 var history = undo.History<Room>.new(max_steps: 200)
@@ -20,7 +22,7 @@ live inherited = storage.slot("room", Example.town_hall.room())
 live saved =
   storage.slot("room", @inherited.value, area: :unsent, on.outside_change: forget_own_work())
 
-pub live room = @drag?.draft else @saved.value
+pub live room = draft()
 pub live is_dragging = @drag is not none
 pub live plan = Plan(@room)
 pub live can_undo = @history.can_undo()
@@ -32,11 +34,21 @@ pub live is_substitute = @saved.is_unreadable or (@saved.found is none and @inhe
 // Anything but an untouched example is the coordinator's work. A drag in progress doesn't count.
 pub live is_own_work = Example.all.all(example => example.room() != @saved.value)
 
+fn draft() -> Room {
+  var shown = copy @saved.value
+  if @drag is some(held) and held.to is some((x, y)) {
+    editing.move_to(edit shown, held.piece, x, y)
+  }
+
+  shown
+}
+
 // Makes a change as one step that can be undone.
 pub fn change(make_change: fn(edit Room)) {
   cancel_drag()
   var changed = copy @saved.value
   make_change(edit changed)
+  asked_for = copy changed
   has_moved = editing.fit(edit changed)
   if changed.chair_count() > most_chairs {
     toasts.show("A plan can have up to {most_chairs.with_commas()} chairs.", kind: :warning)
@@ -48,6 +60,25 @@ pub fn change(make_change: fn(edit Room)) {
         "Something was moved to keep it inside the walls. Undo puts it back.",
         kind: :warning,
       )
+    }
+
+    report_cuts(asked_for, changed)
+  }
+}
+
+pub fn move(piece: Piece, x: Int, y: Int) {
+  before = copy @saved.value
+  change(it => editing.move_to(edit it, piece, x, y))
+  report_cuts(before, @saved.value)
+}
+
+// The two rooms have the same pieces.
+fn report_cuts(before: Room, after: Room) {
+  for piece in editing.pieces(after) {
+    if editing.span_of(before, piece) is some(whole)
+        and editing.span_of(after, piece) is some(span)
+        and span.width < whole.width {
+      toasts.show(wording.cut(piece, span.width), kind: :warning)
     }
   }
 }
@@ -64,15 +95,16 @@ pub fn redo() {
   if @history.redo(edit later) { @saved.set(later) }
 }
 
-pub fn start_drag(piece: Piece) { @drag = Drag { piece, draft: @saved.value } }
+pub fn start_drag(piece: Piece) { @drag = Drag { piece } }
 
-pub fn drag_to(x: Int, y: Int) {
-  if edit @drag is some(held) { editing.move_to(edit held.draft, held.piece, x, y) }
+// With none, the piece is back where it began.
+pub fn drag_to(place: (Int, Int)?) {
+  if edit @drag is some(held) { held.to = place }
 }
 
 pub fn drop_piece() {
   dropped = @drag.take() else return
-  change(it => it = dropped.draft)
+  if dropped.to is some((x, y)) { move(dropped.piece, x, y) }
 }
 
 pub fn cancel_drag() { @drag = none }

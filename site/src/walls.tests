@@ -1,4 +1,5 @@
 // Windows and the screen, which are cut to fit the wall that they end up on.
+import random
 import test_tabs { BrowserTab, css }
 import ./pages { enter, open_with, read_text, saved_room }
 import ./rules/editing { Piece }
@@ -66,27 +67,20 @@ fn furnished_room() -> Room {
   }
 }
 
-// Some places on the walls, in the corners, on the floor and outside the room.
-type Across = Int where 0 <= it <= 5
-type Down = Int where 0 <= it <= 2
-type Detour = List<(Across, Down)> where it.size <= 3
-
-fn stop_at(across: Across, down: Down) -> (Int, Int) { (350 * across, 350 * down) }
-
-test "a drag goes by where it ends, and the page says if that cuts the piece" (
-  detour: Detour,
-  end: (Across, Down)?,
-) {
-  set_time_limit(5m)
+test "a drag goes by where it ends, and the page says if that cuts the piece" {
+  set_time_limit(3m)
+  piece: Piece = each(Piece.pillar(0), :block(0), :interpreter, :window(0), :screen)
   room = furnished_room()
+  start = editing.position(room, piece)
+  from: (Int, Int) = (start.x, start.y)
+  var dice = random.new(u64(start.x + start.y))
   tab = open_with(room)
-  pieces: List<Piece> = [:pillar(0), :block(0), :interpreter, :window(0), :screen]
-  for piece in pieces {
-    start = editing.position(room, piece)
-    from: (Int, Int) = (start.x, start.y)
-    to = end.map(it => stop_at(it.0, it.1)) else from
+
+  // It ends where it began, on a long wall, on the floor, in a corner, outside and on a short wall.
+  ends: List<(Int, Int)> = [from, (350, 700), (1050, 200), (0, 0), (1750, 100), (0, 350)]
+  for to in ends {
     var path: List<(Int, Int)> = [from, (1400, 350)]
-    path.extend(detour.map(it => stop_at(it.0, it.1)))
+    for _ in 0..dice.below(4) { path.push((dice.below(1800) - 200, dice.below(1100) - 200)) }
     path.push(to)
     drag_along(tab, path)
     dropped = saved_room(tab)
@@ -94,13 +88,14 @@ test "a drag goes by where it ends, and the page says if that cuts the piece" (
     (window, screen) = (dropped.windows[0].span, dropped.screen?.span else panic("it has gone"))
     expect window.width == if window.wall.runs_across() { 1300 } else { 700 }
     expect screen.width == if screen.wall.runs_across() { 900 } else { 700 }
-    if piece == :window(0) { expect says_cut(tab, "Window 1") == (window.width == 700) }
+    expect says_cut(tab, "Window 1") == (window.width == 700)
     expect says_cut(tab, "Screen") == (screen.width == 700)
 
     if dropped != room { tab.click("Undo") }
     drag_along(tab, [from, to])
     expect saved_room(tab) == dropped
     if dropped != room { tab.click("Undo") }
+    tab.reload()
   }
 }
 

@@ -35,11 +35,21 @@ pub fn position(room: Room, piece: Piece) -> Point {
   }
 }
 
+// Returns the stretch of wall that a window or the screen takes up.
+pub fn span_of(room: Room, piece: Piece) -> Span? {
+  match piece {
+    :screen => room.screen?.span
+    :window(index) => room.windows[index].span
+    else => none
+  }
+}
+
 fn middle_of(room: Room, span: Span) -> Point {
   room.point_on(span.wall, span.start + span.width / 2)
 }
 
-// Moves a piece as near to (x, y) as it can go. A window or the screen goes to the nearest wall.
+// Moves a piece as near to (x, y) as it can go. A window or the screen goes to the nearest wall,
+// and is cut to fit if that's too short.
 pub fn move_to(edit room: Room, piece: Piece, x: Int, y: Int) {
   at = room.nearest_inside(x, y, 0)
   match piece {

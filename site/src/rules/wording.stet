@@ -49,6 +49,10 @@ pub fn piece_name(piece: Piece) -> Text {
   }
 }
 
+pub fn cut(piece: Piece, width: Int) -> Text {
+  "{piece_name(piece)} was cut to fit its wall, and is now {metres(width)} wide. Undo puts it back."
+}
+
 pub fn outcome(plan: Plan) -> Text {
   spec asked = plan.room.deaf_count()
   spec found = plan.reserved.size

@@ -20,7 +20,6 @@ pub view FloorPlan() {
       id="plan"
       viewBox={shapes.view_box(room)}
       font-size={labels.text_size(room)}
-      on.pointermove={handles.follow(event)}
       on.pointercancel={planner.cancel_drag()}
     >
       <shapes.Floor room={room}/>

@@ -1,4 +1,5 @@
 // Moves the pieces of the plan, by pointer or by keyboard.
+import browser
 import ../planner
 import ../rules/editing { Piece }
 import ../rules/measures { Point }
@@ -9,11 +10,11 @@ import ./shapes
 const snap = 5
 const long_step = 50
 
-// A press that moves fewer pixels than this is a click.
+// A press that ends fewer pixels than this from where it began is a click.
 const click_slack = 4.0
 
 // `from` is where the piece was, and `x` and `y` are where the pointer was in the window.
-data Press { piece: Piece, pointer: Int, from: Point, x: F64, y: F64, has_moved: Bool = false }
+data Press { piece: Piece, pointer: Int, from: Point, x: F64, y: F64 }
 
 var press: Press? = none
 
@@ -26,18 +27,20 @@ pub fn grab(piece: Piece, event: PointerEvent) {
   @press = Press { piece, pointer: event.id, from, x: event.client_x, y: event.client_y }
 }
 
-// The event has to be the <svg>'s own, since its size gives the scale.
-pub fn follow(event: PointerEvent) {
+fn follow(event: browser.PointerEvent) {
   held = @press else return
-  if held.pointer != event.id or not planner.is_dragging { return }
+  if held.pointer != event.pointer_id or not planner.is_dragging { return }
   (across, down) = (event.client_x - held.x, event.client_y - held.y)
-  if not held.has_moved and across.hypot(down) < click_slack { return }
+  if across.hypot(down) < click_slack {
+    planner.drag_to(none)
+    return
+  }
 
   (width, height) = shapes.drawing_size(planner.room)
-  scale = max(F64(width) / event.width, F64(height) / event.height)
-  planner.drag_to(snapped(held.from.x, across * scale), snapped(held.from.y, down * scale))
+  frame = document.get_element_by_id("plan")?.get_bounding_client_rect() else return
+  scale = max(F64(width) / frame.width, F64(height) / frame.height)
+  planner.drag_to((snapped(held.from.x, across * scale), snapped(held.from.y, down * scale)))
   selection.select(held.piece)
-  @press = Press { ..held, has_moved: true }
 }
 
 fn snapped(from: Int, moved: F64) -> Int {
@@ -45,10 +48,11 @@ fn snapped(from: Int, moved: F64) -> Int {
 }
 
 // A chair that's dragged into a wall is left off the plan, and loses its hold on the pointer. So
-// it's the window that listens for the release.
-task release_anywhere {
+// it's the window that listens.
+task follow_anywhere {
   run while planner.is_dragging
 
+  window.on_pointermove(event => follow(event))
   await Window.wait_for(["pointerup"])
   @press = none
   planner.drop_piece()
@@ -73,10 +77,9 @@ fn press_key(piece: Piece, event: KeyEvent) {
 
 fn nudge(piece: Piece, across: Int, down: Int) {
   selection.select(piece)
-  planner.change(it => {
-    from = editing.position(it, piece)
-    editing.move_to(edit it, piece, from.x + across, from.y + down)
-  })
+  planner.cancel_drag()
+  from = editing.position(planner.room, piece)
+  planner.move(piece, from.x + across, from.y + down)
 }
 
 // A mouse's press moves the focus, which ends any entry in a field, but a finger's or a pen's
