@@ -1,6 +1,6 @@
 // What the page tests share.
 import json
-import test_tabs { BrowserTab, css, open_tab }
+import test_tabs { BrowserTab, css, open_blank_tab, open_tab }
 import ./rules/room { Room }
 import ./rules/samples { at, meeting, room_with_chairs }
 
@@ -17,6 +17,16 @@ pub fn one_behind_another() -> Room {
 
 pub fn open_with(room: Room) -> BrowserTab {
   tab = open_tab("/")
+  tab.store(:unsent, "room", json.encode(room))
+  tab.reload()
+  tab
+}
+
+pub fn open_on_touch_screen(room: Room, width: Int, height: Int) -> BrowserTab {
+  tab = open_blank_tab()
+  tab.add_touch_screen()
+  tab.resize(width, height)
+  tab.visit("/")
   tab.store(:unsent, "room", json.encode(room))
   tab.reload()
   tab
