@@ -134,6 +134,10 @@ A drag goes only by where it ends, so one that comes back to where it began chan
 or the screen goes to the nearest wall. If a drop, a key or an entry leaves it on a wall that's too
 short, it's cut to fit, and the page says so.
 
+Two fingers on the plan zoom it, whatever they land on, and a second finger anywhere abandons a drag.
+One finger drags a block from between its chairs, once it's been picked by a tap there or in the
+list. Any other swipe over the chairs scrolls the page, or pans a plan that's zoomed in.
+
 ### What "clear" takes for granted
 
 The floor is level and the room is a rectangle, up to 50 m each way, with up to 1,000 chairs. People

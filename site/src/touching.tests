@@ -91,6 +91,7 @@ const landings = [
 // The hall with its pins drawn, and its first block picked.
 fn open_busy_hall() -> BrowserTab {
   tab = open_on_touch_screen(the_hall(), 820, 1180)
+  tab.set_frame_rate(4)
   tap_at(tab, in_first_block)
   expect tab.count(css(".spot-pin[transform='translate(300 75)'], .selected .block")) == 2
   tab
@@ -137,7 +138,8 @@ test "a pinch with one finger off the plan leaves the room alone too" {
 }
 
 test "in a plan that's zoomed in, one finger drags a picked block, and pans from any other" {
-  tab = open_busy_hall()
+  tab = open_on_touch_screen(the_hall(), 430, 900)
+  tap_at(tab, in_first_block)
   tab.tap("Zoom in")
   wait(1s)
   before = tab.bounding_box(css("#plan"))

@@ -16,12 +16,7 @@ pub view FloorPlan() {
   room = planner.room
 
   <Zoomable label="Floor plan" fills={true}>
-    <svg
-      id="plan"
-      viewBox={shapes.view_box(room)}
-      font-size={labels.text_size(room)}
-      on.pointercancel={planner.cancel_drag()}
-    >
+    <svg id="plan" viewBox={shapes.view_box(room)} font-size={labels.text_size(room)}>
       <shapes.Floor room={room}/>
       <SpotMap/>
       for index, block in room.blocks key index {

@@ -18,9 +18,26 @@ data Press { piece: Piece, pointer: Int, from: Point, x: F64, y: F64 }
 
 var press: Press? = none
 
+// The frame would take this press as the start of a pan. It has to hear a finger's, though, which
+// may be the start of a pinch.
+pub fn keep_from_frame(event: PointerEvent) {
+  if not event.touch { event.stop_propagation() }
+}
+
+// A second finger is for pinching. One on a block is more likely to be scrolling, unless the block
+// has been picked.
+fn press_piece(piece: Piece, event: PointerEvent) {
+  if event.touch {
+    is_first = browser.event_of(event.handle)?.as<browser.PointerEvent>()?.is_primary == true
+    if not is_first or (piece is :block(_) and selection.piece != piece) { return }
+  }
+
+  selection.select(piece)
+  grab(piece, event)
+}
+
 pub fn grab(piece: Piece, event: PointerEvent) {
-  // Otherwise the frame would take this as the start of a pan.
-  event.stop_propagation()
+  keep_from_frame(event)
   if event.button != 0 or (planner.is_dragging and @press?.pointer != event.id) { return }
   planner.start_drag(piece)
   from = editing.position(planner.room, piece)
@@ -30,6 +47,9 @@ pub fn grab(piece: Piece, event: PointerEvent) {
 fn follow(event: browser.PointerEvent) {
   held = @press else return
   if held.pointer != event.pointer_id or not planner.is_dragging { return }
+
+  // Otherwise the frame would pan after a finger.
+  event.stop_propagation()
   (across, down) = (event.client_x - held.x, event.client_y - held.y)
   if across.hypot(down) < click_slack {
     planner.drag_to(none)
@@ -52,7 +72,11 @@ fn snapped(from: Int, moved: F64) -> Int {
 task follow_anywhere {
   run while planner.is_dragging
 
-  window.on_pointermove(event => follow(event))
+  window.on_pointermove(event => follow(event), capture: true)
+  window.on_pointercancel(_ => planner.cancel_drag())
+
+  // A second finger makes it a pinch.
+  window.on_pointerdown(event => if not event.is_primary { planner.cancel_drag() }, capture: true)
   await Window.wait_for(["pointerup"])
   @press = none
   planner.drop_piece()
@@ -100,12 +124,10 @@ pub view Handle(piece: Piece, children: view()) {
     tabindex="0"
     aria-label="Move {wording.piece_name(piece)}"
     on.pointerover={end_entry(piece, event)}
-    on.pointerdown={
-      selection.select(piece)
-      grab(piece, event)
-    }
+    on.pointerdown={press_piece(piece, event)}
     on.pointermove={}
-    on.touchstart.prevent={}
+    on.touchstart={if planner.is_dragging { event.prevent_default() }}
+    on.click={selection.select(piece)}
     on.keydown={press_key(piece, event)}
   >
     children()

@@ -18,7 +18,7 @@ pub view Help() {
       <ol>
         <li>"Enter the venue’s measurements. Left and right are as the audience sees them."</li>
         <li>
-          "Drag things into place, or pick one and use the arrow keys. Shift takes bigger steps, and Escape abandons a drag."
+          "Drag things into place, or pick one and use the arrow keys. Shift takes bigger steps, and Escape abandons a drag. With a finger, tap between a block’s chairs before you drag it, and pinch to zoom."
         </li>
         <li>
           "On the Parties tab, list those who have to sit side by side, most important first. Single seats are for Deaf attendees outside any party."

@@ -4,6 +4,7 @@ import ../rules/labels
 import ../rules/spots { Spot, grid_step, search_radius }
 import ../rules/wording { metres }
 import ../search
+import ./handles
 
 var shows_map = true
 
@@ -88,7 +89,7 @@ pub view SpotPins() {
       class="spot-pin"
       role="presentation"
       transform="translate({pin.x} {pin.y})"
-      on.pointerdown={event.stop_propagation()}
+      on.pointerdown={handles.keep_from_frame(event)}
       on.click={search.stand_at(spot.at)}
     >
       <circle r={pin.across - 2}/>
