@@ -1,0 +1,44 @@
+// What the spots and the remedies say of the kept seats that they would leave unreserved.
+import test_tabs { BrowserTab, css, wait }
+import ./pages { enter, open_with, read_text }
+import ./rules/examples { Example }
+import ./rules/room { Room }
+import ./rules/samples { with_kept }
+
+with test_tabs
+
+const spoils_a1 = "Kept seat A1 wouldn’t be reserved."
+
+fn keep_a1() -> BrowserTab {
+  tab = open_with(with_kept(Room { ..Example.town_hall.room(), requested: 2 }, ["A1"]))
+  wait(1s)
+  tab
+}
+
+fn spot(tab: BrowserTab, number: Int) -> Text { read_text(tab, "#spot-{number} > *") }
+
+test "of the spots with no shortfall, one that reserves the kept seat comes first" {
+  tab = keep_a1()
+  expect spot(tab, 1) == "5 seats|no shortfall|3.00 m from left|0.75 m from front"
+  expect spot(tab, 2) == "12 seats|no shortfall|4.50 m from left|0.50 m from front|{spoils_a1}"
+  expect spot(tab, 3) == "4 seats|no shortfall|5.25 m from left|1.25 m from front|{spoils_a1}"
+  tab.click("Stand at spot 1")
+  expect read_text(tab, "#reserved li") == "A1 kept|A2"
+}
+
+test "the least shortfall still comes before a kept seat" {
+  tab = keep_a1()
+  enter(tab, "Single seats", "8")
+  expect spot(tab, 1) == "12 seats|no shortfall|4.50 m from left|0.50 m from front|{spoils_a1}"
+  expect spot(tab, 2) == "5 seats|3 short|3.00 m from left|0.75 m from front"
+  expect spot(tab, 3) == "4 seats|4 short|5.25 m from left|1.25 m from front|{spoils_a1}"
+}
+
+test "a remedy names the kept seat that it would spoil" {
+  tab = open_with(with_kept(Example.ballroom.room(), ["E17"]))
+  expect read_text(tab, "#remedies p:last-child > *")
+    == "Use a 20 cm riser|4 seats in all, 8 short|Kept seat E17 wouldn’t be reserved."
+  tab.click("Use a 20 cm riser")
+  expect read_text(tab, "#reserved li") == "A19|A20|A21|B20"
+  expect read_text(tab, "#lapsed p") == "Kept, but not reserved: E17 (doesn’t pass the checks)."
+}
