@@ -1,7 +1,7 @@
 // Things to ask the venue for, when there aren't enough seats.
 import ./plan { Plan }
 import ./room { Room }
-import ./seating
+import ./seating { Place }
 import ./spots
 import ./wording
 
@@ -10,8 +10,9 @@ const highest_worth_asking = 80
 
 pub type Remedy = riser(height: room.RiserHeight) | blinds | staggering
 
-// `seats` is how many would be recommended afterward.
-pub data Offer { key remedy: Remedy, seats: Int, shortfall: Int }
+// `seats` is how many would be recommended afterward, and `lapsed` has the kept seats that wouldn't
+// be reserved.
+pub data Offer { key remedy: Remedy, seats: Int, shortfall: Int, lapsed: List<Place> = [] }
 
 // Returns the single changes that would cut the shortfall, with the interpreter where they are now.
 pub fn offers(plan: Plan) -> List<Offer> {
@@ -30,7 +31,9 @@ pub fn offers(plan: Plan) -> List<Offer> {
 
 spec fn is_true(offer: Offer, room: Room) -> Bool {
   afterward = Plan(offer.remedy.applied_to(room))
-  offer.seats == afterward.recommended_count() and offer.shortfall == afterward.shortfall
+  offer.seats == afterward.recommended_count()
+    and offer.shortfall == afterward.shortfall
+    and if seating.kept_count(room) <= room.requested { offer.lapsed == afterward.lapsed() }
 }
 
 // If the remedy would cut the shortfall, one of its kind is offered that cuts it as far.

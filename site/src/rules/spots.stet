@@ -8,7 +8,7 @@ import ./plan { Plan }
 import ./promises
 import ./reservation { Capacity }
 import ./room { Party, Room }
-import ./seating { Seat }
+import ./seating { Place, Seat }
 import ./sight_proof
 import ./verdict { judge }
 
@@ -20,7 +20,8 @@ pub const search_radius = 500
 const least_apart = 100
 const most_suggestions = 3
 
-pub data Spot { key at: Point, capacity: Capacity }
+// `lapsed` has the kept seats that wouldn't be reserved with the interpreter there.
+pub data Spot { key at: Point, capacity: Capacity, lapsed: List<Place> = [] }
 
 // Returns how many would be recommended with the interpreter there.
 pub fn Spot.seats(self) -> Int { @capacity.recommended }
@@ -34,12 +35,15 @@ pub fn question_for(room: Room) -> Room {
 }
 
 // A spot gives the seats and the shortfall that it says, once the interpreter stands there in the
-// real room.
+// real room, and leaves just the kept seats that it says unreserved.
 pub proof fn spot_keeps_its_word(room: Room, at: Point) {
   spec question = question_for(room)
   spec spot = try_spot(question, seating.set_out(question).seats, at)
   claim spot.seats() == Plan(Room { ..room, interpreter: at }).recommended_count()
   claim spot.shortfall(room) == Plan(Room { ..room, interpreter: at }).shortfall
+  claim if seating.kept_count(room) <= room.requested {
+    spot.lapsed == Plan(Room { ..room, interpreter: at }).lapsed()
+  }
 
   moved = Room { ..room, interpreter: at }
   prove seating.set_out(question) == seating.set_out(moved)
@@ -120,7 +124,9 @@ pub fn suggest(spots: [Spot], room: Room) -> List<Spot> {
     spot.seats() <= 0
       or (result.first() is some(first)
         and first.shortfall(room) <= spot.shortfall(room)
-        and (first.shortfall(room) < spot.shortfall(room) or first.seats() >= spot.seats()))
+        and (first.shortfall(room) < spot.shortfall(room)
+          or first.lapsed.size < spot.lapsed.size
+          or (first.lapsed.size == spot.lapsed.size and first.seats() >= spot.seats())))
   }
 
   var best = List<Spot>()
