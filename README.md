@@ -27,13 +27,6 @@ were parties, taken seats or kept seats has none.
 
 It's written in Stet, whose pages are experimental. It has only been tried in Chromium.
 
-## An open question
-
-What should happen to a kept seat that no longer passes the checks? The ticket says that a kept seat
-stays reserved when the interpreter or the furniture moves. But no rejected seat is ever reserved,
-and its sign would promise a clear view. The page holds to that rule, and warns, as
-[Kept seats](#kept-seats) says.
-
 ## The rules
 
 - A recommended seat has a clear view of the interpreter from waist to head, with every other seat
@@ -98,9 +91,11 @@ A seat that's marked as taken is still occupied and judged, but is never given o
 recommended. The mark belongs to a place in a block, so it moves with the block, and is still there
 if the chair is taken away and put back. It's dropped if the block loses that row or column.
 
-Spots go by the least shortfall, then the most recommended seats, then the nearest to the lectern. A
-remedy is offered exactly when it cuts the shortfall, though of the risers only the best is shown.
-Each spot and remedy gives the shortfall that it would leave.
+Spots go by the least shortfall, then the fewest kept seats left unreserved, then the most
+recommended seats, then the nearest to the lectern. A remedy is offered exactly when it cuts the
+shortfall, though of the risers only the best is shown. Each spot and remedy gives the shortfall that
+it would leave, and names the kept seats that it would leave unreserved, even those that aren't
+reserved now. If there are more than four, it names three and counts the rest.
 
 The printout says that no other seat passes only when there's a shortfall and no free seat does. If
 the names of the seats that are given out would print smaller than 6 points on A4, it adds close-ups
@@ -122,8 +117,7 @@ row or column. That leaves the number of single seats as it is.
 A move can leave a kept seat rejected, or its chair off the plan for lack of room. It isn't reserved
 then, and gets no sign, and the best seat that's left is reserved in its place. The page and the
 printout name it and say why. It's still kept: it counts in the number kept, no party has it, and
-it's reserved again as soon as it passes. The page's warning has a button to release it. Spots and
-remedies go by the shortfall alone, so one of them may leave a kept seat rejected.
+it's reserved again as soon as it passes. The page's warning has a button to release it.
 
 ### Changing the room
 
@@ -198,10 +192,11 @@ stands, how big each angle is, and whether a window is behind the interpreter.
 - **The flags are right.** A recommended seat is flagged exactly when a leaning or a taller
   neighbour would block the signing space. The list of flagged seats has just those that are
   reserved.
-- **A spot or a remedy gives the number of seats and the shortfall that it says.** They may not be
-  the same seats, so "no shortfall" doesn't promise that a kept seat stays reserved. Each spot has
-  room to sign. Of the spots tried that give a seat, the first suggestion has the least shortfall,
-  and then the most seats.
+- **A spot or a remedy gives the number of seats and the shortfall that it says, and leaves
+  unreserved exactly the kept seats that it lists.** The last needs a single seat for each kept one,
+  as above, and putting the list into words is only tested. Each spot has room to sign. Of the spots
+  tried that give a seat, the first suggestion has the least shortfall, then the fewest kept seats
+  left unreserved, and then the most seats.
 - **The usual remedies are all tried,** with the interpreter where they stand. If blinds, staggered
   rows or a riser of 20, 40, 60 or 80 cm would cut the shortfall, one of that kind is offered that
   cuts it as far, and none is offered that doesn't cut it. Other heights, and two remedies together,

@@ -137,7 +137,7 @@ test "the search tries every place, and suggests the best" {
   set_time_limit(120s)
   plan = hall(4)
   tried =
-    spots.candidates(plan.room, plan.seats).map(at => spots.try_spot(plan.room, plan.seats, at))
+    spots.candidates(plan.room, plan.seats).map(at => spots.try_spot(plan.room, plan.seats, [], at))
   most = tried.map(spot => spot.seats()).max() else 0
   tab = open_with(plan.room)
   wait(1s)

@@ -2,8 +2,9 @@
 import test_tabs { BrowserTab, css, wait }
 import ./pages { enter, open_with, read_text }
 import ./rules/examples { Example }
-import ./rules/room { Room }
-import ./rules/samples { with_kept }
+import ./rules/room { Pillar, Room }
+import ./rules/samples { at, the_hall, with_kept }
+import ./rules/wording
 
 with test_tabs
 
@@ -41,4 +42,31 @@ test "a remedy names the kept seat that it would spoil" {
   tab.click("Use a 20 cm riser")
   expect read_text(tab, "#reserved li") == "A19|A20|A21|B20"
   expect read_text(tab, "#lapsed p") == "Kept, but not reserved: E17 (doesn’t pass the checks)."
+}
+
+test "each spot names the kept seats that choosing it warns of, even one that's off the plan" {
+  var room = with_kept(the_hall(), ["A1", "A4", "A10"])
+  room.pillars.push(Pillar { at: at(870, 450), diameter: 20 })
+  tab = open_with(room)
+  wait(1s)
+  for number in 1..=3 {
+    said = read_text(tab, "#spot-{number} em")
+    tab.click("Stand at spot {number}")
+    names = tab.texts(css("#lapsed button")).map(label => label.replace("Release ", ""))
+    expect names.has("A10")
+    expect said.ends_with(" {wording.listed(names)} wouldn’t be reserved.")
+  }
+}
+
+test "with many kept seats, a spot names a few and counts the rest" {
+  tab = open_with(with_kept(the_hall(), ["A5", "E1", "E2", "E3", "E4", "E5"]))
+  wait(1s)
+  expect read_text(tab, "#spot-1 em") == "Kept seats E1, E2, E3 and 2 more wouldn’t be reserved."
+}
+
+test "a remedy that brings a kept seat back doesn't name it" {
+  tab = open_with(with_kept(Example.town_hall.room(), ["A1", "B2", "E1"]))
+  expect read_text(tab, "#lapsed button") == "Release B2|Release E1"
+  expect read_text(tab, "#remedies p:first-of-type :is(button, small)")
+    == "Draw the blinds|Kept seat E1 wouldn’t be reserved."
 }

@@ -12,7 +12,7 @@ pub type Remedy = riser(height: room.RiserHeight) | blinds | staggering
 
 // `seats` is how many would be recommended afterward, and `lapsed` has the kept seats that wouldn't
 // be reserved.
-pub data Offer { key remedy: Remedy, seats: Int, shortfall: Int, lapsed: List<Place> = [] }
+pub data Offer { key remedy: Remedy, seats: Int, shortfall: Int, lapsed: List<Place> }
 
 // Returns the single changes that would cut the shortfall, with the interpreter where they are now.
 pub fn offers(plan: Plan) -> List<Offer> {
@@ -33,7 +33,8 @@ spec fn is_true(offer: Offer, room: Room) -> Bool {
   afterward = Plan(offer.remedy.applied_to(room))
   offer.seats == afterward.recommended_count()
     and offer.shortfall == afterward.shortfall
-    and if seating.kept_count(room) <= room.requested { offer.lapsed == afterward.lapsed() }
+    and (offer.lapsed == afterward.lapsed()
+      or afterward.room.requested < seating.kept_count(afterward.room))
 }
 
 // If the remedy would cut the shortfall, one of its kind is offered that cuts it as far.
@@ -73,8 +74,12 @@ fn try_remedy(room: Room, remedy: Remedy) -> Offer {
   claim result.remedy == remedy and is_true(result, room)
 
   trial = remedy.applied_to(room)
-  spot = spots.try_spot(trial, seating.set_out(trial).seats, trial.interpreter)
-  Offer { remedy, seats: spot.seats(), shortfall: spot.shortfall(trial) }
+  question = spots.question_for(trial)
+  (seats, kept) = (seating.set_out(question).seats, seating.kept_places(question))
+  spot = spots.try_spot(question, seats, kept, trial.interpreter)
+  prove Room { ..trial, interpreter: trial.interpreter } == trial
+  proof spots.spot_keeps_its_word(trial, trial.interpreter)
+  Offer { remedy, seats: spot.seats(), shortfall: spot.shortfall(trial), lapsed: spot.lapsed }
 }
 
 pub fn Remedy.applied_to(self, room: Room) -> Room {

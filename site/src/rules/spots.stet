@@ -21,7 +21,7 @@ const least_apart = 100
 const most_suggestions = 3
 
 // `lapsed` has the kept seats that wouldn't be reserved with the interpreter there.
-pub data Spot { key at: Point, capacity: Capacity, lapsed: List<Place> = [] }
+pub data Spot { key at: Point, capacity: Capacity, lapsed: List<Place> }
 
 // Returns how many would be recommended with the interpreter there.
 pub fn Spot.seats(self) -> Int { @capacity.recommended }
@@ -38,12 +38,11 @@ pub fn question_for(room: Room) -> Room {
 // real room, and leaves just the kept seats that it says unreserved.
 pub proof fn spot_keeps_its_word(room: Room, at: Point) {
   spec question = question_for(room)
-  spec spot = try_spot(question, seating.set_out(question).seats, at)
+  spec spot = try_spot(question, seating.set_out(question).seats, seating.kept_places(question), at)
   claim spot.seats() == Plan(Room { ..room, interpreter: at }).recommended_count()
   claim spot.shortfall(room) == Plan(Room { ..room, interpreter: at }).shortfall
-  claim if seating.kept_count(room) <= room.requested {
-    spot.lapsed == Plan(Room { ..room, interpreter: at }).lapsed()
-  }
+  claim spot.lapsed == Plan(Room { ..room, interpreter: at }).lapsed()
+    or room.requested < seating.kept_count(room)
 
   moved = Room { ..room, interpreter: at }
   prove seating.set_out(question) == seating.set_out(moved)
@@ -56,6 +55,26 @@ pub proof fn spot_keeps_its_word(room: Room, at: Point) {
   prove is_available == party_promises.availability(Plan(moved).verdicts)
   prove Plan(moved).reserved.size == reservation.headcount(moved, seats, is_available)
   reservation.capacity_is_exact(spot.capacity, question.parties, moved, seats, is_available)
+  prove seating.kept_places(question) == seating.kept_places(moved)
+  prove seating.kept_count(room) == seating.kept_count(moved)
+  held_seats_are_reserved(Plan(moved))
+}
+
+// With a single seat for each kept one, as `editing.fit` sees to, a plan reserves just the kept
+// seats that are available.
+proof fn held_seats_are_reserved(plan: Plan) {
+  spec is_available = party_promises.availability(plan.verdicts)
+  claim plan.lapsed() == seating.kept_places(plan.room)
+      .filter(place => not is_held(place, plan.seats, is_available))
+    or plan.room.requested < seating.kept_count(plan.room)
+
+  if seating.kept_count(plan.room) <= plan.room.requested {
+    prove every place in seating.kept_places(plan.room) {
+      is_held(place, plan.seats, is_available) == plan.reserved.any(
+        index => plan.seats[index].block == place.block and plan.seats[index].slot == place.slot
+      )
+    }
+  }
 }
 
 // Returns the places on a grid round the lectern where there's room to stand.
@@ -76,11 +95,45 @@ pub fn candidates(room: Room, seats: [Seat]) -> List<Point> {
   found
 }
 
-pub fn try_spot(room: Room, seats: [Seat], at: Point) -> Spot {
+// `seats` and `kept` are the room's, which are the same for every spot.
+pub fn try_spot(room: Room, seats: [Seat], kept: [Place], at: Point) -> Spot {
   claim result.at == at
 
   is_available = availability(Room { ..room, interpreter: at }, seats)
-  Spot { at, capacity: reservation.capacity(room.parties, seats, is_available) }
+  capacity = reservation.capacity(room.parties, seats, is_available)
+  Spot { at, capacity, lapsed: unavailable(kept, seats, is_available) }
+}
+
+// A kept seat is reserved whenever it's available, so there's no need to seat anyone.
+fn unavailable(kept: [Place], seats: [Seat], is_available: [Bool]) -> List<Place> {
+  require is_available.size == seats.size
+  claim never panics
+  claim result == kept.filter(place => not is_held(place, seats, is_available))
+
+  holding = List
+    .filled_by(seats.size, index => Size(index))
+    .filter(index => seats[index].is_kept and is_available[index])
+  prove every index in 0..seats.size {
+    holding.has(index) == (seats[index].is_kept and is_available[index])
+  }
+
+  prove every place in kept {
+    is_held(place, seats, is_available)
+      == holding.any(index => seats[index].block == place.block and seats[index].slot == place.slot)
+  }
+
+  kept.filter(place => {
+    not holding.any(index => seats[index].block == place.block and seats[index].slot == place.slot)
+  })
+}
+
+spec fn is_held(place: Place, seats: [Seat], is_available: [Bool]) -> Bool {
+  any index in 0..min(seats.size, is_available.size) {
+    seats[index].is_kept
+      and is_available[index]
+      and seats[index].block == place.block
+      and seats[index].slot == place.slot
+  }
 }
 
 fn availability(room: Room, seats: [Seat]) -> List<Bool> {
@@ -113,9 +166,9 @@ fn is_recommended(room: Room, seats: [Seat], index: Size) -> Bool {
     and judge(room, seats, index).is_recommended()
 }
 
-// Returns the spots that leave the least shortfall, and then give the most seats, best first.
-// They're far enough apart to be real alternatives, and a tie goes to the one that's nearer the
-// lectern.
+// Returns the spots that leave the least shortfall, then leave the fewest kept seats unreserved,
+// and then give the most seats, best first. They're far enough apart to be real alternatives, and a
+// tie goes to the one that's nearer the lectern.
 pub fn suggest(spots: [Spot], room: Room) -> List<Spot> {
   claim every spot in result { spots.has(spot) and spot.seats() > 0 }
 
@@ -130,11 +183,10 @@ pub fn suggest(spots: [Spot], room: Room) -> List<Spot> {
   }
 
   var best = List<Spot>()
-  ranked = spots
-    .filter(spot => spot.seats() > 0)
-    .sorted_by(
-      spot => (spot.shortfall(room), -spot.seats(), spot.at.squared_distance(room.lectern))
-    )
+  ranked = spots.filter(spot => spot.seats() > 0).sorted_by(spot => {
+    (spot.shortfall(room), spot.lapsed.size, -spot.seats(), spot.at.squared_distance(room.lectern))
+  })
+
   for position, spot in ranked {
     invariant if position == 0 { best.is_empty() } else { best.first() == ranked[0] }
 

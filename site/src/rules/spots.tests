@@ -3,7 +3,8 @@ import ./room { Pillar }
 import ./samples { at, bare_room, room_with_chairs, with_kept, with_parties }
 
 fn spot(x: Int, y: Int, seats: Int) -> Spot {
-  Spot { at: at(x, y), capacity: Capacity { recommended: seats, in_parties: 0, spare: seats } }
+  capacity = Capacity { recommended: seats, in_parties: 0, spare: seats }
+  Spot { at: at(x, y), capacity, lapsed: [] }
 }
 
 test "suggestions are the best spots that are a metre apart" {
@@ -40,19 +41,20 @@ test "standing on a spot gives the number of seats that it promised" {
   seats = seating.set_out(room).seats
   for index, place in candidates(room, seats) {
     if index % 20 != 0 { continue }
-    expect try_spot(room, seats, place).seats()
+    expect try_spot(room, seats, [], place).seats()
       == Plan(Room { ..room, interpreter: place }).recommended_count()
   }
 }
 
-test "standing on a spot leaves the shortfall that it promised" {
+test "standing on a spot leaves the shortfall, and the kept seats unreserved, that it promised" {
   example = each(Example.town_hall, Example.seminar).room()
   kept: List<Str> = if each(false, true) { ["A4", "B4"] } else { [] }
   room = with_kept(with_parties(example, [(3, 1), (1, 2), (2, 0)], each(0, 3)), kept)
   (question, seats) = (question_for(room), seating.set_out(room).seats)
   for index, place in candidates(room, seats) {
     if index % 10 != 0 { continue }
-    expect try_spot(question, seats, place).shortfall(room)
-      == Plan(Room { ..room, interpreter: place }).shortfall
+    promise = try_spot(question, seats, seating.kept_places(question), place)
+    plan = Plan(Room { ..room, interpreter: place })
+    expect promise.shortfall(room) == plan.shortfall and promise.lapsed == plan.lapsed()
   }
 }

@@ -5,7 +5,7 @@ import ./editing { Piece }
 import ./measures { Point }
 import ./plan { Plan }
 import ./room { Room }
-import ./seating { Seat }
+import ./seating { Place, Seat }
 import ./verdict { Flag, Reason }
 
 pub type Metres = Decimal(2)
@@ -126,6 +126,16 @@ pub fn lapsed(plan: Plan) -> Text? {
   if seats.is_empty() { none } else { "Kept, but not reserved: {listed(seats)}." }
 }
 
+// Returns the warning that goes with a spot or a remedy, given the kept seats that it would leave
+// unreserved.
+pub fn would_lapse(places: [Place]) -> Text? {
+  claim (result is none) == places.is_empty()
+
+  if places.is_empty() { return none }
+  names = some_of(places.map(place => place.name), "more")
+  "Kept {if places.size == 1 { "seat" } else { "seats" }} {names} wouldn’t be reserved."
+}
+
 // Returns a sentence for each of a seat's reasons. The seat's card and the table both show these.
 pub fn reasons_for(plan: Plan, index: Size) -> List<Text> {
   require index < plan.seats.size
@@ -189,7 +199,12 @@ fn culprits(blockers: [Blocker], plan: Plan) -> Text {
 
 fn sitters(seats: [Text]) -> Text {
   if seats.size == 1 { return "the person in {seats[0]}" }
-  if seats.size <= most_seats_named { return "the people in {listed(seats)}" }
+  "the people in {some_of(seats, "more seats")}"
+}
+
+// Lists the seats, or if there are many, names a few and counts the rest.
+fn some_of(seats: [Text], rest: Str) -> Text {
+  if seats.size <= most_seats_named { return listed(seats) }
   named = most_seats_named - 1
-  "the people in {seats[..named].join(", ")} and {seats.size - named} more seats"
+  "{seats[..named].join(", ")} and {seats.size - named} {rest}"
 }

@@ -1,6 +1,7 @@
 header { display: flex; align-items: center; justify-content: space-between; }
 /* The height is fixed, or the plan below would shift under a drag as the search starts and ends. */
 #spots { display: grid; grid-template-columns: repeat(3, minmax(0, 1fr)); gap: 0.5rem; height: 5.2rem; }
+#spots.with-kept { height: 8rem; }
 #spots p { grid-column: 1 / -1; align-self: center; color: var(--muted-foreground); }
 .spot {
   display: flex; justify-content: start; align-items: center; gap: 0.55rem; padding: 0.4rem 0.55rem;
@@ -12,6 +13,7 @@ header { display: flex; align-items: center; justify-content: space-between; }
 .spot b { font-size: 0.85rem; font-weight: 600; }
 .spot b:not(.warning) { color: var(--good); }
 .spot small { color: var(--muted-foreground); font-size: 0.75rem; font-weight: 400; }
+.spot em { display: block; color: var(--warning); font-size: 0.75rem; font-style: normal; font-weight: 600; line-height: 1.2; white-space: normal; }
 .pin {
   display: grid; flex: none; place-items: center; width: 1.6rem; height: 1.6rem; border-radius: 50%;
   background: var(--signer); color: var(--floor); font-weight: 700;

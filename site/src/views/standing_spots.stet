@@ -16,7 +16,11 @@ pub view SpotList() {
         <input type="checkbox" role="switch" checked={edit @shows_map}/>"Dot the good places"
       </label>
     </header>
-    <div id="spots" aria-busy={search.tried is none}>
+    <div
+      id="spots"
+      class.with-kept={planner.room.blocks.any(block => not block.kept.is_empty())}
+      aria-busy={search.tried is none}
+    >
       if search.tried is none {
         <p>"Trying spots within {search_radius / 100} m of the lectern…"</p>
       } else if search.suggested.is_empty() {
@@ -47,6 +51,7 @@ view SpotButton(spot: Spot, number: Int) {
       <strong>{spot.seats().with_noun("seat")}</strong>
       <b class.warning={shortfall > 0}>{wording.shortfall(shortfall)}</b>
       <small>"{metres(spot.at.x)} from left"</small><small>"{metres(spot.at.y)} from front"</small>
+      if wording.would_lapse(spot.lapsed) is some(warning) { <em>{warning}</em> }
     </span>
   </button>
 }
