@@ -1,5 +1,6 @@
-import test_tabs { css, open_tab, role }
-import ./pages { enter, four_chairs, open_with, read_text, saved_room }
+import test_tabs { css, open_tab, role, wait }
+import ./pages { enter, four_chairs, open_on_touch_screen, open_with, read_text, saved_room }
+import ./rules/examples { Example }
 
 with test_tabs
 
@@ -79,4 +80,17 @@ test "a field's problem moves nothing, so the click that left the field still la
   tab.click("Show seat A3")
   expect tab.is_visible("Enter 0 to 1000.") and read_text(tab, "#seat h2") == "Seat A3"
   expect tab.bounding_box("Show seat A3") == before
+}
+
+test "on a tablet, the spots can be read in full, and a tap on its words opens the table" {
+  (width, height) = each((810, 1080), (820, 1180), (834, 1194), (844, 390))
+  tab = open_on_touch_screen(Example.town_hall.room(), width, height)
+  wait(1s)
+  for number in 1..=3 {
+    expect not tab.overflows_horizontally("Stand at spot {number}")
+  }
+
+  expect not tab.bounding_box(css(".hint")).overlaps(tab.bounding_box("Every seat"))
+  tab.tap("Every seat")
+  expect tab.is_visible("Look from A1")
 }
