@@ -97,3 +97,10 @@
   .actions { flex: 1; justify-content: space-between; }
   .workspace { grid-template: "board" min(100vw + 15rem, 50rem) "findings" auto "setup" auto / minmax(0, 1fr); padding-inline: 0.6rem; }
 }
+
+/* A touch screen's buttons are larger, and a phone hasn't room for them all at that size. */
+@media screen and (max-width: 30rem) {
+  .actions { flex-wrap: wrap; --gap: 0; }
+  .actions .ghost { width: 2.4rem; min-width: 0; padding-inline: 0; }
+  .actions .primary svg { display: none; }
+}

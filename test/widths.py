@@ -4,7 +4,7 @@ import tempfile
 from chromium import Browser, serve_site
 
 # The layout is at its tightest just above each width at which it changes.
-widths = sorted({*range(360, 1300, 40), 375, 390, 412, 481, 641, 769, 801, 810, 820, 834, 844, 1201, 1440, 1920})
+widths = sorted({*range(360, 1300, 40), 375, 390, 412, 468, 481, 484, 644, 660, 769, 801, 810, 820, 834, 844, 860, 1020, 1036, 1201, 1352, 1440, 1920})
 
 # It has long words for every control: a shortfall, remedies, parties, and many kept seats that fail.
 kept = [dict(row=9, column=column) for column in range(10, 24)]
@@ -22,6 +22,11 @@ find_faults = """width => {
     const is_inside = (inner, outer) => inner.left > outer.left - 1 && inner.right < outer.right + 1
         && inner.top > outer.top - 1 && inner.bottom < outer.bottom + 1
     if (document.documentElement.scrollWidth > width) faults.push('the page is too wide')
+
+    // Otherwise the plan would change its size under a drag, each time that the spots were found.
+    const spots = document.querySelector('#spots')
+    if (spots && spots.offsetHeight > parseFloat(getComputedStyle(spots).minHeight) + 1) faults.push('the spots outgrow their room')
+
     const controls = [...scope.querySelectorAll('button, input, select, label, [role=tab], [role=menuitem]')]
         .filter(it => it.checkVisibility({visibilityProperty: true, opacityProperty: true}) && it.offsetWidth > 1)
         .filter(it => !it.closest('tbody > :nth-child(n + 3)'))

@@ -1,5 +1,8 @@
-.hint { position: absolute; inset: 0.4rem 0 auto auto; margin: 0; color: var(--muted-foreground); }
-.board { position: relative; grid-area: board; display: grid; grid-template: auto minmax(0, 1fr) / minmax(0, 1fr); gap: 0.5rem; min-height: 0; }
+/* The hint starts after the tabs, and takes two lines if it has to. */
+.hint { position: absolute; inset: 0.4rem 0 auto 12rem; margin: 0; color: var(--muted-foreground); text-align: end; }
+@container (width < 35rem) { .hint { top: 0.1rem; font-size: 0.8rem; line-height: 1.2; text-wrap: balance; } }
+
+.board { container-type: inline-size; position: relative; grid-area: board; display: grid; grid-template: auto minmax(0, 1fr) / minmax(0, 1fr); gap: 0.5rem; min-height: 0; }
 .showing-plan, .showing-table { margin: 0; }
 .showing-plan { display: grid; grid-template: minmax(0, 1fr) auto auto / minmax(0, 1fr); gap: 0.5rem; padding: 0; }
 .showing-table {

@@ -1,11 +1,11 @@
-header { display: flex; align-items: center; justify-content: space-between; }
-/* The height is fixed, or the plan below would shift under a drag as the search starts and ends. */
-#spots { display: grid; grid-template-columns: repeat(3, minmax(0, 1fr)); gap: 0.5rem; height: 5.2rem; }
-#spots.with-kept { height: 8rem; }
+header { display: flex; align-items: center; justify-content: space-between; gap: 0.75rem; }
+/* Their room is set aside, or the plan would shift under a drag as the search starts and ends. */
+#spots { display: grid; grid-template-columns: repeat(3, minmax(0, 1fr)); gap: 0.5rem; min-height: 5.2rem; }
+#spots.with-kept { min-height: 8rem; }
 #spots p { grid-column: 1 / -1; align-self: center; color: var(--muted-foreground); }
 .spot {
   display: flex; justify-content: start; align-items: center; gap: 0.55rem; padding: 0.4rem 0.55rem;
-  border: 1px solid var(--border); border-radius: var(--radius); text-align: start; white-space: nowrap; overflow: hidden;
+  border: 1px solid var(--border); border-radius: var(--radius); text-align: start; white-space: normal;
 }
 .spot:hover { border-color: var(--signer); }
 .spot[aria-pressed="true"] { border-color: var(--signer); background: var(--signer-tint); }
@@ -13,7 +13,7 @@ header { display: flex; align-items: center; justify-content: space-between; }
 .spot b { font-size: 0.85rem; font-weight: 600; }
 .spot b:not(.warning) { color: var(--good); }
 .spot small { color: var(--muted-foreground); font-size: 0.75rem; font-weight: 400; }
-.spot em { display: block; color: var(--warning); font-size: 0.75rem; font-style: normal; font-weight: 600; line-height: 1.2; white-space: normal; }
+.spot em { display: block; color: var(--warning); font-size: 0.75rem; font-style: normal; font-weight: 600; line-height: 1.2; }
 .pin {
   display: grid; flex: none; place-items: center; width: 1.6rem; height: 1.6rem; border-radius: 50%;
   background: var(--signer); color: var(--floor); font-weight: 700;
@@ -27,8 +27,14 @@ header { display: flex; align-items: center; justify-content: space-between; }
 .spot-pin:hover circle { stroke: var(--signer); }
 .spot-pin text { fill: var(--floor); font-weight: 700; text-anchor: middle; dominant-baseline: central; }
 
-@media (max-width: 30rem) {
+@container (width < 39rem) {
+  .panel { padding-inline: 0.5rem; }
+  #spots { gap: 0.3rem; }
   .pin { position: absolute; inset: 0.25rem 0.25rem auto auto; width: 1.05rem; height: 1.05rem; font-size: 0.7rem; }
-  .spot { position: relative; padding-inline: 0.4rem 0; }
-  .spot small { font-size: 0.68rem; }
+  .spot { position: relative; align-items: start; padding: 0.3rem 0.1rem 0.3rem 0.35rem; }
+  .spot strong { padding-inline-end: 1.2rem; font-size: 0.875rem; }
+}
+
+@container (width < 28rem) {
+  .spot :is(small, em) { font-size: 0.66rem; }
 }
