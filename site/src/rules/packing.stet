@@ -88,6 +88,7 @@ pub fn cheapest(choices: [List<Run>]) -> List<Run?>? {
   var packings: List<List<Packing>> = [[nobody]]
   everyone = group_with(choices)
   for group in 1..everyone + 1 {
+    // Each group so far has only real packings, and lacks none that matters.
     invariant every done in 0..group { are_packings_of(done, packings[done], choices) }
     invariant every done in 0..group { misses_none(done, packings[done], packings, choices) }
 

@@ -77,7 +77,6 @@ fn try_remedy(room: Room, remedy: Remedy) -> Offer {
   question = spots.question_for(trial)
   (seats, kept) = (seating.set_out(question).seats, seating.kept_places(question))
   spot = spots.try_spot(question, seats, kept, trial.interpreter)
-  prove Room { ..trial, interpreter: trial.interpreter } == trial
   proof spots.spot_keeps_its_word(trial, trial.interpreter)
   Offer { remedy, seats: spot.seats(), shortfall: spot.shortfall(trial), lapsed: spot.lapsed }
 }

@@ -237,8 +237,6 @@ pub proof fn capacity_is_exact(
 
   require capacity(parties, seats, is_available) == found
   claim headcount(room, seats, is_available) == found.in_parties + min(room.requested, found.spare)
-
-  prove choices_for(parties, seats, is_available) == choices_for(room.parties, seats, is_available)
 }
 
 // Returns every run that each party could have to itself.
