@@ -22,7 +22,7 @@ were parties, taken seats or kept seats has none.
     stet run --watch    # serves it at http://127.0.0.1:8080
     stet prove          # proves the claims
     stet test           # runs the tests, some of them in Chromium
-    stet test --scripts # also prints, times and kills the browser, with Python 3
+    stet test --scripts # also prints, times, resizes and kills the browser, with Python 3
     stet release        # writes the site to site/dist
 
 It's written in Stet, whose pages are experimental. It has only been tried in Chromium.
@@ -93,8 +93,8 @@ if the chair is taken away and put back. It's dropped if the block loses that ro
 
 Spots go by the least shortfall, then the fewest kept seats left unreserved, then the most
 recommended seats, then the nearest to the lectern. A remedy is offered exactly when it cuts the
-shortfall, though of the risers only the best is shown. Each spot and remedy gives the shortfall that
-it would leave, and names the kept seats that it would leave unreserved, even those that aren't
+shortfall, though of the risers only the best is shown. Each spot and remedy gives the shortfall
+that it would leave, and names the kept seats that it would leave unreserved, even those that aren't
 reserved now. If there are more than four, it names three and counts the rest.
 
 The printout says that no other seat passes only when there's a shortfall and no free seat does. If
@@ -124,13 +124,13 @@ it's reserved again as soon as it passes. The page's warning has a button to rel
 A press on a seat's card, or on a button that releases a seat, acts on the chair that was shown as
 it was pressed. An entry that was still being typed counts first, even if it renames that chair.
 
-A drag goes only by where it ends, so one that comes back to where it began changes nothing. A window
-or the screen goes to the nearest wall. If a drop, a key or an entry leaves it on a wall that's too
-short, it's cut to fit, and the page says so.
+A drag goes only by where it ends, so one that comes back to where it began changes nothing. A
+window or the screen goes to the nearest wall. If a drop, a key or an entry leaves it on a wall
+that's too short, it's cut to fit, and the page says so.
 
-Two fingers on the plan zoom it, whatever they land on, and a second finger anywhere abandons a drag.
-One finger drags a block from between its chairs, once it's been picked by a tap there or in the
-list. Any other swipe over the chairs scrolls the page, or pans a plan that's zoomed in.
+Two fingers on the plan zoom it, whatever they land on, and a second finger anywhere abandons a
+drag. One finger drags a block from between its chairs, once it's been picked by a tap there or in
+the list. Any other swipe over the chairs scrolls the page, or pans a plan that's zoomed in.
 
 ### What "clear" takes for granted
 
@@ -214,8 +214,8 @@ stands, how big each angle is, and whether a window is behind the interpreter.
 - That no recommended seat is behind the interpreter, or really further round them or the screen
   than its limit, on generated rooms with chairs all round.
 - That New and Open replace the coordinator's own room only with consent, on generated visits.
-- Which spots are tried, and the choice of the second and third. They're tried every 25 cm within
-  5 m of the lectern, so one in between may be better. In two of the three examples, a place near the
+- Which spots are tried, and the choice of the second and third. They're tried every 25 cm within 5
+  m of the lectern, so one in between may be better. In two of the three examples, a place near the
   first suggestion gives one more seat.
 - That the search follows the attendee's limits and heights, and never shows an earlier room's
   answer, and that a remedy does what its button says.
@@ -228,7 +228,12 @@ stands, how big each angle is, and whether a window is behind the interpreter.
   seat's card, the table, the printout and the signs.
 - That the printout places each block by the chairs that it really has, and that the picture from a
   seat has the whole signing space in it, on generated rooms.
-- Dragging, typing, undo, files, two tabs at once, a phone's width, and keeping the pieces inside
+- That a press on a seat's card acts on the chair shown, in the middle of five kinds of entry. That
+  a drag goes by where it ends, for each kind of piece, by generated detours. That a pinch zooms and
+  changes nothing, with the fingers on each pair of things on the plan. Touch is only emulated.
+- That no control is covered or cut off, at about 40 widths from 360 px up, with touch and with a
+  mouse. A notice can lie over a corner of the page for a few seconds.
+- Dragging, typing, undo, files, two tabs at once, and keeping the pieces inside
   the walls. The scripts in test/ check that the room outlasts a killed browser, that a PDF has the
   right number of pages at full strength, that seat names can be read on A4, and that a move among
   1,000 chairs and 8 parties takes under half a second. That room has 29 recommended seats. With
