@@ -214,9 +214,9 @@ stands, how big each angle is, and whether a window is behind the interpreter.
 - That no recommended seat is behind the interpreter, or really further round them or the screen
   than its limit, on generated rooms with chairs all round.
 - That New and Open replace the coordinator's own room only with consent, on generated visits.
-- Which spots are tried, and the choice of the second and third. They're tried every 25 cm within 5
-  m of the lectern, so one in between may be better. In two of the three examples, a place near the
-  first suggestion gives one more seat.
+- Which spots are tried, and the choice of the second and third. They're tried every 25 cm within
+  5 m of the lectern, so one in between may be better. In two of the three examples, a place near
+  the first suggestion gives one more seat.
 - That the search follows the attendee's limits and heights, and never shows an earlier room's
   answer, and that a remedy does what its button says.
 - Who sits where, against trying every way, for up to four parties in generated rows of chairs, with
@@ -233,12 +233,11 @@ stands, how big each angle is, and whether a window is behind the interpreter.
   changes nothing, with the fingers on each pair of things on the plan. Touch is only emulated.
 - That no control is covered or cut off, at about 40 widths from 360 px up, with touch and with a
   mouse. A notice can lie over a corner of the page for a few seconds.
-- Dragging, typing, undo, files, two tabs at once, and keeping the pieces inside
-  the walls. The scripts in test/ check that the room outlasts a killed browser, that a PDF has the
-  right number of pages at full strength, that seat names can be read on A4, and that a move among
-  1,000 chairs and 8 parties takes under half a second. That room has 29 recommended seats. With
-  limits so wide that nearly all 1,000 pass, a move takes about 1.5 s. A pen and screen readers
-  aren't tested.
+- Dragging, typing, undo, files, two tabs at once, and keeping the pieces inside the walls. The
+  scripts in test/ check that the room outlasts a killed browser, that a PDF has the right number of
+  pages at full strength, that seat names can be read on A4, and that a move among 1,000 chairs and
+  8 parties takes under half a second. That room has 29 recommended seats. With limits so wide that
+  nearly all 1,000 pass, a move takes about 1.5 s. A pen and screen readers aren't tested.
 
 ## What's checked as it runs
 
