@@ -245,6 +245,15 @@ Each measurement, and each party's name and numbers, is checked against its rang
 or read from a file or the browser's storage. So is the limit of 8 parties. The limit of 1,000
 chairs is checked at each change, and when a file is opened.
 
+## Known limits
+
+- In high contrast mode, the key's swatches are empty and the chosen spot's count can't be read.
+- Keeping a seat can shift the card, so that a second click there marks it as taken.
+- The printout doesn't flag spare seats, or say "riser" in a room with a stage.
+- The table's search doesn't find "Kept".
+- A very long event name may give no file on Save.
+- A press on a spot is lost if it ends an entry that reorders the spots.
+
 ## The code
 
 | In site/src | |
