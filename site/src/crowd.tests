@@ -1,5 +1,5 @@
 import test_tabs { css, wait }
-import ./pages { open_with, read_text }
+import ./pages { drag, open_with, read_text }
 import ./rules/examples { Example }
 import ./rules/room { Block, Room }
 import ./rules/samples { at }
@@ -20,9 +20,6 @@ test "the largest plan can be searched and dragged over" {
   expect read_text(tab, "#tally").ends_with("of 1,000 seats recommended")
   wait(1s)
   expect tab.count(css("#spots button")) == 3
-  tab.point_at(css("#plan"), 1300.0, 250.0)
-  tab.pointer_down()
-  for x in [1200.0, 1100.0, 1000.0, 900.0] { tab.point_at(css("#plan"), x, 100.0) }
-  tab.pointer_up()
+  drag(tab, [(1300, 250), (1200, 100), (1100, 100), (1000, 100), (900, 100)])
   expect tab.value("From left wall") == "9.00"
 }

@@ -1,17 +1,11 @@
 import json
 import test_tabs { BrowserTab, css, open_tab, role }
-import ./pages { enter, four_chairs, open_with, read_text, saved_room }
+import ./pages { drag, four_chairs, open_with, read_text, saved_room, start_drag }
 import ./rules/editing { Piece }
 import ./rules/room { Pillar, Room, RoomWindow, Screen, Span }
 import ./rules/samples { at }
 
 with test_tabs
-
-fn hold(tab: BrowserTab, from: (F64, F64), to: (F64, F64)) {
-  tab.point_at(css("#plan"), from.0, from.1)
-  tab.pointer_down()
-  tab.point_at(css("#plan"), to.0, to.1)
-}
 
 fn interpreter_drawn_at(tab: BrowserTab) -> Text? {
   tab.attribute(css("#plan .interpreter"), "transform")
@@ -19,8 +13,7 @@ fn interpreter_drawn_at(tab: BrowserTab) -> Text? {
 
 test "the seats follow a drag as it goes, and the whole drag is one step to undo" {
   tab = open_with(four_chairs())
-  hold(tab, (510.0, 110.0), (460.0, 160.0))
-  tab.point_at(css("#plan"), 110.0, 110.0)
+  start_drag(tab, [(510, 110), (460, 160), (110, 110)])
   expect read_text(tab, "#tally") == "0 of 4 seats recommended"
   tab.pointer_up()
   expect saved_room(tab).interpreter == at(100, 100)
@@ -32,14 +25,13 @@ test "a piece stays under the pointer when the plan is zoomed in" {
   tab = open_with(Room { ..four_chairs(), pillars: [Pillar { at: at(400, 600) }] })
   tab.click("Zoom in")
   test_tabs.wait(1s)
-  hold(tab, (400.0, 600.0), (600.0, 620.0))
-  tab.pointer_up()
+  drag(tab, [(400, 600), (600, 620)])
   expect saved_room(tab).pillars[0].at == at(600, 620)
 }
 
 test "Escape abandons a drag, however the pointer goes on" {
   tab = open_with(four_chairs())
-  hold(tab, (500.0, 100.0), (300.0, 200.0))
+  start_drag(tab, [(500, 100), (300, 200)])
   expect interpreter_drawn_at(tab) == "translate(300 200)"
   tab.press("escape")
   tab.point_at(css("#plan"), 200.0, 200.0)
@@ -58,7 +50,7 @@ test "a finger drags a piece, and a touch that's interrupted leaves it where it 
 
 test "a drop doesn't erase what another tab did during the drag" {
   tab = open_with(four_chairs())
-  hold(tab, (500.0, 100.0), (300.0, 200.0))
+  start_drag(tab, [(500, 100), (300, 200)])
   tab.store(:unsent, "room", json.encode(Room { ..four_chairs(), requested: 9 }))
   tab.pointer_up()
   expect saved_room(tab).requested == 9
@@ -66,11 +58,9 @@ test "a drop doesn't erase what another tab did during the drag" {
 
 test "dragging a chair moves its block, and a click moves nothing" {
   tab = open_with(Room { ..four_chairs(), interpreter: at(502, 101) })
-  hold(tab, (502.0, 101.0), (503.0, 101.0))
-  tab.pointer_up()
+  drag(tab, [(502, 101), (503, 101)])
   expect tab.is_disabled("Undo")
-  hold(tab, (100.0, 500.0), (200.0, 700.0))
-  tab.pointer_up()
+  drag(tab, [(100, 500), (200, 700)])
   expect saved_room(tab).blocks[3].at == at(200, 700)
 }
 
@@ -87,9 +77,7 @@ test "the keys move a piece, and remove any but the interpreter and the lectern"
 // The chair is left out once it's in the wall, and the pointer's events stop going to it.
 test "a drag ends when the button is let go, even if the chair that was held has gone" {
   tab = open_with(four_chairs())
-  hold(tab, (100.0, 500.0), (10.0, 500.0))
-  tab.point_at(css("#plan"), -300.0, 500.0)
-  tab.pointer_up()
+  drag(tab, [(100, 500), (10, 500), (-300, 500)])
   tab.point_at(css("#plan"), 300.0, 800.0)
   expect saved_room(tab).blocks[3].at.x <= 10
   expect read_text(tab, "#left-out") == "1 chair left off the plan, for lack of room."
@@ -97,9 +85,7 @@ test "a drag ends when the button is let go, even if the chair that was held has
 
 test "a block goes where it's dropped, even if the chair that was held has gone on the way" {
   tab = open_with(four_chairs())
-  hold(tab, (100.0, 500.0), (10.0, 500.0))
-  tab.point_at(css("#plan"), -300.0, 700.0)
-  tab.pointer_up()
+  drag(tab, [(100, 500), (10, 500), (-300, 700)])
   expect saved_room(tab).blocks[3].at == at(0, 700)
 }
 
@@ -129,24 +115,23 @@ test "a drag that starts in the middle of an entry keeps the entry, and moves it
     if not tab.is_visible("Their height") { tab.click(role(:button, "Interpreter")) }
     tab.type(field, "{150 + number}")
     from = editing.position(room, piece)
-    (x, y) = (F64(from.x), F64(from.y))
     if is_finger {
+      (x, y) = (F64(from.x), F64(from.y))
       tab.finger_down(css("#plan"), x, y)
       tab.finger_move(css("#plan"), x + 100.0, y)
       tab.finger_up()
     } else {
-      hold(tab, (x, y), (x + 100.0, y))
-      tab.pointer_up()
+      drag(tab, [(from.x, from.y), (from.x + 100, from.y)])
     }
 
     after = saved_room(tab)
-    kept: Int = if field == "Their height" {
+    entered: Int = if field == "Their height" {
       after.people.interpreter_height
     } else {
       after.requested
     }
 
-    expect kept == 150 + number
+    expect entered == 150 + number
     expect editing.position(after, piece) == at(from.x + 100, from.y)
   }
 }

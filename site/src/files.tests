@@ -1,6 +1,6 @@
 import json
 import test_tabs { TabStorageArea, css, open_tab, wait }
-import ./pages { enter, four_chairs, open_with, read_text, saved_room }
+import ./pages { choose_file, enter, four_chairs, open_with, read_text, saved_room }
 import ./rules/examples { Example }
 import ./rules/room { Block, Room }
 import ./rules/samples { at }
@@ -17,8 +17,7 @@ test "a saved file opens as the same room" {
   tab.click("Empty room")
   tab.click("Replace it")
   expect read_text(tab, "#tally") == "0 of 0 seats recommended"
-  tab.add_file("room.json", "application/json", file.body)
-  tab.type(css("input[type=file]"), "room.json")
+  choose_file(tab, file.text())
   expect saved_room(tab) == room
 }
 
@@ -40,8 +39,7 @@ fn saved_earlier() -> Text {
 test "a file that was saved earlier still opens" {
   text = saved_earlier()
   tab = open_with(four_chairs())
-  tab.add_file("room.json", "application/json", text.bytes)
-  tab.type(css("input[type=file]"), "room.json")
+  choose_file(tab, text)
   tab.click("Replace it")
   expect tab.value("Event") == "Staff training, Room 2" and tab.count(css("#plan .chair")) == 20
   tab.click("Save")
@@ -75,8 +73,7 @@ test "a file that isn't a room changes nothing" {
     json.encode(Room { ..four_chairs(), blocks: [crowd] }),
   )
   tab = open_with(four_chairs())
-  tab.add_file("room.json", "application/json", text.bytes)
-  tab.type(css("input[type=file]"), "room.json")
+  choose_file(tab, text)
   expect tab.is_visible("That file isn’t a room that this page saved.")
   expect tab.count(css("dialog")) == 0
   expect saved_room(tab) == four_chairs()

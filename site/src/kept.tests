@@ -1,5 +1,7 @@
 import test_tabs { BrowserTab, css, open_tab, wait }
-import ./pages { click_seat, enter, four_chairs, open_with, read_text, saved_room }
+import ./pages {
+  choose_file, click_seat, enter, four_chairs, open_with, read_text, saved_room, toggle,
+}
 import ./rules/room { Pillar, Room, RoomWindow, Span }
 import ./rules/samples { at, the_hall, the_seminar, with_kept, with_parties }
 
@@ -8,11 +10,6 @@ with test_tabs
 fn hall(singles: Int) -> Room { Room { ..the_hall(), requested: singles } }
 
 fn seminar(singles: Int) -> Room { Room { ..the_seminar(), requested: singles } }
-
-fn toggle(tab: BrowserTab, name: Str) {
-  click_seat(tab, name)
-  tab.click("Keep this seat")
-}
 
 // Returns the headline, and then each party's seats and the singles'.
 fn listing(tab: BrowserTab) -> Text { read_text(tab, "#outcome, .party :is(li, p)") }
@@ -44,7 +41,7 @@ fn expect_a9_kept(tab: BrowserTab) {
 test "a kept seat shows everywhere, outlasts a reload and a file, and can be released" {
   tab = open_with(hall(2))
   expect listing(tab) == "2 seats reserved|A4|A5"
-  toggle(tab, "A9")
+  toggle(tab, "Keep this seat", "A9")
   expect_a9_kept(tab)
   tab.reload()
   expect_a9_kept(tab)
@@ -54,8 +51,7 @@ test "a kept seat shows everywhere, outlasts a reload and a file, and can be rel
   tab.click("New")
   tab.click("Empty room")
   tab.click("Replace it")
-  tab.add_file("room.json", "application/json", file.body)
-  tab.type(css("input[type=file]"), "room.json")
+  choose_file(tab, file.text())
   expect_a9_kept(tab)
 
   tab.click("Show kept seat A9")
@@ -66,7 +62,7 @@ test "a kept seat shows everywhere, outlasts a reload and a file, and can be rel
 
 test "a flagged seat can be kept, though seats with no flag are free" {
   tab = open_with(hall(2))
-  toggle(tab, "B7")
+  toggle(tab, "Keep this seat", "B7")
   expect listing(tab) == "2 seats reserved|A5|B7 kept"
   expect read_text(tab, "#reasons .caution").ends_with("in the way, but this seat is kept.")
   tab.click("Print plan")
@@ -78,21 +74,21 @@ test "a kept seat stays reserved when the interpreter moves" {
   tab = open_with(with_kept(hall(2), ["A9"]))
   enter(tab, "From left wall", "4.75")
   expect listing(tab) == "2 seats reserved|A5|A9 kept"
-  toggle(tab, "A9")
+  toggle(tab, "Keep this seat", "A9")
   expect listing(tab) == "2 seats reserved|A5|A6"
 }
 
 test "a party moves for a kept seat" {
   tab = open_with(with_parties(the_hall(), [(4, 0)], 1))
   expect listing(tab) == "5 seats reserved|A3|A4|A5|A6|C7"
-  toggle(tab, "A5")
+  toggle(tab, "Keep this seat", "A5")
   expect listing(tab) == "5 seats reserved|A7|A8|A9|A10|A5 kept"
 }
 
 test "a party goes unseated for a kept seat" {
   tab = open_with(with_parties(the_seminar(), [(4, 0)], 1))
   expect listing(tab) == "5 seats reserved|A3|A4|A5|A6|A2"
-  toggle(tab, "A4")
+  toggle(tab, "Keep this seat", "A4")
   expect listing(tab) == "4 short: 1 of 5 seats reserved|Couldn’t be seated together.|A4 kept"
   tab.click("Print plan")
   expect tab.texts(css("#sheet .summary :is(strong, li, p)")) == [
@@ -112,9 +108,9 @@ test "a party that's added later doesn't get a kept seat" {
 
 test "the single seats go up with the seats that are kept, and can't be set below them" {
   tab = open_with(seminar(0))
-  toggle(tab, "A1")
+  toggle(tab, "Keep this seat", "A1")
   expect tab.value("Single seats") == "1"
-  toggle(tab, "A2")
+  toggle(tab, "Keep this seat", "A2")
   expect tab.value("Single seats") == "2" and listing(tab) == "2 seats reserved|A1 kept|A2 kept"
   enter(tab, "Single seats", "1")
   expect tab.is_visible("Enter 2 to 1000.") and tab.value("Single seats") == "2"
@@ -173,10 +169,10 @@ test "the card stays on the seat that's released, though it's no longer reserved
 test "two tabs that keep seats by turns lose none of them" {
   tab = open_with(seminar(0))
   other = open_tab("/")
-  toggle(tab, "A1")
-  toggle(other, "A2")
-  toggle(tab, "A3")
-  toggle(other, "A1")
+  toggle(tab, "Keep this seat", "A1")
+  toggle(other, "Keep this seat", "A2")
+  toggle(tab, "Keep this seat", "A3")
+  toggle(other, "Keep this seat", "A1")
   expect padlocked(tab) == "A2|A3" and padlocked(other) == "A2|A3"
   expect tab.value("Single seats") == "3"
 }
@@ -195,7 +191,7 @@ test "the spots allow for a kept seat" {
   tab = open_with(room)
   wait(1s)
   expect read_text(tab, "#spot-1 b") == "no shortfall"
-  toggle(tab, "A4")
+  toggle(tab, "Keep this seat", "A4")
   wait(1s)
   expect read_text(tab, "#spot-1 b") == "4 short"
 }

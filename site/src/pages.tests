@@ -43,5 +43,31 @@ pub fn enter(tab: BrowserTab, label: Str, text: Str) {
 
 pub fn click_seat(tab: BrowserTab, name: Str) { tab.click(css("#plan [data-seat={name}]")) }
 
+// Shows a seat on the card, and turns one of its switches on or off.
+pub fn toggle(tab: BrowserTab, switch: Str, seat: Str) {
+  click_seat(tab, seat)
+  tab.click(switch)
+}
+
+// Gives the Open button a file with this text in it.
+pub fn choose_file(tab: BrowserTab, text: Str) {
+  tab.add_file("room.json", "application/json", text.bytes)
+  tab.type(css("input[type=file]"), "room.json")
+}
+
+// Presses the mouse at the first place on the plan, and takes it through the rest.
+pub fn start_drag(tab: BrowserTab, path: [(Int, Int)]) {
+  for index, (x, y) in path {
+    tab.point_at(css("#plan"), F64(x), F64(y))
+    if index == 0 { tab.pointer_down() }
+  }
+}
+
+// The same, and then lets go.
+pub fn drag(tab: BrowserTab, path: [(Int, Int)]) {
+  start_drag(tab, path)
+  tab.pointer_up()
+}
+
 // Returns the text of each element that a selector matches, with bars between them.
 pub fn read_text(tab: BrowserTab, selector: Str) -> Text { tab.texts(css(selector)).join("|") }

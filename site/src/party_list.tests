@@ -1,6 +1,6 @@
 import json
 import test_tabs { BrowserTab, css, open_tab }
-import ./pages { open_with, read_text, saved_room }
+import ./pages { choose_file, enter, open_with, read_text, saved_room }
 import ./rules/room { Party, Room }
 import ./rules/samples { the_hall, the_seminar, with_parties }
 
@@ -12,9 +12,8 @@ fn open_parties(room: Room) -> BrowserTab {
   tab
 }
 
-fn enter(tab: BrowserTab, number: Int, label: Str, text: Str) {
-  tab.type(css("#party-fields-{number} input[aria-label='{label}']"), text)
-  tab.press("enter")
+fn party_field(number: Int, label: Str) -> Text {
+  css("#party-fields-{number} input[aria-label='{label}']")
 }
 
 fn seating(tab: BrowserTab) -> Text { read_text(tab, "#outcome, .party :is(h3, li, p)") }
@@ -23,8 +22,8 @@ test "a party that's entered is the same in another tab, after a reload and from
   tab = open_parties(Room { ..the_hall(), requested: 2 })
   other = open_tab("/")
   tab.click("Add a party")
-  enter(tab, 1, "Name", " Family ")
-  enter(tab, 1, "Companions", "2")
+  enter(tab, party_field(1, "Name"), " Family ")
+  enter(tab, party_field(1, "Companions"), "2")
   expected = "4 seats reserved|Family|A3|A4|A1 companion|A2 companion|Singles|A5|A6"
   expect seating(tab) == expected and seating(other) == expected
   tab.reload()
@@ -32,8 +31,7 @@ test "a party that's entered is the same in another tab, after a reload and from
 
   tab.click("Save")
   fresh = open_tab("/", browser: "phone")
-  fresh.add_file("room.json", "application/json", tab.downloads()[0].body)
-  fresh.type(css("input[type=file]"), "room.json")
+  choose_file(fresh, tab.downloads()[0].text())
   expect seating(fresh) == expected
 }
 
@@ -42,7 +40,7 @@ test "adding parties moves the first one out of their way" {
   expect seating(tab) == "2 seats reserved|Party 1|A4|A5"
   for number in [2, 3] {
     tab.click("Add a party")
-    enter(tab, number, "Deaf members", "4")
+    enter(tab, party_field(number, "Deaf members"), "4")
   }
 
   expect seating(tab) == "10 seats reserved|Party 1|C7|C8|Party 2|A3|A4|A5|A6|Party 3|A7|A8|A9|A10"
@@ -84,9 +82,9 @@ test "an entry that's out of range is turned down" {
   )
 
   tab = open_parties(with_parties(the_hall(), [(2, 0)], 0))
-  enter(tab, 1, label, most)
+  enter(tab, party_field(1, label), most)
   expect not tab.is_visible(problem)
-  enter(tab, 1, label, too_much)
+  enter(tab, party_field(1, label), too_much)
   expect tab.is_visible(problem) and tab.value(label) == most
 }
 
@@ -107,8 +105,7 @@ test "a file with nine parties is refused, as is a party that's out of range" {
 
   text = json.encode(the_hall()).replace(`"parties":[]`, `"parties":[` + parties + "]")
   tab = open_tab("/")
-  tab.add_file("room.json", "application/json", text.bytes)
-  tab.type(css("input[type=file]"), "room.json")
+  choose_file(tab, text)
   expect tab.is_visible("That file isn’t a room that this page saved.") != is_opened
   expect tab.count(css(".party h3")) == if is_opened { 9 } else { 0 }
 }

@@ -1,7 +1,7 @@
 // What New and Open do about the room that they replace.
 import json
 import test_tabs { BrowserTab, css, open_tab }
-import ./pages { enter, four_chairs, open_with, saved_room }
+import ./pages { choose_file, enter, four_chairs, open_with, saved_room }
 import ./rules/examples { Example }
 import ./rules/room { Room }
 
@@ -10,11 +10,6 @@ with test_tabs
 fn choose_new(tab: BrowserTab, example: Example) {
   tab.click("New")
   tab.click(example.label)
-}
-
-fn choose_file(tab: BrowserTab, text: Str) {
-  tab.add_file("room.json", "application/json", text.bytes)
-  tab.type(css("input[type=file]"), "room.json")
 }
 
 fn is_asking(tab: BrowserTab) -> Bool { tab.count(css("dialog")) == 1 }

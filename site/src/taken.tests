@@ -1,20 +1,13 @@
-import test_tabs { BrowserTab, css, open_tab, wait }
-import ./pages { click_seat, enter, four_chairs, open_with, read_text }
+import test_tabs { css, open_tab, wait }
+import ./pages { click_seat, enter, four_chairs, open_with, read_text, toggle }
 import ./rules/room { Room }
 import ./rules/samples { the_seminar }
 
 with test_tabs
 
-fn toggle(tab: BrowserTab, names: [Str]) {
-  for name in names {
-    click_seat(tab, name)
-    tab.click("Taken by someone else")
-  }
-}
-
 test "a taken seat isn't given out or counted, and still blocks the seats behind it" {
   tab = open_with(the_seminar())
-  toggle(tab, ["A4", "A5"])
+  for seat in ["A4", "A5"] { toggle(tab, "Taken by someone else", seat) }
   expect read_text(tab, "#tally") == "5 of 21 seats recommended"
   expect read_text(tab, "#reserved li") == "A2|A3|A6"
   expect read_text(tab, "#plan .chair.taken:has(.cross)") == "A4|A5"
@@ -36,7 +29,7 @@ test "the card stays on a seat that's marked, and can free it" {
 
 test "a taken seat that's rejected still gives its reasons" {
   tab = open_with(four_chairs())
-  toggle(tab, ["A2"])
+  toggle(tab, "Taken by someone else", "A2")
   expect read_text(tab, "#seat .verdict, #reasons li")
     == "Taken|The signing space is blocked by the person in A3."
 }
@@ -44,7 +37,7 @@ test "a taken seat that's rejected still gives its reasons" {
 test "a mark moves with its block, is shared between tabs, and can be undone" {
   tab = open_with(the_seminar())
   other = open_tab("/")
-  toggle(tab, ["A4"])
+  toggle(tab, "Taken by someone else", "A4")
   tab.click("Chair block 1")
   enter(tab, "From front wall", "4.5")
   expect read_text(other, "#plan .taken[transform='translate(375 450)']") == "A4"
@@ -57,7 +50,7 @@ test "a mark moves with its block, is shared between tabs, and can be undone" {
 
 test "a mark outlasts its chair being taken away, but not its row" {
   tab = open_with(the_seminar())
-  toggle(tab, ["C1", "A4"])
+  for seat in ["C1", "A4"] { toggle(tab, "Taken by someone else", seat) }
   tab.click("Take this chair away")
   tab.click("Chair block 1")
   tab.click("Put back 1 chair")
@@ -68,14 +61,14 @@ test "a mark outlasts its chair being taken away, but not its row" {
 
 test "a spot doesn't count on a taken seat" {
   tab = open_with(four_chairs())
-  toggle(tab, ["A1", "A3", "A4"])
+  for seat in ["A1", "A3", "A4"] { toggle(tab, "Taken by someone else", seat) }
   wait(1s)
   expect read_text(tab, "#spot-1 strong").starts_with("1 seat")
 }
 
 test "the printout names the taken seats, and doesn't say that they fail" {
   tab = open_with(Room { ..four_chairs(), requested: 3 })
-  toggle(tab, ["A3"])
+  toggle(tab, "Taken by someone else", "A3")
   tab.click("Print plan")
   expect tab.texts(css("#sheet .summary > *")) == [
     "1 short: 2 of 3 seats reserved",

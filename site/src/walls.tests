@@ -1,7 +1,7 @@
 // Windows and the screen, which are cut to fit the wall that they end up on.
 import random
 import test_tabs { BrowserTab, css }
-import ./pages { enter, open_with, read_text, saved_room }
+import ./pages { drag, enter, open_with, read_text, saved_room }
 import ./rules/editing { Piece }
 import ./rules/examples { Example }
 import ./rules/room { Block, Pillar, Room, RoomWindow, Screen, Span }
@@ -25,30 +25,20 @@ fn long_room() -> Room {
   }
 }
 
-// Takes hold at the first place, and lets go at the last.
-fn drag_along(tab: BrowserTab, path: [(Int, Int)]) {
-  for index, (x, y) in path {
-    tab.point_at(css("#plan"), F64(x), F64(y))
-    if index == 0 { tab.pointer_down() }
-  }
-
-  tab.pointer_up()
-}
-
 fn says_cut(tab: BrowserTab, name: Str) -> Bool {
   tab.is_visible("{name} was cut to fit its wall, and is now 7.00 m wide. Undo puts it back.")
 }
 
 test "a window that's dragged to a shorter wall and back is unchanged" {
   tab = open_with(long_room())
-  drag_along(tab, [(700, 0), (1400, 350), (700, 0)])
+  drag(tab, [(700, 0), (1400, 350), (700, 0)])
   expect saved_room(tab) == long_room() and tab.is_disabled("Undo")
   expect read_text(tab, "#tally") == "0 of 24 seats recommended" and not says_cut(tab, "Window 1")
 }
 
 test "a window that's dropped on a shorter wall is cut to fit, and the page says so" {
   tab = open_with(long_room())
-  drag_along(tab, [(700, 0), (1400, 350)])
+  drag(tab, [(700, 0), (1400, 350)])
   expect saved_room(tab).windows[0].span == Span { wall: :right, start: 0, width: 700 }
   expect says_cut(tab, "Window 1")
   tab.click("Undo")
@@ -82,7 +72,7 @@ test "a drag goes by where it ends, and the page says if that cuts the piece" {
     var path: List<(Int, Int)> = [from, (1400, 350)]
     for _ in 0..dice.below(4) { path.push((dice.below(1800) - 200, dice.below(1100) - 200)) }
     path.push(to)
-    drag_along(tab, path)
+    drag(tab, path)
     dropped = saved_room(tab)
 
     (window, screen) = (dropped.windows[0].span, dropped.screen?.span else panic("it has gone"))
@@ -92,7 +82,7 @@ test "a drag goes by where it ends, and the page says if that cuts the piece" {
     expect says_cut(tab, "Screen") == (screen.width == 700)
 
     if dropped != room { tab.click("Undo") }
-    drag_along(tab, [from, to])
+    drag(tab, [from, to])
     expect saved_room(tab) == dropped
     if dropped != room { tab.click("Undo") }
     tab.reload()
