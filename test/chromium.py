@@ -1,5 +1,5 @@
 # Drives the built site in Chromium, for what a page test can't do: make a PDF, or kill the browser.
-import fcntl, functools, http.server, json, os, shutil, signal, subprocess, sys, threading, time
+import contextlib, fcntl, functools, http.server, json, os, shutil, signal, subprocess, sys, tempfile, threading, time
 
 # A thousand chairs in the largest room, with as many parties as there can be.
 arena = dict(
@@ -14,8 +14,9 @@ class QuietHandler(http.server.SimpleHTTPRequestHandler):
         pass
 
 
-def serve_site():
-    """Serves the site until the script ends, and returns its address."""
+@functools.cache
+def site_address():
+    """Serves the site from the first call until the script ends, and returns its address."""
     handler = functools.partial(QuietHandler, directory=os.environ["SITE"])
     server = http.server.ThreadingHTTPServer(("127.0.0.1", 0), handler)
     threading.Thread(target=server.serve_forever, daemon=True).start()
@@ -31,11 +32,23 @@ def find_chromium():
     return found
 
 
-class Browser:
-    """One tab, open at `address`. Leaving its `with` block kills the browser, as a crash would."""
+def new_profile():
+    """A folder for a browser's storage, which lasts as long as its `with` block."""
+    return tempfile.TemporaryDirectory(ignore_cleanup_errors=True)
 
-    def __init__(self, address, profile):
-        self.address, self.profile, self.session, self.calls = address, profile, None, 0
+
+@contextlib.contextmanager
+def first_visit():
+    """The page, in a browser that has nothing saved."""
+    with new_profile() as profile, Browser(profile) as browser:
+        yield browser
+
+
+class Browser:
+    """One tab, open at the page. Leaving its `with` block kills the browser, as a crash would."""
+
+    def __init__(self, profile):
+        self.address, self.profile, self.session, self.calls = site_address(), profile, None, 0
 
     def __enter__(self):
         (commands, self.commands), (self.replies, replies) = os.pipe(), os.pipe()

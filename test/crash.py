@@ -1,12 +1,11 @@
 #!/usr/bin/env -S python3 -B
 # The room outlasts a browser that's killed, or a laptop whose battery runs out.
-import tempfile, time
-from chromium import Browser, serve_site
+import time
+from chromium import Browser, new_profile
 
 pillars = "document.querySelectorAll('#plan .pillar').length"
-address = serve_site()
-with tempfile.TemporaryDirectory(ignore_cleanup_errors=True) as profile:
-    with Browser(address, profile) as browser:
+with new_profile() as profile:
+    with Browser(profile) as browser:
         browser.click("New")
         browser.click("Empty room")
 
@@ -17,5 +16,5 @@ with tempfile.TemporaryDirectory(ignore_cleanup_errors=True) as profile:
         assert browser.becomes_true(f"{pillars} == 16")
         time.sleep(5)
 
-    with Browser(address, profile) as browser:
+    with Browser(profile) as browser:
         assert browser.becomes_true(f"{pillars} == 16"), f"{browser.evaluate(pillars)} of 16 pillars were kept"

@@ -1,7 +1,7 @@
 #!/usr/bin/env -S python3 -B
 # The browser's own Print gives the same sheets as the page's button, and just as dark.
-import base64, re, tempfile
-from chromium import Browser, serve_site
+import base64, re
+from chromium import first_visit
 
 
 def print_to_pdf(browser):
@@ -11,7 +11,7 @@ def print_to_pdf(browser):
     return len(re.findall(rb"/Type /Page\b", pdf)), sorted(opacities)
 
 
-with tempfile.TemporaryDirectory(ignore_cleanup_errors=True) as profile, Browser(serve_site(), profile) as browser:
+with first_visit() as browser:
     browser.click("Stand at spot 1")
     assert browser.becomes_true("document.querySelectorAll('#reserved li').length == 8")
     assert print_to_pdf(browser)[0] == 2, "the town hall needs one page, and one more for its signs"

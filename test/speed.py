@@ -1,7 +1,7 @@
 #!/usr/bin/env -S python3 -B
 # With 1,000 chairs and 8 parties, the page answers within half a second, even during a search.
-import statistics, tempfile
-from chromium import Browser, arena, serve_site
+import statistics
+from chromium import arena, first_visit
 
 # Nudges the interpreter, and returns the milliseconds until that's drawn.
 nudge = """(async () => {
@@ -13,8 +13,7 @@ nudge = """(async () => {
 })()"""
 is_searching = "document.querySelector('#spots').ariaBusy == 'true'"
 
-address = serve_site()
-with tempfile.TemporaryDirectory(ignore_cleanup_errors=True) as profile, Browser(address, profile) as browser:
+with first_visit() as browser:
     browser.open_room(arena)
     assert browser.evaluate("document.querySelector('#outcome').textContent.trim()") == "21 seats reserved"
     browser.evaluate(nudge)
@@ -27,7 +26,7 @@ with tempfile.TemporaryDirectory(ignore_cleanup_errors=True) as profile, Browser
 
 # It does with every chair kept too, though most are rejected and have to be named.
 every_chair = [dict(row=row, column=column) for row in range(25) for column in range(40)]
-with tempfile.TemporaryDirectory(ignore_cleanup_errors=True) as profile, Browser(address, profile) as browser:
+with first_visit() as browser:
     browser.open_room(dict(arena, blocks=[dict(arena["blocks"][0], kept=every_chair)], requested=1000))
     assert browser.evaluate("document.querySelectorAll('#plan .padlock').length") == 1000
     times = [browser.evaluate(nudge) for _ in range(9)]

@@ -1,7 +1,6 @@
 #!/usr/bin/env -S python3 -B
 # No control is covered or cut off at any width from 360 px up, with touch or a mouse.
-import tempfile
-from chromium import Browser, serve_site
+from chromium import first_visit
 
 # The layout is at its tightest just above each width at which it changes.
 widths = sorted({*range(360, 1300, 40), 375, 390, 412, 468, 481, 484, 644, 660, 769, 801, 810, 820, 834, 844, 860, 1020, 1036, 1201, 1352, 1440, 1920})
@@ -65,11 +64,10 @@ def check(browser, state, has_touch, sizes):
             faults.append(f"{state}, {width} × {height}, {'touch' if has_touch else 'mouse'}: {fault}")
 
 
-address = serve_site()
 every_size = [(width, 900) for width in widths] + [(844, 390), (1280, 600)]
 few_sizes = [(360, 740), (844, 390), (1440, 900)]
 for has_touch in [False, True]:
-    with tempfile.TemporaryDirectory(ignore_cleanup_errors=True) as profile, Browser(address, profile) as browser:
+    with first_visit() as browser:
         browser.call("Emulation.setTouchEmulationEnabled", enabled=has_touch)
         assert browser.evaluate("matchMedia('(pointer: coarse)').matches") == has_touch
         check(browser, "the town hall", has_touch, every_size)

@@ -1,5 +1,6 @@
+// The page as a whole: its headline, undo, two tabs, and screens of each size.
 import test_tabs { css, open_tab, role, wait }
-import ./pages { enter, four_chairs, open_on_touch_screen, open_with, read_text, saved_room }
+import ./page_helpers { enter, four_chairs, open_on_touch_screen, open_with, read_text, saved_room }
 import ./rules/examples { Example }
 
 with test_tabs

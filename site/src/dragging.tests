@@ -1,6 +1,7 @@
+// Moving the pieces on the plan, by pointer or by keyboard.
 import json
 import test_tabs { BrowserTab, css, open_tab, role }
-import ./pages { drag, four_chairs, open_with, read_text, saved_room, start_drag }
+import ./page_helpers { drag, four_chairs, open_with, read_text, saved_room, start_drag }
 import ./rules/editing { Piece }
 import ./rules/room { Pillar, Room, RoomWindow, Screen, Span }
 import ./rules/samples { at }

@@ -1,6 +1,6 @@
 // Reads the drawings back, and compares them with the measurements.
 import test_tabs { BrowserTab, css, wait }
-import ./pages { enter, four_chairs, open_with }
+import ./page_helpers { enter, four_chairs, open_with, saved_room }
 import ./rules/room { Block, Pillar, Room, RoomWindow, Screen, Span, Wall }
 import ./rules/samples { at, room_with_chairs, the_arena, the_hall }
 
@@ -55,7 +55,7 @@ test "each suggested spot has its dot on the floor" {
   tab = open_with(four_chairs())
   wait(1s)
   tab.click("Stand at spot 1")
-  spot = pages.saved_room(tab).interpreter
+  spot = saved_room(tab).interpreter
   expect tab.count(
     css(`.spot-map [cx="` + "{spot.x}" + `"][cy="` + "{spot.y}" + `"][opacity="0.40"]`)
   ) == 1
@@ -118,7 +118,7 @@ test "the labels and the pins are drawn clear of each other and of the interpret
     tab.attribute(css(":nth-child(1 of .leader) line"), "y2") else "",
   )
   tab.click(css(".spot-pin[transform='translate({x} {y})']"))
-  spot = pages.saved_room(tab).interpreter
+  spot = saved_room(tab).interpreter
   expect tab.count(css(".leader [cx='{spot.x}'][cy='{spot.y}']")) == 1
   expect tab.count(css("#spots [aria-pressed=true]")) == 1
   tab.click("Print plan")

@@ -1,6 +1,6 @@
 // Which way the interpreter and the speaker face, and the seats that this rules out.
 import test_tabs { css, wait }
-import ./pages { click_seat, open_with, read_text }
+import ./page_helpers { click_seat, open_with, read_text }
 import ./rules/room { Room, Wall }
 import ./rules/samples { at, meeting, room_with_chairs }
 

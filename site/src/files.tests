@@ -1,6 +1,7 @@
+// Saving a room and opening it again, from a file or from the browser's storage.
 import json
 import test_tabs { TabStorageArea, css, open_tab, wait }
-import ./pages { choose_file, enter, four_chairs, open_with, read_text, saved_room }
+import ./page_helpers { choose_file, enter, four_chairs, open_with, read_text, saved_room }
 import ./rules/examples { Example }
 import ./rules/room { Block, Room }
 import ./rules/samples { at }

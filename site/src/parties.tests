@@ -1,5 +1,6 @@
+// How the page and the printout show where the parties sit.
 import test_tabs { css }
-import ./pages { click_seat, enter, open_with, read_text }
+import ./page_helpers { click_seat, enter, open_with, read_text }
 import ./rules/room { Party, Room }
 import ./rules/samples { the_hall, the_seminar, with_parties }
 

@@ -1,6 +1,7 @@
+// Entering the parties, and putting them in order.
 import json
 import test_tabs { BrowserTab, css, open_tab }
-import ./pages { choose_file, enter, open_with, read_text, saved_room }
+import ./page_helpers { choose_file, enter, open_with, read_text, saved_room }
 import ./rules/room { Party, Room }
 import ./rules/samples { the_hall, the_seminar, with_parties }
 
@@ -19,7 +20,7 @@ fn party_field(number: Int, label: Str) -> Text {
 fn seating(tab: BrowserTab) -> Text { read_text(tab, "#outcome, .party :is(h3, li, p)") }
 
 test "a party that's entered is the same in another tab, after a reload and from a file" {
-  tab = open_parties(Room { ..the_hall(), requested: 2 })
+  tab = open_parties(the_hall(singles: 2))
   other = open_tab("/")
   tab.click("Add a party")
   enter(tab, party_field(1, "Name"), " Family ")

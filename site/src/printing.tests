@@ -1,5 +1,6 @@
+// What the printout and the signs say.
 import test_tabs { css }
-import ./pages { four_chairs, one_behind_another, open_with, read_text }
+import ./page_helpers { four_chairs, one_behind_another, open_with, read_text }
 import ./rules/examples { Example }
 import ./rules/room { Block, Limits, People, Pillar, Room, RoomWindow, Screen, Span }
 import ./rules/samples { at, bare_room }

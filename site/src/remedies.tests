@@ -1,5 +1,6 @@
+// The riser, the blinds and the staggered rows that are offered in a shortfall.
 import test_tabs { css }
-import ./pages { enter, open_with, read_text }
+import ./page_helpers { enter, one_behind_another, open_with, read_text, saved_room }
 import ./rules/examples { Example }
 import ./rules/room { Block, Limits, Room, RoomWindow, Span }
 import ./rules/samples { at, bare_room, room_with_chairs, with_parties }
@@ -52,7 +53,7 @@ test "a riser is offered when there's none, and its button brings one" {
   tab = open_with(room)
   expect read_text(tab, "#remedies p > *") == "Use a 55 cm riser|2 seats in all, no shortfall"
   tab.click("Use a 55 cm riser")
-  expect pages.saved_room(tab) == Room { ..room, has_riser: true }
+  expect saved_room(tab) == Room { ..room, has_riser: true }
 }
 
 // A1 is 2 m behind A2, and sees over that head once the riser is about 55 cm high.
@@ -72,7 +73,7 @@ test "a riser that would help is offered, even if the next one up wouldn't" {
 }
 
 test "it's “an 80 cm riser” on the button and on paper" {
-  tab = open_with(Room { ..pages.one_behind_another(), has_riser: false, requested: 2 })
+  tab = open_with(Room { ..one_behind_another(), has_riser: false, requested: 2 })
   tab.click("Use an 80 cm riser")
   tab.click("Print plan")
   expect tab.texts(css("#sheet dd"))[0].ends_with(", on an 80 cm riser.")

@@ -1,5 +1,6 @@
+// The suggested standing spots.
 import test_tabs { BrowserTab, css, open_tab, wait }
-import ./pages { enter, open_with, read_text, saved_room }
+import ./page_helpers { enter, open_with, read_text, saved_room }
 import ./rules/plan { Plan }
 import ./rules/room { Room, RoomWindow, Screen, Span }
 import ./rules/samples { at, bare_room, room_with_chairs, the_hall, with_parties }

@@ -1,5 +1,6 @@
+// Entering the measurements.
 import test_tabs { BrowserTab, css }
-import ./pages { enter, four_chairs, open_with, read_text, saved_room }
+import ./page_helpers { enter, four_chairs, open_with, read_text, saved_room }
 import ./rules/room { Block, Limits, People, Pillar, Room, RoomWindow, Screen, Span }
 import ./rules/samples { at, bare_room }
 

@@ -36,12 +36,12 @@ test "fitting an example moves nothing, wherever the interpreter has room to sta
 }
 
 test "the single seats go up to the number kept, in all the blocks, and no further" {
-  expect with_kept(Room { ..the_hall(), requested: 1 }, ["A4", "A5", "A9"]).requested == 3
-  expect with_kept(Room { ..the_hall(), requested: 4 }, ["A4", "A5", "A9"]).requested == 4
+  expect with_kept(the_hall(singles: 1), ["A4", "A5", "A9"]).requested == 3
+  expect with_kept(the_hall(singles: 4), ["A4", "A5", "A9"]).requested == 4
 }
 
 test "releasing a seat in any way leaves the other kept, and the single seats as they are" {
-  var room = with_kept(Room { ..the_seminar(), requested: 0 }, ["A1", "B4"])
+  var room = with_kept(the_seminar(singles: 0), ["A1", "B4"])
   b4 = Slot { row: 1, column: 3 }
   match each(0..5) {
     0 => set_kept(edit room.blocks[0], b4, false)
@@ -56,7 +56,7 @@ test "releasing a seat in any way leaves the other kept, and the single seats as
 }
 
 test "a file's marks count once each, and only where there's a chair" {
-  var room = Room { ..the_seminar(), requested: 0 }
+  var room = the_seminar(singles: 0)
   room.blocks[0].kept =
     [(0, 1), (0, 1), (-1, 0), (3, 0)].map(((row, column)) => Slot { row, column })
   fit(edit room)

@@ -33,12 +33,8 @@ test "reserved seats are listed row by row, across the blocks" {
   expect Plan(room).reserved_names() == ["A1", "A2", "B1", "B2"]
 }
 
-fn town_hall() -> Plan {
-  Plan(Room { ..Example.town_hall.room(), interpreter: at(450, 75) })
-}
-
 test "the town hall's A9 has the hands across the speaker's face, so it isn't reserved" {
-  plan = town_hall()
+  plan = Plan(Room { ..Example.town_hall.room(), interpreter: at(450, 75) })
   index = plan.find_seat("A9") else panic("there's no A9")
   expect plan.verdicts[index].reasons == [:speaker_hidden([:interpreter])]
   expect plan.recommended_count() == 11

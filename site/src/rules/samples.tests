@@ -26,14 +26,17 @@ pub fn meeting(lectern: Point, interpreter: Point, chairs: [(Int, Int)]) -> Room
   Room { ..room_with_chairs(chairs), lectern, interpreter, requested: 1 }
 }
 
-// Its recommended seats are A3 to A10, B4, B7, C7 and C8, of which B4, B7 and C8 are flagged. An
-// aisle parts A6 from A7.
-pub fn the_hall() -> Room {
-  Room { ..Example.town_hall.room(), interpreter: at(450, 50) }
+// "The hall" is always this room, which is the town hall example at its best spot. Its recommended
+// seats are A3 to A10, B4, B7, C7 and C8, of which B4, B7 and C8 are flagged. An aisle parts A6
+// from A7.
+pub fn the_hall(singles: Int = 8) -> Room {
+  Room { ..Example.town_hall.room(), interpreter: at(450, 50), requested: singles }
 }
 
 // Its recommended seats are A1 to A6 and B4, which is flagged.
-pub fn the_seminar() -> Room { Room { ..Example.seminar.room(), interpreter: at(475, 75) } }
+pub fn the_seminar(singles: Int = 3) -> Room {
+  Room { ..Example.seminar.room(), interpreter: at(475, 75), requested: singles }
+}
 
 // Each pair is a party's Deaf members and its companions.
 pub fn with_parties(room: Room, sizes: [(Int, Int)], singles: Int) -> Room {

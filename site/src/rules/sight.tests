@@ -53,7 +53,8 @@ fn least_clearance(sight: Sight, column: Column) -> F64 {
   least
 }
 
-// The proof says that nothing is missed. This also checks that nothing is blamed unfairly.
+// sight_proof.stet proves that nothing is missed or blamed unfairly, by `is_clear_of`. This checks
+// the same by other means, in case that definition is wrong.
 test "it agrees with walking along the lines" (
   places: [(Near, Near); 3],
   heights: [Low; 3],

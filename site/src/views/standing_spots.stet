@@ -75,7 +75,7 @@ pub view SpotMap() {
   </g>
 }
 
-// These repeat the buttons above the plan, which are there for the keyboard.
+// These repeat the buttons below the plan, which are there for the keyboard.
 pub view SpotPins() {
   live pins = labels.for_pins(planner.room, search.suggested.map(spot => spot.at))
 

@@ -1,5 +1,6 @@
+// Marking a seat as taken by someone else.
 import test_tabs { css, open_tab, wait }
-import ./pages { click_seat, enter, four_chairs, open_with, read_text, toggle }
+import ./page_helpers { click_seat, enter, four_chairs, open_with, read_text, saved_room, toggle }
 import ./rules/room { Room }
 import ./rules/samples { the_seminar }
 
@@ -24,7 +25,7 @@ test "the card stays on a seat that's marked, and can free it" {
   tab.click("Taken by someone else")
   expect read_text(tab, "#seat h2, #seat .verdict, #reserved li") == "A3|A4|Seat A1|Taken"
   tab.click("Taken by someone else")
-  expect pages.saved_room(tab) == four_chairs()
+  expect saved_room(tab) == four_chairs()
 }
 
 test "a taken seat that's rejected still gives its reasons" {
@@ -45,7 +46,7 @@ test "a mark moves with its block, is shared between tabs, and can be undone" {
   expect read_text(other, "#plan .taken") == "A4"
   tab.click("Undo")
   tab.click("Undo")
-  expect pages.saved_room(other) == the_seminar()
+  expect saved_room(other) == the_seminar()
 }
 
 test "a mark outlasts its chair being taken away, but not its row" {

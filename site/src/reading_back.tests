@@ -1,6 +1,6 @@
-// Reads a full hall back from every place where the page shows it, and compares it with the plan.
+// Reads a full auditorium back from wherever the page shows it, and compares it with the plan.
 import test_tabs { BrowserTab, css, wait }
-import ./pages { click_seat, open_with, read_text }
+import ./page_helpers { click_seat, open_with, read_text }
 import ./rules/plan { Plan, Status }
 import ./rules/room { Block, Limits, Pillar, Room, RoomWindow, Screen, Span }
 import ./rules/samples { at }
@@ -11,7 +11,7 @@ import ./rules/spots
 with test_tabs
 
 // It has 126 chairs, and between them they have every reason but a lack of standing room.
-fn hall(requested: Int) -> Plan {
+fn auditorium(requested: Int) -> Plan {
   side = Block { at: at(380, 450), rows: 7, per_row: 9, angle: 5, is_staggered: true }
   Plan(Room {
     width: 1400,
@@ -46,10 +46,10 @@ fn names_where(plan: Plan, is_wanted: fn(Size) -> Bool) -> List<Text> {
   names
 }
 
-test "the hall has seats of every kind" {
-  plan = hall(4)
+test "the auditorium has seats of every kind" {
+  plan = auditorium(4)
   expect plan.seats.size == 126 and plan.shortfall == 0 and plan.recommended_count() > 4
-  expect hall(126).shortfall > 0
+  expect auditorium(126).shortfall > 0
   reasons = plan.verdicts.flat_map(verdict => verdict.reasons)
   expect reasons.any(it => it is :signing_blocked(_)) and reasons.any(it => it is :glare([_, _]))
   expect reasons.any(it => it is :speaker_hidden(_)) and reasons.any(it => it is :screen_hidden(_))
@@ -60,7 +60,7 @@ test "the hall has seats of every kind" {
 }
 
 test "the floor plan and the printout draw every chair in its place, with its verdict" {
-  plan = hall(4)
+  plan = auditorium(4)
   tab = open_with(plan.room)
   for concern in Concern.all {
     expect tab.texts(css("#plan .chair:has(.{concern.name})"))
@@ -85,7 +85,7 @@ fn expect_chairs(tab: BrowserTab, drawing: Str, plan: Plan) {
 }
 
 test "the card, the printout and the signs name every reserved seat, and give any shortfall" {
-  plan = hall(each(4, 126))
+  plan = auditorium(each(4, 126))
   names = plan.reserved_names()
   tab = open_with(plan.room)
   expect read_text(tab, "#outcome") == wording.outcome(plan)
@@ -98,7 +98,7 @@ test "the card, the printout and the signs name every reserved seat, and give an
 
 test "each seat's card gives all of its reasons, and only a clear view is called clear" {
   set_time_limit(120s)
-  plan = hall(4)
+  plan = auditorium(4)
   tab = open_with(plan.room)
   click_seat(tab, plan.seats[0].name)
   for index, verdict in plan.verdicts {
@@ -113,7 +113,7 @@ test "each seat's card gives all of its reasons, and only a clear view is called
 }
 
 test "the table's pages give each seat once, with its angles and all of its reasons" {
-  plan = hall(4)
+  plan = auditorium(4)
   tab = open_with(plan.room)
   tab.click("Every seat")
   var rows = List<Text>()
@@ -135,7 +135,7 @@ test "the table's pages give each seat once, with its angles and all of its reas
 // With this many chairs the search takes many turns, and mustn't lose a place between two of them.
 test "the search tries every place, and suggests the best" {
   set_time_limit(120s)
-  plan = hall(4)
+  plan = auditorium(4)
   tried =
     spots.candidates(plan.room, plan.seats).map(at => spots.try_spot(plan.room, plan.seats, [], at))
   most = tried.map(spot => spot.seats()).max() else 0

@@ -1,6 +1,6 @@
 // Pinches, swipes and taps on the plan.
 import test_tabs { BrowserTab, css, role, wait }
-import ./pages { open_on_touch_screen, read_text, saved_room }
+import ./page_helpers { open_on_touch_screen, read_text, saved_room }
 import ./rules/measures { Point }
 import ./rules/samples { at, the_hall }
 

@@ -1,7 +1,7 @@
 // What New and Open do about the room that they replace.
 import json
 import test_tabs { BrowserTab, css, open_tab }
-import ./pages { choose_file, enter, four_chairs, open_with, saved_room }
+import ./page_helpers { choose_file, enter, four_chairs, open_with, saved_room }
 import ./rules/examples { Example }
 import ./rules/room { Room }
 

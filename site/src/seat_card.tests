@@ -1,5 +1,6 @@
+// What the card, the plan and the table say of one seat.
 import test_tabs { css, role }
-import ./pages { click_seat, four_chairs, one_behind_another, open_with, read_text }
+import ./page_helpers { click_seat, four_chairs, one_behind_another, open_with, read_text }
 import ./rules/room { Block, Limits, Pillar, Room, RoomWindow, Screen, Span }
 import ./rules/samples { at, bare_room, meeting, room_with_chairs }
 

@@ -1,7 +1,6 @@
 #!/usr/bin/env -S python3 -B
 # On A4, each seat that's given out can be found on a drawing by its name.
-import tempfile
-from chromium import Browser, arena, serve_site
+from chromium import arena, first_visit
 
 # Returns each sign's seat, with the largest size in points at which its whole name is drawn.
 sizes = """[...document.querySelectorAll('#signs b')].map(sign => {
@@ -15,13 +14,12 @@ sizes = """[...document.querySelectorAll('#signs b')].map(sign => {
 })"""
 
 # This one is just small enough for one drawing, which the parties' lines then try to squeeze.
-hall = dict(arena, width=1200, depth=1000, lectern=dict(x=500, y=200), interpreter=dict(x=620, y=170),
-            blocks=[dict(at=dict(x=600, y=600), rows=4, per_row=18, is_staggered=True)],
-            parties=[dict(deaf=1, companions=1)] * 8, requested=1)
+classroom = dict(arena, width=1200, depth=1000, lectern=dict(x=500, y=200), interpreter=dict(x=620, y=170),
+                 blocks=[dict(at=dict(x=600, y=600), rows=4, per_row=18, is_staggered=True)],
+                 parties=[dict(deaf=1, companions=1)] * 8, requested=1)
 
-address = serve_site()
-for room, seats, least in [(arena, 29, 9), (hall, 17, 6)]:
-    with tempfile.TemporaryDirectory(ignore_cleanup_errors=True) as profile, Browser(address, profile) as browser:
+for room, seats, least in [(arena, 29, 9), (classroom, 17, 6)]:
+    with first_visit() as browser:
         browser.open_room(room)
         browser.click("Print plan")
         assert browser.becomes_true("document.querySelector('#sheet') && !document.getAnimations().length")

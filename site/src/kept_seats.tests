@@ -1,15 +1,12 @@
-import test_tabs { BrowserTab, css, open_tab, wait }
-import ./pages {
+// Keeping a seat and releasing it, and the warning when a kept seat isn't reserved.
+import test_tabs { BrowserTab, css, open_tab }
+import ./page_helpers {
   choose_file, click_seat, enter, four_chairs, open_with, read_text, saved_room, toggle,
 }
-import ./rules/room { Pillar, Room, RoomWindow, Span }
+import ./rules/room { Pillar, Room }
 import ./rules/samples { at, the_hall, the_seminar, with_kept, with_parties }
 
 with test_tabs
-
-fn hall(singles: Int) -> Room { Room { ..the_hall(), requested: singles } }
-
-fn seminar(singles: Int) -> Room { Room { ..the_seminar(), requested: singles } }
 
 // Returns the headline, and then each party's seats and the singles'.
 fn listing(tab: BrowserTab) -> Text { read_text(tab, "#outcome, .party :is(li, p)") }
@@ -39,7 +36,7 @@ fn expect_a9_kept(tab: BrowserTab) {
 }
 
 test "a kept seat shows everywhere, outlasts a reload and a file, and can be released" {
-  tab = open_with(hall(2))
+  tab = open_with(the_hall(singles: 2))
   expect listing(tab) == "2 seats reserved|A4|A5"
   toggle(tab, "Keep this seat", "A9")
   expect_a9_kept(tab)
@@ -57,11 +54,11 @@ test "a kept seat shows everywhere, outlasts a reload and a file, and can be rel
   tab.click("Show kept seat A9")
   expect tab.is_checked("Keep this seat")
   tab.click("Keep this seat")
-  expect listing(tab) == "2 seats reserved|A4|A5" and saved_room(tab) == hall(2)
+  expect listing(tab) == "2 seats reserved|A4|A5" and saved_room(tab) == the_hall(singles: 2)
 }
 
 test "a flagged seat can be kept, though seats with no flag are free" {
-  tab = open_with(hall(2))
+  tab = open_with(the_hall(singles: 2))
   toggle(tab, "Keep this seat", "B7")
   expect listing(tab) == "2 seats reserved|A5|B7 kept"
   expect read_text(tab, "#reasons .caution").ends_with("in the way, but this seat is kept.")
@@ -71,7 +68,7 @@ test "a flagged seat can be kept, though seats with no flag are free" {
 }
 
 test "a kept seat stays reserved when the interpreter moves" {
-  tab = open_with(with_kept(hall(2), ["A9"]))
+  tab = open_with(with_kept(the_hall(singles: 2), ["A9"]))
   enter(tab, "From left wall", "4.75")
   expect listing(tab) == "2 seats reserved|A5|A9 kept"
   toggle(tab, "Keep this seat", "A9")
@@ -100,14 +97,14 @@ test "a party goes unseated for a kept seat" {
 }
 
 test "a party that's added later doesn't get a kept seat" {
-  tab = open_with(with_kept(hall(1), ["A5"]))
+  tab = open_with(with_kept(the_hall(singles: 1), ["A5"]))
   tab.click("Parties")
   tab.click("Add a party")
   expect listing(tab) == "3 seats reserved|A3|A4|A5 kept"
 }
 
 test "the single seats go up with the seats that are kept, and can't be set below them" {
-  tab = open_with(seminar(0))
+  tab = open_with(the_seminar(singles: 0))
   toggle(tab, "Keep this seat", "A1")
   expect tab.value("Single seats") == "1"
   toggle(tab, "Keep this seat", "A2")
@@ -122,7 +119,7 @@ test "the single seats go up with the seats that are kept, and can't be set belo
 }
 
 test "a kept seat moves with its block, and is released for good when it's taken" {
-  tab = open_with(with_kept(seminar(1), ["A2"]))
+  tab = open_with(with_kept(the_seminar(singles: 1), ["A2"]))
   tab.click("Chair block 1")
   enter(tab, "From front wall", "4.1")
   expect listing(tab) == "1 seat reserved|A2 kept"
@@ -135,11 +132,11 @@ test "a kept seat moves with its block, and is released for good when it's taken
 }
 
 test "a chair that's taken away and put back isn't kept" {
-  tab = open_with(with_kept(seminar(1), ["A2"]))
+  tab = open_with(with_kept(the_seminar(singles: 1), ["A2"]))
   tab.click("Take this chair away")
   tab.click("Chair block 1")
   tab.click("Put back 1 chair")
-  expect saved_room(tab) == seminar(1)
+  expect saved_room(tab) == the_seminar(singles: 1)
 }
 
 test "a companion's seat can be kept if it's recommended" {
@@ -161,13 +158,13 @@ test "a rejected seat and a taken one have no switch" {
 }
 
 test "the card stays on the seat that's released, though it's no longer reserved" {
-  tab = open_with(with_kept(seminar(1), ["A2"]))
+  tab = open_with(with_kept(the_seminar(singles: 1), ["A2"]))
   tab.click("Keep this seat")
   expect read_text(tab, "#seat h2, #seat .verdict") == "Seat A2|Recommended"
 }
 
 test "two tabs that keep seats by turns lose none of them" {
-  tab = open_with(seminar(0))
+  tab = open_with(the_seminar(singles: 0))
   other = open_tab("/")
   toggle(tab, "Keep this seat", "A1")
   toggle(other, "Keep this seat", "A2")
@@ -178,36 +175,15 @@ test "two tabs that keep seats by turns lose none of them" {
 }
 
 test "the printout names several kept seats row by row" {
-  tab = open_with(with_kept(hall(4), ["B4", "A9", "A3"]))
+  tab = open_with(with_kept(the_hall(singles: 4), ["B4", "A9", "A3"]))
   tab.click("Print plan")
   expect read_text(tab, "#sheet .kept")
     == "Kept at an attendee’s request: A3, A9 and B4. Please don’t swap them for other seats."
 }
 
-// A4 is in the middle of seven, so no four chairs in its row are side by side without it.
-test "the spots allow for a kept seat" {
-  var room = with_parties(the_seminar(), [(4, 0)], 1)
-  room.blocks[0].rows = 1
-  tab = open_with(room)
-  wait(1s)
-  expect read_text(tab, "#spot-1 b") == "no shortfall"
-  toggle(tab, "Keep this seat", "A4")
-  wait(1s)
-  expect read_text(tab, "#spot-1 b") == "4 short"
-}
-
-test "a remedy allows for a kept seat" {
-  var room = with_kept(with_parties(the_seminar(), [(4, 0)], 1), [each("A1", "A4")])
-  room.blocks[0].rows = 1
-  room.windows = [RoomWindow { span: Span { wall: :front, start: 0, width: 750 } }]
-  tab = open_with(room)
-  left = if padlocked(tab) == "A1" { "no shortfall" } else { "4 short" }
-  expect read_text(tab, "#remedies p > *") == "Draw the blinds|6 seats in all, {left}"
-}
-
 // From 75 cm out, the interpreter's hands cross the speaker's face for A9.
 test "a kept seat that a move spoils is named and gets no sign, until it passes again" {
-  tab = open_with(with_kept(hall(1), ["A9"]))
+  tab = open_with(with_kept(the_hall(singles: 1), ["A9"]))
   expect tab.count(css("#lapsed")) == 0
   enter(tab, "From front wall", "0.75")
   warning = "Kept, but not reserved: A9 (doesn’t pass the checks)."
@@ -222,7 +198,7 @@ test "a kept seat that a move spoils is named and gets no sign, until it passes 
 }
 
 test "a kept seat that's rejected can be released from its card or from the warning" {
-  room = Room { ..hall(1), interpreter: at(450, 75) }
+  room = Room { ..the_hall(singles: 1), interpreter: at(450, 75) }
   tab = open_with(with_kept(room, ["A9"]))
   click_seat(tab, "A9")
   tab.click(each("Keep this seat", "Release A9"))
@@ -230,7 +206,7 @@ test "a kept seat that's rejected can be released from its card or from the warn
 }
 
 test "a kept chair with a pillar on it is named, and still counts until it's released" {
-  var room = with_kept(hall(0), ["A4", "A10"])
+  var room = with_kept(the_hall(singles: 0), ["A4", "A10"])
   room.pillars.push(Pillar { at: at(870, 450), diameter: 20 })
   tab = open_with(room)
   expect read_text(tab, "#lapsed p") == "Kept, but not reserved: A10 (no room for the chair)."
@@ -242,7 +218,11 @@ test "a kept chair with a pillar on it is named, and still counts until it's rel
 }
 
 test "a double click releases only one seat" {
-  tab = open_with(Room { ..with_kept(hall(0), ["A4", "A5"]), interpreter: at(375, 125) })
+  tab = open_with(Room {
+    ..with_kept(the_hall(singles: 0), ["A4", "A5"]),
+    interpreter: at(375, 125),
+  })
+
   tab.double_click("Release A4")
   expect padlocked(tab) == "A5"
 }

@@ -1,9 +1,9 @@
-// What the spots and the remedies say of the kept seats that they would leave unreserved.
+// How the spots and the remedies allow for kept seats, and name those that wouldn't be reserved.
 import test_tabs { BrowserTab, css, wait }
-import ./pages { enter, open_with, read_text }
+import ./page_helpers { enter, open_with, read_text, toggle }
 import ./rules/examples { Example }
-import ./rules/room { Pillar, Room }
-import ./rules/samples { at, the_hall, with_kept }
+import ./rules/room { Pillar, Room, RoomWindow, Span }
+import ./rules/samples { at, the_hall, the_seminar, with_kept, with_parties }
 import ./rules/wording
 
 with test_tabs
@@ -69,4 +69,25 @@ test "a remedy that brings a kept seat back doesn't name it" {
   expect read_text(tab, "#lapsed button") == "Release B2|Release E1"
   expect read_text(tab, "#remedies p:first-of-type :is(button, small)")
     == "Draw the blinds|Kept seat E1 wouldn’t be reserved."
+}
+
+// A4 is in the middle of seven, so no four chairs in its row are side by side without it.
+test "the spots allow for a kept seat" {
+  var room = with_parties(the_seminar(), [(4, 0)], 1)
+  room.blocks[0].rows = 1
+  tab = open_with(room)
+  wait(1s)
+  expect read_text(tab, "#spot-1 b") == "no shortfall"
+  toggle(tab, "Keep this seat", "A4")
+  wait(1s)
+  expect read_text(tab, "#spot-1 b") == "4 short"
+}
+
+test "a remedy allows for a kept seat" {
+  (kept, left) = each(("A1", "no shortfall"), ("A4", "4 short"))
+  var room = with_kept(with_parties(the_seminar(), [(4, 0)], 1), [kept])
+  room.blocks[0].rows = 1
+  room.windows = [RoomWindow { span: Span { wall: :front, start: 0, width: 750 } }]
+  tab = open_with(room)
+  expect read_text(tab, "#remedies p > *") == "Draw the blinds|6 seats in all, {left}"
 }

@@ -1,6 +1,6 @@
 // A press that's made in the middle of an entry, which can change what the page shows.
 import test_tabs { BrowserTab, css }
-import ./pages { click_seat, open_with, read_text, saved_room }
+import ./page_helpers { click_seat, open_with, read_text, saved_room }
 import ./rules/editing
 import ./rules/plan { Plan }
 import ./rules/room { Room, Slot }
@@ -14,7 +14,7 @@ fn press(tab: BrowserTab, target: Str, is_finger: Bool) {
 
 // The card shows A4 only because it's the first that's reserved, and the entry reserves A3.
 fn ask_for_four() -> BrowserTab {
-  tab = open_with(Room { ..the_hall(), requested: 2 })
+  tab = open_with(the_hall(singles: 2))
   expect read_text(tab, "#seat h2") == "Seat A4"
   tab.type("Single seats", "4")
   tab
@@ -74,7 +74,7 @@ table Control | label: Str {
 test "whatever an entry does to the card, it counts, and then the press acts on the chair shown" {
   set_time_limit(5m)
   (entry, is_finger) = (Entry.all[each(0..Entry.all.size)], each(false, true))
-  room = Room { ..the_hall(), requested: 2 }
+  room = the_hall(singles: 2)
   tab = open_with(room)
   for control in Control.all {
     tab.reload()

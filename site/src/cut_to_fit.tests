@@ -1,7 +1,7 @@
 // Windows and the screen, which are cut to fit the wall that they end up on.
 import random
 import test_tabs { BrowserTab, css }
-import ./pages { drag, enter, open_with, read_text, saved_room }
+import ./page_helpers { drag, enter, open_with, read_text, saved_room }
 import ./rules/editing { Piece }
 import ./rules/examples { Example }
 import ./rules/room { Block, Pillar, Room, RoomWindow, Screen, Span }

@@ -1,5 +1,6 @@
+// A plan with as many chairs as there can be. test/speed.py times one.
 import test_tabs { css, wait }
-import ./pages { drag, open_with, read_text }
+import ./page_helpers { drag, open_with, read_text }
 import ./rules/examples { Example }
 import ./rules/room { Block, Room }
 import ./rules/samples { at }

@@ -1,4 +1,5 @@
-// Compares the seating with a model that tries every way, written from the ticket's words.
+// Compares who sits where with a model that tries every way. It's written from the rules in
+// README.md, and shares no code with what it checks.
 import random
 import ./glance { Glance }
 import ./reservation
@@ -93,7 +94,7 @@ fn singles(way: [List<Int>], room: Room, verdicts: [Verdict]) -> List<Int> {
   kept + others[..min(others.size, room.requested - kept.size)]
 }
 
-// The best way has the least of these, which are in the order of the ticket's rules.
+// The best way has the least of these, which are in the order of README.md's rules.
 fn faults(way: [List<Int>], room: Room, verdicts: [Verdict]) -> List<Int> {
   var all = way.map(run => if run.is_empty() { 1 } else { 0 })
   all.push(room.requested - singles(way, room, verdicts).size)
