@@ -110,3 +110,29 @@ test "nothing is said to be cut when it's nudged, made narrower or removed" {
   tab.click("Remove Window 1")
   expect saved_room(tab).windows == [side] and not tab.has_text(css("body"), "was cut")
 }
+
+// Returns the notices that are showing, oldest first.
+fn notices(tab: BrowserTab) -> List<Text> {
+  tab.texts(css("[data-kind=warning]")).map(text => text.replace(" ×", "")).reversed()
+}
+
+test "a narrower room cuts the window and the screen, says so once of each, and is one step" {
+  screen = Screen { span: Span { wall: :back, start: 300, width: 900 } }
+  room = Room { ..long_room(), screen }
+  tab = open_with(room)
+  enter(tab, "Room width", "8")
+  expect notices(tab) == [
+    "Something was moved to keep it inside the walls. Undo puts it back.",
+    "Screen was cut to fit its wall, and is now 8.00 m wide. Undo puts it back.",
+    "Window 1 was cut to fit its wall, and is now 8.00 m wide. Undo puts it back.",
+  ]
+  tab.click("Undo")
+  expect saved_room(tab) == room
+}
+
+test "a drop that cuts a piece says so once, and doesn't say that something was moved" {
+  tab = open_with(long_room())
+  drag(tab, [(700, 0), (1400, 350)])
+  expect notices(tab)
+    == ["Window 1 was cut to fit its wall, and is now 7.00 m wide. Undo puts it back."]
+}

@@ -99,6 +99,14 @@ test "a measurement that's just been typed is kept when a finger picks another p
   expect tab.is_visible("Thickness") and saved_room(tab).people.interpreter_height == 150
 }
 
+test "a finger that picks a piece takes the focus from a switch that's about to close" {
+  tab = open_with(Room { ..four_chairs(), pillars: [Pillar { at: at(400, 600) }] })
+  tab.click("A riser is available")
+  tab.finger_down(css("#plan"), 400.0, 600.0)
+  tab.finger_up()
+  expect tab.is_focused("Move Pillar 1")
+}
+
 test "a drag that starts in the middle of an entry keeps the entry, and moves its piece" {
   set_time_limit(120s)
   span = Span { wall: :front, start: 700, width: 200 }

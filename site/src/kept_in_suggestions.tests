@@ -91,3 +91,15 @@ test "a remedy allows for a kept seat" {
   tab = open_with(room)
   expect read_text(tab, "#remedies p > *") == "Draw the blinds|6 seats in all, {left}"
 }
+
+test "the list has kept seats row by row and a spot block by block, whichever was kept first" {
+  tab = open_with(the_hall(singles: 4))
+  for seat in ["C7", "A10", "B4", "A9"] { toggle(tab, "Keep this seat", seat) }
+  wait(1s)
+  expect read_text(tab, "#reserved li") == "A9 kept|A10 kept|B4 kept|C7 kept"
+  expect [1, 2, 3].map(number => spot(tab, number)) == [
+    "12 seats|no shortfall|4.50 m from left|0.50 m from front",
+    "4 seats|no shortfall|5.25 m from left|1.25 m from front|Kept seats B4 and A10 wouldn’t be reserved.",
+    "5 seats|no shortfall|3.00 m from left|0.75 m from front|Kept seats B4, A9, A10 and C7 wouldn’t be reserved.",
+  ]
+}

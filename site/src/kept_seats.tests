@@ -226,3 +226,22 @@ test "a double click releases only one seat" {
   tab.double_click("Release A4")
   expect padlocked(tab) == "A5"
 }
+
+test "two kept chairs with the same slot in different blocks are told apart" {
+  tab = open_with(the_hall(singles: 2))
+  for seat in ["A3", "A9"] { toggle(tab, "Keep this seat", seat) }
+  enter(tab, "From front wall", "0.75")
+  expect listing(tab) == "2 seats reserved|A3 kept|A5"
+  expect read_text(tab, "#lapsed p") == "Kept, but not reserved: A9 (doesn’t pass the checks)."
+  tab.click("Release A9")
+  expect listing(tab) == "2 seats reserved|A3 kept|A5" and padlocked(tab) == "A3"
+}
+
+test "a kept chair stays kept, with no warning, when a change to an earlier block renames it" {
+  tab = open_with(with_kept(the_hall(singles: 2), ["A9"]))
+  tab.click("Chair block 1")
+  enter(tab, "Chairs in a row", "7")
+  expect listing(tab) == "2 seats reserved|A5|A10 kept" and tab.count(css("#lapsed")) == 0
+  tab.click("Remove Chair block 1")
+  expect listing(tab) == "2 seats reserved|A3 kept|C1" and tab.count(css("#lapsed")) == 0
+}

@@ -1,8 +1,8 @@
 // How the page and the printout show where the parties sit.
 import test_tabs { css }
-import ./page_helpers { click_seat, enter, open_with, read_text }
+import ./page_helpers { click_seat, enter, open_with, read_text, toggle }
 import ./rules/room { Party, Room }
-import ./rules/samples { the_hall, the_seminar, with_parties }
+import ./rules/samples { the_hall, the_seminar, with_kept, with_parties }
 
 with test_tabs
 
@@ -110,4 +110,22 @@ test "one companion is spoken of as one" {
   tab.click("Print plan")
   expect read_text(tab, "#sheet .summary :is(strong, li)")
     == "6 seats reserved, with 1 more for a companion|Party 1: A1, A2, A3, A4, A5 and A6, with a companion in A7."
+}
+
+test "the printout has the parties and the singles, and then the kept, flagged and taken seats" {
+  tab = open_with(with_kept(with_parties(the_hall(), [(2, 1), (3, 0), (4, 0)], 3), ["B7"]))
+  toggle(tab, "Taken by someone else", "A5")
+  tab.click("Print plan")
+  expect tab.texts(css("#sheet .summary :is(strong, li, p)")) == [
+    "4 short: 8 of 12 seats reserved, with 1 more for a companion",
+    "Party 1: A3 and A4, with a companion in A2.",
+    "Party 2: A7, A8 and A9.",
+    "Party 3: Couldn’t be seated together.",
+    "Single seats: A6, B7 and C7.",
+    "Kept at an attendee’s request: B7. Please don’t swap it for another seat.",
+    "Flagged: B7. Check with people seated, since a neighbour who leans or is taller could block the view.",
+    "Taken by someone else: A5.",
+  ]
+  expect tab.texts(css("#signs b"))
+    == ["A3", "A4", "A2", "A7", "A8", "A9", "A6", "B7", "C7"].map(name => "Seat {name}")
 }

@@ -135,3 +135,19 @@ test "the seat that's released is the one that its button named" {
   expect saved_room(tab).blocks[0].per_row == 7
   expect saved_room(tab).blocks[1].kept == [Slot { row: 0, column: 2 }]
 }
+
+test "an entry that's turned down doesn't stop the press, and leaves nothing to undo" {
+  tab = open_with(the_hall(singles: 2))
+  tab.type("Single seats", "9000")
+  press(tab, "Keep this seat", each(false, true))
+  expect tab.is_visible("Enter 1 to 1000.") and tab.value("Single seats") == "2"
+  expect read_text(tab, "#reserved li") == "A4 kept|A5"
+  tab.click("Undo")
+  expect saved_room(tab) == the_hall(singles: 2) and tab.is_disabled("Undo")
+}
+
+test "a switch isn't an entry, so it keeps the focus when it's worked by the keyboard" {
+  tab = open_with(the_hall(singles: 2))
+  tab.press_in("Keep this seat", "space")
+  expect tab.is_checked("Keep this seat") and tab.is_focused("Keep this seat")
+}

@@ -85,6 +85,14 @@ test "a venue can be entered from its measurements" {
   }
 }
 
+// A label's text ends with its field's unit.
+fn field_of(label: Str) -> Text {
+  (label.strip_suffix("cm")
+    else label.strip_suffix("m")
+    else label.strip_suffix("°")
+    else label).trim()
+}
+
 test "every field takes both ends of the range that it offers, just as they're typed" {
   set_time_limit(120s)
   tab = open_with(Room { ..bare_room(), has_riser: true })
@@ -92,15 +100,75 @@ test "every field takes both ends of the range that it offers, just as they're t
     each("Room", "Lectern", "Add screen", "Add window", "Add pillar", "Add chairs", "Attendee")
   )
   for label in tab.texts(css(".setup label:has([type=number])")) {
-    field =
-      label.strip_suffix("cm") else label.strip_suffix("m") else label.strip_suffix("°") else label
+    field = field_of(label)
     for end in ["max", "min"] {
-      entry = tab.attribute(field.trim(), end) else panic("{field} has no {end}")
-      enter(tab, field.trim(), entry)
+      entry = tab.attribute(field, end) else panic("{field} has no {end}")
+      enter(tab, field, entry)
       expect tab.count(css(".setup [role=alert]")) == 0
-      expect tab.value(field.trim()) == entry
+      expect tab.value(field) == entry
     }
   }
+}
+
+// Returns the label, the least and the most of each field for a number that's showing.
+fn ranges(tab: BrowserTab) -> List<Text> {
+  tab.texts(css(".setup label:has([type=number])")).map(label => {
+    field = field_of(label)
+    "{field}: {tab.attribute(field, "min") else ""} to {tab.attribute(field, "max") else ""}"
+  })
+}
+
+// These are written out, so that a change to a type in room.stet can't go unnoticed.
+test "each field offers just its own range" {
+  tab = open_with(Room { ..bare_room(), has_riser: true })
+  expect ranges(tab) == [
+    "Room width: 3.00 to 50.00",
+    "Room depth: 3.00 to 50.00",
+    "From left wall: 0.40 to 9.60",
+    "From front wall: 0.40 to 9.60",
+    "Their height: 120 to 220",
+    "Riser height: 5 to 100",
+  ]
+
+  tab.click("Lectern")
+  expect ranges(tab)[4..] == ["Speaker’s height: 120 to 220", "Stage under it: 0 to 80"]
+  tab.click("Add screen")
+  expect ranges(tab)[2..] == [
+    "From left wall: 0.00 to 7.60",
+    "Width: 0.30 to 10.00",
+    "Above the floor: 0.50 to 4.00",
+    "Height: 0.50 to 4.00",
+  ]
+
+  tab.click("Add pillar")
+  expect ranges(tab)[4..] == ["Thickness: 20 to 400"]
+  tab.click("Add chairs")
+  expect ranges(tab)[4..] == [
+    "Rows: 1 to 26",
+    "Chairs in a row: 1 to 40",
+    "Row to row: 45 to 300",
+    "Chair to chair: 45 to 300",
+    "Turned right: -180 to 180",
+  ]
+
+  tab.click("Attendee")
+  expect ranges(tab) == [
+    "Attendee’s eyes: 80 to 160",
+    "Others’ heads: 80 to 160",
+    "Swing to speaker: 5 to 90",
+    "Swing to screen: 5 to 90",
+    "Head turn: 5 to 90",
+    "Distance: 3.00 to 50.00",
+    "Round interpreter: 5 to 90",
+    "Round screen: 5 to 90",
+  ]
+}
+
+test "a limit that's just outside its range is turned down" {
+  tab = open_with(bare_room())
+  tab.click("Attendee")
+  enter(tab, "Head turn", each("4", "91"))
+  expect tab.is_visible("Enter 5 to 90.") and tab.value("Head turn") == "60"
 }
 
 test "a length in the wrong unit is turned down" {
