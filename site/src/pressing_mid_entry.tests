@@ -87,9 +87,9 @@ test "whatever an entry does to the card, it counts, and then the press acts on 
 
     var expected = entry.applied_to(room)
     match control {
-      :keep => expected.blocks[seat.block].kept = [seat.slot]
-      :mark => expected.blocks[seat.block].taken = [seat.slot]
-      :take_away => expected.blocks[seat.block].removed = [seat.slot]
+      :keep => expected.blocks[seat.chair.block].kept = [seat.chair.slot]
+      :mark => expected.blocks[seat.chair.block].taken = [seat.chair.slot]
+      :take_away => expected.blocks[seat.chair.block].removed = [seat.chair.slot]
     }
 
     editing.fit(edit expected)

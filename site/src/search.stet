@@ -29,7 +29,7 @@ task try_every_spot {
   // More changes are likely to follow, as during a drag.
   await sleep(150ms)
   room = copy @question
-  (seats, kept) = (seating.set_out(room).seats, seating.kept_places(room))
+  (seats, kept) = (seating.set_out(room).seats, seating.kept_chairs(room))
   var results = List<Spot>()
   for batch in spots.candidates(room, seats).chunks(1 + seats_in_a_turn / (1 + seats.size)) {
     for at in batch { results.push(spots.try_spot(room, seats, kept, at)) }

@@ -2,7 +2,7 @@
 import ./bodies { signing_radius }
 import ./measures { Point }
 import ./promises
-import ./room { Block, Pillar, Room, RoomWindow, Screen, Slot, Span, Wall }
+import ./room { Block, ChairId, Pillar, Room, RoomWindow, Screen, Slot, Span, Wall }
 import ./seating
 
 // Something on the plan that can be picked up. The numbers are indexes into the room's lists.
@@ -184,12 +184,19 @@ pub fn remove(edit room: Room, piece: Piece) {
   }
 }
 
-pub fn set_taken(edit block: Block, slot: Slot, is_taken: Bool) {
-  block.taken.retain(other => other != slot)
-  if is_taken { block.taken.push(slot) }
+pub fn set_taken(edit room: Room, chair: ChairId, is_taken: Bool) {
+  set_mark(edit room.blocks[chair.block].taken, chair.slot, is_taken)
 }
 
-pub fn set_kept(edit block: Block, slot: Slot, is_kept: Bool) {
-  block.kept.retain(other => other != slot)
-  if is_kept { block.kept.push(slot) }
+pub fn set_kept(edit room: Room, chair: ChairId, is_kept: Bool) {
+  set_mark(edit room.blocks[chair.block].kept, chair.slot, is_kept)
+}
+
+pub fn take_away(edit room: Room, chair: ChairId) {
+  room.blocks[chair.block].removed.push(chair.slot)
+}
+
+fn set_mark(edit marked: List<Slot>, slot: Slot, is_marked: Bool) {
+  marked.retain(other => other != slot)
+  if is_marked { marked.push(slot) }
 }

@@ -42,11 +42,11 @@ test "the single seats go up to the number kept, in all the blocks, and no furth
 
 test "releasing a seat in any way leaves the other kept, and the single seats as they are" {
   var room = with_kept(the_seminar(singles: 0), ["A1", "B4"])
-  b4 = Slot { row: 1, column: 3 }
+  b4 = ChairId { block: 0, slot: Slot { row: 1, column: 3 } }
   match each(0..5) {
-    0 => set_kept(edit room.blocks[0], b4, false)
-    1 => set_taken(edit room.blocks[0], b4, true)
-    2 => room.blocks[0].removed.push(b4)
+    0 => set_kept(edit room, b4, false)
+    1 => set_taken(edit room, b4, true)
+    2 => take_away(edit room, b4)
     3 => room.blocks[0].rows = 1
     else => room.blocks[0].per_row = 3
   }

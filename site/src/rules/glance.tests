@@ -6,8 +6,7 @@ fn seat_at(x: Int, y: Int, angle: Int = 0) -> Seat {
     name: "A1",
     at: at(x, y),
     angle,
-    block: 0,
-    slot: room.Slot { row: 0, column: 0 },
+    chair: room.ChairId { block: 0, slot: room.Slot { row: 0, column: 0 } },
     is_taken: false,
     is_kept: false,
   }

@@ -27,7 +27,7 @@ pub fn for_venue(plan: Plan) -> List<Instruction> {
 
   if blinds(room) is some(detail) { all.push(Instruction { subject: "Blinds", detail }) }
   for index, block in room.blocks {
-    seats = plan.seats.filter(seat => seat.block == index)
+    seats = plan.seats.filter(seat => seat.chair.block == index)
     if seats.is_empty() { continue }
     subject = if seats.size == 1 {
       "Chair {seats[0].name}"
@@ -83,8 +83,8 @@ fn chairs(block: Block, count: Int) -> Text {
 fn first_row(seats: [Seat]) -> Text {
   require not seats.is_empty()
 
-  row = seats.filter(seat => seat.slot.row == seats[0].slot.row)
+  row = seats.filter(seat => seat.chair.slot.row == seats[0].chair.slot.row)
   (one, other) = (row[0].at, row[row.size - 1].at)
   middle = Point { x: (one.x + other.x) / 2, y: (one.y + other.y) / 2 }
-  "The middle of row {row_letter(row[0].slot.row)} is {place(middle)}"
+  "The middle of row {row_letter(row[0].chair.slot.row)} is {place(middle)}"
 }

@@ -26,12 +26,12 @@ pub spec fn suits(
     and run.cost == is_available[run.start..run.end].count(it => it)
     and run.cost >= deaf
     and every index in run.start..run.end {
-      (first, seat) = (seats[run.start], seats[index])
+      (first, seat) = (seats[run.start].chair, seats[index])
       not seat.is_taken
         and not seat.is_kept
-        and seat.block == first.block
-        and seat.slot.row == first.slot.row
-        and seat.slot.column - first.slot.column == index - run.start
+        and seat.chair.block == first.block
+        and seat.chair.slot.row == first.slot.row
+        and seat.chair.slot.column - first.slot.column == index - run.start
     }
 }
 

@@ -8,8 +8,8 @@ import ./packing { Run }
 import ./party_promises { availability }
 import ./promises { has_clear_view, sees_all_three }
 import ./reservation
-import ./room { Room, Slot }
-import ./seating { Place, Seat }
+import ./room { ChairId, Room }
+import ./seating { Seat }
 import ./sight { Column }
 import ./verdict { Verdict, judge }
 
@@ -164,22 +164,18 @@ pub fn Plan.kept_names(self) -> List<Text> {
 }
 
 // Returns the kept seats that aren't reserved, as after a move has spoiled their view.
-pub fn Plan.lapsed(self) -> List<Place> {
+pub fn Plan.lapsed(self) -> List<ChairId> {
   // Nobody loses the seat that they asked for without its being listed, and no other is listed.
-  claim every number, block in @room.blocks {
-    every slot: Slot {
-      result.any(place => place.block == number and place.slot == slot)
-        == (promises.has_chair(block, slot) and block.kept.has(slot) and every index in @reserved {
-          @seats[index].block != number or @seats[index].slot != slot
-        })
-    }
+  claim every chair: ChairId {
+    result.has(chair)
+      == (@room.blocks.get(chair.block) is some(block)
+        and promises.has_chair(block, chair.slot)
+        and block.kept.has(chair.slot)
+        and every index in @reserved { @seats[index].chair != chair })
   }
 
-  seating.kept_places(@room).filter(place => {
-    not @reserved.any(
-      index => @seats[index].block == place.block and @seats[index].slot == place.slot
-    )
-  })
+  seating.kept_chairs(@room)
+    .filter(chair => not @reserved.any(index => @seats[index].chair == chair))
 }
 
 pub fn Plan.names_with(self, status: Status) -> List<Text> {
@@ -207,13 +203,18 @@ fn Plan.names_of(self, indexes: [Size]) -> List<Text> {
   claim result.size == indexes.size
   claim every index, seat in @seats { result.has(seat.name) == indexes.has(index) }
 
-  indexes.sorted_by(index => @seats[index].slot.row).map(index => @seats[index].name)
+  indexes.sorted_by(index => @seats[index].chair.slot.row).map(index => @seats[index].name)
 }
 
 pub fn Plan.find_seat(self, name: Str) -> Size? {
   claim every index, seat in @seats { (result == index) == (seat.name == name) }
 
   @seats.find_where(seat => seat.name == name)
+}
+
+// Returns none for a chair that isn't on the plan.
+pub fn Plan.seat_of(self, chair: ChairId) -> Size? {
+  @seats.find_where(seat => seat.chair == chair)
 }
 
 // Returns the widest part of something that can get in the way.

@@ -3,7 +3,7 @@
 import ./blockers { Blocker }
 import ./glance { Glance }
 import ./measures { Point }
-import ./room { Block, Limits, Room, Screen, Slot }
+import ./room { Block, ChairId, Limits, Room, Screen, Slot }
 import ./seating { Seat }
 import ./sight { Column, Sight, is_clear_of }
 import ./verdict { Verdict }
@@ -16,7 +16,9 @@ pub spec fn are_chairs_of(room: Room, seats: [Seat]) -> Bool {
   (every seat in seats { is_chair_of(room, seat) })
     and are_in_order(seats)
     and every index in 0..room.blocks.size {
-      every slot: Slot { is_accounted_for(room, seats, index, slot) }
+      every slot: Slot {
+        is_accounted_for(room, seats, ChairId { block: index, slot })
+      }
     }
 }
 
@@ -25,21 +27,21 @@ pub spec fn has_chair(block: Block, slot: Slot) -> Bool {
 }
 
 pub spec fn is_chair_of(room: Room, seat: Seat) -> Bool {
-  room.blocks.get(seat.block) is some(block)
-    and has_chair(block, seat.slot)
-    and seating.position_of(block, seat.slot) == (seat.at.x, seat.at.y)
+  room.blocks.get(seat.chair.block) is some(block)
+    and has_chair(block, seat.chair.slot)
+    and seating.position_of(block, seat.chair.slot) == (seat.at.x, seat.at.y)
     and seat.angle == block.angle
-    and seat.is_taken == block.taken.has(seat.slot)
-    and seat.is_kept == block.kept.has(seat.slot)
-    and seat.name.bytes == [u8(65 + seat.slot.row)] + signed_decimal(number_of(room, seat))
+    and seat.is_taken == block.taken.has(seat.chair.slot)
+    and seat.is_kept == block.kept.has(seat.chair.slot)
+    and seat.name.bytes == [u8(65 + seat.chair.slot.row)] + signed_decimal(number_of(room, seat))
     and is_free_floor(room, seat.at.x, seat.at.y, 21)
 }
 
 // Numbers run on from one block to the next.
 pub spec fn number_of(room: Room, seat: Seat) -> Int {
   1
-    + room.blocks[..min(seat.block, room.blocks.size)].sum(block => block.per_row)
-    + seat.slot.column
+    + room.blocks[..min(seat.chair.block, room.blocks.size)].sum(block => block.per_row)
+    + seat.chair.slot.column
 }
 
 pub spec fn have_own_names(seats: [Seat]) -> Bool {
@@ -49,21 +51,20 @@ pub spec fn have_own_names(seats: [Seat]) -> Bool {
 }
 
 // Where the chairs of two blocks overlap, it's the later block that gives way.
-pub spec fn is_accounted_for(room: Room, seats: [Seat], block: Size, slot: Slot) -> Bool {
-  if not has_chair(room.blocks[block], slot) { return true }
-  (x, y) = seating.position_of(room.blocks[block], slot)
+pub spec fn is_accounted_for(room: Room, seats: [Seat], chair: ChairId) -> Bool {
+  if not has_chair(room.blocks[chair.block], chair.slot) { return true }
+  (x, y) = seating.position_of(room.blocks[chair.block], chair.slot)
   not is_free_floor(room, x, y, 21) or any seat in seats {
-    (seat.block == block and seat.slot == slot)
-      or (seat.block < block and not are_apart(seat.at, x, y, 42))
+    seat.chair == chair or (seat.chair.block < chair.block and not are_apart(seat.at, x, y, 42))
   }
 }
 
 pub spec fn are_in_order(seats: [Seat]) -> Bool {
   every later in 0..seats.size {
     every earlier in 0..later {
-      seats[earlier].block < seats[later].block
-        or (seats[earlier].block == seats[later].block
-          and comes_before(seats[earlier].slot, seats[later].slot))
+      seats[earlier].chair.block < seats[later].chair.block
+        or (seats[earlier].chair.block == seats[later].chair.block
+          and comes_before(seats[earlier].chair.slot, seats[later].chair.slot))
     }
   }
 }

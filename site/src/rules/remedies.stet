@@ -1,7 +1,7 @@
 // Things to ask the venue for, when there aren't enough seats.
 import ./plan { Plan }
-import ./room { Room }
-import ./seating { Place }
+import ./room { ChairId, Room }
+import ./seating
 import ./spots
 import ./wording
 
@@ -12,7 +12,7 @@ pub type Remedy = riser(height: room.RiserHeight) | blinds | staggering
 
 // `seats` is how many would be recommended afterward, and `lapsed` has the kept seats that wouldn't
 // be reserved.
-pub data Offer { key remedy: Remedy, seats: Int, shortfall: Int, lapsed: List<Place> }
+pub data Offer { key remedy: Remedy, seats: Int, shortfall: Int, lapsed: List<ChairId> }
 
 // Returns the single changes that would cut the shortfall, with the interpreter where they are now.
 pub fn offers(plan: Plan) -> List<Offer> {
@@ -75,7 +75,7 @@ fn try_remedy(room: Room, remedy: Remedy) -> Offer {
 
   trial = remedy.applied_to(room)
   question = spots.question_for(trial)
-  (seats, kept) = (seating.set_out(question).seats, seating.kept_places(question))
+  (seats, kept) = (seating.set_out(question).seats, seating.kept_chairs(question))
   spot = spots.try_spot(question, seats, kept, trial.interpreter)
   proof spots.spot_keeps_its_word(trial, trial.interpreter)
   Offer { remedy, seats: spot.seats(), shortfall: spot.shortfall(trial), lapsed: spot.lapsed }

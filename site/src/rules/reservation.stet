@@ -277,9 +277,9 @@ fn runs_for(
 
 fn are_free_neighbours(seats: [Seat]) -> Bool {
   for position, seat in seats {
-    is_in_line = seat.block == seats[0].block
-      and seat.slot.row == seats[0].slot.row
-      and seat.slot.column.checked_sub(seats[0].slot.column) == position
+    is_in_line = seat.chair.block == seats[0].chair.block
+      and seat.chair.slot.row == seats[0].chair.slot.row
+      and seat.chair.slot.column.checked_sub(seats[0].chair.slot.column) == position
     if seat.is_taken or seat.is_kept or not is_in_line { return false }
   }
 

@@ -1,4 +1,4 @@
-import ./room { Slot }
+import ./room { ChairId, Slot }
 import ./samples { at }
 import ./seating { Seat }
 import ./verdict { Flag }
@@ -17,8 +17,7 @@ const seat = Seat {
   name: "A1",
   at: at(0, 0),
   angle: 0,
-  block: 0,
-  slot: Slot { row: 0, column: 0 },
+  chair: ChairId { block: 0, slot: Slot { row: 0, column: 0 } },
   is_taken: false,
   is_kept: false,
 }

@@ -3,7 +3,7 @@
 import random
 import ./glance { Glance }
 import ./reservation
-import ./room { Room, Slot }
+import ./room { ChairId, Room, Slot }
 import ./samples { at, bare_room, with_parties }
 import ./seating { Seat }
 import ./verdict { Verdict }
@@ -20,9 +20,9 @@ fn draw_verdicts(edit dice: random.Rng, keeps_some: Bool) -> List<Verdict> {
     for row in 0..2 {
       for column in 0..per_row {
         if dice.below(12) == 0 { continue }
-        (slot, is_taken) = (Slot { row, column }, dice.below(12) == 0)
+        (chair, is_taken) = (ChairId { block, slot: Slot { row, column } }, dice.below(12) == 0)
         is_kept = keeps_some and not is_taken and dice.below(8) == 0
-        seat = Seat { name: "", at: at(0, 0), angle: 0, block, slot, is_taken, is_kept }
+        seat = Seat { name: "", at: at(0, 0), angle: 0, chair, is_taken, is_kept }
         glance = Glance {
           to_speaker: 0,
           to_screen: none,
@@ -52,15 +52,12 @@ fn recommended(seats: [Int], verdicts: [Verdict]) -> List<Int> {
 }
 
 // Returns `size` free chairs from this one rightward, if they're all there.
-fn run_from(first: Seat, size: Int, verdicts: [Verdict]) -> List<Int>? {
+fn run_from(first: ChairId, size: Int, verdicts: [Verdict]) -> List<Int>? {
   var run = List<Int>()
   for step in 0..size {
-    slot = Slot { ..first.slot, column: first.slot.column + step }
+    chair = ChairId { ..first, slot: Slot { ..first.slot, column: first.slot.column + step } }
     run.push(try verdicts.find_where(it => {
-      it.seat.block == first.block
-        and it.seat.slot == slot
-        and not it.seat.is_taken
-        and not it.seat.is_kept
+      it.seat.chair == chair and not it.seat.is_taken and not it.seat.is_kept
     }))
   }
 
@@ -72,7 +69,7 @@ fn every_way(room: Room, verdicts: [Verdict]) -> List<List<List<Int>>> {
   var ways: List<List<List<Int>>> = [[]]
   for party in room.parties {
     var runs = verdicts
-      .filter_map(it => run_from(it.seat, party.deaf + party.companions, verdicts))
+      .filter_map(it => run_from(it.seat.chair, party.deaf + party.companions, verdicts))
       .filter(run => recommended(run, verdicts).size >= party.deaf)
     runs.push([])
     ways = ways.flat_map(way => {

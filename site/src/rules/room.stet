@@ -43,6 +43,10 @@ pub data Pillar { at: Point, diameter: Diameter = 50 }
 // A chair's position in its block. Both count from 0.
 pub data Slot { row: Int, column: Int }
 
+// Says which chair is meant. `block` is an index into the room's blocks. A name such as "A9" won't
+// do for this, since it changes when an earlier block does.
+pub data ChairId { block: Size, slot: Slot }
+
 // Rows of chairs. `at` is the middle of the first row, and `angle` is in degrees to the right of
 // facing the front wall. `removed` has the chairs that were taken away, `taken` those that are
 // someone else's, and `kept` those that an attendee has asked for.

@@ -48,9 +48,7 @@ pub fn with_parties(room: Room, sizes: [(Int, Int)], singles: Int) -> Room {
 pub fn with_kept(room: Room, names: [Str]) -> Room {
   var changed = copy room
   for seat in seating.set_out(room).seats {
-    if names.has(seat.name) {
-      editing.set_kept(edit changed.blocks[seat.block], seat.slot, true)
-    }
+    if names.has(seat.name) { editing.set_kept(edit changed, seat.chair, true) }
   }
 
   editing.fit(edit changed)

@@ -2,49 +2,43 @@
 import ./bodies
 import ./measures { Point }
 import ./promises { are_in_order, comes_before, has_chair, is_accounted_for, is_chair_of }
-import ./room { Angle, Block, Room, Slot }
+import ./room { Angle, Block, ChairId, Room, Slot }
 import ./sight { Column }
 
 pub const chair_radius = 21
 
-// `block` is an index into the room's blocks.
+// A chair that's on the plan. One that doesn't fit is still a chair, and may be kept.
 pub data Seat {
   key name: Text,
   at: Point,
   angle: Angle,
-  block: Size,
-  slot: Slot,
+  chair: ChairId,
   is_taken: Bool,
   is_kept: Bool,
 }
 
-// A place in a block, whose chair may be left off the plan.
-pub data Place { key name: Text, block: Size, slot: Slot }
-
 // `left_out` counts the chairs that would be in a wall, a fixture or another chair.
 pub data Seating { seats: List<Seat>, left_out: Int }
 
-// Rows are lettered from the front. Numbers run on from one block to the next, so no two seats
-// share a name, and taking a chair away renames no other.
 pub fn set_out(room: Room) -> Seating {
   claim never panics
   claim promises.are_chairs_of(room, result.seats)
   claim result.seats.size + result.left_out == room.blocks.sum(block => slots_of(block).size)
   claim result.seats.count(seat => seat.is_kept) <= kept_count(room)
 
-  var seats = List<Seat>(), left_out = 0, first_number = 1
+  numbers = first_numbers(room)
+  var seats = List<Seat>(), left_out = 0
   var occupied = bodies.fixtures(room)
   for index, block in room.blocks {
-    invariant every seat in seats { seat.block < index and is_chair_of(room, seat) }
+    invariant every seat in seats { seat.chair.block < index and is_chair_of(room, seat) }
     invariant are_in_order(seats)
     invariant seats.size + left_out == room.blocks[..index].sum(done => slots_of(done).size)
-    invariant first_number == 1 + room.blocks[..index].sum(done => done.per_row)
     invariant 0 <= left_out <= 26 * 40 * index
     invariant seats.count(seat => seat.is_kept)
       <= room.blocks[..index].sum(done => kept_slots(done).size)
     invariant occupied == bodies.fixtures(room) + seats.map(footprint)
     invariant every done in 0..index {
-      every slot: Slot { is_accounted_for(room, seats, done, slot) }
+      every slot: Slot { is_accounted_for(room, seats, ChairId { block: done, slot }) }
     }
 
     spec earlier = seats
@@ -59,25 +53,28 @@ pub fn set_out(room: Room) -> Seating {
           + slots[..position].count(done => block.kept.has(done))
       invariant seats.size >= first_of_block and seats[..first_of_block] == earlier
       invariant every seat in seats[first_of_block..] {
-        seat.block == index
+        seat.chair.block == index
           and is_chair_of(room, seat)
-          and every next in slots[position..] { comes_before(seat.slot, next) }
+          and every next in slots[position..] { comes_before(seat.chair.slot, next) }
       }
 
       invariant are_in_order(seats)
-      invariant every done in slots[..position] { is_accounted_for(room, seats, index, done) }
+      invariant every done in slots[..position] {
+        is_accounted_for(room, seats, ChairId { block: index, slot: done })
+      }
 
+      chair = ChairId { block: index, slot }
       (x, y) = position_of(block, slot)
       if room.has_space_at(x, y, chair_radius)
           and not occupied.any(column => bodies.overlaps(column, Point { x, y }, chair_radius)) {
-        name = name_of(slot, first_number)
+        name = name_of(slot, numbers[index])
         (at, is_taken, is_kept) = (Point { x, y }, block.taken.has(slot), block.kept.has(slot))
-        seats.push(Seat { name, at, angle: block.angle, block: index, slot, is_taken, is_kept })
+        seats.push(Seat { name, at, angle: block.angle, chair, is_taken, is_kept })
       } else {
-        prove every other in earlier { other.block < index and seats.has(other) }
+        prove every other in earlier { other.chair.block < index and seats.has(other) }
         prove not promises.is_free_floor(room, x, y, 21)
           or any other in earlier { not promises.are_apart(other.at, x, y, 42) }
-        prove is_accounted_for(room, seats, index, slot)
+        prove is_accounted_for(room, seats, chair)
         left_out += 1
       }
     }
@@ -85,7 +82,6 @@ pub fn set_out(room: Room) -> Seating {
     // A block's own chairs are a pitch apart, so they only get in the way of later blocks.
     occupied.extend(seats[first_of_block..].map(footprint))
     prove seats == earlier + seats[first_of_block..]
-    first_number += block.per_row
   }
 
   Seating { seats, left_out }
@@ -99,46 +95,69 @@ pub proof fn names_differ(room: Room, seats: [Seat]) {
 // So any chairs that are side by side make a range of indexes, which is all that a run can be.
 pub proof fn neighbours_are_listed_together(room: Room, seats: [Seat], left: Size, right: Size) {
   require promises.are_chairs_of(room, seats) and left < seats.size and right < seats.size
-  require seats[left].block == seats[right].block and seats[left].slot.row == seats[right].slot.row
-  require seats[left].slot.column + 1 == seats[right].slot.column
+  require seats[left].chair.block == seats[right].chair.block
+  require seats[left].chair.slot.row == seats[right].chair.slot.row
+  require seats[left].chair.slot.column + 1 == seats[right].chair.slot.column
   claim right == left + 1
 }
 
 // This includes the kept chairs that are left off the plan for lack of room.
 pub fn kept_count(room: Room) -> Int { room.blocks.sum(block => kept_slots(block).size) }
 
-pub fn kept_places(room: Room) -> List<Place> {
+pub fn kept_chairs(room: Room) -> List<ChairId> {
   claim result.size == kept_count(room)
-  claim every place in result {
-    room.blocks.get(place.block) is some(block)
-      and has_chair(block, place.slot)
-      and block.kept.has(place.slot)
+  claim every chair in result {
+    room.blocks.get(chair.block) is some(block)
+      and has_chair(block, chair.slot)
+      and block.kept.has(chair.slot)
   }
 
   claim every index, block in room.blocks {
     every slot in block.kept {
-      if has_chair(block, slot) {
-        any place in result { place.block == index and place.slot == slot }
-      }
+      if has_chair(block, slot) { result.has(ChairId { block: index, slot }) }
     }
   }
 
-  var places = List<Place>(), first_number = 1
+  var chairs = List<ChairId>()
   for index, block in room.blocks {
-    for slot in kept_slots(block) {
-      places.push(Place { name: name_of(slot, first_number), block: index, slot })
-    }
-
-    first_number += block.per_row
+    for slot in kept_slots(block) { chairs.push(ChairId { block: index, slot }) }
   }
 
-  places
+  chairs
 }
 
 fn kept_slots(block: Block) -> List<Slot> { slots_of(block).filter(slot => block.kept.has(slot)) }
 
 pub fn footprint(seat: Seat) -> Column { Column { at: seat.at, radius: chair_radius, top: 0 } }
 
+// Returns what the chairs are called, whether or not they're on the plan.
+pub fn names_of(room: Room, chairs: [ChairId]) -> List<Text> {
+  require every chair in chairs { chair.block < room.blocks.size }
+  claim result.size == chairs.size
+
+  numbers = first_numbers(room)
+  chairs.map(chair => name_of(chair.slot, numbers[chair.block]))
+}
+
+// Returns the number of each block's first column. Numbers run on from one block to the next, so no
+// two chairs share a name, and taking one away renames no other.
+fn first_numbers(room: Room) -> List<Int> {
+  claim never panics
+  claim result.size == room.blocks.size
+  claim every index, number in result {
+    number == 1 + room.blocks[..index].sum(block => block.per_row)
+  }
+
+  var numbers = List<Int>(), next = 1
+  for block in room.blocks {
+    numbers.push(next)
+    next += block.per_row
+  }
+
+  numbers
+}
+
+// Rows are lettered from the front.
 fn name_of(slot: Slot, first_number: Int) -> Text {
   "{row_letter(slot.row)}{first_number + slot.column}"
 }

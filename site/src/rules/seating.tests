@@ -68,11 +68,11 @@ test "a tape measure finds each chair where its block says" (block: Block) {
   for seat in seats {
     (east, south) = (F64(seat.at.x - 2500), F64(seat.at.y - 2500))
     (length, heading) = (east.hypot(south), east.atan2(-south) - F64(small.angle).to_radians())
-    half_pitches = 2 * seat.slot.column
+    half_pitches = 2 * seat.chair.slot.column
       + 1
       - small.per_row
-      + if small.is_staggered { seat.slot.row % 2 } else { 0 }
+      + if small.is_staggered { seat.chair.slot.row % 2 } else { 0 }
     expect (length * heading.sin()).is_near(F64(half_pitches * small.seat_pitch) / 2.0, 0.71)
-    expect (length * heading.cos()).is_near(-F64(seat.slot.row * small.row_pitch), 0.71)
+    expect (length * heading.cos()).is_near(-F64(seat.chair.slot.row * small.row_pitch), 0.71)
   }
 }

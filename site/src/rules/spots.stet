@@ -7,8 +7,8 @@ import ./party_promises
 import ./plan { Plan }
 import ./promises
 import ./reservation { Capacity }
-import ./room { Party, Room }
-import ./seating { Place, Seat }
+import ./room { ChairId, Party, Room }
+import ./seating { Seat }
 import ./sight_proof
 import ./verdict { judge }
 
@@ -21,7 +21,7 @@ const least_apart = 100
 const most_suggestions = 3
 
 // `lapsed` has the kept seats that wouldn't be reserved with the interpreter there.
-pub data Spot { key at: Point, capacity: Capacity, lapsed: List<Place> }
+pub data Spot { key at: Point, capacity: Capacity, lapsed: List<ChairId> }
 
 // Returns how many would be recommended with the interpreter there.
 pub fn Spot.seats(self) -> Int { @capacity.recommended }
@@ -38,7 +38,7 @@ pub fn question_for(room: Room) -> Room {
 // real room, and leaves just the kept seats that it says unreserved.
 pub proof fn spot_keeps_its_word(room: Room, at: Point) {
   spec question = question_for(room)
-  spec spot = try_spot(question, seating.set_out(question).seats, seating.kept_places(question), at)
+  spec spot = try_spot(question, seating.set_out(question).seats, seating.kept_chairs(question), at)
   claim spot.seats() == Plan(Room { ..room, interpreter: at }).recommended_count()
   claim spot.shortfall(room) == Plan(Room { ..room, interpreter: at }).shortfall
   claim spot.lapsed == Plan(Room { ..room, interpreter: at }).lapsed()
@@ -55,7 +55,7 @@ pub proof fn spot_keeps_its_word(room: Room, at: Point) {
   prove is_available == party_promises.availability(Plan(moved).verdicts)
   prove Plan(moved).reserved.size == reservation.headcount(moved, seats, is_available)
   reservation.capacity_is_exact(spot.capacity, question.parties, moved, seats, is_available)
-  prove seating.kept_places(question) == seating.kept_places(moved)
+  prove seating.kept_chairs(question) == seating.kept_chairs(moved)
   prove seating.kept_count(room) == seating.kept_count(moved)
   held_seats_are_reserved(Plan(moved))
 }
@@ -64,15 +64,14 @@ pub proof fn spot_keeps_its_word(room: Room, at: Point) {
 // seats that are available.
 proof fn held_seats_are_reserved(plan: Plan) {
   spec is_available = party_promises.availability(plan.verdicts)
-  claim plan.lapsed() == seating.kept_places(plan.room)
-      .filter(place => not is_held(place, plan.seats, is_available))
+  claim plan.lapsed() == seating.kept_chairs(plan.room)
+      .filter(chair => not is_held(chair, plan.seats, is_available))
     or plan.room.requested < seating.kept_count(plan.room)
 
   if seating.kept_count(plan.room) <= plan.room.requested {
-    prove every place in seating.kept_places(plan.room) {
-      is_held(place, plan.seats, is_available) == plan.reserved.any(
-        index => plan.seats[index].block == place.block and plan.seats[index].slot == place.slot
-      )
+    prove every chair in seating.kept_chairs(plan.room) {
+      is_held(chair, plan.seats, is_available)
+        == plan.reserved.any(index => plan.seats[index].chair == chair)
     }
   }
 }
@@ -96,7 +95,7 @@ pub fn candidates(room: Room, seats: [Seat]) -> List<Point> {
 }
 
 // `seats` and `kept` are the room's, which are the same for every spot.
-pub fn try_spot(room: Room, seats: [Seat], kept: [Place], at: Point) -> Spot {
+pub fn try_spot(room: Room, seats: [Seat], kept: [ChairId], at: Point) -> Spot {
   claim result.at == at
 
   is_available = availability(Room { ..room, interpreter: at }, seats)
@@ -105,10 +104,10 @@ pub fn try_spot(room: Room, seats: [Seat], kept: [Place], at: Point) -> Spot {
 }
 
 // A kept seat is reserved whenever it's available, so there's no need to seat anyone.
-fn unavailable(kept: [Place], seats: [Seat], is_available: [Bool]) -> List<Place> {
+fn unavailable(kept: [ChairId], seats: [Seat], is_available: [Bool]) -> List<ChairId> {
   require is_available.size == seats.size
   claim never panics
-  claim result == kept.filter(place => not is_held(place, seats, is_available))
+  claim result == kept.filter(chair => not is_held(chair, seats, is_available))
 
   holding = List
     .filled_by(seats.size, index => Size(index))
@@ -117,22 +116,16 @@ fn unavailable(kept: [Place], seats: [Seat], is_available: [Bool]) -> List<Place
     holding.has(index) == (seats[index].is_kept and is_available[index])
   }
 
-  prove every place in kept {
-    is_held(place, seats, is_available)
-      == holding.any(index => seats[index].block == place.block and seats[index].slot == place.slot)
+  prove every chair in kept {
+    is_held(chair, seats, is_available) == holding.any(index => seats[index].chair == chair)
   }
 
-  kept.filter(place => {
-    not holding.any(index => seats[index].block == place.block and seats[index].slot == place.slot)
-  })
+  kept.filter(chair => not holding.any(index => seats[index].chair == chair))
 }
 
-spec fn is_held(place: Place, seats: [Seat], is_available: [Bool]) -> Bool {
+spec fn is_held(chair: ChairId, seats: [Seat], is_available: [Bool]) -> Bool {
   any index in 0..min(seats.size, is_available.size) {
-    seats[index].is_kept
-      and is_available[index]
-      and seats[index].block == place.block
-      and seats[index].slot == place.slot
+    seats[index].is_kept and is_available[index] and seats[index].chair == chair
   }
 }
 

@@ -53,7 +53,7 @@ test "standing on a spot leaves the shortfall, and the kept seats unreserved, th
   (question, seats) = (question_for(room), seating.set_out(room).seats)
   for index, place in candidates(room, seats) {
     if index % 10 != 0 { continue }
-    promise = try_spot(question, seats, seating.kept_places(question), place)
+    promise = try_spot(question, seats, seating.kept_chairs(question), place)
     plan = Plan(Room { ..room, interpreter: place })
     expect promise.shortfall(room) == plan.shortfall and promise.lapsed == plan.lapsed()
   }

@@ -4,8 +4,8 @@ import ./blockers { Blocker, extra_height, lean }
 import ./editing { Piece }
 import ./measures { Point }
 import ./plan { Plan }
-import ./room { Room }
-import ./seating { Place, Seat }
+import ./room { ChairId, Room }
+import ./seating { Seat }
 import ./verdict { Flag, Reason }
 
 pub type Metres = Decimal(2)
@@ -113,14 +113,16 @@ pub fn no_other_seat(plan: Plan) -> Text? {
 pub fn lapsed(plan: Plan) -> Text? {
   claim (result is none) == plan.lapsed().is_empty()
 
-  seats = plan.lapsed().map(place => {
-    why = if plan.find_seat(place.name) is none {
+  chairs = plan.lapsed()
+  names = seating.names_of(plan.room, chairs)
+  seats = List.filled_by(chairs.size, index => {
+    why = if plan.seat_of(chairs[index]) is none {
       "no room for the chair"
     } else {
       "doesn’t pass the checks"
     }
 
-    "{place.name} ({why})"
+    "{names[index]} ({why})"
   })
 
   if seats.is_empty() { none } else { "Kept, but not reserved: {listed(seats)}." }
@@ -128,12 +130,12 @@ pub fn lapsed(plan: Plan) -> Text? {
 
 // Returns the warning that goes with a spot or a remedy, given the kept seats that it would leave
 // unreserved.
-pub fn would_lapse(places: [Place]) -> Text? {
-  claim (result is none) == places.is_empty()
+pub fn would_lapse(room: Room, chairs: [ChairId]) -> Text? {
+  claim (result is none) == chairs.is_empty()
 
-  if places.is_empty() { return none }
-  names = some_of(places.map(place => place.name), "more")
-  "Kept {if places.size == 1 { "seat" } else { "seats" }} {names} wouldn’t be reserved."
+  if chairs.is_empty() { return none }
+  names = some_of(seating.names_of(room, chairs), "more")
+  "Kept {if chairs.size == 1 { "seat" } else { "seats" }} {names} wouldn’t be reserved."
 }
 
 // Returns a sentence for each of a seat's reasons. The seat's card and the table both show these.

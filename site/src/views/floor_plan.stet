@@ -66,7 +66,7 @@ view Chairs() {
 // A finger on a chair is more likely to be scrolling than moving the whole block.
 fn press_seat(seat: Seat, event: PointerEvent) {
   selection.inspect(seat.name)
-  if not event.touch { handles.grab(:block(seat.block), event) }
+  if not event.touch { handles.grab(:block(seat.chair.block), event) }
 }
 
 pub view Legend() {

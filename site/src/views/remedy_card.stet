@@ -17,7 +17,9 @@ pub view RemedyCard() {
         <span class.warning={offer.shortfall > 0}>
           "{offer.seats.with_noun("seat")} in all, {wording.shortfall(offer.shortfall)}"
         </span>
-        if wording.would_lapse(offer.lapsed) is some(warning) { <small>{warning}</small> }
+        if wording.would_lapse(planner.room, offer.lapsed) is some(warning) {
+          <small>{warning}</small>
+        }
       </p>
     }
   </section>

@@ -3,8 +3,8 @@ import icons { Icon }
 import ../planner
 import ../rules/editing
 import ../rules/plan { Plan }
-import ../rules/room { most_chairs }
-import ../rules/seating { Place }
+import ../rules/room { ChairId, most_chairs }
+import ../rules/seating
 import ../rules/verdict
 import ../rules/wording
 import ../selection
@@ -61,13 +61,14 @@ pub view ReserveCard() {
       <div class="alert warning" id="lapsed">
         <p role="alert">{warning}</p>
         <div class="row">
-          for place in plan.lapsed() {
+          chairs = plan.lapsed()
+          for index, name in seating.names_of(plan.room, chairs) key name {
             <button
               class="small"
               on.mousedown={entries.hold(event)}
-              on.click={await release(place, event)}
+              on.click={await release(chairs[index], event)}
             >
-              "Release {place.name}"
+              "Release {name}"
             </button>
           }
         </div>
@@ -119,8 +120,8 @@ view SeatButtons(plan: Plan, party: Size?) {
 
 // The next button moves into this one's place, and the second half of a double click would release
 // that seat too.
-fn release(place: Place, click: PointerEvent) {
+fn release(chair: ChairId, click: PointerEvent) {
   if click.click_count > 1 { return }
   await entries.finish()
-  planner.change(it => editing.set_kept(edit it.blocks[place.block], place.slot, false))
+  planner.change(it => editing.set_kept(edit it, chair, false))
 }

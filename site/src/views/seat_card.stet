@@ -139,9 +139,8 @@ view Gauge(label: Str, text: Str, amount: Int, limit: Int) {
 // An entry may also give its chair another name.
 fn stay_on(shown: Seat) {
   await entries.finish()
-  for seat in planner.plan.seats {
-    if (seat.block, seat.slot) == (shown.block, shown.slot) { selection.inspect(seat.name) }
-  }
+  index = planner.plan.seat_of(shown.chair) else return
+  selection.inspect(planner.plan.seats[index].name)
 }
 
 fn step(seat: Seat, offset: Int) {
@@ -151,12 +150,12 @@ fn step(seat: Seat, offset: Int) {
 
 fn mark(seat: Seat, is_taken: Bool) {
   await stay_on(seat)
-  planner.change(it => editing.set_taken(edit it.blocks[seat.block], seat.slot, is_taken))
+  planner.change(it => editing.set_taken(edit it, seat.chair, is_taken))
 }
 
 fn keep(seat: Seat, is_kept: Bool) {
   await stay_on(seat)
-  planner.change(it => editing.set_kept(edit it.blocks[seat.block], seat.slot, is_kept))
+  planner.change(it => editing.set_kept(edit it, seat.chair, is_kept))
 }
 
 // Another seat is shown in this one's place, and the second half of a double click would take it
@@ -164,6 +163,6 @@ fn keep(seat: Seat, is_kept: Bool) {
 fn take_away(seat: Seat, click: PointerEvent) {
   if click.click_count > 1 { return }
   await entries.finish()
-  planner.change(it => it.blocks[seat.block].removed.push(seat.slot))
+  planner.change(it => editing.take_away(edit it, seat.chair))
   toasts.show("Chair {seat.name} is off the plan. Undo brings it back.")
 }

@@ -51,7 +51,7 @@ view SpotButton(spot: Spot, number: Int) {
       <strong>{spot.seats().with_noun("seat")}</strong>
       <b class.warning={shortfall > 0}>{wording.shortfall(shortfall)}</b>
       <small>"{metres(spot.at.x)} from left"</small><small>"{metres(spot.at.y)} from front"</small>
-      if wording.would_lapse(spot.lapsed) is some(warning) { <em>{warning}</em> }
+      if wording.would_lapse(planner.room, spot.lapsed) is some(warning) { <em>{warning}</em> }
     </span>
   </button>
 }
