@@ -8,7 +8,7 @@ import ./rules/wording
 
 with test_tabs
 
-const spoils_a1 = "Kept seat A1 wouldn’t be reserved."
+const a1_lapses = "Kept seat A1 wouldn’t be reserved."
 
 fn keep_a1() -> BrowserTab {
   tab = open_with(with_kept(Room { ..Example.town_hall.room(), requested: 2 }, ["A1"]))
@@ -21,8 +21,8 @@ fn spot(tab: BrowserTab, number: Int) -> Text { read_text(tab, "#spot-{number} >
 test "of the spots with no shortfall, one that reserves the kept seat comes first" {
   tab = keep_a1()
   expect spot(tab, 1) == "5 seats|no shortfall|3.00 m from left|0.75 m from front"
-  expect spot(tab, 2) == "12 seats|no shortfall|4.50 m from left|0.50 m from front|{spoils_a1}"
-  expect spot(tab, 3) == "4 seats|no shortfall|5.25 m from left|1.25 m from front|{spoils_a1}"
+  expect spot(tab, 2) == "12 seats|no shortfall|4.50 m from left|0.50 m from front|{a1_lapses}"
+  expect spot(tab, 3) == "4 seats|no shortfall|5.25 m from left|1.25 m from front|{a1_lapses}"
   tab.click("Stand at spot 1")
   expect read_text(tab, "#reserved li") == "A1 kept|A2"
 }
@@ -30,12 +30,12 @@ test "of the spots with no shortfall, one that reserves the kept seat comes firs
 test "the least shortfall still comes before a kept seat" {
   tab = keep_a1()
   enter(tab, "Single seats", "8")
-  expect spot(tab, 1) == "12 seats|no shortfall|4.50 m from left|0.50 m from front|{spoils_a1}"
+  expect spot(tab, 1) == "12 seats|no shortfall|4.50 m from left|0.50 m from front|{a1_lapses}"
   expect spot(tab, 2) == "5 seats|3 short|3.00 m from left|0.75 m from front"
-  expect spot(tab, 3) == "4 seats|4 short|5.25 m from left|1.25 m from front|{spoils_a1}"
+  expect spot(tab, 3) == "4 seats|4 short|5.25 m from left|1.25 m from front|{a1_lapses}"
 }
 
-test "a remedy names the kept seat that it would spoil" {
+test "a remedy names the kept seat that would lapse" {
   tab = open_with(with_kept(Example.ballroom.room(), ["E17"]))
   expect read_text(tab, "#remedies p:last-child > *")
     == "Use a 20 cm riser|4 seats in all, 8 short|Kept seat E17 wouldn’t be reserved."

@@ -182,7 +182,7 @@ test "the printout names several kept seats row by row" {
 }
 
 // From 75 cm out, the interpreter's hands cross the speaker's face for A9.
-test "a kept seat that a move spoils is named and gets no sign, until it passes again" {
+test "a kept seat that lapses after a move is named and gets no sign, until it passes again" {
   tab = open_with(with_kept(the_hall(singles: 1), ["A9"]))
   expect tab.count(css("#lapsed")) == 0
   enter(tab, "From front wall", "0.75")

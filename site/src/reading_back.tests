@@ -48,7 +48,7 @@ fn names_where(plan: Plan, is_wanted: fn(Size) -> Bool) -> List<Text> {
 
 test "the auditorium has seats of every kind" {
   plan = auditorium(4)
-  expect plan.seats.size == 126 and plan.shortfall == 0 and plan.recommended_count() > 4
+  expect plan.seats.size == 126 and plan.shortfall == 0 and plan.available_count() > 4
   expect auditorium(126).shortfall > 0
   reasons = plan.verdicts.flat_map(verdict => verdict.reasons)
   expect reasons.any(it => it is :signing_blocked(_)) and reasons.any(it => it is :glare([_, _]))
@@ -138,10 +138,10 @@ test "the search tries every place, and suggests the best" {
   plan = auditorium(4)
   tried =
     spots.candidates(plan.room, plan.seats).map(at => spots.try_spot(plan.room, plan.seats, [], at))
-  most = tried.map(spot => spot.seats()).max() else 0
+  most = tried.map(spot => spot.available_count()).max() else 0
   tab = open_with(plan.room)
   wait(1s)
-  expect tab.count(css(".spot-map circle")) == tried.count(spot => spot.seats() > 0)
+  expect tab.count(css(".spot-map circle")) == tried.count(spot => spot.available_count() > 0)
   expect read_text(tab, "#spot-1 strong") == "{most} seats"
   tab.click("Stand at spot 1")
   expect read_text(tab, "#tally") == "{most} of 126 seats recommended"

@@ -52,7 +52,7 @@ test "the spots follow the attendee's limits and heights" {
   wait(1s)
   edited = saved_room(tab)
   counts = spots.candidates(edited, Plan(edited).seats)
-    .map(at => Plan(Room { ..edited, interpreter: at }).recommended_count())
+    .map(at => Plan(Room { ..edited, interpreter: at }).available_count())
   most = counts.max() else 0
   expect count_dots(tab) == (counts.count(seats => seats > 0), counts.count(seats => seats == most))
   expect count_dots(tab) != dots_before
@@ -87,9 +87,9 @@ test "moving the interpreter keeps the suggestions, and a pin on the plan moves 
   enter(tab, "From left wall", "1")
   expect tab.count(css("#spots button")) == 3
   pin = css(".spot-pin", text: "2")
-  place = tab.attribute(pin, "transform")
+  drawn_at = tab.attribute(pin, "transform")
   tab.click(pin)
-  expect tab.attribute(css("#plan .interpreter"), "transform") == place
+  expect tab.attribute(css("#plan .interpreter"), "transform") == drawn_at
   tab.click("Dot the good places")
   expect tab.count(css(".spot-pin, .spot-map circle")) == 0
 }

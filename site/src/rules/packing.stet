@@ -1,7 +1,7 @@
 // Fits parties into runs of chairs, so that no two overlap. It knows nothing about rooms.
 part packing_proof
 
-// The seats from index `start` up to `end`. `cost` is how many of them are recommended, all of
+// The seats from index `start` up to `end`. `cost` is how many of them are available, all of
 // which are lost to the singles.
 pub data Run { start: Size, end: Size, cost: Size } where start < end
 
@@ -19,7 +19,7 @@ pub spec fn has_no_overlap(layout: [Run?]) -> Bool {
 }
 
 pub fn party_at(layout: [Run?], seat: Int) -> Size? {
-  layout.find_where(place => place is some(run) and run.has(seat))
+  layout.find_where(given => given is some(run) and run.has(seat))
 }
 
 pub spec fn cost_of(layout: [Run?]) -> Int { layout.sum(run => run?.cost else 0) }

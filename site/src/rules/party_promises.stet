@@ -13,7 +13,7 @@ pub spec fn availability(verdicts: [Verdict]) -> [Bool] {
 }
 
 // The run has a chair for everyone, side by side in one row of one block. None is taken or kept,
-// and enough are recommended.
+// and enough are available.
 pub spec fn suits(
   run: Run,
   deaf: Int,
@@ -74,7 +74,7 @@ pub spec fn deaf_in(layout: [Run?], parties: [Party]) -> Int {
     .sum(index => if layout[index] is none { 0 } else { parties[index].deaf })
 }
 
-// Singles get the recommended seats outside the runs, up to the number asked for.
+// Singles get the available seats outside the runs, up to the number asked for.
 pub spec fn singles_beside(layout: [Run?], room: Room, is_available: [Bool]) -> Int {
   min(room.requested, is_available.count(it => it) - cost_of(layout))
 }
@@ -124,7 +124,7 @@ pub spec fn seats_each_member(reserved: [Size], layout: [Run?], parties: [Party]
   }
 }
 
-// Within each run, and among the seats outside them all, no recommended seat that isn't reserved is
+// Within each run, and among the seats outside them all, no available seat that isn't reserved is
 // a better choice than one that is, unless that one is kept.
 pub spec fn are_best_seats(
   reserved: [Size],
@@ -145,7 +145,7 @@ pub spec fn are_best_seats(
   }
 }
 
-// Each kept seat that's recommended is reserved.
+// Each kept seat that's available is reserved.
 pub spec fn has_kept_seats(reserved: [Size], verdicts: [Verdict]) -> Bool {
   every index, verdict in verdicts {
     if verdict.seat.is_kept and verdict.is_available() { reserved.has(index) }
@@ -153,7 +153,7 @@ pub spec fn has_kept_seats(reserved: [Size], verdicts: [Verdict]) -> Bool {
 }
 
 pub spec fn are_alike(one: Int, other: Int, layout: [Run?]) -> Bool {
-  every place in layout {
-    if place is some(run) { run.has(one) == run.has(other) }
+  every given in layout {
+    if given is some(run) { run.has(one) == run.has(other) }
   }
 }

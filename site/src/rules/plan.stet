@@ -134,7 +134,7 @@ pub fn Plan.status_of(self, index: Size) -> Status {
 
 pub fn Plan.party_at(self, index: Size) -> Size? { packing.party_at(@layout, index) }
 
-pub fn Plan.recommended_count(self) -> Int { @verdicts.count(verdict => verdict.is_available()) }
+pub fn Plan.available_count(self) -> Int { @verdicts.count(verdict => verdict.is_available()) }
 
 pub fn Plan.reserved_names(self) -> List<Text> {
   claim result.size == @reserved.size
@@ -163,7 +163,8 @@ pub fn Plan.kept_names(self) -> List<Text> {
   @names_of(@reserved.filter(index => @seats[index].is_kept))
 }
 
-// Returns the kept seats that aren't reserved, as after a move has spoiled their view.
+// A kept chair has lapsed if it isn't reserved, as when a move has left it rejected or off the
+// plan.
 pub fn Plan.lapsed(self) -> List<ChairId> {
   // Nobody loses the seat that they asked for without its being listed, and no other is listed.
   claim every chair: ChairId {

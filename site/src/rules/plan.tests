@@ -37,7 +37,7 @@ test "the town hall's A9 has the hands across the speaker's face, so it isn't re
   plan = Plan(Room { ..Example.town_hall.room(), interpreter: at(450, 75) })
   index = plan.find_seat("A9") else panic("there's no A9")
   expect plan.verdicts[index].reasons == [:speaker_hidden([:interpreter])]
-  expect plan.recommended_count() == 11
+  expect plan.available_count() == 11
 }
 
 type Offset = Int where 0 <= it < 15
@@ -78,7 +78,7 @@ test "no recommended seat is behind the interpreter, or further round them than 
   var room = Room { ..in_the_round(offset), facing }
   room.limits.round_interpreter = limit
   plan = Plan(room)
-  expect limit < 15 or plan.recommended_count() > 0
+  expect limit < 15 or plan.available_count() > 0
   for verdict in plan.verdicts.filter(it => it.is_recommended()) {
     ahead = distance_from(facing, room.interpreter) - distance_from(facing, verdict.seat.at)
     expect ahead >= 0 and is_within(limit, ahead, verdict.seat.at.distance(room.interpreter))

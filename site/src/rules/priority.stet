@@ -3,8 +3,8 @@ import ./packing { Run, cheapest, cost_of, has_no_overlap, seats_all, seats_just
 
 // Each party is unseated, or has one of its choices to itself.
 pub spec fn is_possible(layout: [Run?], choices: [List<Run>]) -> Bool {
-  layout.size == choices.size and has_no_overlap(layout) and every party, place in layout {
-    if place is some(run) { choices[party].has(run) }
+  layout.size == choices.size and has_no_overlap(layout) and every party, given in layout {
+    if given is some(run) { choices[party].has(run) }
   }
 }
 
@@ -20,11 +20,11 @@ pub spec fn agree_before(other: [Run?], layout: [Run?], end: Int) -> Bool {
   every party in 0..min(end, min(layout.size, other.size)) { other[party] == layout[party] }
 }
 
-// `place` comes no later in the list than `other` does.
-pub spec fn is_no_later(place: Run?, other: Run?, runs: [Run]) -> Bool {
+// `own` comes no later in the list than `other` does.
+pub spec fn is_no_later(own: Run?, other: Run?, runs: [Run]) -> Bool {
   every position, run in runs {
     if other == some(run) {
-      any earlier in 0..=position { place == some(runs[earlier]) }
+      any earlier in 0..=position { own == some(runs[earlier]) }
     }
   }
 }
@@ -36,8 +36,8 @@ pub fn admit(choices: [List<Run>]) -> List<Run?> {
   claim never panics
   claim is_possible(result, choices)
   claim every other: List<Run?> {
-    every party, place in result {
-      if place is none and is_possible(other, choices) and keeps_seated(other, result, party) {
+    every party, given in result {
+      if given is none and is_possible(other, choices) and keeps_seated(other, result, party) {
         other[party] is none
       }
     }
@@ -81,7 +81,7 @@ pub fn settle(choices: [List<Run>], first: [Run?], budget: Int) -> List<Run?> {
   proved require is_possible(first, choices) and cost_of(first) <= budget
   claim never panics
   claim is_possible(result, choices) and cost_of(result) <= budget
-  claim every party, place in result { (place is none) == (first[party] is none) }
+  claim every party, given in result { (given is none) == (first[party] is none) }
   claim every other: List<Run?> {
     every party in 0..choices.size {
       if is_rival(other, first, choices, budget) and agree_before(other, result, party) {

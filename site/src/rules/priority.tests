@@ -4,10 +4,10 @@ fn seats(starts: [Size], cost: Size = 1) -> List<Run> {
 }
 
 fn starts(layout: [Run?]) -> Text {
-  layout.map(place => if place is some(run) { "{run.start}" } else { "-" }).join(" ")
+  layout.map(given => if given is some(run) { "{run.start}" } else { "-" }).join(" ")
 }
 
-test "a party moves to let a later one in, but never gives up its place for it" {
+test "a party moves to let a later one in, but never gives up its seats for it" {
   expect starts(admit([seats([0, 1]), seats([0]), seats([0, 1]), [], seats([2])])) == "1 0 - - 2"
 }
 

@@ -10,9 +10,8 @@ const highest_worth_asking = 80
 
 pub type Remedy = riser(height: room.RiserHeight) | blinds | staggering
 
-// `seats` is how many would be recommended afterward, and `lapsed` has the kept seats that wouldn't
-// be reserved.
-pub data Offer { key remedy: Remedy, seats: Int, shortfall: Int, lapsed: List<ChairId> }
+// What the plan would have afterward.
+pub data Offer { key remedy: Remedy, available_count: Int, shortfall: Int, lapsed: List<ChairId> }
 
 // Returns the single changes that would cut the shortfall, with the interpreter where they are now.
 pub fn offers(plan: Plan) -> List<Offer> {
@@ -31,7 +30,7 @@ pub fn offers(plan: Plan) -> List<Offer> {
 
 spec fn is_true(offer: Offer, room: Room) -> Bool {
   afterward = Plan(offer.remedy.applied_to(room))
-  offer.seats == afterward.recommended_count()
+  offer.available_count == afterward.available_count()
     and offer.shortfall == afterward.shortfall
     and (offer.lapsed == afterward.lapsed()
       or afterward.room.requested < seating.kept_count(afterward.room))
@@ -78,7 +77,12 @@ fn try_remedy(room: Room, remedy: Remedy) -> Offer {
   (seats, kept) = (seating.set_out(question).seats, seating.kept_chairs(question))
   spot = spots.try_spot(question, seats, kept, trial.interpreter)
   proof spots.spot_keeps_its_word(trial, trial.interpreter)
-  Offer { remedy, seats: spot.seats(), shortfall: spot.shortfall(trial), lapsed: spot.lapsed }
+  Offer {
+    remedy,
+    available_count: spot.available_count(),
+    shortfall: spot.shortfall(trial),
+    lapsed: spot.lapsed,
+  }
 }
 
 pub fn Remedy.applied_to(self, room: Room) -> Room {

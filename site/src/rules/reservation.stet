@@ -83,24 +83,24 @@ pub fn reserve(room: Room, seats: [Seat], verdicts: [Verdict], layout: [Run?]) -
   }
 
   var chosen = List<Size>(), is_spare = verdicts.map(verdict => verdict.is_available())
-  for party, place in layout {
+  for party, given in layout {
     invariant is_spare.size == verdicts.size
     invariant every index, verdict in verdicts {
-      is_spare[index] == (verdict.is_available() and not is_held(index, layout, party))
+      is_spare[index] == (verdict.is_available() and not is_in_a_run(index, layout, party))
     }
 
     invariant is_spare.count(it => it)
       == availability(verdicts).count(it => it) - cost_of(layout[..party])
     invariant chosen.size == deaf_in(layout, room.parties[..party])
     invariant every index in chosen {
-      index < verdicts.size and verdicts[index].is_available() and is_held(index, layout, party)
+      index < verdicts.size and verdicts[index].is_available() and is_in_a_run(index, layout, party)
     }
 
     invariant every index: Size { chosen.count(other => other == index) <= 1 }
     invariant party_promises.seats_each_member(chosen, layout, room.parties[..party])
     invariant party_promises.are_best_seats(chosen, layout, verdicts, room.limits)
 
-    run = place else continue
+    run = given else continue
     prove is_spare[run.start..run.end] == availability(verdicts)[run.start..run.end]
     deaf = deaf_seats(run, room.parties[party], verdicts, room.limits)
     prove deaf.size == room.parties[party].deaf and deaf.count(seat => run.has(seat)) == deaf.size
@@ -131,7 +131,7 @@ pub fn reserve(room: Room, seats: [Seat], verdicts: [Verdict], layout: [Run?]) -
 
   prove if has_enough { party_promises.has_kept_seats(pool, verdicts) } by {
     prove every index, seat in seats {
-      if seat.is_kept { not is_held(index, layout, layout.size) }
+      if seat.is_kept { not is_in_a_run(index, layout, layout.size) }
     }
   }
 
@@ -139,8 +139,8 @@ pub fn reserve(room: Room, seats: [Seat], verdicts: [Verdict], layout: [Run?]) -
   prove if has_enough { party_promises.has_kept_seats(singles, verdicts) }
   prove every seat in singles { is_spare[seat] }
 
-  prove every place in layout {
-    if place is some(run) { singles.count(seat => run.has(seat)) == 0 }
+  prove every given in layout {
+    if given is some(run) { singles.count(seat => run.has(seat)) == 0 }
   }
 
   prove party_promises.are_best_seats(singles, layout, verdicts, room.limits)
@@ -170,7 +170,7 @@ proof fn no_more_are_kept(pool: [Size], verdicts: [Verdict], end: Size) {
 }
 
 // The seat is in the run of one of the parties before `end`.
-spec fn is_held(seat: Int, layout: [Run?], end: Int) -> Bool {
+spec fn is_in_a_run(seat: Int, layout: [Run?], end: Int) -> Bool {
   any party in 0..min(end, layout.size) { layout[party] is some(run) and run.has(seat) }
 }
 
@@ -188,20 +188,20 @@ fn cross_off(edit is_spare: List<Bool>, run: Run) {
 }
 
 // What a room has to give, whatever the number of single seats. `in_parties` counts the Deaf
-// members who are seated, and `spare` the most recommended seats that they can leave.
-pub data Capacity { recommended: Int, in_parties: Int, spare: Int }
+// members who are seated, and `spare` the most available seats that they can leave.
+pub data Capacity { available_count: Int, in_parties: Int, spare: Int }
 
-// This is much quicker than seating everyone, and needn't know how good each recommended seat is.
+// This is much quicker than seating everyone, and needn't know how good each available seat is.
 pub fn capacity(parties: Parties, seats: [Seat], is_available: [Bool]) -> Capacity {
   require is_available.size == seats.size
   spec cheapest = priority.admit(choices_for(parties, seats, is_available))
   claim never panics
-  claim result.recommended == is_available.count(it => it)
+  claim result.available_count == is_available.count(it => it)
   claim result.in_parties == deaf_in(cheapest, parties)
-  claim result.spare == result.recommended - cost_of(cheapest)
+  claim result.spare == result.available_count - cost_of(cheapest)
 
   layout = priority.admit(choices_for(parties, seats, is_available))
-  recommended = is_available.count(it => it)
+  available_count = is_available.count(it => it)
   var in_parties = 0
   for index, party in parties {
     invariant in_parties == deaf_in(layout, parties[..index]) and 0 <= in_parties <= 8 * index
@@ -209,7 +209,7 @@ pub fn capacity(parties: Parties, seats: [Seat], is_available: [Bool]) -> Capaci
     if layout[index] is not none { in_parties += party.deaf }
   }
 
-  Capacity { recommended, in_parties, spare: recommended - total_cost(layout) }
+  Capacity { available_count, in_parties, spare: available_count - total_cost(layout) }
 }
 
 pub fn Capacity.shortfall(self, room: Room) -> Int {

@@ -44,8 +44,8 @@ fn draw_verdicts(edit dice: random.Rng, keeps_some: Bool) -> List<Verdict> {
   verdicts
 }
 
-// Returns the recommended seats among some, best first.
-fn recommended(seats: [Int], verdicts: [Verdict]) -> List<Int> {
+// Returns the available seats among some, best first.
+fn available(seats: [Int], verdicts: [Verdict]) -> List<Int> {
   seats
     .filter(seat => verdicts[seat].reasons.is_empty() and not verdicts[seat].seat.is_taken)
     .sorted_by(seat => (verdicts[seat].flags.size, verdicts[seat].glance.distance, seat))
@@ -70,7 +70,7 @@ fn every_way(room: Room, verdicts: [Verdict]) -> List<List<List<Int>>> {
   for party in room.parties {
     var runs = verdicts
       .filter_map(it => run_from(it.seat.chair, party.deaf + party.companions, verdicts))
-      .filter(run => recommended(run, verdicts).size >= party.deaf)
+      .filter(run => available(run, verdicts).size >= party.deaf)
     runs.push([])
     ways = ways.flat_map(way => {
       runs
@@ -85,7 +85,7 @@ fn every_way(room: Room, verdicts: [Verdict]) -> List<List<List<Int>>> {
 fn singles(way: [List<Int>], room: Room, verdicts: [Verdict]) -> List<Int> {
   left =
     List.filled_by(verdicts.size, seat => seat).filter(seat => not way.any(run => run.has(seat)))
-  best = recommended(left, verdicts)
+  best = available(left, verdicts)
   kept = best.filter(seat => verdicts[seat].seat.is_kept)
   others = best.filter(seat => not kept.has(seat))
   kept + others[..min(others.size, room.requested - kept.size)]
@@ -97,7 +97,7 @@ fn faults(way: [List<Int>], room: Room, verdicts: [Verdict]) -> List<Int> {
   all.push(room.requested - singles(way, room, verdicts).size)
   for party, run in way {
     if run.is_empty() { continue }
-    good = recommended(run, verdicts)
+    good = available(run, verdicts)
     deaf = good[..room.parties[party].deaf]
     all.push(deaf.sum(seat => verdicts[seat].flags.size))
     all.push(good.size - deaf.size)
@@ -122,12 +122,12 @@ test "everyone sits where trying every way would put them" (
   best = every_way(room, verdicts).min_by(way => faults(way, room, verdicts)) else panic("no way")
   var deaf = singles(best, room, verdicts)
   for party, run in best {
-    if not run.is_empty() { deaf.extend(recommended(run, verdicts)[..sizes[party].0]) }
+    if not run.is_empty() { deaf.extend(available(run, verdicts)[..sizes[party].0]) }
   }
 
   seats = verdicts.map(it => it.seat)
   layout = reservation.seat_parties(room, seats, verdicts)
-  expect layout.map(place => if place is some(run) {
+  expect layout.map(given => if given is some(run) {
     List.filled_by(run.end - run.start, step => run.start + step)
   } else {
     List<Int>()

@@ -23,8 +23,8 @@ const most_suggestions = 3
 // `lapsed` has the kept seats that wouldn't be reserved with the interpreter there.
 pub data Spot { key at: Point, capacity: Capacity, lapsed: List<ChairId> }
 
-// Returns how many would be recommended with the interpreter there.
-pub fn Spot.seats(self) -> Int { @capacity.recommended }
+// Returns how many seats would be available with the interpreter there.
+pub fn Spot.available_count(self) -> Int { @capacity.available_count }
 
 pub fn Spot.shortfall(self, room: Room) -> Int { @capacity.shortfall(room) }
 
@@ -39,7 +39,7 @@ pub fn question_for(room: Room) -> Room {
 pub proof fn spot_keeps_its_word(room: Room, at: Point) {
   spec question = question_for(room)
   spec spot = try_spot(question, seating.set_out(question).seats, seating.kept_chairs(question), at)
-  claim spot.seats() == Plan(Room { ..room, interpreter: at }).recommended_count()
+  claim spot.available_count() == Plan(Room { ..room, interpreter: at }).available_count()
   claim spot.shortfall(room) == Plan(Room { ..room, interpreter: at }).shortfall
   claim spot.lapsed == Plan(Room { ..room, interpreter: at }).lapsed()
     or room.requested < seating.kept_count(room)
@@ -57,21 +57,21 @@ pub proof fn spot_keeps_its_word(room: Room, at: Point) {
   reservation.capacity_is_exact(spot.capacity, question.parties, moved, seats, is_available)
   prove seating.kept_chairs(question) == seating.kept_chairs(moved)
   prove seating.kept_count(room) == seating.kept_count(moved)
-  held_seats_are_reserved(Plan(moved))
+  plan_lapses_alike(Plan(moved))
 }
 
 // With a single seat for each kept one, as `editing.fit` sees to, a plan reserves just the kept
 // seats that are available.
-proof fn held_seats_are_reserved(plan: Plan) {
+proof fn plan_lapses_alike(plan: Plan) {
   spec is_available = party_promises.availability(plan.verdicts)
-  claim plan.lapsed() == seating.kept_chairs(plan.room)
-      .filter(chair => not is_held(chair, plan.seats, is_available))
+  claim plan.lapsed()
+      == seating.kept_chairs(plan.room).filter(chair => lapses(chair, plan.seats, is_available))
     or plan.room.requested < seating.kept_count(plan.room)
 
   if seating.kept_count(plan.room) <= plan.room.requested {
     prove every chair in seating.kept_chairs(plan.room) {
-      is_held(chair, plan.seats, is_available)
-        == plan.reserved.any(index => plan.seats[index].chair == chair)
+      lapses(chair, plan.seats, is_available)
+        != plan.reserved.any(index => plan.seats[index].chair == chair)
     }
   }
 }
@@ -100,31 +100,32 @@ pub fn try_spot(room: Room, seats: [Seat], kept: [ChairId], at: Point) -> Spot {
 
   is_available = availability(Room { ..room, interpreter: at }, seats)
   capacity = reservation.capacity(room.parties, seats, is_available)
-  Spot { at, capacity, lapsed: unavailable(kept, seats, is_available) }
+  Spot { at, capacity, lapsed: lapsed_among(kept, seats, is_available) }
 }
 
 // A kept seat is reserved whenever it's available, so there's no need to seat anyone.
-fn unavailable(kept: [ChairId], seats: [Seat], is_available: [Bool]) -> List<ChairId> {
+fn lapsed_among(kept: [ChairId], seats: [Seat], is_available: [Bool]) -> List<ChairId> {
   require is_available.size == seats.size
   claim never panics
-  claim result == kept.filter(chair => not is_held(chair, seats, is_available))
+  claim result == kept.filter(chair => lapses(chair, seats, is_available))
 
-  holding = List
+  passing = List
     .filled_by(seats.size, index => Size(index))
     .filter(index => seats[index].is_kept and is_available[index])
   prove every index in 0..seats.size {
-    holding.has(index) == (seats[index].is_kept and is_available[index])
+    passing.has(index) == (seats[index].is_kept and is_available[index])
   }
 
   prove every chair in kept {
-    is_held(chair, seats, is_available) == holding.any(index => seats[index].chair == chair)
+    lapses(chair, seats, is_available) != passing.any(index => seats[index].chair == chair)
   }
 
-  kept.filter(chair => not holding.any(index => seats[index].chair == chair))
+  kept.filter(chair => not passing.any(index => seats[index].chair == chair))
 }
 
-spec fn is_held(chair: ChairId, seats: [Seat], is_available: [Bool]) -> Bool {
-  any index in 0..min(seats.size, is_available.size) {
+// A kept chair lapses unless it's on the plan and available.
+spec fn lapses(chair: ChairId, seats: [Seat], is_available: [Bool]) -> Bool {
+  not any index in 0..min(seats.size, is_available.size) {
     seats[index].is_kept and is_available[index] and seats[index].chair == chair
   }
 }
@@ -163,21 +164,27 @@ fn is_recommended(room: Room, seats: [Seat], index: Size) -> Bool {
 // and then give the most seats, best first. They're far enough apart to be real alternatives, and a
 // tie goes to the one that's nearer the lectern.
 pub fn suggest(spots: [Spot], room: Room) -> List<Spot> {
-  claim every spot in result { spots.has(spot) and spot.seats() > 0 }
+  claim every spot in result { spots.has(spot) and spot.available_count() > 0 }
 
   // No spot that was tried beats the first suggestion, and there's one if any spot gives a seat.
   claim every spot in spots {
-    spot.seats() <= 0
+    spot.available_count() <= 0
       or (result.first() is some(first)
         and first.shortfall(room) <= spot.shortfall(room)
         and (first.shortfall(room) < spot.shortfall(room)
           or first.lapsed.size < spot.lapsed.size
-          or (first.lapsed.size == spot.lapsed.size and first.seats() >= spot.seats())))
+          or (first.lapsed.size == spot.lapsed.size
+            and first.available_count() >= spot.available_count())))
   }
 
   var best = List<Spot>()
-  ranked = spots.filter(spot => spot.seats() > 0).sorted_by(spot => {
-    (spot.shortfall(room), spot.lapsed.size, -spot.seats(), spot.at.squared_distance(room.lectern))
+  ranked = spots.filter(spot => spot.available_count() > 0).sorted_by(spot => {
+    (
+      spot.shortfall(room),
+      spot.lapsed.size,
+      -spot.available_count(),
+      spot.at.squared_distance(room.lectern),
+    )
   })
 
   for position, spot in ranked {

@@ -3,7 +3,7 @@ import ./room { Pillar }
 import ./samples { at, bare_room, room_with_chairs, with_kept, with_parties }
 
 fn spot(x: Int, y: Int, seats: Int) -> Spot {
-  capacity = Capacity { recommended: seats, in_parties: 0, spare: seats }
+  capacity = Capacity { available_count: seats, in_parties: 0, spare: seats }
   Spot { at: at(x, y), capacity, lapsed: [] }
 }
 
@@ -41,8 +41,8 @@ test "standing on a spot gives the number of seats that it promised" {
   seats = seating.set_out(room).seats
   for index, place in candidates(room, seats) {
     if index % 20 != 0 { continue }
-    expect try_spot(room, seats, [], place).seats()
-      == Plan(Room { ..room, interpreter: place }).recommended_count()
+    expect try_spot(room, seats, [], place).available_count()
+      == Plan(Room { ..room, interpreter: place }).available_count()
   }
 }
 

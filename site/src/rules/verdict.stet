@@ -46,7 +46,8 @@ pub fn Verdict.is_flagged(self) -> Bool { not @flags.is_empty() }
 // Nothing else can reject a seat, so one that's rejected always has a reason to give.
 pub fn Verdict.is_recommended(self) -> Bool { @reasons.is_empty() }
 
-// A taken seat is judged like any other, but is never given out or counted as recommended.
+// A taken seat is judged like any other, but is never given out. Wherever the page counts the seats
+// that are "recommended", it counts those that are available.
 pub fn Verdict.is_available(self) -> Bool { @is_recommended() and not @seat.is_taken }
 
 pub fn judge(room: Room, seats: [Seat], index: Size) -> Verdict {

@@ -120,8 +120,8 @@ view Parties(plan: Plan) {
   singles = plan.names_for(none, :reserved)
 
   <ul class="parties">
-    for index, place in plan.layout key index {
-      <li class.unseated={place is none}>
+    for index, given in plan.layout key index {
+      <li class.unseated={given is none}>
         <b>"{party_name(plan.room, index)}:"</b>" {wording.party_seats(plan, index)}"
       </li>
     }

@@ -15,7 +15,7 @@ pub view RemedyCard() {
           {offer.remedy.label()}
         </button>
         <span class.warning={offer.shortfall > 0}>
-          "{offer.seats.with_noun("seat")} in all, {wording.shortfall(offer.shortfall)}"
+          "{offer.available_count.with_noun("seat")} in all, {wording.shortfall(offer.shortfall)}"
         </span>
         if wording.would_lapse(planner.room, offer.lapsed) is some(warning) {
           <small>{warning}</small>

@@ -37,14 +37,14 @@ pub view ReserveCard() {
         </strong>
         if wording.companions(plan) is some(others) { <span id="companions">{others}</span> }
         <span id="tally">
-          "{plan.recommended_count()} of {plan.seats.size.with_noun("seat")} recommended"
+          "{plan.available_count()} of {plan.seats.size.with_noun("seat")} recommended"
         </span>
       </div>
     </div>
-    for index, place in plan.layout key index {
+    for index, given in plan.layout key index {
       <div class="party" id="party-{index + 1}">
         <h3>{wording.party_name(plan.room, index)}</h3>
-        if place is none {
+        if given is none {
           <p class="warning">{wording.unseated}</p>
         } else {
           <SeatButtons plan={plan} party={index}/>

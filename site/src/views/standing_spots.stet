@@ -48,7 +48,7 @@ view SpotButton(spot: Spot, number: Int) {
   >
     <span class="pin">{number}</span>
     <span id="spot-{number}">
-      <strong>{spot.seats().with_noun("seat")}</strong>
+      <strong>{spot.available_count().with_noun("seat")}</strong>
       <b class.warning={shortfall > 0}>{wording.shortfall(shortfall)}</b>
       <small>"{metres(spot.at.x)} from left"</small><small>"{metres(spot.at.y)} from front"</small>
       if wording.would_lapse(planner.room, spot.lapsed) is some(warning) { <em>{warning}</em> }
@@ -58,13 +58,13 @@ view SpotButton(spot: Spot, number: Int) {
 
 // The more seats a place gives, the bigger and darker its dot.
 pub view SpotMap() {
-  most = (search.tried else []).map(spot => spot.seats()).max() else return
+  most = (search.tried else []).map(spot => spot.available_count()).max() else return
 
   if not @shows_map { return }
   <g class="spot-map">
     for spot in search.tried else [] {
-      if spot.seats() == 0 { continue }
-      share = F64(spot.seats()) / F64(most)
+      if spot.available_count() == 0 { continue }
+      share = F64(spot.available_count()) / F64(most)
       <circle
         cx={spot.at.x}
         cy={spot.at.y}
