@@ -2,7 +2,7 @@
 import ./packing { Run, cost_of, has_no_overlap }
 import ./priority { agree_before, keeps_seated }
 import ./promises
-import ./reservation
+import ./ranking
 import ./room { Limits, Party, Room }
 import ./seating { Seat }
 import ./verdict { Verdict }
@@ -110,8 +110,8 @@ pub spec fn has_best_runs(layout: [Run?], room: Room, seats: [Seat], verdicts: [
           and agree_before(other, layout, party)
           and layout[party] is some(own)
           and other[party] is some(rival) {
-        reservation.rank(own, room.parties[party], verdicts, room.limits)
-          <= reservation.rank(rival, room.parties[party], verdicts, room.limits)
+        ranking.rank(own, room.parties[party], verdicts, room.limits)
+          <= ranking.rank(rival, room.parties[party], verdicts, room.limits)
       }
     }
   }

@@ -3,6 +3,7 @@
 import fields
 import ./blockers { Blocker }
 import ./bodies
+import ./capacity
 import ./glance
 import ./packing { Run }
 import ./party_promises { availability }
@@ -100,7 +101,7 @@ pub fn Plan.new(room: Room) -> Plan {
 
   // The search for spots gets the same count in its quicker way.
   claim result.reserved.size
-    == reservation.headcount(room, result.seats, availability(result.verdicts))
+    == capacity.headcount(room, result.seats, availability(result.verdicts))
 
   seating.Seating { seats, left_out } = seating.set_out(room)
   proof seating.names_differ(room, seats)

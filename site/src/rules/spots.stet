@@ -1,12 +1,12 @@
 // Looks for places where the interpreter could stand.
 import ./blockers
 import ./bodies
+import ./capacity { Capacity, capacity_is_exact, headcount }
 import ./glance
 import ./measures { Point }
 import ./party_promises
 import ./plan { Plan }
 import ./promises
-import ./reservation { Capacity }
 import ./room { ChairId, Party, Room }
 import ./seating { Seat }
 import ./sight_proof
@@ -53,8 +53,8 @@ pub proof fn spot_keeps_its_word(room: Room, at: Point) {
 
   is_available = availability(Room { ..question, interpreter: at }, seats)
   prove is_available == party_promises.availability(Plan(moved).verdicts)
-  prove Plan(moved).reserved.size == reservation.headcount(moved, seats, is_available)
-  reservation.capacity_is_exact(spot.capacity, question.parties, moved, seats, is_available)
+  prove Plan(moved).reserved.size == headcount(moved, seats, is_available)
+  capacity_is_exact(spot.capacity, question.parties, moved, seats, is_available)
   prove seating.kept_chairs(question) == seating.kept_chairs(moved)
   prove seating.kept_count(room) == seating.kept_count(moved)
   plan_lapses_alike(Plan(moved))
@@ -99,7 +99,7 @@ pub fn try_spot(room: Room, seats: [Seat], kept: [ChairId], at: Point) -> Spot {
   claim result.at == at
 
   is_available = availability(Room { ..room, interpreter: at }, seats)
-  capacity = reservation.capacity(room.parties, seats, is_available)
+  capacity = Capacity(room.parties, seats, is_available)
   Spot { at, capacity, lapsed: lapsed_among(kept, seats, is_available) }
 }
 
