@@ -1,4 +1,14 @@
-// Chooses who sits where.
+// Chooses who sits where. Most important first:
+//
+// 1. Going down the list, a party is seated if it fits along with all those seated above it.
+// 2. As many single seats as possible are reserved, up to the number asked for.
+// 3. Each party in turn gets its best run that keeps 1 and 2, and its Deaf members get the best
+//    seats in that.
+// 4. Singles get the kept seats, and then the best that are left.
+//
+// free_runs.stet says where a party could sit, and ranking.stet what's best.
+part reservation_proof
+
 import ./capacity { headcount }
 import ./free_runs { choices_for }
 import ./packing { Run, cost_of, total_cost }
@@ -20,48 +30,21 @@ pub fn seat_parties(room: Room, seats: [Seat], verdicts: [Verdict]) -> List<Run?
     == deaf_in(result, room.parties) + singles_beside(result, room, availability(verdicts))
 
   is_available = verdicts.map(verdict => verdict.is_available())
-  prove is_available == availability(verdicts)
   choices = choices_for(room.parties, seats, is_available)
+
+  // Rule 1 says who's seated.
   cheapest = priority.admit(choices)
 
-  // The parties may use whatever the singles don't need.
+  // By rule 2, the parties may only use the available seats that the singles don't need.
   budget = max(total_cost(cheapest), is_available.count(it => it) - room.requested)
+
+  // Rule 3 says where each party sits.
   ranked = List.filled_by(choices.size, index => {
     best_first(choices[index], room.parties[index], verdicts, room.limits)
   })
 
-  prove every other: List<Run?> {
-    priority.is_possible(other, choices) == is_layout(other, room.parties, seats, is_available)
-  }
-
-  prove every other: List<Run?> {
-    priority.is_possible(other, ranked) == priority.is_possible(other, choices)
-  }
-
   layout = priority.settle(ranked, cheapest, budget)
-  prove deaf_in(layout, room.parties) == deaf_in(cheapest, room.parties)
-  prove cost_of(cheapest) <= cost_of(layout)
-  prove singles_beside(layout, room, is_available) == singles_beside(cheapest, room, is_available)
-  prove every other: List<Run?> {
-    if is_layout(other, room.parties, seats, is_available)
-        and priority.keeps_seated(other, layout, layout.size)
-        and singles_beside(other, room, is_available)
-          >= singles_beside(layout, room, is_available) {
-      priority.is_rival(other, cheapest, ranked, budget)
-    }
-  }
-
-  prove every party, runs in ranked {
-    every own: Run {
-      every rival in runs {
-        if priority.is_no_later(own, rival, runs) {
-          rank(own, room.parties[party], verdicts, room.limits)
-            <= rank(rival, room.parties[party], verdicts, room.limits)
-        }
-      }
-    }
-  }
-
+  proof layout_keeps_rules(room, seats, verdicts, is_available, ranked, budget, layout)
   layout
 }
 
@@ -83,96 +66,53 @@ pub fn reserve(room: Room, seats: [Seat], verdicts: [Verdict], layout: [Run?]) -
     party_promises.has_kept_seats(result, verdicts)
   }
 
-  var chosen = List<Size>(), is_spare = verdicts.map(verdict => verdict.is_available())
+  members = seats_of_members(room, seats, verdicts, layout)
+
+  // This is rule 4, since `best_of` puts kept seats first.
+  spare = seats_outside_runs(room, seats, verdicts, layout)
+  singles = best_of(spare, room.requested, verdicts, room.limits)
+  proof singles_keep_rules(room, seats, verdicts, layout, members, spare, singles)
+  (members + singles).sorted()
+}
+
+// Returns the seats of the seated parties' Deaf members.
+fn seats_of_members(room: Room, seats: [Seat], verdicts: [Verdict], layout: [Run?]) -> List<Size> {
+  proved require is_layout_for(layout, room, seats, verdicts)
+  claim are_members_seats(result, layout.size, room, verdicts, layout)
+
+  var members = List<Size>()
   for party, given in layout {
-    invariant is_spare.size == verdicts.size
-    invariant every index, verdict in verdicts {
-      is_spare[index] == (verdict.is_available() and not is_in_a_run(index, layout, party))
-    }
+    invariant are_members_seats(members, party, room, verdicts, layout)
 
-    invariant is_spare.count(it => it)
-      == availability(verdicts).count(it => it) - cost_of(layout[..party])
-    invariant chosen.size == deaf_in(layout, room.parties[..party])
-    invariant every index in chosen {
-      index < verdicts.size and verdicts[index].is_available() and is_in_a_run(index, layout, party)
-    }
+    run = given else continue
+    deaf = deaf_seats(run, room.parties[party], verdicts, room.limits)
+    proof party_keeps_rules(room, seats, verdicts, layout, party, run, members, deaf)
+    members.extend(deaf)
+  }
 
-    invariant every index: Size { chosen.count(other => other == index) <= 1 }
-    invariant party_promises.seats_each_member(chosen, layout, room.parties[..party])
-    invariant party_promises.are_best_seats(chosen, layout, verdicts, room.limits)
+  members
+}
+
+// Returns the available seats that are left for the singles.
+fn seats_outside_runs(
+  room: Room,
+  seats: [Seat],
+  verdicts: [Verdict],
+  layout: [Run?],
+) -> List<Size> {
+  proved require is_layout_for(layout, room, seats, verdicts)
+  claim are_spare_seats(result, verdicts, layout)
+
+  var is_spare = verdicts.map(verdict => verdict.is_available())
+  for party, given in layout {
+    invariant marks_spare_seats(is_spare, party, verdicts, layout)
 
     run = given else continue
     prove is_spare[run.start..run.end] == availability(verdicts)[run.start..run.end]
-    deaf = deaf_seats(run, room.parties[party], verdicts, room.limits)
-    prove deaf.size == room.parties[party].deaf and deaf.count(seat => run.has(seat)) == deaf.size
-    prove every seat in chosen { not run.has(seat) }
-    prove chosen.count(seat => run.has(seat)) == 0
-    prove every done in 0..party {
-      if layout[done] is some(earlier) { deaf.count(seat => earlier.has(seat)) == 0 }
-    }
-
-    prove party_promises.are_best_seats(deaf, layout, verdicts, room.limits)
-    chosen.extend(deaf)
     cross_off(edit is_spare, run)
   }
 
-  pool = indexes_of(is_spare, 0)
-
-  // No run has a kept seat, so those that pass are all in the pool, and there's a single for each.
-  proof no_more_are_kept(pool, verdicts, verdicts.size)
-  spec has_enough = verdicts.map(verdict => verdict.seat) == seats
-    and seats.count(seat => seat.is_kept) <= room.requested
-  prove if has_enough {
-    pool.count(index => verdicts[index].seat.is_kept) <= room.requested
-  } by {
-    prove pool.count(index => verdicts[index].seat.is_kept)
-      == pool.count(index => index < verdicts.size and verdicts[index].seat.is_kept)
-    prove verdicts[..verdicts.size] == verdicts
-  }
-
-  prove if has_enough { party_promises.has_kept_seats(pool, verdicts) } by {
-    prove every index, seat in seats {
-      if seat.is_kept { not is_in_a_run(index, layout, layout.size) }
-    }
-  }
-
-  singles = best_of(pool, room.requested, verdicts, room.limits)
-  prove if has_enough { party_promises.has_kept_seats(singles, verdicts) }
-  prove every seat in singles { is_spare[seat] }
-
-  prove every given in layout {
-    if given is some(run) { singles.count(seat => run.has(seat)) == 0 }
-  }
-
-  prove party_promises.are_best_seats(singles, layout, verdicts, room.limits)
-  chosen.extend(singles)
-  prove party_promises.seats_each_member(chosen, layout, room.parties)
-  prove party_promises.are_best_seats(chosen, layout, verdicts, room.limits)
-  prove every index: Size { chosen.count(other => other == index) <= 1 }
-  prove if has_enough { party_promises.has_kept_seats(chosen, verdicts) }
-  chosen.sort()
-  chosen
-}
-
-// A pool that has no seat twice has no more kept seats than the room does.
-proof fn no_more_are_kept(pool: [Size], verdicts: [Verdict], end: Size) {
-  require end <= verdicts.size and every index in pool { index < verdicts.size }
-  require every index: Size { pool.count(other => other == index) <= 1 }
-  claim pool.count(index => index < end and verdicts[index].seat.is_kept)
-    <= verdicts[..end].count(verdict => verdict.seat.is_kept)
-
-  if end > 0 {
-    last: Size = end - 1
-    no_more_are_kept(pool, verdicts, last)
-    prove pool.count(index => index < end and verdicts[index].seat.is_kept)
-      == pool.count(index => index < last and verdicts[index].seat.is_kept)
-        + if verdicts[last].seat.is_kept { pool.count(other => other == last) } else { 0 }
-  }
-}
-
-// The seat is in the run of one of the parties before `end`.
-spec fn is_in_a_run(seat: Int, layout: [Run?], end: Int) -> Bool {
-  any party in 0..min(end, layout.size) { layout[party] is some(run) and run.has(seat) }
+  indexes_of(is_spare, 0)
 }
 
 fn cross_off(edit is_spare: List<Bool>, run: Run) {
