@@ -1,4 +1,7 @@
-// Looks for places where the interpreter could stand.
+// Looks for places where the interpreter could stand. The search lists the candidates, tries each
+// one, and suggests the best.
+part spots_proof
+
 import ./blockers
 import ./bodies
 import ./capacity { Capacity, capacity_is_exact, headcount }
@@ -34,48 +37,6 @@ pub fn question_for(room: Room) -> Room {
   Room { ..room, name: "", requested: 0, parties, interpreter: Point { x: 0, y: 0 } }
 }
 
-// A spot gives the seats and the shortfall that it says, once the interpreter stands there in the
-// real room, and leaves just the kept seats that it says unreserved.
-pub proof fn spot_keeps_its_word(room: Room, at: Point) {
-  spec question = question_for(room)
-  spec spot = try_spot(question, seating.set_out(question).seats, seating.kept_chairs(question), at)
-  claim spot.available_count() == Plan(Room { ..room, interpreter: at }).available_count()
-  claim spot.shortfall(room) == Plan(Room { ..room, interpreter: at }).shortfall
-  claim spot.lapsed == Plan(Room { ..room, interpreter: at }).lapsed()
-    or room.requested < seating.kept_count(room)
-
-  moved = Room { ..room, interpreter: at }
-  prove seating.set_out(question) == seating.set_out(moved)
-  seats = seating.set_out(moved).seats
-  prove every index in 0..seats.size {
-    judge(Room { ..question, interpreter: at }, seats, index) == judge(moved, seats, index)
-  }
-
-  is_available = availability(Room { ..question, interpreter: at }, seats)
-  prove is_available == party_promises.availability(Plan(moved).verdicts)
-  prove Plan(moved).reserved.size == headcount(moved, seats, is_available)
-  capacity_is_exact(spot.capacity, question.parties, moved, seats, is_available)
-  prove seating.kept_chairs(question) == seating.kept_chairs(moved)
-  prove seating.kept_count(room) == seating.kept_count(moved)
-  plan_lapses_alike(Plan(moved))
-}
-
-// With a single seat for each kept one, as `editing.fit` sees to, a plan reserves just the kept
-// seats that are available.
-proof fn plan_lapses_alike(plan: Plan) {
-  spec is_available = party_promises.availability(plan.verdicts)
-  claim plan.lapsed()
-      == seating.kept_chairs(plan.room).filter(chair => lapses(chair, plan.seats, is_available))
-    or plan.room.requested < seating.kept_count(plan.room)
-
-  if seating.kept_count(plan.room) <= plan.room.requested {
-    prove every chair in seating.kept_chairs(plan.room) {
-      lapses(chair, plan.seats, is_available)
-        != plan.reserved.any(index => plan.seats[index].chair == chair)
-    }
-  }
-}
-
 // Returns the places on a grid round the lectern where there's room to stand.
 pub fn candidates(room: Room, seats: [Seat]) -> List<Point> {
   claim every at in result {
@@ -101,63 +62,6 @@ pub fn try_spot(room: Room, seats: [Seat], kept: [ChairId], at: Point) -> Spot {
   is_available = availability(Room { ..room, interpreter: at }, seats)
   capacity = Capacity(room.parties, seats, is_available)
   Spot { at, capacity, lapsed: lapsed_among(kept, seats, is_available) }
-}
-
-// A kept seat is reserved whenever it's available, so there's no need to seat anyone.
-fn lapsed_among(kept: [ChairId], seats: [Seat], is_available: [Bool]) -> List<ChairId> {
-  require is_available.size == seats.size
-  claim never panics
-  claim result == kept.filter(chair => lapses(chair, seats, is_available))
-
-  passing = List
-    .filled_by(seats.size, index => Size(index))
-    .filter(index => seats[index].is_kept and is_available[index])
-  prove every index in 0..seats.size {
-    passing.has(index) == (seats[index].is_kept and is_available[index])
-  }
-
-  prove every chair in kept {
-    lapses(chair, seats, is_available) != passing.any(index => seats[index].chair == chair)
-  }
-
-  kept.filter(chair => not passing.any(index => seats[index].chair == chair))
-}
-
-// A kept chair lapses unless it's on the plan and available.
-spec fn lapses(chair: ChairId, seats: [Seat], is_available: [Bool]) -> Bool {
-  not any index in 0..min(seats.size, is_available.size) {
-    seats[index].is_kept and is_available[index] and seats[index].chair == chair
-  }
-}
-
-fn availability(room: Room, seats: [Seat]) -> List<Bool> {
-  claim result.size == seats.size
-  claim every index, seat in seats {
-    result[index] == (not seat.is_taken and verdict.passes(room, seats, index))
-  }
-
-  List.filled_by(
-    seats.size,
-    index => not seats[index].is_taken and is_recommended(room, seats, index),
-  )
-}
-
-// Most seats fail on an angle or on a head, which is much quicker to find than all their reasons.
-fn is_recommended(room: Room, seats: [Seat], index: Size) -> Bool {
-  require index < seats.size
-  claim if judge(room, seats, index) returns full { result == full.is_recommended() }
-  claim result == verdict.passes(room, seats, index)
-
-  sight = blockers.signing_sight(room, seats[index].at)
-  proof sight_proof.formula_is_exact(sight)
-
-  // Seats are set out from the front, so the likeliest heads come just before this one.
-  for other in reverse 0..index {
-    if sight.is_blocked_by(bodies.seated(room, seats[other].at).head()) { return false }
-  }
-
-  verdict.strains(glance.glance_from(room, seats[index]), room.limits).is_empty()
-    and judge(room, seats, index).is_recommended()
 }
 
 // Returns the spots that leave the least shortfall, then leave the fewest kept seats unreserved,
@@ -197,4 +101,54 @@ pub fn suggest(spots: [Spot], room: Room) -> List<Spot> {
   }
 
   best
+}
+
+// A kept seat is reserved whenever it's available, so there's no need to seat anyone.
+fn lapsed_among(kept: [ChairId], seats: [Seat], is_available: [Bool]) -> List<ChairId> {
+  require is_available.size == seats.size
+  claim never panics
+  claim result == kept.filter(chair => lapses(chair, seats, is_available))
+
+  passing = List
+    .filled_by(seats.size, index => Size(index))
+    .filter(index => seats[index].is_kept and is_available[index])
+  prove every index in 0..seats.size {
+    passing.has(index) == (seats[index].is_kept and is_available[index])
+  }
+
+  prove every chair in kept {
+    lapses(chair, seats, is_available) != passing.any(index => seats[index].chair == chair)
+  }
+
+  kept.filter(chair => not passing.any(index => seats[index].chair == chair))
+}
+
+fn availability(room: Room, seats: [Seat]) -> List<Bool> {
+  claim result.size == seats.size
+  claim every index, seat in seats {
+    result[index] == (not seat.is_taken and verdict.passes(room, seats, index))
+  }
+
+  List.filled_by(
+    seats.size,
+    index => not seats[index].is_taken and is_recommended(room, seats, index),
+  )
+}
+
+// Most seats fail on an angle or on a head, which is much quicker to find than all their reasons.
+fn is_recommended(room: Room, seats: [Seat], index: Size) -> Bool {
+  require index < seats.size
+  claim if judge(room, seats, index) returns full { result == full.is_recommended() }
+  claim result == verdict.passes(room, seats, index)
+
+  sight = blockers.signing_sight(room, seats[index].at)
+  proof sight_proof.formula_is_exact(sight)
+
+  // Seats are set out from the front, so the likeliest heads come just before this one.
+  for other in reverse 0..index {
+    if sight.is_blocked_by(bodies.seated(room, seats[other].at).head()) { return false }
+  }
+
+  verdict.strains(glance.glance_from(room, seats[index]), room.limits).is_empty()
+    and judge(room, seats, index).is_recommended()
 }
