@@ -91,8 +91,8 @@ view Frame(label: Str, unit: Str, problem: Text?, children: view()) {
   </label>
 }
 
-pub view Switch(label: Str, is_on: Bool, on.change: Bool) {
-  <label class="whole">
+pub view Switch(label: Str, is_on: Bool, on.change: Bool, ...label) {
+  <label ...>
     <input type="checkbox" role="switch" checked={is_on} on.change={on.change(checked)}/>
     {label}
   </label>

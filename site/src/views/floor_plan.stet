@@ -52,7 +52,7 @@ view Chairs() {
       class="seat"
       data-seat={seat.name}
       on.pointerdown={press_seat(seat, event)}
-      on.pointermove={}
+      on.pointermove={handles.keep_pointer()}
     >
       <shapes.Chair
         seat={seat}

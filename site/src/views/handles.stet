@@ -5,6 +5,7 @@ import ../rules/editing { Piece }
 import ../rules/measures { Point }
 import ../rules/wording
 import ../selection
+import ./presses
 import ./shapes
 
 const snap = 5
@@ -106,26 +107,25 @@ fn nudge(piece: Piece, across: Int, down: Int) {
   planner.move(piece, from.x + across, from.y + down)
 }
 
-// A mouse's press moves the focus, which ends any entry in a field, but a finger's or a pen's
-// doesn't. This has to come before the press, which closes the field and starts a drag.
-fn end_entry(piece: Piece, event: PointerEvent) {
-  is_typing = not Window.find("input:focus", "").is_empty()
-  if is_typing and (event.touch or event.pen) {
-    Window.focus_match("[aria-label='Move {wording.piece_name(piece)}']", 0)
-  }
-}
+// An element that has an `on.pointermove` beside its `on.pointerdown` keeps the pointer until it's
+// let go, so nothing that a drag passes over hears it. There's nothing for the handler to do, since
+// `follow_anywhere` hears the moves.
+pub fn keep_pointer() {}
 
+// An entry is ended at `on.pointerover`, since the press closes its field and starts a drag.
 // Browsers ignore `touch-action` inside an <svg>, so a touch is kept from scrolling by its event.
 pub view Handle(piece: Piece, children: view()) {
+  label = "Move {wording.piece_name(piece)}"
+
   <g
     class="handle"
     class.selected={selection.piece == piece}
     role="button"
     tabindex="0"
-    aria-label="Move {wording.piece_name(piece)}"
-    on.pointerover={end_entry(piece, event)}
+    aria-label={label}
+    on.pointerover={presses.focus_by_touch(label, event)}
     on.pointerdown={press_piece(piece, event)}
-    on.pointermove={}
+    on.pointermove={keep_pointer()}
     on.touchstart={if planner.is_dragging { event.prevent_default() }}
     on.click={selection.select(piece)}
     on.keydown={press_key(piece, event)}

@@ -5,6 +5,7 @@ import ../planner { change }
 import ../rules/room { Party, Room, longest_party_name, most_companions, most_deaf, most_parties }
 import ../rules/wording
 import ./fields { NameField, NumberField }
+import ./presses { is_second_click }
 
 data Row { id: Int, index: Size, name: Text }
 
@@ -93,8 +94,6 @@ view PartyFields(party: Party, row: Row) {
   </div>
 }
 
-// The next party moves up into this one's place, and the second half of a double click would remove
-// it too.
 fn remove(index: Size, click: PointerEvent) {
-  if click.click_count <= 1 { change(it => _ = it.parties.remove(index)) }
+  if not is_second_click(click) { change(it => _ = it.parties.remove(index)) }
 }

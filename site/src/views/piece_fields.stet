@@ -16,6 +16,7 @@ pub view PieceFields(room: Room, piece: Piece) {
         on.change={change(it => it.windows[index].span = value)}
       />
       <Switch
+        class="whole"
         label="Bright, with no blind drawn"
         is_on={window.is_bright}
         on.change={change(it => it.windows[index].is_bright = value)}
@@ -65,6 +66,7 @@ view PositionFields(room: Room, piece: Piece) {
 view InterpreterFields(room: Room) {
   <PositionFields room={room} piece={:interpreter}/>
   <Switch
+    class="whole"
     label="A riser is available"
     is_on={room.has_riser}
     on.change={change(it => it.has_riser = value)}
@@ -193,6 +195,7 @@ view BlockFields(block: Block, on.change: Block) {
     on.change={on.change(Block { ..block, angle: value })}
   />
   <Switch
+    class="whole"
     label="Stagger the rows"
     is_on={block.is_staggered}
     on.change={on.change(Block { ..block, is_staggered: value })}

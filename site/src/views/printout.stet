@@ -9,6 +9,7 @@ import ../rules/room { Room }
 import ../rules/verdict
 import ../rules/wording { listed, metres, party_name }
 import ./close_ups { CloseUps, Outlines }
+import ./fields { Switch }
 import ./shapes
 
 var is_open = false
@@ -35,9 +36,7 @@ pub view Printout() {
 
   <dialog.Dialog class="preview" aria-label="The plan to print" on.close={@is_open = false}>
     <div class="controls row">
-      <label>
-        <input type="checkbox" role="switch" checked={edit @has_signs}/>"Add a sign for each seat"
-      </label>
+      <Switch label="Add a sign for each seat" is_on={@has_signs} on.change={@has_signs = value}/>
       <button class="end" on.click={@is_open = false}>"Close"</button>
       <button class="primary" autofocus on.click={Window.print()}>
         <Icon name={icons.printer}/>"Print"

@@ -8,8 +8,8 @@ import ../rules/seating
 import ../rules/verdict
 import ../rules/wording
 import ../selection
-import ./entries
 import ./fields { NumberField }
+import ./presses { SeatButton }
 
 pub view ReserveCard() {
   plan = planner.plan
@@ -47,14 +47,14 @@ pub view ReserveCard() {
         if given is none {
           <p class="warning">{wording.unseated}</p>
         } else {
-          <SeatButtons plan={plan} party={index}/>
+          <SeatList plan={plan} party={index}/>
         }
       </div>
     }
     if not plan.names_for(none, :reserved).is_empty() {
       <div class="party" id="reserved">
         if not plan.layout.is_empty() { <h3>"Singles"</h3> }
-        <SeatButtons plan={plan} party={none}/>
+        <SeatList plan={plan} party={none}/>
       </div>
     }
     if wording.lapsed(plan) is some(warning) {
@@ -63,13 +63,9 @@ pub view ReserveCard() {
         <div class="row">
           chairs = plan.lapsed()
           for index, name in seating.names_of(plan.room, chairs) key name {
-            <button
-              class="small"
-              on.mousedown={entries.hold(event)}
-              on.click={await release(chairs[index], event)}
-            >
+            <SeatButton class="small" removes={true} on.press={release(chairs[index])}>
               "Release {name}"
-            </button>
+            </SeatButton>
           }
         </div>
       </div>
@@ -87,7 +83,7 @@ pub view ReserveCard() {
   </section>
 }
 
-view SeatButtons(plan: Plan, party: Size?) {
+view SeatList(plan: Plan, party: Size?) {
   kept = plan.kept_names()
 
   <ul aria-label="Reserved seats">
@@ -118,10 +114,4 @@ view SeatButtons(plan: Plan, party: Size?) {
   </ul>
 }
 
-// The next button moves into this one's place, and the second half of a double click would release
-// that seat too.
-fn release(chair: ChairId, click: PointerEvent) {
-  if click.click_count > 1 { return }
-  await entries.finish()
-  planner.change(it => editing.set_kept(edit it, chair, false))
-}
+fn release(chair: ChairId) { planner.change(it => editing.set_kept(edit it, chair, false)) }

@@ -5,11 +5,11 @@ import ../planner
 import ../rules/editing
 import ../rules/glance { Glance }
 import ../rules/plan { Plan }
-import ../rules/room { Limits }
+import ../rules/room { ChairId, Limits }
 import ../rules/seating { Seat }
 import ../rules/wording { metres }
 import ../selection
-import ./entries
+import ./presses { SeatButton, SeatSwitch }
 import ./seat_view { SeatView }
 
 pub view SeatCard() {
@@ -23,27 +23,25 @@ pub view SeatCard() {
 }
 
 view SeatDetails(plan: Plan, index: Size) {
-  (verdict, status) = (plan.verdicts[index], plan.status_of(index))
+  (seat, verdict, status) = (plan.seats[index], plan.verdicts[index], plan.status_of(index))
 
   <header>
-    <h2>"Seat {verdict.seat.name}"</h2>
+    <h2>"Seat {seat.name}"</h2>
     <span class="verdict {status.name}">{status.label}</span>
-    <button
+    <SeatButton
       class="ghost icon small"
       aria-label="Previous seat"
-      on.mousedown={entries.hold(event)}
-      on.click={await step(verdict.seat, -1)}
+      on.press={step(seat.chair, -1)}
     >
       <Icon name={icons.chevron_left}/>
-    </button>
-    <button
+    </SeatButton>
+    <SeatButton
       class="ghost icon small"
       aria-label="Next seat"
-      on.mousedown={entries.hold(event)}
-      on.click={await step(verdict.seat, 1)}
+      on.press={step(seat.chair, 1)}
     >
       <Icon name={icons.chevron_right}/>
-    </button>
+    </SeatButton>
   </header>
   if plan.party_at(index) is some(party) {
     whom = if status == :companion { "a companion" } else { "a Deaf member" }
@@ -59,7 +57,7 @@ view SeatDetails(plan: Plan, index: Size) {
     }
     for flag in verdict.flags {
       <li class="caution">
-        <Icon name={icons.triangle_alert}/>{wording.caution(flag, verdict.seat)}
+        <Icon name={icons.triangle_alert}/>{wording.caution(flag, seat)}
       </li>
     }
     for position, reason in wording.reasons_for(plan, index) key position {
@@ -70,38 +68,23 @@ view SeatDetails(plan: Plan, index: Size) {
   <div class="row">
     <SeatSwitch
       label="Taken by someone else"
-      is_on={verdict.seat.is_taken}
-      on.change={await mark(verdict.seat, value)}
+      is_on={seat.is_taken}
+      on.change={mark(seat.chair, value)}
     />
-    <button
+    <SeatButton
       class="link end"
-      on.mousedown={entries.hold(event)}
-      on.click={await take_away(verdict.seat, event)}
+      removes={true} on.press={take_away(seat)}
     >
       "Take this chair away"
-    </button>
+    </SeatButton>
   </div>
-  if verdict.is_available() or verdict.seat.is_kept {
+  if verdict.is_available() or seat.is_kept {
     <SeatSwitch
       label="Keep this seat"
-      is_on={verdict.seat.is_kept}
-      on.change={await keep(verdict.seat, value)}
+      is_on={seat.is_kept}
+      on.change={keep(seat.chair, value)}
     />
   }
-}
-
-view SeatSwitch(label: Str, is_on: Bool, on.change: Bool) {
-  // A click on the words would focus the switch, and so end an entry, before the switch changed.
-  fn click_words(click: PointerEvent) {
-    if not click.target_is_self or not entries.is_under_way() { return }
-    click.prevent_default()
-    on.change(not is_on)
-  }
-
-  <label role="presentation" on.mousedown={entries.hold(event)} on.click={click_words(event)}>
-    <input type="checkbox" role="switch" checked={is_on} on.change={on.change(checked)}/>
-    {label}
-  </label>
 }
 
 view Gauges(angles: Glance, limits: Limits) {
@@ -137,32 +120,27 @@ view Gauge(label: Str, text: Str, amount: Int, limit: Int) {
 
 // The card may only be showing this seat because it's reserved, and would then move on to another.
 // An entry may also give its chair another name.
-fn stay_on(shown: Seat) {
-  await entries.finish()
-  index = planner.plan.seat_of(shown.chair) else return
+fn stay_on(chair: ChairId) {
+  index = planner.plan.seat_of(chair) else return
   selection.inspect(planner.plan.seats[index].name)
 }
 
-fn step(seat: Seat, offset: Int) {
-  await stay_on(seat)
+fn step(chair: ChairId, offset: Int) {
+  stay_on(chair)
   selection.step(offset)
 }
 
-fn mark(seat: Seat, is_taken: Bool) {
-  await stay_on(seat)
-  planner.change(it => editing.set_taken(edit it, seat.chair, is_taken))
+fn mark(chair: ChairId, is_taken: Bool) {
+  stay_on(chair)
+  planner.change(it => editing.set_taken(edit it, chair, is_taken))
 }
 
-fn keep(seat: Seat, is_kept: Bool) {
-  await stay_on(seat)
-  planner.change(it => editing.set_kept(edit it, seat.chair, is_kept))
+fn keep(chair: ChairId, is_kept: Bool) {
+  stay_on(chair)
+  planner.change(it => editing.set_kept(edit it, chair, is_kept))
 }
 
-// Another seat is shown in this one's place, and the second half of a double click would take it
-// too.
-fn take_away(seat: Seat, click: PointerEvent) {
-  if click.click_count > 1 { return }
-  await entries.finish()
+fn take_away(seat: Seat) {
   planner.change(it => editing.take_away(edit it, seat.chair))
   toasts.show("Chair {seat.name} is off the plan. Undo brings it back.")
 }

@@ -4,6 +4,7 @@ import ../rules/labels
 import ../rules/spots { Spot, grid_step, search_radius }
 import ../rules/wording { metres }
 import ../search
+import ./fields { Switch }
 import ./handles
 
 var shows_map = true
@@ -12,9 +13,7 @@ pub view SpotList() {
   <section class="panel" aria-label="Where to stand">
     <header>
       <h2>"Where to stand"</h2>
-      <label>
-        <input type="checkbox" role="switch" checked={edit @shows_map}/>"Dot the good places"
-      </label>
+      <Switch label="Dot the good places" is_on={@shows_map} on.change={@shows_map = value}/>
     </header>
     <div
       id="spots"
