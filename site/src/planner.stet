@@ -43,43 +43,33 @@ fn draft() -> Room {
   shown
 }
 
-// Makes a change as one step that can be undone.
+// Makes a change as one step that can be undone, and says if anything had to give way to it.
 pub fn change(make_change: fn(edit Room)) {
-  cancel_drag()
   var changed = copy @saved.value
   make_change(edit changed)
-  asked_for = copy changed
-  has_moved = editing.fit(edit changed)
+  fitting = editing.tidy(edit changed)
+  var notices = fitting.cuts.map(wording.cut_notice)
+  if fitting.has_moved_or_cut { notices.insert(0, wording.moved_notice) }
+  save(changed, notices)
+}
+
+// The same for a drop or an arrow key. A piece that's moved is expected to stop at the walls, so
+// only a cut gets a notice.
+pub fn move(piece: Piece, x: Int, y: Int) {
+  var changed = copy @saved.value
+  fitting = editing.move_to(edit changed, piece, x, y)
+  save(changed, fitting.cuts.map(wording.cut_notice))
+}
+
+// The notices are only shown if the room is saved.
+fn save(take changed: Room, notices: [Text]) {
+  cancel_drag()
   if changed.chair_count() > most_chairs {
     toasts.show("A plan can have up to {most_chairs.with_commas()} chairs.", kind: :warning)
   } else if changed != @saved.value {
     @history.record(@saved.value)
     @saved.set(changed)
-    if has_moved {
-      toasts.show(
-        "Something was moved to keep it inside the walls. Undo puts it back.",
-        kind: :warning,
-      )
-    }
-
-    report_cuts(asked_for, changed)
-  }
-}
-
-pub fn move(piece: Piece, x: Int, y: Int) {
-  before = copy @saved.value
-  change(it => editing.move_to(edit it, piece, x, y))
-  report_cuts(before, @saved.value)
-}
-
-// The two rooms have the same pieces.
-fn report_cuts(before: Room, after: Room) {
-  for piece in editing.pieces(after) {
-    if editing.span_of(before, piece) is some(whole)
-        and editing.span_of(after, piece) is some(span)
-        and span.width < whole.width {
-      toasts.show(wording.cut(piece, span.width), kind: :warning)
-    }
+    for notice in notices { toasts.show(notice, kind: :warning) }
   }
 }
 

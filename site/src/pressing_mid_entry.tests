@@ -61,7 +61,7 @@ fn Entry.applied_to(self, room: Room) -> Room {
     :removing => changed.blocks[1].per_row = 2
   }
 
-  editing.fit(edit changed)
+  editing.tidy(edit changed)
   changed
 }
 
@@ -92,7 +92,7 @@ test "whatever an entry does to the card, it counts, and then the press acts on 
       :take_away => expected.blocks[seat.chair.block].removed = [seat.chair.slot]
     }
 
-    editing.fit(edit expected)
+    editing.tidy(edit expected)
     expect saved_room(tab) == expected
     is_marked = control == :mark and entry != :removing
     expect tab.is_checked("Taken by someone else") == is_marked

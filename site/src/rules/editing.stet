@@ -36,7 +36,7 @@ pub fn position(room: Room, piece: Piece) -> Point {
 }
 
 // Returns the stretch of wall that a window or the screen takes up.
-pub fn span_of(room: Room, piece: Piece) -> Span? {
+fn span_of(room: Room, piece: Piece) -> Span? {
   match piece {
     :screen => room.screen?.span
     :window(index) => room.windows[index].span
@@ -48,9 +48,9 @@ fn middle_of(room: Room, span: Span) -> Point {
   room.point_on(span.wall, span.start + span.width / 2)
 }
 
-// Moves a piece as near to (x, y) as it can go. A window or the screen goes to the nearest wall,
-// and is cut to fit if that's too short.
-pub fn move_to(edit room: Room, piece: Piece, x: Int, y: Int) {
+// Moves a piece as near to (x, y) as it can go, and tidies the room. A window or the screen goes to
+// the nearest wall, and is cut to fit if that's too short.
+pub fn move_to(edit room: Room, piece: Piece, x: Int, y: Int) -> ignorable Fitting {
   at = room.nearest_inside(x, y, 0)
   match piece {
     :interpreter => room.interpreter = at
@@ -62,7 +62,7 @@ pub fn move_to(edit room: Room, piece: Piece, x: Int, y: Int) {
     :block(index) => room.blocks[index].at = at
   }
 
-  fit(edit room)
+  tidy(edit room)
 }
 
 fn hung_near(room: Room, span: Span, at: Point) -> Span {
@@ -88,9 +88,14 @@ pub table wall_margin(piece: Piece) -> Int {
   else         => 0
 }
 
-// Brings every piece inside the walls, as after the room has shrunk, and tidies the marks on the
-// chairs. Returns whether any piece moved.
-pub fn fit(edit room: Room) -> ignorable Bool {
+// A window or the screen that was too wide for its wall, and how wide it is now.
+pub data Cut { piece: Piece, width: Int }
+
+// What it took to bring every piece inside the walls.
+pub data Fitting { has_moved_or_cut: Bool, cuts: List<Cut> }
+
+// Puts right whatever a change has left out of order. Every change ends with this.
+pub fn tidy(edit room: Room) -> ignorable Fitting {
   claim room.requested == max(old room.requested, seating.kept_count(room))
 
   // A seat stays kept until it's taken, or its chair is gone.
@@ -104,33 +109,27 @@ pub fn fit(edit room: Room) -> ignorable Bool {
     }
   }
 
-  walls = copy room
-  room.interpreter =
-    walls.nearest_inside(room.interpreter.x, room.interpreter.y, wall_margin(:interpreter))
-  room.lectern = walls.nearest_inside(room.lectern.x, room.lectern.y, wall_margin(:lectern))
-  if edit room.screen is some(screen) { screen.span = fitted(walls, screen.span) }
-  for edit window in room.windows { window.span = fitted(walls, window.span) }
-  for edit pillar in room.pillars {
-    pillar.at = walls.nearest_inside(pillar.at.x, pillar.at.y, 0)
-  }
-
-  for edit block in room.blocks { block.at = walls.nearest_inside(block.at.x, block.at.y, 0) }
-
-  has_moved = room != walls
-  for edit block in room.blocks { tidy_marks(edit block) }
-
-  // Each kept seat is one of the single seats.
-  room.requested = max(room.requested, seating.kept_count(room))
-  has_moved
+  fitting = fit_to_walls(edit room)
+  for edit block in room.blocks { drop_stale_marks(edit block) }
+  raise_singles_to_kept(edit room)
+  fitting
 }
 
-// A kept seat is released when it's taken, or its chair is gone.
-fn tidy_marks(edit block: Block) {
-  (rows, per_row) = (block.rows, block.per_row)
-  block.removed.retain(slot => 0 <= slot.row < rows and 0 <= slot.column < per_row)
-  block.taken.retain(slot => 0 <= slot.row < rows and 0 <= slot.column < per_row)
-  block.kept.retain(slot => 0 <= slot.row < rows and 0 <= slot.column < per_row)
-  block.kept.retain(slot => not block.removed.has(slot) and not block.taken.has(slot))
+// Moves every piece inside the walls, as after the room has shrunk, and cuts any that's too wide.
+fn fit_to_walls(edit room: Room) -> Fitting {
+  before = copy room
+  room.interpreter =
+    before.nearest_inside(room.interpreter.x, room.interpreter.y, wall_margin(:interpreter))
+  room.lectern = before.nearest_inside(room.lectern.x, room.lectern.y, wall_margin(:lectern))
+  if edit room.screen is some(screen) { screen.span = fitted(before, screen.span) }
+  for edit window in room.windows { window.span = fitted(before, window.span) }
+  for edit pillar in room.pillars {
+    pillar.at = before.nearest_inside(pillar.at.x, pillar.at.y, 0)
+  }
+
+  for edit block in room.blocks { block.at = before.nearest_inside(block.at.x, block.at.y, 0) }
+
+  Fitting { has_moved_or_cut: room != before, cuts: cuts_between(before, room) }
 }
 
 fn fitted(room: Room, span: Span) -> Span {
@@ -138,16 +137,42 @@ fn fitted(room: Room, span: Span) -> Span {
   Span { wall: span.wall, start: min(span.start, room.length_of(span.wall) - width), width }
 }
 
+// The two rooms have the same pieces.
+fn cuts_between(before: Room, after: Room) -> List<Cut> {
+  pieces(after).filter_map(piece => {
+    (whole, span) = (try span_of(before, piece), try span_of(after, piece))
+    if span.width < whole.width { Cut { piece, width: span.width } } else { none }
+  })
+}
+
+// A mark goes with its row or column. A kept seat is also released when it's taken, or its chair is
+// taken away.
+fn drop_stale_marks(edit block: Block) {
+  (rows, per_row) = (block.rows, block.per_row)
+  block.removed.retain(slot => 0 <= slot.row < rows and 0 <= slot.column < per_row)
+  block.taken.retain(slot => 0 <= slot.row < rows and 0 <= slot.column < per_row)
+  block.kept.retain(slot => 0 <= slot.row < rows and 0 <= slot.column < per_row)
+  block.kept.retain(slot => not block.removed.has(slot) and not block.taken.has(slot))
+}
+
+// Each kept seat is one of the single seats.
+fn raise_singles_to_kept(edit room: Room) {
+  room.requested = max(room.requested, seating.kept_count(room))
+}
+
 // Adds a piece, where it won't hide the last one of its kind, and returns it.
 pub fn add(edit room: Room, addition: Addition) -> Piece {
   (middle, halfway) = (room.width / 2, room.depth / 2)
   piece: Piece = match addition {
     :chairs => {
-      room.blocks.push(Block { at: staggered(room, middle, halfway, room.blocks.size) })
+      room.blocks.push(Block { at: beside_earlier(room, middle, halfway, room.blocks.size) })
       :block(room.blocks.size - 1)
     }
     :pillar => {
-      room.pillars.push(Pillar { at: staggered(room, middle / 2, halfway / 2, room.pillars.size) })
+      room.pillars.push(Pillar {
+        at: beside_earlier(room, middle / 2, halfway / 2, room.pillars.size),
+      })
+
       :pillar(room.pillars.size - 1)
     }
     :window => {
@@ -162,12 +187,12 @@ pub fn add(edit room: Room, addition: Addition) -> Piece {
     }
   }
 
-  fit(edit room)
+  tidy(edit room)
   piece
 }
 
-// Later pieces go to the right and the left of the first, by turns.
-fn staggered(room: Room, x: Int, y: Int, count: Size) -> Point {
+// Of the pieces of one kind, later ones go to the right and the left of the first, by turns.
+fn beside_earlier(room: Room, x: Int, y: Int, count: Size) -> Point {
   shift = (count + 1) / 2 * if count % 2 == 1 { 330 } else { -330 }
   Point { x: (x + shift).floor_mod(room.width), y }
 }

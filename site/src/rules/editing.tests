@@ -27,12 +27,12 @@ test "a second block of chairs goes beside the first" {
   expect Plan(room).seats.size == 60
 }
 
-test "fitting an example moves nothing, wherever the interpreter has room to stand" {
+test "tidying an example moves nothing, wherever the interpreter has room to stand" {
   room = each(Example.empty, Example.town_hall, Example.seminar, Example.ballroom).room()
   corner = each(at(40, 40), at(room.width - 40, room.depth - 40))
-  var fitted_room = Room { ..room, interpreter: corner }
-  fit(edit fitted_room)
-  expect fitted_room == Room { ..room, interpreter: corner }
+  var tidied = Room { ..room, interpreter: corner }
+  tidy(edit tidied)
+  expect tidied == Room { ..room, interpreter: corner }
 }
 
 test "the single seats go up to the number kept, in all the blocks, and no further" {
@@ -51,7 +51,7 @@ test "releasing a seat in any way leaves the other kept, and the single seats as
     else => room.blocks[0].per_row = 3
   }
 
-  expect not fit(edit room)
+  expect not tidy(edit room).has_moved_or_cut
   expect room.blocks[0].kept == [Slot { row: 0, column: 0 }] and room.requested == 2
 }
 
@@ -59,7 +59,7 @@ test "a file's marks count once each, and only where there's a chair" {
   var room = the_seminar(singles: 0)
   room.blocks[0].kept =
     [(0, 1), (0, 1), (-1, 0), (3, 0)].map(((row, column)) => Slot { row, column })
-  fit(edit room)
+  tidy(edit room)
   expect room.requested == 1
 }
 
@@ -76,7 +76,7 @@ test "whatever is done, every piece stays in the room and it can be planned" (st
       :move(pick, x, y) => move_to(edit room, all[pick % all.size], x, y)
       :resize(width, depth) => {
         (room.width, room.depth) = (width, depth)
-        fit(edit room)
+        tidy(edit room)
       }
     }
 
@@ -86,24 +86,25 @@ test "whatever is done, every piece stays in the room and it can be planned" (st
     expect room.windows.all(it => it.span.start + it.span.width <= room.length_of(it.span.wall))
   }
 
-  // The page fits a room after every change, which mustn't move what a spot or a remedy counted on.
-  var refitted = copy room
-  fit(edit refitted)
-  expect refitted == room
+  // The page tidies a room after every change, which mustn't move what a spot or a remedy counted
+  // on.
+  var tidied = copy room
+  tidy(edit tidied)
+  expect tidied == room
 
   plan = Plan(room)
   expect plan.seats.size + plan.left_out == room.chair_count()
 }
 
-test "any room that a file can hold can be fitted, put into words and pictured" (venue: Room) {
+test "any room that a file can hold can be tidied, put into words and pictured" (venue: Room) {
   var room = copy venue
   room.blocks.truncate(3)
   for edit block in room.blocks {
     (block.rows, block.per_row) = (min(block.rows, 3), min(block.per_row, 4))
   }
 
-  fit(edit room)
-  expect not fit(edit room)
+  tidy(edit room)
+  expect not tidy(edit room).has_moved_or_cut
   plan = Plan(room)
   expect instructions.for_venue(plan).size >= 2
   for index, verdict in plan.verdicts {

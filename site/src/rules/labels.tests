@@ -26,7 +26,7 @@ test "however crowded, no label or pin covers another or a person, or leaves the
   steps: [(Step, Step); 4],
 ) {
   var room = Room { ..bare_room(), width: walls[0], depth: walls[1], lectern, facing }
-  editing.fit(edit room)
+  editing.tidy(edit room)
   near =
     steps.map(((x, y)) => room.nearest_inside(room.lectern.x + 25 * x, room.lectern.y + 25 * y, 40))
   room.interpreter = near[0]

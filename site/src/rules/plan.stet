@@ -81,7 +81,7 @@ pub type Plan {
   // Nobody is sent to a rejected seat to make up the numbers, or to a seat that's someone else's.
   claim every index in @reserved { index < @verdicts.size and @verdicts[index].is_available() }
   claim every index in @reserved { @reserved.count(other => other == index) == 1 }
-  // No party has a kept seat, and one that passes is reserved. `editing.fit` sees to it that there
+  // No party has a kept seat, and one that passes is reserved. `editing.tidy` sees to it that there
   // are enough single seats.
   claim every index, seat in @seats {
     if seat.is_kept { packing.party_at(@layout, index) is none }

@@ -51,7 +51,7 @@ pub fn with_kept(room: Room, names: [Str]) -> Room {
     if names.has(seat.name) { editing.set_kept(edit changed, seat.chair, true) }
   }
 
-  editing.fit(edit changed)
+  editing.tidy(edit changed)
   changed
 }
 

@@ -34,7 +34,7 @@ pub proof fn spot_keeps_its_word(room: Room, at: Point) {
   plan_lapses_alike(Plan(moved))
 }
 
-// With a single seat for each kept one, as `editing.fit` sees to, a plan reserves just the kept
+// With a single seat for each kept one, as `editing.tidy` sees to, a plan reserves just the kept
 // seats that are available.
 proof fn plan_lapses_alike(plan: Plan) {
   spec is_available = party_promises.availability(plan.verdicts)

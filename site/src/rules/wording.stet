@@ -1,7 +1,7 @@
 // Puts a plan's findings into words. The screen and the printout both use these.
 import unicode
 import ./blockers { Blocker, extra_height, lean }
-import ./editing { Piece }
+import ./editing { Cut, Piece }
 import ./measures { Point }
 import ./plan { Plan }
 import ./room { ChairId, Room }
@@ -13,6 +13,7 @@ pub type Metres = Decimal(2)
 const most_seats_named = 4
 
 pub const unseated = "Couldn’t be seated together."
+pub const moved_notice = "Something was moved to keep it inside the walls. Undo puts it back."
 
 pub fn metres(centimetres: Int) -> Text { "{Metres.units(centimetres)} m" }
 
@@ -49,8 +50,8 @@ pub fn piece_name(piece: Piece) -> Text {
   }
 }
 
-pub fn cut(piece: Piece, width: Int) -> Text {
-  "{piece_name(piece)} was cut to fit its wall, and is now {metres(width)} wide. Undo puts it back."
+pub fn cut_notice(cut: Cut) -> Text {
+  "{piece_name(cut.piece)} was cut to fit its wall, and is now {metres(cut.width)} wide. Undo puts it back."
 }
 
 pub fn outcome(plan: Plan) -> Text {

@@ -114,4 +114,6 @@ view SeatList(plan: Plan, party: Size?) {
   </ul>
 }
 
-fn release(chair: ChairId) { planner.change(it => editing.set_kept(edit it, chair, false)) }
+fn release(chair: ChairId) {
+  planner.change(it => editing.set_kept(edit it, chair, false))
+}

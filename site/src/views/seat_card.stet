@@ -28,18 +28,10 @@ view SeatDetails(plan: Plan, index: Size) {
   <header>
     <h2>"Seat {seat.name}"</h2>
     <span class="verdict {status.name}">{status.label}</span>
-    <SeatButton
-      class="ghost icon small"
-      aria-label="Previous seat"
-      on.press={step(seat.chair, -1)}
-    >
+    <SeatButton class="ghost icon small" aria-label="Previous seat" on.press={step(seat.chair, -1)}>
       <Icon name={icons.chevron_left}/>
     </SeatButton>
-    <SeatButton
-      class="ghost icon small"
-      aria-label="Next seat"
-      on.press={step(seat.chair, 1)}
-    >
+    <SeatButton class="ghost icon small" aria-label="Next seat" on.press={step(seat.chair, 1)}>
       <Icon name={icons.chevron_right}/>
     </SeatButton>
   </header>
@@ -71,19 +63,12 @@ view SeatDetails(plan: Plan, index: Size) {
       is_on={seat.is_taken}
       on.change={mark(seat.chair, value)}
     />
-    <SeatButton
-      class="link end"
-      removes={true} on.press={take_away(seat)}
-    >
+    <SeatButton class="link end" removes={true} on.press={take_away(seat)}>
       "Take this chair away"
     </SeatButton>
   </div>
   if verdict.is_available() or seat.is_kept {
-    <SeatSwitch
-      label="Keep this seat"
-      is_on={seat.is_kept}
-      on.change={keep(seat.chair, value)}
-    />
+    <SeatSwitch label="Keep this seat" is_on={seat.is_kept} on.change={keep(seat.chair, value)}/>
   }
 }
 
