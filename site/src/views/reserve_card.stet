@@ -63,7 +63,8 @@ pub view ReserveCard() {
         <div class="row">
           chairs = plan.lapsed()
           for index, name in seating.names_of(plan.room, chairs) key name {
-            <SeatButton class="small" removes={true} on.press={release(chairs[index])}>
+            chair = chairs[index]
+            <SeatButton class="small" removes={true} on.press={release(chair)}>
               "Release {name}"
             </SeatButton>
           }
