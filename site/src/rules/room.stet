@@ -4,10 +4,11 @@ import ./measures { Coordinate, Height, Point, longest_wall }
 
 pub const most_chairs = 1000
 pub const most_parties = 8
-pub const most_deaf = 8
-pub const most_companions = 4
+const most_deaf = 8
+const most_companions = 4
 pub const longest_party_name = 40
 
+// The fields read their ranges from these types, by way of views/ranges.stet.
 pub type WallLength = Int where 300 <= it <= longest_wall
 pub type SpanWidth = Int where 30 <= it <= longest_wall
 pub type Stature = Int where 120 <= it <= 220

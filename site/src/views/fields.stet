@@ -1,20 +1,21 @@
 // Fields for measurements. A number that's out of range is turned down, and the field says why.
 import ../rules/room { Wall }
 import ../rules/wording { Metres }
+import ./ranges { Range }
 
-pub view NumberField(label: Str, unit: Str, number: Int, least: Int, most: Int, on.change: Int) {
-  live check = range_check(least, most)
+pub view NumberField(label: Str, unit: Str, number: Int, range: Range, on.change: Int) {
+  live check = range_check(range)
 
   <Frame
     label={label}
     unit={unit}
-    problem={if @check.was_refused { "Enter {least} to {most}." } else { none }}
+    problem={if @check.was_refused { "Enter {range.least} to {range.most}." } else { none }}
   >
     <input
       type="number"
       aria-label={label}
-      min={least}
-      max={most}
+      min={range.least}
+      max={range.most}
       value={number}
       on.change={if @check.accepts(value) { on.change(value) }}
     />
@@ -22,10 +23,10 @@ pub view NumberField(label: Str, unit: Str, number: Int, least: Int, most: Int, 
 }
 
 // It's given centimetres and gives them back, but shows metres.
-pub view LengthField(label: Str, length: Int, least: Int, most: Int, on.change: Int) {
-  live check = range_check(least, most)
+pub view LengthField(label: Str, length: Int, range: Range, on.change: Int) {
+  live check = range_check(range)
 
-  (low, high) = (Metres.units(least), Metres.units(most))
+  (low, high) = (Metres.units(range.least), Metres.units(range.most))
 
   <Frame
     label={label}
@@ -46,7 +47,7 @@ pub view LengthField(label: Str, length: Int, least: Int, most: Int, on.change: 
 
 // `maxlength` would count some characters twice.
 pub view NameField(label: Str, name: Str, placeholder: Str, longest: Int, on.change: Text) {
-  live check = range_check(0, longest)
+  live check = range_check(Range { least: 0, most: longest })
 
   <Frame
     label={label}
@@ -62,7 +63,7 @@ pub view NameField(label: Str, name: Str, placeholder: Str, longest: Int, on.cha
   </Frame>
 }
 
-helper range_check(least: Int, most: Int) {
+helper range_check(range: Range) {
   pub var was_refused = false
 
   // The field goes back to its last good value, so the message needn't stay.
@@ -74,7 +75,7 @@ helper range_check(least: Int, most: Int) {
   }
 
   pub fn accepts(entry: Int) -> Bool {
-    @was_refused = not least <= entry <= most
+    @was_refused = not range.least <= entry <= range.most
     if @was_refused { fade() }
     not @was_refused
   }

@@ -2,10 +2,11 @@
 import icons { Icon }
 import extra/sortable { Sortable }
 import ../planner { change }
-import ../rules/room { Party, Room, longest_party_name, most_companions, most_deaf, most_parties }
+import ../rules/room { CompanionCount, DeafCount, Party, Room, longest_party_name, most_parties }
 import ../rules/wording
 import ./fields { NameField, NumberField }
 import ./presses { is_second_click }
+import ./ranges { range_of }
 
 data Row { id: Int, index: Size, name: Text }
 
@@ -79,16 +80,14 @@ view PartyFields(party: Party, row: Row) {
       label="Deaf members"
       unit=""
       number={party.deaf}
-      least={1}
-      most={most_deaf}
+      range={range_of<DeafCount>}
       on.change={change(it => it.parties[row.index].deaf = value)}
     />
     <NumberField
       label="Companions"
       unit=""
       number={party.companions}
-      least={0}
-      most={most_companions}
+      range={range_of<CompanionCount>}
       on.change={change(it => it.parties[row.index].companions = value)}
     />
   </div>

@@ -1,8 +1,12 @@
 // The measurements of each kind of piece.
 import ../planner { change }
 import ../rules/editing { Piece }
-import ../rules/room { Block, Room, Screen, Span }
+import ../rules/room {
+  Angle, Block, Diameter, Pitch, RiserHeight, Room, RowCount, RowLength, Screen, ScreenEdge, Span,
+  SpanWidth, StageHeight, Stature,
+}
 import ./fields { LengthField, NumberField, Switch, WallField }
+import ./ranges { Range, range_of }
 
 pub view PieceFields(room: Room, piece: Piece) {
   match piece {
@@ -28,8 +32,7 @@ pub view PieceFields(room: Room, piece: Piece) {
         label="Thickness"
         unit="cm"
         number={pillar.diameter}
-        least={20}
-        most={400}
+        range={range_of<Diameter>}
         on.change={change(it => it.pillars[index].diameter = value)}
       />
       <small>
@@ -50,15 +53,13 @@ view PositionFields(room: Room, piece: Piece) {
   <LengthField
     label="From left wall"
     length={at.x}
-    least={margin}
-    most={room.width - margin}
+    range={Range { least: margin, most: room.width - margin }}
     on.change={change(it => editing.move_to(edit it, piece, value, at.y))}
   />
   <LengthField
     label="From front wall"
     length={at.y}
-    least={margin}
-    most={room.depth - margin}
+    range={Range { least: margin, most: room.depth - margin }}
     on.change={change(it => editing.move_to(edit it, piece, at.x, value))}
   />
 }
@@ -75,8 +76,7 @@ view InterpreterFields(room: Room) {
     label="Their height"
     unit="cm"
     number={room.people.interpreter_height}
-    least={120}
-    most={220}
+    range={range_of<Stature>}
     on.change={change(it => it.people.interpreter_height = value)}
   />
   if room.has_riser {
@@ -84,8 +84,7 @@ view InterpreterFields(room: Room) {
       label="Riser height"
       unit="cm"
       number={room.riser_height}
-      least={5}
-      most={100}
+      range={range_of<RiserHeight>}
       on.change={change(it => it.riser_height = value)}
     />
   }
@@ -97,16 +96,14 @@ view LecternFields(room: Room) {
     label="Speaker’s height"
     unit="cm"
     number={room.people.speaker_height}
-    least={120}
-    most={220}
+    range={range_of<Stature>}
     on.change={change(it => it.people.speaker_height = value)}
   />
   <NumberField
     label="Stage under it"
     unit="cm"
     number={room.stage_height}
-    least={0}
-    most={80}
+    range={range_of<StageHeight>}
     on.change={change(it => it.stage_height = value)}
   />
 }
@@ -120,15 +117,13 @@ view ScreenFields(room: Room, screen: Screen) {
   <LengthField
     label="Above the floor"
     length={screen.bottom}
-    least={50}
-    most={400}
+    range={range_of<ScreenEdge>}
     on.change={change(it => it.screen = Screen { ..screen, bottom: value })}
   />
   <LengthField
     label="Height"
     length={screen.height}
-    least={50}
-    most={400}
+    range={range_of<ScreenEdge>}
     on.change={change(it => it.screen = Screen { ..screen, height: value })}
   />
 }
@@ -140,15 +135,13 @@ view SpanFields(room: Room, span: Span, on.change: Span) {
   <LengthField
     label={if span.wall.runs_across() { "From left wall" } else { "From front wall" }}
     length={span.start}
-    least={0}
-    most={length - span.width}
+    range={Range { least: 0, most: length - span.width }}
     on.change={on.change(Span { ..span, start: value })}
   />
   <LengthField
     label="Width"
     length={span.width}
-    least={30}
-    most={length}
+    range={Range { ..range_of<SpanWidth>, most: length }}
     on.change={on.change(Span { ..span, width: value })}
   />
 }
@@ -158,40 +151,35 @@ view BlockFields(block: Block, on.change: Block) {
     label="Rows"
     unit=""
     number={block.rows}
-    least={1}
-    most={26}
+    range={range_of<RowCount>}
     on.change={on.change(Block { ..block, rows: value })}
   />
   <NumberField
     label="Chairs in a row"
     unit=""
     number={block.per_row}
-    least={1}
-    most={40}
+    range={range_of<RowLength>}
     on.change={on.change(Block { ..block, per_row: value })}
   />
   <NumberField
     label="Row to row"
     unit="cm"
     number={block.row_pitch}
-    least={45}
-    most={300}
+    range={range_of<Pitch>}
     on.change={on.change(Block { ..block, row_pitch: value })}
   />
   <NumberField
     label="Chair to chair"
     unit="cm"
     number={block.seat_pitch}
-    least={45}
-    most={300}
+    range={range_of<Pitch>}
     on.change={on.change(Block { ..block, seat_pitch: value })}
   />
   <NumberField
     label="Turned right"
     unit="°"
     number={block.angle}
-    least={-180}
-    most={180}
+    range={range_of<Angle>}
     on.change={on.change(Block { ..block, angle: value })}
   />
   <Switch

@@ -3,13 +3,14 @@ import icons { Icon }
 import ../planner
 import ../rules/editing
 import ../rules/plan { Plan }
-import ../rules/room { ChairId, most_chairs }
+import ../rules/room { ChairId, Request }
 import ../rules/seating
 import ../rules/verdict
 import ../rules/wording
 import ../selection
 import ./fields { NumberField }
 import ./presses { SeatButton }
+import ./ranges { Range, range_of }
 
 pub view ReserveCard() {
   plan = planner.plan
@@ -26,8 +27,7 @@ pub view ReserveCard() {
         label="Single seats"
         unit=""
         number={plan.room.requested}
-        least={seating.kept_count(plan.room)}
-        most={most_chairs}
+        range={Range { ..range_of<Request>, least: seating.kept_count(plan.room) }}
         on.change={planner.change(it => it.requested = value)}
       />
       <div class="outcome" class.short={is_short} role="status">

@@ -3,13 +3,13 @@ import icons { Icon }
 import widgets/tabs
 import ../planner { change }
 import ../rules/editing { Addition, Piece }
-import ../rules/measures { longest_wall }
-import ../rules/room { Room }
+import ../rules/room { AngleLimit, Room, SeatedHeight, WallLength }
 import ../rules/wording { piece_name }
 import ../selection
 import ./fields { LengthField, NumberField, WallField }
 import ./party_list { PartyList }
 import ./piece_fields { PieceFields }
+import ./ranges { range_of }
 
 table Topic | label: Str {
   room      | "Room"
@@ -54,15 +54,13 @@ view RoomSetup(room: Room) {
     <LengthField
       label="Room width"
       length={room.width}
-      least={300}
-      most={longest_wall}
+      range={range_of<WallLength>}
       on.change={change(it => it.width = value)}
     />
     <LengthField
       label="Room depth"
       length={room.depth}
-      least={300}
-      most={longest_wall}
+      range={range_of<WallLength>}
       on.change={change(it => it.depth = value)}
     />
     <WallField
@@ -145,16 +143,14 @@ view AttendeeSetup(room: Room) {
       label="Attendee’s eyes"
       unit="cm"
       number={people.eye_height}
-      least={80}
-      most={160}
+      range={range_of<SeatedHeight>}
       on.change={change(it => it.people.eye_height = value)}
     />
     <NumberField
       label="Others’ heads"
       unit="cm"
       number={people.head_height}
-      least={80}
-      most={160}
+      range={range_of<SeatedHeight>}
       on.change={change(it => it.people.head_height = value)}
     />
     <small>
@@ -165,31 +161,27 @@ view AttendeeSetup(room: Room) {
       label="Swing to speaker"
       unit="°"
       number={limits.speaker_swing}
-      least={5}
-      most={90}
+      range={range_of<AngleLimit>}
       on.change={change(it => it.limits.speaker_swing = value)}
     />
     <NumberField
       label="Swing to screen"
       unit="°"
       number={limits.screen_swing}
-      least={5}
-      most={90}
+      range={range_of<AngleLimit>}
       on.change={change(it => it.limits.screen_swing = value)}
     />
     <NumberField
       label="Head turn"
       unit="°"
       number={limits.turn}
-      least={5}
-      most={90}
+      range={range_of<AngleLimit>}
       on.change={change(it => it.limits.turn = value)}
     />
     <LengthField
       label="Distance"
       length={limits.distance}
-      least={300}
-      most={longest_wall}
+      range={range_of<WallLength>}
       on.change={change(it => it.limits.distance = value)}
     />
     <small>"Each is measured to or from the interpreter."</small>
@@ -198,16 +190,14 @@ view AttendeeSetup(room: Room) {
       label="Round interpreter"
       unit="°"
       number={limits.round_interpreter}
-      least={5}
-      most={90}
+      range={range_of<AngleLimit>}
       on.change={change(it => it.limits.round_interpreter = value)}
     />
     <NumberField
       label="Round screen"
       unit="°"
       number={limits.round_screen}
-      least={5}
-      most={90}
+      range={range_of<AngleLimit>}
       on.change={change(it => it.limits.round_screen = value)}
     />
     <small>
