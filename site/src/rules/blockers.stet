@@ -91,7 +91,7 @@ pub fn of_screen(room: Room, seats: [Seat], index: Size) -> List<Blocker> {
 
   screen = room.screen else return []
   (eye, width) = (seats[index].at, screen.span.width)
-  middle = sight_of(room, eye, room.screen_point(screen, width / 2), 0, screen.middle_height())
+  middle = sight_of(room, eye, room.middle_of(screen.span), 0, screen.middle_height())
   proof sight_proof.formula_is_exact(middle)
   var found = sitters(room, seats, index, middle)
 

@@ -3,7 +3,7 @@ import ./free_runs { choices_for }
 import ./packing { cost_of, total_cost }
 import ./party_promises { deaf_in, singles_beside }
 import ./priority
-import ./room { Parties, Room }
+import ./room { Parties, Room, most_deaf }
 import ./seating { Seat }
 
 // What a room has to give, whatever the number of single seats. `in_parties` counts the Deaf
@@ -23,7 +23,8 @@ pub fn Capacity.new(parties: Parties, seats: [Seat], is_available: [Bool]) -> Ca
   available_count = is_available.count(it => it)
   var in_parties = 0
   for index, party in parties {
-    invariant in_parties == deaf_in(layout, parties[..index]) and 0 <= in_parties <= 8 * index
+    invariant in_parties == deaf_in(layout, parties[..index])
+      and 0 <= in_parties <= most_deaf * index
 
     if layout[index] is not none { in_parties += party.deaf }
   }

@@ -28,8 +28,8 @@ pub fn position(room: Room, piece: Piece) -> Point {
   match piece {
     :interpreter => room.interpreter
     :lectern => room.lectern
-    :screen => middle_of(room, room.screen?.span else panic("there's no screen"))
-    :window(index) => middle_of(room, room.windows[index].span)
+    :screen => room.middle_of(room.screen?.span else panic("there's no screen"))
+    :window(index) => room.middle_of(room.windows[index].span)
     :pillar(index) => room.pillars[index].at
     :block(index) => room.blocks[index].at
   }
@@ -42,10 +42,6 @@ fn span_of(room: Room, piece: Piece) -> Span? {
     :window(index) => room.windows[index].span
     else => none
   }
-}
-
-fn middle_of(room: Room, span: Span) -> Point {
-  room.point_on(span.wall, span.start + span.width / 2)
 }
 
 // Moves a piece as near to (x, y) as it can go, and tidies the room. A window or the screen goes to

@@ -34,12 +34,12 @@ pub fn glance_from(room: Room, seat: Seat) -> Glance {
   (signer, speaker) = (bodies.interpreter(room), bodies.speaker(room))
   resting = direction(room, seat, signer.at, signer.face_height())
   to_screen = room.screen.map(screen => {
-    middle = room.screen_point(screen, screen.span.width / 2)
+    middle = room.middle_of(screen.span)
     resting.angle_to(direction(room, seat, middle, screen.middle_height()))
   })
 
   round_screen = room.screen.map(screen => {
-    middle = room.screen_point(screen, screen.span.width / 2)
+    middle = room.middle_of(screen.span)
     angle_round(middle, screen.span.wall.opposite(), seat.at)
   })
 

@@ -1,5 +1,8 @@
-// Fits parties into runs of chairs, so that no two overlap. It knows nothing about rooms.
+// Fits parties into runs of chairs, so that no two overlap. It knows nothing about rooms but how
+// many parties one can have.
 part packing_proof
+
+import ./room { most_parties }
 
 // The seats from index `start` up to `end`. `cost` is how many of them are available, all of
 // which are lost to the singles.
@@ -25,7 +28,7 @@ pub fn party_at(layout: [Run?], seat: Int) -> Size? {
 pub spec fn cost_of(layout: [Run?]) -> Int { layout.sum(run => run?.cost else 0) }
 
 pub fn total_cost(layout: [Run?]) -> Int {
-  require layout.size <= 8
+  require layout.size <= most_parties
   claim result == cost_of(layout)
 
   layout.sum(run => run?.cost else 0)
@@ -45,14 +48,16 @@ pub spec fn seats_just(layout: [Run?], choices: [List<Run>]) -> Bool {
   }
 }
 
+const group_count = 1 << most_parties
+
 // A set of parties, with a bit for each.
-type Group = Int where 0 <= it < 256
-type Member = Int where 0 <= it < 8
+type Group = Int where 0 <= it < group_count
+type Member = Int where 0 <= it < most_parties
 
 fn is_in(party: Member, group: Group) -> Bool { (group & (1 << party)) != 0 }
 
 fn joined(party: Member, group: Group) -> Group {
-  claim every other in 0..8 {
+  claim every other in 0..most_parties {
     is_in(other, result) == (other == party or is_in(other, group))
   }
 
@@ -60,7 +65,7 @@ fn joined(party: Member, group: Group) -> Group {
 }
 
 fn without(party: Member, group: Group) -> Group {
-  claim every other in 0..8 {
+  claim every other in 0..most_parties {
     is_in(other, result) == (other != party and is_in(other, group))
   }
 
@@ -77,7 +82,7 @@ data Packing { layout: List<Run?>, end: Size, cost: Int }
 // A group is packed by putting one of its parties after a packing of the others. Only how soon that
 // ends and what it costs matter to what comes after it, so each group keeps just a few.
 pub fn cheapest(choices: [List<Run>]) -> List<Run?>? {
-  require choices.size <= 8
+  require choices.size <= most_parties
   claim never panics
   claim if result is some(layout) { seats_just(layout, choices) }
   claim every other: List<Run?> {
@@ -107,8 +112,8 @@ pub fn cheapest(choices: [List<Run>]) -> List<Run?>? {
 }
 
 fn group_with(choices: [List<Run>]) -> Group {
-  require choices.size <= 8
-  claim every party in 0..8 {
+  require choices.size <= most_parties
+  claim every party in 0..most_parties {
     is_in(party, result) == (party < choices.size and not choices[party].is_empty())
   }
 
@@ -122,7 +127,7 @@ fn group_with(choices: [List<Run>]) -> Group {
 
 // `smaller` has the packings of each group that comes before this one.
 fn pack(group: Group, smaller: [List<Packing>], choices: [List<Run>]) -> List<Packing> {
-  proved require choices.size <= 8 and smaller.size == group
+  proved require choices.size <= most_parties and smaller.size == group
   proved require every done in 0..group { are_packings_of(done, smaller[done], choices) }
   claim never panics
   claim are_packings_of(group, result, choices) and misses_none(group, result, smaller, choices)
@@ -160,7 +165,7 @@ fn pack(group: Group, smaller: [List<Packing>], choices: [List<Run>]) -> List<Pa
 }
 
 fn add_after(edit found: List<Packing>, others: Packing, party: Member, runs: [Run]) {
-  proved require party < others.layout.size and 0 <= others.cost <= 8 * Size.largest()
+  proved require party < others.layout.size and 0 <= others.cost <= most_parties * Size.largest()
   claim never panics
   claim every packing in found {
     (old found).has(packing) or extends(packing, others, party, runs)

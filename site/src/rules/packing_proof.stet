@@ -5,7 +5,7 @@ spec fn is_packing_of(group: Group, packing: Packing, choices: [List<Run>]) -> B
   packing.layout.size == choices.size
     and has_no_overlap(packing.layout)
     and packing.cost == cost_of(packing.layout)
-    and every party in 0..min(8, choices.size) {
+    and every party in 0..min(most_parties, choices.size) {
       match packing.layout[party] {
         some(run) => is_in(party, group) and choices[party].has(run) and run.end <= packing.end
         none => not is_in(party, group)
@@ -39,7 +39,7 @@ spec fn misses_none(
   packings: [List<Packing>],
   choices: [List<Run>],
 ) -> Bool {
-  every party in 0..min(8, choices.size) {
+  every party in 0..min(most_parties, choices.size) {
     if is_in(party, group) {
       without(party, group) < packings.size
         and follows_each(found, packings[without(party, group)], choices[party])
@@ -63,7 +63,7 @@ proof fn extension_is_packing(
   group: Group,
   choices: [List<Run>],
 ) {
-  require party < choices.size <= 8 and is_in(party, group)
+  require party < choices.size <= most_parties and is_in(party, group)
   require is_packing_of(without(party, group), others, choices)
   require extends(packing, others, party, choices[party])
   claim is_packing_of(group, packing, choices)
@@ -78,13 +78,13 @@ proof fn nothing_is_better(
   packings: [List<Packing>],
   choices: [List<Run>],
 ) {
-  require layout.size == choices.size <= 8 and has_no_overlap(layout)
+  require layout.size == choices.size <= most_parties and has_no_overlap(layout)
   require group < packings.size and is_matched(packings[0], 0, 0)
-  require every done in 0..min(256, packings.size) {
+  require every done in 0..min(group_count, packings.size) {
     misses_none(done, packings[done], packings, choices)
   }
 
-  require every party in 0..8 {
+  require every party in 0..most_parties {
     if is_in(party, group) {
       party < layout.size
         and layout[party] is some(run)

@@ -1,5 +1,6 @@
 // Settles whose wishes give way when the parties compete for runs: a later party's, always.
 import ./packing { Run, cheapest, cost_of, has_no_overlap, seats_all, seats_just, total_cost }
+import ./room { most_parties }
 
 // Each party is unseated, or has one of its choices to itself.
 pub spec fn is_possible(layout: [Run?], choices: [List<Run>]) -> Bool {
@@ -32,7 +33,7 @@ pub spec fn is_no_later(own: Run?, other: Run?, runs: [Run]) -> Bool {
 // Goes down the list, and seats each party that fits along with those seated above it. The layout
 // is the one that leaves the most for the singles.
 pub fn admit(choices: [List<Run>]) -> List<Run?> {
-  require choices.size <= 8
+  require choices.size <= most_parties
   claim never panics
   claim is_possible(result, choices)
   claim every other: List<Run?> {
@@ -77,7 +78,7 @@ pub fn admit(choices: [List<Run>]) -> List<Run?> {
 // Moves each seated party in turn to the earliest of its choices that leaves room for the others,
 // without going over the budget.
 pub fn settle(choices: [List<Run>], first: [Run?], budget: Int) -> List<Run?> {
-  require choices.size <= 8
+  require choices.size <= most_parties
   proved require is_possible(first, choices) and cost_of(first) <= budget
   claim never panics
   claim is_possible(result, choices) and cost_of(result) <= budget
@@ -135,7 +136,7 @@ pub spec fn is_rival(other: [Run?], first: [Run?], choices: [List<Run>], budget:
 
 // One of a party's first few choices is usually possible, so the search doubles before it halves.
 fn move_up(party: Size, choices: [List<Run>], first: [Run?], budget: Int) -> List<Run?> {
-  require party < choices.size <= 8 and not choices[party].is_empty()
+  require party < choices.size <= most_parties and not choices[party].is_empty()
   proved require seats_just(first, choices) and cost_of(first) <= budget
   claim never panics
   claim seats_just(result, choices) and cost_of(result) <= budget

@@ -3,22 +3,25 @@ import json { Json }
 import ./measures { Coordinate, Height, Point, longest_wall }
 
 pub const most_chairs = 1000
+pub const most_rows = 26
+pub const longest_row = 40
+pub const narrowest_span = 30
 pub const most_parties = 8
-const most_deaf = 8
+pub const most_deaf = 8
 const most_companions = 4
 pub const longest_party_name = 40
 
 // The fields read their ranges from these types, by way of views/ranges.stet.
 pub type WallLength = Int where 300 <= it <= longest_wall
-pub type SpanWidth = Int where 30 <= it <= longest_wall
+pub type SpanWidth = Int where narrowest_span <= it <= longest_wall
 pub type Stature = Int where 120 <= it <= 220
 pub type SeatedHeight = Int where 80 <= it <= 160
 pub type RiserHeight = Int where 5 <= it <= 100
 pub type StageHeight = Int where 0 <= it <= 80
 pub type ScreenEdge = Int where 50 <= it <= 400
 pub type Diameter = Int where 20 <= it <= 400
-pub type RowCount = Int where 1 <= it <= 26
-pub type RowLength = Int where 1 <= it <= 40
+pub type RowCount = Int where 1 <= it <= most_rows
+pub type RowLength = Int where 1 <= it <= longest_row
 pub type Pitch = Int where 45 <= it <= 300
 pub type Angle = Int where -180 <= it <= 180
 pub type AngleLimit = Int where 5 <= it <= 90
@@ -160,6 +163,10 @@ pub fn Room.point_on(self, wall: Wall, distance: Int) -> Point {
 
 pub fn Room.ends_of(self, span: Span) -> (Point, Point) {
   (@point_on(span.wall, span.start), @point_on(span.wall, span.start + span.width))
+}
+
+pub fn Room.middle_of(self, span: Span) -> Point {
+  @point_on(span.wall, span.start + span.width / 2)
 }
 
 pub fn Room.screen_point(self, screen: Screen, from_start: Int) -> Point {

@@ -2,10 +2,12 @@
 import ./bodies
 import ./measures { Point }
 import ./promises { are_in_order, comes_before, has_chair, is_accounted_for, is_chair_of }
-import ./room { Angle, Block, ChairId, Room, Slot }
+import ./room { Angle, Block, ChairId, Room, Slot, longest_row, most_rows }
 import ./sight { Column }
 
 pub const chair_radius = 21
+
+const largest_block = most_rows * longest_row
 
 // A chair that's on the plan. One that doesn't fit is still a chair, and may be kept.
 pub data Seat {
@@ -33,7 +35,7 @@ pub fn set_out(room: Room) -> Seating {
     invariant every seat in seats { seat.chair.block < index and is_chair_of(room, seat) }
     invariant are_in_order(seats)
     invariant seats.size + left_out == room.blocks[..index].sum(done => slots_of(done).size)
-    invariant 0 <= left_out <= 26 * 40 * index
+    invariant 0 <= left_out <= largest_block * index
     invariant seats.count(seat => seat.is_kept)
       <= room.blocks[..index].sum(done => kept_slots(done).size)
     invariant occupied == bodies.fixtures(room) + seats.map(footprint)
@@ -47,7 +49,7 @@ pub fn set_out(room: Room) -> Seating {
     slots = slots_of(block)
     for position, slot in slots {
       invariant seats.size + left_out == counted + position
-      invariant 0 <= left_out <= 26 * 40 * index + position
+      invariant 0 <= left_out <= largest_block * index + position
       invariant seats.count(seat => seat.is_kept)
         <= earlier.count(seat => seat.is_kept)
           + slots[..position].count(done => block.kept.has(done))
@@ -166,11 +168,11 @@ pub fn row_letter(row: Int) -> Char { Char(u8(65 + row)) }
 
 fn slots_of(block: Block) -> List<Slot> {
   claim every slot: Slot { result.has(slot) == has_chair(block, slot) }
-  claim is_row_by_row(result) and result.size <= 26 * 40
+  claim is_row_by_row(result) and result.size <= largest_block
 
   var slots = List<Slot>()
   for row in 0..block.rows {
-    invariant is_row_by_row(slots) and slots.size <= 40 * row
+    invariant is_row_by_row(slots) and slots.size <= longest_row * row
 
     for column in 0..block.per_row {
       invariant every slot: Slot {

@@ -2,7 +2,7 @@
 import ../rules/bodies { Person, lectern_height, signing_radius }
 import ../rules/panorama { Camera, Figure, Placing, Pose, horizon, picture_height, picture_width }
 import ../rules/plan { Plan }
-import ../rules/room { Room, Span, Wall }
+import ../rules/room { Room, Span, Wall, narrowest_span }
 
 // The walls and the windows are only drawn this high. Their heights play no part in the checks.
 const least_wall_height = 340
@@ -79,7 +79,7 @@ view Backdrop(room: Room, camera: Camera) {
       line = Span {
         ..screen.span,
         start: screen.span.start + screen.span.width / 8,
-        width: max(30, screen.span.width * share / 10),
+        width: max(narrowest_span, screen.span.width * share / 10),
       }
       top = screen_top - screen.height * (number + 1) * 2 / 9
       <polygon class="slide-text" points={camera.patch(room, line, top - screen.height / 14, top)}/>

@@ -180,7 +180,7 @@ view WallPiece(room: Room, span: Span, label: Str, inset: Int) {
 
 // Puts the origin in the middle of a span, with x along the wall and y pointing into the room.
 fn wall_frame(room: Room, span: Span) -> Text {
-  Point { x, y } = room.point_on(span.wall, span.start + span.width / 2)
+  Point { x, y } = room.middle_of(span)
   turn = match span.wall {
     :front => 0
     :right => 90

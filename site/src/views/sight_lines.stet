@@ -16,7 +16,7 @@ pub view SightLines(plan: Plan, index: Size) {
     />
     <Line class="to-speaker" from={eye} to={bodies.speaker(room).at}/>
     if room.screen is some(screen) {
-      <Line class="to-screen" from={eye} to={room.screen_point(screen, screen.span.width / 2)}/>
+      <Line class="to-screen" from={eye} to={room.middle_of(screen.span)}/>
     }
     for position, blocker in verdict.culprits() key position {
       column = plan.outline_of(blocker)
