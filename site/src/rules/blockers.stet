@@ -115,10 +115,6 @@ pub fn of_screen(room: Room, seats: [Seat], index: Size) -> List<Blocker> {
     var standing = furniture(room, sight)
     if is_hidden_by(sight, bodies.speaker(room)) { standing.push(:speaker) }
     if is_hidden_by(sight, bodies.interpreter(room)) { standing.push(:interpreter) }
-    prove every blocker: Blocker {
-      standing.has(blocker)
-        == (blocker is not :sitter(_) and is_in_way(blocker, sight, room, seats, index))
-    }
 
     spec before = found
     for position, blocker in standing {

@@ -93,8 +93,10 @@ pub fn cheapest(choices: [List<Run>]) -> List<Run?>? {
   var packings: List<List<Packing>> = [[nobody]]
   everyone = group_with(choices)
   for group in 1..everyone + 1 {
-    // Each group so far has only real packings, and lacks none that matters.
+    // Each group so far has only real packings.
     invariant every done in 0..group { are_packings_of(done, packings[done], choices) }
+
+    // It lacks none that matters.
     invariant every done in 0..group { misses_none(done, packings[done], packings, choices) }
 
     packings.push(pack(group, packings, choices))

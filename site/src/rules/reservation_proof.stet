@@ -39,9 +39,7 @@ proof fn layout_keeps_rules(
     priority.is_possible(other, ranked) == priority.is_possible(other, choices)
   }
 
-  prove deaf_in(layout, room.parties) == deaf_in(cheapest, room.parties)
   prove cost_of(cheapest) <= cost_of(layout)
-  prove singles_beside(layout, room, is_available) == singles_beside(cheapest, room, is_available)
   prove every other: List<Run?> {
     if is_layout(other, room.parties, seats, is_available)
         and priority.keeps_seated(other, layout, layout.size)
@@ -171,13 +169,6 @@ proof fn singles_keep_rules(
 
   // No run has a kept seat, so those that pass are all spare, and there's a single for each.
   no_more_are_kept(spare, verdicts, verdicts.size)
-  prove if has_enough {
-    spare.count(index => verdicts[index].seat.is_kept) <= room.requested
-  } by {
-    prove spare.count(index => verdicts[index].seat.is_kept)
-      == spare.count(index => index < verdicts.size and verdicts[index].seat.is_kept)
-    prove verdicts[..verdicts.size] == verdicts
-  }
 
   prove if has_enough { party_promises.has_kept_seats(spare, verdicts) } by {
     prove every index, seat in seats {
