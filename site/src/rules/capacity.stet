@@ -36,7 +36,7 @@ pub fn Capacity.shortfall(self, room: Room) -> Int {
   room.deaf_count() - @in_parties - min(room.requested, @spare)
 }
 
-// Returns how many Deaf attendees get a seat, which depends only on the first two rules in
+// Returns how many Deaf attendees get a seat, which depends only on the first two steps in
 // reservation.stet.
 pub spec fn headcount(room: Room, seats: [Seat], is_available: [Bool]) -> Int {
   cheapest = priority.admit(choices_for(room.parties, seats, is_available))

@@ -1,4 +1,4 @@
-// Chooses who sits where. Most important first:
+// Chooses who sits where, in four steps. The most important comes first.
 //
 // 1. Going down the list, a party is seated if it fits along with all those seated above it.
 // 2. As many single seats as possible are reserved, up to the number asked for.
@@ -32,13 +32,13 @@ pub fn seat_parties(room: Room, seats: [Seat], verdicts: [Verdict]) -> List<Run?
   is_available = verdicts.map(verdict => verdict.is_available())
   choices = choices_for(room.parties, seats, is_available)
 
-  // Rule 1 says who's seated.
+  // Step 1 says who's seated.
   cheapest = priority.admit(choices)
 
-  // By rule 2, the parties may only use the available seats that the singles don't need.
+  // By step 2, the parties may only use the available seats that the singles don't need.
   budget = max(total_cost(cheapest), is_available.count(it => it) - room.requested)
 
-  // Rule 3 says where each party sits.
+  // Step 3 says where each party sits.
   ranked = List.filled_by(choices.size, index => {
     best_first(choices[index], room.parties[index], verdicts, room.limits)
   })
@@ -68,7 +68,7 @@ pub fn reserve(room: Room, seats: [Seat], verdicts: [Verdict], layout: [Run?]) -
 
   members = seats_of_members(room, seats, verdicts, layout)
 
-  // This is rule 4, since `best_of` puts kept seats first.
+  // This is step 4, since `best_of` puts kept seats first.
   spare = seats_outside_runs(room, seats, verdicts, layout)
   singles = best_of(spare, room.requested, verdicts, room.limits)
   proof singles_keep_rules(room, seats, verdicts, layout, members, spare, singles)

@@ -91,7 +91,7 @@ fn singles(way: [List<Int>], room: Room, verdicts: [Verdict]) -> List<Int> {
   kept + others[..min(others.size, room.requested - kept.size)]
 }
 
-// The best way has the least of these, which are in the order of README.md's rules.
+// The best way has the least of these, which are in the order of README.md's steps.
 fn faults(way: [List<Int>], room: Room, verdicts: [Verdict]) -> List<Int> {
   var all = way.map(run => if run.is_empty() { 1 } else { 0 })
   all.push(room.requested - singles(way, room, verdicts).size)

@@ -1,4 +1,4 @@
-// Why the steps in reservation.stet keep its four rules. None of it runs.
+// Why the code in reservation.stet follows the four steps at its top. None of it runs.
 part of reservation
 
 // Each party's choices are just the runs that suit it, so what priority.stet proves of the choices
